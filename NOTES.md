@@ -1,0 +1,37 @@
+# Notes
+
+## Open questions
+The brief is silent on these. Each says what the app does until the owner decides otherwise.
+
+- **Should employees see the range before they hand in?** They do. It catches typing mistakes, and the prices are public anyway, but it also shows how much could be claimed without standing out.
+- **May a clerk accept a claim that's outside its range?** Yes, but one that's above it needs a written reason. One that's below it costs the employer nothing, so it's only pointed out.
+- **What does a price include?** Whatever the employer repays. The app adds no grid rent or VAT, and takes off no state support.
+- **Can an acceptance be undone?** No, since payroll may have used it. A mistake has to be settled outside the app.
+
+## Rules that must always hold
+Who may see and do what:
+
+- A visitor can only sign in. Nobody joins without an invitation.
+- An employee sees the prices, their own charger and their own claims. They hand in, correct and withdraw their own claims, and nobody else's.
+- An employee can't find out when a colleague was plugged in, or anything else about a colleague's claims.
+- A clerk also enters prices and chargers, sees every claim, accepts or returns claims, takes out the payroll list, and invites employees.
+- An admin is a clerk who also gives out roles.
+- Nobody accepts or returns their own claim.
+
+The range:
+
+- The lowest cost comes from filling the cheapest plugged-in hours first, and the highest from filling the dearest first.
+- No hour is filled beyond the charger's power, and part of an hour counts in proportion.
+- No way of charging that energy in that session could cost less than the lowest, or more than the highest.
+
+Claims:
+
+- A session with more energy than could fit is refused.
+- A session is measured against the charger that a clerk entered, and never one that the employee supplies.
+- Nobody claims for the same minute twice, or for a session that hasn't ended.
+- A claim isn't accepted until each of its hours has a price.
+- A clerk decides on the figures that they saw. If the claim or its range has changed since, they're told, and nothing is decided.
+- A clerk can't alter what an employee claimed.
+- An accepted claim never changes, even if a price or a charger does.
+- No claim is ever erased, and nor is its history.
+- Each accepted claim is on exactly one month's payroll list.
