@@ -1,0 +1,48 @@
+import test_tabs { css }
+import server/scenarios { TestClient }
+import ../share/units { Power }
+import ./account { signed_in }
+import ./main { play }
+import ./people { invited }
+
+// Returns an employee who has a charger in Oslo's price area, and their id.
+pub fn driver(name: Str, power: Power = 6) -> (TestClient, Text) {
+  (client, id) = invited(name)
+  change = Edit<Charger?>.of(none, Charger { power, area: :no1 })
+  _ = signed_in("admin").send(Server.chargers.set(id, change))
+  (client, id)
+}
+
+test "a clerk enters a charger, and is told of a power that can't be right"
+    with scenarios, test_tabs {
+  play(() => {
+    _ = invited("ann")
+    tab = invited("kari", :clerk).0.open_tab("/chargers")
+    tab.click("Add ann's charger")
+    tab.type("Top power (kW)", "74")
+    tab.type(css("dialog select"), "NO5 Bergen")
+    tab.click("Save")
+    expect tab.is_visible("Enter a power from 1 to 43 kW.")
+    tab.type("Top power (kW)", "7.4")
+    tab.click("Save")
+    expect tab.texts(css("tbody tr:nth-child(2) td")) == ["ann", "7.4 kW", "NO5 Bergen", "Change"]
+  })
+}
+
+test "an employee can't see the chargers, or make their own faster" with scenarios {
+  play(() => {
+    (ann, id) = driver("ann", 6)
+    change = Edit<Charger?>.of(Charger { power: 6, area: :no1 }, Charger { power: 22, area: :no1 })
+    expect ann.send(Server.chargers.set(id, change)) fails e and e.kind is :forbidden
+    expect ann.send(Server.chargers.list()) fails e and e.kind is :forbidden
+  })
+}
+
+test "a clerk doesn't overwrite a charger that another has just entered" with scenarios {
+  play(() => {
+    (_, id) = driver("ann", 6)
+    late = Edit<Charger?>.of(none, Charger { power: 11, area: :no2 })
+    expect signed_in("admin").send(Server.chargers.set(id, late)) fails e
+      and e.code == "changed_elsewhere"
+  })
+}
