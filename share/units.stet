@@ -3,9 +3,20 @@
 import json { Json }
 
 pub type Kw = Decimal(2)
+pub type Kwh = Decimal(2)
+pub type Kroner = Decimal(2)
+pub type OrePerKwh = Decimal(2)
 
 // Home chargers reach 22 kW, and no car takes more than 43 kW of alternating current.
 pub type Power = Kw where 1 <= it <= 43, "Enter a power from 1 to 43 kW."
+
+pub type Energy = Kwh where 0 < it <= 10_000, "Enter an amount above 0, up to 10 000 kWh."
+
+pub type Cost = Kroner where 0 <= it <= 100_000, "Enter an amount from 0 to 100 000 kr."
+
+// Prices do go below zero. These limits are beyond those of the Nordic power exchange.
+pub type Price = OrePerKwh
+  where -1_000 <= it <= 10_000, "Enter a price from -1 000 to 10 000 øre."
 
 // Norway's five price areas. Each has its own price for every hour.
 pub table Area | code: Str | region: Str {
