@@ -2,7 +2,7 @@
 //
 // An instant is a count of minutes since 1970 in UTC, and an hour is a count of hours since then.
 // Norway is always a whole number of hours from UTC, so those hours start when its own do.
-import time { Date, TimeOfDay }
+import time { Date, TimeOfDay, YearMonth }
 import tzdata
 import zone { LocalTime, Zone }
 
@@ -65,3 +65,7 @@ pub fn clock_text(minute: Int) -> Text {
 
 // Gives "Sun 28 Feb 2027".
 pub fn day_text(day: Date) -> Text { zone.format("%a %-d %b %Y", day.start_of_day()) }
+
+pub fn month_text(month: YearMonth) -> Text {
+  zone.format("%B %Y", month.first_day().start_of_day())
+}

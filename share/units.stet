@@ -15,8 +15,7 @@ pub type Energy = Kwh where 0 < it <= 10_000, "Enter an amount above 0, up to 10
 pub type Cost = Kroner where 0 <= it <= 100_000, "Enter an amount from 0 to 100 000 kr."
 
 // Prices do go below zero. These limits are beyond those of the Nordic power exchange.
-pub type Price = OrePerKwh
-  where -1_000 <= it <= 10_000, "Enter a price from -1 000 to 10 000 øre."
+pub type Price = OrePerKwh where -1_000 <= it <= 10_000, "Enter a price from -1 000 to 10 000 øre."
 
 // Norway's five price areas. Each has its own price for every hour.
 pub table Area | code: Str | region: Str {

@@ -5,6 +5,11 @@
 
 .account-link { color: inherit; text-decoration: none; flex-wrap: nowrap }
 .short-form { max-width: 28rem }
+.back-link { display: flex; align-items: center; gap: .25rem; width: fit-content; text-decoration: none }
+.month-picker { flex-wrap: nowrap }
+.month-picker > b { min-width: 8.5rem; text-align: center }
+.hour-grid { display: grid; grid-template-columns: repeat(6, minmax(0, 1fr)); gap: .75rem; align-items: end }
+@media (width < 40rem) { .hour-grid { grid-template-columns: repeat(3, minmax(0, 1fr)) } }
 
 /* Signing in */
 .lobby { max-width: 28rem; padding-top: 12vh }

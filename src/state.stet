@@ -3,7 +3,7 @@
 import server/members
 import server/saved_state
 import server/store
-import ../share/units { Charger }
+import ../share/units { Area, Charger, Price }
 import ./roles
 import ./roles { Role }
 
@@ -14,10 +14,13 @@ pub type UserName = Text
 pub type State {
   // By user id. Show these to others, and not email addresses.
   pub names: store.Table<Text, UserName> = store.Table(),
-  pub chargers: store.Table<Text, Charger> = store.Table(),  // by the employee's id
+  pub chargers: store.Table<Text, Charger> = store.Table(),     // by the employee's id
+  pub prices: store.Table<(Text, Int), Price> = store.Table(),  // by the area's name and the hour
 }
 
 pub State is store.Tables
+
+pub fn State.price(self, area: Area, hour: Int) -> Price? { @prices.get((area.name, hour)) }
 
 pub const database = saved_state.Database<State>.new()
 
@@ -40,7 +43,7 @@ pub State is saved_state.Stored {
   // This runs after every change, whichever mutation made it. If a rule is broken, nothing is
   // saved.
   fn rules(before: State, after: State, edit tx: saved_state.Tx) {
-    State { names, chargers } = after
+    State { names, chargers, prices } = after
     is_clerk = roles.is_clerk(tx.role)
 
     only_own_name = names.all_changes(before.names, (id, _, _) => id == tx.user_id)
@@ -48,5 +51,8 @@ pub State is saved_state.Stored {
 
     clerks_set_chargers = chargers.all_changes(before.chargers, (_, _, _) => is_clerk)
     tx.guard_rule("only a clerk can enter a charger", clerks_set_chargers)
+
+    clerks_set_prices = prices.all_changes(before.prices, (_, _, _) => is_clerk)
+    tx.guard_rule("only a clerk can enter a price", clerks_set_prices)
   }
 }

@@ -25,3 +25,8 @@ test "only a clerk can enter a charger" {
   expect not is_allowed("ann", :employee, db => db.chargers.put("ann", faster))
   expect not is_allowed("ann", :employee, db => db.chargers.remove("ann"))
 }
+
+test "only a clerk can enter a price" {
+  expect is_allowed("kari", :clerk, db => db.prices.put(("no1", 5), 80))
+  expect not is_allowed("ann", :employee, db => db.prices.put(("no1", 5), 80))
+}

@@ -4,7 +4,9 @@ import site
 import ./layout { Lobby, Shell }
 import ./account_screen
 import ./chargers_screen
+import ./day_prices_screen
 import ./people_screen
+import ./prices_screen
 import ./reset_screens
 import ./sign_in { SignInForm }
 

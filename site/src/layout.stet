@@ -41,6 +41,7 @@ pub view Shell(children: view()) in Layout {
     <header>
       <a class="brand" href="/"><Icon name={icons.plug_zap}/>"Home Charging"</a>
       <nav>
+        <NavLink section="prices"><Icon name={icons.chart_column}/>"Prices"</NavLink>
         if @me.is_clerk {
           <NavLink section="chargers"><Icon name={icons.plug}/>"Chargers"</NavLink>
           <NavLink section="people"><Icon name={icons.users}/>"People"</NavLink>
@@ -59,6 +60,10 @@ view NavLink(section: Str, children: view()) {
   <a href="/{section}" aria-current={if router.segments().first() == section { "page" }}>
     children()
   </a>
+}
+
+pub view BackLink(children: view(), ...a) {
+  <a class="back-link" ...><Icon name={icons.arrow_left}/> children()</a>
 }
 
 // An input and its label. If what's typed is refused, Stet puts the reason after the label, inside

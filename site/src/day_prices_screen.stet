@@ -1,0 +1,73 @@
+// One day's prices in one area. A clerk can enter and correct them.
+import editing { Draft }
+import widgets/toasts
+import ../../share/oslo { Day }
+import ../../share/units { Area }
+import ../../src/account
+import ../../src/prices { HourPrice }
+import ./layout { BackLink, Field, Shell }
+import ./price_bars { Bar, HourAxis, PriceBars, scale_for }
+
+view DayPricesScreen(area: Area, day: Day) at "/prices/{area}/{day}" in Shell {
+  live me = await Server.account.me()
+  live hours = await Server.prices.on_day(area, day)
+  live bars = @hours.map(it => Bar { hour: it.hour, price: it.price })
+  live known = @hours.filter_map(it => it.price)
+
+  <title>"Prices for {oslo.day_text(day)}"</title>
+  <BackLink href="/prices?area={area.name}&month={day.year_month()}">"All prices"</BackLink>
+  <header>
+    <hgroup>
+      <h1>{oslo.day_text(day)}</h1>
+      <p>"{area.label()}, in øre per kWh"</p>
+    </hgroup>
+  </header>
+  if @hours.size != 24 {
+    <p class="alert">"The clocks change on this day, so it has {@hours.size} hours."</p>
+  }
+  if not @known.is_empty() {
+    <figure class="card">
+      <PriceBars bars={@bars} scale={scale_for(@known)} has_figures={true}/>
+      <HourAxis bars={@bars}/>
+    </figure>
+  }
+  if @me.is_clerk {
+    <DayForm area={area} day={day} hours={@hours}/>
+  } else {
+    <dl class="hour-grid">
+      for it in @hours {
+        <div>
+          <dt class="muted">{oslo.clock_text(it.hour * 60)}</dt>
+          <dd>
+            if it.price is some(price) { "{price}" } else { "Not entered" }
+          </dd>
+        </div>
+      }
+    </dl>
+  }
+}
+
+view DayForm(area: Area, day: Day, hours: List<HourPrice>) {
+  var draft = Draft.of(hours)
+
+  <form
+    edits={edit @draft}
+    key={day}
+    on.submit={
+      await Server.prices.set_day(area, day, form)
+      toasts.show("The prices are saved.", kind: :success)
+    }
+  >
+    <div class="hour-grid">
+      for i, it in hours {
+        <Field label={oslo.clock_text(it.hour * 60)} value={edit @draft[i].price}/>
+      }
+    </div>
+    <footer>
+      <p class="muted">
+        "A correction changes the range of waiting claims, but not of accepted ones."
+      </p>
+      <button class="primary">"Save prices"</button>
+    </footer>
+  </form>
+}

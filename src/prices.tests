@@ -1,0 +1,85 @@
+import test_tabs { css }
+import server/scenarios { TestClient }
+import ../share/oslo { day }
+import ./account { signed_in }
+import ./main { play }
+import ./people { invited }
+
+// Sets some of a day's hours, which are counted from midnight, and leaves the rest alone.
+pub fn set_prices(clerk: TestClient, date: Str, from: Int, ore: [Price], area: Area = :no1) {
+  saved = clerk.send(Server.prices.on_day(area, day(date)))
+  var hours = copy saved
+  for i, price in ore { hours[from + i].price = price }
+  _ = clerk.send(Server.prices.set_day(area, day(date), Edit.of(saved, hours)))
+}
+
+test "a clerk enters a day's prices, and an employee can read them" with scenarios, test_tabs {
+  play(() => {
+    office = signed_in("admin").open_tab("/prices")
+    office.click("Previous month")
+    office.click("Sat 27 Feb 2027")
+    office.type("00:00", "81.25")
+    office.type("01:00", "-20000")
+    office.click("Save prices")
+    expect office.is_visible("Enter a price from -1 000 to 10 000 øre.")
+    office.type("01:00", "-2")
+    office.click("Save prices")
+
+    home = invited("ann").0.open_tab("/prices/no1/2027-02-27")
+    expect home.texts(css(".hour-grid dd"))[..3] == ["81.25", "-2.00", "Not entered"]
+    expect not home.is_visible("Save prices")
+  })
+}
+
+test "the calendar has each area's own averages, and says what's missing"
+    with scenarios, test_tabs {
+  play(() => {
+    admin = signed_in("admin")
+    set_prices(admin, "2027-03-01", 0, List.filled_by(24, hour => Price(hour * 10)))
+    set_prices(admin, "2027-03-02", 0, [50, 60])
+    set_prices(admin, "2027-03-28", 0, List.filled(23, Price(7)), area: :no5)
+    tab = admin.open_tab("/prices")
+    expect tab.texts(css(".day small")) == ["115.00", "22 missing"]
+    tab.click(css("[role=tab]:last-of-type"))
+    expect tab.texts(css(".day small")) == ["7.00"] and tab.count(css(".day")) == 31
+  })
+}
+
+test "a price below zero hangs under the others" with scenarios, test_tabs {
+  play(() => {
+    admin = signed_in("admin")
+    set_prices(admin, "2027-03-01", 0, [75, -25])
+    tab = admin.open_tab("/prices/no1/2027-03-01")
+    styles = [1, 2].map(n => tab.attribute(css(".price-bars > :nth-child({n}) > .bar"), "style"))
+    expect styles == ["bottom: 25%; height: 75%;", "bottom: 0%; height: 25%;"]
+  })
+}
+
+test "the day that summer time ends has two prices for 02:00" with scenarios, test_tabs {
+  play(() => {
+    admin = signed_in("admin")
+    tab = admin.open_tab("/prices/no1/2026-10-25")
+    tab.type("02:00 (summer time)", "10")
+    tab.type("02:00 (winter time)", "20")
+    tab.click("Save prices")
+    saved = admin.send(Server.prices.on_day(:no1, day("2026-10-25")))
+    expect saved.size == 25 and saved[2].price == 10 and saved[3].price == 20
+  })
+}
+
+test "prices aren't set by an employee, from a stale screen, or for another day" with scenarios {
+  play(() => {
+    (admin, first) = (signed_in("admin"), day("2027-03-01"))
+    blank = admin.send(Server.prices.on_day(:no1, first))
+    expect set_prices(invited("ann").0, "2027-03-01", 0, [1]) fails e and e.kind is :forbidden
+
+    elsewhere = Edit.of(blank, blank.map(it => HourPrice { hour: it.hour + 24, price: 1 }))
+    expect admin.send(Server.prices.set_day(:no1, first, elsewhere)) fails e
+      and e.message == "Those aren't the hours of Mon 1 Mar 2027."
+
+    set_prices(admin, "2027-03-01", 0, [50])
+    stale = Edit.of(blank, blank.map(it => HourPrice { hour: it.hour, price: 1 }))
+    expect admin.send(Server.prices.set_day(:no1, first, stale)) fails e
+      and e.code == "changed_elsewhere"
+  })
+}
