@@ -8,6 +8,7 @@
 .back-link { display: flex; align-items: center; gap: .25rem; width: fit-content; text-decoration: none }
 .month-picker { flex-wrap: nowrap }
 .month-picker > b { min-width: 8.5rem; text-align: center }
+.pasted { min-height: 10rem; max-height: 40vh; font-variant-numeric: tabular-nums }
 .hour-grid { display: grid; grid-template-columns: repeat(6, minmax(0, 1fr)); gap: .75rem; align-items: end }
 @media (width < 40rem) { .hour-grid { grid-template-columns: repeat(3, minmax(0, 1fr)) } }
 

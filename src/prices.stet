@@ -4,6 +4,7 @@ import time { YearMonth }
 import server/backend { Now, Staff, User }
 import ../share/oslo { Day }
 import ../share/units { Area, Price }
+import ./pasted_prices
 import ./state { State }
 
 // `price` is none until it has been entered.
@@ -62,4 +63,27 @@ export mutation set_day(
   }
 
   hours
+}
+
+// A year of prices takes about 70 kB.
+pub type Pasted = Text where it.size <= 200_000, "That's too much at once. Paste a year at a time."
+
+// Returns the number of days. This never replaces a price, since the clerk hasn't been shown it.
+export mutation paste(_: Staff, edit db: State, area: Area, text: Pasted) -> Int {
+  days = pasted_prices.read(text)
+  for pasted in days {
+    for i, saved in saved_hours(db, area, pasted.day) {
+      if saved.price is some(price) and price != pasted.prices[i] {
+        day = oslo.day_text(pasted.day)
+        fail calls.invalid(
+          "{day} has other prices already. Open that day to correct them.",
+          field: "text",
+        )
+      }
+
+      db.prices.put((area.name, saved.hour), pasted.prices[i])
+    }
+  }
+
+  days.size
 }

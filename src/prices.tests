@@ -83,3 +83,31 @@ test "prices aren't set by an employee, from a stale screen, or for another day"
       and e.code == "changed_elsewhere"
   })
 }
+
+test "a clerk pastes several days, and nothing is saved if one would replace a price"
+    with scenarios, test_tabs {
+  play(() => {
+    admin = signed_in("admin")
+    set_prices(admin, "2027-03-02", 5, [20])
+    tab = admin.open_tab("/prices")
+    tab.click("Paste prices")
+    tab.type("Dates and prices", "2027-03-01{" 10".repeat(24)}\n2027-03-02{" 21".repeat(24)}")
+    tab.click("Add prices")
+    expect tab.is_visible("Tue 2 Mar 2027 has other prices already. Open that day to correct them.")
+    expect admin.send(Server.prices.on_day(:no1, day("2027-03-01"))).all(it => it.price is none)
+
+    tab.type("Dates and prices", "2027-03-01{" 10".repeat(24)}\n2027-03-02{" 20".repeat(24)}")
+    tab.click("Add prices")
+    expect tab.texts(css(".day small")) == ["10.00", "20.00"]
+  })
+}
+
+test "prices that are pasted on a day's screen fill its form" with scenarios, test_tabs {
+  play(() => {
+    tab = signed_in("admin").open_tab("/prices/no2/2027-03-01")
+    tab.click("Paste prices")
+    tab.type("Dates and prices", "{tab.value("Dates and prices")}{"5 ".repeat(23)}6,5")
+    tab.click("Add prices")
+    expect tab.value("22:00") == "5.00" and tab.value("23:00") == "6.50"
+  })
+}

@@ -6,6 +6,7 @@ import ../../share/units { Area }
 import ../../src/account
 import ../../src/prices { HourPrice }
 import ./layout { BackLink, Field, Shell }
+import ./paste_dialog { PasteButton }
 import ./price_bars { Bar, HourAxis, PriceBars, scale_for }
 
 view DayPricesScreen(area: Area, day: Day) at "/prices/{area}/{day}" in Shell {
@@ -21,6 +22,7 @@ view DayPricesScreen(area: Area, day: Day) at "/prices/{area}/{day}" in Shell {
       <h1>{oslo.day_text(day)}</h1>
       <p>"{area.label()}, in øre per kWh"</p>
     </hgroup>
+    if @me.is_clerk and @known.size < @hours.size { <PasteButton area={area} start="{day}\n"/> }
   </header>
   if @hours.size != 24 {
     <p class="alert">"The clocks change on this day, so it has {@hours.size} hours."</p>
