@@ -1,26 +1,53 @@
 // What the server saves, and the rules that it follows. Rows are held in memory, and each change is
 // synced to a log on disk before the reply is sent.
 import server/members
+import server/private_rows { Private }
 import server/saved_state
 import server/store
 import ../share/units { Area, Charger, Price }
+import ./access
+import ./claim_rules { all_changes }
 import ./roles
 import ./roles { Role }
+import ./saved_claim { Claim }
+import ./session { Session }
 
 // A form shows the message that follows each `where`.
 pub type UserName = Text
   where not it.is_blank() and it.char_count() <= 100, "Enter a name of up to 100 characters."
+
+// Any query can read an index's keys, so none of them says when a car was plugged in.
+pub data ClaimIndexes {
+  owner: store.Index<Text>,
+  stage: store.Index<Text>,
+  accepted_at: store.Index<Moment>,
+}
+
+pub ClaimIndexes is store.Indexes<Text, Private<Claim>> {
+  fn add_keys(edit self, _id: Text, stored: Private<Claim>) {
+    status = stored.read_for_index(@stage).status
+    @owner.add(stored.owner)
+    @stage.add(status.stage().name)
+    if status is :accepted(acceptance) { @accepted_at.add(acceptance.at) }
+  }
+}
 
 pub type State {
   // By user id. Show these to others, and not email addresses.
   pub names: store.Table<Text, UserName> = store.Table(),
   pub chargers: store.Table<Text, Charger> = store.Table(),     // by the employee's id
   pub prices: store.Table<(Text, Int), Price> = store.Table(),  // by the area's name and the hour
+  pub claims: store.Table<Text, Private<Claim>, store.InMemory, ClaimIndexes> = store.Table(),
 }
 
 pub State is store.Tables
 
 pub fn State.price(self, area: Area, hour: Int) -> Price? { @prices.get((area.name, hour)) }
+
+// Gives the price of each of the session's hours, or none where it hasn't been entered.
+pub fn State.prices_for(self, session: Session) -> List<Price?> {
+  session.span.hours().map(hour => @price(session.charger.area, hour))
+}
 
 pub const database = saved_state.Database<State>.new()
 
@@ -43,7 +70,7 @@ pub State is saved_state.Stored {
   // This runs after every change, whichever mutation made it. If a rule is broken, nothing is
   // saved.
   fn rules(before: State, after: State, edit tx: saved_state.Tx) {
-    State { names, chargers, prices } = after
+    State { names, chargers, prices, claims: _ } = after
     is_clerk = roles.is_clerk(tx.role)
 
     only_own_name = names.all_changes(before.names, (id, _, _) => id == tx.user_id)
@@ -54,5 +81,35 @@ pub State is saved_state.Stored {
 
     clerks_set_prices = prices.all_changes(before.prices, (_, _, _) => is_clerk)
     tx.guard_rule("only a clerk can enter a price", clerks_set_prices)
+
+    guard_claims(before, after, edit tx)
   }
+}
+
+fn guard_claims(before: State, after: State, edit tx: saved_state.Tx) {
+  (writer, now) = (access.writer(tx), tx.now)
+
+  right_person = all_changes(before, after, writer, it => it.is_by_right_person(writer))
+  tx.guard_rule("an employee makes a claim, and a different clerk decides on it", right_person)
+
+  stays_closed = all_changes(before, after, writer, it => it.leaves_closed_claims())
+  tx.guard_rule("an accepted or withdrawn claim never changes", stays_closed)
+
+  keeps_history = all_changes(before, after, writer, it => it.keeps_history())
+  tx.guard_rule("a claim's history only grows", keeps_history)
+
+  true_charger = all_changes(before, after, writer, it => it.uses_entered_charger(after))
+  tx.guard_rule("a session is measured against the charger that a clerk entered", true_charger)
+
+  has_ended = all_changes(before, after, writer, it => it.has_ended(now))
+  tx.guard_rule("nobody claims for a session that hasn't ended", has_ended)
+
+  only_once = all_changes(before, after, writer, it => it.claims_no_minute_twice(after, writer))
+  tx.guard_rule("nobody claims for the same minute twice", only_once)
+
+  true_range = all_changes(before, after, writer, it => it.is_accepted_on_true_range(after, now))
+  tx.guard_rule("a claim is accepted on the range that its hours' prices give", true_range)
+
+  has_reason = all_changes(before, after, writer, it => it.has_needed_reason())
+  tx.guard_rule("a return, or an acceptance above the range, has a reason", has_reason)
 }

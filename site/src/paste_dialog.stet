@@ -18,6 +18,7 @@ pub view PasteButton(area: Area, start: Str = "") {
 view PasteDialog(area: Area, start: Str, on.close) {
   <dialog.Dialog aria-label="Paste prices for {area.label()}" on.close={on.close()}>
     <h2>"Paste prices for {area.label()}"</h2>
+    // allow(unchecked-edit): it only suggests a date, and pasting never replaces a price.
     <form
       on.submit={
         days = await Server.prices.paste(area, form)

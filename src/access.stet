@@ -1,0 +1,52 @@
+// Who may see and do what with a claim. Saved claims are private, and `Viewer.read` is the only way
+// to look inside one, so every query, mutation and rule gets its claims from here.
+import calls
+import server/backend { Tx, User }
+import server/private_rows { Private }
+import ./roles
+import ./saved_claim { Claim }
+import ./session { Span }
+import ./state { State }
+
+// Who is asking. Only this module can make one, so a query can't ask as someone else.
+pub check Viewer { pub readonly id: Text, pub readonly is_clerk: Bool }
+
+pub fn viewer(user: User) -> Viewer { Viewer { id: user.id, is_clerk: roles.is_clerk(user.role) } }
+
+// The one that a change is being made for.
+pub fn writer(tx: Tx) -> Viewer { Viewer { id: tx.user_id, is_clerk: roles.is_clerk(tx.role) } }
+
+// Returns none unless the claim is the viewer's own, or they're a clerk.
+pub fn Viewer.read(self, stored: Private<Claim>) -> read Claim? {
+  from stored
+
+  claim (result is not none) == (stored.owner == @id or @is_clerk)
+
+  stored.read(private_rows.read_as(if @is_clerk { stored.owner } else { @id }))
+}
+
+// A claim that the viewer may see.
+pub data Found { id: Text, owner_id: Text, saved: Claim }
+
+fn Viewer.find_all(self, db: State, ids: [Text]) -> List<Found> {
+  ids.filter_map(id => @find(db, id))
+}
+
+fn Viewer.find(self, db: State, id: Str) -> Found? {
+  stored = try db.claims.get(id)
+  Found { id, owner_id: stored.owner, saved: try @read(stored) }
+}
+
+// Someone else's claim gets the same answer as one that doesn't exist.
+pub fn Viewer.claim_by_id(self, db: State, id: Str) -> Found {
+  @find(db, id) else fail calls.not_found("There's no such claim.")
+}
+
+pub fn Viewer.claims_of(self, db: State, owner_id: Str) -> List<Found> {
+  @find_all(db, db.claims.all_with_key(it => it.owner, owner_id).keys())
+}
+
+// Finds a claim of the viewer's own that already holds some of these minutes.
+pub fn Viewer.clash(self, db: State, span: Span, except_id: Str) -> Found? {
+  @claims_of(db, @id).first_where(it => it.id != except_id and it.saved.holds_any_of(span))
+}

@@ -1,0 +1,75 @@
+// What any change to a claim has to obey. `State.rules` tests each of these after every change. The
+// mutations test the same things first, in their own way, so that they can say what's wrong.
+import ../share/oslo
+import ./access { Viewer }
+import ./saved_claim { Claim }
+import ./state { State }
+
+// `was` is none for a new claim.
+pub data Change { id: Text, owner_id: Text, was: Claim?, now: Claim }
+
+// Tests each claim that has changed. It's also false if one has been erased or given to someone
+// else, or if the writer may not see it.
+pub fn all_changes(before: State, after: State, writer: Viewer, rule: fn(Change) -> Bool) -> Bool {
+  after.claims.all_changes(before.claims, (id, old_row, new_row) => {
+    row = new_row else return false
+    now = writer.read(row) else return false
+    earlier = old_row else return rule(Change { id, owner_id: row.owner, was: none, now })
+    earlier.owner == row.owner
+      and rule(Change { id, owner_id: row.owner, was: writer.read(earlier), now })
+  })
+}
+
+pub fn Change.leaves_closed_claims(self) -> Bool {
+  @was is not some(was) or was.status is :waiting | :returned
+}
+
+pub fn Change.keeps_history(self) -> Bool {
+  was = @was else return true
+  @now.history.size > was.history.size and @now.history[..was.history.size] == was.history
+}
+
+// An employee hands in and withdraws. A clerk who isn't that employee decides on a waiting claim,
+// and leaves what it says alone.
+pub fn Change.is_by_right_person(self, writer: Viewer) -> Bool {
+  match @now.status {
+    :waiting => writer.id == @owner_id
+    :withdrawn => writer.id == @owner_id and @was?.statement == @now.statement
+    :returned | :accepted(_) => writer.is_clerk
+      and writer.id != @owner_id
+      and @was is some(was)
+      and was.status is :waiting
+      and was.statement == @now.statement
+  }
+}
+
+pub fn Change.uses_entered_charger(self, db: State) -> Bool {
+  @now.status is not :waiting or db.chargers.get(@owner_id) == @now.statement.session.charger
+}
+
+pub fn Change.has_ended(self, now: Moment) -> Bool {
+  @now.status is not :waiting or @now.span().end <= oslo.minute_of(now)
+}
+
+// Only handing in can give a claim new minutes, and only its owner can do that.
+pub fn Change.claims_no_minute_twice(self, after: State, writer: Viewer) -> Bool {
+  @now.status is not :waiting or writer.clash(after, @now.span(), @id) is none
+}
+
+pub fn Change.is_accepted_on_true_range(self, db: State, now: Moment) -> Bool {
+  :accepted(acceptance) = @now.status else return true
+  session = @now.statement.session
+  acceptance.at == now
+    and db.prices_for(session) == acceptance.prices.map(price => some(price))
+    and acceptance.range == session.range(acceptance.prices)
+}
+
+pub fn Change.has_needed_reason(self) -> Bool {
+  needs_one = match @now.status {
+    :returned => true
+    :accepted(acceptance) => @now.statement.cost > acceptance.range.highest
+    :waiting | :withdrawn => false
+  }
+
+  not needs_one or (@now.history.last() is some(event) and not event.remark.is_blank())
+}

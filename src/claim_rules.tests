@@ -1,0 +1,105 @@
+// These tests break each rule on purpose. The mutations never do, so nothing else would notice if a
+// rule were weakened or removed.
+import server/private_rows { Private }
+import server/saved_state
+import ../share/units { Charger, Cost, Power }
+import ./roles { Role }
+import ./saved_claim { Acceptance, Statement, Status }
+import ./session { Range, Session, Span }
+
+const now = Moment.epoch() + 10h
+
+const acceptance = Acceptance {
+  at: now,
+  prices: [100, 200],
+  range: Range { lowest: 1, highest: 2 },
+}
+
+// It's for 1 kWh in two hours.
+fn handed_in(start: Int, cost: Cost = 2, power: Power = 6) -> Claim {
+  span = Span { start, end: start + 120 }
+  session = Session { span, energy: 1, charger: Charger { power, area: :no1 } }
+  moved(Claim { statement: Statement { session, cost } }, :waiting)
+}
+
+fn moved(take saved: Claim, status: Status, remark: Str = "") -> Claim {
+  saved.move_to(status, "someone", now, remark)
+  saved
+}
+
+// Ann has a claim under the id "first". Returns the rule that the edit breaks, or "".
+fn broken(first: Claim, user_id: Str, role: Role, make_edit: fn(edit State)) -> Text {
+  var before = State {}
+  before.chargers.insert("ann", Charger { power: 6, area: :no1 })
+  before.prices.insert(("no1", 0), 100)
+  before.prices.insert(("no1", 1), 200)
+  before.claims.insert("first", Private("ann", first))
+  var after = copy before, tx = saved_state.fake_tx(user_id, now, role.rank())
+  make_edit(edit after)
+  saved_state.run_rules(before, after, edit tx)
+  if tx.broken_rule is some(error) { "{error.text()}" } else { "" }
+}
+
+fn broken_by_move(was: Claim, to: Claim, user_id: Str = "kari", role: Role = :clerk) -> Text {
+  broken(was, user_id, role, db => db.claims.put("first", Private("ann", to)))
+}
+
+fn broken_by_adding(second: Claim, first: Claim = handed_in(0), user_id: Str = "ann") -> Text {
+  broken(first, user_id, :clerk, db => db.claims.put("second", Private("ann", second)))
+}
+
+test "an employee makes a claim, and a different clerk decides on it" {
+  (first, rule) = (handed_in(0), "an employee makes a claim, and a different clerk decides on it")
+  decision: Status = each(:accepted(acceptance), :returned)
+  decided = moved(first, decision, "Why")
+  expect broken_by_move(first, decided) == ""
+  expect broken_by_move(first, decided, "ann", each(:employee, :admin)) == rule
+  expect broken_by_move(first, decided, "bo", :employee) == rule
+  expect broken_by_move(first, Claim { ..decided, statement: handed_in(0, 1).statement }) == rule
+  expect broken_by_move(first, moved(first, :withdrawn)) == rule
+  expect broken_by_adding(handed_in(200), user_id: "kari") == rule
+}
+
+test "no claim is erased or given away, and its history only grows" {
+  first = handed_in(0)
+  expect broken(first, each("ann", "kari"), :admin, db => db.claims.remove("first")) != ""
+
+  taken = Private("kari", moved(first, :withdrawn))
+  expect broken(first, "kari", :admin, db => db.claims.put("first", taken)) != ""
+
+  rewritten = moved(handed_in(0, cost: 1), :waiting)
+  expect broken_by_move(first, rewritten, "ann") == "a claim's history only grows"
+}
+
+test "an accepted or withdrawn claim never changes" {
+  closed = moved(handed_in(0), each(:accepted(acceptance), :withdrawn))
+  expect broken_by_move(closed, moved(closed, :waiting), "ann")
+    == "an accepted or withdrawn claim never changes"
+}
+
+test "a session has ended, is on the entered charger, and shares no minute with another" {
+  expect broken_by_adding(handed_in(each(120, 480))) == ""
+  expect broken_by_adding(handed_in(481)).contains("hasn't ended")
+  expect broken_by_adding(handed_in(120, power: 22)).contains("the charger that a clerk entered")
+  expect broken_by_adding(handed_in(119)).contains("the same minute twice")
+  expect broken_by_adding(handed_in(119), first: moved(handed_in(0), :withdrawn)) == ""
+}
+
+test "a claim is accepted on the range that its hours' prices give" {
+  wrong = each(
+    Acceptance { ..acceptance, range: Range { lowest: 1, highest: 3 } },
+    Acceptance { ..acceptance, prices: [200, 100] },
+    Acceptance { ..acceptance, at: now - 1h },
+  )
+  expect broken_by_move(handed_in(0), moved(handed_in(0), :accepted(wrong))).contains("prices give")
+
+  unpriced = handed_in(60)
+  expect broken_by_move(unpriced, moved(unpriced, :accepted(acceptance))).contains("prices give")
+}
+
+test "a return, or an acceptance above the range, has a reason" {
+  dear = handed_in(0, cost: 2.01)
+  decision: Status = each(:accepted(acceptance), :returned)
+  expect broken_by_move(dear, moved(dear, decision, " ")).contains("has a reason")
+  expect broken_by_move(dear, moved(dear, decision, "Grid rent")) == ""
+}

@@ -1,0 +1,36 @@
+// A claim as it's saved. Its owner is the employee, and is kept beside it in `State.claims`.
+import ../share/stage { Remark, Stage }
+import ../share/units { Cost, Price }
+import ./session { Range, Session, Span }
+
+// What the employee says happened. The session has their charger as it was when they said so.
+pub data Statement { session: Session, cost: Cost }
+
+// The prices and the range are kept as the clerk saw them, since prices can be corrected later.
+pub data Acceptance { at: Moment, prices: List<Price>, range: Range }
+
+pub type Status = waiting | returned | accepted(Acceptance) | withdrawn
+
+pub table Status.stage(self) -> Stage {
+  :waiting     => :waiting
+  :returned    => :returned
+  :accepted(_) => :accepted
+  :withdrawn   => :withdrawn
+}
+
+// One step of a claim's history, with the statement as it stood afterward.
+pub data Event { at: Moment, by_id: Text, stage: Stage, statement: Statement, remark: Remark }
+
+pub data Claim { statement: Statement, status: Status = :waiting, history: List<Event> = [] }
+
+pub fn Claim.span(self) -> Span { @statement.session.span }
+
+// A withdrawn claim frees its minutes, so that they can be claimed again.
+pub fn Claim.holds_any_of(self, span: Span) -> Bool {
+  @status is not :withdrawn and @span().overlaps(span)
+}
+
+pub fn Claim.move_to(edit self, take status: Status, by_id: Str, at: Moment, remark: Remark) {
+  @history.push(Event { at, by_id, stage: status.stage(), statement: @statement, remark })
+  @status = status
+}
