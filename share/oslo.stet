@@ -69,3 +69,13 @@ pub fn day_text(day: Date) -> Text { zone.format("%a %-d %b %Y", day.start_of_da
 pub fn month_text(month: YearMonth) -> Text {
   zone.format("%B %Y", month.first_day().start_of_day())
 }
+
+// Gives "22:30 – 06:15". It names the last day too, if the clocks alone would mislead.
+pub fn clocks_text(start: Int, end: Int) -> Text {
+  last_day = if end - start >= 23 * 60 { format("%a %-d %b, ", end) } else { "" }
+  "{clock_text(start)} – {last_day}{clock_text(end)}"
+}
+
+pub fn span_text(start: Int, end: Int) -> Text {
+  "{day_text(date_at(start))}, {clocks_text(start, end)}"
+}

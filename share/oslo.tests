@@ -38,3 +38,9 @@ test "every minute around a clock change reads back from its wall time" {
     for minute in start..start + 360 { expect wall_time(minute).minute() == minute }
   }
 }
+
+test "a session of about a day or more names the day that it ended" {
+  start = utc("2027-02-26T17:00:00Z")
+  expect span_text(start, start + 13 * 60) == "Fri 26 Feb 2027, 18:00 – 07:00"
+  expect span_text(start, start + 37 * 60) == "Fri 26 Feb 2027, 18:00 – Sun 28 Feb, 07:00"
+}

@@ -42,3 +42,11 @@ pub fn power_text(power: Kw) -> Text {
 }
 
 expect [power_text(3.68), power_text(7.4), power_text(10)] == ["3.68 kW", "7.4 kW", "10 kW"]
+
+pub fn duration_text(minutes: Int) -> Text {
+  match (minutes / 60, minutes % 60) {
+    (0, rest) => "{rest} min"
+    (hours, 0) => "{hours} h"
+    (hours, rest) => "{hours} h {rest} min"
+  }
+}

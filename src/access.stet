@@ -50,3 +50,23 @@ pub fn Viewer.claims_of(self, db: State, owner_id: Str) -> List<Found> {
 pub fn Viewer.clash(self, db: State, span: Span, except_id: Str) -> Found? {
   @claims_of(db, @id).first_where(it => it.id != except_id and it.saved.holds_any_of(span))
 }
+
+// Returns why the viewer can't correct or withdraw this claim, or none if they can.
+pub fn Viewer.refusal_to_change(self, found: Found) -> Text? {
+  stage = found.saved.status.stage()
+  if found.owner_id != @id {
+    return "Only the employee who handed in a claim can change it."
+  }
+
+  if not stage.is_open() {
+    return "This claim has been {stage.name}, so it can't be changed."
+  }
+
+  none
+}
+
+pub fn Viewer.claim_to_change(self, db: State, id: Str) -> Claim {
+  found = @claim_by_id(db, id)
+  if @refusal_to_change(found) is some(reason) { fail calls.forbidden(reason) }
+  found.saved
+}

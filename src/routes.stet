@@ -4,6 +4,7 @@ import server/http
 import ./account
 import ./account_mail
 import ./chargers
+import ./claims
 import ./people
 import ./prices
 import ./reset
@@ -19,6 +20,7 @@ pub fn config() -> http.Config {
 pub fn add(edit router: backend.Router) {
   account.add_routes(edit router)
   chargers.add_routes(edit router)
+  claims.add_routes(edit router)
   people.add_routes(edit router)
   prices.add_routes(edit router)
   reset.add_routes(edit router)

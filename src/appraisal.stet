@@ -1,0 +1,53 @@
+// A session's range, with the hours behind it, as the page shows them.
+import ../share/units { Kwh, Price }
+import ./filling
+import ./saved_claim { Claim }
+import ./session { Range, Session }
+import ./state { State }
+
+// `room` is the most that the hour could take. `cheapest` and `dearest` are what it takes in each
+// way of charging, once every price is known. All three are rounded for showing.
+pub data HourLine {
+  key hour: Int,
+  minutes: Int,
+  price: Price?,
+  room: Kwh,
+  cheapest: Kwh? = none,
+  dearest: Kwh? = none,
+}
+
+// `range` is none while any hour has no price.
+pub data Appraisal { hours: List<HourLine>, range: Range? }
+
+// An accepted claim keeps the prices that it was accepted on. Any other follows the current ones.
+pub fn prices_of(db: State, saved: Claim) -> List<Price?> {
+  if saved.status is :accepted(acceptance) { return acceptance.prices.map(price => some(price)) }
+  db.prices_for(saved.statement.session)
+}
+
+pub fn range_of(db: State, saved: Claim) -> Range? {
+  if saved.status is :accepted(acceptance) { return acceptance.range }
+  saved.statement.session.range(try all_known(prices_of(db, saved)))
+}
+
+pub fn all_known(prices: [Price?]) -> List<Price>? {
+  known = prices.filter_map(price => price)
+  if known.size == prices.size { known } else { none }
+}
+
+pub fn appraise(session: Session, prices: [Price?]) -> Appraisal {
+  var hours = List<HourLine>()
+  for i, hour in session.span.hours() {
+    minutes = session.span.minutes_in(hour)
+    room = kwh_of(session.charger.power.units * minutes)
+    hours.push(HourLine { hour, minutes, price: prices[i], room })
+  }
+
+  known = all_known(prices) else return Appraisal { hours, range: none }
+  slots = session.slots(known)
+  for i, ticks in filling.cheapest(slots, session.ticks()) { hours[i].cheapest = kwh_of(ticks) }
+  for i, ticks in filling.dearest(slots, session.ticks()) { hours[i].dearest = kwh_of(ticks) }
+  Appraisal { hours, range: session.range(known) }
+}
+
+fn kwh_of(ticks: Int) -> Kwh { Kwh.units(ticks).div(60, :half_up) }

@@ -1,0 +1,73 @@
+// What an employee does with their own claims.
+import calls { Edit, Seen }
+import server/backend { Now, Tx, User }
+import server/private_rows { Private }
+import ../share/oslo { WallTime }
+import ../share/stage { Remark }
+import ../share/units { Energy }
+import ./access { Viewer }
+import ./appraisal { Appraisal }
+import ./entry { Entry }
+import ./saved_claim { Claim, Statement }
+import ./state { State }
+
+// Returns the new claim's id.
+export mutation hand_in(edit db: State, edit tx: Tx, typed: Entry, remark: Remark = "") -> Text {
+  employee = access.writer(tx)
+  var saved = Claim { statement: read_statement(db, employee, tx.now, "", typed) }
+  saved.move_to(:waiting, employee.id, tx.now, remark)
+  id = tx.new_id()
+  db.claims.insert(id, Private(employee.id, saved))
+  id
+}
+
+// Hands a waiting or returned claim in again, against the employee's charger as it is now.
+export mutation correct(
+  edit db: State,
+  edit tx: Tx,
+  id: Text,
+  change: Edit<Entry>,
+  remark: Remark = "",
+) -> Entry {
+  employee = access.writer(tx)
+  var saved = employee.claim_to_change(db, id)
+  typed = change.over(entry.entry_of(saved.statement))
+  saved.statement = read_statement(db, employee, tx.now, id, typed)
+  saved.move_to(:waiting, employee.id, tx.now, remark)
+  db.claims.put(id, Private(employee.id, saved))
+  entry.entry_of(saved.statement)
+}
+
+export mutation withdraw(edit db: State, edit tx: Tx, id: Text, seen: Seen<Entry>) {
+  employee = access.writer(tx)
+  var saved = employee.claim_to_change(db, id)
+  seen.check_unchanged(entry.entry_of(saved.statement))
+  saved.move_to(:withdrawn, employee.id, tx.now, "")
+  db.claims.put(id, Private(employee.id, saved))
+}
+
+fn read_statement(db: State, employee: Viewer, now: Moment, id: Str, typed: Entry) -> Statement {
+  Entry { plugged_in, unplugged, energy, cost } = typed
+  session = entry.read_session(db, employee, now, id, plugged_in, unplugged, energy)
+  Statement { session, cost }
+}
+
+pub type Preview = refused(Text) | possible(Appraisal)
+
+// What handing in would come to, for a form that's being filled in.
+export query preview(
+  user: User,
+  db: State,
+  now: Now,
+  id: Text,
+  plugged_in: WallTime,
+  unplugged: WallTime,
+  energy: Energy,
+) -> Preview {
+  employee = access.viewer(user)
+  session = entry.read_session(db, employee, now, id, plugged_in, unplugged, energy) catch refusal {
+    return :refused(refusal.message)
+  }
+
+  :possible(appraisal.appraise(session, db.prices_for(session)))
+}

@@ -1,0 +1,131 @@
+import tasks
+import server/scenarios { TestClient, anonymous, kill, start }
+import ../share/oslo { wall }
+import ../share/units { Cost }
+import ./account { signed_in }
+import ./chargers { driver }
+import ./main { play }
+import ./people { invited }
+import ./prices { set_prices }
+import ./session { Range }
+
+pub fn entry_for(from: Str, to: Str, energy: Energy = 10, cost: Cost = 5) -> Entry {
+  Entry { plugged_in: wall(from), unplugged: wall(to), energy, cost }
+}
+
+// At 6 kW, this night's four hours have room for 3, 6, 6 and 1.5 kWh.
+pub fn night(energy: Energy = 10, cost: Cost = 5) -> Entry {
+  entry_for("2027-02-27 22:30", "2027-02-28 01:15", energy, cost)
+}
+
+// With these, 10 kWh costs from 6 × 20 + 4 × 50 = 320 øre to 3 × 90 + 1.5 × 70 + 5.5 × 50 = 650.
+// The hours on either side would change both.
+pub fn price_the_night(clerk: TestClient) {
+  set_prices(clerk, "2027-02-27", 21, [500, 90, 20])
+  set_prices(clerk, "2027-02-28", 0, [50, 70, 1])
+}
+
+fn previewed(employee: TestClient, typed: Entry) -> Appraisal {
+  asking = Server.claims.preview("", typed.plugged_in, typed.unplugged, typed.energy)
+  :possible(found) = employee.send(asking) else panic("it was refused")
+  found
+}
+
+fn refusal_of(employee: TestClient, typed: Entry) -> Text {
+  _ = employee.send(Server.claims.hand_in(typed)) catch e { return e.message }
+  "none"
+}
+
+test "the range goes by the hours' prices in the employee's own area" with scenarios {
+  play(() => {
+    (ann, admin) = (driver("ann").0, signed_in("admin"))
+    set_prices(admin, "2027-02-27", 22, [1, 1], area: :no2)
+    set_prices(admin, "2027-02-28", 0, [1, 1], area: :no2)
+    expect previewed(ann, night()).range is none
+
+    price_the_night(admin)
+    expect previewed(ann, night()).range == Range { lowest: 3.20, highest: 6.50 }
+  })
+}
+
+test "a session that can't have happened is refused, with the reason" with scenarios {
+  play(() => {
+    (ann, _) = driver("ann")
+    expect refusal_of(ann, night(16.51)) == "At most 16.50 kWh fits in 2 h 45 min at 6 kW."
+    expect refusal_of(ann, entry_for("2027-02-27 22:30", "2027-02-27 22:30"))
+      == "This has to be after you plugged in."
+    expect refusal_of(ann, entry_for("2027-03-01 01:00", "2027-03-01 10:30"))
+      == "That time hasn't come yet in Norway."
+    expect refusal_of(ann, entry_for("2027-01-01 01:00", "2027-02-01 01:01"))
+      == "A session can last up to 31 days."
+    expect refusal_of(ann, entry_for("2026-03-29 02:30", "2026-03-29 07:00"))
+      == "The clocks skipped from 02:00 to 03:00 that night."
+    expect refusal_of(invited("bo").0, night()).starts_with("A clerk has to enter your charger")
+    expect anonymous().send(Server.claims.hand_in(night())) fails e and e.kind is :signed_out
+    expect refusal_of(ann, night(16.5)) == "none"
+  })
+}
+
+test "a night when the clocks change is an hour shorter or longer" with scenarios {
+  play(() => {
+    (ann, _) = driver("ann")
+    expect refusal_of(ann, entry_for("2026-03-29 00:00", "2026-03-29 06:00", 99))
+      == "At most 30.00 kWh fits in 5 h at 6 kW."
+    expect refusal_of(ann, entry_for("2026-10-25 00:00", "2026-10-25 06:00", 99))
+      == "At most 42.00 kWh fits in 7 h at 6 kW."
+  })
+}
+
+test "no minute is claimed twice, until the first claim is withdrawn" with scenarios {
+  play(() => {
+    ((ann, _), (bo, _)) = (driver("ann"), driver("bo"))
+    id = ann.send(Server.claims.hand_in(night()))
+    overlapping = entry_for("2027-02-27 19:00", "2027-02-27 22:31")
+    expect refusal_of(ann, overlapping)
+      == "You've already claimed for Sat 27 Feb 2027, 22:30 – 01:15, which overlaps this."
+    expect refusal_of(ann, entry_for("2027-02-28 01:15", "2027-02-28 06:00")) == "none"
+    expect refusal_of(bo, night()) == "none"
+
+    _ = ann.send(Server.claims.correct(id, Edit.of(night(), night(12))))
+    expect ann.send(Server.claims.withdraw(id, Seen.of(night()))) fails e
+      and e.code == "changed_elsewhere"
+    ann.send(Server.claims.withdraw(id, Seen.of(night(12))))
+    expect refusal_of(ann, overlapping) == "none"
+    expect ann.send(Server.claims.correct(id, Edit.of(night(12), night()))) fails e
+      and e.message == "This claim has been withdrawn, so it can't be changed."
+  })
+}
+
+test "of the same night sent from four devices at once, just one is saved" with scenarios {
+  play(() => {
+    (ann, _) = driver("ann")
+    simulate(only: [], () => {
+      replies = tasks.map_index(4, _ => ann.post_call(Server.claims.hand_in(night())))
+      expect replies.count(reply => reply.status() == 200) == 1
+      expect replies.count(reply => reply.contains("You've already claimed")) == 3
+    })
+  })
+}
+
+test "a claim that's sent again after a crash is the same claim" with scenarios {
+  play(() => {
+    same_call = driver("ann").0.with_header("idempotency-key", "first-night")
+    id = same_call.send(Server.claims.hand_in(night()))
+    kill()
+    start([])
+    expect same_call.send(Server.claims.hand_in(night())) == id
+  })
+}
+
+test "only its owner can correct or withdraw a claim" with scenarios {
+  play(() => {
+    ((ann, _), (bo, _), admin) = (driver("ann"), driver("bo"), signed_in("admin"))
+    id = ann.send(Server.claims.hand_in(night()))
+    correcting = Server.claims.correct(id, Edit.of(night(), night(cost: 1)))
+    withdrawing = Server.claims.withdraw(id, Seen.of(night()))
+    expect bo.send(correcting) fails e and e.kind is :not_found
+    expect bo.send(withdrawing) fails e and e.kind is :not_found
+    expect admin.send(correcting) fails e and e.kind is :forbidden
+    expect admin.send(withdrawing) fails e and e.kind is :forbidden
+  })
+}

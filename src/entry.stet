@@ -1,0 +1,66 @@
+// Turns what an employee typed into a session, or says what's wrong with it.
+import calls
+import ../share/oslo { WallTime }
+import ../share/units { Cost, Energy, duration_text, power_text }
+import ./access { Viewer }
+import ./saved_claim { Statement }
+import ./session { Session, Span, max_days }
+import ./state { State }
+
+pub data Entry { plugged_in: WallTime, unplugged: WallTime, energy: Energy, cost: Cost }
+
+pub fn entry_of(statement: Statement) -> Entry {
+  Session { span, energy, .. } = statement.session
+  (plugged_in, unplugged) = (oslo.wall_time(span.start), oslo.wall_time(span.end))
+  Entry { plugged_in, unplugged, energy, cost: statement.cost }
+}
+
+// `claim_id` is the claim that's being corrected, or "" for a new one.
+pub fn read_session(
+  db: State,
+  employee: Viewer,
+  now: Moment,
+  claim_id: Str,
+  plugged_in: WallTime,
+  unplugged: WallTime,
+  energy: Energy,
+) -> Session {
+  charger = db.chargers.get(employee.id)
+    else fail calls.invalid("A clerk has to enter your charger before you can hand in a claim.")
+  span = read_span(plugged_in, unplugged, now)
+  if employee.clash(db, span, claim_id) is some(other) {
+    (start, end) = (other.saved.span().start, other.saved.span().end)
+    fail calls.invalid(
+      "You've already claimed for {oslo.span_text(start, end)}, which overlaps this."
+    )
+  }
+
+  session.fitting(span, energy, charger) else {
+    limit = "{span.capacity(charger.power)} kWh"
+    length = "{duration_text(span.minutes())} at {power_text(charger.power)}"
+    fail calls.invalid("At most {limit} fits in {length}.", field: "energy")
+  }
+}
+
+fn read_span(plugged_in: WallTime, unplugged: WallTime, now: Moment) -> Span {
+  start = read_minute(plugged_in, "plugged_in.time")
+  end = read_minute(unplugged, "unplugged.time")
+  if end <= start {
+    fail calls.invalid("This has to be after you plugged in.", field: "unplugged.time")
+  }
+
+  if end > oslo.minute_of(now) {
+    fail calls.invalid("That time hasn't come yet in Norway.", field: "unplugged.time")
+  }
+
+  if end - start > max_days * 24 * 60 {
+    fail calls.invalid("A session can last up to {max_days} days.", field: "unplugged.day")
+  }
+
+  Span { start, end }
+}
+
+fn read_minute(wall: WallTime, field: Str) -> Int {
+  wall.minute()
+    else fail calls.invalid("The clocks skipped from 02:00 to 03:00 that night.", field: field)
+}
