@@ -50,3 +50,8 @@ pub fn duration_text(minutes: Int) -> Text {
     (hours, rest) => "{hours} h {rest} min"
   }
 }
+
+// Groups the thousands by a space, since a Norwegian would read a comma as the decimal mark.
+pub fn kroner_text(amount: Kroner) -> Text { "{"{amount}".with_commas().replace(",", " ")} kr" }
+
+expect kroner_text(12_345.6) == "12 345.60 kr"

@@ -3,6 +3,8 @@
 /* The blue of a winter night. The build works out the page's other colors from it. */
 @palette { color: #2447a8; gray: cool }
 
+:root { --cheap: #14a394; --dear: #f08c1c }
+
 .account-link { color: inherit; text-decoration: none; flex-wrap: nowrap }
 .short-form { max-width: 28rem }
 .back-link { display: flex; align-items: center; gap: .25rem; width: fit-content; text-decoration: none }
@@ -11,6 +13,11 @@
 .pasted { min-height: 10rem; max-height: 40vh; font-variant-numeric: tabular-nums }
 .hour-grid { display: grid; grid-template-columns: repeat(6, minmax(0, 1fr)); gap: .75rem; align-items: end }
 @media (width < 40rem) { .hour-grid { grid-template-columns: repeat(3, minmax(0, 1fr)) } }
+
+/* Tables of claims */
+.session-cell, .session-cell * { text-align: start }
+.session-cell small { display: block }
+.range-cell { display: grid; gap: .3rem; min-width: 10rem; padding-bottom: .25rem; text-align: center }
 
 /* Signing in */
 .lobby { max-width: 28rem; padding-top: 12vh }

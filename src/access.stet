@@ -16,13 +16,15 @@ pub fn viewer(user: User) -> Viewer { Viewer { id: user.id, is_clerk: roles.is_c
 // The one that a change is being made for.
 pub fn writer(tx: Tx) -> Viewer { Viewer { id: tx.user_id, is_clerk: roles.is_clerk(tx.role) } }
 
+pub fn Viewer.may_see(self, employee_id: Str) -> Bool { @is_clerk or employee_id == @id }
+
 // Returns none unless the claim is the viewer's own, or they're a clerk.
 pub fn Viewer.read(self, stored: Private<Claim>) -> read Claim? {
   from stored
 
   claim (result is not none) == (stored.owner == @id or @is_clerk)
 
-  stored.read(private_rows.read_as(if @is_clerk { stored.owner } else { @id }))
+  stored.read(private_rows.read_as(if @may_see(stored.owner) { stored.owner } else { @id }))
 }
 
 // A claim that the viewer may see.

@@ -1,7 +1,10 @@
+import calls { Edit, Seen }
 import server/access_test { Customer }
-import server/scenarios { anonymous }
+import server/scenarios { TestClient, anonymous }
 import server/two_worlds
 import ./account { signed_in }
+import ./chargers { driver }
+import ./claims { entry_for, night }
 import ./main { play }
 import ./people { invited }
 
@@ -36,10 +39,11 @@ const only_for_admins = """
 // This is called for each of two users, on one server. If the test can't make an export work, it
 // prints a line to add here, and a release waits for that.
 fn set_up_users(name: Str) -> Customer {
-  (user, signed_out, admin) = (invited(name).0, invited("old-{name}").0, signed_in("admin"))
+  (user, signed_out, admin) = (driver(name).0, invited("old-{name}").0, signed_in("admin"))
   expect signed_out.post("/_calls/sign_out", "").status() == 204
   ((clerk, _), (leaver, leaver_id)) =
     (invited("clerk-{name}", :clerk), invited("left-{name}", :clerk))
+  make_claims(user, name)
   Customer {
     people: [user],
     staff: [copy admin, copy clerk],  // They may see every user's data.
@@ -49,4 +53,16 @@ fn set_up_users(name: Str) -> Customer {
     refused: [(signed_out, "/_calls/account/me"), (clerk, only_for_admins)],
     leavers: [(leaver, admin.new_call(Server.people.set_disabled(leaver_id, true)))],
   }
+}
+
+// The test can't make up a time of day, so this sends each call that needs one.
+fn make_claims(employee: TestClient, name: Str) {
+  typed = night()
+  _ = employee.send(Server.claims.preview("", typed.plugged_in, typed.unplugged, typed.energy))
+  id = employee.send(Server.claims.hand_in(typed, "From {name}"))
+  _ = employee.send(Server.claims.correct(id, Edit.of(typed, typed), "Again from {name}"))
+
+  mistake = entry_for("2027-02-01 20:00", "2027-02-02 06:00")
+  mistake_id = employee.send(Server.claims.hand_in(mistake, "A mistake of {name}'s"))
+  employee.send(Server.claims.withdraw(mistake_id, Seen.of(mistake)))
 }

@@ -1,8 +1,9 @@
 // A session's range, with the hours behind it, as the page shows them.
+import ../share/range { Range }
 import ../share/units { Kwh, Price }
 import ./filling
 import ./saved_claim { Claim }
-import ./session { Range, Session }
+import ./session { Session }
 import ./state { State }
 
 // `room` is the most that the hour could take. `cheapest` and `dearest` are what it takes in each

@@ -2,10 +2,11 @@
 // rule were weakened or removed.
 import server/private_rows { Private }
 import server/saved_state
+import ../share/range { Range }
 import ../share/units { Charger, Cost, Power }
 import ./roles { Role }
 import ./saved_claim { Acceptance, Statement, Status }
-import ./session { Range, Session, Span }
+import ./session { Session, Span }
 
 const now = Moment.epoch() + 10h
 

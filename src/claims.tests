@@ -1,13 +1,13 @@
 import tasks
 import server/scenarios { TestClient, anonymous, kill, start }
 import ../share/oslo { wall }
+import ../share/range { Range }
 import ../share/units { Cost }
 import ./account { signed_in }
 import ./chargers { driver }
 import ./main { play }
 import ./people { invited }
 import ./prices { set_prices }
-import ./session { Range }
 
 pub fn entry_for(from: Str, to: Str, energy: Energy = 10, cost: Cost = 5) -> Entry {
   Entry { plugged_in: wall(from), unplugged: wall(to), energy, cost }

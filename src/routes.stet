@@ -4,6 +4,7 @@ import server/http
 import ./account
 import ./account_mail
 import ./chargers
+import ./claim_lists
 import ./claims
 import ./people
 import ./prices
@@ -20,6 +21,7 @@ pub fn config() -> http.Config {
 pub fn add(edit router: backend.Router) {
   account.add_routes(edit router)
   chargers.add_routes(edit router)
+  claim_lists.add_routes(edit router)
   claims.add_routes(edit router)
   people.add_routes(edit router)
   prices.add_routes(edit router)

@@ -1,7 +1,8 @@
 // A claim as it's saved. Its owner is the employee, and is kept beside it in `State.claims`.
+import ../share/range { Range }
 import ../share/stage { Remark, Stage }
 import ../share/units { Cost, Price }
-import ./session { Range, Session, Span }
+import ./session { Session, Span }
 
 // What the employee says happened. The session has their charger as it was when they said so.
 pub data Statement { session: Session, cost: Cost }

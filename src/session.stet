@@ -2,6 +2,7 @@
 //
 // To keep part of an hour exact, energy is counted here in *ticks*. A tick is what a hundredth of a
 // kW gives in a minute. Costs are only rounded at the very end.
+import ../share/range { Range }
 import ../share/units { Charger, Energy, Kroner, Kwh, Power, Price }
 import ./filling
 import ./filling { Slot }
@@ -89,8 +90,6 @@ pub fn Session.slots(self, prices: [Price]) -> List<Slot> {
   slots
 }
 
-pub data Range { lowest: Kroner, highest: Kroner }
-
 // Rounds outward to whole øre, so that an honest claim is inside however it was rounded.
 pub fn Session.range(self, prices: [Price]) -> Range {
   require prices.size == @span.hour_count()
@@ -121,13 +120,4 @@ pub fn Session.range(self, prices: [Price]) -> Range {
     lowest: Kroner.units(least.floor_div(cost_units_per_ore)),
     highest: Kroner.units(most.ceil_div(cost_units_per_ore)),
   }
-}
-
-pub type Standing = below | within | above
-
-pub fn Range.standing_of(self, cost: Kroner) -> Standing {
-  claim (result == :within) == (@lowest <= cost <= @highest)
-  claim (result == :above) == (cost > @highest)
-
-  if cost > @highest { :above } else if cost < @lowest { :below } else { :within }
 }

@@ -34,12 +34,6 @@ test "the longest, strongest and dearest session doesn't overflow" {
   expect range == Range { lowest: 1_000_000, highest: 1_000_000 }
 }
 
-test "both ends of a range are within it" {
-  range = Range { lowest: 3.20, highest: 6.50 }
-  costs: List<Kroner> = [3.19, 3.20, 6.50, 6.51]
-  expect costs.map(cost => range.standing_of(cost)) == [:below, :within, :within, :above]
-}
-
 // The model knows nothing of slots. A 6 kW charger gives 0.1 kWh a minute, so it lists each
 // minute's price, and charges for whole minutes from one end of that list.
 test "the range matches charging minute by minute" (

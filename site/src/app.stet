@@ -5,6 +5,7 @@ import ./layout { Lobby, Shell }
 import ./account_screen
 import ./chargers_screen
 import ./day_prices_screen
+import ./ledger_screens
 import ./people_screen
 import ./prices_screen
 import ./reset_screens

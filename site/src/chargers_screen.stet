@@ -29,7 +29,7 @@ view ChargersScreen() at "/chargers" in Shell {
   <data_table.Table table={@table} label="Chargers">
     view cell(employee, field) {
       match (field, employee.charger) {
-        ("name", _) => "{employee.name}"
+        ("name", _) => <a href="/chargers/{employee.id}">{employee.name}</a>
         ("actions", _) => <ChangeButton employee={employee} on.click={@open_id = employee.id}/>
         ("charger.power", some(charger)) => "{power_text(charger.power)}"
         ("charger.area", some(charger)) => "{charger.area.label()}"

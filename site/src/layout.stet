@@ -41,6 +41,7 @@ pub view Shell(children: view()) in Layout {
     <header>
       <a class="brand" href="/"><Icon name={icons.plug_zap}/>"Home Charging"</a>
       <nav>
+        <NavLink section="claims"><Icon name={icons.receipt_text}/>"My claims"</NavLink>
         <NavLink section="prices"><Icon name={icons.chart_column}/>"Prices"</NavLink>
         if @me.is_clerk {
           <NavLink section="chargers"><Icon name={icons.plug}/>"Chargers"</NavLink>

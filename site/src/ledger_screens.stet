@@ -1,0 +1,79 @@
+// One employee's claims, as they see them and as a clerk does.
+import icons { Icon }
+import extra/data_table
+import ../../share/oslo
+import ../../share/units { kroner_text }
+import ../../src/claim_lists { ClaimRow, Ledger }
+import ./claim_cells { ClaimCell, session_columns }
+import ./layout { BackLink, Shell }
+
+view MyClaims() at "/claims" in Shell {
+  live ledger = await Server.claim_lists.ledger(none)
+
+  <title>"My claims"</title>
+  <header>
+    <hgroup>
+      <h1>"My claims"</h1>
+      if @ledger.charger is some(charger) { <p>"Your charger: {charger.label()}"</p> }
+    </hgroup>
+  </header>
+  if @ledger.charger is none {
+    <p class="alert">"A clerk has to enter your charger before you can hand in a claim."</p>
+  }
+  for row in @ledger.rows if row.stage is :returned {
+    <p class="alert warning">
+      <span>
+        "Your claim for "
+        <a href="/claims/{row.id}">{oslo.span_text(row.start, row.end)}</a>
+        " was returned. Correct it or withdraw it."
+      </span>
+    </p>
+  }
+  <LedgerBody ledger={@ledger}/>
+}
+
+view TheirClaims(id: Text) at "/chargers/{id}" in Shell {
+  live ledger = await Server.claim_lists.ledger(id)
+
+  <title>"{@ledger.name}'s claims"</title>
+  <BackLink href="/chargers">"All chargers"</BackLink>
+  <header>
+    <hgroup>
+      <h1>"{@ledger.name}'s claims"</h1>
+      if @ledger.charger is some(charger) { <p>"Charger: {charger.label()}"</p> }
+    </hgroup>
+  </header>
+  <LedgerBody ledger={@ledger}/>
+}
+
+view LedgerBody(ledger: Ledger) {
+  live columns = session_columns + [data_table.column("stage", "Status")]
+  live table = data_table.table(ledger.rows, row => row.id, @columns, default_sort: "-start")
+  live month = ledger.today.year_month()
+
+  if ledger.rows.is_empty() {
+    <div class="empty"><Icon name={icons.battery_charging}/><p>"There are no claims yet."</p></div>
+  } else {
+    <dl class="stats">
+      <Total label="Waiting for a clerk" rows={ledger.rows.filter(row => row.stage is :waiting)}/>
+      <Total
+        label="Accepted in {oslo.month_text(@month)}"
+        rows={ledger.rows.filter(row => row.accepted_on?.year_month() == @month)}
+      />
+      <Total
+        label="Accepted in {@month.year}"
+        rows={ledger.rows.filter(row => row.accepted_on?.year == @month.year)}
+      />
+    </dl>
+    <data_table.Table table={@table} label="Claims" cell={ClaimCell}/>
+    <data_table.Footer table={@table}/>
+  }
+}
+
+view Total(label: Str, rows: List<ClaimRow>) {
+  <div>
+    <dt>{label}</dt>
+    <dd>{kroner_text(rows.sum(row => row.cost))}</dd>
+    <dd>"{rows.size.with_noun("claim", "claims")}, {rows.sum(row => row.energy)} kWh"</dd>
+  </div>
+}

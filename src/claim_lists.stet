@@ -1,0 +1,63 @@
+// Claims as rows of a list.
+import calls
+import fields
+import time { Date }
+import server/backend { Now, User }
+import ../share/oslo
+import ../share/range { Range, Standing, standing_of }
+import ../share/stage { Stage }
+import ../share/units { Charger, Kroner, Kwh }
+import ./access { Found }
+import ./account
+import ./appraisal
+import ./state { State }
+
+// `start` and `end` are minutes, as in share/oslo.stet.
+pub data ClaimRow {
+  key id: Text,
+  employee_id: Text,
+  employee: Text,
+  start: Int,
+  end: Int,
+  energy: Kwh,
+  cost: Kroner,
+  range: Range?,
+  standing: Standing,
+  stage: Stage,
+  accepted_on: Date?,
+}
+
+pub ClaimRow is fields.Fields
+
+pub fn row_of(db: State, found: Found) -> ClaimRow {
+  Found { id, owner_id, saved } = found
+  range = appraisal.range_of(db, saved)
+  ClaimRow {
+    id,
+    employee_id: owner_id,
+    employee: account.name_of(db, owner_id),
+    start: saved.span().start,
+    end: saved.span().end,
+    energy: saved.statement.session.energy,
+    cost: saved.statement.cost,
+    range,
+    standing: standing_of(saved.statement.cost, range),
+    stage: saved.status.stage(),
+    accepted_on: if saved.status is :accepted(it) { oslo.date_of(it.at) } else { none },
+  }
+}
+
+pub data Ledger { name: Text, charger: Charger?, today: Date, rows: List<ClaimRow> }
+
+// One employee's claims. With no id, they're the user's own.
+export query ledger(user: User, db: State, now: Now, employee_id: Text?) -> Ledger {
+  viewer = access.viewer(user)
+  id = employee_id else viewer.id
+  if not viewer.may_see(id) or not db.names.has(id) { fail calls.not_found() }
+  Ledger {
+    name: account.name_of(db, id),
+    charger: db.chargers.get(id),
+    today: oslo.date_of(now),
+    rows: viewer.claims_of(db, id).map(found => row_of(db, found)),
+  }
+}

@@ -1,0 +1,44 @@
+import calls { Seen }
+import test_tabs { css }
+import server/scenarios
+import ./account { signed_in }
+import ./chargers { driver }
+import ./claims { entry_for, night, price_the_night }
+import ./main { play }
+import ./people { invited }
+
+test "an employee sees their own claims, newest first, and what's waiting"
+    with scenarios, test_tabs {
+  play(() => {
+    ((ann, _), (bo, _)) = (driver("ann"), driver("bo"))
+    price_the_night(signed_in("admin"))
+    mistake = entry_for("2027-02-01 20:00", "2027-02-02 06:00", 30, 20)
+    _ = ann.send(Server.claims.hand_in(night(10, 4.30)))
+    ann.send(Server.claims.withdraw(ann.send(Server.claims.hand_in(mistake)), Seen.of(mistake)))
+    _ = ann.send(Server.claims.hand_in(entry_for("2027-02-28 22:00", "2027-03-01 06:00", 2.5, 1)))
+    _ = bo.send(Server.claims.hand_in(night(7, 7)))
+
+    tab = ann.open_tab("/claims")
+    expect tab.texts(css("tbody a")) == ["Sun 28 Feb 2027", "Sat 27 Feb 2027", "Mon 1 Feb 2027"]
+    expect tab.texts(css("tbody .status")) == ["Waiting", "Waiting", "Withdrawn"]
+    expect tab.texts(css("tbody tr:nth-child(2) td"))[1..4]
+      == ["10.00 kWh", "4.30 kr", "3.20 – 6.50 kr"]
+    expect tab.attribute(css(".marker"), "style") == "left: 40%;"
+    expect tab.texts(css(".stats dd"))[..2] == ["5.30 kr", "2 claims, 12.50 kWh"]
+  })
+}
+
+test "a clerk can open an employee's claims, and a colleague can't" with scenarios, test_tabs {
+  play(() => {
+    ((ann, ann_id), (bo, _)) = (driver("ann"), invited("bo"))
+    _ = ann.send(Server.claims.hand_in(night()))
+    office = signed_in("admin").open_tab("/chargers")
+    office.click("ann")
+    expect office.is_visible("ann's claims") and office.is_visible("22:30 – 01:15")
+
+    expect bo.send(Server.claim_lists.ledger(ann_id)) fails e and e.kind is :not_found
+    home = bo.open_tab("/claims")
+    expect home.is_visible("There are no claims yet.")
+    expect home.is_visible("A clerk has to enter your charger before you can hand in a claim.")
+  })
+}
