@@ -6,6 +6,8 @@
 :root { --cheap: #14a394; --dear: #f08c1c }
 
 .account-link { color: inherit; text-decoration: none; flex-wrap: nowrap }
+.with-aside { display: grid; grid-template-columns: minmax(0, 1fr) 21rem; gap: 1.5rem; align-items: start }
+@media (width < 56rem) { .with-aside { grid-template-columns: minmax(0, 1fr) } }
 .short-form { max-width: 28rem }
 .back-link { display: flex; align-items: center; gap: .25rem; width: fit-content; text-decoration: none }
 .month-picker { flex-wrap: nowrap }

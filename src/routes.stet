@@ -5,6 +5,7 @@ import ./account
 import ./account_mail
 import ./chargers
 import ./claim_lists
+import ./claim_page
 import ./claims
 import ./people
 import ./prices
@@ -22,6 +23,7 @@ pub fn add(edit router: backend.Router) {
   account.add_routes(edit router)
   chargers.add_routes(edit router)
   claim_lists.add_routes(edit router)
+  claim_page.add_routes(edit router)
   claims.add_routes(edit router)
   people.add_routes(edit router)
   prices.add_routes(edit router)

@@ -4,6 +4,7 @@ import site
 import ./layout { Lobby, Shell }
 import ./account_screen
 import ./chargers_screen
+import ./claim_screen
 import ./day_prices_screen
 import ./ledger_screens
 import ./people_screen

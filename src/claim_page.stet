@@ -1,0 +1,64 @@
+// One claim, with all that's behind it.
+import server/backend { User }
+import ../share/stage { Stage }
+import ../share/units { Charger, Kroner, Kwh }
+import ./access
+import ./account
+import ./appraisal { Appraisal }
+import ./claim_lists { ClaimRow }
+import ./entry { Entry }
+import ./saved_claim { Event }
+import ./state { State }
+
+// A step in a claim's history, and what the claim said afterward.
+pub data Step {
+  at: Moment,
+  by_name: Text,
+  stage: Stage,
+  start: Int,
+  end: Int,
+  energy: Kwh,
+  cost: Kroner,
+  remark: Text,
+}
+
+pub data ClaimPage {
+  row: ClaimRow,
+  entry: Entry,
+  charger: Charger,  // as it was when the claim was handed in
+  charger_now: Charger?,
+  appraisal: Appraisal,
+  history: List<Step>,
+  is_own: Bool,
+  refusal_to_change: Text?,
+}
+
+export query open(user: User, db: State, id: Text) -> ClaimPage {
+  viewer = access.viewer(user)
+  found = viewer.claim_by_id(db, id)
+  statement = found.saved.statement
+  ClaimPage {
+    row: claim_lists.row_of(db, found),
+    entry: entry.entry_of(statement),
+    charger: statement.session.charger,
+    charger_now: db.chargers.get(found.owner_id),
+    appraisal: appraisal.appraise(statement.session, appraisal.prices_of(db, found.saved)),
+    history: found.saved.history.map(event => step_of(db, event)),
+    is_own: found.owner_id == viewer.id,
+    refusal_to_change: viewer.refusal_to_change(found),
+  }
+}
+
+fn step_of(db: State, event: Event) -> Step {
+  session = event.statement.session
+  Step {
+    at: event.at,
+    by_name: account.name_of(db, event.by_id),
+    stage: event.stage,
+    start: session.span.start,
+    end: session.span.end,
+    energy: session.energy,
+    cost: event.statement.cost,
+    remark: event.remark,
+  }
+}
