@@ -7,7 +7,9 @@
 
 .account-link { color: inherit; text-decoration: none; flex-wrap: nowrap }
 .with-aside { display: grid; grid-template-columns: minmax(0, 1fr) 21rem; gap: 1.5rem; align-items: start }
-@media (width < 56rem) { .with-aside { grid-template-columns: minmax(0, 1fr) } }
+.with-form { display: grid; grid-template-columns: 24rem minmax(0, 1fr); gap: 1.5rem; align-items: start }
+.pair { display: grid; grid-template-columns: repeat(2, minmax(0, 1fr)); gap: .75rem }
+@media (width < 56rem) { .with-aside, .with-form { grid-template-columns: minmax(0, 1fr) } }
 .short-form { max-width: 28rem }
 .back-link { display: flex; align-items: center; gap: .25rem; width: fit-content; text-decoration: none }
 .month-picker { flex-wrap: nowrap }

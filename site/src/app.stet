@@ -6,6 +6,7 @@ import ./account_screen
 import ./chargers_screen
 import ./claim_screen
 import ./day_prices_screen
+import ./entry_screens
 import ./ledger_screens
 import ./people_screen
 import ./prices_screen

@@ -64,6 +64,13 @@ view OwnerButtons(page: ClaimPage) {
   >
     "Withdraw"
   </button>
+  <a
+    class="button"
+    class.primary={page.row.stage is :returned}
+    href="/claims/{page.row.id}/correct"
+  >
+    "Correct"
+  </a>
 }
 
 view Facts(page: ClaimPage) {

@@ -16,6 +16,9 @@ view MyClaims() at "/claims" in Shell {
       <h1>"My claims"</h1>
       if @ledger.charger is some(charger) { <p>"Your charger: {charger.label()}"</p> }
     </hgroup>
+    if @ledger.charger is not none {
+      <a class="button primary" href="/claims/new"><Icon name={icons.plus}/>"New claim"</a>
+    }
   </header>
   if @ledger.charger is none {
     <p class="alert">"A clerk has to enter your charger before you can hand in a claim."</p>

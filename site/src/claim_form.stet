@@ -1,0 +1,87 @@
+// The fields of a claim, and the range that they come to as they're filled in.
+import calls
+import editing { Draft }
+import icons { Icon }
+import ../../share/oslo { WallTime }
+import ../../share/units { Energy, Kroner }
+import ../../src/claims
+import ../../src/entry { Entry }
+import ./appraisal_views { NightChart, RangeSummary }
+import ./layout { Field }
+
+pub view EntryFields(edit draft: Draft<Entry>, remark_label: Str, on.change_first_day) {
+  <WallTimeFields
+    label="Plugged in"
+    wall={edit @draft.plugged_in}
+    on.change_day={on.change_first_day()}
+  />
+  <WallTimeFields label="Unplugged" wall={edit @draft.unplugged} on.change_day={}/>
+  <div class="pair">
+    <Field label="Energy (kWh)" inputmode="decimal" value={edit @draft.energy} required/>
+    <Field label="Cost (kr)" inputmode="decimal" value={edit @draft.cost} required/>
+  </div>
+  <label>{remark_label} <textarea name="remark"></textarea></label>
+}
+
+view WallTimeFields(label: Str, edit wall: Draft<WallTime>, on.change_day) {
+  <div class="pair">
+    <Field
+      label="{label} on"
+      type="date"
+      value={edit @wall.day}
+      required
+      on.change={on.change_day()}
+    />
+    <Field label="{label} at" type="time" value={edit @wall.time} required/>
+  </div>
+  if @wall.value() is some(typed) and typed.happened_twice() {
+    <label>
+      <input type="checkbox" checked={edit @wall.is_repeat}/>
+      "{label} after the clocks went back"
+    </label>
+  }
+}
+
+// `id` is the claim that's being corrected, or "" for a new one.
+pub view EntryPreview(id: Text, draft: Draft<Entry>) {
+  <div class="card stack preview">
+    if draft.plugged_in.value() is some(plugged_in)
+        and draft.unplugged.value() is some(unplugged)
+        and draft.energy.value() is some(energy) {
+      <Answer
+        id={id}
+        plugged_in={plugged_in}
+        unplugged={unplugged}
+        energy={energy}
+        cost={draft.cost.value()}
+      />
+    } else {
+      <div class="empty">
+        <Icon name={icons.moon_star}/>
+        <p>"Fill in the times and the energy to see what the session can have cost."</p>
+      </div>
+    }
+  </div>
+}
+
+view Answer(id: Text, plugged_in: WallTime, unplugged: WallTime, energy: Energy, cost: Kroner?) {
+  live latest = Server.claims.preview(id, plugged_in, unplugged, energy)
+  live preview = calls.keep_previous(@latest)
+
+  <div class="stack" aria-busy={@preview.is_stale}>
+    match @preview.value {
+      none => <div class="skeleton"></div>
+      some(:refused(reason)) => <p class="alert danger" role="status">{reason}</p>
+      some(:possible(found)) => {
+        if found.range is some(range) {
+          <RangeSummary range={range} cost={cost}/>
+        } else {
+          <p class="alert">
+            "Some of these hours have no price yet. You can hand the claim in now, and a clerk will enter them."
+          </p>
+        }
+        <NightChart hours={found.hours}/>
+      }
+    }
+  </div>
+}

@@ -1,0 +1,95 @@
+// Where an employee hands in a claim, or corrects one.
+import editing { Draft }
+import router
+import time { Date }
+import widgets/toasts
+import ../../share/oslo { Day }
+import ../../src/claim_page { ClaimPage }
+import ../../src/claims
+import ../../src/entry { Entry }
+import ./claim_form { EntryFields, EntryPreview }
+import ./layout { BackLink, Shell }
+
+// Most sessions run through one night.
+fn suggest_night(edit draft: Draft<Entry>, evening: Date?) {
+  date = evening else return
+  if Day.of(date) is some(first) { draft.plugged_in.day.set(first) }
+  if date.plus_days(1) is some(next) and Day.of(next) is some(last) {
+    draft.unplugged.day.set(last)
+  }
+}
+
+view NewClaim() at "/claims/new" in Shell {
+  var last_night = oslo.date_of(Clock.now()).plus_days(-1)
+  var draft = Draft<Entry>.blank().preset((edit new) => suggest_night(edit new, @last_night))
+
+  <title>"New claim"</title>
+  <BackLink href="/claims">"My claims"</BackLink>
+  <header>
+    <hgroup>
+      <h1>"New claim"</h1><p>"Use the figures from your charger's app, in Norwegian time."</p>
+    </hgroup>
+  </header>
+  <div class="with-form">
+    <form
+      class="card"
+      edits={edit @draft}
+      key={1}
+      on.submit={
+        _ = await Server.claims.hand_in(form)
+        form.reset()
+        toasts.show("Your claim has been handed in.", kind: :success)
+        router.push("/claims")
+      }
+    >
+      <EntryFields
+        draft={edit @draft}
+        remark_label="Comment (optional)"
+        on.change_first_day={suggest_night(edit @draft, @draft.plugged_in.day.value())}
+      />
+      <footer><button class="primary">"Hand in"</button></footer>
+    </form>
+    <EntryPreview id="" draft={@draft}/>
+  </div>
+}
+
+view CorrectClaim(id: Text) at "/claims/{id}/correct" in Shell {
+  live page = await Server.claim_page.open(id)
+
+  <title>"Correct a claim"</title>
+  <BackLink href="/claims/{id}">"The claim"</BackLink>
+  <h1>"Correct a claim"</h1>
+  if @page.refusal_to_change is some(reason) {
+    <p class="alert warning">{reason}</p>
+  } else {
+    if @page.history.last() is some(step) and step.stage is :returned {
+      <p class="alert warning">"{step.by_name} returned it: {step.remark}"</p>
+    }
+    <Correction page={@page}/>
+  }
+}
+
+view Correction(page: ClaimPage) {
+  live id = page.row.id
+  var draft = Draft.of(page.entry)
+
+  <div class="with-form">
+    <form
+      class="card"
+      edits={edit @draft}
+      key={@id}
+      on.submit={
+        await Server.claims.correct(@id, form)
+        toasts.show("Your claim has been handed in again.", kind: :success)
+        router.push("/claims/{@id}")
+      }
+    >
+      <EntryFields draft={edit @draft} remark_label="Reply (optional)" on.change_first_day={}/>
+      <footer>
+        <button type="button" on.click={router.push("/claims/{@id}")}>"Cancel"</button>
+        <button class="primary">"Hand in again"</button>
+      </footer>
+    </form>
+    <EntryPreview id={@id} draft={@draft}/>
+  </div>
+}

@@ -1,0 +1,102 @@
+// The form for a claim, through the page.
+import test_tabs { BrowserTab, css, open_blank_tab }
+import server/scenarios { wait }
+import ./account { sign_in_by_form, signed_in }
+import ./chargers { driver }
+import ./claims { night, price_the_night }
+import ./main { play }
+import ./claim_lists
+
+// Choosing the evening's date also sets the morning's.
+fn type_night(tab: BrowserTab, energy: Str, cost: Str) {
+  tab.type("Plugged in on", "2027-02-27")
+  tab.type("Plugged in at", "22:30")
+  tab.type("Unplugged at", "01:15")
+  tab.type("Energy (kWh)", energy)
+  tab.type("Cost (kr)", cost)
+}
+
+test "an employee sees the range as they type, even from abroad, and hands in"
+    with scenarios, test_tabs {
+  play(() => {
+    price_the_night(signed_in("admin"))
+    (_, tab) = (driver("ann"), open_blank_tab())
+    tab.set_time_zone("America/Los_Angeles")
+    tab.set_language("nb-NO")
+    tab.visit("/claims")
+    sign_in_by_form(tab, "ann", "a-password")
+    tab.click("New claim")
+    expect tab.value("Plugged in on") == "2027-02-28" and tab.value("Unplugged on") == "2027-03-01"
+
+    type_night(tab, "10", "2,95")
+    expect tab.texts(css(".range-summary dd")) == ["3.20 kr", "6.50 kr"]
+    expect tab.is_visible("2.95 kr is 0.25 kr less than it can have cost.")
+    tab.click("Hand in")
+    expect tab.address() == "/claims" and tab.is_visible("22:30 – 01:15")
+  })
+}
+
+test "energy that can't fit is refused, and what was typed stays" with scenarios, test_tabs {
+  play(() => {
+    tab = driver("ann").0.open_tab("/claims/new")
+    type_night(tab, "17", "5")
+    reason = "At most 16.50 kWh fits in 2 h 45 min at 6 kW."
+    expect tab.texts(css(".preview .alert")) == [reason]
+    tab.click("Hand in")
+    expect tab.texts(css(".field-error")) == [reason] and tab.value("Energy (kWh)") == "17"
+  })
+}
+
+test "an employee says which 02:30 they mean, when the clocks go back" with scenarios, test_tabs {
+  play(() => {
+    tab = driver("ann").0.open_tab("/claims/new")
+    tab.type("Plugged in on", "2026-10-24")
+    tab.type("Plugged in at", "23:30")
+    tab.type("Unplugged at", "02:30")
+    tab.type("Energy (kWh)", "99")
+    expect tab.is_visible("At most 18.00 kWh fits in 3 h at 6 kW.")
+    tab.click("Unplugged after the clocks went back")
+    expect tab.is_visible("At most 24.00 kWh fits in 4 h at 6 kW.")
+  })
+}
+
+test "a claim is handed in once, whatever the network does" with scenarios, test_tabs {
+  play(() => {
+    (ann, _) = driver("ann")
+    tab = ann.open_tab("/claims/new")
+    type_night(tab, "10", "5")
+    tab.set_network(each(:lost_request(1), :lost_reply(1), :repeat(5s)), only: "hand_in")
+    tab.click("Hand in")
+    wait(45s)
+    expect tab.address() == "/claims"
+    expect ann.send(Server.claim_lists.ledger(none)).rows.size == 1
+  })
+}
+
+test "a correction keeps what the claim said before in its history" with scenarios, test_tabs {
+  play(() => {
+    (ann, _) = driver("ann")
+    tab = ann.open_tab("/claims/{ann.send(Server.claims.hand_in(night(10, 50)))}")
+    tab.click("Correct")
+    expect tab.value("Unplugged at") == "01:15" and tab.count(css(".preview .danger")) == 0
+    tab.type("Cost (kr)", "5")
+    tab.type("Reply (optional)", "A slip of the finger")
+    tab.click("Hand in again")
+    expect tab.is_visible("ann claims 5.00 kr") and tab.is_visible("A slip of the finger")
+    expect tab.texts(css(".said")) == [
+      "5.00 kr for 10.00 kWh, Sat 27 Feb 2027, 22:30 – 01:15",
+      "50.00 kr for 10.00 kWh, Sat 27 Feb 2027, 22:30 – 01:15",
+    ]
+  })
+}
+
+test "a time that can't be right is refused beside its field" with scenarios, test_tabs {
+  play(() => {
+    tab = driver("ann").0.open_tab("/claims/new")
+    type_night(tab, "10", "5")
+    tab.type("Unplugged on", "2027-02-27")
+    tab.click("Hand in")
+    expect tab.texts(css(".field-error")) == ["This has to be after you plugged in."]
+    expect tab.attribute("Unplugged at", "aria-invalid") == "true"
+  })
+}
