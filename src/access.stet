@@ -1,8 +1,9 @@
 // Who may see and do what with a claim. Saved claims are private, and `Viewer.read` is the only way
 // to look inside one, so every query, mutation and rule gets its claims from here.
 import calls
-import server/backend { Tx, User }
+import server/backend { Staff, Tx, User }
 import server/private_rows { Private }
+import ../share/stage { Stage }
 import ./roles
 import ./saved_claim { Claim }
 import ./session { Span }
@@ -12,6 +13,8 @@ import ./state { State }
 pub check Viewer { pub readonly id: Text, pub readonly is_clerk: Bool }
 
 pub fn viewer(user: User) -> Viewer { Viewer { id: user.id, is_clerk: roles.is_clerk(user.role) } }
+
+pub fn clerk(staff: Staff) -> Viewer { Viewer { id: staff.id, is_clerk: true } }
 
 // The one that a change is being made for.
 pub fn writer(tx: Tx) -> Viewer { Viewer { id: tx.user_id, is_clerk: roles.is_clerk(tx.role) } }
@@ -48,6 +51,10 @@ pub fn Viewer.claims_of(self, db: State, owner_id: Str) -> List<Found> {
   @find_all(db, db.claims.all_with_key(it => it.owner, owner_id).keys())
 }
 
+pub fn Viewer.claims_in(self, db: State, stage: Stage) -> List<Found> {
+  @find_all(db, db.claims.all_with_key(it => it.stage, stage.name).keys())
+}
+
 // Finds a claim of the viewer's own that already holds some of these minutes.
 pub fn Viewer.clash(self, db: State, span: Span, except_id: Str) -> Found? {
   @claims_of(db, @id).first_where(it => it.id != except_id and it.saved.holds_any_of(span))
@@ -71,4 +78,19 @@ pub fn Viewer.claim_to_change(self, db: State, id: Str) -> Claim {
   found = @claim_by_id(db, id)
   if @refusal_to_change(found) is some(reason) { fail calls.forbidden(reason) }
   found.saved
+}
+
+// Returns why the viewer can't accept or return this claim, or none if they can.
+pub fn Viewer.refusal_to_decide(self, found: Found) -> Text? {
+  stage = found.saved.status.stage()
+  if not @is_clerk { return "Only a clerk can accept or return a claim." }
+  if stage is not :waiting { return "This claim has already been {stage.name}." }
+  if found.owner_id == @id { return "Another clerk has to decide on your own claim." }
+  none
+}
+
+pub fn Viewer.claim_to_decide(self, db: State, id: Str) -> Found {
+  found = @claim_by_id(db, id)
+  if @refusal_to_decide(found) is some(reason) { fail calls.forbidden(reason) }
+  found
 }

@@ -25,6 +25,9 @@ pub data ClaimRow {
   standing: Standing,
   stage: Stage,
   accepted_on: Date?,
+  revision: Int,
+  has_old_charger: Bool,  // A clerk has changed the charger, and this is still open.
+  is_routine: Bool,       // It needs no closer look than a list gives.
 }
 
 pub ClaimRow is fields.Fields
@@ -32,6 +35,8 @@ pub ClaimRow is fields.Fields
 pub fn row_of(db: State, found: Found) -> ClaimRow {
   Found { id, owner_id, saved } = found
   range = appraisal.range_of(db, saved)
+  (standing, stage) = (standing_of(saved.statement.cost, range), saved.status.stage())
+  has_old_charger = stage.is_open() and db.chargers.get(owner_id) != saved.statement.session.charger
   ClaimRow {
     id,
     employee_id: owner_id,
@@ -41,9 +46,12 @@ pub fn row_of(db: State, found: Found) -> ClaimRow {
     energy: saved.statement.session.energy,
     cost: saved.statement.cost,
     range,
-    standing: standing_of(saved.statement.cost, range),
-    stage: saved.status.stage(),
+    standing,
+    stage,
     accepted_on: if saved.status is :accepted(it) { oslo.date_of(it.at) } else { none },
+    revision: saved.history.size,
+    has_old_charger,
+    is_routine: standing is :within and not has_old_charger,
   }
 }
 

@@ -83,7 +83,7 @@ view Facts(page: ClaimPage) {
       <dt>"Plugged in for"</dt><dd>{duration_text(@row.end - @row.start)}</dd>
       <dt>"Charger"</dt><dd>{page.charger.label()}</dd>
     </dl>
-    if @row.stage.is_open() and page.charger_now != page.charger {
+    if @row.has_old_charger {
       <p class="alert warning">
         "The charger has been changed to {page.charger_now?.label() else "none"} since this was handed in. The range follows once it's handed in again."
       </p>
