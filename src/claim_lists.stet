@@ -69,3 +69,14 @@ export query ledger(user: User, db: State, now: Now, employee_id: Text?) -> Ledg
     rows: viewer.claims_of(db, id).map(found => row_of(db, found)),
   }
 }
+
+// How many claims the user has to do something about.
+pub data ToDo { to_review: Int, to_correct: Int }
+
+export query to_do(user: User, db: State) -> ToDo {
+  viewer = access.viewer(user)
+  ToDo {
+    to_review: viewer.claims_in(db, :waiting).count(it => viewer.refusal_to_decide(it) is none),
+    to_correct: viewer.claims_in(db, :returned).count(it => it.owner_id == viewer.id),
+  }
+}

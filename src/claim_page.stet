@@ -31,6 +31,7 @@ pub data ClaimPage {
   history: List<Step>,
   is_own: Bool,
   refusal_to_change: Text?,
+  may_decide: Bool,
 }
 
 export query open(user: User, db: State, id: Text) -> ClaimPage {
@@ -46,6 +47,7 @@ export query open(user: User, db: State, id: Text) -> ClaimPage {
     history: found.saved.history.map(event => step_of(db, event)),
     is_own: found.owner_id == viewer.id,
     refusal_to_change: viewer.refusal_to_change(found),
+    may_decide: viewer.refusal_to_decide(found) is none,
   }
 }
 

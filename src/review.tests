@@ -1,8 +1,9 @@
 import calls { Edit }
 import tasks
-import server/scenarios { TestClient, kill, start }
+import test_tabs { css }
+import server/scenarios { TestClient, becomes_true, kill, start }
 import ../share/range { Range }
-import ../share/units { Cost }
+import ../share/units { Charger, Cost }
 import ./account { signed_in }
 import ./chargers { driver }
 import ./claim_page
@@ -129,5 +130,105 @@ test "a claim is accepted once, even if the server crashes or its disk fails" wi
     _ = simulate(() => same_call.post_call(accepting))
     same_call.send(accepting)
     expect ann.send(Server.claim_page.open(id)).history.map(it => it.stage) == [:waiting, :accepted]
+  })
+}
+
+// ## Through the page
+
+// Has a new employee claim for the same night as Ann, and returns the claim's id.
+fn also_claims(name: Str, cost: Cost) -> Text {
+  driver(name).0.send(Server.claims.hand_in(night(10, cost)))
+}
+
+test "a clerk returns a claim, the employee corrects it, and the clerk accepts it"
+    with scenarios, test_tabs {
+  play(() => {
+    (kari, ann, _) = waiting_claim(50)
+    office = kari.open_tab("/")
+    office.click("Sat 27 Feb 2027")
+    expect office.is_visible("50.00 kr is 43.50 kr more than it can have cost.")
+    office.click("Return")
+    expect office.texts(css(".field-error")) == ["Say what needs correcting."]
+    office.type("Note to ann", "Is the point in the wrong place?")
+    office.click("Return")
+    expect office.is_visible("No claims are waiting for you.")
+
+    home = ann.open_tab("/")
+    expect home.texts(css("nav .badge")) == ["1"]
+    home.click("Sat 27 Feb 2027, 22:30 – 01:15")
+    expect not home.is_visible("Accept")
+    home.click("Correct")
+    expect home.is_visible("kari returned it: Is the point in the wrong place?")
+    home.type("Cost (kr)", "5")
+    home.click("Hand in again")
+
+    expect becomes_true(15s, () => office.is_visible("Within range"))
+    office.click("Sat 27 Feb 2027")
+    office.click("Accept")
+    expect office.is_visible("You accepted ann's claim.")
+    expect becomes_true(15s, () => home.is_visible("kari accepted it"))
+    expect not home.is_visible("Correct") and home.count(css("nav .badge")) == 0
+  })
+}
+
+test "a clerk accepts all that are within range, and the rest stay" with scenarios, test_tabs {
+  play(() => {
+    (kari, _, _) = waiting_claim(3.20)
+    _ = (also_claims("bo", 6.50), also_claims("cy", 6.51), also_claims("di", 3.19))
+    ed_id = row_seen_by(kari, also_claims("ed", 4)).employee_id
+    slower = Edit<Charger?>.of(Charger { power: 6, area: :no1 }, Charger { power: 3, area: :no1 })
+    _ = kari.send(Server.chargers.set(ed_id, slower))
+
+    office = kari.open_tab("/review")
+    expect office.is_visible("5 claims for 23.40 kr in all")
+    expect office.texts(css("nav .badge")) == ["5"]
+    office.click("Accept 2 within range")
+    expect office.is_visible("Accept 2 claims for 9.70 kr?")
+    office.click("Accept")
+    expect office.texts(css("tbody td:first-child")) == ["cy", "di", "ed"]
+    expect office.texts(css("tbody .badge")) == ["Above range", "Below range", "Charger changed"]
+  })
+}
+
+test "a clerk is shown which days need prices, once each" with scenarios, test_tabs {
+  play(() => {
+    (admin, _) = (signed_in("admin"), (also_claims("ann", 5), also_claims("bo", 5)))
+    office = admin.open_tab("/review")
+    expect office.texts(css(".gaps a")) == ["Sat 27 Feb 2027 in NO1", "Sun 28 Feb 2027 in NO1"]
+    set_prices(admin, "2027-02-27", 22, [90, 20])
+    set_prices(admin, "2027-02-28", 0, [50])
+    office.click("Sun 28 Feb 2027 in NO1")
+    office.type("01:00", "70")
+    office.click("Save prices")
+    office.visit("/review")
+    expect office.count(css(".gaps")) == 0 and office.is_visible("Accept 2 within range")
+  })
+}
+
+test "Accept is stopped once if the cost changed while the clerk was looking"
+    with scenarios, test_tabs {
+  play(() => {
+    (kari, ann, id) = waiting_claim(4)
+    office = kari.open_tab("/claims/{id}")
+    _ = ann.send(Server.claims.correct(id, Edit.of(night(cost: 4), night(cost: 6))))
+    expect becomes_true(15s, () => office.is_visible("ann claims 6.00 kr"))
+    office.click("Accept")
+    expect office.has_text(css("body"), "has changed since")
+    expect row_seen_by(ann, id).stage is :waiting
+    office.click("Accept")
+    expect row_seen_by(ann, id).stage is :accepted
+  })
+}
+
+test "a claim that arrives while the question is open isn't accepted unseen"
+    with scenarios, test_tabs {
+  play(() => {
+    (kari, _, _) = waiting_claim()
+    office = kari.open_tab("/review")
+    office.click("Accept 1 within range")
+    late = also_claims("bo", 6)
+    expect becomes_true(15s, () => office.has_text(css("main"), "2 claims"))
+    office.click("Accept")
+    expect row_seen_by(kari, late).stage is :waiting
   })
 }

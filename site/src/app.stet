@@ -1,6 +1,8 @@
 // The page. Each screen is a view with an address. Its file has to be imported here.
 import calls { CallError }
+import router
 import site
+import ../../src/account
 import ./layout { Lobby, Shell }
 import ./account_screen
 import ./chargers_screen
@@ -11,6 +13,7 @@ import ./ledger_screens
 import ./people_screen
 import ./prices_screen
 import ./reset_screens
+import ./review_screen
 import ./sign_in { SignInForm }
 
 const config = site.Config {}
@@ -27,4 +30,11 @@ view ErrorPage(error: CallError) at else in Lobby {
   }
 }
 
-view Home() at "/" in Shell { <h1>"Home Charging"</h1> }
+// A clerk starts at the claims to review, and an employee at their own.
+view Home() at "/" in Shell {
+  live me = await Server.account.me()
+
+  task start {
+    router.replace(if @me.is_clerk { "/review" } else { "/claims" })
+  }
+}

@@ -23,6 +23,7 @@ pub view ClaimCell(row: ClaimRow, field: Text) {
     "energy" => "{row.energy} kWh"
     "cost" => <b>{kroner_text(row.cost)}</b>
     "range" => <RangeCell row={row}/>
+    "standing" if row.has_old_charger => <span class="badge warning">"Charger changed"</span>
     "standing" => <StandingBadge standing={row.standing}/>
     else => <StageBadge stage={row.stage}/>
   }

@@ -7,6 +7,7 @@ import ../../src/claim_page { ClaimPage, Step }
 import ../../src/claims
 import ./appraisal_views { HourTable, NightChart, RangeSummary }
 import ./claim_cells { StageBadge }
+import ./decision_form { DecisionForm }
 import ./layout { BackLink, Shell }
 
 view ClaimScreen(id: Text) at "/claims/{id}" in Shell {
@@ -17,6 +18,8 @@ view ClaimScreen(id: Text) at "/claims/{id}" in Shell {
   <title>"Claim for {@day}"</title>
   if @page.is_own {
     <BackLink href="/claims">"My claims"</BackLink>
+  } else if @page.may_decide {
+    <BackLink href="/review">"To review"</BackLink>
   } else {
     <BackLink href="/chargers/{@row.employee_id}">"{@row.employee}'s claims"</BackLink>
   }
@@ -41,6 +44,7 @@ view ClaimScreen(id: Text) at "/claims/{id}" in Shell {
     </div>
     <div class="stack">
       <Facts page={@page}/>
+      if @page.may_decide { <DecisionForm row={@row}/> }
       <History steps={@page.history}/>
     </div>
   </div>

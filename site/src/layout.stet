@@ -5,6 +5,7 @@ import router
 import widgets/dialog
 import widgets/toasts
 import ../../src/account
+import ../../src/claim_lists
 import ./sign_in { SignInAgain }
 
 // Goes around every screen.
@@ -34,6 +35,7 @@ pub view Lobby(children: view()) in Layout {
 // Goes around the screens that do.
 pub view Shell(children: view()) in Layout {
   live me = await Server.account.me()
+  live to_do = await Server.claim_lists.to_do()
 
   task live { await Server.follow_changes() }
 
@@ -41,7 +43,14 @@ pub view Shell(children: view()) in Layout {
     <header>
       <a class="brand" href="/"><Icon name={icons.plug_zap}/>"Home Charging"</a>
       <nav>
-        <NavLink section="claims"><Icon name={icons.receipt_text}/>"My claims"</NavLink>
+        if @me.is_clerk {
+          <NavLink section="review" count={@to_do.to_review}>
+            <Icon name={icons.clipboard_check}/>"Review"
+          </NavLink>
+        }
+        <NavLink section="claims" count={@to_do.to_correct}>
+          <Icon name={icons.receipt_text}/>"My claims"
+        </NavLink>
         <NavLink section="prices"><Icon name={icons.chart_column}/>"Prices"</NavLink>
         if @me.is_clerk {
           <NavLink section="chargers"><Icon name={icons.plug}/>"Chargers"</NavLink>
@@ -57,9 +66,10 @@ pub view Shell(children: view()) in Layout {
   </div>
 }
 
-view NavLink(section: Str, children: view()) {
+view NavLink(section: Str, children: view(), count: Int = 0) {
   <a href="/{section}" aria-current={if router.segments().first() == section { "page" }}>
     children()
+    if count > 0 { <span class="badge primary">"{count}"</span> }
   </a>
 }
 

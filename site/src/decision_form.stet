@@ -1,0 +1,43 @@
+// Where a clerk accepts or returns the claim that's on the screen.
+import calls
+import router
+import widgets/toasts
+import ../../share/stage { Remark }
+import ../../src/claim_lists { ClaimRow }
+import ../../src/review { Verdict }
+
+pub view DecisionForm(row: ClaimRow) {
+  live decision = calls.deciding_on(row)
+  live needs_reason = row.standing is :above
+
+  fn decide(verdict: Verdict, remark: Remark) {
+    outcome = if verdict is :accept { "accepted" } else { "returned" }
+    message = "You {outcome} {row.employee}'s claim."
+    await Server.review.decide(@decision.seen, verdict, remark)
+    toasts.show(message, kind: :success)
+    router.push("/review")
+  }
+
+  <form class="card" on.submit={await decide(form)}>
+    <label>"Note to {row.employee}" <textarea name="remark"></textarea></label>
+    <small class="muted">
+      if @needs_reason {
+        "This claim is above its range, so give a reason either way."
+      } else {
+        "Give a reason if you return it."
+      }
+      " Accepting is final."
+    </small>
+    <div class="pair">
+      <button name="verdict" value="send_back">"Return"</button>
+      <button
+        name="verdict"
+        value="accept"
+        class.primary={not @needs_reason}
+        disabled={row.range is none}
+      >
+        "Accept"
+      </button>
+    </div>
+  </form>
+}

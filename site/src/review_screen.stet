@@ -1,0 +1,77 @@
+// The claims that are waiting for a clerk.
+import calls
+import icons { Icon }
+import extra/data_table
+import widgets/dialog
+import widgets/toasts
+import ../../share/oslo
+import ../../share/range { Standing }
+import ../../share/units { kroner_text }
+import ../../src/claim_lists { ClaimRow }
+import ../../src/review { Gap }
+import ./claim_cells { ClaimCell, session_columns }
+import ./layout { Shell }
+
+const standings =
+  Standing.all.map(it => data_table.FilterOption { value: it.name, label: it.label })
+
+const columns = [data_table.column("employee", "Employee", filter: true)]
+  + session_columns
+  + [data_table.column("standing", "Check", options: standings)]
+
+view ReviewScreen() at "/review" in Shell {
+  live queue = await Server.review.queue()
+  live table = data_table.table(@queue.rows, row => row.id, columns, default_sort: "start")
+  live total = @queue.rows.sum(row => row.cost)
+
+  <title>"To review"</title>
+  <header>
+    <hgroup>
+      <h1>"To review"</h1>
+      if not @queue.rows.is_empty() {
+        <p>"{@queue.rows.size.with_noun("claim", "claims")} for {kroner_text(@total)} in all"</p>
+      }
+    </hgroup>
+    <AcceptRoutine rows={@table.rows_at(@table.positions).filter(row => row.is_routine)}/>
+  </header>
+  if not @queue.gaps.is_empty() { <MissingPrices gaps={@queue.gaps}/> }
+  if @queue.rows.is_empty() {
+    <div class="empty"><Icon name={icons.check_check}/><p>"No claims are waiting for you."</p></div>
+  } else {
+    <data_table.DataTable table={@table} label="Waiting claims" cell={ClaimCell}/>
+  }
+}
+
+// This is only given the rows on the table's current page, so each range is in view.
+view AcceptRoutine(rows: List<ClaimRow>) {
+  live decision = calls.deciding_on(rows)
+
+  action accept() {
+    skip if running
+
+    count = rows.size.with_noun("claim", "claims")
+    question = "Accept {count} for {kroner_text(rows.sum(row => row.cost))}?"
+    detail = "They go on this month's payroll list, and that can't be undone."
+    if await dialog.confirm(question, detail, accept: "Accept") {
+      await Server.review.accept_routine(@decision.seen)
+      toasts.show("Accepted {count}.", kind: :success)
+    }
+  }
+
+  if not rows.is_empty() {
+    <button class="primary" on.click={accept()}>"Accept {rows.size} within range"</button>
+  }
+}
+
+view MissingPrices(gaps: List<Gap>) {
+  <div class="alert warning">
+    <p class="row gaps">
+      <b>"Prices are missing for"</b>
+      for i, gap in gaps key i {
+        <a href="/prices/{gap.area.name}/{gap.day}">
+          "{oslo.day_text(gap.day)} in {gap.area.code}"
+        </a>
+      }
+    </p>
+  </div>
+}
