@@ -13,7 +13,7 @@ pub type Day = Date where 2000 <= it.year <= 2099, "Enter a date from 2000 to 20
 
 pub fn minute_of(moment: Moment) -> Int { moment.ms().floor_div(60_000) }
 
-fn moment_of(minute: Int) -> Moment { Moment.epoch() + 1m * minute }
+pub fn moment_of(minute: Int) -> Moment { Moment.epoch() + 1m * minute }
 
 pub fn date_of(moment: Moment) -> Date { norway.to_local(moment).date }
 

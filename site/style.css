@@ -5,6 +5,10 @@
 
 :root { --cheap: #14a394; --dear: #f08c1c }
 
+.night-sky { --background: #111c3d; background: var(--background) }
+.night-sky nav .badge { padding-inline: .4rem; border-radius: 1rem; background: var(--dear); color: #111c3d; font-weight: 650 }
+.alert { max-width: none }
+.stats { margin-block: 1.25rem }
 .account-link { color: inherit; text-decoration: none; flex-wrap: nowrap }
 .with-aside { display: grid; grid-template-columns: minmax(0, 1fr) 21rem; gap: 1.5rem; align-items: start }
 .with-form { display: grid; grid-template-columns: 24rem minmax(0, 1fr); gap: 1.5rem; align-items: start }
@@ -15,13 +19,14 @@
 .month-picker { flex-wrap: nowrap }
 .month-picker > b { min-width: 8.5rem; text-align: center }
 .pasted { min-height: 10rem; max-height: 40vh; font-variant-numeric: tabular-nums }
-.hour-grid { display: grid; grid-template-columns: repeat(6, minmax(0, 1fr)); gap: .75rem; align-items: end }
+.hour-grid { display: grid; grid-template-columns: repeat(12, minmax(0, 1fr)); gap: .75rem; align-items: end }
+.day-form { max-width: none }
+@media (width < 70rem) { .hour-grid { grid-template-columns: repeat(6, minmax(0, 1fr)) } }
 @media (width < 40rem) { .hour-grid { grid-template-columns: repeat(3, minmax(0, 1fr)) } }
 
 /* Tables of claims */
-.session-cell, .session-cell * { text-align: start }
 .session-cell small { display: block }
-.range-cell { display: grid; gap: .3rem; min-width: 10rem; padding-bottom: .25rem; text-align: center }
+.range-cell { display: grid; gap: .3rem; min-width: 10rem; max-width: 16rem; padding-bottom: .25rem; text-align: center }
 
 /* Signing in */
 .lobby { max-width: 28rem; padding-top: 12vh }

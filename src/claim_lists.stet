@@ -17,6 +17,7 @@ pub data ClaimRow {
   key id: Text,
   employee_id: Text,
   employee: Text,
+  plugged_in: Moment,  // A table would align `start` as a number, so it sorts by this.
   start: Int,
   end: Int,
   energy: Kwh,
@@ -41,6 +42,7 @@ pub fn row_of(db: State, found: Found) -> ClaimRow {
     id,
     employee_id: owner_id,
     employee: account.name_of(db, owner_id),
+    plugged_in: oslo.moment_of(saved.span().start),
     start: saved.span().start,
     end: saved.span().end,
     energy: saved.statement.session.energy,

@@ -7,7 +7,7 @@ import ../../src/claim_lists { ClaimRow }
 import ./range_bar { RangeBar, StandingBadge }
 
 pub const session_columns: List<Column> = [
-  data_table.column("start", "Plugged in", cell_class: "session-cell", searchable: false),
+  data_table.column("plugged_in", "Plugged in", cell_class: "session-cell", searchable: false),
   data_table.column("energy", "Energy"),
   data_table.column("cost", "Claimed"),
   data_table.column("range", "Possible cost", has_data: false),
@@ -16,7 +16,7 @@ pub const session_columns: List<Column> = [
 pub view ClaimCell(row: ClaimRow, field: Text) {
   match field {
     "employee" => <b>{row.employee}</b>
-    "start" => {
+    "plugged_in" => {
       <a class="row-link" href="/claims/{row.id}">{oslo.day_text(oslo.date_at(row.start))}</a>
       <small class="muted">{oslo.clocks_text(row.start, row.end)}</small>
     }

@@ -44,8 +44,8 @@ view ClaimScreen(id: Text) at "/claims/{id}" in Shell {
     </div>
     <div class="stack">
       <Facts page={@page}/>
-      if @page.may_decide { <DecisionForm row={@row}/> }
       <History steps={@page.history}/>
+      if @page.may_decide { <DecisionForm row={@row}/> }
     </div>
   </div>
 }

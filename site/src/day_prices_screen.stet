@@ -53,6 +53,7 @@ view DayForm(area: Area, day: Day, hours: List<HourPrice>) {
   var draft = Draft.of(hours)
 
   <form
+    class="day-form"
     edits={edit @draft}
     key={day}
     on.submit={

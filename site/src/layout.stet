@@ -40,7 +40,7 @@ pub view Shell(children: view()) in Layout {
   task live { await Server.follow_changes() }
 
   <div class="shell">
-    <header>
+    <header class="dark night-sky">
       <a class="brand" href="/"><Icon name={icons.plug_zap}/>"Home Charging"</a>
       <nav>
         if @me.is_clerk {
@@ -48,7 +48,7 @@ pub view Shell(children: view()) in Layout {
             <Icon name={icons.clipboard_check}/>"Review"
           </NavLink>
         }
-        <NavLink section="claims" count={@to_do.to_correct}>
+        <NavLink section="claims" count={@to_do.to_correct} is_exact={@me.is_clerk}>
           <Icon name={icons.receipt_text}/>"My claims"
         </NavLink>
         <NavLink section="prices"><Icon name={icons.chart_column}/>"Prices"</NavLink>
@@ -66,10 +66,14 @@ pub view Shell(children: view()) in Layout {
   </div>
 }
 
-view NavLink(section: Str, children: view(), count: Int = 0) {
-  <a href="/{section}" aria-current={if router.segments().first() == section { "page" }}>
+// With `is_exact`, the screens under the section don't count as part of it.
+view NavLink(section: Str, children: view(), count: Int = 0, is_exact: Bool = false) {
+  live path = router.segments()
+  live is_current = @path.first() == section and (@path.size == 1 or not is_exact)
+
+  <a href="/{section}" aria-current={if @is_current { "page" }}>
     children()
-    if count > 0 { <span class="badge primary">"{count}"</span> }
+    if count > 0 { <span class="badge">"{count}"</span> }
   </a>
 }
 

@@ -51,7 +51,7 @@ view TheirClaims(id: Text) at "/chargers/{id}" in Shell {
 
 view LedgerBody(ledger: Ledger) {
   live columns = session_columns + [data_table.column("stage", "Status")]
-  live table = data_table.table(ledger.rows, row => row.id, @columns, default_sort: "-start")
+  live table = data_table.table(ledger.rows, row => row.id, @columns, default_sort: "-plugged_in")
   live month = ledger.today.year_month()
 
   if ledger.rows.is_empty() {

@@ -7,7 +7,7 @@
   position: absolute;
   inset-inline: 0;
   min-height: 1px;
-  border-radius: 3px 3px 0 0;
+  border-radius: var(--bar-radius, 3px) var(--bar-radius, 3px) 0 0;
   background: color-mix(in oklab, var(--chart-1) 45%, var(--card));
 }
 
@@ -20,4 +20,5 @@
 
 .hour-axis { height: 1.25rem; font-size: .75rem; color: var(--muted-foreground) }
 .hour-axis span { position: absolute; left: 50%; translate: -50% }
-@media (width < 40rem) { .hour-axis:has(> :nth-child(15)) > :nth-child(even) > span { display: none } }
+.hour-axis .date { left: 0; translate: none; padding-left: .25rem; border-left: 1px solid var(--input); white-space: nowrap }
+@media (width < 40rem) { .hour-axis:has(> :nth-child(15)) > :nth-child(even) > span:not(.date) { display: none } }

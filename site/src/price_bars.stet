@@ -35,14 +35,19 @@ pub view PriceBars(bars: List<Bar>, scale: Scale, has_figures: Bool = false, ...
   </div>
 }
 
-// The hours under a chart. If there are many, only every few are named.
+// Names the hours under a chart, or some of the days if there are too many hours for that.
 pub view HourAxis(bars: List<Bar>) {
-  live step = bars.size.ceil_div(26)
+  live day_step = bars.size.ceil_div(24 * 5)
 
   <div class="hour-axis" aria-hidden="true">
     for i, bar in bars {
+      clock = oslo.format("%H", bar.hour * 60)
       <div style.flex-grow="{bar.minutes}">
-        if i % @step == 0 { <span>{oslo.format("%H", bar.hour * 60)}</span> }
+        if bars.size <= 30 {
+          <span>{clock}</span>
+        } else if clock == "00" and (i / 24) % @day_step == 0 and i < bars.size * 9 / 10 {
+          <span class="date">{oslo.format("%a %-d", bar.hour * 60)}</span>
+        }
       </div>
     }
   </div>

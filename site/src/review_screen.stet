@@ -21,7 +21,7 @@ const columns = [data_table.column("employee", "Employee", filter: true)]
 
 view ReviewScreen() at "/review" in Shell {
   live queue = await Server.review.queue()
-  live table = data_table.table(@queue.rows, row => row.id, columns, default_sort: "start")
+  live table = data_table.table(@queue.rows, row => row.id, columns, default_sort: "plugged_in")
   live total = @queue.rows.sum(row => row.cost)
 
   <title>"To review"</title>
@@ -38,7 +38,13 @@ view ReviewScreen() at "/review" in Shell {
   if @queue.rows.is_empty() {
     <div class="empty"><Icon name={icons.check_check}/><p>"No claims are waiting for you."</p></div>
   } else {
-    <data_table.DataTable table={@table} label="Waiting claims" cell={ClaimCell}/>
+    // The usual toolbar would let a clerk hide the range.
+    <div class="row">
+      <data_table.Filter table={@table} field="employee"/>
+      <data_table.Filter table={@table} field="standing"/>
+    </div>
+    <data_table.Table table={@table} label="Waiting claims" cell={ClaimCell}/>
+    <data_table.Footer table={@table}/>
   }
 }
 
