@@ -55,6 +55,10 @@ pub fn Viewer.claims_in(self, db: State, stage: Stage) -> List<Found> {
   @find_all(db, db.claims.all_with_key(it => it.stage, stage.name).keys())
 }
 
+pub fn Viewer.claims_accepted(self, db: State, from: Moment, until: Moment) -> List<Found> {
+  @find_all(db, db.claims.all_by(it => it.accepted_at).from(from).before(until).keys())
+}
+
 // Finds a claim of the viewer's own that already holds some of these minutes.
 pub fn Viewer.clash(self, db: State, span: Span, except_id: Str) -> Found? {
   @claims_of(db, @id).first_where(it => it.id != except_id and it.saved.holds_any_of(span))

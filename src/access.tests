@@ -49,7 +49,7 @@ fn set_up_users(name: Str) -> Customer {
     staff: [copy admin, copy clerk],  // They may see every user's data.
     staff_only: [
       "/_calls/people/*", "/_calls/chargers/*", "/_calls/prices/set_day", "/_calls/prices/paste",
-      "/_calls/review/*",
+      "/_calls/review/*", "/_calls/payroll/*",
     ],
     refused: [(signed_out, "/_calls/account/me"), (clerk, only_for_admins)],
     leavers: [(leaver, admin.new_call(Server.people.set_disabled(leaver_id, true)))],

@@ -7,6 +7,7 @@ import ./chargers
 import ./claim_lists
 import ./claim_page
 import ./claims
+import ./payroll
 import ./people
 import ./prices
 import ./reset
@@ -26,6 +27,7 @@ pub fn add(edit router: backend.Router) {
   claim_lists.add_routes(edit router)
   claim_page.add_routes(edit router)
   claims.add_routes(edit router)
+  payroll.add_routes(edit router)
   people.add_routes(edit router)
   prices.add_routes(edit router)
   reset.add_routes(edit router)

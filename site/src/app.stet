@@ -10,6 +10,7 @@ import ./claim_screen
 import ./day_prices_screen
 import ./entry_screens
 import ./ledger_screens
+import ./payroll_screen
 import ./people_screen
 import ./prices_screen
 import ./reset_screens

@@ -54,6 +54,7 @@ pub view Shell(children: view()) in Layout {
         <NavLink section="prices"><Icon name={icons.chart_column}/>"Prices"</NavLink>
         if @me.is_clerk {
           <NavLink section="chargers"><Icon name={icons.plug}/>"Chargers"</NavLink>
+          <NavLink section="payroll"><Icon name={icons.banknote}/>"Payroll"</NavLink>
           <NavLink section="people"><Icon name={icons.users}/>"People"</NavLink>
         }
       </nav>
