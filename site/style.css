@@ -6,6 +6,7 @@
 :root { --cheap: #14a394; --dear: #f08c1c }
 
 .night-sky { --background: #111c3d; background: var(--background) }
+.night-sky nav a:is(:hover, [aria-current]) { background: #ffffff1f }
 .night-sky nav .badge { padding-inline: .4rem; border-radius: 1rem; background: var(--dear); color: #111c3d; font-weight: 650 }
 .alert { max-width: none }
 .stats { margin-block: 1.25rem }
@@ -14,6 +15,7 @@
 .with-form { display: grid; grid-template-columns: 24rem minmax(0, 1fr); gap: 1.5rem; align-items: start }
 .pair { display: grid; grid-template-columns: repeat(2, minmax(0, 1fr)); gap: .75rem }
 @media (width < 56rem) { .with-aside, .with-form { grid-template-columns: minmax(0, 1fr) } }
+.search { width: 14rem }
 .short-form { max-width: 28rem }
 .back-link { display: flex; align-items: center; gap: .25rem; width: fit-content; text-decoration: none }
 .month-picker { flex-wrap: nowrap }

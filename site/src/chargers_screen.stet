@@ -24,7 +24,7 @@ view ChargersScreen() at "/chargers" in Shell {
       <h1>"Chargers"</h1>
       <p>"An employee can hand in claims once their charger is here."</p>
     </hgroup>
-    <data_table.Search table={@table}/>
+    <div class="search"><data_table.Search table={@table}/></div>
   </header>
   <data_table.Table table={@table} label="Chargers">
     view cell(employee, field) {
@@ -37,7 +37,7 @@ view ChargersScreen() at "/chargers" in Shell {
       }
     }
   </data_table.Table>
-  <data_table.Footer table={@table}/>
+  if @table.page_count > 1 { <data_table.Footer table={@table}/> }
   if @employees.first_where(it => it.id == @open_id) is some(employee) {
     <ChargerDialog employee={employee} on.close={@open_id = none}/>
   }
