@@ -23,6 +23,7 @@
 .pasted { min-height: 10rem; max-height: 40vh; font-variant-numeric: tabular-nums }
 .hour-grid { display: grid; grid-template-columns: repeat(12, minmax(0, 1fr)); gap: .75rem; align-items: end }
 .day-form { max-width: none }
+.day-form footer { align-items: center; justify-content: space-between }
 @media (width < 70rem) { .hour-grid { grid-template-columns: repeat(6, minmax(0, 1fr)) } }
 @media (width < 40rem) { .hour-grid { grid-template-columns: repeat(3, minmax(0, 1fr)) } }
 
@@ -33,6 +34,7 @@
 /* Signing in */
 .lobby { max-width: 28rem; padding-top: 12vh }
 .lobby-brand { display: flex; align-items: center; justify-content: center; gap: .5rem; font-size: 1.5rem; font-weight: 650 }
+.lobby-line { margin-block: .25rem 1.5rem; text-align: center }
 .lobby-brand svg { width: 2rem; height: 2rem; color: var(--primary-text) }
 .sign-in { width: 100%; max-width: 24rem; margin-inline: auto }
 .signed-out { visibility: hidden }

@@ -3,7 +3,7 @@ import calls { CallError }
 import router
 import site
 import ../../src/account
-import ./layout { Lobby, Shell }
+import ./layout { Layout, Lobby, Shell }
 import ./account_screen
 import ./chargers_screen
 import ./claim_screen
@@ -21,13 +21,12 @@ const config = site.Config {}
 
 // This takes a screen's place if there's no such address, or if a query that the screen awaits is
 // refused.
-view ErrorPage(error: CallError) at else in Lobby {
+view ErrorPage(error: CallError) at else in Layout {
   // If a session has just ended, the layout is already offering a sign-in.
   if error.kind is :signed_out and not Server.session_ended {
-    <SignInForm/>
+    <Lobby><SignInForm/></Lobby>
   } else {
-    <h1>{error.message}</h1>
-    <a href="/">"Go to the start"</a>
+    <div class="empty"><h1>{error.message}</h1><a href="/">"Go to the start"</a></div>
   }
 }
 

@@ -9,7 +9,7 @@ import ../../src/claim_lists
 import ./sign_in { SignInAgain }
 
 // Goes around every screen.
-view Layout(children: view()) {
+pub view Layout(children: view()) {
   <title>"Home Charging"</title>
   if Server.session_ended { <SignInAgain/> }
 
@@ -25,9 +25,10 @@ view Layout(children: view()) {
 }
 
 // Goes around the screens that don't need an account.
-pub view Lobby(children: view()) in Layout {
+pub view Lobby(children: view()) {
   <main class="flow lobby">
     <p class="lobby-brand"><Icon name={icons.plug_zap}/>"Home Charging"</p>
+    <p class="lobby-line muted">"Get repaid for charging the company car at home."</p>
     children()
   </main>
 }

@@ -44,7 +44,7 @@ pub view HourAxis(bars: List<Bar>) {
       clock = oslo.format("%H", bar.hour * 60)
       <div style.flex-grow="{bar.minutes}">
         if bars.size <= 30 {
-          <span>{clock}</span>
+          if bar.minutes >= 15 { <span>{clock}</span> }
         } else if clock == "00" and (i / 24) % @day_step == 0 and i < bars.size * 9 / 10 {
           <span class="date">{oslo.format("%a %-d", bar.hour * 60)}</span>
         }
