@@ -4,6 +4,8 @@ import server/scenarios { TestClient, anonymous }
 import server/two_worlds
 import ./account { signed_in }
 import ./chargers { driver }
+import ./claim_lists
+import ./claim_page
 import ./claims { entry_for, night }
 import ./main { play }
 import ./people { invited }
@@ -27,6 +29,28 @@ test "only clerks can tell what an employee's email address is" with scenarios {
       () => admin.post_call(Server.people.invite("Ann", "ann@example.com", :employee)),
       () => admin.post_call(Server.people.invite("Ann", "amy@example.com", :employee)),
     )
+  })
+}
+
+// Bo has the same night as Ann, so a check for overlaps that looked at her claims would tell him.
+test "an employee can't tell when a colleague was plugged in" with scenarios {
+  set_time_limit(10m)
+  two_worlds.run(play, worlds => {
+    ((ann, ann_id), (bo, _), typed) = (driver("ann"), driver("bo"), night())
+    _ = worlds.secretly_either(
+      owner: ann,
+      outsiders: [bo, anonymous()],
+      () => ann.post_call(Server.claims.hand_in(typed)),
+      () => ann.post_call(Server.claims.hand_in(entry_for("2027-02-10 18:00", "2027-02-11 07:00"))),
+    )
+
+    id = ann.send(Server.claim_lists.ledger(none)).rows[0].id
+    _ = bo.post_call(Server.claim_page.open(id))
+    _ = bo.post_call(Server.claim_lists.ledger(ann_id))
+    _ = bo.post_call(Server.claims.preview(id, typed.plugged_in, typed.unplugged, typed.energy))
+    _ = bo.post_call(Server.claims.correct(id, Edit.of(typed, typed)))
+    _ = bo.post_call(Server.claims.withdraw(id, Seen.of(typed)))
+    _ = bo.post_call(Server.claims.hand_in(typed))
   })
 }
 

@@ -11,6 +11,9 @@ import ./entry { Entry }
 import ./saved_claim { Claim, Statement }
 import ./state { State }
 
+// Each correction adds to a claim's history, which would otherwise grow without end.
+const max_corrections = 20
+
 // Returns the new claim's id.
 export mutation hand_in(edit db: State, edit tx: Tx, typed: Entry, remark: Remark = "") -> Text {
   employee = access.writer(tx)
@@ -31,6 +34,12 @@ export mutation correct(
 ) -> Entry {
   employee = access.writer(tx)
   var saved = employee.claim_to_change(db, id)
+  if saved.history.count(event => event.stage is :waiting) > max_corrections {
+    fail calls.invalid(
+      "This has been corrected too many times. Withdraw it, and hand in a new claim."
+    )
+  }
+
   typed = change.over(entry.entry_of(saved.statement))
   saved.statement = read_statement(db, employee, tx.now, id, typed)
   saved.move_to(:waiting, employee.id, tx.now, remark)

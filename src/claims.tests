@@ -129,3 +129,14 @@ test "only its owner can correct or withdraw a claim" with scenarios {
     expect admin.send(withdrawing) fails e and e.kind is :forbidden
   })
 }
+
+test "a claim can be corrected twenty times, and can still be withdrawn after that" with scenarios {
+  play(() => {
+    (ann, _) = driver("ann")
+    id = ann.send(Server.claims.hand_in(night()))
+    correcting = Server.claims.correct(id, Edit.of(night(), night()))
+    for _ in 0..20 { _ = ann.send(correcting) }
+    expect ann.send(correcting) fails e and e.message.contains("corrected too many times")
+    ann.send(Server.claims.withdraw(id, Seen.of(night())))
+  })
+}
