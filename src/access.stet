@@ -66,6 +66,8 @@ pub fn Viewer.clash(self, db: State, span: Span, except_id: Str) -> Found? {
 
 // Returns why the viewer can't correct or withdraw this claim, or none if they can.
 pub fn Viewer.refusal_to_change(self, found: Found) -> Text? {
+  claim (result is none) == (found.owner_id == @id and found.saved.status is :waiting | :returned)
+
   stage = found.saved.status.stage()
   if found.owner_id != @id {
     return "Only the employee who handed in a claim can change it."
@@ -86,6 +88,8 @@ pub fn Viewer.claim_to_change(self, db: State, id: Str) -> Claim {
 
 // Returns why the viewer can't accept or return this claim, or none if they can.
 pub fn Viewer.refusal_to_decide(self, found: Found) -> Text? {
+  claim (result is none) == (@is_clerk and found.owner_id != @id and found.saved.status is :waiting)
+
   stage = found.saved.status.stage()
   if not @is_clerk { return "Only a clerk can accept or return a claim." }
   if stage is not :waiting { return "This claim has already been {stage.name}." }

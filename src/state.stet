@@ -77,15 +77,20 @@ pub State is saved_state.Stored {
     tx.guard_rule("only a clerk can set someone else's name", only_own_name or is_clerk)
 
     clerks_set_chargers = chargers.all_changes(before.chargers, (_, _, _) => is_clerk)
-    tx.guard_rule("only a clerk can enter a charger", clerks_set_chargers)
+    kept_clerks_set_chargers =
+      tx.keeps_rule("only a clerk can enter a charger", clerks_set_chargers)
+    proved require kept_clerks_set_chargers
 
     clerks_set_prices = prices.all_changes(before.prices, (_, _, _) => is_clerk)
-    tx.guard_rule("only a clerk can enter a price", clerks_set_prices)
+    kept_clerks_set_prices = tx.keeps_rule("only a clerk can enter a price", clerks_set_prices)
+    proved require kept_clerks_set_prices
 
     guard_claims(before, after, edit tx)
   }
 }
 
+// The prover can't see what goes into a private row, so the rules about that are checked on each
+// change, and not proved.
 fn guard_claims(before: State, after: State, edit tx: saved_state.Tx) {
   (writer, now) = (access.writer(tx), tx.now)
 
@@ -93,7 +98,8 @@ fn guard_claims(before: State, after: State, edit tx: saved_state.Tx) {
   tx.guard_rule("an employee makes a claim, and a different clerk decides on it", right_person)
 
   stays_closed = all_changes(before, after, writer, it => it.leaves_closed_claims())
-  tx.guard_rule("an accepted or withdrawn claim never changes", stays_closed)
+  kept_stays_closed = tx.keeps_rule("an accepted or withdrawn claim never changes", stays_closed)
+  proved require kept_stays_closed
 
   keeps_history = all_changes(before, after, writer, it => it.keeps_history())
   tx.guard_rule("a claim's history only grows", keeps_history)
