@@ -27,17 +27,16 @@ export query queue(staff: Staff, db: State) -> Queue {
 }
 
 fn gaps_in(db: State, waiting: [Found]) -> List<Gap> {
-  var gaps = List<Gap>()
+  var gaps = Set<Gap>()
   for found in waiting {
     area = found.saved.statement.session.charger.area
     for hour in found.saved.span().hours() {
       if db.price(area, hour) is not none { continue }
-      gap = Gap { day: oslo.date_at(hour * 60), area }
-      if not gaps.has(gap) { gaps.push(gap) }
+      gaps.add(Gap { day: oslo.date_at(hour * 60), area })
     }
   }
 
-  gaps.sorted_by(gap => (gap.day.day_number(), Int(gap.area)))
+  gaps.keys().sorted_by(gap => (gap.day.day_number(), Int(gap.area)))
 }
 
 pub type Verdict = accept | send_back

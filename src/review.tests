@@ -7,7 +7,7 @@ import ../share/units { Charger, Cost }
 import ./account { signed_in }
 import ./chargers { driver }
 import ./claim_page
-import ./claims { night, price_the_night }
+import ./claims { entry_for, night, price_the_night }
 import ./main { play }
 import ./people { invited }
 import ./prices { set_prices }
@@ -202,6 +202,15 @@ test "a clerk is shown which days need prices, once each" with scenarios, test_t
     office.click("Save prices")
     office.visit("/review")
     expect office.count(css(".gaps")) == 0 and office.is_visible("Accept 2 within range")
+  })
+}
+
+test "a long session without prices doesn't bury the queue in links" with scenarios, test_tabs {
+  play(() => {
+    _ = driver("ann").0
+      .send(Server.claims.hand_in(entry_for("2027-02-01 20:00", "2027-02-20 06:00")))
+    office = signed_in("admin").open_tab("/review")
+    expect office.count(css(".gaps a")) == 6 and office.has_text(css(".gaps"), "and 14 more")
   })
 }
 
