@@ -1,0 +1,119 @@
+"""Pastes a year of prices, and hands in the longest sessions and a claim for every night.
+
+Each range is compared with one that's worked out here in exact fractions, by Python's own clocks.
+"""
+import json, math, os, random, re, socket, subprocess, sys, tempfile, time, urllib.request, uuid
+from datetime import date, datetime, timedelta
+from fractions import Fraction
+from zoneinfo import ZoneInfo
+
+OSLO = ZoneInfo("Europe/Oslo")
+PASSWORD = "a-long-enough-password"
+DAYS = [date(2025, 1, 1) + timedelta(n) for n in range(365)]
+POWER = Fraction("7.4")
+
+
+def minute(day, clock="00:00"):
+    return int(datetime.fromisoformat(f"{day}T{clock}").replace(tzinfo=OSLO).timestamp()) // 60
+
+
+def hours_of(day):
+    return range(minute(day) // 60, minute(day + timedelta(1)) // 60)
+
+
+random.seed(1)
+PRICES = {hour: Fraction(random.randint(-2000, 60000), 100) for day in DAYS for hour in hours_of(day)}
+
+
+def ore_for(minute_prices, energy):
+    """Charges at full power through the minutes in the order given."""
+    whole, part = divmod(energy * 60 / POWER, 1)
+    return (sum(minute_prices[:whole]) + part * minute_prices[whole]) * POWER / 60
+
+
+def expected_range(start, end, energy):
+    by_price = sorted(PRICES[m // 60] for m in range(start, end))
+    lowest, highest = ore_for(by_price, energy), ore_for(by_price[::-1], energy)
+    return {"lowest": Fraction(math.floor(lowest), 100), "highest": Fraction(math.ceil(highest), 100)}
+
+
+class Client:
+    def __init__(self, port):
+        self.port = port
+        self.opener = urllib.request.build_opener(urllib.request.HTTPCookieProcessor())
+
+    def call(self, name, /, **arguments):
+        request = urllib.request.Request(
+            f"http://127.0.0.1:{self.port}/_calls/{name}",
+            json.dumps(arguments, default=float).encode(),
+            {"content-type": "application/json", "idempotency-key": str(uuid.uuid4())},
+        )
+        with self.opener.open(request, timeout=30) as reply:
+            return json.loads(reply.read() or "null", parse_float=Fraction)
+
+
+def wait_for(log_path, pattern):
+    for _ in range(300):
+        with open(log_path) as log:
+            if found := re.search(pattern, log.read()):
+                return found
+        time.sleep(0.1)
+    sys.exit(f"the server never logged {pattern}")
+
+
+def add_employee(clerk, log_path):
+    clerk.call("people/invite", name="Ann", email="ann@example.com", role="employee")
+    ann = Client(clerk.port)
+    ann.call("reset/set_password", code=wait_for(log_path, r"/reset#([\w.-]+)")[1], password=PASSWORD)
+    ann.call("account/sign_in", email="ann@example.com", password=PASSWORD)
+    change = {"was": None, "now": {"power": POWER, "area": "no1"}}
+    clerk.call("chargers/set", employee_id=ann.call("account/me")["id"], change=change)
+    return ann
+
+
+def hand_in(employee, first, last, energy):
+    """Claims the lowest possible cost, and returns the claim's id and the range it should have."""
+    bounds = expected_range(minute(first, "17:41"), minute(last, "07:13"), energy)
+    typed = {
+        "plugged_in": {"day": str(first), "time": "17:41"},
+        "unplugged": {"day": str(last), "time": "07:13"},
+        "energy": energy,
+        "cost": max(bounds["lowest"], 0),
+    }
+    return employee.call("claims/hand_in", typed=typed), bounds
+
+
+def check_a_year(port, log_path):
+    clerk = Client(port)
+    clerk.call("account/sign_in", email="admin@example.com", password=PASSWORD)
+    ann = add_employee(clerk, log_path)
+    lines = [" ".join([str(day)] + [str(float(PRICES[h])) for h in hours_of(day)]) for day in DAYS]
+    assert clerk.call("prices/paste", area="no1", text="\n".join(lines)) == 365
+
+    claims = [hand_in(ann, DAYS[0], DAYS[31], Fraction("2500.01"))]
+    claims += [hand_in(ann, day, day + timedelta(1), Fraction("41.37")) for day in DAYS[31:-1]]
+    rows = clerk.call("review/queue")["rows"]
+    assert {row["id"]: row["range"] for row in rows} == dict(claims)
+
+    clerk.call("review/accept_routine", seen=rows)
+    [line] = clerk.call("payroll/in_month")["lines"]
+    assert line["amount"] == sum(max(bounds["lowest"], 0) for _, bounds in claims)
+
+
+with tempfile.TemporaryDirectory() as folder, open(f"{folder}/log", "w") as log:
+    with socket.create_server(("127.0.0.1", 0)) as probe:
+        port = probe.getsockname()[1]
+    settings = {
+        "PORT": str(port),
+        "SMTP": "log",
+        "DATA": f"{folder}/data",
+        "ADMIN_EMAIL": "admin@example.com",
+        "ADMIN_PASSWORD": PASSWORD,
+    }
+    server = subprocess.Popen([sys.argv[1]], env=os.environ | settings, stdout=log, stderr=log)
+    try:
+        wait_for(log.name, "listening")
+        check_a_year(port, log.name)
+    finally:
+        server.terminate()
+        server.wait()
