@@ -17,6 +17,7 @@ test "a claim's screen shows its range, and both ways of charging" with scenario
 
     expect tab.texts(css(".hour-axis span")) == ["22", "23", "00", "01"]
     expect tab.texts(css(".bar span")) == ["90", "20", "50", "70"]
+    expect tab.attribute(css(".price-bars > :first-child"), "style") == "flex-grow: 30;"
     expect tab.texts(css(".cheapest > div")) == ["", "6.0", "4.0", ""]
     expect tab.texts(css(".dearest > div")) == ["3.0", "", "5.5", "1.5"]
     expect tab.attribute(css(".cheapest > :nth-child(3) .fill"), "style") == "width: 67%;"

@@ -1,9 +1,11 @@
 import test_tabs { css }
 import server/scenarios { TestClient }
 import ../share/oslo { day }
+import ../share/units { Charger }
 import ./account { signed_in }
 import ./main { play }
 import ./people { invited }
+import ./chargers
 
 // Sets some of a day's hours, which are counted from midnight, and leaves the rest alone.
 pub fn set_prices(clerk: TestClient, date: Str, from: Int, ore: [Price], area: Area = :no1) {
@@ -42,6 +44,20 @@ test "the calendar has each area's own averages, and says what's missing"
     expect tab.texts(css(".day small")) == ["115.00", "22 missing"]
     tab.click(css("[role=tab]:last-of-type"))
     expect tab.texts(css(".day small")) == ["7.00"] and tab.count(css(".day")) == 31
+  })
+}
+
+test "the calendar opens on an employee's own area, and puts days under their weekdays"
+    with scenarios, test_tabs {
+  play(() => {
+    (ann, id) = invited("ann")
+    change = Edit<Charger?>.of(none, Charger { power: 11, area: :no4 })
+    _ = signed_in("admin").send(Server.chargers.set(id, change))
+    tab = ann.open_tab("/prices?month=2027-04")
+
+    // Seven headings come first, and April 1 is a Thursday.
+    expect tab.attribute(css(".calendar > :nth-child(11)"), "href") == "/prices/no4/2027-04-01"
+    expect not tab.is_visible("Paste prices")
   })
 }
 

@@ -152,6 +152,7 @@ test "a clerk returns a claim, the employee corrects it, and the clerk accepts i
     office.type("Note to ann", "Is the point in the wrong place?")
     office.click("Return")
     expect office.is_visible("No claims are waiting for you.")
+    expect office.count(css("nav .badge")) == 0
 
     home = ann.open_tab("/")
     expect home.texts(css("nav .badge")) == ["1"]
@@ -187,6 +188,21 @@ test "a clerk accepts all that are within range, and the rest stay" with scenari
     office.click("Accept")
     expect office.texts(css("tbody td:first-child")) == ["cy", "di", "ed"]
     expect office.texts(css("tbody .badge")) == ["Above range", "Below range", "Charger changed"]
+  })
+}
+
+test "only the claims that are in view are offered for accepting" with scenarios, test_tabs {
+  play(() => {
+    (kari, ann, _) = waiting_claim()
+    for minute in 0..26 {
+      (from, to) =
+        ("2027-02-27 21:{minute.zero_pad(2)}", "2027-02-27 21:{(minute + 1).zero_pad(2)}")
+      _ = ann.send(Server.claims.hand_in(entry_for(from, to, 0.1, 0.5)))
+    }
+
+    office = kari.open_tab("/review")
+    expect office.is_visible("27 claims for 18.00 kr in all")
+    expect office.is_visible("Accept 25 within range")
   })
 }
 
