@@ -6,6 +6,7 @@ The brief is silent on these. Each says what the app does until the owner decide
 - **Should employees see the range before they hand in?** They do. It catches typing mistakes, and the prices are public anyway, but it also shows how much could be claimed without standing out.
 - **May a clerk accept a claim that's outside its range?** Yes, but one that's above it needs a written reason. One that's below it costs the employer nothing, so it's only pointed out.
 - **What does a price include?** Whatever the employer repays. The app adds no grid rent or VAT, and takes off no state support.
+- **May a clerk enter their own charger, or prices for their own nights?** Yes, since a small office may have few clerks. Another clerk still has to accept their claims.
 - **Can an acceptance be undone?** No, since payroll may have used it. A mistake has to be settled outside the app.
 
 ## Rules that must always hold
@@ -35,3 +36,18 @@ Claims:
 - An accepted claim never changes, even if a price or a charger does.
 - No claim is ever erased, and nor is its history.
 - Each accepted claim is on exactly one month's payroll list.
+
+## Other rules
+- All times are Norway's, to the minute. A time that the clocks skipped is refused, and for one that they showed twice, the employee says which they mean.
+- An employee has one charger, of 1 to 43 kW, in one of the price areas NO1 to NO5. Each area has its own prices.
+- A claim keeps the charger that it was handed in with. If a clerk changes the charger, open claims are marked, and take the new one when they're handed in again.
+- Prices are in øre per kWh with two decimals, from -1 000 to 10 000. A corrected price changes the range of every claim that hasn't been accepted.
+- Pasted prices have to be whole days, and never replace a different price. If any of it is refused, none is saved.
+- The lowest cost is rounded down to whole øre and the highest up. Both ends are within the range.
+- A session lasts up to 31 days and has up to 10 000 kWh. A claim is for 0 to 100 000 kr, even if negative prices put its range below zero.
+- A claim can be handed in before its prices are entered.
+- A waiting or returned claim can be withdrawn, or corrected up to 20 times. A returned claim keeps its minutes, and a withdrawn one frees them.
+- Returning a claim needs a reason.
+- A clerk can accept, at once, the claims on the current page that are within range and whose charger hasn't changed.
+- Payroll goes by the month in which a claim was accepted, so a month's list is final once that month is over. Its file has semicolons and decimal commas.
+- Someone who is disabled can't sign in. Their claims stay, and can still be accepted and repaid.
