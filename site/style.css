@@ -15,6 +15,8 @@
 .with-form { display: grid; grid-template-columns: 24rem minmax(0, 1fr); gap: 1.5rem; align-items: start }
 .pair { display: grid; grid-template-columns: repeat(2, minmax(0, 1fr)); gap: .75rem }
 @media (width < 56rem) { .with-aside, .with-form { grid-template-columns: minmax(0, 1fr) } }
+@media (width < 68rem) { .account-name { display: none } }
+@media (48rem < width < 58rem) { .night-sky nav svg { display: none } }
 .search { width: 14rem }
 .short-form { max-width: 28rem }
 .back-link { display: flex; align-items: center; gap: .25rem; width: fit-content; text-decoration: none }
@@ -30,6 +32,10 @@
 /* Tables of claims */
 .session-cell small { display: block }
 .range-cell { display: grid; gap: .3rem; min-width: 10rem; max-width: 16rem; padding-bottom: .25rem; text-align: center }
+@media (width < 60rem) {
+  .session-cell, .name-cell { white-space: normal }
+  .range-cell { min-width: 7rem }
+}
 
 /* Signing in */
 .lobby { max-width: 28rem; padding-top: 12vh }

@@ -61,7 +61,7 @@ pub view Shell(children: view()) in Layout {
       </nav>
       <a class="row account-link" href="/account" aria-label="Your account">
         <Avatar name={@me.name}/>
-        <span class="wide-only">{@me.name}</span>
+        <span class="account-name">{@me.name}</span>
       </a>
     </header>
     <main class="flow">children()</main>

@@ -15,7 +15,7 @@ import ./layout { Shell }
 const standings =
   Standing.all.map(it => data_table.FilterOption { value: it.name, label: it.label })
 
-const columns = [data_table.column("employee", "Employee", filter: true)]
+const columns = [data_table.column("employee", "Employee", filter: true, cell_class: "name-cell")]
   + session_columns
   + [data_table.column("standing", "Check", options: standings)]
 
