@@ -11,7 +11,7 @@ REAL_CHROME=${CHROME:-$(command -v chromium)}
 if [ -n "$REAL_CHROME" ]; then
   PROFILES=$(mktemp -d) || exit
   trap 'rm -rf "$PROFILES" 2>/dev/null || { sleep 2; rm -rf "$PROFILES"; }' EXIT
-  export REAL_CHROME PROFILES CHROME="$PWD/test/support/chromium"
+  export REAL_CHROME PROFILES CHROME="$PWD/scripts/chromium"
 fi
 
 node "$STET_ROOT/web/browser/screenshots.mjs" --skip-without-chromium "$PROGRAM" tmp/frames.png
