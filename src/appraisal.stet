@@ -27,16 +27,40 @@ pub fn prices_of(db: State, saved: Claim) -> List<Price?> {
 }
 
 pub fn range_of(db: State, saved: Claim) -> Range? {
+  spec session = saved.statement.session
+  claim if saved.status is :accepted(acceptance) {
+    result == acceptance.range
+  } else if result is some(range) {
+    any prices: List<Price> {
+      db.are_prices_of(session, prices) and range == session.range(prices)
+    }
+  } else {
+    any i in 0..session.span.hour_count() { db.price_in(session, i) is none }
+  }
+
   if saved.status is :accepted(acceptance) { return acceptance.range }
   saved.statement.session.range(try all_known(prices_of(db, saved)))
 }
 
 pub fn all_known(prices: [Price?]) -> List<Price>? {
+  claim if result is some(known) {
+    known.size == prices.size and every i, price in known { prices[i] == price }
+  } else {
+    any price in prices { price is none }
+  }
+
   known = prices.filter_map(price => price)
   if known.size == prices.size { known } else { none }
 }
 
 pub fn appraise(session: Session, prices: [Price?]) -> Appraisal {
+  require prices.size == session.span.hour_count()
+  claim if all_known(prices) is some(known) {
+    result.range == session.range(known)
+  } else {
+    result.range is none
+  }
+
   var hours = List<HourLine>()
   for i, hour in session.span.hours() {
     minutes = session.span.minutes_in(hour)

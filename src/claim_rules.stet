@@ -56,11 +56,15 @@ pub fn Change.claims_no_minute_twice(self, after: State, writer: Viewer) -> Bool
   @now.status is not :waiting or writer.clash(after, @now.span(), @id) is none
 }
 
+// This looks the prices up itself, so that it would notice a mistake in `State.prices_for`.
 pub fn Change.is_accepted_on_true_range(self, db: State, now: Moment) -> Bool {
   :accepted(acceptance) = @now.status else return true
   session = @now.statement.session
+  (first_hour, last_hour) = (session.span.start / 60, (session.span.end - 1) / 60)
+  area = session.charger.area.name
+  entered = List.filled_by(last_hour - first_hour + 1, i => db.prices.get((area, first_hour + i)))
   acceptance.at == now
-    and db.prices_for(session) == acceptance.prices.map(price => some(price))
+    and entered == acceptance.prices.map(price => some(price))
     and acceptance.range == session.range(acceptance.prices)
 }
 

@@ -3,7 +3,7 @@
 import server/private_rows { Private }
 import server/saved_state
 import ../share/range { Range }
-import ../share/units { Charger, Cost, Power }
+import ../share/units { Area, Charger, Cost, Power }
 import ./roles { Role }
 import ./saved_claim { Acceptance, Statement, Status }
 import ./session { Session, Span }
@@ -17,9 +17,9 @@ const acceptance = Acceptance {
 }
 
 // It's for 1 kWh in two hours.
-fn handed_in(start: Int, cost: Cost = 2, power: Power = 6) -> Claim {
+fn handed_in(start: Int, cost: Cost = 2, power: Power = 6, area: Area = :no1) -> Claim {
   span = Span { start, end: start + 120 }
-  session = Session { span, energy: 1, charger: Charger { power, area: :no1 } }
+  session = Session { span, energy: 1, charger: Charger { power, area } }
   moved(Claim { statement: Statement { session, cost } }, :waiting)
 }
 
@@ -94,7 +94,10 @@ test "a claim is accepted on the range that its hours' prices give" {
   )
   expect broken_by_move(handed_in(0), moved(handed_in(0), :accepted(wrong))).contains("prices give")
 
-  unpriced = handed_in(60)
+  // These prices are for other hours, or for another area.
+  var unpriced = handed_in(each(1, 60, 120))
+  expect broken_by_move(unpriced, moved(unpriced, :accepted(acceptance))).contains("prices give")
+  unpriced = handed_in(0, area: :no2)
   expect broken_by_move(unpriced, moved(unpriced, :accepted(acceptance))).contains("prices give")
 }
 

@@ -134,6 +134,15 @@ proof fn moving_saves_nothing(slots: [Slot], limit: Int, plan: [Int], other: [In
   }
 }
 
+pub proof fn cost_at_one_price(slots: [Slot], plan: [Int], price: Int) {
+  require plan.size == slots.size, every slot in slots { slot.price == price }
+  claim cost(slots, plan) == plan.sum() * price
+
+  if not slots.is_empty() {
+    cost_at_one_price(slots[..slots.size - 1], plan[..slots.size - 1], price)
+  }
+}
+
 // In order of price, all that's cheaper than a slot comes before it, and nothing dearer does.
 proof fn sorted_rooms(slots: [Slot], at: Int) {
   require 0 <= at < slots.size

@@ -23,7 +23,12 @@ pub fn Span.first_hour(self) -> Int { @start / 60 }
 pub fn Span.hour_count(self) -> Int { (@end + 59) / 60 - @start / 60 }
 
 // The hours in which the car was plugged in for at least a minute.
-pub fn Span.hours(self) -> List<Int> { List.filled_by(@hour_count(), i => @first_hour() + i) }
+pub fn Span.hours(self) -> List<Int> {
+  claim result.size == (@end - 1) / 60 - @start / 60 + 1
+  claim every i, hour in result { hour == @start / 60 + i }
+
+  List.filled_by(@hour_count(), i => @first_hour() + i)
+}
 
 pub fn Span.minutes_in(self, hour: Int) -> Int {
   require @first_hour() <= hour < @first_hour() + @hour_count()
@@ -119,5 +124,26 @@ pub fn Session.range(self, prices: [Price]) -> Range {
   Range {
     lowest: Kroner.units(least.floor_div(cost_units_per_ore)),
     highest: Kroner.units(most.ceil_div(cost_units_per_ore)),
+  }
+}
+
+// The claims above share their units with the code, so this pins those without ticks: if the price
+// is the same all night, the session cost its kWh times that price.
+pub proof fn one_price_gives_one_cost(session: Session, prices: [Price], price: Price) {
+  require prices.size == session.span.hour_count(), every other in prices { other == price }
+
+  spec ten_thousandths_of_ore = session.energy.units * price.units
+  claim session.range(prices).lowest.units == ten_thousandths_of_ore.floor_div(10_000)
+  claim session.range(prices).highest.units == ten_thousandths_of_ore.ceil_div(10_000)
+
+  slots = session.slots(prices)
+  prove every plan: List<Int> {
+    if filling.is_plan(slots, session.energy.units * 60, plan) {
+      filling.cost(slots, plan) == ten_thousandths_of_ore * 60
+    }
+  } by {
+    if filling.is_plan(slots, session.energy.units * 60, plan) {
+      filling.cost_at_one_price(slots, plan, price.units)
+    }
   }
 }

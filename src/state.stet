@@ -44,8 +44,21 @@ pub State is store.Tables
 
 pub fn State.price(self, area: Area, hour: Int) -> Price? { @prices.get((area.name, hour)) }
 
+// The price that's saved for the session's own area, `i` hours after the hour that it began in.
+pub spec fn State.price_in(self, session: Session, i: Int) -> Price? {
+  @prices.contents().get((session.charger.area.name, session.span.start / 60 + i))
+}
+
+pub spec fn State.are_prices_of(self, session: Session, prices: [Price]) -> Bool {
+  prices.size == session.span.hour_count()
+    and every i, price in prices { @price_in(session, i) == price }
+}
+
 // Gives the price of each of the session's hours, or none where it hasn't been entered.
 pub fn State.prices_for(self, session: Session) -> List<Price?> {
+  claim result.size == session.span.hour_count()
+  claim every i, price in result { price == @price_in(session, i) }
+
   session.span.hours().map(hour => @price(session.charger.area, hour))
 }
 
