@@ -29,6 +29,17 @@ pub fn Change.keeps_history(self) -> Bool {
   @now.history.size > was.history.size and @now.history[..was.history.size] == was.history
 }
 
+// Each change adds one step, which says who made it and when, and what the claim then was. So a new
+// claim has just the step that handed it in.
+pub fn Change.is_truly_recorded(self, writer: Viewer, now: Moment) -> Bool {
+  step = @now.history.last() else return false
+  @now.history.size == (@was?.history.size else 0) + 1
+    and step.by_id == writer.id
+    and step.at == now
+    and step.stage == @now.status.stage()
+    and step.statement == @now.statement
+}
+
 // An employee hands in and withdraws. A clerk who isn't that employee decides on a waiting claim,
 // and leaves what it says alone.
 pub fn Change.is_by_right_person(self, writer: Viewer) -> Bool {

@@ -5,7 +5,7 @@ import server/saved_state
 import ../share/range { Range }
 import ../share/units { Area, Charger, Cost, Power }
 import ./roles { Role }
-import ./saved_claim { Acceptance, Statement, Status }
+import ./saved_claim { Acceptance, Event, Statement, Status }
 import ./session { Session, Span }
 
 const now = Moment.epoch() + 10h
@@ -23,8 +23,9 @@ fn handed_in(start: Int, cost: Cost = 2, power: Power = 6, area: Area = :no1) ->
   moved(Claim { statement: Statement { session, cost } }, :waiting)
 }
 
+// Ann hands in and withdraws, and Kari decides.
 fn moved(take saved: Claim, status: Status, remark: Str = "") -> Claim {
-  saved.move_to(status, "someone", now, remark)
+  saved.move_to(status, if status is :waiting | :withdrawn { "ann" } else { "kari" }, now, remark)
   saved
 }
 
@@ -70,6 +71,31 @@ test "no claim is erased or given away, and its history only grows" {
 
   rewritten = moved(handed_in(0, cost: 1), :waiting)
   expect broken_by_move(first, rewritten, "ann") == "a claim's history only grows"
+}
+
+const true_step_rule = "each change to a claim adds one true step to its history"
+
+test "a new step names the right person, time, stage and statement" {
+  first = handed_in(0)
+  var returned = moved(first, :returned, "Why")
+  expect broken_by_move(first, returned) == ""
+
+  step = copy returned.history[1]
+  returned.history[1] = each(
+    Event { ..step, by_id: "admin" },
+    Event { ..step, at: now - 1ms },
+    Event { ..step, stage: :accepted },
+    Event { ..step, statement: handed_in(0, cost: 1).statement },
+  )
+  expect broken_by_move(first, returned) == true_step_rule
+}
+
+test "a change adds just one step, so a new claim has no past" {
+  (first, second) = (handed_in(0), handed_in(120))
+  expect broken_by_adding(Claim { ..second, history: [] }) == true_step_rule
+  expect broken_by_adding(moved(moved(second, :returned, "Made up"), :waiting)) == true_step_rule
+  expect broken_by_move(first, moved(moved(first, :accepted(acceptance)), :waiting), "ann")
+    == true_step_rule
 }
 
 test "an accepted or withdrawn claim never changes" {

@@ -19,6 +19,13 @@ pub table Status.stage(self) -> Stage {
   :withdrawn   => :withdrawn
 }
 
+// The mutations and the rules both call `stage`, so only this would notice a mistake in it.
+claim every status: Status {
+  (status.stage() is :waiting) == (status is :waiting)
+    and (status.stage() is :returned) == (status is :returned)
+    and (status.stage() is :accepted) == (status is :accepted(_))
+}
+
 // One step of a claim's history, with the statement as it stood afterward.
 pub data Event { at: Moment, by_id: Text, stage: Stage, statement: Statement, remark: Remark }
 

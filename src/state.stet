@@ -117,6 +117,9 @@ fn guard_claims(before: State, after: State, edit tx: saved_state.Tx) {
   keeps_history = all_changes(before, after, writer, it => it.keeps_history())
   tx.guard_rule("a claim's history only grows", keeps_history)
 
+  true_step = all_changes(before, after, writer, it => it.is_truly_recorded(writer, now))
+  tx.guard_rule("each change to a claim adds one true step to its history", true_step)
+
   true_charger = all_changes(before, after, writer, it => it.uses_entered_charger(after))
   tx.guard_rule("a session is measured against the charger that a clerk entered", true_charger)
 
