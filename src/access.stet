@@ -33,11 +33,43 @@ pub fn Viewer.read(self, stored: Private<Claim>) -> read Claim? {
 // A claim that the viewer may see.
 pub data Found { id: Text, owner_id: Text, saved: Claim }
 
+// The claim that's saved under an id, whoever owns it. Only proofs can call this.
+pub spec fn claim_at(db: State, id: Text) -> Found? {
+  stored = try db.claims.row(id)
+  Found { id, owner_id: stored.owner, saved: try stored.read(private_rows.read_as(stored.owner)) }
+}
+
+// The claim under this id is `found`, and nothing else has changed.
+pub spec fn is_only_change(before: State, after: State, found: Found) -> Bool {
+  claim_at(after, found.id) == found
+    and after.claims.differs_only_at(before.claims, found.id)
+    and (every id: Text {
+      id == found.id or claim_at(after, id) == claim_at(before, id)
+    })
+    and identical(after, State { ..before, claims: after.claims })
+}
+
+// The mutations save claims through these two, whose claims are what the rules' proofs start from.
+pub fn add(edit db: State, id: Str, owner_id: Str, saved: Claim) {
+  claim (old db).claims.row(id) is none
+    and is_only_change(old db, db, Found { id, owner_id, saved })
+
+  db.claims.insert(id, Private(owner_id, saved))
+}
+
+pub fn save(edit db: State, id: Str, owner_id: Str, saved: Claim) {
+  claim is_only_change(old db, db, Found { id, owner_id, saved })
+
+  db.claims.put(id, Private(owner_id, saved))
+}
+
 fn Viewer.find_all(self, db: State, ids: [Text]) -> List<Found> {
   ids.filter_map(id => @find(db, id))
 }
 
 fn Viewer.find(self, db: State, id: Str) -> Found? {
+  claim result == if claim_at(db, id) is some(it) and @may_see(it.owner_id) { it } else { none }
+
   stored = try db.claims.get(id)
   Found { id, owner_id: stored.owner, saved: try @read(stored) }
 }
@@ -48,6 +80,16 @@ pub fn Viewer.claim_by_id(self, db: State, id: Str) -> Found {
 }
 
 pub fn Viewer.claims_of(self, db: State, owner_id: Str) -> List<Found> {
+  claim every found in result {
+    claim_at(db, found.id) == found and found.owner_id == owner_id
+  }
+
+  claim every id: Text {
+    if @may_see(owner_id) and claim_at(db, id)?.owner_id == owner_id {
+      result.any(it => it.id == id)
+    }
+  }
+
   @find_all(db, db.claims.all_with_key(it => it.owner, owner_id).keys())
 }
 
@@ -59,8 +101,28 @@ pub fn Viewer.claims_accepted(self, db: State, from: Moment, until: Moment) -> L
   @find_all(db, db.claims.all_by(it => it.accepted_at).from(from).before(until).keys())
 }
 
+// None of the employee's other claims has any of these minutes, unless it's withdrawn.
+pub spec fn is_free(db: State, owner_id: Text, span: Span, except_id: Str?) -> Bool {
+  every id: Text {
+    if id != except_id and claim_at(db, id) is some(other) and other.owner_id == owner_id {
+      other.saved.status is :withdrawn
+        or other.saved.span().end <= span.start
+        or span.end <= other.saved.span().start
+    }
+  }
+}
+
 // Finds a claim of the viewer's own that already holds some of these minutes.
-pub fn Viewer.clash(self, db: State, span: Span, except_id: Str) -> Found? {
+pub fn Viewer.clash(self, db: State, span: Span, except_id: Str?) -> Found? {
+  claim if result is some(found) {
+    claim_at(db, found.id) == found
+      and found.owner_id == @id
+      and found.id != except_id
+      and found.saved.holds_any_of(span)
+  } else {
+    is_free(db, @id, span, except_id)
+  }
+
   @claims_of(db, @id).first_where(it => it.id != except_id and it.saved.holds_any_of(span))
 }
 

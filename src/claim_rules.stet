@@ -1,8 +1,9 @@
 // What any change to a claim has to obey. `State.rules` tests each of these after every change. The
 // mutations test the same things first, in their own way, so that they can say what's wrong.
 import ../share/oslo
-import ./access { Viewer }
+import ./access { Viewer, claim_at }
 import ./saved_claim { Claim }
+import ./session { Span }
 import ./state { State }
 
 // `was` is none for a new claim.
@@ -62,10 +63,44 @@ pub fn Change.has_ended(self, now: Moment) -> Bool {
   @now.status is not :waiting or @now.span().end <= oslo.minute_of(now)
 }
 
-// Only handing in can give a claim new minutes, and only its owner can do that.
+// Only handing in can give a claim new minutes. This doesn't use `Viewer.clash`, as the mutations
+// do, so that it would notice a mistake there.
 pub fn Change.claims_no_minute_twice(self, after: State, writer: Viewer) -> Bool {
-  @now.status is not :waiting or writer.clash(after, @now.span(), @id) is none
+  claim if @now.status is not :waiting { result }
+  claim if @now.status is :waiting and writer.id == @owner_id {
+    result == access.is_free(after, @owner_id, @now.span(), @id)
+  }
+
+  if @now.status is not :waiting { return true }
+  Span { start, end } = @now.span()
+  after.claims.all_with_key(it => it.owner, @owner_id).keys().all(id => {
+    stored = after.claims.get(id) else return false
+    other = writer.read(stored) else return false
+    id == @id
+      or other.status is :withdrawn
+      or other.span().end <= start
+      or end <= other.span().start
+  })
 }
+
+// The harm that the rule above is there to prevent, said of all the claims at once.
+pub spec fn no_minute_is_claimed_twice(db: State) -> Bool {
+  every first_id: Text {
+    every second_id: Text {
+      if first_id != second_id
+          and claim_at(db, first_id) is some(first)
+          and claim_at(db, second_id) is some(second)
+          and first.owner_id == second.owner_id {
+        first.saved.status is :withdrawn
+          or second.saved.status is :withdrawn
+          or first.saved.span().end <= second.saved.span().start
+          or second.saved.span().end <= first.saved.span().start
+      }
+    }
+  }
+}
+
+pub proof fn a_new_server_has_no_minute_twice() { claim no_minute_is_claimed_twice(State {}) }
 
 // This looks the prices up itself, so that it would notice a mistake in `State.prices_for`.
 pub fn Change.is_accepted_on_true_range(self, db: State, now: Moment) -> Bool {

@@ -29,13 +29,22 @@ fn moved(take saved: Claim, status: Status, remark: Str = "") -> Claim {
   saved
 }
 
-// Ann has a claim under the id "first". Returns the rule that the edit breaks, or "".
-fn broken(first: Claim, user_id: Str, role: Role, make_edit: fn(edit State)) -> Text {
+// Ann has this claim, under the id "first".
+fn with_claim(first: Claim) -> State {
   var before = State {}
   before.chargers.insert("ann", Charger { power: 6, area: :no1 })
   before.prices.insert(("no1", 0), 100)
   before.prices.insert(("no1", 1), 200)
   before.claims.insert("first", Private("ann", first))
+  before
+}
+
+fn broken(first: Claim, user_id: Str, role: Role, make_edit: fn(edit State)) -> Text {
+  broken_from(with_claim(first), user_id, role, make_edit)
+}
+
+// Returns the rule that the edit breaks, or "".
+fn broken_from(before: State, user_id: Str, role: Role, make_edit: fn(edit State)) -> Text {
   var after = copy before, tx = saved_state.fake_tx(user_id, now, role.rank())
   make_edit(edit after)
   saved_state.run_rules(before, after, edit tx)
@@ -102,6 +111,19 @@ test "an accepted or withdrawn claim never changes" {
   closed = moved(handed_in(0), each(:accepted(acceptance), :withdrawn))
   expect broken_by_move(closed, moved(closed, :waiting), "ann")
     == "an accepted or withdrawn claim never changes"
+}
+
+test "a claim keeps its minutes unless it's withdrawn, and a correction can't take them" {
+  first = moved(handed_in(120), each(:waiting, :returned, :accepted(acceptance)), "Why")
+  expect broken_by_adding(handed_in(each(0, 240)), first: first) == ""
+  expect broken_by_adding(handed_in(each(1, 120, 239)), first: first).contains("same minute twice")
+
+  var before = with_claim(first), second = handed_in(240)
+  before.claims.insert("second", Private("ann", second))
+  second.statement = handed_in(239).statement
+  corrected = Private("ann", moved(second, :waiting))
+  expect broken_from(before, "ann", :employee, db => db.claims.put("second", corrected))
+    .contains("same minute twice")
 }
 
 test "a session has ended, is on the entered charger, and shares no minute with another" {

@@ -1,7 +1,6 @@
 // What an employee does with their own claims.
 import calls { Edit, Seen }
 import server/backend { Now, Tx, User }
-import server/private_rows { Private }
 import ../share/oslo { WallTime }
 import ../share/stage { Remark }
 import ../share/units { Energy }
@@ -17,10 +16,10 @@ const max_corrections = 20
 // Returns the new claim's id.
 export mutation hand_in(edit db: State, edit tx: Tx, typed: Entry, remark: Remark = "") -> Text {
   employee = access.writer(tx)
-  var saved = Claim { statement: read_statement(db, employee, tx.now, "", typed) }
+  var saved = Claim { statement: read_statement(db, employee, tx.now, none, typed) }
   saved.move_to(:waiting, employee.id, tx.now, remark)
   id = tx.new_id()
-  db.claims.insert(id, Private(employee.id, saved))
+  access.add(edit db, id, employee.id, saved)
   id
 }
 
@@ -43,7 +42,7 @@ export mutation correct(
   typed = change.over(entry.entry_of(saved.statement))
   saved.statement = read_statement(db, employee, tx.now, id, typed)
   saved.move_to(:waiting, employee.id, tx.now, remark)
-  db.claims.put(id, Private(employee.id, saved))
+  access.save(edit db, id, employee.id, saved)
   entry.entry_of(saved.statement)
 }
 
@@ -52,10 +51,10 @@ export mutation withdraw(edit db: State, edit tx: Tx, id: Text, seen: Seen<Entry
   var saved = employee.claim_to_change(db, id)
   seen.check_unchanged(entry.entry_of(saved.statement))
   saved.move_to(:withdrawn, employee.id, tx.now, "")
-  db.claims.put(id, Private(employee.id, saved))
+  access.save(edit db, id, employee.id, saved)
 }
 
-fn read_statement(db: State, employee: Viewer, now: Moment, id: Str, typed: Entry) -> Statement {
+fn read_statement(db: State, employee: Viewer, now: Moment, id: Str?, typed: Entry) -> Statement {
   Entry { plugged_in, unplugged, energy, cost } = typed
   session = entry.read_session(db, employee, now, id, plugged_in, unplugged, energy)
   Statement { session, cost }

@@ -8,6 +8,7 @@ import ./chargers { driver }
 import ./main { play }
 import ./people { invited }
 import ./prices { set_prices }
+import ./review { decide_on, waiting_claim }
 
 pub fn entry_for(from: Str, to: Str, energy: Energy = 10, cost: Cost = 5) -> Entry {
   Entry { plugged_in: wall(from), unplugged: wall(to), energy, cost }
@@ -93,6 +94,38 @@ test "no minute is claimed twice, until the first claim is withdrawn" with scena
     expect refusal_of(ann, overlapping) == "none"
     expect ann.send(Server.claims.correct(id, Edit.of(night(12), night()))) fails e
       and e.message == "This claim has been withdrawn, so it can't be changed."
+  })
+}
+
+test "a returned or accepted claim keeps its minutes" with scenarios {
+  play(() => {
+    (kari, ann, id) = waiting_claim()
+    decide_on(kari, id, each(:send_back, :accept), "Seen")
+    expect refusal_of(ann, entry_for("2027-02-28 01:14", "2027-02-28 06:00"))
+      == "You've already claimed for Sat 27 Feb 2027, 22:30 – 01:15, which overlaps this."
+  })
+}
+
+test "a correction can't move onto another claim's minutes, and frees those that it leaves"
+    with scenarios {
+  play(() => {
+    (ann, _) = driver("ann")
+    _ = ann.send(Server.claims.hand_in(night()))
+    morning = entry_for("2027-02-28 02:00", "2027-02-28 08:00")
+    id = ann.send(Server.claims.hand_in(morning))
+
+    overlapping = each(
+      entry_for("2027-02-28 01:14", "2027-02-28 08:00"),
+      entry_for("2027-02-27 23:00", "2027-02-28 01:00"),
+      entry_for("2027-02-27 20:00", "2027-02-28 08:00"),
+    )
+    expect ann.send(Server.claims.correct(id, Edit.of(morning, overlapping))) fails e
+      and e.message.starts_with("You've already claimed for Sat 27 Feb 2027")
+
+    earlier = entry_for("2027-02-28 01:15", "2027-02-28 04:00")
+    expect ann.send(Server.claims.correct(id, Edit.of(morning, earlier))) == earlier
+    expect refusal_of(ann, entry_for("2027-02-28 03:59", "2027-02-28 08:00")) != "none"
+    expect refusal_of(ann, entry_for("2027-02-28 04:00", "2027-02-28 08:00")) == "none"
   })
 }
 

@@ -15,16 +15,23 @@ pub fn entry_of(statement: Statement) -> Entry {
   Entry { plugged_in, unplugged, energy, cost: statement.cost }
 }
 
-// `claim_id` is the claim that's being corrected, or "" for a new one.
+// `claim_id` is the claim that's being corrected, or none for a new one.
 pub fn read_session(
   db: State,
   employee: Viewer,
   now: Moment,
-  claim_id: Str,
+  claim_id: Str?,
   plugged_in: WallTime,
   unplugged: WallTime,
   energy: Energy,
 ) -> Session {
+  claim if succeeds {
+    result.energy == energy
+      and db.chargers.row(employee.id) == result.charger
+      and result.span.end <= oslo.minute_of(now)
+      and access.is_free(db, employee.id, result.span, claim_id)
+  }
+
   charger = db.chargers.get(employee.id)
     else fail calls.invalid("A clerk has to enter your charger before you can hand in a claim.")
   span = read_span(plugged_in, unplugged, now)

@@ -2,7 +2,6 @@
 import calls { Seen }
 import time { Date }
 import server/backend { Staff, Tx }
-import server/private_rows { Private }
 import ../share/oslo
 import ../share/stage { Remark }
 import ../share/units { Area }
@@ -66,8 +65,22 @@ export mutation accept_routine(_: Staff, edit db: State, edit tx: Tx, seen: Seen
   }
 
   for id in ids {
+    invariant every other: Text {
+      db.claims.row(other) == (old db).claims.row(other) or is_decided(old db, db, other)
+    }
+
     save_verdict(edit db, tx, clerk.claim_to_decide(db, id), :accept, "")
   }
+}
+
+// The claim was waiting, and all that's new is its verdict.
+spec fn is_decided(before: State, after: State, id: Text) -> Bool {
+  was = access.claim_at(before, id) else return false
+  now = access.claim_at(after, id) else return false
+  was.saved.status is :waiting
+    and now.saved.status is :returned | :accepted(_)
+    and now.owner_id == was.owner_id
+    and now.saved.statement == was.saved.statement
 }
 
 fn save_verdict(edit db: State, tx: Tx, found: Found, verdict: Verdict, remark: Remark) {
@@ -82,7 +95,7 @@ fn save_verdict(edit db: State, tx: Tx, found: Found, verdict: Verdict, remark: 
 
   var saved = found.saved
   saved.move_to(status, tx.user_id, tx.now, remark)
-  db.claims.put(found.id, Private(found.owner_id, saved))
+  access.save(edit db, found.id, found.owner_id, saved)
 }
 
 fn acceptance_of(db: State, saved: Claim, now: Moment, remark: Str) -> Acceptance {

@@ -35,6 +35,10 @@ pub fn Claim.span(self) -> Span { @statement.session.span }
 
 // A withdrawn claim frees its minutes, so that they can be claimed again.
 pub fn Claim.holds_any_of(self, span: Span) -> Bool {
+  claim result
+    == (@status is :waiting | :returned | :accepted(_)
+      and any minute in span.start..span.end { @span().start <= minute < @span().end })
+
   @status is not :withdrawn and @span().overlaps(span)
 }
 

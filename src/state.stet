@@ -6,7 +6,7 @@ import server/saved_state
 import server/store
 import ../share/units { Area, Charger, Price }
 import ./access
-import ./claim_rules { all_changes }
+import ./claim_rules { all_changes, no_minute_is_claimed_twice }
 import ./roles
 import ./roles { Role }
 import ./saved_claim { Claim }
@@ -127,7 +127,11 @@ fn guard_claims(before: State, after: State, edit tx: saved_state.Tx) {
   tx.guard_rule("nobody claims for a session that hasn't ended", has_ended)
 
   only_once = all_changes(before, after, writer, it => it.claims_no_minute_twice(after, writer))
-  tx.guard_rule("nobody claims for the same minute twice", only_once)
+  kept_only_once = tx.keeps_rule("nobody claims for the same minute twice", only_once)
+  proved require kept_only_once
+  if not tx.skips_proof {
+    proved require if no_minute_is_claimed_twice(before) { no_minute_is_claimed_twice(after) }
+  }
 
   true_range = all_changes(before, after, writer, it => it.is_accepted_on_true_range(after, now))
   tx.guard_rule("a claim is accepted on the range that its hours' prices give", true_range)
