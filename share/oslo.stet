@@ -11,7 +11,11 @@ const norway: Zone = tzdata.load("Europe/Oslo") else panic("tzdata has Oslo")
 // Far enough back, Oslo's offset wasn't a whole number of hours.
 pub type Day = Date where 2000 <= it.year <= 2099, "Enter a date from 2000 to 2099."
 
-pub fn minute_of(moment: Moment) -> Int { moment.ms().floor_div(60_000) }
+pub fn minute_of(moment: Moment) -> Int {
+  claim result * 60_000 <= moment.ms() < (result + 1) * 60_000
+
+  moment.ms().floor_div(60_000)
+}
 
 pub fn moment_of(minute: Int) -> Moment { Moment.epoch() + 1m * minute }
 

@@ -104,6 +104,12 @@ pub proof fn a_new_server_has_no_minute_twice() { claim no_minute_is_claimed_twi
 
 // This looks the prices up itself, so that it would notice a mistake in `State.prices_for`.
 pub fn Change.is_accepted_on_true_range(self, db: State, now: Moment) -> Bool {
+  claim result
+    == (@now.status is not :accepted(it)
+      or (it.at == now
+        and db.are_prices_of(@now.statement.session, it.prices)
+        and it.range == @now.statement.session.range(it.prices)))
+
   :accepted(acceptance) = @now.status else return true
   session = @now.statement.session
   (first_hour, last_hour) = (session.span.start / 60, (session.span.end - 1) / 60)

@@ -8,6 +8,7 @@ import ../share/units { Area }
 import ./access { Found }
 import ./appraisal
 import ./claim_lists { ClaimRow, row_of }
+import ./roles
 import ./saved_claim { Acceptance, Claim, Status }
 import ./state { State }
 
@@ -66,24 +67,57 @@ export mutation accept_routine(_: Staff, edit db: State, edit tx: Tx, seen: Seen
 
   for id in ids {
     invariant every other: Text {
-      db.claims.row(other) == (old db).claims.row(other) or is_decided(old db, db, other)
+      db.claims.row(other) == (old db).claims.row(other) or is_decided(old db, db, tx, other)
     }
 
     save_verdict(edit db, tx, clerk.claim_to_decide(db, id), :accept, "")
   }
 }
 
-// The claim was waiting, and all that's new is its verdict.
-spec fn is_decided(before: State, after: State, id: Text) -> Bool {
-  was = access.claim_at(before, id) else return false
-  now = access.claim_at(after, id) else return false
-  was.saved.status is :waiting
-    and now.saved.status is :returned | :accepted(_)
-    and now.owner_id == was.owner_id
-    and now.saved.statement == was.saved.statement
+// A clerk has just decided on someone else's waiting claim, and all that's new is their verdict.
+spec fn is_decided(before: State, after: State, tx: Tx, id: Text) -> Bool {
+  Found { owner_id, saved: was, .. } = access.claim_at(before, id) else return false
+  Found { owner_id: new_owner_id, saved: now, .. } = access.claim_at(after, id) else return false
+  step = now.history.last() else return false
+  roles.is_clerk(tx.role)
+    and owner_id == new_owner_id
+    and owner_id != tx.user_id
+    and was.status is :waiting
+    and now.statement == was.statement
+    and now.history.size == was.history.size + 1
+    and now.history[..was.history.size] == was.history
+    and (step.by_id, step.at, step.statement) == (tx.user_id, tx.now, now.statement)
+    and step.stage == now.status.stage()
+    and match now.status {
+      :accepted(acceptance) => is_true_acceptance(before, was, tx.now, step.remark, acceptance)
+      :returned => not step.remark.is_blank()
+      :waiting | :withdrawn => false
+    }
+}
+
+spec fn is_true_acceptance(
+  db: State,
+  saved: Claim,
+  now: Moment,
+  remark: Str,
+  acceptance: Acceptance,
+) -> Bool {
+  acceptance.at == now
+    and db.are_prices_of(saved.statement.session, acceptance.prices)
+    and acceptance.range == saved.statement.session.range(acceptance.prices)
+    and (saved.statement.cost <= acceptance.range.highest or not remark.is_blank())
 }
 
 fn save_verdict(edit db: State, tx: Tx, found: Found, verdict: Verdict, remark: Remark) {
+  proved require access.claim_at(db, found.id) == found and found.saved.status is :waiting
+  proved require roles.is_clerk(tx.role) and found.owner_id != tx.user_id
+  claim if succeeds {
+    is_decided(old db, db, tx, found.id)
+      and access.claim_at(db, found.id) is some(now)
+      and access.is_only_change(old db, db, now)
+      and (now.saved.status is :returned) == (verdict is :send_back)
+  }
+
   if verdict is :send_back and remark.is_blank() {
     fail calls.invalid("Say what needs correcting.", field: "remark")
   }
@@ -99,6 +133,8 @@ fn save_verdict(edit db: State, tx: Tx, found: Found, verdict: Verdict, remark: 
 }
 
 fn acceptance_of(db: State, saved: Claim, now: Moment, remark: Str) -> Acceptance {
+  claim if succeeds { is_true_acceptance(db, saved, now, remark, result) }
+
   session = saved.statement.session
   prices = appraisal.all_known(db.prices_for(session))
     else fail calls.invalid("Enter each hour's price before you accept this claim.")

@@ -18,6 +18,9 @@ pub fn with_rank(rank: Int) -> Role {
 // An admin is a clerk too.
 pub fn is_clerk(rank: Int) -> Bool { rank >= Role.clerk.rank() }
 
+// The mutations and the rules both call that, so only this would notice a mistake in it.
+claim every role: Role { is_clerk(role.rank()) == (role is :clerk | :admin) }
+
 pub fn check_at_least(rank: Int, least: Role) {
   if rank < least.rank() { fail calls.forbidden("You aren't allowed to do that.") }
 }

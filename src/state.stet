@@ -102,29 +102,36 @@ pub State is saved_state.Stored {
   }
 }
 
-// The prover can't see what goes into a private row, so the rules about that are checked on each
-// change, and not proved.
+// Each of these is tested on every change, and is also proved of every mutation.
 fn guard_claims(before: State, after: State, edit tx: saved_state.Tx) {
   (writer, now) = (access.writer(tx), tx.now)
 
   right_person = all_changes(before, after, writer, it => it.is_by_right_person(writer))
-  tx.guard_rule("an employee makes a claim, and a different clerk decides on it", right_person)
+  kept_right_person =
+    tx.keeps_rule("an employee makes a claim, and a different clerk decides on it", right_person)
+  proved require kept_right_person
 
   stays_closed = all_changes(before, after, writer, it => it.leaves_closed_claims())
   kept_stays_closed = tx.keeps_rule("an accepted or withdrawn claim never changes", stays_closed)
   proved require kept_stays_closed
 
-  keeps_history = all_changes(before, after, writer, it => it.keeps_history())
-  tx.guard_rule("a claim's history only grows", keeps_history)
+  history_grows = all_changes(before, after, writer, it => it.keeps_history())
+  kept_history_grows = tx.keeps_rule("a claim's history only grows", history_grows)
+  proved require kept_history_grows
 
   true_step = all_changes(before, after, writer, it => it.is_truly_recorded(writer, now))
-  tx.guard_rule("each change to a claim adds one true step to its history", true_step)
+  kept_true_step =
+    tx.keeps_rule("each change to a claim adds one true step to its history", true_step)
+  proved require kept_true_step
 
   true_charger = all_changes(before, after, writer, it => it.uses_entered_charger(after))
-  tx.guard_rule("a session is measured against the charger that a clerk entered", true_charger)
+  kept_true_charger =
+    tx.keeps_rule("a session is measured against the charger that a clerk entered", true_charger)
+  proved require kept_true_charger
 
   has_ended = all_changes(before, after, writer, it => it.has_ended(now))
-  tx.guard_rule("nobody claims for a session that hasn't ended", has_ended)
+  kept_has_ended = tx.keeps_rule("nobody claims for a session that hasn't ended", has_ended)
+  proved require kept_has_ended
 
   only_once = all_changes(before, after, writer, it => it.claims_no_minute_twice(after, writer))
   kept_only_once = tx.keeps_rule("nobody claims for the same minute twice", only_once)
@@ -134,8 +141,12 @@ fn guard_claims(before: State, after: State, edit tx: saved_state.Tx) {
   }
 
   true_range = all_changes(before, after, writer, it => it.is_accepted_on_true_range(after, now))
-  tx.guard_rule("a claim is accepted on the range that its hours' prices give", true_range)
+  kept_true_range =
+    tx.keeps_rule("a claim is accepted on the range that its hours' prices give", true_range)
+  proved require kept_true_range
 
   has_reason = all_changes(before, after, writer, it => it.has_needed_reason())
-  tx.guard_rule("a return, or an acceptance above the range, has a reason", has_reason)
+  kept_has_reason =
+    tx.keeps_rule("a return, or an acceptance above the range, has a reason", has_reason)
+  proved require kept_has_reason
 }
