@@ -31,7 +31,7 @@ Claims:
 - A session is measured against the charger that a clerk entered, and never one that the employee supplies.
 - Nobody claims for the same minute twice, or for a session that hasn't ended.
 - A claim isn't accepted until each of its hours has a price.
-- A clerk decides on the figures that they saw. If the claim or its range has changed since, they're told, and nothing is decided.
+- A clerk decides on the figures that they saw. If the claim, its range or the employee's charger has changed since, they're told, and nothing is decided.
 - A clerk can't alter what an employee claimed.
 - An accepted claim never changes, even if a price or a charger does.
 - No claim is ever erased, and nor is its history.

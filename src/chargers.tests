@@ -13,6 +13,13 @@ pub fn driver(name: Str, power: Power = 6) -> (TestClient, Text) {
   (client, id)
 }
 
+// The admin replaces whatever charger the employee has.
+pub fn set_charger(employee_id: Str, charger: Charger?) {
+  admin = signed_in("admin")
+  was = admin.send(Server.chargers.list()).first_where(it => it.id == employee_id)?.charger
+  _ = admin.send(Server.chargers.set(employee_id, Edit<Charger?>.of(was, charger)))
+}
+
 test "a clerk enters a charger, and is told of a power that can't be right"
     with scenarios, test_tabs {
   play(() => {

@@ -27,6 +27,7 @@ pub data ClaimRow {
   stage: Stage,
   accepted_on: Date?,
   revision: Int,
+  charger_now: Charger?,  // A clerk who has been shown one change is then told of the next.
   has_old_charger: Bool,  // A clerk has changed the charger, and this is still open.
   is_routine: Bool,       // It needs no closer look than a list gives.
 }
@@ -37,7 +38,8 @@ pub fn row_of(db: State, found: Found) -> ClaimRow {
   Found { id, owner_id, saved } = found
   range = appraisal.range_of(db, saved)
   (standing, stage) = (standing_of(saved.statement.cost, range), saved.status.stage())
-  has_old_charger = stage.is_open() and db.chargers.get(owner_id) != saved.statement.session.charger
+  charger_now = db.chargers.get(owner_id)
+  has_old_charger = stage.is_open() and charger_now != saved.statement.session.charger
   ClaimRow {
     id,
     employee_id: owner_id,
@@ -52,6 +54,7 @@ pub fn row_of(db: State, found: Found) -> ClaimRow {
     stage,
     accepted_on: if saved.status is :accepted(it) { oslo.date_of(it.at) } else { none },
     revision: saved.history.size,
+    charger_now,
     has_old_charger,
     is_routine: standing is :within and not has_old_charger,
   }

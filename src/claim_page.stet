@@ -26,7 +26,6 @@ pub data ClaimPage {
   row: ClaimRow,
   entry: Entry,
   charger: Charger,  // as it was when the claim was handed in
-  charger_now: Charger?,
   appraisal: Appraisal,
   history: List<Step>,
   is_own: Bool,
@@ -42,7 +41,6 @@ export query open(user: User, db: State, id: Text) -> ClaimPage {
     row: claim_lists.row_of(db, found),
     entry: entry.entry_of(statement),
     charger: statement.session.charger,
-    charger_now: db.chargers.get(found.owner_id),
     appraisal: appraisal.appraise(statement.session, appraisal.prices_of(db, found.saved)),
     history: found.saved.history.map(event => step_of(db, event)),
     is_own: found.owner_id == viewer.id,

@@ -5,7 +5,7 @@ import server/scenarios { TestClient, becomes_true, kill, start }
 import ../share/range { Range }
 import ../share/units { Charger, Cost }
 import ./account { signed_in }
-import ./chargers { driver }
+import ./chargers { driver, set_charger }
 import ./claim_page
 import ./claims { entry_for, night, price_the_night }
 import ./main { play }
@@ -102,6 +102,28 @@ test "nothing is decided if the claim or its range has changed since it was seen
     expect kari.send(Server.review.accept_routine(Seen.of(seen))) fails e
       and e.code == "changed_elsewhere"
     expect row_seen_by(ann, id).stage is :waiting
+  })
+}
+
+// With a second change, the screen has already warned of the first, and named that charger.
+test "nothing is decided if the charger has changed since the claim was seen" with scenarios {
+  play(() => {
+    (kari, ann, id) = waiting_claim()
+    ann_id = row_seen_by(kari, id).employee_id
+    if each(false, true) { set_charger(ann_id, Charger { power: 7, area: :no1 }) }
+    seen = Seen.of(row_seen_by(kari, id))
+    changed: Charger? =
+      each(some(Charger { power: 2, area: :no1 }), some(Charger { power: 6, area: :no2 }), none)
+    set_charger(ann_id, changed)
+
+    expect kari.send(Server.review.decide(seen, each(:accept, :send_back), "Seen")) fails e
+      and e.code == "changed_elsewhere"
+    expect kari.send(Server.review.accept_routine(Seen.of([seen.value]))) fails e
+      and e.code == "changed_elsewhere"
+    expect row_seen_by(ann, id).stage is :waiting
+
+    decide_on(kari, id, :accept)
+    expect row_seen_by(ann, id).stage is :accepted
   })
 }
 
