@@ -38,6 +38,12 @@ pub fn range_of(db: State, saved: Claim) -> Range? {
     any i in 0..session.span.hour_count() { db.price_in(session, i) is none }
   }
 
+  claim every prices: List<Price> {
+    if saved.status is not :accepted(_) and db.are_prices_of(session, prices) {
+      result == session.range(prices)
+    }
+  }
+
   if saved.status is :accepted(acceptance) { return acceptance.range }
   saved.statement.session.range(try all_known(prices_of(db, saved)))
 }

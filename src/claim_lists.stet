@@ -10,6 +10,7 @@ import ../share/units { Charger, Kroner, Kwh }
 import ./access { Found }
 import ./account
 import ./appraisal
+import ./saved_claim { Statement }
 import ./state { State }
 
 // `start` and `end` are minutes, as in share/oslo.stet.
@@ -34,7 +35,25 @@ pub data ClaimRow {
 
 pub ClaimRow is fields.Fields
 
+// The row has this claim's own figures, as they are now.
+pub spec fn ClaimRow.shows(self, db: State, found: Found) -> Bool {
+  Statement { session, cost } = found.saved.statement
+  (@id, @employee_id, @revision) == (found.id, found.owner_id, found.saved.history.size)
+    and (@start, @end, @energy, @cost)
+      == (session.span.start, session.span.end, session.energy, cost)
+    and @range == appraisal.range_of(db, found.saved)
+    and @charger_now == db.chargers.row(found.owner_id)
+}
+
 pub fn row_of(db: State, found: Found) -> ClaimRow {
+  claim result.shows(db, found)
+  claim if found.saved.status is :waiting {
+    result.is_routine
+      == (result.range is some(it)
+        and it.lowest <= result.cost <= it.highest
+        and result.charger_now == found.saved.statement.session.charger)
+  }
+
   Found { id, owner_id, saved } = found
   range = appraisal.range_of(db, saved)
   (standing, stage) = (standing_of(saved.statement.cost, range), saved.status.stage())

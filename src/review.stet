@@ -41,7 +41,8 @@ fn gaps_in(db: State, waiting: [Found]) -> List<Gap> {
 
 pub type Verdict = accept | send_back
 
-// `seen` is the claim and its range as the clerk saw them. It's only compared, and never saved.
+// `seen` is the claim and its range as the clerk saw them.
+// allow(mass-assignment): `seen` is only compared, and never saved.
 export mutation decide(
   _: Staff,
   edit db: State,
@@ -50,13 +51,35 @@ export mutation decide(
   verdict: Verdict,
   remark: Remark,
 ) {
+  claim if succeeds { is_decided_as_seen(old db, db, seen.value, verdict) }
+  claim if succeeds {
+    is_decided(old db, db, tx, seen.value.id)
+      and access.claim_at(db, seen.value.id) is some(now)
+      and access.is_only_change(old db, db, now)
+  }
+
+  claim identical(tx, old tx)
+
   found = access.writer(tx).claim_to_decide(db, seen.value.id)
   seen.check_unchanged(row_of(db, found))
   save_verdict(edit db, tx, found, verdict, remark)
 }
 
 // Accepts all of these claims, or none. Each has to be one that needs no closer look.
+// allow(mass-assignment): `seen` is only compared, and never saved.
 export mutation accept_routine(_: Staff, edit db: State, edit tx: Tx, seen: Seen<List<ClaimRow>>) {
+  claim if succeeds {
+    every row in seen.value {
+      row.is_routine and is_decided_as_seen(old db, db, row, :accept)
+    }
+  }
+
+  claim if succeeds {
+    are_all_that_changed(old db, db, tx, seen.value.map(row => row.id))
+  }
+
+  claim identical(tx, old tx)
+
   clerk = access.writer(tx)
   ids = seen.value.map(row => row.id)
   rows = ids.map(id => row_of(db, clerk.claim_to_decide(db, id)))
@@ -65,47 +88,14 @@ export mutation accept_routine(_: Staff, edit db: State, edit tx: Tx, seen: Seen
     fail calls.invalid("One of those claims needs a closer look, so open it to decide.")
   }
 
-  for id in ids {
-    invariant every other: Text {
-      db.claims.row(other) == (old db).claims.row(other) or is_decided(old db, db, tx, other)
+  for done, id in ids {
+    invariant are_all_that_changed(old db, db, tx, ids[..done])
+    invariant every earlier in ids[..done] {
+      access.claim_at(db, earlier) is some(now) and now.saved.status is :accepted(_)
     }
 
     save_verdict(edit db, tx, clerk.claim_to_decide(db, id), :accept, "")
   }
-}
-
-// A clerk has just decided on someone else's waiting claim, and all that's new is their verdict.
-spec fn is_decided(before: State, after: State, tx: Tx, id: Text) -> Bool {
-  Found { owner_id, saved: was, .. } = access.claim_at(before, id) else return false
-  Found { owner_id: new_owner_id, saved: now, .. } = access.claim_at(after, id) else return false
-  step = now.history.last() else return false
-  roles.is_clerk(tx.role)
-    and owner_id == new_owner_id
-    and owner_id != tx.user_id
-    and was.status is :waiting
-    and now.statement == was.statement
-    and now.history.size == was.history.size + 1
-    and now.history[..was.history.size] == was.history
-    and (step.by_id, step.at, step.statement) == (tx.user_id, tx.now, now.statement)
-    and step.stage == now.status.stage()
-    and match now.status {
-      :accepted(acceptance) => is_true_acceptance(before, was, tx.now, step.remark, acceptance)
-      :returned => not step.remark.is_blank()
-      :waiting | :withdrawn => false
-    }
-}
-
-spec fn is_true_acceptance(
-  db: State,
-  saved: Claim,
-  now: Moment,
-  remark: Str,
-  acceptance: Acceptance,
-) -> Bool {
-  acceptance.at == now
-    and db.are_prices_of(saved.statement.session, acceptance.prices)
-    and acceptance.range == saved.statement.session.range(acceptance.prices)
-    and (saved.statement.cost <= acceptance.range.highest or not remark.is_blank())
 }
 
 fn save_verdict(edit db: State, tx: Tx, found: Found, verdict: Verdict, remark: Remark) {
@@ -144,4 +134,63 @@ fn acceptance_of(db: State, saved: Claim, now: Moment, remark: Str) -> Acceptanc
   }
 
   Acceptance { at: now, prices, range }
+}
+
+// ## What those claims mean
+
+// The clerk's row showed the claim as it stood, and it now has their verdict, on the range in that
+// row.
+spec fn is_decided_as_seen(before: State, after: State, row: ClaimRow, verdict: Verdict) -> Bool {
+  was = access.claim_at(before, row.id) else return false
+  now = access.claim_at(after, row.id) else return false
+  row.shows(before, was) and now.saved.statement == was.saved.statement and match verdict {
+    :accept => now.saved.status is :accepted(acceptance) and row.range == acceptance.range
+    :send_back => now.saved.status is :returned
+  }
+}
+
+spec fn are_all_that_changed(before: State, after: State, tx: Tx, ids: [Text]) -> Bool {
+  identical(after, State { ..before, claims: after.claims })
+    and after.claims.has_same_origin(before.claims)
+    and every id: Text {
+      if ids.has(id) {
+        is_decided(before, after, tx, id)
+      } else {
+        after.claims.row(id) == before.claims.row(id)
+      }
+    }
+}
+
+// A clerk has just decided on someone else's waiting claim, and all that's new is their verdict.
+spec fn is_decided(before: State, after: State, tx: Tx, id: Text) -> Bool {
+  Found { owner_id, saved: was, .. } = access.claim_at(before, id) else return false
+  Found { owner_id: new_owner_id, saved: now, .. } = access.claim_at(after, id) else return false
+  step = now.history.last() else return false
+  roles.is_clerk(tx.role)
+    and owner_id == new_owner_id
+    and owner_id != tx.user_id
+    and was.status is :waiting
+    and now.statement == was.statement
+    and now.history.size == was.history.size + 1
+    and now.history[..was.history.size] == was.history
+    and (step.by_id, step.at, step.statement) == (tx.user_id, tx.now, now.statement)
+    and step.stage == now.status.stage()
+    and match now.status {
+      :accepted(acceptance) => is_true_acceptance(before, was, tx.now, step.remark, acceptance)
+      :returned => not step.remark.is_blank()
+      :waiting | :withdrawn => false
+    }
+}
+
+spec fn is_true_acceptance(
+  db: State,
+  saved: Claim,
+  now: Moment,
+  remark: Str,
+  acceptance: Acceptance,
+) -> Bool {
+  acceptance.at == now
+    and db.are_prices_of(saved.statement.session, acceptance.prices)
+    and acceptance.range == saved.statement.session.range(acceptance.prices)
+    and (saved.statement.cost <= acceptance.range.highest or not remark.is_blank())
 }

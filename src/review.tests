@@ -1,7 +1,7 @@
 import calls { Edit }
 import tasks
 import test_tabs { css }
-import server/scenarios { TestClient, becomes_true, kill, start }
+import server/scenarios { TestClient, becomes_true, kill, start, stored_rows }
 import ../share/range { Range }
 import ../share/units { Charger, Cost }
 import ./account { signed_in }
@@ -124,6 +124,48 @@ test "nothing is decided if the charger has changed since the claim was seen" wi
 
     decide_on(kari, id, :accept)
     expect row_seen_by(ann, id).stage is :accepted
+  })
+}
+
+// The claim that's at fault comes last, so the others have been dealt with by the time it's found.
+test "accepting several at once saves none if one of them can't be accepted" with scenarios {
+  play(() => {
+    (kari, _, first) = waiting_claim()
+    (second, (bo, _)) = (also_claims("cy", 4), driver("bo"))
+    var third = bo.send(Server.claims.hand_in(night()))
+    fault = each("stale", "returned", "own", "twice", "above", "made up")
+    match fault {
+      "own" => {
+        set_charger(kari.send(Server.account.me()).id, Charger { power: 6, area: :no1 })
+        third = kari.send(Server.claims.hand_in(night()))
+      }
+      "twice" => third = copy first
+      "above" | "made up" => third = also_claims("di", 6.51)
+      else => {}
+    }
+
+    var seen = [copy first, copy second, copy third].map(id => row_seen_by(kari, id))
+    match fault {
+      "stale" => _ = bo.send(Server.claims.correct(third, Edit.of(night(), night(cost: 6))))
+      "returned" => decide_on(signed_in("admin"), third, :send_back, "Check it")
+      "made up" => seen[2] = ClaimRow { ..seen[2], standing: :within, is_routine: true }
+      else => {}
+    }
+
+    saved = stored_rows("claims")
+    expect kari.send(Server.review.accept_routine(Seen.of(seen))) fails e and match fault {
+      "stale" | "made up" => e.code == "changed_elsewhere"
+      "returned" => e.message == "This claim has already been returned."
+      "own" => e.message == "Another clerk has to decide on your own claim."
+      "twice" => e.message == "This claim has already been accepted."
+      else => e.message.contains("needs a closer look")
+    }
+
+    expect saved.size >= 3 and stored_rows("claims") == saved
+
+    seen.truncate(2)
+    kari.send(Server.review.accept_routine(Seen.of(seen)))
+    expect [first, second].all(id => row_seen_by(kari, id).stage is :accepted)
   })
 }
 
