@@ -43,10 +43,10 @@ pub spec fn claim_at(db: State, id: Text) -> Found? {
 pub spec fn is_only_change(before: State, after: State, found: Found) -> Bool {
   claim_at(after, found.id) == found
     and after.claims.differs_only_at(before.claims, found.id)
-    and (every id: Text {
-      id == found.id or claim_at(after, id) == claim_at(before, id)
-    })
     and identical(after, State { ..before, claims: after.claims })
+    and every id: Text {
+      id == found.id or claim_at(after, id) == claim_at(before, id)
+    }
 }
 
 // The mutations save claims through these two, whose claims are what the rules' proofs start from.
@@ -64,6 +64,10 @@ pub fn save(edit db: State, id: Str, owner_id: Str, saved: Claim) {
 }
 
 fn Viewer.find_all(self, db: State, ids: [Text]) -> List<Found> {
+  claim every found in result { ids.has(found.id) and @find(db, found.id) == found }
+  claim every id in ids { @find(db, id) is none or result.any(it => it.id == id) }
+  claim if ids.all_distinct(id => id) { result.all_distinct(it => it.id) }
+
   ids.filter_map(id => @find(db, id))
 }
 
@@ -97,8 +101,49 @@ pub fn Viewer.claims_in(self, db: State, stage: Stage) -> List<Found> {
   @find_all(db, db.claims.all_with_key(it => it.stage, stage.name).keys())
 }
 
+// The list has each claim that was accepted in that time just once, and no others.
+pub spec fn are_accepted_between(db: State, from: Moment, until: Moment, list: [Found]) -> Bool {
+  has_no_others = every found in list {
+    claim_at(db, found.id) == found and found.saved.is_accepted_between(from, until)
+  }
+
+  has_each = every id: Text {
+    if claim_at(db, id) is some(found) and found.saved.is_accepted_between(from, until) {
+      list.any(it => it.id == id)
+    }
+  }
+
+  has_no_others and has_each and list.all_distinct(it => it.id)
+}
+
 pub fn Viewer.claims_accepted(self, db: State, from: Moment, until: Moment) -> List<Found> {
-  @find_all(db, db.claims.all_by(it => it.accepted_at).from(from).before(until).keys())
+  claim if @is_clerk { are_accepted_between(db, from, until, result) }
+
+  // The index gives each id once, but a proof only knows that of a Set.
+  ids = Set.of(ids_accepted(db, from, until)).keys()
+  @find_all(db, ids)
+}
+
+fn ids_accepted(db: State, from: Moment, until: Moment) -> List<Text> {
+  claim every id in result {
+    db.claims.row(id) is some(stored) and accepted_at(stored) is some(at) and from <= at < until
+  }
+
+  claim every id: Text {
+    if db.claims.row(id) is some(stored)
+        and accepted_at(stored) is some(at)
+        and from <= at < until {
+      result.has(id)
+    }
+  }
+
+  db.claims.all_by(it => it.accepted_at).from(from).before(until).keys()
+}
+
+pub spec fn accepted_at(stored: Private<Claim>) -> Moment? {
+  opaque
+  saved = try stored.read(private_rows.read_as(stored.owner))
+  if saved.status is :accepted(acceptance) { acceptance.at } else { none }
 }
 
 // None of the employee's other claims has any of these minutes, unless it's withdrawn.

@@ -4,9 +4,10 @@ import calls
 import fields
 import time { YearMonth }
 import server/backend { Now, Staff }
+import server/members { Members }
 import ../share/oslo
 import ../share/units { Kroner, Kwh }
-import ./access
+import ./access { Found, Viewer }
 import ./account
 import ./state { State, database }
 
@@ -27,22 +28,82 @@ pub data Payroll { month: YearMonth, is_final: Bool, lines: List<PayLine> }
 // The default is this month.
 export query in_month(staff: Staff, now: Now, month: YearMonth?) -> Payroll {
   shown = month else oslo.date_of(now).year_month()
-  next = shown.plus_months(1) else fail calls.not_found()
-  (from, until) = (oslo.start_of(shown.first_day()), oslo.start_of(next.first_day()))
+  payroll_of(database.state(), database.members(), access.clerk(staff), shown, now)
+}
 
-  db = database.state()
+fn payroll_of(
+  db: State,
+  accounts: Members,
+  clerk: Viewer,
+  month: YearMonth,
+  now: Moment,
+) -> Payroll {
+  claim if succeeds and clerk.is_clerk and bounds_of(month) is some((from, until)) {
+    result.is_final == (until <= now) and any accepted: List<Found> {
+      access.are_accepted_between(db, from, until, accepted)
+        and are_totals_of(result.lines, accepted)
+    }
+  }
+
+  (from, until) = bounds_of(month) else fail calls.not_found()
+  lines = add_up(db, accounts, clerk.claims_accepted(db, from, until))
+  Payroll { month, is_final: until <= now, lines }
+}
+
+// The month's first instant in Norway, and the first that's after it.
+fn bounds_of(month: YearMonth) -> (Moment, Moment)? {
+  next = try month.plus_months(1)
+  (oslo.start_of(month.first_day()), oslo.start_of(next.first_day()))
+}
+
+// No instant falls between two months, or in both.
+pub proof fn months_meet(month: YearMonth, next: YearMonth) {
+  require month.plus_months(1) == next
+  claim if bounds_of(month) is some(first) and bounds_of(next) is some(second) {
+    first.1 == second.0
+  }
+}
+
+fn add_up(db: State, accounts: Members, accepted: [Found]) -> List<PayLine> {
+  claim are_totals_of(result, accepted)
+
   var lines = Map<Text, PayLine>()
-  for found in access.clerk(staff).claims_accepted(db, from, until) {
-    edit line = lines.get_or_insert(found.owner_id, blank_line(db, found.owner_id))
+  for done, found in accepted {
+    invariant every id, line in lines { line.employee_id == id and line.adds_up(accepted[..done]) }
+
+    invariant every earlier in accepted[..done] { lines.has(earlier.owner_id) }
+    invariant lines.values().sum(line => line.amount.units) == accepted[..done].sum(ore_of)
+
+    edit line = lines.get_or_insert(found.owner_id, blank_line(db, accounts, found.owner_id))
     line.claims += 1
     line.energy += found.saved.statement.session.energy
     line.amount += found.saved.statement.cost
   }
 
-  Payroll { month: shown, is_final: until <= now, lines: lines.values() }
+  lines.values()
 }
 
-fn blank_line(db: State, employee_id: Str) -> PayLine {
-  email = database.members().get(employee_id)?.name else ""
+fn blank_line(db: State, accounts: Members, employee_id: Str) -> PayLine {
+  email = accounts.get(employee_id)?.name else ""
   PayLine { employee_id, name: account.name_of(db, employee_id), email }
 }
+
+// Each employee who has any of these claims has one line, and not an øre is lost or paid twice.
+spec fn are_totals_of(lines: [PayLine], accepted: [Found]) -> Bool {
+  has_each = every found in accepted { lines.any(line => line.employee_id == found.owner_id) }
+  has_each
+    and lines.all_distinct(line => line.employee_id)
+    and lines.sum(line => line.amount.units) == accepted.sum(ore_of)
+    and every line in lines { line.adds_up(accepted) }
+}
+
+spec fn PayLine.adds_up(self, accepted: [Found]) -> Bool {
+  id = @employee_id
+  0 < @claims
+    and @claims == accepted.count(it => it.owner_id == id)
+    and @energy.units == accepted.sum(it => if it.owner_id == id { energy_of(it) } else { 0 })
+    and @amount.units == accepted.sum(it => if it.owner_id == id { ore_of(it) } else { 0 })
+}
+
+spec fn ore_of(found: Found) -> Int { found.saved.statement.cost.units }
+spec fn energy_of(found: Found) -> Int { found.saved.statement.session.energy.units }

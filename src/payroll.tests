@@ -1,10 +1,20 @@
+import calls { Seen }
 import test_tabs { css }
+import server/saved_state
 import server/scenarios { wait }
+import ../share/oslo { day }
+import ../share/range { Range }
+import ../share/units { Charger, Cost }
 import ./account { signed_in }
 import ./chargers { driver }
+import ./claim_lists
 import ./claims { entry_for, night }
 import ./main { play }
-import ./review { decide_on, waiting_claim }
+import ./people
+import ./roles { Role }
+import ./saved_claim { Acceptance, Claim, Statement }
+import ./session { Session, Span }
+import ./review { decide_on, row_seen_by, waiting_claim }
 
 test "the list adds up each employee's accepted claims, and no others" with scenarios, test_tabs {
   play(() => {
@@ -55,4 +65,95 @@ test "a month ends at midnight in Norway, and its list is then final" with scena
     totals = signed_in("ann").open_tab("/claims").texts(css(".stats dt + dd"))
     expect totals == ["0.00 kr", "10.00 kr", "15.00 kr"]
   })
+}
+
+test "the year's last list and the next year's first each have their own claims" with scenarios {
+  play(() => {
+    (_, ann, first) = waiting_claim(5)
+    second =
+      ann.send(Server.claims.hand_in(entry_for("2027-02-27 21:00", "2027-02-27 22:00", 2, 10)))
+
+    // It's then 23:59 on December 31 in Norway, and two minutes later it's still 2027 in UTC.
+    wait(305 * 24h + 13h + 59m)
+    clerk = signed_in("kari")
+    decide_on(clerk, first, :accept)
+    wait(2m)
+    decide_on(clerk, second, :accept)
+
+    december = clerk.send(Server.payroll.in_month(YearMonth { year: 2027, month: 12 }))
+    expect december.is_final and december.lines.map(it => it.amount) == [5]
+    january = clerk.send(Server.payroll.in_month(none))
+    expect january.month == YearMonth { year: 2028, month: 1 }
+    expect not january.is_final and january.lines.map(it => it.amount) == [10]
+  })
+}
+
+test "a disabled employee's claims are still accepted and repaid" with scenarios {
+  play(() => {
+    (kari, ann, first) = waiting_claim(5)
+    second =
+      ann.send(Server.claims.hand_in(entry_for("2027-02-27 21:00", "2027-02-27 22:00", 2, 10)))
+    kari.send(Server.people.set_disabled(row_seen_by(kari, first).employee_id, true))
+    expect ann.send(Server.claim_lists.to_do()) fails e and e.kind is :signed_out
+
+    expect kari.send(Server.review.queue()).rows.size == 2
+    decide_on(kari, first, :accept)
+    kari.send(Server.review.accept_routine(Seen.of([row_seen_by(kari, second)])))
+    lines = kari.send(Server.payroll.in_month(none)).lines
+    expect lines.map(it => (it.name, it.email, it.amount)) == [("ann", "ann@example.com", 15)]
+  })
+}
+
+test "a month that's far off has an empty list, or none" with scenarios {
+  play(() => {
+    (kari, _, id) = waiting_claim()
+    decide_on(kari, id, :accept)
+    for year in [1, 1969, 2026, 9999] {
+      expect kari.send(Server.payroll.in_month(YearMonth { year, month: 3 })).lines.is_empty()
+    }
+
+    last = YearMonth { year: 9999, month: 12 }
+    expect kari.send(Server.payroll.in_month(last)) fails e and e.kind is :not_found
+  })
+}
+
+// ## Without a server, to choose the very millisecond
+
+// This doesn't use the zone's data. April to October begin in summer time.
+fn first_midnight(year: Int, month: Int) -> Moment {
+  day("{year}-{month.zero_pad(2)}-01").start_of_day() - if 4 <= month <= 10 { 2h } else { 1h }
+}
+
+test "every month of the century begins and ends at midnight in Norway" {
+  for year in 2000..2099 {
+    for month in 1..=12 {
+      end = if month == 12 { first_midnight(year + 1, 1) } else { first_midnight(year, month + 1) }
+      expect bounds_of(YearMonth { year, month }) == (first_midnight(year, month), end)
+    }
+  }
+}
+
+fn accepted_claim(cost: Cost, at: Moment) -> Claim {
+  charger = Charger { power: 6, area: :no1 }
+  session = Session { span: Span { start: 0, end: 60 }, energy: 1, charger }
+  acceptance = Acceptance { at, prices: [100], range: Range { lowest: 1, highest: 1 } }
+  Claim { statement: Statement { session, cost }, status: :accepted(acceptance) }
+}
+
+test "a claim that's accepted at midnight itself is on the new month's list alone" {
+  (year, month) = each((2027, 4), (2027, 11), (2028, 1), (2028, 3))
+  (midnight, new_month) = (first_midnight(year, month), YearMonth { year, month })
+  var db = State {}
+  access.add(edit db, "before", "ann", accepted_claim(1, midnight - 1ms))
+  access.add(edit db, "at", "ann", accepted_claim(20, midnight))
+  access.add(edit db, "after", "ann", accepted_claim(300, midnight + 1ms))
+
+  tx = saved_state.fake_tx("kari", midnight, Role.clerk.rank())
+  lists = [-2, -1, 0, 1].map(n => {
+    shown = new_month.plus_months(n) else panic("it's in this century")
+    payroll_of(db, tx.members, access.writer(tx), shown, midnight)
+  })
+
+  expect lists.map(it => it.lines.sum(line => line.amount)) == [0, 1, 320, 0]
+  expect lists.map(it => it.is_final) == [true, true, false, false]
 }

@@ -42,6 +42,10 @@ pub fn Claim.holds_any_of(self, span: Span) -> Bool {
   @status is not :withdrawn and @span().overlaps(span)
 }
 
+pub spec fn Claim.is_accepted_between(self, from: Moment, until: Moment) -> Bool {
+  @status is :accepted(acceptance) and from <= acceptance.at < until
+}
+
 pub fn Claim.move_to(edit self, take status: Status, by_id: Str, at: Moment, remark: Remark) {
   @history.push(Event { at, by_id, stage: status.stage(), statement: @statement, remark })
   @status = status

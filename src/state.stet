@@ -25,6 +25,14 @@ pub data ClaimIndexes {
 
 pub ClaimIndexes is store.Indexes<Text, Private<Claim>> {
   fn add_keys(edit self, _id: Text, stored: Private<Claim>) {
+    claim every id: Text {
+      @owner.has(id) == ((old @owner).has(id) or stored.owner == id)
+    }
+
+    claim every at: Moment {
+      @accepted_at.has(at) == ((old @accepted_at).has(at) or access.accepted_at(stored) == at)
+    }
+
     status = stored.read_for_index(@stage).status
     @owner.add(stored.owner)
     @stage.add(status.stage().name)
