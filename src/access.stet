@@ -101,6 +101,10 @@ pub fn Viewer.claims_in(self, db: State, stage: Stage) -> List<Found> {
   @find_all(db, db.claims.all_with_key(it => it.stage, stage.name).keys())
 }
 
+pub fn Viewer.count_own_returned(self, db: State) -> Int {
+  db.claims.count_by(it => it.returned_to, @id)
+}
+
 // The list has each claim that was accepted in that time just once, and no others.
 pub spec fn are_accepted_between(db: State, from: Moment, until: Moment, list: [Found]) -> Bool {
   has_no_others = every found in list {

@@ -99,8 +99,11 @@ pub data ToDo { to_review: Int, to_correct: Int }
 
 export query to_do(user: User, db: State) -> ToDo {
   viewer = access.viewer(user)
+
+  // Skipping colleagues' claims one by one would take a time that tells how many there are.
+  waiting = if viewer.is_clerk { viewer.claims_in(db, :waiting) } else { [] }
   ToDo {
-    to_review: viewer.claims_in(db, :waiting).count(it => viewer.refusal_to_decide(it) is none),
-    to_correct: viewer.claims_in(db, :returned).count(it => it.owner_id == viewer.id),
+    to_review: waiting.count(it => viewer.refusal_to_decide(it) is none),
+    to_correct: viewer.count_own_returned(db),
   }
 }

@@ -1,11 +1,13 @@
-import calls { Seen }
+import calls { Edit, Seen }
 import test_tabs { css }
-import server/scenarios
+import server/scenarios { TestClient }
+import ../share/units { Charger }
 import ./account { signed_in }
-import ./chargers { driver }
+import ./chargers { driver, set_charger }
 import ./claims { entry_for, night, price_the_night }
 import ./main { play }
 import ./people { invited }
+import ./review { decide_on, waiting_claim }
 
 test "an employee sees their own claims, newest first, and what's waiting"
     with scenarios, test_tabs {
@@ -41,4 +43,25 @@ test "a clerk can open an employee's claims, and a colleague can't" with scenari
     expect home.is_visible("There are no claims yet.")
     expect home.is_visible("A clerk has to enter your charger before you can hand in a claim.")
   })
+}
+
+test "the menu's counts have only what each person has to do" with scenarios {
+  play(() => {
+    ((kari, ann, first), (bo, _), admin) = (waiting_claim(), driver("bo"), signed_in("admin"))
+    set_charger(kari.send(Server.account.me()).id, Charger { power: 6, area: :no1 })
+    _ = (bo.send(Server.claims.hand_in(night())), kari.send(Server.claims.hand_in(night())))
+    everyone = [ann, bo, kari, admin]
+    expect everyone.map(counts_of) == [(0, 0), (0, 0), (2, 0), (3, 0)]
+
+    decide_on(everyone[2], first, :send_back, "Check it")
+    expect everyone.map(counts_of) == [(0, 1), (0, 0), (1, 0), (2, 0)]
+
+    _ = everyone[0].send(Server.claims.correct(first, Edit.of(night(), night())))
+    expect everyone.map(counts_of) == [(0, 0), (0, 0), (2, 0), (3, 0)]
+  })
+}
+
+fn counts_of(client: TestClient) -> (Int, Int) {
+  ToDo { to_review, to_correct } = client.send(Server.claim_lists.to_do())
+  (to_review, to_correct)
 }

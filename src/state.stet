@@ -20,6 +20,7 @@ pub type UserName = Text
 pub data ClaimIndexes {
   owner: store.Index<Text>,
   stage: store.Index<Text>,
+  returned_to: store.Index<Text>,
   accepted_at: store.Index<Moment>,
 }
 
@@ -29,6 +30,10 @@ pub ClaimIndexes is store.Indexes<Text, Private<Claim>> {
       @owner.has(id) == ((old @owner).has(id) or stored.owner == id)
     }
 
+    claim every id: Text {
+      stored.owner == id or @returned_to.has(id) == (old @returned_to).has(id)
+    }
+
     claim every at: Moment {
       @accepted_at.has(at) == ((old @accepted_at).has(at) or access.accepted_at(stored) == at)
     }
@@ -36,6 +41,7 @@ pub ClaimIndexes is store.Indexes<Text, Private<Claim>> {
     status = stored.read_for_index(@stage).status
     @owner.add(stored.owner)
     @stage.add(status.stage().name)
+    if status is :returned { @returned_to.add(stored.owner) }
     if status is :accepted(acceptance) { @accepted_at.add(acceptance.at) }
   }
 }
