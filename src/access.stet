@@ -67,6 +67,7 @@ fn Viewer.find_all(self, db: State, ids: [Text]) -> List<Found> {
   claim every found in result { ids.has(found.id) and @find(db, found.id) == found }
   claim every id in ids { @find(db, id) is none or result.any(it => it.id == id) }
   claim if ids.all_distinct(id => id) { result.all_distinct(it => it.id) }
+  claim if ids.strictly_sorted((a, b) => a < b) { result.strictly_sorted((a, b) => a.id < b.id) }
 
   ids.filter_map(id => @find(db, id))
 }
@@ -85,7 +86,7 @@ pub fn Viewer.claim_by_id(self, db: State, id: Str) -> Found {
 
 pub fn Viewer.claims_of(self, db: State, owner_id: Str) -> List<Found> {
   claim every found in result {
-    claim_at(db, found.id) == found and found.owner_id == owner_id
+    claim_at(db, found.id) == found and found.owner_id == owner_id and @may_see(owner_id)
   }
 
   claim every id: Text {
@@ -93,6 +94,8 @@ pub fn Viewer.claims_of(self, db: State, owner_id: Str) -> List<Found> {
       result.any(it => it.id == id)
     }
   }
+
+  claim result.strictly_sorted((a, b) => a.id < b.id)
 
   @find_all(db, db.claims.all_with_key(it => it.owner, owner_id).keys())
 }

@@ -1,0 +1,270 @@
+// Proves that nothing an employee is sent depends on a colleague's claims. Each function here makes
+// a call in two worlds, which differ in one claim of someone else's, and compares the outcomes.
+// Nothing calls them. Add one for each new export that an employee may use.
+import calls { Edit, Seen }
+import time { YearMonth }
+import server/backend { Now, Tx, User }
+import server/private_rows { Private }
+import ../share/oslo { Day, WallTime }
+import ../share/stage { Remark }
+import ../share/units { Area, Energy }
+import ./access { Found, Viewer, claim_at }
+import ./account
+import ./claim_lists
+import ./claim_page
+import ./claims
+import ./entry { Entry }
+import ./prices
+import ./roles { Role }
+import ./saved_claim { Claim }
+import ./session { Session }
+import ./state { State }
+
+// Puts any claim at all under an id, or with none, takes away the one that's there. So this covers
+// whether there's a claim, its times and amounts, its stage and its history.
+pub data Secret { id: Text, row: Private<Claim>? }
+
+// Returns none if the caller has a right to know the difference. This doesn't ask src/access.stet,
+// or a mistake there would change the rule along with the code.
+fn other_world(db: State, caller_id: Str, rank: Int, secret: Secret) -> State? {
+  if rank != Role.employee.rank() { return none }
+  if secret.row?.owner == caller_id or db.claims.get(secret.id)?.owner == caller_id { return none }
+
+  var other = copy db
+  if secret.row is some(row) {
+    other.claims.put(secret.id, row)
+  } else {
+    other.claims.remove(secret.id)
+  }
+
+  other
+}
+
+// A refusal can give a secret away too, so those are compared as well.
+type Outcome<T, E> = replied(T) | refused(E)
+
+fn outcome<T, E>(f: fn() -> T fails E) -> Outcome<T, E> {
+  :replied(f() catch refusal { return :refused(refusal) })
+}
+
+// ## Queries
+
+pub fn counts_tell_nothing(db: State, user: User, secret: Secret) -> ProofOnly<Bool> fails nothing {
+  claim result
+
+  other = other_world(db, user.id, user.role, secret) else return proof_only(true)
+  first = outcome(() => claim_lists.to_do(user, db))
+  second = outcome(() => claim_lists.to_do(user, other))
+  proof_only(identical(first, second))
+}
+
+pub fn claim_page_tells_nothing(db: State, user: User, secret: Secret, id: Text) -> ProofOnly<Bool>
+    fails nothing {
+  claim result
+
+  other = other_world(db, user.id, user.role, secret) else return proof_only(true)
+  first = outcome(() => claim_page.open(user, db, id))
+  second = outcome(() => claim_page.open(user, other, id))
+  proof_only(identical(first, second))
+}
+
+pub fn ledger_tells_nothing(
+  db: State,
+  user: User,
+  secret: Secret,
+  now: Now,
+  id: Text?,
+) -> ProofOnly<Bool> fails nothing {
+  claim result
+
+  other = other_world(db, user.id, user.role, secret) else return proof_only(true)
+  own = own_claims(db, other, access.viewer(user))
+  rows = own.map(found => claim_lists.row_of(db, found))
+  other_rows = own.map(found => claim_lists.row_of(other, found))
+  prove every i in 0..own.size { rows[i] == other_rows[i] }
+  prove rows == other_rows
+  first = outcome(() => claim_lists.ledger(user, db, now, id))
+  second = outcome(() => claim_lists.ledger(user, other, now, id))
+  proof_only(identical(first, second))
+}
+
+pub fn preview_tells_nothing(
+  db: State,
+  user: User,
+  secret: Secret,
+  now: Now,
+  id: Text,
+  from: WallTime,
+  to: WallTime,
+  energy: Energy,
+) -> ProofOnly<Bool> fails nothing {
+  claim result
+
+  other = other_world(db, user.id, user.role, secret) else return proof_only(true)
+  _ = own_claims(db, other, access.viewer(user))
+  first = outcome(() => claims.preview(user, db, now, id, from, to, energy))
+  second = outcome(() => claims.preview(user, other, now, id, from, to, energy))
+  proof_only(identical(first, second))
+}
+
+pub fn own_account_tells_nothing(db: State, user: User, secret: Secret) -> ProofOnly<Bool>
+    fails nothing {
+  claim result
+
+  other = other_world(db, user.id, user.role, secret) else return proof_only(true)
+  first = outcome(() => account.me(user, db))
+  second = outcome(() => account.me(user, other))
+  proof_only(identical(first, second))
+}
+
+pub fn days_prices_tell_nothing(
+  db: State,
+  user: User,
+  secret: Secret,
+  area: Area,
+  day: Day,
+) -> ProofOnly<Bool> fails nothing {
+  claim result
+
+  other = other_world(db, user.id, user.role, secret) else return proof_only(true)
+  first = outcome(() => prices.on_day(user, db, area, day))
+  second = outcome(() => prices.on_day(user, other, area, day))
+  proof_only(identical(first, second))
+}
+
+pub fn months_prices_tell_nothing(
+  db: State,
+  user: User,
+  secret: Secret,
+  now: Now,
+  area: Area?,
+  month: YearMonth?,
+) -> ProofOnly<Bool> fails nothing {
+  claim result
+
+  other = other_world(db, user.id, user.role, secret) else return proof_only(true)
+  first = outcome(() => prices.in_month(user, db, now, area, month))
+  second = outcome(() => prices.in_month(user, other, now, area, month))
+  proof_only(identical(first, second))
+}
+
+// ## Mutations
+
+// Makes a change to a copy, and returns that with the reply.
+fn dry_run<T, E>(
+  db: State,
+  tx: Tx,
+  f: fn(edit State, edit Tx) -> T fails E,
+) -> Outcome<(T, State), E> {
+  var world = copy db, own_tx = copy tx
+
+  // allow(lost-edit): it's a dry run.
+  reply = f(edit world, edit own_tx) catch refusal { return :refused(refusal) }
+  :replied((reply, world))
+}
+
+// If it was saved, the worlds still differ in the secret alone, so later calls tell nothing either.
+spec fn are_alike<T, E>(
+  first: Outcome<(T, State), E>,
+  second: Outcome<(T, State), E>,
+  secret: Secret,
+) -> Bool {
+  :replied((reply, db)) = first else return identical(first, second)
+  :replied((other_reply, other)) = second else return false
+  identical(reply, other_reply)
+    and identical(other, State { ..db, claims: other.claims })
+    and every id: Text { id == secret.id or claim_at(db, id) == claim_at(other, id) }
+}
+
+// A new claim's id is random, so this compares what's saved under it.
+pub fn handing_in_tells_nothing(
+  db: State,
+  tx: Tx,
+  secret: Secret,
+  typed: Entry,
+  remark: Remark,
+) -> ProofOnly<Bool> fails nothing {
+  claim result
+
+  other = other_world(db, tx.user_id, tx.role, secret) else return proof_only(true)
+  _ = own_claims(db, other, access.writer(tx))
+  reading = outcome(() => session_in(db, tx, none, typed))
+  other_reading = outcome(() => session_in(other, tx, none, typed))
+  prove identical(reading, other_reading)
+  first = dry_run(db, tx, (world, it) => claims.hand_in(edit world, edit it, typed, remark))
+  second = dry_run(other, tx, (world, it) => claims.hand_in(edit world, edit it, typed, remark))
+  :replied((id, after)) = first else return proof_only(identical(first, second))
+  :replied((other_id, other_after)) = second else return proof_only(false)
+  proof_only(
+    claim_at(after, id) is some(found)
+      and access.is_only_change(db, after, found)
+      and access.is_only_change(other, other_after, Found { ..found, id: other_id })
+  )
+}
+
+pub fn correcting_tells_nothing(
+  db: State,
+  tx: Tx,
+  secret: Secret,
+  id: Text,
+  change: Edit<Entry>,
+  remark: Remark,
+) -> ProofOnly<Bool> fails nothing {
+  claim result
+
+  other = other_world(db, tx.user_id, tx.role, secret) else return proof_only(true)
+  employee = access.writer(tx)
+  typed = outcome(() => change.over(entry.entry_of(employee.claim_to_change(db, id).statement)))
+  _ = own_claims(db, other, employee)
+  if typed is :replied(it) {
+    reading = outcome(() => session_in(db, tx, id, it))
+    other_reading = outcome(() => session_in(other, tx, id, it))
+    prove identical(reading, other_reading)
+  }
+
+  first = dry_run(db, tx, (world, it) => claims.correct(edit world, edit it, id, change, remark))
+  second =
+    dry_run(other, tx, (world, it) => claims.correct(edit world, edit it, id, change, remark))
+  proof_only(are_alike(first, second, secret))
+}
+
+pub fn withdrawing_tells_nothing(
+  db: State,
+  tx: Tx,
+  secret: Secret,
+  id: Text,
+  seen: Seen<Entry>,
+) -> ProofOnly<Bool> fails nothing {
+  claim result
+
+  other = other_world(db, tx.user_id, tx.role, secret) else return proof_only(true)
+  first = dry_run(db, tx, (world, it) => claims.withdraw(edit world, edit it, id, seen))
+  second = dry_run(other, tx, (world, it) => claims.withdraw(edit world, edit it, id, seen))
+  proof_only(are_alike(first, second, secret))
+}
+
+// ## Steps for those proofs
+
+fn session_in(db: State, tx: Tx, id: Str?, typed: Entry) -> Session {
+  Entry { plugged_in, unplugged, energy, .. } = typed
+  entry.read_session(db, access.writer(tx), tx.now, id, plugged_in, unplugged, energy)
+}
+
+// A proof can't tell that an index finds the same rows in both worlds. But both lists have the same
+// claims, in the order of their ids.
+fn own_claims(db: State, other: State, viewer: Viewer) -> List<Found> {
+  proved require every id: Text {
+    if claim_at(db, id)?.owner_id == viewer.id or claim_at(other, id)?.owner_id == viewer.id {
+      claim_at(db, id) == claim_at(other, id)
+    }
+  }
+
+  claim identical(result, viewer.claims_of(db, viewer.id))
+  claim identical(result, viewer.claims_of(other, viewer.id))
+
+  (first, second) = (viewer.claims_of(db, viewer.id), viewer.claims_of(other, viewer.id))
+  prove every found in first { second.has(found) }
+  prove every found in second { first.has(found) }
+  proof same_members_sorted(first, second, (a, b) => a.id < b.id)
+  first
+}
