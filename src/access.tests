@@ -2,6 +2,8 @@ import calls { Edit, Seen }
 import server/access_test { Customer }
 import server/scenarios { TestClient, anonymous }
 import server/two_worlds
+import ../share/oslo { day }
+import ../share/units { Charger }
 import ./account { signed_in }
 import ./chargers { driver }
 import ./claim_lists
@@ -9,6 +11,8 @@ import ./claim_page
 import ./claims { entry_for, night }
 import ./main { play }
 import ./people { invited }
+import ./prices { HourPrice }
+import ./review { row_seen_by }
 
 // This fails if an employee can see or change what's another's, or use what's only for clerks. It
 // finds each export by itself.
@@ -22,36 +26,115 @@ test "each route keeps users apart" with scenarios {
 test "only clerks can tell what an employee's email address is" with scenarios {
   set_time_limit(5m)
   two_worlds.run(play, worlds => {
-    (admin, (bo, _)) = (signed_in("admin"), invited("bo"))
+    (admin, (bo, _)) = (signed_in("admin"), driver("bo"))
     _ = worlds.secretly_either(
       owner: admin,
       outsiders: [bo, anonymous()],
       () => admin.post_call(Server.people.invite("Ann", "ann@example.com", :employee)),
       () => admin.post_call(Server.people.invite("Ann", "amy@example.com", :employee)),
     )
+
+    ann_id = admin.send(Server.people.list()).first_where(it => it.name == "Ann")?.id
+    pry([bo, anonymous()], ann_id else panic("she was invited"), "")
   })
 }
 
-// Bo has the same night as Ann, so a check for overlaps that looked at her claims would tell him.
+// src/privacy.stet proves these of the exports. The tests also cover what's around them, such as
+// sign-in, headers and ids, and any export that's added later.
 test "an employee can't tell when a colleague was plugged in" with scenarios {
   set_time_limit(10m)
   two_worlds.run(play, worlds => {
-    ((ann, ann_id), (bo, _), typed) = (driver("ann"), driver("bo"), night())
+    ((ann, ann_id), (bo, _)) = (driver("ann"), driver("bo"))
+    paste_prices()
     _ = worlds.secretly_either(
       owner: ann,
       outsiders: [bo, anonymous()],
-      () => ann.post_call(Server.claims.hand_in(typed)),
+      () => ann.post_call(Server.claims.hand_in(night())),
       () => ann.post_call(Server.claims.hand_in(entry_for("2027-02-10 18:00", "2027-02-11 07:00"))),
     )
 
-    id = ann.send(Server.claim_lists.ledger(none)).rows[0].id
-    _ = bo.post_call(Server.claim_page.open(id))
-    _ = bo.post_call(Server.claim_lists.ledger(ann_id))
-    _ = bo.post_call(Server.claims.preview(id, typed.plugged_in, typed.unplugged, typed.energy))
-    _ = bo.post_call(Server.claims.correct(id, Edit.of(typed, typed)))
-    _ = bo.post_call(Server.claims.withdraw(id, Seen.of(typed)))
-    _ = bo.post_call(Server.claims.hand_in(typed))
+    pry([bo, anonymous()], ann_id, ann.send(Server.claim_lists.ledger(none)).rows[0].id)
   })
+}
+
+test "an employee can't tell whether a colleague has any claims" with scenarios {
+  set_time_limit(10m)
+  two_worlds.run(play, worlds => {
+    ((ann, ann_id), (bo, _)) = (driver("ann"), driver("bo"))
+    paste_prices()
+    reply = worlds.secretly(
+      owner: ann,
+      outsiders: [bo, anonymous()],
+      () => ann.post_call(Server.claims.hand_in(night())),
+    )
+
+    pry([bo, anonymous()], ann_id, reply.text_at(""))
+  })
+}
+
+test "an employee can't tell how much a colleague claimed" with scenarios {
+  set_time_limit(10m)
+  two_worlds.run(play, worlds => {
+    ((ann, ann_id), (bo, _)) = (driver("ann"), driver("bo"))
+    paste_prices()
+    id = ann.send(Server.claims.hand_in(night()))
+    _ = worlds.secretly_either(
+      owner: ann,
+      outsiders: [bo, anonymous()],
+      () => ann.post_call(Server.claims.correct(id, Edit.of(night(), night()), "As I said")),
+      () => ann.post_call(Server.claims.correct(id, Edit.of(night(), night(16, 90)), "More")),
+    )
+
+    pry([bo, anonymous()], ann_id, id)
+  })
+}
+
+test "an employee can't tell whether a colleague's claim was returned or accepted" with scenarios {
+  set_time_limit(10m)
+  two_worlds.run(play, worlds => {
+    ((ann, ann_id), (bo, _)) = (driver("ann"), driver("bo"))
+    paste_prices()
+    id = ann.send(Server.claims.hand_in(night()))
+    admin = signed_in("admin")
+    seen = Seen.of(row_seen_by(admin, id))
+    _ = worlds.secretly_either(
+      owner: ann,
+      outsiders: [bo, anonymous()],
+      () => admin.post_call(Server.review.decide(seen, :send_back, "Check it")),
+      () => admin.post_call(Server.review.decide(seen, :accept, "")),
+    )
+
+    pry([bo, anonymous()], ann_id, id)
+  })
+}
+
+// two_worlds tries each value in the scene as an input, and `price_the_night` has too many.
+fn paste_prices() {
+  text = "2027-02-27{" 40".repeat(24)} 2027-02-28{" 60".repeat(24)}"
+  _ = signed_in("admin").send(Server.prices.paste(:no1, text))
+}
+
+// Sends the calls that two_worlds can't make up. The outsiders claim for the same night as Ann, so
+// a check for overlaps that looked at her claims would tell them.
+fn pry(outsiders: [TestClient], ann_id: Str, id: Str) {
+  (typed, date) = (night(), day("2027-02-27"))
+  for outsider in outsiders {
+    _ = outsider.post_call(Server.claim_page.open(id))
+    _ = outsider.post_call(Server.claim_lists.ledger(ann_id))
+    for claim_id in [id, ""] {
+      asking = Server.claims.preview(claim_id, typed.plugged_in, typed.unplugged, typed.energy)
+      _ = outsider.post_call(asking)
+    }
+
+    _ = outsider.post_call(Server.claims.correct(id, Edit.of(typed, typed)))
+    _ = outsider.post_call(Server.claims.withdraw(id, Seen.of(typed)))
+    _ = outsider.post_call(Server.claims.hand_in(typed))
+    _ = outsider.post_call(Server.claim_lists.to_do())
+    _ = outsider.post_call(Server.prices.on_day(:no1, date))
+    _ = outsider.post_call(Server.prices.set_day(:no1, date, Edit<List<HourPrice>>.of([], [])))
+    _ = outsider.post_call(Server.prices.paste(:no1, "2027-02-27{" 10".repeat(24)}"))
+    _ = outsider.post_call(Server.chargers.set(ann_id, Edit<Charger?>.of(none, none)))
+  }
 }
 
 // List what a lower role may use after `except`, so that a route that's added later is refused too.
