@@ -1,0 +1,173 @@
+// Runs generated actions on the server and on a plain list of claims. The proved rules would all
+// hold of a server that refused everything, so this also says just when a call has to succeed.
+import calls { Edit, Seen }
+import server/scenarios { TestClient, kill, start }
+import ../share/stage { Stage }
+import ../share/units { Charger, Cost, Kroner }
+import ./account { signed_in }
+import ./chargers { driver, set_charger }
+import ./claim_lists
+import ./claim_page
+import ./claims { entry_for, price_the_night }
+import ./entry { Entry }
+import ./main { play }
+import ./payroll
+import ./people { invited }
+import ./review { row_seen_by }
+
+table Person | is_clerk: Bool {
+  ann        | false
+  bo         | false
+  kari       | true
+}
+
+// Each is for 1 kWh, so by `price_the_night` the most that it can cost is its dearest hour's price.
+// `first` and `last` number its hours.
+table Evening | first: Int | last: Int | from: Str          | to: Str            | highest: Kroner {
+  early       | 0          | 0         | "2027-02-27 22:00" | "2027-02-27 23:00" | 0.90
+  long        | 0          | 1         | "2027-02-27 22:00" | "2027-02-28 00:00" | 0.90
+  late        | 1          | 2         | "2027-02-27 23:00" | "2027-02-28 01:00" | 0.50
+  night       | 3          | 3         | "2027-02-28 01:00" | "2027-02-28 02:00" | 0.70
+}
+
+table Amount | cost: Cost {
+  low        | 0.50
+  high       | 0.90
+}
+
+// A number picks one of the claims so far.
+type Action =
+  | hand_in(Person, Evening, Amount)
+  | correct(Caller, u8, Evening, Amount)
+  | withdraw(Caller, u8)
+  | accept(Caller, u8)
+  | send_back(Caller, u8)
+  | crash
+
+// Most calls would be refused if anyone at all made them.
+type Caller = the_usual | someone(Person)
+type Actions = List<Action> where it.size <= 24
+
+data ModelClaim {
+  id: Text,
+  owner: Person,
+  evening: Evening,
+  cost: Cost,
+  history: List<(Text, Stage)>,
+}
+
+fn ModelClaim.stage(self) -> Stage { @history[@history.size - 1].1 }
+
+fn typed(evening: Evening, cost: Cost) -> Entry { entry_for(evening.from, evening.to, 1, cost) }
+
+fn is_taken(model: [ModelClaim], owner: Person, evening: Evening, except_id: Str) -> Bool {
+  model.any(
+    it => it.owner == owner
+      and it.id != except_id
+      and it.stage() != :withdrawn
+      and it.evening.first <= evening.last
+      and evening.first <= it.evening.last
+  )
+}
+
+test "the server agrees with a plain list of claims" (actions: Actions) with scenarios {
+  set_time_limit(5m)
+  play(() => {
+    (kari, kari_id) = invited("kari", :clerk)
+    set_charger(kari_id, Charger { power: 6, area: :no1 })
+    price_the_night(kari)
+    clients = [driver("ann").0, driver("bo").0, kari]
+    var model = List<ModelClaim>()
+    for action in [Action.hand_in(:ann, :long, :high), :hand_in(:kari, :late, :low)] + actions {
+      take_step(clients, edit model, action)
+      compare(clients, model)
+    }
+  })
+}
+
+fn take_step(clients: [TestClient], edit model: List<ModelClaim>, action: Action) {
+  match action {
+    :hand_in(owner, evening, amount) => {
+      reply = clients[Int(owner)].post_call(Server.claims.hand_in(typed(evening, amount.cost)))
+      expect reply.status() == if is_taken(model, owner, evening, "") { 400 } else { 200 }
+      if reply.status() != 200 { return }
+      history: List<(Text, Stage)> = [(owner.name, :waiting)]
+      model.push(ModelClaim { id: reply.text_at(""), owner, evening, cost: amount.cost, history })
+    }
+    :correct(caller, n, evening, amount) => {
+      was = copy model[Int(n) % model.size]
+      person = if caller is :someone(it) { it } else { was.owner }
+      change = Edit.of(typed(was.evening, was.cost), typed(evening, amount.cost))
+      status = clients[Int(person)].post_call(Server.claims.correct(was.id, change)).status()
+      is_refused = is_taken(model, person, evening, was.id)
+      expect status == (refusal_to_change(was, person) else if is_refused { 400 } else { 200 })
+      if status != 200 { return }
+      edit changed = model[Int(n) % model.size]
+      (changed.evening, changed.cost) = (evening, amount.cost)
+      changed.history.push((person.name, :waiting))
+    }
+    :withdraw(caller, n) => {
+      edit picked = model[Int(n) % model.size]
+      person = if caller is :someone(it) { it } else { picked.owner }
+      withdrawing = Server.claims.withdraw(picked.id, Seen.of(typed(picked.evening, picked.cost)))
+      status = clients[Int(person)].post_call(withdrawing).status()
+      expect status == (refusal_to_change(picked, person) else 200)
+      if status == 200 { picked.history.push((person.name, :withdrawn)) }
+    }
+    :accept(caller, n) => decide_on(clients, edit model[Int(n) % model.size], caller, :accepted)
+    :send_back(caller, n) => decide_on(clients, edit model[Int(n) % model.size], caller, :returned)
+    :crash => {
+      kill()
+      start([])
+    }
+  }
+}
+
+fn refusal_to_change(picked: ModelClaim, person: Person) -> Int? {
+  if person != picked.owner {
+    return if person.is_clerk { 403 } else { 404 }
+  }
+
+  if picked.stage() is :accepted | :withdrawn { 403 } else { none }
+}
+
+// A return has a reason, and an acceptance has none.
+fn decide_on(clients: [TestClient], edit picked: ModelClaim, caller: Caller, stage: Stage) {
+  person = if caller is :someone(it) { it } else { Person.kari }
+  seen = Seen.of(row_seen_by(clients[Int(picked.owner)], picked.id))
+  deciding = if stage is :accepted {
+    Server.review.decide(seen, :accept, "")
+  } else {
+    Server.review.decide(seen, :send_back, "Check it")
+  }
+
+  status = clients[Int(person)].post_call(deciding).status()
+  may_decide = person.is_clerk and person != picked.owner and picked.stage() is :waiting
+  lacks_reason = stage is :accepted and picked.cost > picked.evening.highest
+  expect status == if not may_decide { 403 } else if lacks_reason { 400 } else { 200 }
+  if status == 200 { picked.history.push((person.name, stage)) }
+}
+
+fn compare(clients: [TestClient], model: [ModelClaim]) {
+  kari = clients[Int(Person.kari)]
+  for_kari = model.filter(it => it.stage() is :waiting and it.owner != :kari).map(it => it.id)
+  expect kari.send(Server.review.queue()).rows.map(row => row.id) == for_kari
+  lines = kari.send(Server.payroll.in_month(none)).lines
+  for person in Person.all {
+    (client, own) = (clients[Int(person)], model.filter(it => it.owner == person))
+    rows = client.send(Server.claim_lists.ledger(none)).rows
+    expect rows.map(it => (it.id, it.stage, it.cost, it.range?.highest))
+      == own.map(it => (it.id, it.stage(), Kroner(it.cost), some(it.evening.highest)))
+
+    counts = client.send(Server.claim_lists.to_do())
+    expect counts.to_correct == own.count(it => it.stage() is :returned)
+    expect counts.to_review == if person.is_clerk { for_kari.size } else { 0 }
+    expect lines.filter(line => line.name == person.name).sum(line => line.amount)
+      == own.filter(it => it.stage() is :accepted).sum(it => Kroner(it.cost))
+    for expected in own {
+      page = client.send(Server.claim_page.open(expected.id))
+      expect page.entry == typed(expected.evening, expected.cost)
+      expect page.history.map(step => (step.by_name, step.stage)) == expected.history
+    }
+  }
+}
