@@ -1,6 +1,6 @@
 import calls { Edit, Seen }
 import server/access_test { Customer }
-import server/scenarios { TestClient, anonymous }
+import server/scenarios { TestClient, anonymous, served_routes }
 import server/two_worlds
 import ../share/oslo { day }
 import ../share/units { Charger }
@@ -19,6 +19,20 @@ import ./review { row_seen_by }
 test "each route keeps users apart" with scenarios {
   set_time_limit(5m)
   access_test.run(play, set_up_users, [:shared("/_calls/reset/*")])
+}
+
+// The test above would pass a new export that's open to anyone, such as one for signing up.
+test "a visitor can only sign in, or set a password by a mailed link" with scenarios {
+  play(() => {
+    calls = served_routes().filter(((method, _)) => method == "POST").map(route => route.1)
+    expect calls.has("/_calls/claims/hand_in")
+    expect calls.filter(path => anonymous().post(path, "\{}").status() != 401) == [
+      "/_calls/account/sign_in",
+      "/_calls/reset/send_link",
+      "/_calls/reset/set_password",
+      "/_calls/live",  // This runs a page's queries again, as whoever is calling.
+    ]
+  })
 }
 
 // This plays a scene twice, changing only a secret, and fails if any route then sends an outsider
