@@ -55,6 +55,13 @@ export mutation withdraw(edit db: State, edit tx: Tx, id: Text, seen: Seen<Entry
 }
 
 fn read_statement(db: State, employee: Viewer, now: Moment, id: Str?, typed: Entry) -> Statement {
+  // The rules can't see a request, so only this says that a claim is for what was typed.
+  claim if succeeds {
+    (result.session.energy, result.cost) == (typed.energy, typed.cost)
+      and typed.plugged_in.minute() == result.session.span.start
+      and typed.unplugged.minute() == result.session.span.end
+  }
+
   Entry { plugged_in, unplugged, energy, cost } = typed
   session = entry.read_session(db, employee, now, id, plugged_in, unplugged, energy)
   Statement { session, cost }

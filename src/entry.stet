@@ -27,6 +27,8 @@ pub fn read_session(
 ) -> Session {
   claim if succeeds {
     result.energy == energy
+      and plugged_in.minute() == result.span.start
+      and unplugged.minute() == result.span.end
       and db.chargers.row(employee.id) == result.charger
       and result.span.end <= oslo.minute_of(now)
       and access.is_free(db, employee.id, result.span, claim_id)
