@@ -4,7 +4,6 @@ import calls { Edit, Seen }
 import server/scenarios { TestClient, kill, start }
 import ../share/stage { Stage }
 import ../share/units { Charger, Cost, Kroner }
-import ./account { signed_in }
 import ./chargers { driver, set_charger }
 import ./claim_lists
 import ./claim_page

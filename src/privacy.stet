@@ -82,7 +82,6 @@ pub fn ledger_tells_nothing(
   rows = own.map(found => claim_lists.row_of(db, found))
   other_rows = own.map(found => claim_lists.row_of(other, found))
   prove every i in 0..own.size { rows[i] == other_rows[i] }
-  prove rows == other_rows
   first = outcome(() => claim_lists.ledger(user, db, now, id))
   second = outcome(() => claim_lists.ledger(user, other, now, id))
   proof_only(identical(first, second))
@@ -263,8 +262,6 @@ fn own_claims(db: State, other: State, viewer: Viewer) -> List<Found> {
   claim identical(result, viewer.claims_of(other, viewer.id))
 
   (first, second) = (viewer.claims_of(db, viewer.id), viewer.claims_of(other, viewer.id))
-  prove every found in first { second.has(found) }
-  prove every found in second { first.has(found) }
   proof same_members_sorted(first, second, (a, b) => a.id < b.id)
   first
 }
