@@ -38,21 +38,18 @@ pub ClaimRow is fields.Fields
 // The row has this claim's own figures, as they are now.
 pub spec fn ClaimRow.shows(self, db: State, found: Found) -> Bool {
   Statement { session, cost } = found.saved.statement
+  is_plain =
+    @range is some(it) and it.lowest <= cost <= it.highest and @charger_now == session.charger
   (@id, @employee_id, @revision) == (found.id, found.owner_id, found.saved.history.size)
     and (@start, @end, @energy, @cost)
       == (session.span.start, session.span.end, session.energy, cost)
     and @range == appraisal.range_of(db, found.saved)
     and @charger_now == db.chargers.row(found.owner_id)
+    and (found.saved.status is not :waiting or @is_routine == is_plain)
 }
 
 pub fn row_of(db: State, found: Found) -> ClaimRow {
   claim result.shows(db, found)
-  claim if found.saved.status is :waiting {
-    result.is_routine
-      == (result.range is some(it)
-        and it.lowest <= result.cost <= it.highest
-        and result.charger_now == found.saved.statement.session.charger)
-  }
 
   Found { id, owner_id, saved } = found
   range = appraisal.range_of(db, saved)
