@@ -34,7 +34,7 @@ Claims:
 - A clerk decides on the figures that they saw. If the claim, its range or the employee's charger has changed since, they're told, and nothing is decided.
 - A clerk can't alter what an employee claimed.
 - An accepted claim never changes, even if a price or a charger does.
-- No claim is ever erased, and nor is its history.
+- No claim is ever erased, and nor is its history. Each change adds one step to that, which truly says who made it, when, and what the claim then was.
 - Each accepted claim is on exactly one month's payroll list.
 
 ## Other rules
@@ -48,6 +48,7 @@ Claims:
 - A claim can be handed in before its prices are entered.
 - A waiting or returned claim can be withdrawn, or corrected up to 20 times. A returned claim keeps its minutes, and a withdrawn one frees them.
 - Returning a claim needs a reason.
-- A clerk can accept, at once, the claims on the current page that are within range and whose charger hasn't changed.
+- A clerk can accept, at once, the claims on the current page that are within range and whose charger hasn't changed. If one of them can't be accepted, none is.
+- A corrected price that leaves a claim's range as it was doesn't stop a decision. An acceptance keeps the corrected price.
 - Payroll goes by the month in which a claim was accepted, so a month's list is final once that month is over. Its file has semicolons and decimal commas.
 - Someone who is disabled can't sign in. Their claims stay, and can still be accepted and repaid.

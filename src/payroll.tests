@@ -124,7 +124,7 @@ fn first_midnight(year: Int, month: Int) -> Moment {
   day("{year}-{month.zero_pad(2)}-01").start_of_day() - if 4 <= month <= 10 { 2h } else { 1h }
 }
 
-test "every month of the century begins and ends at midnight in Norway" {
+test "every month from 2000 to 2098 begins and ends at midnight in Norway" {
   for year in 2000..2099 {
     for month in 1..=12 {
       end = if month == 12 { first_midnight(year + 1, 1) } else { first_midnight(year, month + 1) }

@@ -7,7 +7,7 @@ import ./session { Session, Span }
 // What the employee says happened. The session has their charger as it was when they said so.
 pub data Statement { session: Session, cost: Cost }
 
-// The prices and the range are kept as the clerk saw them, since prices can be corrected later.
+// The prices and the range are kept as they were then, since prices can be corrected later.
 pub data Acceptance { at: Moment, prices: List<Price>, range: Range }
 
 pub type Status = waiting | returned | accepted(Acceptance) | withdrawn
