@@ -1,7 +1,8 @@
 import calls { Seen }
+import tasks
 import test_tabs { css }
 import server/saved_state
-import server/scenarios { wait }
+import server/scenarios { move_clock, set_disk_fault, wait }
 import ../share/oslo { day }
 import ../share/range { Range }
 import ../share/units { Charger, Cost }
@@ -15,6 +16,8 @@ import ./roles { Role }
 import ./saved_claim { Acceptance, Claim, Statement }
 import ./session { Session, Span }
 import ./review { decide_on, row_seen_by, waiting_claim }
+
+const march = YearMonth { year: 2027, month: 3 }
 
 test "the list adds up each employee's accepted claims, and no others" with scenarios, test_tabs {
   play(() => {
@@ -57,8 +60,8 @@ test "a month ends at midnight in Norway, and its list is then final" with scena
     wait(1h)
     decide_on(clerk, second, :accept)
 
-    march = clerk.send(Server.payroll.in_month(YearMonth { year: 2027, month: 3 }))
-    expect march.is_final and march.lines.map(it => it.amount) == [5]
+    list = clerk.send(Server.payroll.in_month(march))
+    expect list.is_final and list.lines.map(it => it.amount) == [5]
     expect clerk.send(Server.payroll.in_month(none)).lines.map(it => it.amount) == [10]
 
     // The employee's own totals are for what's waiting, this month and this year.
@@ -85,6 +88,40 @@ test "the year's last list and the next year's first each have their own claims"
     january = clerk.send(Server.payroll.in_month(none))
     expect january.month == YearMonth { year: 2028, month: 1 }
     expect not january.is_final and january.lines.map(it => it.amount) == [10]
+  })
+}
+
+test "a list isn't final while an acceptance from before midnight is being saved" with scenarios {
+  play(() => {
+    (_, _, id) = waiting_claim(5)
+
+    // It's then four seconds to midnight on March 31 in Norway.
+    wait(30 * 24h + 12h + 59m + 56s)
+    clerk = signed_in("kari")
+    accepting = Server.review.decide(Seen.of(row_seen_by(clerk, id)), :accept, "")
+    set_disk_fault(:slow(8s))
+    _ = tasks.map_index(2, i => {
+      if i == 0 { return clerk.send(accepting) }
+      wait(6s)
+      early = clerk.send(Server.payroll.in_month(march))
+      expect early.lines.is_empty() and not early.is_final
+    })
+
+    expect clerk.send(Server.payroll.in_month(march)).lines.map(it => it.amount) == [5]
+  })
+}
+
+test "a list isn't final while a clock that's put right could go back into it" with scenarios {
+  play(() => {
+    (_, _, id) = waiting_claim(5)
+
+    // The server's clock is five minutes fast, and says 00:02 on April 1 in Norway.
+    wait(30 * 24h + 13h + 2m)
+    clerk = signed_in("kari")
+    expect not clerk.send(Server.payroll.in_month(march)).is_final
+    move_clock(-5m)
+    decide_on(clerk, id, :accept)
+    expect clerk.send(Server.payroll.in_month(march)).lines.map(it => it.amount) == [5]
   })
 }
 
