@@ -194,3 +194,24 @@ test "a claim that's accepted at midnight itself is on the new month's list alon
   expect lists.map(it => it.lines.sum(line => line.amount)) == [0, 1, 320, 0]
   expect lists.map(it => it.is_final) == [true, true, false, false]
 }
+
+// Two hours is how far a clock goes back if it had been set to Norway's summer time in place of
+// UTC.
+type MinutesBehind = Int where 0 <= it <= 120
+type MinutesPastMidnight = Int where -60 <= it <= 600
+
+test "a final list never changes, even by an acceptance whose time is up to two hours behind" (
+  looked: MinutesPastMidnight,
+  behind: MinutesBehind,
+) {
+  (year, month) = each((2027, 4), (2027, 11), (2028, 1))
+  now = first_midnight(year, month) + 1m * looked
+  shown = YearMonth { year, month }.plus_months(-1) else panic("it's in this century")
+  tx = saved_state.fake_tx("kari", now, Role.clerk.rank())
+
+  var db = State {}
+  first = payroll_of(db, tx.members, access.writer(tx), shown, now)
+  access.add(edit db, "late", "ann", accepted_claim(1, now - 1m * behind))
+  second = payroll_of(db, tx.members, access.writer(tx), shown, now)
+  if first.is_final { expect second == first }
+}
