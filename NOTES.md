@@ -50,5 +50,5 @@ Claims:
 - Returning a claim needs a reason.
 - A clerk can accept, at once, the claims on the current page that are within range and whose charger hasn't changed. If one of them can't be accepted, none is.
 - A corrected price that leaves a claim's range as it was doesn't stop a decision. An acceptance keeps the corrected price.
-- Payroll goes by the month in which a claim was accepted, so a month's list is final once that month is over. Its file has semicolons and decimal commas.
+- Payroll goes by the month in which a claim was accepted, and a month's list is final three hours after that month ends. Its file has semicolons and decimal commas.
 - Someone who is disabled can't sign in. Their claims stay, and can still be accepted and repaid.

@@ -1,5 +1,5 @@
 // What to repay each employee. A claim goes by the month in which it was accepted, and not by the
-// night that it's for, so a month's list is final once that month is over.
+// night that it's for, so a month's list is final soon after that month is over.
 import calls
 import fields
 import time { YearMonth }
@@ -25,6 +25,10 @@ pub PayLine is fields.Fields
 
 pub data Payroll { month: YearMonth, is_final: Bool, lines: List<PayLine> }
 
+// Just after midnight, an acceptance from before it may still be on its way to the disk, and a fast
+// clock may yet be put right. So a list only counts as final once this has passed too.
+const time_to_settle = 3h
+
 // The default is this month.
 export query in_month(staff: Staff, now: Now, month: YearMonth?) -> Payroll {
   shown = month else oslo.date_of(now).year_month()
@@ -39,7 +43,7 @@ fn payroll_of(
   now: Moment,
 ) -> Payroll {
   claim if succeeds and clerk.is_clerk and bounds_of(month) is some((from, until)) {
-    result.is_final == (until <= now) and any accepted: List<Found> {
+    result.is_final == (until + time_to_settle <= now) and any accepted: List<Found> {
       access.are_accepted_between(db, from, until, accepted)
         and are_totals_of(result.lines, accepted)
     }
@@ -47,7 +51,7 @@ fn payroll_of(
 
   (from, until) = bounds_of(month) else fail calls.not_found()
   lines = add_up(db, accounts, clerk.claims_accepted(db, from, until))
-  Payroll { month, is_final: until <= now, lines }
+  Payroll { month, is_final: until + time_to_settle <= now, lines }
 }
 
 // The month's first instant in Norway, and the first that's after it.

@@ -46,7 +46,8 @@ test "the list adds up each employee's accepted claims, and no others" with scen
   })
 }
 
-test "a month ends at midnight in Norway, and its list is then final" with scenarios, test_tabs {
+test "a month ends at midnight in Norway, and its list is final three hours later"
+    with scenarios, test_tabs {
   play(() => {
     (kari, ann, first) = waiting_claim(5)
     second =
@@ -59,6 +60,7 @@ test "a month ends at midnight in Norway, and its list is then final" with scena
     expect not clerk.send(Server.payroll.in_month(none)).is_final
     wait(1h)
     decide_on(clerk, second, :accept)
+    wait(3h)
 
     list = clerk.send(Server.payroll.in_month(march))
     expect list.is_final and list.lines.map(it => it.amount) == [5]
@@ -82,6 +84,7 @@ test "the year's last list and the next year's first each have their own claims"
     decide_on(clerk, first, :accept)
     wait(2m)
     decide_on(clerk, second, :accept)
+    wait(3h)
 
     december = clerk.send(Server.payroll.in_month(YearMonth { year: 2027, month: 12 }))
     expect december.is_final and december.lines.map(it => it.amount) == [5]
@@ -186,13 +189,14 @@ test "a claim that's accepted at midnight itself is on the new month's list alon
   access.add(edit db, "after", "ann", accepted_claim(300, midnight + 1ms))
 
   tx = saved_state.fake_tx("kari", midnight, Role.clerk.rank())
+  now = midnight + each(3h - 1ms, 3h)
   lists = [-2, -1, 0, 1].map(n => {
     shown = new_month.plus_months(n) else panic("it's in this century")
-    payroll_of(db, tx.members, access.writer(tx), shown, midnight)
+    payroll_of(db, tx.members, access.writer(tx), shown, now)
   })
 
   expect lists.map(it => it.lines.sum(line => line.amount)) == [0, 1, 320, 0]
-  expect lists.map(it => it.is_final) == [true, true, false, false]
+  expect lists.map(it => it.is_final) == [true, now == midnight + 3h, false, false]
 }
 
 // Two hours is how far a clock goes back if it had been set to Norway's summer time in place of

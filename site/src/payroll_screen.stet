@@ -42,7 +42,7 @@ view PayrollScreen(edit month: YearMonth? = none) at "/payroll" in Shell {
     <div><dt>"Claims"</dt><dd>"{@lines.sum(line => line.claims)}"</dd></div>
   </dl>
   if not @shown.is_final {
-    <p class="alert">"This month isn't over, so its list can still grow."</p>
+    <p class="alert">"This list can still grow. It's final three hours after the month ends."</p>
   }
   <data_table.Table
     table={@table}
