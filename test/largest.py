@@ -1,6 +1,7 @@
 """Pastes a year of prices, and hands in the longest sessions and a claim for every night.
 
 Each range is compared with one that's worked out here in exact fractions, by Python's own clocks.
+Another employee then hands in all the claims that the server will take.
 """
 import json, math, os, random, re, socket, subprocess, sys, tempfile, time, urllib.request, uuid
 from datetime import date, datetime, timedelta
@@ -61,14 +62,15 @@ def wait_for(log_path, pattern):
     sys.exit(f"the server never logged {pattern}")
 
 
-def add_employee(clerk, log_path):
-    clerk.call("people/invite", name="Ann", email="ann@example.com", role="employee")
-    ann = Client(clerk.port)
-    ann.call("reset/set_password", code=wait_for(log_path, r"/reset#([\w.-]+)")[1], password=PASSWORD)
-    ann.call("account/sign_in", email="ann@example.com", password=PASSWORD)
+def add_employee(clerk, log_path, name):
+    email, employee = f"{name}@example.com", Client(clerk.port)
+    clerk.call("people/invite", name=name, email=email, role="employee")
+    code = wait_for(log_path, rf"(?s){email}.*?/reset#([\w.-]+)")[1]
+    employee.call("reset/set_password", code=code, password=PASSWORD)
+    employee.call("account/sign_in", email=email, password=PASSWORD)
     change = {"was": None, "now": {"power": POWER, "area": "no1"}}
-    clerk.call("chargers/set", employee_id=ann.call("account/me")["id"], change=change)
-    return ann
+    clerk.call("chargers/set", employee_id=employee.call("account/me")["id"], change=change)
+    return employee
 
 
 def hand_in(employee, first, last, energy):
@@ -83,10 +85,7 @@ def hand_in(employee, first, last, energy):
     return employee.call("claims/hand_in", typed=typed), bounds
 
 
-def check_a_year(port, log_path):
-    clerk = Client(port)
-    clerk.call("account/sign_in", email="admin@example.com", password=PASSWORD)
-    ann = add_employee(clerk, log_path)
+def check_a_year(clerk, ann):
     lines = [" ".join([str(day)] + [str(float(PRICES[h])) for h in hours_of(day)]) for day in DAYS]
     assert clerk.call("prices/paste", area="no1", text="\n".join(lines)) == 365
 
@@ -98,6 +97,27 @@ def check_a_year(port, log_path):
     clerk.call("review/accept_routine", seen=rows)
     [line] = clerk.call("payroll/in_month")["lines"]
     assert line["amount"] == sum(max(bounds["lowest"], 0) for _, bounds in claims)
+
+
+def one_hour(day, hour):
+    times = [{"day": str(day), "time": f"{hour}:{minutes}"} for minutes in ("00", "59")]
+    return {"plugged_in": times[0], "unplugged": times[1], "energy": 5, "cost": 5}
+
+
+def check_a_flood(employee):
+    """Five sessions a day for a year are all taken, but handing in and withdrawing has an end."""
+    for day in DAYS:
+        for hour in range(10, 15):
+            employee.call("claims/hand_in", typed=one_hour(day, hour))
+
+    again = one_hour(DAYS[0], 20)
+    try:
+        for _ in range(3000):
+            employee.call("claims/withdraw", id=employee.call("claims/hand_in", typed=again), seen=again)
+    except urllib.error.HTTPError as refusal:
+        assert "2 000 claims this year" in refusal.read().decode()
+    saved = len(employee.call("claim_lists/ledger")["rows"])
+    assert saved == 2000, f"one employee saved {saved} claims"
 
 
 with tempfile.TemporaryDirectory() as folder, open(f"{folder}/log", "w") as log:
@@ -113,7 +133,10 @@ with tempfile.TemporaryDirectory() as folder, open(f"{folder}/log", "w") as log:
     server = subprocess.Popen([sys.argv[1]], env=os.environ | settings, stdout=log, stderr=log)
     try:
         wait_for(log.name, "listening")
-        check_a_year(port, log.name)
+        clerk = Client(port)
+        clerk.call("account/sign_in", email="admin@example.com", password=PASSWORD)
+        check_a_year(clerk, add_employee(clerk, log.name, "ann"))
+        check_a_flood(add_employee(clerk, log.name, "bo"))
     finally:
         server.terminate()
         server.wait()
