@@ -153,6 +153,11 @@ pub spec fn accepted_at(stored: Private<Claim>) -> Moment? {
   if saved.status is :accepted(acceptance) { acceptance.at } else { none }
 }
 
+pub spec fn year_of(stored: Private<Claim>) -> Int? {
+  opaque
+  (try stored.read(private_rows.read_as(stored.owner))).year()
+}
+
 // None of the employee's other claims has any of these minutes, unless it's withdrawn.
 pub spec fn is_free(db: State, owner_id: Text, span: Span, except_id: Str?) -> Bool {
   every id: Text {

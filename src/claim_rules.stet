@@ -2,7 +2,7 @@
 // mutations test the same things first, in their own way, so that they can say what's wrong.
 import ../share/oslo
 import ./access { Viewer, claim_at }
-import ./saved_claim { Claim }
+import ./saved_claim { Claim, max_claims_a_year }
 import ./session { Span }
 import ./state { State }
 
@@ -101,6 +101,12 @@ pub spec fn no_minute_is_claimed_twice(db: State) -> Bool {
 }
 
 pub proof fn a_new_server_has_no_minute_twice() { claim no_minute_is_claimed_twice(State {}) }
+
+// Only a new claim counts, so an employee at the limit can still correct and withdraw.
+pub fn Change.is_within_yearly_limit(self, after: State, now: Moment) -> Bool {
+  key = (@owner_id, oslo.date_of(now).year)
+  @was is not none or after.claims.count_by(it => it.owner_and_year, key) <= max_claims_a_year
+}
 
 // This looks the prices up itself, so that it would notice a mistake in `State.prices_for`.
 pub fn Change.is_accepted_on_true_range(self, db: State, now: Moment) -> Bool {

@@ -134,6 +134,19 @@ test "a session has ended, is on the entered charger, and shares no minute with 
   expect broken_by_adding(handed_in(119), first: moved(handed_in(0), :withdrawn)) == ""
 }
 
+test "an employee's claims in a year are limited, even if they're withdrawn" {
+  (first, count) = (handed_in(0), each(1999, 2000))
+  var before = with_claim(first)
+  for i in 1..count {
+    before.claims.insert("{i}", Private("ann", moved(first, :withdrawn)))
+  }
+
+  (second, corrected) = (Private("ann", handed_in(120)), Private("ann", moved(first, :waiting)))
+  expect broken_from(before, "ann", :employee, db => db.claims.put("first", corrected)) == ""
+  expect broken_from(before, "ann", :employee, db => db.claims.put("second", second))
+    == if count == 2000 { "an employee's claims in a year are limited" } else { "" }
+}
+
 test "a claim is accepted on the range that its hours' prices give" {
   wrong = each(
     Acceptance { ..acceptance, range: Range { lowest: 1, highest: 3 } },

@@ -1,4 +1,5 @@
 // A claim as it's saved. Its owner is the employee, and is kept beside it in `State.claims`.
+import ../share/oslo
 import ../share/range { Range }
 import ../share/stage { Remark, Stage }
 import ../share/units { Cost, Price }
@@ -32,6 +33,13 @@ pub data Event { at: Moment, by_id: Text, stage: Stage, statement: Statement, re
 pub data Claim { statement: Statement, status: Status = :waiting, history: List<Event> = [] }
 
 pub fn Claim.span(self) -> Span { @statement.session.span }
+
+// No claim is ever erased, so without a limit one employee could fill the server. This is over five
+// sessions a day.
+pub const max_claims_a_year = 2000
+
+// The year in which it was first handed in.
+pub fn Claim.year(self) -> Int? { oslo.date_of((try @history.first()).at).year }
 
 // A withdrawn claim frees its minutes, so that they can be claimed again.
 pub fn Claim.holds_any_of(self, span: Span) -> Bool {

@@ -22,6 +22,7 @@ pub data ClaimIndexes {
   stage: store.Index<Text>,
   returned_to: store.Index<Text>,
   accepted_at: store.Index<Moment>,
+  owner_and_year: store.Index<(Text, Int)>,
 }
 
 pub ClaimIndexes is store.Indexes<Text, Private<Claim>> {
@@ -38,11 +39,18 @@ pub ClaimIndexes is store.Indexes<Text, Private<Claim>> {
       @accepted_at.has(at) == ((old @accepted_at).has(at) or access.accepted_at(stored) == at)
     }
 
-    status = stored.read_for_index(@stage).status
+    claim every key: (Text, Int) {
+      @owner_and_year.has(key)
+        == ((old @owner_and_year).has(key) or (key.0 == stored.owner and access.year_of(stored) == key.1))
+    }
+
+    saved = stored.read_for_index(@stage)
+    (status, year) = (saved.status, saved.year())
     @owner.add(stored.owner)
     @stage.add(status.stage().name)
     if status is :returned { @returned_to.add(stored.owner) }
     if status is :accepted(acceptance) { @accepted_at.add(acceptance.at) }
+    if year is some(it) { @owner_and_year.add((stored.owner, it)) }
   }
 }
 
@@ -153,6 +161,10 @@ fn guard_claims(before: State, after: State, edit tx: saved_state.Tx) {
   if not tx.skips_proof {
     proved require if no_minute_is_claimed_twice(before) { no_minute_is_claimed_twice(after) }
   }
+
+  within_limit = all_changes(before, after, writer, it => it.is_within_yearly_limit(after, now))
+  kept_within_limit = tx.keeps_rule("an employee's claims in a year are limited", within_limit)
+  proved require kept_within_limit
 
   true_range = all_changes(before, after, writer, it => it.is_accepted_on_true_range(after, now))
   kept_true_range =
