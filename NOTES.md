@@ -47,6 +47,7 @@ Claims:
 - A session lasts up to 31 days and has up to 10 000 kWh. A claim is for 0 to 100 000 kr, even if negative prices put its range below zero.
 - A claim can be handed in before its prices are entered.
 - A waiting or returned claim can be withdrawn, or corrected up to 20 times. A returned claim keeps its minutes, and a withdrawn one frees them.
+- An employee can hand in up to 2 000 claims in a calendar year, counting those that they withdraw.
 - Returning a claim needs a reason.
 - A clerk can accept, at once, the claims on the current page that are within range and whose charger hasn't changed. If one of them can't be accepted, none is.
 - A corrected price that leaves a claim's range as it was doesn't stop a decision. An acceptance keeps the corrected price.

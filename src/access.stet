@@ -53,6 +53,10 @@ pub spec fn is_only_change(before: State, after: State, found: Found) -> Bool {
 pub fn add(edit db: State, id: Str, owner_id: Str, saved: Claim) {
   claim (old db).claims.row(id) is none
     and is_only_change(old db, db, Found { id, owner_id, saved })
+  claim every key: (Text, Int) {
+    db.claims.count_by(it => it.owner_and_year, key)
+      <= (old db).claims.count_by(it => it.owner_and_year, key) + 1
+  }
 
   db.claims.insert(id, Private(owner_id, saved))
 }
@@ -106,6 +110,10 @@ pub fn Viewer.claims_in(self, db: State, stage: Stage) -> List<Found> {
 
 pub fn Viewer.count_own_returned(self, db: State) -> Int {
   db.claims.count_by(it => it.returned_to, @id)
+}
+
+pub fn Viewer.count_own_in_year(self, db: State, year: Int) -> Int {
+  db.claims.count_by(it => it.owner_and_year, (@id, year))
 }
 
 // The list has each claim that was accepted in that time just once, and no others.

@@ -7,7 +7,7 @@ import ../share/units { Energy }
 import ./access { Viewer }
 import ./appraisal { Appraisal }
 import ./entry { Entry }
-import ./saved_claim { Claim, Statement }
+import ./saved_claim { Claim, Statement, max_claims_a_year }
 import ./state { State }
 
 // Each correction adds to a claim's history, which would otherwise grow without end.
@@ -16,6 +16,11 @@ const max_corrections = 20
 // Returns the new claim's id.
 export mutation hand_in(edit db: State, edit tx: Tx, typed: Entry, remark: Remark = "") -> Text {
   employee = access.writer(tx)
+  if employee.count_own_in_year(db, oslo.date_of(tx.now).year) >= max_claims_a_year {
+    limit = max_claims_a_year.with_commas().replace(",", " ")
+    fail calls.invalid("You've handed in {limit} claims this year, which is the most that you can.")
+  }
+
   var saved = Claim { statement: read_statement(db, employee, tx.now, none, typed) }
   saved.move_to(:waiting, employee.id, tx.now, remark)
   id = tx.new_id()

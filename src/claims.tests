@@ -1,8 +1,9 @@
 import tasks
+import server/saved_state
 import server/scenarios { TestClient, anonymous, kill, start }
 import ../share/oslo { wall }
 import ../share/range { Range }
-import ../share/units { Cost }
+import ../share/units { Charger, Cost }
 import ./account { signed_in }
 import ./chargers { driver }
 import ./main { play }
@@ -172,4 +173,22 @@ test "a claim can be corrected twenty times, and can still be withdrawn after th
     expect ann.send(correcting) fails e and e.message.contains("corrected too many times")
     ann.send(Server.claims.withdraw(id, Seen.of(night())))
   })
+}
+
+test "the yearly limit is each employee's own, and starts over at midnight in Norway" {
+  var db = State {}
+  for name in ["ann", "bo"] { db.chargers.insert(name, Charger { power: 6, area: :no1 }) }
+  new_year = oslo.start_of(oslo.day("2028-01-01"))
+  var tx = saved_state.fake_tx("ann", new_year - 1ms, 0)
+  var withdrawn = Claim { statement: read_statement(db, access.writer(tx), tx.now, none, night()) }
+  withdrawn.move_to(:withdrawn, "ann", tx.now, "")
+  for i in 0..1999 { access.add(edit db, "{i}", "ann", withdrawn) }
+
+  _ = hand_in(edit db, edit tx, night())
+  another = entry_for("2027-02-01 20:00", "2027-02-02 06:00")
+  expect hand_in(edit db, edit tx, another) fails calls.CallError(e)
+    and e.message == "You've handed in 2 000 claims this year, which is the most that you can."
+
+  tx = each(saved_state.fake_tx("bo", new_year - 1h, 0), saved_state.fake_tx("ann", new_year, 0))
+  _ = hand_in(edit db, edit tx, another)
 }

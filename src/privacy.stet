@@ -190,6 +190,9 @@ pub fn handing_in_tells_nothing(
   reading = outcome(() => session_in(db, tx, none, typed))
   other_reading = outcome(() => session_in(other, tx, none, typed))
   prove identical(reading, other_reading)
+  (employee, year) = (access.writer(tx), oslo.date_of(tx.now).year)
+  (count, other_count) = (employee.count_own_in_year(db, year), employee.count_own_in_year(other, year))
+  prove count == other_count
   first = dry_run(db, tx, (world, it) => claims.hand_in(edit world, edit it, typed, remark))
   second = dry_run(other, tx, (world, it) => claims.hand_in(edit world, edit it, typed, remark))
   :replied((id, after)) = first else return proof_only(identical(first, second))
