@@ -100,3 +100,14 @@ test "a time that can't be right is refused beside its field" with scenarios, te
     expect tab.attribute("Unplugged at", "aria-invalid") == "true"
   })
 }
+
+test "mending the first date leaves alone a last date that the employee typed"
+    with scenarios, test_tabs {
+  play(() => {
+    tab = driver("ann").0.open_tab("/claims/new")
+    tab.type("Plugged in on", "2027-02-18")
+    tab.type("Unplugged on", "2027-02-22")
+    tab.type("Plugged in on", "2027-02-19")
+    expect tab.value("Unplugged on") == "2027-02-22"
+  })
+}
