@@ -1,11 +1,13 @@
 // The form for a claim, through the page.
+import random
 import test_tabs { BrowserTab, css, open_blank_tab }
 import server/scenarios { wait }
 import ./account { sign_in_by_form, signed_in }
 import ./chargers { driver }
-import ./claims { night, price_the_night }
+import ./claims { entry_for, night, price_the_night }
 import ./main { play }
 import ./claim_lists
+import ./claim_page
 
 // Choosing the evening's date also sets the morning's.
 fn type_night(tab: BrowserTab, energy: Str, cost: Str) {
@@ -109,5 +111,30 @@ test "mending the first date leaves alone a last date that the employee typed"
     tab.type("Unplugged on", "2027-02-22")
     tab.type("Plugged in on", "2027-02-19")
     expect tab.value("Unplugged on") == "2027-02-22"
+  })
+}
+
+test "a claim is for what was typed, in whatever order the fields were filled in" (seed: u64)
+    with scenarios, test_tabs {
+  var fields: List<(Text, Text)> = [
+    ("Plugged in on", "2027-02-19"), ("Plugged in at", "16:10"), ("Unplugged on", "2027-02-22"),
+    ("Unplugged at", "07:45"), ("Energy (kWh)", "41.5"), ("Cost (kr)", "38.2"),
+  ]
+
+  var rng = random.new(seed)
+  rng.shuffle(edit fields)
+  reload_before = rng.below(fields.size + 1)
+  play(() => {
+    (ann, _) = driver("ann")
+    tab = ann.open_tab("/claims/new")
+    for i, field in fields {
+      if i == reload_before { tab.reload() }
+      tab.type(field.0, field.1)
+    }
+
+    tab.click("Hand in")
+    id = ann.send(Server.claim_lists.ledger(none)).rows[0].id
+    expect ann.send(Server.claim_page.open(id)).entry
+      == entry_for("2027-02-19 16:10", "2027-02-22 07:45", 41.5, 38.2)
   })
 }
