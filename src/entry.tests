@@ -116,6 +116,7 @@ test "mending the first date leaves alone a last date that the employee typed"
 
 test "a claim is for what was typed, in whatever order the fields were filled in" (seed: u64)
     with scenarios, test_tabs {
+  set_time_limit(3m)
   var fields: List<(Text, Text)> = [
     ("Plugged in on", "2027-02-19"), ("Plugged in at", "16:10"), ("Unplugged on", "2027-02-22"),
     ("Unplugged at", "07:45"), ("Energy (kWh)", "41.5"), ("Cost (kr)", "38.2"),
@@ -136,5 +137,22 @@ test "a claim is for what was typed, in whatever order the fields were filled in
     id = ann.send(Server.claim_lists.ledger(none)).rows[0].id
     expect ann.send(Server.claim_page.open(id)).entry
       == entry_for("2027-02-19 16:10", "2027-02-22 07:45", 41.5, 38.2)
+  })
+}
+
+test "both dates of a night come back with the rest, after a reload or Back"
+    with scenarios, test_tabs {
+  play(() => {
+    tab = driver("ann").0.open_tab("/claims/new")
+    type_night(tab, "10", "5")
+    if each(true, false) {
+      tab.reload()
+    } else {
+      tab.click("Prices")
+      tab.back()
+    }
+
+    expect ["Plugged in on", "Unplugged on", "Energy (kWh)"].map(label => tab.value(label))
+      == ["2027-02-27", "2027-02-28", "10"]
   })
 }

@@ -9,13 +9,13 @@ import ../../src/entry { Entry }
 import ./appraisal_views { NightChart, RangeSummary }
 import ./layout { Field }
 
-pub view EntryFields(edit draft: Draft<Entry>, remark_label: Str, on.change_first_day) {
+pub view EntryFields(edit draft: Draft<Entry>, remark_label: Str, on.change_last_day) {
+  <WallTimeFields label="Plugged in" wall={edit @draft.plugged_in} on.change_day={}/>
   <WallTimeFields
-    label="Plugged in"
-    wall={edit @draft.plugged_in}
-    on.change_day={on.change_first_day()}
+    label="Unplugged"
+    wall={edit @draft.unplugged}
+    on.change_day={on.change_last_day()}
   />
-  <WallTimeFields label="Unplugged" wall={edit @draft.unplugged} on.change_day={}/>
   <div class="pair">
     <Field label="Energy (kWh)" inputmode="decimal" value={edit @draft.energy} required/>
     <Field label="Cost (kr)" inputmode="decimal" value={edit @draft.cost} required/>
@@ -23,6 +23,7 @@ pub view EntryFields(edit draft: Draft<Entry>, remark_label: Str, on.change_firs
   <label>{remark_label} <textarea name="remark"></textarea></label>
 }
 
+// The day is heard by on.input. With on.change, a reload just after would empty the form.
 view WallTimeFields(label: Str, edit wall: Draft<WallTime>, on.change_day) {
   <div class="pair">
     <Field
@@ -30,7 +31,7 @@ view WallTimeFields(label: Str, edit wall: Draft<WallTime>, on.change_day) {
       type="date"
       value={edit @wall.day}
       required
-      on.change={on.change_day()}
+      on.input={on.change_day()}
     />
     <Field label="{label} at" type="time" value={edit @wall.time} required/>
   </div>

@@ -12,9 +12,12 @@ import ./layout { BackLink, Shell }
 
 // Most sessions run through one night.
 fn suggest_night(edit draft: Draft<Entry>, evening: Date?) {
-  date = evening else return
-  if Day.of(date) is some(first) { draft.plugged_in.day.set(first) }
-  if date.plus_days(1) is some(next) and Day.of(next) is some(last) {
+  if evening is some(date) and Day.of(date) is some(first) { draft.plugged_in.day.set(first) }
+  suggest_morning(edit draft)
+}
+
+fn suggest_morning(edit draft: Draft<Entry>) {
+  if draft.plugged_in.day.value()?.plus_days(1) is some(next) and Day.of(next) is some(last) {
     draft.unplugged.day.set(last)
   }
 }
@@ -22,6 +25,15 @@ fn suggest_night(edit draft: Draft<Entry>, evening: Date?) {
 view NewClaim() at "/claims/new" in Shell {
   var last_night = oslo.date_of(Clock.now()).plus_days(-1)
   var draft = Draft<Entry>.blank().preset((edit new) => suggest_night(edit new, @last_night))
+  var has_chosen_last_day = false
+  live first_day = @draft.plugged_in.day.value()
+
+  // If the field's own handler did this, its date wouldn't come back after a reload or Back.
+  task follow_first_day {
+    restart on @first_day
+
+    if not @has_chosen_last_day { suggest_morning(edit @draft) }
+  }
 
   <title>"New claim"</title>
   <BackLink href="/claims">"My claims"</BackLink>
@@ -45,7 +57,7 @@ view NewClaim() at "/claims/new" in Shell {
       <EntryFields
         draft={edit @draft}
         remark_label="Comment (optional)"
-        on.change_first_day={suggest_night(edit @draft, @draft.plugged_in.day.value())}
+        on.change_last_day={@has_chosen_last_day = true}
       />
       <footer><button class="primary">"Hand in"</button></footer>
     </form>
@@ -84,7 +96,7 @@ view Correction(page: ClaimPage) {
         router.push("/claims/{@id}")
       }
     >
-      <EntryFields draft={edit @draft} remark_label="Reply (optional)" on.change_first_day={}/>
+      <EntryFields draft={edit @draft} remark_label="Reply (optional)" on.change_last_day={}/>
       <footer>
         <button type="button" on.click={router.push("/claims/{@id}")}>"Cancel"</button>
         <button class="primary">"Hand in again"</button>
