@@ -24,3 +24,8 @@ test "each mistake is named" {
 }
 
 test "no text makes it panic" (text: Text) { _ = problem_with("2027-03-01 {text}") }
+
+test "a price with a mark between its thousands isn't taken for one that's 1 000 times less" {
+  word = each("1.250", "1,250")
+  expect problem_with("2027-03-01 {word}{" 5".repeat(23)}").contains("with up to two decimals")
+}
