@@ -29,3 +29,36 @@ test "a price with a mark between its thousands isn't taken for one that's 1 000
   word = each("1.250", "1,250")
   expect problem_with("2027-03-01 {word}{" 5".repeat(23)}").contains("with up to two decimals")
 }
+
+// How a spreadsheet may write a number.
+table Style | thousands: Str | mark: Str {
+  point     | ""             | "."
+  comma     | ""             | ","
+  english   | ","            | "."
+  norwegian | "\u{a0}"       | ","
+  typed     | " "            | ","
+  older     | "."            | ","
+}
+
+fn Style.write(self, price: Price) -> Text {
+  (whole, decimals) = "{price}".cut('.')
+  grouped = whole.with_commas().replace(",", @thousands)
+  if decimals is some(digits) and digits != "00" { "{grouped}{@mark}{digits}" } else { grouped }
+}
+
+type WholeTens = Int where -100 <= it <= 1000
+
+test "a price is read as itself or refused, however it's written" (
+  any_price: Price,
+  tens: WholeTens,
+  style: Style,
+) {
+  price = each(any_price, Price(tens * 10))
+  word = style.write(price)
+  days = read("2027-03-01\t{word}{"\t5".repeat(23)}") catch _ {
+    expect price.abs() >= 1_000 and not style.thousands.is_empty()
+    return
+  }
+
+  expect days[0].prices == [price] + List.filled(23, Price(5))
+}
