@@ -42,7 +42,7 @@ Claims:
 - An employee has one charger, of 1 to 43 kW, in one of the price areas NO1 to NO5. Each area has its own prices.
 - A claim keeps the charger that it was handed in with. If a clerk changes the charger, open claims are marked, and take the new one when they're handed in again.
 - Prices are in øre per kWh with two decimals, from -1 000 to 10 000. A corrected price changes the range of every claim that hasn't been accepted.
-- Pasted prices have to be whole days, and never replace a different price. If any of it is refused, none is saved.
+- Pasted prices have to be whole days, and never replace a different price. One with three digits after its point or comma is refused, since it may be in thousands. If any of it is refused, none is saved.
 - The lowest cost is rounded down to whole øre and the highest up. Both ends are within the range.
 - A session lasts up to 31 days and has up to 10 000 kWh. A claim is for 0 to 100 000 kr, even if negative prices put its range below zero.
 - In a new claim, the last date follows the first by a day, until the employee chooses it themselves.

@@ -38,7 +38,14 @@ fn read_day(word: Str) -> Day? {
 }
 
 fn read_price(word: Str, day: Day) -> Price {
-  if OrePerKwh.read(word) is some(number) and Price.of(number) is some(price) { return price }
+  // `read` takes 1.250 for 1.25, but a spreadsheet may well mean 1 250.
+  decimals = word.cut('.').1 else ""
+  if decimals.size <= 2
+      and OrePerKwh.read(word) is some(number)
+      and Price.of(number) is some(price) {
+    return price
+  }
+
   place = "“{word.first_bytes(30)}”, under {oslo.day_text(day)},"
   fail problem("{place} isn't a price from -1 000 to 10 000 øre with up to two decimals.")
 }
