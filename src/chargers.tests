@@ -53,3 +53,17 @@ test "a clerk doesn't overwrite a charger that another has just entered" with sc
       and e.code == "changed_elsewhere"
   })
 }
+
+test "a clerk can tell which of two namesakes a charger is for" with scenarios, test_tabs {
+  play(() => {
+    admin = signed_in("admin")
+    for email in ["ola@example.com", "ola.h@example.com"] {
+      admin.send(Server.people.invite("Ola Hansen", email, :employee))
+    }
+
+    tab = admin.open_tab("/chargers")
+    expect tab.has_text(css("tbody tr:nth-child(3)"), "ola.h@example.com")
+    tab.click(css("tbody tr:nth-child(3) button"))
+    expect tab.has_text(css("dialog"), "ola.h@example.com")
+  })
+}
