@@ -1,9 +1,13 @@
 import test_tabs { css }
 import server/scenarios { TestClient, anonymous, checkpoint }
+import ../share/units { Charger }
 import ./account { mailed_code, signed_in }
+import ./chargers { set_charger }
+import ./claims { night, price_the_night }
 import ./main { play }
 import ./people
 import ./reset
+import ./review { decide_on }
 import ./roles { Role }
 
 // Returns someone whom the admin has invited, and their account's id.
@@ -60,5 +64,32 @@ test "an admin can disable another, even the first, but not themselves" with sce
     ann.send(Server.people.set_disabled(id_of(ann, "admin"), true))
     expect first.send(Server.people.list()) fails e and e.kind is :signed_out
     expect ann.send(Server.people.set_disabled(ann_id, true)) fails e and e.kind is :forbidden
+  })
+}
+
+test "each list of people tells apart two who differ only in their address"
+    with scenarios, test_tabs {
+  play(() => {
+    admin = signed_in("admin")
+    price_the_night(admin)
+    for login in ["ola", "olah"] {
+      since = checkpoint()
+      admin.send(Server.people.invite("Ola Hansen", "{login}@example.com", :employee))
+      anonymous().send(Server.reset.set_password(mailed_code(login, since), "a-password"))
+      set_charger(id_of(admin, login), Charger { power: 6, area: :no1 })
+      decide_on(admin, signed_in(login).send(Server.claims.hand_in(night())), :accept)
+    }
+
+    // This follows the menu, so it covers a list that's added later.
+    tab = admin.open_tab("/account")
+    var lists = 0
+    for i in 1..=tab.count(css("header nav a")) {
+      tab.click(css("header nav a:nth-of-type({i})"))
+      rows = tab.texts(css("tbody tr")).filter(row => row.contains("Ola Hansen"))
+      expect Set.of(rows).size == rows.size
+      if rows.size == 2 { lists += 1 }
+    }
+
+    expect lists >= 3
   })
 }
