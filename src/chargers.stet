@@ -4,17 +4,22 @@ import fields
 import server/backend { Staff, Tx }
 import ../share/units { Charger }
 import ./account
-import ./state { State }
+import ./state { State, database }
 
-pub data Employee { key id: Text, name: Text, charger: Charger? }
+// Two employees can have the same name, but not the same address.
+pub data Employee { key id: Text, name: Text, email: Text, charger: Charger? }
 
 pub Employee is fields.Fields
 
 // Everyone who has an account, whether or not they have a charger.
-export query list(_: Staff, db: State) -> List<Employee> {
-  db.names.all()
-    .keys()
-    .map(id => Employee { id, name: account.name_of(db, id), charger: db.chargers.get(id) })
+export query list(_: Staff) -> List<Employee> {
+  db = database.state()
+  database.members().list().items.map(member => Employee {
+    id: member.id,
+    name: account.name_of(db, member.id),
+    email: member.name,
+    charger: db.chargers.get(member.id),
+  })
 }
 
 // allow(mass-assignment): a clerk enters every field of a charger.

@@ -32,7 +32,8 @@ test "a clerk enters a charger, and is told of a power that can't be right"
     expect tab.is_visible("Enter a power from 1 to 43 kW.")
     tab.type("Top power (kW)", "7.4")
     tab.click("Save")
-    expect tab.texts(css("tbody tr:nth-child(2) td")) == ["ann", "7.4 kW", "NO5 Bergen", "Change"]
+    expect tab.texts(css("tbody tr:nth-child(2) td"))
+      == ["ann", "ann@example.com", "7.4 kW", "NO5 Bergen", "Change"]
   })
 }
 

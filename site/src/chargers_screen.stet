@@ -8,6 +8,7 @@ import ./layout { Field, Shell }
 
 const columns: List<data_table.Column> = [
   data_table.column("name", "Employee"),
+  data_table.column("email", "Email"),
   data_table.column("charger.power", "Top power"),
   data_table.column("charger.area", "Price area"),
   data_table.actions_column("Change", width: 140),
@@ -30,6 +31,7 @@ view ChargersScreen() at "/chargers" in Shell {
     view cell(employee, field) {
       match (field, employee.charger) {
         ("name", _) => <a href="/chargers/{employee.id}">{employee.name}</a>
+        ("email", _) => "{employee.email}"
         ("actions", _) => <ChangeButton employee={employee} on.click={@open_id = employee.id}/>
         ("charger.power", some(charger)) => "{power_text(charger.power)}"
         ("charger.area", some(charger)) => "{charger.area.label()}"
@@ -53,7 +55,7 @@ view ChargerDialog(employee: Employee, on.close) {
   var draft = Draft.of(employee.charger)
 
   <dialog.Dialog aria-label="{employee.name}'s charger" on.close={on.close()}>
-    <h2>"{employee.name}'s charger"</h2>
+    <hgroup><h2>"{employee.name}'s charger"</h2><p class="muted">{employee.email}</p></hgroup>
     <form
       edits={edit @draft}
       key={employee.id}
