@@ -275,6 +275,7 @@ test "a clerk is shown which days need prices, once each" with scenarios, test_t
     (admin, _) = (signed_in("admin"), (also_claims("ann", 5), also_claims("bo", 5)))
     office = admin.open_tab("/review")
     expect office.texts(css(".gaps a")) == ["Sat 27 Feb 2027 in NO1", "Sun 28 Feb 2027 in NO1"]
+    expect office.has_text(css(".alert"), "Enter the rest of each month too.")
     set_prices(admin, "2027-02-27", 22, [90, 20])
     set_prices(admin, "2027-02-28", 0, [50])
     office.click("Sun 28 Feb 2027 in NO1")
