@@ -1,12 +1,17 @@
 # Notes
 
 ## Open questions
-The brief is silent on these. Each says what the app does until the owner decides otherwise.
+Each says what the app does until the owner decides otherwise. The first three allow real harm, so decide those before a release.
 
+- **May employees see the prices?** They see every area's. So if a clerk enters just the hours that a waiting claim needs, a colleague can read that night off the calendar, and knows whose it is if few live in that area. That's against the brief, and all that stops it is that the review screen asks clerks for whole months. The alternatives are to accept only whole months of prices, or to show an employee no prices or range until their claim is decided.
+- **Which charger does a past night go by?** The one that's entered when the claim is handed in or corrected, since a charger has no dates. So after a move, an earlier night gets the new area's prices, with no mark. And if a power that was too high is put right, a claim whose energy can't fit is marked "Charger changed", but still shows as within range and can be accepted with no reason. The alternative is for a clerk to say from which day a charger applies.
+- **How far is one clerk trusted?** Fully, since a small office may have few. A clerk may enter their own charger, and can raise their own night's prices until another clerk has accepted the claim as within range. They can also invite a second address of their own, and accept its claims. The app shows nobody who entered a price or a charger, or who sent an invitation. The alternatives are to show that, or to have a second person confirm each.
 - **Should employees see the range before they hand in?** They do. It catches typing mistakes, and the prices are public anyway, but it also shows how much could be claimed without standing out.
 - **May a clerk accept a claim that's outside its range?** Yes, but one that's above it needs a written reason. One that's below it costs the employer nothing, so it's only pointed out.
 - **What does a price include?** Whatever the employer repays. The app adds no grid rent or VAT, and takes off no state support.
-- **May a clerk enter their own charger, or prices for their own nights?** Yes, since a small office may have few clerks. Another clerk still has to accept their claims.
+- **Should a clerk close each month?** Nobody does, and its list is called final by the server's clock. If that's set back by over three hours, a claim can still land on a list that has been paid. A saved closing would stop that, but one that was made on a clock that's ahead would block acceptances.
+- **Is 2 000 claims a year enough for one employee?** That's over five a day. Some limit is needed, since no claim is erased.
+- **Should a corrected price stop a decision, if the range stays the same?** It doesn't, since the clerk has seen the range and the amount. The acceptance keeps the corrected price.
 - **Can an acceptance be undone?** No, since payroll may have used it. A mistake has to be settled outside the app.
 
 ## Rules that must always hold
@@ -14,8 +19,8 @@ Who may see and do what:
 
 - A visitor can only sign in. Nobody joins without an invitation.
 - An employee sees the prices, their own charger and their own claims. They hand in, correct and withdraw their own claims, and nobody else's.
-- An employee can't find out when a colleague was plugged in, or anything else about a colleague's claims.
-- A clerk also enters prices and chargers, sees every claim, accepts or returns claims, takes out the payroll list, and invites employees.
+- An employee can't find out when a colleague was plugged in, or anything else about a colleague's claims. The first open question is a gap in this.
+- A clerk also enters prices and chargers, sees every claim, accepts or returns claims, takes out the payroll list, and invites, disables and enables employees.
 - An admin is a clerk who also gives out roles.
 - Nobody accepts or returns their own claim.
 
@@ -51,6 +56,5 @@ Claims:
 - An employee can hand in up to 2 000 claims in a calendar year, counting those that they withdraw.
 - Returning a claim needs a reason.
 - A clerk can accept, at once, the claims on the current page that are within range and whose charger hasn't changed. If one of them can't be accepted, none is.
-- A corrected price that leaves a claim's range as it was doesn't stop a decision. An acceptance keeps the corrected price.
 - Payroll goes by the month in which a claim was accepted, and a month's list is final three hours after that month ends. Its file has semicolons and decimal commas.
 - Someone who is disabled can't sign in. Their claims stay, and can still be accepted and repaid.
