@@ -191,7 +191,8 @@ pub fn handing_in_tells_nothing(
   other_reading = outcome(() => session_in(other, tx, none, typed))
   prove identical(reading, other_reading)
   (employee, year) = (access.writer(tx), oslo.date_of(tx.now).year)
-  (count, other_count) = (employee.count_own_in_year(db, year), employee.count_own_in_year(other, year))
+  (count, other_count) =
+    (employee.count_own_in_year(db, year), employee.count_own_in_year(other, year))
   prove count == other_count
   first = dry_run(db, tx, (world, it) => claims.hand_in(edit world, edit it, typed, remark))
   second = dry_run(other, tx, (world, it) => claims.hand_in(edit world, edit it, typed, remark))

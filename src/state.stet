@@ -41,7 +41,8 @@ pub ClaimIndexes is store.Indexes<Text, Private<Claim>> {
 
     claim every key: (Text, Int) {
       @owner_and_year.has(key)
-        == ((old @owner_and_year).has(key) or (key.0 == stored.owner and access.year_of(stored) == key.1))
+        == ((old @owner_and_year).has(key)
+          or (key.0 == stored.owner and access.year_of(stored) == key.1))
     }
 
     saved = stored.read_for_index(@stage)

@@ -83,7 +83,9 @@ view MissingPrices(gaps: List<Gap>) {
         }
         if gaps.size > max_links { "and {gaps.size - max_links} more" }
       </p>
-      <p>"Enter the rest of each month too. Employees can see which hours have prices, so those days alone would tell them when a colleague was plugged in."</p>
+      <p>
+        "Enter the rest of each month too. Employees can see which hours have prices, so those days alone would tell them when a colleague was plugged in."
+      </p>
     </div>
   </div>
 }
