@@ -7,12 +7,6 @@ Each says what the app does until the owner decides otherwise. The first three a
 - **Which charger does a past night go by?** The one that's entered when the claim is handed in or corrected, since a charger has no dates. So after a move, an earlier night gets the new area's prices, with no mark. And if a power that was too high is put right, a claim whose energy can't fit is marked "Charger changed", but still shows as within range and can be accepted with no reason. The alternative is for a clerk to say from which day a charger applies.
 - **How far is one clerk trusted?** Fully, since a small office may have few. A clerk may enter their own charger, and can raise their own night's prices until another clerk has accepted the claim as within range. They can also invite a second address of their own, and accept its claims. The app shows nobody who entered a price or a charger, or who sent an invitation. The alternatives are to show that, or to have a second person confirm each.
 - **Should employees see the range before they hand in?** They do. It catches typing mistakes, and the prices are public anyway, but it also shows how much could be claimed without standing out.
-- **May a clerk accept a claim that's outside its range?** Yes, but one that's above it needs a written reason. One that's below it costs the employer nothing, so it's only pointed out.
-- **What does a price include?** Whatever the employer repays. The app adds no grid rent or VAT, and takes off no state support.
-- **Should a clerk close each month?** Nobody does, and its list is called final by the server's clock. If that's set back by over three hours, a claim can still land on a list that has been paid. A saved closing would stop that, but one that was made on a clock that's ahead would block acceptances.
-- **Is 2 000 claims a year enough for one employee?** That's over five a day. Some limit is needed, since no claim is erased.
-- **Should a corrected price stop a decision, if the range stays the same?** It doesn't, since the clerk has seen the range and the amount. The acceptance keeps the corrected price.
-- **Can an acceptance be undone?** No, since payroll may have used it. A mistake has to be settled outside the app.
 
 ## Rules that must always hold
 Who may see and do what:
@@ -47,6 +41,7 @@ Claims:
 - An employee has one charger, of 1 to 43 kW, in one of the price areas NO1 to NO5. Each area has its own prices.
 - A claim keeps the charger that it was handed in with. If a clerk changes the charger, open claims are marked, and take the new one when they're handed in again.
 - Prices are in øre per kWh with two decimals, from -1 000 to 10 000. A corrected price changes the range of every claim that hasn't been accepted.
+- A price is whatever the employer repays. The app adds no grid rent or VAT, and takes off no state support.
 - Pasted prices have to be whole days, and never replace a different price. One with three digits after its point or comma is refused, since it may be in thousands. If any of it is refused, none is saved.
 - The lowest cost is rounded down to whole øre and the highest up. Both ends are within the range.
 - A session lasts up to 31 days and has up to 10 000 kWh. A claim is for 0 to 100 000 kr, even if negative prices put its range below zero.
@@ -54,7 +49,9 @@ Claims:
 - A claim can be handed in before its prices are entered.
 - A waiting or returned claim can be withdrawn, or corrected up to 20 times. A returned claim keeps its minutes, and a withdrawn one frees them.
 - An employee can hand in up to 2 000 claims in a calendar year, counting those that they withdraw.
-- Returning a claim needs a reason.
+- Returning a claim needs a reason, and so does accepting one that's above its range. One that's below it is only pointed out.
+- A corrected price that leaves the range alone doesn't stop a decision. The acceptance keeps the corrected price.
+- An acceptance can't be undone, so a mistake has to be settled outside the app.
 - A clerk can accept, at once, the claims on the current page that are within range and whose charger hasn't changed. If one of them can't be accepted, none is.
-- Payroll goes by the month in which a claim was accepted, and a month's list is final three hours after that month ends. Its file has semicolons and decimal commas.
+- Payroll goes by the month in which a claim was accepted, and a month's list is final three hours after that month ends, by the server's clock. Nobody closes a month. The list's file has semicolons and decimal commas.
 - Someone who is disabled can't sign in. Their claims stay, and can still be accepted and repaid.
