@@ -122,10 +122,30 @@ test "an employee can't tell whether a colleague's claim was returned or accepte
   })
 }
 
+test "an employee can't tell whether a night has prices, even by claiming for it" with scenarios {
+  set_time_limit(10m)
+  two_worlds.run(play, worlds => {
+    (admin, (bo, _), typed) = (signed_in("admin"), driver("bo"), night())
+    _ = worlds.secretly(
+      owner: admin,
+      outsiders: [bo, anonymous()],
+      () => admin.post_call(Server.prices.paste(:no1, flat_prices)),
+    )
+
+    _ = bo.post_call(Server.claims.preview("", typed.plugged_in, typed.unplugged, typed.energy))
+    id = bo.send(Server.claims.hand_in(typed))
+    _ = bo.post_call(Server.claim_page.open(id))
+    _ = bo.post_call(Server.claim_lists.ledger(none))
+    _ = bo.post_call(Server.prices.in_month(none, day("2027-02-27").year_month()))
+    _ = bo.post_call(Server.prices.on_day(:no1, day("2027-02-27")))
+  })
+}
+
 // two_worlds tries each value in the scene as an input, and `price_the_night` has too many.
+const flat_prices = "2027-02-27{" 40".repeat(24)} 2027-02-28{" 60".repeat(24)}"
+
 fn paste_prices() {
-  text = "2027-02-27{" 40".repeat(24)} 2027-02-28{" 60".repeat(24)}"
-  _ = signed_in("admin").send(Server.prices.paste(:no1, text))
+  _ = signed_in("admin").send(Server.prices.paste(:no1, flat_prices))
 }
 
 // Sends the calls that two_worlds can't make up. The outsiders claim for the same night as Ann, so

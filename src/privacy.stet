@@ -1,13 +1,14 @@
-// Proves that nothing an employee is sent depends on a colleague's claims. Each function here makes
-// a call in two worlds, which differ in one claim of someone else's, and compares the outcomes.
-// Nothing calls them. Add one for each new export that an employee may use.
+// Proves that nothing an employee is sent depends on a colleague's claims, or on the prices that
+// are entered. Each function here makes a call in two worlds, which differ in those, and compares
+// the outcomes. Nothing calls them. Add one for each new export that an employee may use.
 import calls { Edit, Seen }
 import time { YearMonth }
 import server/backend { Now, Tx, User }
 import server/private_rows { Private }
+import server/store
 import ../share/oslo { Day, WallTime }
 import ../share/stage { Remark }
-import ../share/units { Area, Energy }
+import ../share/units { Area, Energy, Price }
 import ./access { Found, Viewer, claim_at }
 import ./account
 import ./claim_lists
@@ -21,8 +22,9 @@ import ./session { Session }
 import ./state { State }
 
 // Puts any claim at all under an id, or with none, takes away the one that's there. So this covers
-// whether there's a claim, its times and amounts, its stage and its history.
-pub data Secret { id: Text, row: Private<Claim>? }
+// whether there's a claim, its times and amounts, its stage and its history. It also puts any
+// prices at all in place of those that are entered.
+pub data Secret { id: Text, row: Private<Claim>?, prices: store.Table<(Text, Int), Price> }
 
 // Returns none if the caller has a right to know the difference. This doesn't ask src/access.stet,
 // or a mistake there would change the rule along with the code.
@@ -31,6 +33,7 @@ fn other_world(db: State, caller_id: Str, rank: Int, secret: Secret) -> State? {
   if secret.row?.owner == caller_id or db.claims.get(secret.id)?.owner == caller_id { return none }
 
   var other = copy db
+  other.prices = copy secret.prices
   if secret.row is some(row) {
     other.claims.put(secret.id, row)
   } else {
@@ -171,7 +174,7 @@ spec fn are_alike<T, E>(
   :replied((reply, db)) = first else return identical(first, second)
   :replied((other_reply, other)) = second else return false
   identical(reply, other_reply)
-    and identical(other, State { ..db, claims: other.claims })
+    and identical(other, State { ..db, claims: other.claims, prices: secret.prices })
     and every id: Text { id == secret.id or claim_at(db, id) == claim_at(other, id) }
 }
 
