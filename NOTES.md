@@ -1,20 +1,19 @@
 # Notes
 
 ## Open questions
-Each says what the app does until the owner decides otherwise. The first three allow real harm, so decide those before a release.
+Each says what the app does until the owner decides otherwise. Both allow real harm, so decide them before a release.
 
-- **May employees see the prices?** They see every area's. So if a clerk enters just the hours that a waiting claim needs, a colleague can read that night off the calendar, and knows whose it is if few live in that area. That's against the brief, and all that stops it is that the review screen asks clerks for whole months. The alternatives are to accept only whole months of prices, or to show an employee no prices or range until their claim is decided.
 - **Which charger does a past night go by?** The one that's entered when the claim is handed in or corrected, since a charger has no dates. So after a move, an earlier night gets the new area's prices, with no mark. And if a power that was too high is put right, a claim whose energy can't fit is marked "Charger changed", but still shows as within range and can be accepted with no reason. The alternative is for a clerk to say from which day a charger applies.
 - **How far is one clerk trusted?** Fully, since a small office may have few. A clerk may enter their own charger, and can raise their own night's prices until another clerk has accepted the claim as within range. They can also invite a second address of their own, and accept its claims. The app shows nobody who entered a price or a charger, or who sent an invitation. The alternatives are to show that, or to have a second person confirm each.
-- **Should employees see the range before they hand in?** They do. It catches typing mistakes, and the prices are public anyway, but it also shows how much could be claimed without standing out.
 
 ## Rules that must always hold
 Who may see and do what:
 
 - A visitor can only sign in. Nobody joins without an invitation.
-- An employee sees the prices, their own charger and their own claims. They hand in, correct and withdraw their own claims, and nobody else's.
-- An employee can't find out when a colleague was plugged in, or anything else about a colleague's claims. The first open question is a gap in this.
-- A clerk also enters prices and chargers, sees every claim, accepts or returns claims, takes out the payroll list, and invites, disables and enables employees.
+- An employee sees their own charger and their own claims. They hand in, correct and withdraw their own claims, and nobody else's.
+- An employee can't find out when a colleague was plugged in, or anything else about a colleague's claims.
+- No price that's entered, changed or removed makes any difference to what an employee is sent, even in a refusal, apart from those that their own accepted claims keep. So until a claim is accepted, they see no range, no comparison with one, and no sign of missing prices.
+- A clerk also sees and enters prices, enters chargers, sees every claim, accepts or returns claims, takes out the payroll list, and invites, disables and enables employees.
 - An admin is a clerk who also gives out roles.
 - Nobody accepts or returns their own claim.
 

@@ -12,6 +12,7 @@
 .stats { margin-block: 1.25rem }
 .account-link { color: inherit; text-decoration: none; flex-wrap: nowrap }
 .with-aside { display: grid; grid-template-columns: minmax(0, 1fr) 21rem; gap: 1.5rem; align-items: start }
+.with-aside > :only-child { max-width: 32rem }
 .with-form { display: grid; grid-template-columns: 24rem minmax(0, 1fr); gap: 1.5rem; align-items: start }
 .pair { display: grid; grid-template-columns: repeat(2, minmax(0, 1fr)); gap: .75rem }
 @media (width < 56rem) { .with-aside, .with-form { grid-template-columns: minmax(0, 1fr) } }

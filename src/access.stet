@@ -21,6 +21,10 @@ pub fn writer(tx: Tx) -> Viewer { Viewer { id: tx.user_id, is_clerk: roles.is_cl
 
 pub fn Viewer.may_see(self, employee_id: Str) -> Bool { @is_clerk or employee_id == @id }
 
+// Which hours have prices can give away a colleague's night, so an employee only sees those that
+// their accepted claims keep. A range, and how a cost compares with it, would tell as much.
+pub fn Viewer.may_see_prices(self, stage: Stage) -> Bool { @is_clerk or stage is :accepted }
+
 // Returns none unless the claim is the viewer's own, or they're a clerk.
 pub fn Viewer.read(self, stored: Private<Claim>) -> read Claim? {
   from stored

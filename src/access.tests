@@ -6,7 +6,7 @@ import ../share/oslo { day }
 import ../share/units { Charger }
 import ./account { signed_in }
 import ./chargers { driver }
-import ./claim_lists
+import ./claim_lists { ClaimRow }
 import ./claim_page
 import ./claims { entry_for, night }
 import ./main { play }
@@ -125,19 +125,15 @@ test "an employee can't tell whether a colleague's claim was returned or accepte
 test "an employee can't tell whether a night has prices, even by claiming for it" with scenarios {
   set_time_limit(10m)
   two_worlds.run(play, worlds => {
-    (admin, (bo, _), typed) = (signed_in("admin"), driver("bo"), night())
+    (admin, (bo, bo_id)) = (signed_in("admin"), driver("bo"))
     _ = worlds.secretly(
       owner: admin,
       outsiders: [bo, anonymous()],
       () => admin.post_call(Server.prices.paste(:no1, flat_prices)),
     )
 
-    _ = bo.post_call(Server.claims.preview("", typed.plugged_in, typed.unplugged, typed.energy))
-    id = bo.send(Server.claims.hand_in(typed))
-    _ = bo.post_call(Server.claim_page.open(id))
-    _ = bo.post_call(Server.claim_lists.ledger(none))
-    _ = bo.post_call(Server.prices.in_month(none, day("2027-02-27").year_month()))
-    _ = bo.post_call(Server.prices.on_day(:no1, day("2027-02-27")))
+    id = bo.send(Server.claims.hand_in(night()))
+    pry([bo, anonymous()], bo_id, id)
   })
 }
 
@@ -164,6 +160,8 @@ fn pry(outsiders: [TestClient], ann_id: Str, id: Str) {
     _ = outsider.post_call(Server.claims.withdraw(id, Seen.of(typed)))
     _ = outsider.post_call(Server.claims.hand_in(typed))
     _ = outsider.post_call(Server.claim_lists.to_do())
+    _ = outsider.post_call(Server.review.accept_routine(Seen<List<ClaimRow>>.of([])))
+    _ = outsider.post_call(Server.prices.in_month(:no1, date.year_month()))
     _ = outsider.post_call(Server.prices.on_day(:no1, date))
     _ = outsider.post_call(Server.prices.set_day(:no1, date, Edit<List<HourPrice>>.of([], [])))
     _ = outsider.post_call(Server.prices.paste(:no1, "2027-02-27{" 10".repeat(24)}"))
@@ -189,8 +187,8 @@ fn set_up_users(name: Str) -> Customer {
     people: [user],
     staff: [copy admin, copy clerk],  // They may see every user's data.
     staff_only: [
-      "/_calls/people/*", "/_calls/chargers/*", "/_calls/prices/set_day", "/_calls/prices/paste",
-      "/_calls/review/*", "/_calls/payroll/*",
+      "/_calls/people/*", "/_calls/chargers/*", "/_calls/prices/*", "/_calls/review/*",
+      "/_calls/payroll/*",
     ],
     refused: [(signed_out, "/_calls/account/me"), (clerk, only_for_admins)],
     leavers: [(leaver, admin.new_call(Server.people.set_disabled(leaver_id, true)))],

@@ -4,10 +4,11 @@ import ../share/units { Power }
 import ./account { signed_in }
 import ./main { play }
 import ./people { invited }
+import ./roles { Role }
 
-// Returns an employee who has a charger in Oslo's price area, and their id.
-pub fn driver(name: Str, power: Power = 6) -> (TestClient, Text) {
-  (client, id) = invited(name)
+// Returns someone who has a charger in Oslo's price area, and their id.
+pub fn driver(name: Str, power: Power = 6, role: Role = :employee) -> (TestClient, Text) {
+  (client, id) = invited(name, role)
   change = Edit<Charger?>.of(none, Charger { power, area: :no1 })
   _ = signed_in("admin").send(Server.chargers.set(id, change))
   (client, id)

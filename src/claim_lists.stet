@@ -7,7 +7,7 @@ import ../share/oslo
 import ../share/range { Range, Standing, standing_of }
 import ../share/stage { Stage }
 import ../share/units { Charger, Kroner, Kwh }
-import ./access { Found }
+import ./access { Found, Viewer }
 import ./account
 import ./appraisal
 import ./saved_claim { Statement }
@@ -24,7 +24,7 @@ pub data ClaimRow {
   energy: Kwh,
   cost: Kroner,
   range: Range?,
-  standing: Standing,
+  standing: Standing?,  // This and `range` are none if the viewer may not see the prices.
   stage: Stage,
   accepted_on: Date?,
   revision: Int,
@@ -48,12 +48,14 @@ pub spec fn ClaimRow.shows(self, db: State, found: Found) -> Bool {
     and (found.saved.status is not :waiting or @is_routine == is_plain)
 }
 
-pub fn row_of(db: State, found: Found) -> ClaimRow {
-  claim result.shows(db, found)
+pub fn row_of(db: State, viewer: Viewer, found: Found) -> ClaimRow {
+  claim if viewer.is_clerk { result.shows(db, found) }
 
   Found { id, owner_id, saved } = found
-  range = appraisal.range_of(db, saved)
-  (standing, stage) = (standing_of(saved.statement.cost, range), saved.status.stage())
+  stage = saved.status.stage()
+  shows_prices = viewer.may_see_prices(stage)
+  range = if shows_prices { appraisal.range_of(db, saved) } else { none }
+  standing = if shows_prices { some(standing_of(saved.statement.cost, range)) } else { none }
   charger_now = db.chargers.get(owner_id)
   has_old_charger = stage.is_open() and charger_now != saved.statement.session.charger
   ClaimRow {
@@ -72,7 +74,7 @@ pub fn row_of(db: State, found: Found) -> ClaimRow {
     revision: saved.history.size,
     charger_now,
     has_old_charger,
-    is_routine: standing is :within and not has_old_charger,
+    is_routine: standing == :within and not has_old_charger,
   }
 }
 
@@ -87,7 +89,7 @@ export query ledger(user: User, db: State, now: Now, employee_id: Text?) -> Ledg
     name: account.name_of(db, id),
     charger: db.chargers.get(id),
     today: oslo.date_of(now),
-    rows: viewer.claims_of(db, id).map(found => row_of(db, found)),
+    rows: viewer.claims_of(db, id).map(found => row_of(db, viewer, found)),
   }
 }
 

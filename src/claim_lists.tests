@@ -12,7 +12,7 @@ import ./review { decide_on, waiting_claim }
 test "an employee sees their own claims, newest first, and what's waiting"
     with scenarios, test_tabs {
   play(() => {
-    ((ann, _), (bo, _)) = (driver("ann"), driver("bo"))
+    ((ann, ann_id), (bo, _)) = (driver("ann"), driver("bo"))
     price_the_night(signed_in("admin"))
     mistake = entry_for("2027-02-01 20:00", "2027-02-02 06:00", 30, 20)
     _ = ann.send(Server.claims.hand_in(night(10, 4.30)))
@@ -23,10 +23,13 @@ test "an employee sees their own claims, newest first, and what's waiting"
     tab = ann.open_tab("/claims")
     expect tab.texts(css("tbody a")) == ["Sun 28 Feb 2027", "Sat 27 Feb 2027", "Mon 1 Feb 2027"]
     expect tab.texts(css("tbody .status")) == ["Waiting", "Waiting", "Withdrawn"]
-    expect tab.texts(css("tbody tr:nth-child(2) td"))[1..4]
-      == ["10.00 kWh", "4.30 kr", "3.20 – 6.50 kr"]
-    expect tab.attribute(css(".marker"), "style") == "left: 40%;"
+    expect tab.texts(css("tbody tr:nth-child(2) td"))[1..4] == ["10.00 kWh", "4.30 kr", "–"]
     expect tab.texts(css(".stats dd"))[..2] == ["5.30 kr", "2 claims, 12.50 kWh"]
+
+    office = signed_in("admin").open_tab("/chargers/{ann_id}")
+    expect office.texts(css("tbody td:nth-child(4)"))
+      == ["Not known yet", "3.20 – 6.50 kr", "Not known yet"]
+    expect office.attribute(css(".marker"), "style") == "left: 40%;"
   })
 }
 

@@ -25,8 +25,8 @@ pub data Step {
 pub data ClaimPage {
   row: ClaimRow,
   entry: Entry,
-  charger: Charger,  // as it was when the claim was handed in
-  appraisal: Appraisal,
+  charger: Charger,       // as it was when the claim was handed in
+  appraisal: Appraisal?,  // none if the viewer may not see the prices
   history: List<Step>,
   is_own: Bool,
   refusal_to_change: Text?,
@@ -38,10 +38,14 @@ export query open(user: User, db: State, id: Text) -> ClaimPage {
   found = viewer.claim_by_id(db, id)
   statement = found.saved.statement
   ClaimPage {
-    row: claim_lists.row_of(db, found),
+    row: claim_lists.row_of(db, viewer, found),
     entry: entry.entry_of(statement),
     charger: statement.session.charger,
-    appraisal: appraisal.appraise(statement.session, appraisal.prices_of(db, found.saved)),
+    appraisal: if viewer.may_see_prices(found.saved.status.stage()) {
+      appraisal.appraise(statement.session, appraisal.prices_of(db, found.saved))
+    } else {
+      none
+    },
     history: found.saved.history.map(event => step_of(db, event)),
     is_own: found.owner_id == viewer.id,
     refusal_to_change: viewer.refusal_to_change(found),

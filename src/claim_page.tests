@@ -8,9 +8,9 @@ import ./main { play }
 
 test "a claim's screen shows its range, and both ways of charging" with scenarios, test_tabs {
   play(() => {
-    (ann, _) = driver("ann")
-    price_the_night(signed_in("admin"))
-    tab = ann.open_tab("/claims/{ann.send(Server.claims.hand_in(night(10, 7)))}")
+    ((ann, _), admin) = (driver("ann"), signed_in("admin"))
+    price_the_night(admin)
+    tab = admin.open_tab("/claims/{ann.send(Server.claims.hand_in(night(10, 7)))}")
     expect tab.texts(css(".range-summary dd")) == ["3.20 kr", "6.50 kr"]
     expect tab.is_visible("7.00 kr is 0.50 kr more than it can have cost.")
     expect tab.texts(css(".facts dd")) == ["Waiting", "10.00 kWh", "2 h 45 min", "6 kW, NO1 Oslo"]

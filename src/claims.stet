@@ -72,7 +72,8 @@ fn read_statement(db: State, employee: Viewer, now: Moment, id: Str?, typed: Ent
   Statement { session, cost }
 }
 
-pub type Preview = refused(Text) | possible(Appraisal)
+// Someone who may not see the prices is only told that the session `fits`.
+pub type Preview = refused(Text) | fits | possible(Appraisal)
 
 // What handing in would come to, for a form that's being filled in.
 export query preview(
@@ -89,5 +90,6 @@ export query preview(
     return :refused(refusal.message)
   }
 
+  if not employee.may_see_prices(:waiting) { return :fits }
   :possible(appraisal.appraise(session, db.prices_for(session)))
 }

@@ -27,9 +27,9 @@ pub fn price_the_night(clerk: TestClient) {
   set_prices(clerk, "2027-02-28", 0, [50, 70, 1])
 }
 
-fn previewed(employee: TestClient, typed: Entry) -> Appraisal {
+fn previewed(clerk: TestClient, typed: Entry) -> Appraisal {
   asking = Server.claims.preview("", typed.plugged_in, typed.unplugged, typed.energy)
-  :possible(found) = employee.send(asking) else panic("it was refused")
+  :possible(found) = clerk.send(asking) else panic("it was refused")
   found
 }
 
@@ -40,7 +40,7 @@ fn refusal_of(employee: TestClient, typed: Entry) -> Text {
 
 test "the range goes by the hours' prices in the employee's own area" with scenarios {
   play(() => {
-    (ann, admin) = (driver("ann").0, signed_in("admin"))
+    (ann, admin) = (driver("ann", role: :clerk).0, signed_in("admin"))
     set_prices(admin, "2027-02-27", 22, [1, 1], area: :no2)
     set_prices(admin, "2027-02-28", 0, [1, 1], area: :no2)
     expect previewed(ann, night()).range is none

@@ -18,11 +18,11 @@ fn type_night(tab: BrowserTab, energy: Str, cost: Str) {
   tab.type("Cost (kr)", cost)
 }
 
-test "an employee sees the range as they type, even from abroad, and hands in"
+test "a clerk sees their own range as they type, even from abroad, and hands in"
     with scenarios, test_tabs {
   play(() => {
     price_the_night(signed_in("admin"))
-    (_, tab) = (driver("ann"), open_blank_tab())
+    (_, tab) = (driver("ann", role: :clerk), open_blank_tab())
     tab.set_time_zone("America/Los_Angeles")
     tab.set_language("nb-NO")
     tab.visit("/claims")
@@ -148,7 +148,7 @@ test "both dates of a night come back with the rest, after a reload or Back"
     if each(true, false) {
       tab.reload()
     } else {
-      tab.click("Prices")
+      tab.click("Your account")
       tab.back()
     }
 

@@ -1,10 +1,13 @@
 // What an employee's screens show of prices. A clerk may enter just the hours that a colleague's
 // claim needs, so even a sign that one is missing could give that night away.
-import test_tabs { css }
+import calls { Edit }
+import test_tabs { BrowserTab, css }
 import server/scenarios
+import ../share/oslo { day }
 import ./main { play }
-import ./office { december_night, unpriced_office }
+import ./office { december_night, priced_office, unpriced_office }
 import ./prices { set_prices }
+import ./review { decide_on }
 import ./claims
 
 test "an employee can't read a colleague's night off the prices" with scenarios, test_tabs {
@@ -18,4 +21,77 @@ test "an employee can't read a colleague's night off the prices" with scenarios,
     tab.visit("/claims")
     expect tab.texts(css("nav a")) == ["My claims"]
   })
+}
+
+fn shows_no_prices(tab: BrowserTab) -> Bool {
+  screen = tab.screen().lower_ascii()
+  signs: [Str] = ["price", "range", "øre", "5.40", "8.40", "within", "above", "below", "not known"]
+  tab.count(css(".bar, .range-bar")) == 0 and not signs.any(sign => screen.contains(sign))
+}
+
+test "an employee sees a claim's prices and range only once it's accepted"
+    with scenarios, test_tabs {
+  play(() => {
+    office = priced_office()
+    id = office.ann.send(Server.claims.hand_in(december_night()))
+    queue = office.kari.open_tab("/review")
+    expect queue.texts(css("tbody td"))[4..] == ["5.40 – 8.40 kr", "Within range"]
+
+    tab = office.ann.open_tab("/claims")
+    for stage in ["Waiting", "Returned"] {
+      if stage == "Returned" { decide_on(office.kari, id, :send_back, "Check it") }
+      for address in ["/claims", "/claims/{id}/correct", "/claims/{id}"] {
+        tab.visit(address)
+        expect shows_no_prices(tab)
+      }
+
+      expect tab.is_visible("ann claims 6.00 kr")
+        and tab.is_visible("Tue 1 Dec 2026, 20:00 – 23:00")
+      expect tab.texts(css(".facts dd"))[..2] == [stage, "9.00 kWh"]
+    }
+
+    _ = office.ann.send(Server.claims.correct(id, Edit.of(december_night(), december_night())))
+    decide_on(office.kari, id, :accept)
+    tab.reload()
+    expect tab.texts(css(".bar span")) == ["100", "50", "80"]
+    expect tab.texts(css(".range-summary dd")) == ["5.40 kr", "8.40 kr"]
+    expect tab.is_visible("Within range")
+    tab.visit("/claims")
+    expect tab.is_visible("5.40 – 8.40 kr")
+  })
+}
+
+test "an employee's form checks the energy and the times, and looks the same without prices"
+    with scenarios, test_tabs {
+  play(() => {
+    office = if each(true, false) { priced_office() } else { unpriced_office() }
+    tab = office.bo.open_tab("/claims/new")
+    type_december_night(tab, "18.01")
+    expect tab.texts(css(".preview")) == ["At most 18.00 kWh fits in 3 h at 6 kW."]
+    tab.type("Energy (kWh)", "9")
+    expect tab.texts(css(".preview"))
+      == ["The energy fits, and you haven't claimed for these times before."]
+    tab.click("Hand in")
+
+    tab.click("Tue 1 Dec 2026")
+    tab.click("Withdraw")
+    tab.click("Withdraw it")
+    expect tab.is_visible("bo withdrew it") and shows_no_prices(tab)
+
+    _ = office.bo.send(Server.claims.hand_in(december_night()))
+    tab.visit("/claims/new")
+    type_december_night(tab, "9")
+    expect tab.has_text(css(".preview"), "You've already claimed for Tue 1 Dec 2026")
+    expect office.bo.send(Server.prices.in_month(:no1, day("2026-12-01").year_month())) fails e
+      and e.kind is :forbidden
+  })
+}
+
+fn type_december_night(tab: BrowserTab, energy: Str) {
+  tab.type("Plugged in on", "2026-12-01")
+  tab.type("Plugged in at", "20:00")
+  tab.type("Unplugged on", "2026-12-01")
+  tab.type("Unplugged at", "23:00")
+  tab.type("Energy (kWh)", energy)
+  tab.type("Cost (kr)", "6")
 }

@@ -57,6 +57,10 @@ data ModelClaim {
 
 fn ModelClaim.stage(self) -> Stage { @history[@history.size - 1].1 }
 
+fn ModelClaim.highest_shown_to(self, person: Person) -> Kroner? {
+  if person.is_clerk or @stage() is :accepted { @evening.highest } else { none }
+}
+
 fn typed(evening: Evening, cost: Cost) -> Entry { entry_for(evening.from, evening.to, 1, cost) }
 
 fn is_taken(model: [ModelClaim], owner: Person, evening: Evening, except_id: Str) -> Bool {
@@ -133,7 +137,7 @@ fn refusal_to_change(picked: ModelClaim, person: Person) -> Int? {
 // A return has a reason, and an acceptance has none.
 fn decide_on(clients: [TestClient], edit picked: ModelClaim, caller: Caller, stage: Stage) {
   person = if caller is :someone(it) { it } else { Person.kari }
-  seen = Seen.of(row_seen_by(clients[Int(picked.owner)], picked.id))
+  seen = Seen.of(row_seen_by(clients[Int(Person.kari)], picked.id))
   deciding = if stage is :accepted {
     Server.review.decide(seen, :accept, "")
   } else {
@@ -156,7 +160,9 @@ fn compare(clients: [TestClient], model: [ModelClaim]) {
     (client, own) = (clients[Int(person)], model.filter(it => it.owner == person))
     rows = client.send(Server.claim_lists.ledger(none)).rows
     expect rows.map(it => (it.id, it.stage, it.cost, it.range?.highest))
-      == own.map(it => (it.id, it.stage(), Kroner(it.cost), some(it.evening.highest)))
+      == own.map(it => (it.id, it.stage(), Kroner(it.cost), it.highest_shown_to(person)))
+    expect own.map(it => row_seen_by(kari, it.id).range?.highest)
+      == own.map(it => some(it.evening.highest))
 
     counts = client.send(Server.claim_lists.to_do())
     expect counts.to_correct == own.count(it => it.stage() is :returned)

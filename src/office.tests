@@ -1,11 +1,10 @@
 // A small office and one December night, which the scenes for the owner's cases start from.
 import server/scenarios { TestClient }
-import ../share/units { Charger, Cost, Energy }
+import ../share/units { Cost, Energy }
 import ./account { signed_in }
-import ./chargers { driver, set_charger }
+import ./chargers { driver }
 import ./claims { entry_for }
 import ./entry { Entry }
-import ./people { invited }
 import ./prices { set_prices }
 
 // Kari is a clerk, and Ann and Bo are employees.
@@ -22,8 +21,7 @@ pub data Office {
 // The admin has given each of the three 6 kW in NO1.
 pub fn unpriced_office() -> Office {
   ((kari, kari_id), (ann, ann_id), (bo, bo_id)) =
-    (invited("kari", :clerk), driver("ann"), driver("bo"))
-  set_charger(kari_id, Charger { power: 6, area: :no1 })
+    (driver("kari", role: :clerk), driver("ann"), driver("bo"))
   Office { admin: signed_in("admin"), kari, ann, bo, kari_id, ann_id, bo_id }
 }
 

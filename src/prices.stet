@@ -1,7 +1,7 @@
-// The hourly prices. Everyone who is signed in may read them, and clerks enter them.
+// The hourly prices. Only clerks read and enter them.
 import calls { Edit }
 import time { YearMonth }
-import server/backend { Now, Staff, User }
+import server/backend { Now, Staff }
 import ../share/oslo { Day }
 import ../share/units { Area, Price }
 import ./pasted_prices
@@ -18,16 +18,16 @@ fn saved_hours(db: State, area: Area, day: Day) -> List<HourPrice> {
   oslo.hours_of(day).map(hour => HourPrice { hour, price: db.price(area, hour) })
 }
 
-// The defaults are the user's own area, and this month.
+// The defaults are the clerk's own area, and this month.
 export query in_month(
-  user: User,
+  staff: Staff,
   db: State,
   now: Now,
   area: Area?,
   month: YearMonth?,
 ) -> MonthPrices {
   today = oslo.date_of(now)
-  shown_area = area else db.chargers.get(user.id)?.area else :no1
+  shown_area = area else db.chargers.get(staff.id)?.area else :no1
   shown_month = month else today.year_month()
   dates = shown_month.first_day().through(shown_month.last_day())
   days = dates
@@ -37,7 +37,7 @@ export query in_month(
   MonthPrices { area: shown_area, month: shown_month, today, days }
 }
 
-export query on_day(_: User, db: State, area: Area, day: Day) -> List<HourPrice> {
+export query on_day(_: Staff, db: State, area: Area, day: Day) -> List<HourPrice> {
   saved_hours(db, area, day)
 }
 

@@ -15,7 +15,7 @@ pub fn set_prices(clerk: TestClient, date: Str, from: Int, ore: [Price], area: A
   _ = clerk.send(Server.prices.set_day(area, day(date), Edit.of(saved, hours)))
 }
 
-test "a clerk enters a day's prices, and an employee can read them" with scenarios, test_tabs {
+test "a clerk enters a day's prices, and another can read them" with scenarios, test_tabs {
   play(() => {
     office = signed_in("admin").open_tab("/prices")
     office.click("Previous month")
@@ -27,9 +27,8 @@ test "a clerk enters a day's prices, and an employee can read them" with scenari
     office.type("01:00", "-2")
     office.click("Save prices")
 
-    home = invited("ann").0.open_tab("/prices/no1/2027-02-27")
-    expect home.texts(css(".hour-grid dd"))[..3] == ["81.25", "-2.00", "Not entered"]
-    expect not home.is_visible("Save prices")
+    other = invited("kari", :clerk).0.open_tab("/prices/no1/2027-02-27")
+    expect ["00:00", "01:00", "02:00"].map(hour => other.value(hour)) == ["81.25", "-2.00", ""]
   })
 }
 
@@ -47,17 +46,16 @@ test "the calendar has each area's own averages, and says what's missing"
   })
 }
 
-test "the calendar opens on an employee's own area, and puts days under their weekdays"
+test "the calendar opens on a clerk's own area, and puts days under their weekdays"
     with scenarios, test_tabs {
   play(() => {
-    (ann, id) = invited("ann")
+    (ann, id) = invited("ann", :clerk)
     change = Edit<Charger?>.of(none, Charger { power: 11, area: :no4 })
     _ = signed_in("admin").send(Server.chargers.set(id, change))
     tab = ann.open_tab("/prices?month=2027-04")
 
     // Seven headings come first, and April 1 is a Thursday.
     expect tab.attribute(css(".calendar > :nth-child(11)"), "href") == "/prices/no4/2027-04-01"
-    expect not tab.is_visible("Paste prices")
   })
 }
 
@@ -87,15 +85,16 @@ test "prices aren't set by an employee, from a stale screen, or for another day"
   play(() => {
     (admin, first) = (signed_in("admin"), day("2027-03-01"))
     blank = admin.send(Server.prices.on_day(:no1, first))
-    expect set_prices(invited("ann").0, "2027-03-01", 0, [1]) fails e and e.kind is :forbidden
+    cheap = Edit.of(blank, blank.map(it => HourPrice { hour: it.hour, price: 1 }))
+    expect invited("ann").0.send(Server.prices.set_day(:no1, first, cheap)) fails e
+      and e.kind is :forbidden
 
     elsewhere = Edit.of(blank, blank.map(it => HourPrice { hour: it.hour + 24, price: 1 }))
     expect admin.send(Server.prices.set_day(:no1, first, elsewhere)) fails e
       and e.message == "Those aren't the hours of Mon 1 Mar 2027."
 
     set_prices(admin, "2027-03-01", 0, [50])
-    stale = Edit.of(blank, blank.map(it => HourPrice { hour: it.hour, price: 1 }))
-    expect admin.send(Server.prices.set_day(:no1, first, stale)) fails e
+    expect admin.send(Server.prices.set_day(:no1, first, cheap)) fails e
       and e.code == "changed_elsewhere"
   })
 }

@@ -2,20 +2,18 @@
 // are entered. Each function here makes a call in two worlds, which differ in those, and compares
 // the outcomes. Nothing calls them. Add one for each new export that an employee may use.
 import calls { Edit, Seen }
-import time { YearMonth }
 import server/backend { Now, Tx, User }
 import server/private_rows { Private }
 import server/store
-import ../share/oslo { Day, WallTime }
+import ../share/oslo { WallTime }
 import ../share/stage { Remark }
-import ../share/units { Area, Energy, Price }
+import ../share/units { Energy, Price }
 import ./access { Found, Viewer, claim_at }
 import ./account
 import ./claim_lists
 import ./claim_page
 import ./claims
 import ./entry { Entry }
-import ./prices
 import ./roles { Role }
 import ./saved_claim { Claim }
 import ./session { Session }
@@ -81,9 +79,10 @@ pub fn ledger_tells_nothing(
   claim result
 
   other = other_world(db, user.id, user.role, secret) else return proof_only(true)
-  own = own_claims(db, other, access.viewer(user))
-  rows = own.map(found => claim_lists.row_of(db, found))
-  other_rows = own.map(found => claim_lists.row_of(other, found))
+  viewer = access.viewer(user)
+  own = own_claims(db, other, viewer)
+  rows = own.map(found => claim_lists.row_of(db, viewer, found))
+  other_rows = own.map(found => claim_lists.row_of(other, viewer, found))
   prove every i in 0..own.size { rows[i] == other_rows[i] }
   first = outcome(() => claim_lists.ledger(user, db, now, id))
   second = outcome(() => claim_lists.ledger(user, other, now, id))
@@ -116,37 +115,6 @@ pub fn own_account_tells_nothing(db: State, user: User, secret: Secret) -> Proof
   other = other_world(db, user.id, user.role, secret) else return proof_only(true)
   first = outcome(() => account.me(user, db))
   second = outcome(() => account.me(user, other))
-  proof_only(identical(first, second))
-}
-
-pub fn days_prices_tell_nothing(
-  db: State,
-  user: User,
-  secret: Secret,
-  area: Area,
-  day: Day,
-) -> ProofOnly<Bool> fails nothing {
-  claim result
-
-  other = other_world(db, user.id, user.role, secret) else return proof_only(true)
-  first = outcome(() => prices.on_day(user, db, area, day))
-  second = outcome(() => prices.on_day(user, other, area, day))
-  proof_only(identical(first, second))
-}
-
-pub fn months_prices_tell_nothing(
-  db: State,
-  user: User,
-  secret: Secret,
-  now: Now,
-  area: Area?,
-  month: YearMonth?,
-) -> ProofOnly<Bool> fails nothing {
-  claim result
-
-  other = other_world(db, user.id, user.role, secret) else return proof_only(true)
-  first = outcome(() => prices.in_month(user, db, now, area, month))
-  second = outcome(() => prices.in_month(user, other, now, area, month))
   proof_only(identical(first, second))
 }
 

@@ -19,9 +19,10 @@ pub data Gap { day: Date, area: Area }
 pub data Queue { rows: List<ClaimRow>, gaps: List<Gap> }
 
 export query queue(staff: Staff, db: State) -> Queue {
-  waiting = access.clerk(staff).claims_in(db, :waiting)
+  clerk = access.clerk(staff)
+  waiting = clerk.claims_in(db, :waiting)
   Queue {
-    rows: waiting.filter(found => found.owner_id != staff.id).map(found => row_of(db, found)),
+    rows: waiting.filter(it => it.owner_id != staff.id).map(it => row_of(db, clerk, it)),
     gaps: gaps_in(db, waiting),
   }
 }
@@ -60,8 +61,9 @@ export mutation decide(
 
   claim identical(tx, old tx)
 
-  found = access.writer(tx).claim_to_decide(db, seen.value.id)
-  seen.check_unchanged(row_of(db, found))
+  clerk = access.writer(tx)
+  found = clerk.claim_to_decide(db, seen.value.id)
+  seen.check_unchanged(row_of(db, clerk, found))
   save_verdict(edit db, tx, found, verdict, remark)
 }
 
@@ -82,7 +84,7 @@ export mutation accept_routine(_: Staff, edit db: State, edit tx: Tx, seen: Seen
 
   clerk = access.writer(tx)
   ids = seen.value.map(row => row.id)
-  rows = ids.map(id => row_of(db, clerk.claim_to_decide(db, id)))
+  rows = ids.map(id => row_of(db, clerk, clerk.claim_to_decide(db, id)))
   seen.check_unchanged(rows)
   if not rows.all(row => row.is_routine) {
     fail calls.invalid("One of those claims needs a closer look, so open it to decide.")

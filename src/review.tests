@@ -39,7 +39,7 @@ test "an accepted claim outlasts a corrected price and a restart, and can't be c
 
     page = ann.send(Server.claim_page.open(id))
     expect page.row.stage is :accepted and page.row.range == Range { lowest: 3.20, highest: 6.50 }
-    expect page.appraisal.hours[0].price == 90
+    expect page.appraisal.map(it => it.hours[0].price == 90) == true
     expect ann.send(Server.claims.correct(id, Edit.of(night(), night(cost: 6)))) fails e
       and e.message == "This claim has been accepted, so it can't be changed."
     expect ann.send(Server.claims.withdraw(id, Seen.of(night()))) fails e and e.kind is :forbidden
@@ -275,7 +275,6 @@ test "a clerk is shown which days need prices, once each" with scenarios, test_t
     (admin, _) = (signed_in("admin"), (also_claims("ann", 5), also_claims("bo", 5)))
     office = admin.open_tab("/review")
     expect office.texts(css(".gaps a")) == ["Sat 27 Feb 2027 in NO1", "Sun 28 Feb 2027 in NO1"]
-    expect office.has_text(css(".alert"), "Enter the rest of each month too.")
     set_prices(admin, "2027-02-27", 22, [90, 20])
     set_prices(admin, "2027-02-28", 0, [50])
     office.click("Sun 28 Feb 2027 in NO1")

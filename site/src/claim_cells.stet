@@ -24,7 +24,9 @@ pub view ClaimCell(row: ClaimRow, field: Text) {
     "cost" => <b>{kroner_text(row.cost)}</b>
     "range" => <RangeCell row={row}/>
     "standing" if row.has_old_charger => <span class="badge warning">"Charger changed"</span>
-    "standing" => <StandingBadge standing={row.standing}/>
+    "standing" => {
+      if row.standing is some(standing) { <StandingBadge standing={standing}/> }
+    }
     else => <StageBadge stage={row.stage}/>
   }
 }
@@ -35,8 +37,10 @@ view RangeCell(row: ClaimRow) {
       <small class="muted">"{range.lowest} – {kroner_text(range.highest)}"</small>
       <RangeBar range={range} cost={row.cost}/>
     </div>
-  } else {
+  } else if row.standing is some(:unpriced) {
     <small class="muted">"Not known yet"</small>
+  } else {
+    <span class="muted">"–"</span>
   }
 }
 

@@ -1,4 +1,4 @@
-// The fields of a claim, and the range that they come to as they're filled in.
+// The fields of a claim, and what they come to as they're filled in.
 import calls
 import editing { Draft }
 import icons { Icon }
@@ -59,7 +59,7 @@ pub view EntryPreview(id: Text, draft: Draft<Entry>) {
     } else {
       <div class="empty">
         <Icon name={icons.moon_star}/>
-        <p>"Fill in the times and the energy to see what the session can have cost."</p>
+        <p>"Fill in the times and the energy to have the session checked."</p>
       </div>
     }
   </div>
@@ -73,6 +73,9 @@ view Answer(id: Text, plugged_in: WallTime, unplugged: WallTime, energy: Energy,
     match @preview.value {
       none => <div class="skeleton"></div>
       some(:refused(reason)) => <p class="alert danger" role="status">{reason}</p>
+      some(:fits) => <p class="alert success" role="status">
+        "The energy fits, and you haven't claimed for these times before."
+      </p>
       some(:possible(found)) => {
         if found.range is some(range) {
           <RangeSummary range={range} cost={cost}/>

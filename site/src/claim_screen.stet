@@ -31,17 +31,19 @@ view ClaimScreen(id: Text) at "/claims/{id}" in Shell {
     if @page.refusal_to_change is none { <OwnerButtons page={@page}/> }
   </header>
   <div class="with-aside">
-    <div class="card stack">
-      if @row.range is some(range) {
-        <RangeSummary range={range} cost={@row.cost}/>
-      } else {
-        <p class="alert warning">
-          "The range isn't known until a clerk has entered each hour's price."
-        </p>
-      }
-      <NightChart hours={@page.appraisal.hours}/>
-      <HourTable hours={@page.appraisal.hours}/>
-    </div>
+    if @page.appraisal is some(appraisal) {
+      <div class="card stack">
+        if @row.range is some(range) {
+          <RangeSummary range={range} cost={@row.cost}/>
+        } else {
+          <p class="alert warning">
+            "The range isn't known until a clerk has entered each hour's price."
+          </p>
+        }
+        <NightChart hours={appraisal.hours}/>
+        <HourTable hours={appraisal.hours}/>
+      </div>
+    }
     <div class="stack">
       <Facts page={@page}/>
       <History steps={@page.history}/>
@@ -89,7 +91,7 @@ view Facts(page: ClaimPage) {
     </dl>
     if @row.has_old_charger {
       <p class="alert warning">
-        "The charger has been changed to {@row.charger_now?.label() else "none"} since this was handed in. The range follows once it's handed in again."
+        "The charger has been changed to {@row.charger_now?.label() else "none"} since this was handed in. The claim follows once it's handed in again."
       </p>
     }
   </div>

@@ -1,16 +1,14 @@
-// One day's prices in one area. A clerk can enter and correct them.
+// Where a clerk enters and corrects one day's prices in one area.
 import editing { Draft }
 import widgets/toasts
 import ../../share/oslo { Day }
 import ../../share/units { Area }
-import ../../src/account
 import ../../src/prices { HourPrice }
 import ./layout { BackLink, Field, Shell }
 import ./paste_dialog { PasteButton }
 import ./price_bars { Bar, HourAxis, PriceBars, scale_for }
 
 view DayPricesScreen(area: Area, day: Day) at "/prices/{area}/{day}" in Shell {
-  live me = await Server.account.me()
   live hours = await Server.prices.on_day(area, day)
   live bars = @hours.map(it => Bar { hour: it.hour, price: it.price })
   live known = @hours.filter_map(it => it.price)
@@ -22,7 +20,7 @@ view DayPricesScreen(area: Area, day: Day) at "/prices/{area}/{day}" in Shell {
       <h1>{oslo.day_text(day)}</h1>
       <p>"{area.label()}, in øre per kWh"</p>
     </hgroup>
-    if @me.is_clerk and @known.size < @hours.size { <PasteButton area={area} start="{day}\n"/> }
+    if @known.size < @hours.size { <PasteButton area={area} start="{day}\n"/> }
   </header>
   if @hours.size != 24 {
     <p class="alert">"The clocks change on this day, so it has {@hours.size} hours."</p>
@@ -33,20 +31,7 @@ view DayPricesScreen(area: Area, day: Day) at "/prices/{area}/{day}" in Shell {
       <HourAxis bars={@bars}/>
     </figure>
   }
-  if @me.is_clerk {
-    <DayForm area={area} day={day} hours={@hours}/>
-  } else {
-    <dl class="hour-grid">
-      for it in @hours {
-        <div>
-          <dt class="muted">{oslo.clock_text(it.hour * 60)}</dt>
-          <dd>
-            if it.price is some(price) { "{price}" } else { "Not entered" }
-          </dd>
-        </div>
-      }
-    </dl>
-  }
+  <DayForm area={area} day={day} hours={@hours}/>
 }
 
 view DayForm(area: Area, day: Day, hours: List<HourPrice>) {

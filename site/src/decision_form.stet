@@ -8,7 +8,7 @@ import ../../src/review { Verdict }
 
 pub view DecisionForm(row: ClaimRow) {
   live decision = calls.deciding_on(row)
-  live needs_reason = row.standing is :above
+  live needs_reason = row.standing == :above
 
   fn decide(verdict: Verdict, remark: Remark) {
     outcome = if verdict is :accept { "accepted" } else { "returned" }

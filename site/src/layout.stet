@@ -52,8 +52,8 @@ pub view Shell(children: view()) in Layout {
         <NavLink section="claims" count={@to_do.to_correct} is_exact={@me.is_clerk}>
           <Icon name={icons.receipt_text}/>"My claims"
         </NavLink>
-        <NavLink section="prices"><Icon name={icons.chart_column}/>"Prices"</NavLink>
         if @me.is_clerk {
+          <NavLink section="prices"><Icon name={icons.chart_column}/>"Prices"</NavLink>
           <NavLink section="chargers"><Icon name={icons.plug}/>"Chargers"</NavLink>
           <NavLink section="payroll"><Icon name={icons.banknote}/>"Payroll"</NavLink>
           <NavLink section="people"><Icon name={icons.users}/>"People"</NavLink>

@@ -3,7 +3,6 @@ import time { Date, YearMonth }
 import widgets/tabs
 import ../../share/oslo
 import ../../share/units { Area }
-import ../../src/account
 import ../../src/prices { DayPrices, MonthPrices }
 import ./layout { Shell }
 import ./month_picker { MonthPicker }
@@ -13,7 +12,6 @@ import ./price_bars { Bar, PriceBars, Scale, scale_for }
 const weekdays: List<Text> = ["Mon", "Tue", "Wed", "Thu", "Fri", "Sat", "Sun"]
 
 view PricesScreen(edit area: Area? = none, edit month: YearMonth? = none) at "/prices" in Shell {
-  live me = await Server.account.me()
   live shown = await Server.prices.in_month(@area, @month)
 
   <title>"Prices"</title>
@@ -23,7 +21,7 @@ view PricesScreen(edit area: Area? = none, edit month: YearMonth? = none) at "/p
       <p>"Each day's hours and their average, in øre per kWh."</p>
     </hgroup>
     <MonthPicker month={@shown.month} on.pick={@month = value}/>
-    if @me.is_clerk { <PasteButton area={@shown.area}/> }
+    <PasteButton area={@shown.area}/>
   </header>
   <tabs.Tabs
     id="areas"

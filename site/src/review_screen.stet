@@ -72,20 +72,11 @@ view AcceptRoutine(rows: List<ClaimRow>) {
 const max_links = 6
 
 view MissingPrices(gaps: List<Gap>) {
-  <div class="alert warning">
-    <div>
-      <p class="row gaps">
-        <b>"Prices are missing for"</b>
-        for i, gap in gaps[..min(gaps.size, max_links)] key i {
-          <a href="/prices/{gap.area.name}/{gap.day}">
-            "{oslo.day_text(gap.day)} in {gap.area.code}"
-          </a>
-        }
-        if gaps.size > max_links { "and {gaps.size - max_links} more" }
-      </p>
-      <p>
-        "Enter the rest of each month too. Employees can see which hours have prices, so those days alone would tell them when a colleague was plugged in."
-      </p>
-    </div>
-  </div>
+  <p class="alert warning row gaps">
+    <b>"Prices are missing for"</b>
+    for i, gap in gaps[..min(gaps.size, max_links)] key i {
+      <a href="/prices/{gap.area.name}/{gap.day}">"{oslo.day_text(gap.day)} in {gap.area.code}"</a>
+    }
+    if gaps.size > max_links { "and {gaps.size - max_links} more" }
+  </p>
 }
