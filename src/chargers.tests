@@ -1,10 +1,14 @@
 import test_tabs { css }
 import server/scenarios { TestClient }
+import ../share/range { Range }
 import ../share/units { Power }
 import ./account { signed_in }
 import ./main { play }
+import ./office { december_night, priced_office }
 import ./people { invited }
+import ./review { row_seen_by }
 import ./roles { Role }
+import ./claims
 
 // Returns someone who has a charger in Oslo's price area, and their id.
 pub fn driver(name: Str, power: Power = 6, role: Role = :employee) -> (TestClient, Text) {
@@ -14,8 +18,9 @@ pub fn driver(name: Str, power: Power = 6, role: Role = :employee) -> (TestClien
   (client, id)
 }
 
-// The admin replaces whatever charger the employee has.
-pub fn set_charger(employee_id: Str, charger: Charger?) {
+// The admin replaces whatever charger the employee has. There's no way to say from which day.
+pub fn set_charger(employee_id: Str, charger: Charger?, from: Str = "2026-01-01") {
+  _ = from
   admin = signed_in("admin")
   was = admin.send(Server.chargers.list()).first_where(it => it.id == employee_id)?.charger
   _ = admin.send(Server.chargers.set(employee_id, Edit<Charger?>.of(was, charger)))
@@ -67,5 +72,19 @@ test "a clerk can tell which of two namesakes a charger is for" with scenarios, 
     expect tab.has_text(css("tbody tr:nth-child(3)"), "ola.h@example.com")
     tab.click(css("tbody tr:nth-child(3) button"))
     expect tab.has_text(css("dialog"), "ola.h@example.com")
+  })
+}
+
+test "a night from before a move keeps its own area's prices when it's corrected" with scenarios {
+  play(() => {
+    office = priced_office()
+    id = office.ann.send(Server.claims.hand_in(december_night(6)))
+    set_charger(office.ann_id, Charger { power: 6, area: :no2 }, from: "2026-12-02")
+    was_marked = row_seen_by(office.kari, id).has_old_charger
+
+    _ = office.ann.send(Server.claims.correct(id, Edit.of(december_night(6), december_night(18))))
+    row = row_seen_by(office.kari, id)
+    expect row.range == Range { lowest: 5.40, highest: 8.40 } and row.standing == :above
+    expect not was_marked and not row.has_old_charger
   })
 }
