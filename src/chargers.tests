@@ -3,12 +3,14 @@ import server/scenarios { TestClient }
 import ../share/range { Range }
 import ../share/units { Power }
 import ./account { signed_in }
+import ./claims { entry_for }
 import ./main { play }
 import ./office { december_night, priced_office }
 import ./people { invited }
 import ./review { row_seen_by }
 import ./roles { Role }
 import ./claims
+import ./claim_page
 
 // Returns someone who has a charger in Oslo's price area, and their id.
 pub fn driver(name: Str, power: Power = 6, role: Role = :employee) -> (TestClient, Text) {
@@ -86,5 +88,46 @@ test "a night from before a move keeps its own area's prices when it's corrected
     row = row_seen_by(office.kari, id)
     expect row.range == Range { lowest: 5.40, highest: 8.40 } and row.standing == :above
     expect not was_marked and not row.has_old_charger
+  })
+}
+
+table FirstDay | date: Str {
+  october      | "2026-10-25"
+  first        | "2026-12-01"
+  second       | "2026-12-02"
+  future       | "2099-12-31"
+}
+
+// `latest` is the last of those days to have begun when the car is plugged in.
+table Plugging | from: Str          | to: Str            | latest: Int {
+  too_early    | "2026-10-24 23:59" | "2026-10-25 06:00" | -1
+  that_day     | "2026-10-25 06:00" | "2026-10-25 07:00" | 0
+  on_the_eve   | "2026-11-30 23:59" | "2026-12-01 01:00" | 0
+  in_the_day   | "2026-12-01 01:00" | "2026-12-02 00:00" | 1
+  at_midnight  | "2026-12-02 00:00" | "2026-12-02 01:00" | 2
+  much_later   | "2027-02-01 20:00" | "2027-02-02 06:00" | 2
+}
+
+type Entered = List<(FirstDay, Charger?)> where it.size <= 8
+
+test "a session goes by its own day's charger, in whatever order chargers are entered and removed" (
+  entered: Entered,
+) with scenarios {
+  set_time_limit(5m)
+  play(() => {
+    (ann, ann_id) = invited("ann")
+    var model = List<Charger?>.filled(FirstDay.all.size, none)
+    for (first_day, charger) in entered {
+      set_charger(ann_id, charger, from: first_day.date)
+      model[Int(first_day)] = charger
+    }
+
+    for plugging in Plugging.all {
+      reply = ann.post_call(Server.claims.hand_in(entry_for(plugging.from, plugging.to, 1)))
+      expected = model[..plugging.latest + 1].filter_map(it => it).last()
+      expect reply.status() == if expected is none { 400 } else { 200 }
+      if expected is none { continue }
+      expect ann.send(Server.claim_page.open(reply.text_at(""))).charger == expected
+    }
   })
 }
