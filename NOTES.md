@@ -1,16 +1,15 @@
 # Notes
 
 ## Open questions
-Each says what the app does until the owner decides otherwise. Both allow real harm, so decide them before a release.
+Each says what the app does until the owner decides otherwise. This one allows real harm, so decide it before a release.
 
-- **Which charger does a past night go by?** The one that's entered when the claim is handed in or corrected, since a charger has no dates. So after a move, an earlier night gets the new area's prices, with no mark. And if a power that was too high is put right, a claim whose energy can't fit is marked "Charger changed", but still shows as within range and can be accepted with no reason. The alternative is for a clerk to say from which day a charger applies.
 - **How far is one clerk trusted?** Fully, since a small office may have few. A clerk may enter their own charger, and can raise their own night's prices until another clerk has accepted the claim as within range. They can also invite a second address of their own, and accept its claims. The app shows nobody who entered a price or a charger, or who sent an invitation. The alternatives are to show that, or to have a second person confirm each.
 
 ## Rules that must always hold
 Who may see and do what:
 
 - A visitor can only sign in. Nobody joins without an invitation.
-- An employee sees their own charger and their own claims. They hand in, correct and withdraw their own claims, and nobody else's.
+- An employee sees their own chargers and their own claims. They hand in, correct and withdraw their own claims, and nobody else's.
 - An employee can't find out when a colleague was plugged in, or anything else about a colleague's claims.
 - No price that's entered, changed or removed makes any difference to what an employee is sent, even in a refusal, apart from those that their own accepted claims keep. So until a claim is accepted, they see no range, no comparison with one, and no sign of missing prices.
 - A clerk also sees and enters prices, enters chargers, sees every claim, accepts or returns claims, takes out the payroll list, and invites, disables and enables employees.
@@ -26,10 +25,10 @@ The range:
 Claims:
 
 - A session with more energy than could fit is refused.
-- A session is measured against the charger that a clerk entered, and never one that the employee supplies.
+- A whole session is measured against the charger that a clerk entered for the day on which it was plugged in, and never one that the employee supplies. It's refused if there's none.
 - Nobody claims for the same minute twice, or for a session that hasn't ended.
 - A claim isn't accepted until each of its hours has a price.
-- A clerk decides on the figures that they saw. If the claim, its range or the employee's charger has changed since, they're told, and nothing is decided.
+- A clerk decides on the figures that they saw. If the claim, its range or the charger for its day has changed since, they're told, and nothing is decided.
 - A clerk can't alter what an employee claimed.
 - An accepted claim never changes, even if a price or a charger does.
 - No claim is ever erased, and nor is its history. Each change adds one step to that, which truly says who made it, when, and what the claim then was.
@@ -37,8 +36,10 @@ Claims:
 
 ## Other rules
 - All times are Norway's, to the minute. A time that the clocks skipped is refused, and for one that they showed twice, the employee says which they mean.
-- An employee has one charger, of 1 to 43 kW, in one of the price areas NO1 to NO5. Each area has its own prices.
-- A claim keeps the charger that it was handed in with. If a clerk changes the charger, open claims are marked, and take the new one when they're handed in again.
+- A charger has 1 to 43 kW, and is in one of the price areas NO1 to NO5. Each area has its own prices.
+- A clerk enters each charger with its first day, from 2000 to 2099. It applies from that midnight until the employee's next one begins. Entering the same first day again replaces it, and a clerk can remove one. Clerks and that employee see the whole list.
+- A charger that was saved before they had dates applies from 1 January 2000.
+- A claim keeps the charger that it was handed in with. An open claim is marked "Charger changed" just when the power or area for its own day is now different, or gone, and takes that day's charger when it's handed in again.
 - Prices are in øre per kWh with two decimals, from -1 000 to 10 000. A corrected price changes the range of every claim that hasn't been accepted.
 - A price is whatever the employer repays. The app adds no grid rent or VAT, and takes off no state support.
 - Pasted prices have to be whole days, and never replace a different price. One with three digits after its point or comma is refused, since it may be in thousands. If any of it is refused, none is saved.

@@ -21,6 +21,9 @@
 .search { width: 14rem }
 .short-form { max-width: 28rem }
 .back-link { display: flex; align-items: center; gap: .25rem; width: fit-content; text-decoration: none }
+.chargers { margin: 0; padding: 0; list-style: none }
+.chargers li { margin: 0 }
+.own-chargers { align-items: baseline }
 .month-picker { flex-wrap: nowrap }
 .month-picker > b { min-width: 8.5rem; text-align: center }
 .pasted { min-height: 10rem; max-height: 40vh; font-variant-numeric: tabular-nums }

@@ -3,7 +3,7 @@ import server/access_test { Customer }
 import server/scenarios { TestClient, anonymous, served_routes }
 import server/two_worlds
 import ../share/oslo { day }
-import ../share/units { Charger }
+import ../share/units { Charger, DatedCharger }
 import ./account { signed_in }
 import ./chargers { driver }
 import ./claim_lists { ClaimRow }
@@ -148,6 +148,7 @@ fn paste_prices() {
 // a check for overlaps that looked at her claims would tell them.
 fn pry(outsiders: [TestClient], ann_id: Str, id: Str) {
   (typed, date) = (night(), day("2027-02-27"))
+  (no_chargers, charger) = (Seen<List<DatedCharger>>.of([]), Charger { power: 6, area: :no1 })
   for outsider in outsiders {
     _ = outsider.post_call(Server.claim_page.open(id))
     _ = outsider.post_call(Server.claim_lists.ledger(ann_id))
@@ -165,7 +166,8 @@ fn pry(outsiders: [TestClient], ann_id: Str, id: Str) {
     _ = outsider.post_call(Server.prices.on_day(:no1, date))
     _ = outsider.post_call(Server.prices.set_day(:no1, date, Edit<List<HourPrice>>.of([], [])))
     _ = outsider.post_call(Server.prices.paste(:no1, "2027-02-27{" 10".repeat(24)}"))
-    _ = outsider.post_call(Server.chargers.set(ann_id, Edit<Charger?>.of(none, none)))
+    _ = outsider.post_call(Server.chargers.enter(ann_id, no_chargers, date, charger))
+    _ = outsider.post_call(Server.chargers.remove(ann_id, no_chargers, date))
   }
 }
 

@@ -1,15 +1,13 @@
-// Each employee's charger, which a clerk enters.
-import calls { Edit }
-import fields
-import server/backend { Staff, Tx }
-import ../share/units { Charger }
+// Each employee's chargers, which a clerk enters.
+import calls { Seen }
+import server/backend { Staff }
+import ../share/oslo { Day }
+import ../share/units { Charger, DatedCharger }
 import ./account
 import ./state { State, database }
 
 // Two employees can have the same name, but not the same address.
-pub data Employee { key id: Text, name: Text, email: Text, charger: Charger? }
-
-pub Employee is fields.Fields
+pub data Employee { key id: Text, name: Text, email: Text, chargers: List<DatedCharger> }
 
 // Everyone who has an account, whether or not they have a charger.
 export query list(_: Staff) -> List<Employee> {
@@ -18,24 +16,33 @@ export query list(_: Staff) -> List<Employee> {
     id: member.id,
     name: account.name_of(db, member.id),
     email: member.name,
-    charger: db.chargers.get(member.id),
+    chargers: db.chargers_of(member.id),
   })
 }
 
+// This replaces any that has the same first day. `seen` is the employee's list as the clerk saw it.
 // allow(mass-assignment): a clerk enters every field of a charger.
-export mutation set(
+export mutation enter(
   _: Staff,
   edit db: State,
   employee_id: Text,
-  change: Edit<Charger?>,
-) -> Charger? {
+  seen: Seen<List<DatedCharger>>,
+  first_day: Day,
+  charger: Charger,
+) {
   if not db.names.has(employee_id) { fail calls.not_found("That person has been removed.") }
-  charger = change.over(db.chargers.get(employee_id))
-  if charger is some(entered) {
-    db.chargers.put(employee_id, entered)
-  } else {
-    db.chargers.remove(employee_id)
-  }
+  seen.check_unchanged(db.chargers_of(employee_id))
+  db.chargers.put((employee_id, first_day), charger)
+}
 
-  charger
+// allow(mass-assignment): `seen` is only compared, and never saved.
+export mutation remove(
+  _: Staff,
+  edit db: State,
+  employee_id: Text,
+  seen: Seen<List<DatedCharger>>,
+  first_day: Day,
+) {
+  seen.check_unchanged(db.chargers_of(employee_id))
+  db.chargers.remove((employee_id, first_day))
 }

@@ -1,5 +1,7 @@
+import calls { Edit }
 import test_tabs { css }
-import server/scenarios { TestClient }
+import server/scenarios { TestClient, stored_rows }
+import ../share/oslo { day }
 import ../share/range { Range }
 import ../share/units { Power }
 import ./account { signed_in }
@@ -7,7 +9,7 @@ import ./claims { entry_for }
 import ./main { play }
 import ./office { december_night, priced_office }
 import ./people { invited }
-import ./review { row_seen_by }
+import ./review { decide_on, row_seen_by }
 import ./roles { Role }
 import ./claims
 import ./claim_page
@@ -15,17 +17,25 @@ import ./claim_page
 // Returns someone who has a charger in Oslo's price area, and their id.
 pub fn driver(name: Str, power: Power = 6, role: Role = :employee) -> (TestClient, Text) {
   (client, id) = invited(name, role)
-  change = Edit<Charger?>.of(none, Charger { power, area: :no1 })
-  _ = signed_in("admin").send(Server.chargers.set(id, change))
+  set_charger(id, Charger { power, area: :no1 })
   (client, id)
 }
 
-// The admin replaces whatever charger the employee has. There's no way to say from which day.
+fn chargers_seen(employee_id: Str) -> Seen<List<DatedCharger>> {
+  everyone = signed_in("admin").send(Server.chargers.list())
+  Seen.of((everyone.first_where(it => it.id == employee_id) else panic("not listed")).chargers)
+}
+
+// The admin enters, replaces or removes the employee's charger that has this first day.
 pub fn set_charger(employee_id: Str, charger: Charger?, from: Str = "2026-01-01") {
-  _ = from
-  admin = signed_in("admin")
-  was = admin.send(Server.chargers.list()).first_where(it => it.id == employee_id)?.charger
-  _ = admin.send(Server.chargers.set(employee_id, Edit<Charger?>.of(was, charger)))
+  seen = chargers_seen(employee_id)
+  signed_in("admin").send(
+    if charger is some(entered) {
+      Server.chargers.enter(employee_id, seen, day(from), entered)
+    } else {
+      Server.chargers.remove(employee_id, seen, day(from))
+    }
+  )
 }
 
 test "a clerk enters a charger, and is told of a power that can't be right"
@@ -34,6 +44,7 @@ test "a clerk enters a charger, and is told of a power that can't be right"
     _ = invited("ann")
     tab = invited("kari", :clerk).0.open_tab("/chargers")
     tab.click("Add ann's charger")
+    tab.type("First day", "2027-04-01")
     tab.type("Top power (kW)", "74")
     tab.type(css("dialog select"), "NO5 Bergen")
     tab.click("Save")
@@ -41,25 +52,30 @@ test "a clerk enters a charger, and is told of a power that can't be right"
     tab.type("Top power (kW)", "7.4")
     tab.click("Save")
     expect tab.texts(css("tbody tr:nth-child(2) td"))
-      == ["ann", "ann@example.com", "7.4 kW", "NO5 Bergen", "Change"]
+      == ["ann", "ann@example.com", "7.4 kW, NO5 Bergen, from 1 April 2027", "Change"]
   })
 }
 
-test "an employee can't see the chargers, or make their own faster" with scenarios {
+test "an employee can't see everyone's chargers, or make their own faster" with scenarios {
   play(() => {
     (ann, id) = driver("ann", 6)
-    change = Edit<Charger?>.of(Charger { power: 6, area: :no1 }, Charger { power: 22, area: :no1 })
-    expect ann.send(Server.chargers.set(id, change)) fails e and e.kind is :forbidden
+    (seen, faster) = (chargers_seen(id), Charger { power: 22, area: :no1 })
+    expect ann.send(Server.chargers.enter(id, seen, day("2026-01-01"), faster)) fails e
+      and e.kind is :forbidden
     expect ann.send(Server.chargers.list()) fails e and e.kind is :forbidden
   })
 }
 
-test "a clerk doesn't overwrite a charger that another has just entered" with scenarios {
+test "a clerk doesn't overwrite or remove a charger that another has just entered" with scenarios {
   play(() => {
-    (_, id) = driver("ann", 6)
-    late = Edit<Charger?>.of(none, Charger { power: 11, area: :no2 })
-    expect signed_in("admin").send(Server.chargers.set(id, late)) fails e
-      and e.code == "changed_elsewhere"
+    (_, id) = invited("ann")
+    (seen, first_day) = (chargers_seen(id), day("2026-01-01"))
+    set_charger(id, Charger { power: 6, area: :no1 })
+    late = each(
+      Server.chargers.enter(id, seen, first_day, Charger { power: 11, area: :no2 }),
+      Server.chargers.remove(id, seen, first_day),
+    )
+    expect signed_in("admin").send(late) fails e and e.code == "changed_elsewhere"
   })
 }
 
@@ -88,6 +104,85 @@ test "a night from before a move keeps its own area's prices when it's corrected
     row = row_seen_by(office.kari, id)
     expect row.range == Range { lowest: 5.40, highest: 8.40 } and row.standing == :above
     expect not was_marked and not row.has_old_charger
+
+    areas = [
+      ("2026-12-01 23:00", "2026-12-02 01:00"), ("2026-12-02 01:00", "2026-12-02 03:00"),
+    ].map(((from, to)) => {
+      later = office.ann.send(Server.claims.hand_in(entry_for(from, to)))
+      office.ann.send(Server.claim_page.open(later)).charger.area
+    })
+
+    expect areas == [:no1, :no2]
+    too_early = entry_for("2025-12-31 23:00", "2026-01-01 06:00")
+    expect office.ann.send(Server.claims.hand_in(too_early)) fails e
+      and e.message
+        == "A clerk has to enter your charger for Wed 31 Dec 2025 before you can claim for it."
+  })
+}
+
+test "a clerk adds, replaces and removes chargers, and the employee sees the whole list"
+    with scenarios, test_tabs {
+  play(() => {
+    office = priced_office()
+    tab = office.kari.open_tab("/chargers")
+    for (first_day, power) in [("2027-06-01", "11"), ("2025-03-01", "3.7"), ("2026-01-01", "2")] {
+      tab.click("Change ann's charger")
+      tab.type("First day", first_day)
+      tab.type("Top power (kW)", power)
+      tab.type(css("dialog select"), "NO2 Kristiansand")
+      tab.click("Save")
+    }
+
+    [first, second, third] = [
+      "3.7 kW, NO2 Kristiansand, from 1 March 2025",
+      "2 kW, NO2 Kristiansand, from 1 January 2026",
+      "11 kW, NO2 Kristiansand, from 1 June 2027",
+    ]
+    expect tab.texts(css("tbody tr:nth-child(2) li")) == [first, second, third]
+
+    tab.click("Change ann's charger")
+    tab.click("Remove {second}")
+    tab.click("Remove it")
+    expect tab.texts(css("dialog li > div")) == [first, third]
+    expect office.ann.open_tab("/claims").texts(css(".chargers li")) == [first, third]
+    expect office.bo.open_tab("/claims").texts(css(".chargers li"))
+      == ["6 kW, NO1 Oslo, from 1 January 2026"]
+  })
+}
+
+test "an open claim is marked just when its own day's charger is different or gone" with scenarios {
+  play(() => {
+    office = priced_office()
+    id = office.ann.send(Server.claims.hand_in(december_night()))
+    if each(false, true) { decide_on(office.kari, id, :send_back, "Check it") }
+    (same, other) = (Charger { power: 6, area: :no1 }, Charger { power: 6, area: :no2 })
+    steps: List<(Str, Charger?, Bool)> = [
+      ("2026-12-01", other, true),
+      ("2026-12-01", same, false),
+      ("2026-01-01", none, false),
+      ("2026-12-01", none, true),
+      ("2026-12-02", same, true),
+      ("2026-11-30", Charger { ..same, power: 6.01 }, true),
+    ]
+    for (from, charger, is_marked) in steps {
+      set_charger(office.ann_id, charger, from: from)
+      expect row_seen_by(office.kari, id).has_old_charger == is_marked
+    }
+  })
+}
+
+test "withdrawing an invitation removes all of that person's chargers, and no others"
+    with scenarios {
+  play(() => {
+    (admin, _) = (signed_in("admin"), driver("ann"))
+    admin.send(Server.people.invite("bo", "bo@example.com", :employee))
+    id = admin.send(Server.chargers.list()).first_where(it => it.name == "bo")?.id else ""
+    for from in ["2026-01-01", "2027-01-01"] {
+      set_charger(id, Charger { power: 6, area: :no1 }, from: from)
+    }
+
+    admin.send(Server.people.withdraw(id))
+    expect stored_rows("chargers").size == 1
   })
 }
 

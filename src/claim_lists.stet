@@ -6,7 +6,7 @@ import server/backend { Now, User }
 import ../share/oslo
 import ../share/range { Range, Standing, standing_of }
 import ../share/stage { Stage }
-import ../share/units { Charger, Kroner, Kwh }
+import ../share/units { Charger, DatedCharger, Kroner, Kwh }
 import ./access { Found, Viewer }
 import ./account
 import ./appraisal
@@ -28,8 +28,8 @@ pub data ClaimRow {
   stage: Stage,
   accepted_on: Date?,
   revision: Int,
-  charger_now: Charger?,  // A clerk who has been shown one change is then told of the next.
-  has_old_charger: Bool,  // A clerk has changed the charger, and this is still open.
+  charger_now: Charger?,  // For its day. A clerk who was shown one change is told of the next.
+  has_old_charger: Bool,  // A clerk has changed that day's charger, and this is still open.
   is_routine: Bool,       // It needs no closer look than a list gives.
 }
 
@@ -44,7 +44,7 @@ pub spec fn ClaimRow.shows(self, db: State, found: Found) -> Bool {
     and (@start, @end, @energy, @cost)
       == (session.span.start, session.span.end, session.energy, cost)
     and @range == appraisal.range_of(db, found.saved)
-    and @charger_now == db.chargers.row(found.owner_id)
+    and @charger_now == db.charger_on(found.owner_id, session.span.first_day())
     and (found.saved.status is not :waiting or @is_routine == is_plain)
 }
 
@@ -56,7 +56,7 @@ pub fn row_of(db: State, viewer: Viewer, found: Found) -> ClaimRow {
   shows_prices = viewer.may_see_prices(stage)
   range = if shows_prices { appraisal.range_of(db, saved) } else { none }
   standing = if shows_prices { some(standing_of(saved.statement.cost, range)) } else { none }
-  charger_now = db.chargers.get(owner_id)
+  charger_now = db.charger_on(owner_id, saved.span().first_day())
   has_old_charger = stage.is_open() and charger_now != saved.statement.session.charger
   ClaimRow {
     id,
@@ -78,7 +78,7 @@ pub fn row_of(db: State, viewer: Viewer, found: Found) -> ClaimRow {
   }
 }
 
-pub data Ledger { name: Text, charger: Charger?, today: Date, rows: List<ClaimRow> }
+pub data Ledger { name: Text, chargers: List<DatedCharger>, today: Date, rows: List<ClaimRow> }
 
 // One employee's claims. With no id, they're the user's own.
 export query ledger(user: User, db: State, now: Now, employee_id: Text?) -> Ledger {
@@ -87,7 +87,7 @@ export query ledger(user: User, db: State, now: Now, employee_id: Text?) -> Ledg
   if not viewer.may_see(id) or not db.names.has(id) { fail calls.not_found() }
   Ledger {
     name: account.name_of(db, id),
-    charger: db.chargers.get(id),
+    chargers: db.chargers_of(id),
     today: oslo.date_of(now),
     rows: viewer.claims_of(db, id).map(found => row_of(db, viewer, found)),
   }

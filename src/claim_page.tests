@@ -2,7 +2,7 @@ import calls { Edit }
 import test_tabs { css }
 import server/scenarios
 import ./account { signed_in }
-import ./chargers { driver }
+import ./chargers { driver, set_charger }
 import ./claims { night, price_the_night }
 import ./main { play }
 
@@ -33,8 +33,7 @@ test "a claim keeps its charger until it's handed in again" with scenarios, test
     ((ann, ann_id), admin) = (driver("ann"), signed_in("admin"))
     price_the_night(admin)
     id = ann.send(Server.claims.hand_in(night()))
-    change = Edit<Charger?>.of(Charger { power: 6, area: :no1 }, Charger { power: 12, area: :no1 })
-    _ = admin.send(Server.chargers.set(ann_id, change))
+    set_charger(ann_id, Charger { power: 12, area: :no1 })
     tab = admin.open_tab("/claims/{id}")
     expect tab.texts(css(".range-summary dd")) == ["3.20 kr", "6.50 kr"]
     expect tab.has_text(css(".alert"), "changed to 12 kW, NO1 Oslo")

@@ -56,7 +56,8 @@ pub fn Change.is_by_right_person(self, writer: Viewer) -> Bool {
 }
 
 pub fn Change.uses_entered_charger(self, db: State) -> Bool {
-  @now.status is not :waiting or db.chargers.get(@owner_id) == @now.statement.session.charger
+  @now.status is not :waiting
+    or db.charger_on(@owner_id, @now.span().first_day()) == @now.statement.session.charger
 }
 
 pub fn Change.has_ended(self, now: Moment) -> Bool {

@@ -1,5 +1,6 @@
 // These tests break each rule on purpose. The mutations never do, so nothing else would notice if a
 // rule were weakened or removed.
+import time
 import server/private_rows { Private }
 import server/saved_state
 import ../share/range { Range }
@@ -32,7 +33,7 @@ fn moved(take saved: Claim, status: Status, remark: Str = "") -> Claim {
 // Ann has this claim, under the id "first".
 fn with_claim(first: Claim) -> State {
   var before = State {}
-  before.chargers.insert("ann", Charger { power: 6, area: :no1 })
+  before.chargers.insert(("ann", time.date(now)), Charger { power: 6, area: :no1 })
   before.prices.insert(("no1", 0), 100)
   before.prices.insert(("no1", 1), 200)
   before.claims.insert("first", Private("ann", first))
@@ -132,6 +133,15 @@ test "a session has ended, is on the entered charger, and shares no minute with 
   expect broken_by_adding(handed_in(120, power: 22)).contains("the charger that a clerk entered")
   expect broken_by_adding(handed_in(119)).contains("the same minute twice")
   expect broken_by_adding(handed_in(119), first: moved(handed_in(0), :withdrawn)) == ""
+}
+
+test "a session has its own day's charger, and not the next day's" {
+  var before = with_claim(handed_in(0))
+  before.chargers.insert(("ann", time.date(now + 24h)), Charger { power: 22, area: :no1 })
+  power: Power = each(6, 22)
+  second = Private("ann", handed_in(120, power: power))
+  expect broken_from(before, "ann", :employee, db => db.claims.put("second", second))
+    == if power == 6 { "" } else { "a session has the charger that a clerk entered for its day" }
 }
 
 test "an employee's claims in a year are limited, even if they're withdrawn" {

@@ -28,7 +28,7 @@ export mutation hand_in(edit db: State, edit tx: Tx, typed: Entry, remark: Remar
   id
 }
 
-// Hands a waiting or returned claim in again, against the employee's charger as it is now.
+// Hands a waiting or returned claim in again, against the charger that's now entered for its day.
 export mutation correct(
   edit db: State,
   edit tx: Tx,

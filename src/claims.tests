@@ -177,7 +177,10 @@ test "a claim can be corrected twenty times, and can still be withdrawn after th
 
 test "the yearly limit is each employee's own, and starts over at midnight in Norway" {
   var db = State {}
-  for name in ["ann", "bo"] { db.chargers.insert(name, Charger { power: 6, area: :no1 }) }
+  for name in ["ann", "bo"] {
+    db.chargers.insert((name, oslo.day("2026-01-01")), Charger { power: 6, area: :no1 })
+  }
+
   new_year = oslo.start_of(oslo.day("2028-01-01"))
   var tx = saved_state.fake_tx("ann", new_year - 1ms, 0)
   var withdrawn = Claim { statement: read_statement(db, access.writer(tx), tx.now, none, night()) }

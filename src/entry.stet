@@ -29,14 +29,17 @@ pub fn read_session(
     result.energy == energy
       and plugged_in.minute() == result.span.start
       and unplugged.minute() == result.span.end
-      and db.chargers.row(employee.id) == result.charger
+      and db.charger_on(employee.id, result.span.first_day()) == result.charger
       and result.span.end <= oslo.minute_of(now)
       and access.is_free(db, employee.id, result.span, claim_id)
   }
 
-  charger = db.chargers.get(employee.id)
-    else fail calls.invalid("A clerk has to enter your charger before you can hand in a claim.")
   span = read_span(plugged_in, unplugged, now)
+  charger = db.charger_on(employee.id, span.first_day()) else {
+    day = oslo.day_text(span.first_day())
+    fail calls.invalid("A clerk has to enter your charger for {day} before you can claim for it.")
+  }
+
   if employee.clash(db, span, claim_id) is some(other) {
     (start, end) = (other.saved.span().start, other.saved.span().end)
     fail calls.invalid(

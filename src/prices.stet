@@ -27,7 +27,7 @@ export query in_month(
   month: YearMonth?,
 ) -> MonthPrices {
   today = oslo.date_of(now)
-  shown_area = area else db.chargers.get(staff.id)?.area else :no1
+  shown_area = area else db.charger_on(staff.id, today)?.area else :no1
   shown_month = month else today.year_month()
   dates = shown_month.first_day().through(shown_month.last_day())
   days = dates

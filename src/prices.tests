@@ -5,7 +5,7 @@ import ../share/units { Charger }
 import ./account { signed_in }
 import ./main { play }
 import ./people { invited }
-import ./chargers
+import ./chargers { set_charger }
 
 // Sets some of a day's hours, which are counted from midnight, and leaves the rest alone.
 pub fn set_prices(clerk: TestClient, date: Str, from: Int, ore: [Price], area: Area = :no1) {
@@ -50,8 +50,8 @@ test "the calendar opens on a clerk's own area, and puts days under their weekda
     with scenarios, test_tabs {
   play(() => {
     (ann, id) = invited("ann", :clerk)
-    change = Edit<Charger?>.of(none, Charger { power: 11, area: :no4 })
-    _ = signed_in("admin").send(Server.chargers.set(id, change))
+    set_charger(id, Charger { power: 11, area: :no4 })
+    set_charger(id, Charger { power: 11, area: :no5 }, from: "2027-03-02")
     tab = ann.open_tab("/prices?month=2027-04")
 
     // Seven headings come first, and April 1 is a Thursday.

@@ -84,7 +84,15 @@ export mutation accept_routine(_: Staff, edit db: State, edit tx: Tx, seen: Seen
 
   clerk = access.writer(tx)
   ids = seen.value.map(row => row.id)
-  rows = ids.map(id => row_of(db, clerk, clerk.claim_to_decide(db, id)))
+  var rows = List<ClaimRow>()
+  for id in ids {
+    invariant every row in rows {
+      access.claim_at(db, row.id) is some(it) and row.shows(db, it)
+    }
+
+    rows.push(row_of(db, clerk, clerk.claim_to_decide(db, id)))
+  }
+
   seen.check_unchanged(rows)
   if not rows.all(row => row.is_routine) {
     fail calls.invalid("One of those claims needs a closer look, so open it to decide.")

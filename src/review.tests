@@ -241,8 +241,7 @@ test "a clerk accepts all that are within range, and the rest stay" with scenari
     (kari, _, _) = waiting_claim(3.20)
     _ = (also_claims("bo", 6.50), also_claims("cy", 6.51), also_claims("di", 3.19))
     ed_id = row_seen_by(kari, also_claims("ed", 4)).employee_id
-    slower = Edit<Charger?>.of(Charger { power: 6, area: :no1 }, Charger { power: 3, area: :no1 })
-    _ = kari.send(Server.chargers.set(ed_id, slower))
+    set_charger(ed_id, Charger { power: 3, area: :no1 })
 
     office = kari.open_tab("/review")
     expect office.is_visible("5 claims for 23.40 kr in all")

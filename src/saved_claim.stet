@@ -5,7 +5,8 @@ import ../share/stage { Remark, Stage }
 import ../share/units { Cost, Price }
 import ./session { Session, Span }
 
-// What the employee says happened. The session has their charger as it was when they said so.
+// What the employee says happened. The session has its day's charger as that was entered when
+// they said so.
 pub data Statement { session: Session, cost: Cost }
 
 // The prices and the range are kept as they were then, since prices can be corrected later.

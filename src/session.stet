@@ -2,6 +2,8 @@
 //
 // To keep part of an hour exact, energy is counted here in *ticks*. A tick is what a hundredth of a
 // kW gives in a minute. Costs are only rounded at the very end.
+import time { Date }
+import ../share/oslo
 import ../share/range { Range }
 import ../share/units { Charger, Energy, Kroner, Kwh, Power, Price }
 import ./filling
@@ -19,6 +21,7 @@ pub type Minute = Int where 0 <= it <= 1 << 32
 pub data Span { start: Minute, end: Minute } where 0 < end - start <= max_days * 24 * 60
 
 pub fn Span.minutes(self) -> Int { @end - @start }
+pub fn Span.first_day(self) -> Date { oslo.date_at(@start) }
 pub fn Span.first_hour(self) -> Int { @start / 60 }
 pub fn Span.hour_count(self) -> Int { (@end + 59) / 60 - @start / 60 }
 

@@ -1,10 +1,11 @@
 // What the server saves, and the rules that it follows. Rows are held in memory, and each change is
 // synced to a log on disk before the reply is sent.
+import time { Date }
 import server/members
 import server/private_rows { Private }
 import server/saved_state
 import server/store
-import ../share/units { Area, Charger, Price }
+import ../share/units { Area, Charger, DatedCharger, Price }
 import ./access
 import ./claim_rules { all_changes, no_minute_is_claimed_twice }
 import ./roles
@@ -58,12 +59,39 @@ pub ClaimIndexes is store.Indexes<Text, Private<Claim>> {
 pub type State {
   // By user id. Show these to others, and not email addresses.
   pub names: store.Table<Text, UserName> = store.Table(),
-  pub chargers: store.Table<Text, Charger> = store.Table(),     // by the employee's id
+  pub chargers: store.Table<(Text, Date), Charger> = store.Table(),  // by employee and first day
   pub prices: store.Table<(Text, Int), Price> = store.Table(),  // by the area's name and the hour
   pub claims: store.Table<Text, Private<Claim>, store.InMemory, ClaimIndexes> = store.Table(),
 }
 
-pub State is store.Tables
+pub State is store.Tables { chargers as store.key_version(2, by: with_first_day) }
+
+// A charger that was saved before they had dates applies from the first day that can be entered.
+fn with_first_day(employee_id: Text) -> (Text, Date)? {
+  (employee_id, Date { year: 2000, month: 1, day: 1 })
+}
+
+// The earliest comes first.
+pub fn State.chargers_of(self, employee_id: Str) -> List<DatedCharger> {
+  @chargers.all()
+    .under(employee_id)
+    .map(row => DatedCharger { first_day: row.key().1, charger: row.value() })
+}
+
+// Of the employee's chargers that have begun by that day, this is the one that began last.
+pub fn State.charger_on(self, employee_id: Str, day: Date) -> Charger? {
+  claim (result is none)
+    == every first: Date { first > day or @chargers.row((employee_id, first)) is none }
+  claim every first: Date {
+    if first <= day and @chargers.row((employee_id, first)) is some(charger) {
+      result == charger or any next: Date {
+        first < next <= day and @chargers.row((employee_id, next)) is not none
+      }
+    }
+  }
+
+  @chargers.get(try @chargers.keys_in(:under(employee_id)).last_where(key => key.1 <= day))
+}
 
 pub fn State.price(self, area: Area, hour: Int) -> Price? { @prices.get((area.name, hour)) }
 
@@ -149,7 +177,7 @@ fn guard_claims(before: State, after: State, edit tx: saved_state.Tx) {
 
   true_charger = all_changes(before, after, writer, it => it.uses_entered_charger(after))
   kept_true_charger =
-    tx.keeps_rule("a session is measured against the charger that a clerk entered", true_charger)
+    tx.keeps_rule("a session has the charger that a clerk entered for its day", true_charger)
   proved require kept_true_charger
 
   has_ended = all_changes(before, after, writer, it => it.has_ended(now))

@@ -2,11 +2,12 @@
 // would notice if a rule were weakened or removed.
 
 const charger = Charger { power: 7.4, area: :no1 }
+const anns_first: (Text, Date) = ("ann", Date { year: 2026, month: 1, day: 1 })
 
 // Returns whether the rules let someone make this edit.
 fn is_allowed(user_id: Str, role: Role, make_edit: fn(edit State)) -> Bool {
   var before = State {}
-  before.chargers.insert("ann", charger)
+  before.chargers.insert(anns_first, charger)
   var after = copy before, tx = saved_state.fake_tx(user_id, Moment.epoch(), role.rank())
   make_edit(edit after)
   saved_state.run_rules(before, after, edit tx)
@@ -21,9 +22,9 @@ test "only a clerk can set someone else's name" {
 
 test "only a clerk can enter a charger" {
   faster = Charger { ..charger, power: 22 }
-  expect is_allowed("kari", :clerk, db => db.chargers.put("ann", faster))
-  expect not is_allowed("ann", :employee, db => db.chargers.put("ann", faster))
-  expect not is_allowed("ann", :employee, db => db.chargers.remove("ann"))
+  expect is_allowed("kari", :clerk, db => db.chargers.put(anns_first, faster))
+  expect not is_allowed("ann", :employee, db => db.chargers.put(anns_first, faster))
+  expect not is_allowed("ann", :employee, db => db.chargers.remove(anns_first))
 }
 
 test "only a clerk can enter a price" {

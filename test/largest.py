@@ -3,13 +3,14 @@
 Each range is compared with one that's worked out here in exact fractions, by Python's own clocks.
 Another employee then hands in all the claims that the server will take.
 """
-import json, math, os, random, re, socket, subprocess, sys, tempfile, time, urllib.request, uuid
+import math, random, sys, tempfile, urllib.error
 from datetime import date, datetime, timedelta
 from fractions import Fraction
 from zoneinfo import ZoneInfo
 
+from built_server import PASSWORD, Client, running, wait_for
+
 OSLO = ZoneInfo("Europe/Oslo")
-PASSWORD = "a-long-enough-password"
 DAYS = [date(2025, 1, 1) + timedelta(n) for n in range(365)]
 POWER = Fraction("7.4")
 
@@ -38,38 +39,14 @@ def expected_range(start, end, energy):
     return {"lowest": Fraction(math.floor(lowest), 100), "highest": Fraction(math.ceil(highest), 100)}
 
 
-class Client:
-    def __init__(self, port):
-        self.port = port
-        self.opener = urllib.request.build_opener(urllib.request.HTTPCookieProcessor())
-
-    def call(self, name, /, **arguments):
-        request = urllib.request.Request(
-            f"http://127.0.0.1:{self.port}/_calls/{name}",
-            json.dumps(arguments, default=float).encode(),
-            {"content-type": "application/json", "idempotency-key": str(uuid.uuid4())},
-        )
-        with self.opener.open(request, timeout=30) as reply:
-            return json.loads(reply.read() or "null", parse_float=Fraction)
-
-
-def wait_for(log_path, pattern):
-    for _ in range(300):
-        with open(log_path) as log:
-            if found := re.search(pattern, log.read()):
-                return found
-        time.sleep(0.1)
-    sys.exit(f"the server never logged {pattern}")
-
-
 def add_employee(clerk, log_path, name):
     email, employee = f"{name}@example.com", Client(clerk.port)
     clerk.call("people/invite", name=name, email=email, role="employee")
     code = wait_for(log_path, rf"(?s){email}.*?/reset#([\w.-]+)")[1]
     employee.call("reset/set_password", code=code, password=PASSWORD)
-    employee.call("account/sign_in", email=email, password=PASSWORD)
-    change = {"was": None, "now": {"power": POWER, "area": "no1"}}
-    clerk.call("chargers/set", employee_id=employee.call("account/me")["id"], change=change)
+    employee.sign_in(name)
+    own_id, charger = employee.call("account/me")["id"], {"power": POWER, "area": "no1"}
+    clerk.call("chargers/enter", employee_id=own_id, seen=[], first_day=str(DAYS[0]), charger=charger)
     return employee
 
 
@@ -120,23 +97,7 @@ def check_a_flood(employee):
     assert saved == 2000, f"one employee saved {saved} claims"
 
 
-with tempfile.TemporaryDirectory() as folder, open(f"{folder}/log", "w") as log:
-    with socket.create_server(("127.0.0.1", 0)) as probe:
-        port = probe.getsockname()[1]
-    settings = {
-        "PORT": str(port),
-        "SMTP": "log",
-        "DATA": f"{folder}/data",
-        "ADMIN_EMAIL": "admin@example.com",
-        "ADMIN_PASSWORD": PASSWORD,
-    }
-    server = subprocess.Popen([sys.argv[1]], env=os.environ | settings, stdout=log, stderr=log)
-    try:
-        wait_for(log.name, "listening")
-        clerk = Client(port)
-        clerk.call("account/sign_in", email="admin@example.com", password=PASSWORD)
-        check_a_year(clerk, add_employee(clerk, log.name, "ann"))
-        check_a_flood(add_employee(clerk, log.name, "bo"))
-    finally:
-        server.terminate()
-        server.wait()
+with tempfile.TemporaryDirectory() as folder, running(sys.argv[1], folder) as port:
+    clerk = Client(port).sign_in("admin")
+    check_a_year(clerk, add_employee(clerk, f"{folder}/log", "ann"))
+    check_a_flood(add_employee(clerk, f"{folder}/log", "bo"))

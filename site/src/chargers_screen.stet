@@ -1,41 +1,52 @@
-// Where a clerk enters each employee's charger.
-import editing { Draft }
+// Where a clerk enters each employee's chargers.
+import calls
+import fields
 import extra/data_table
 import widgets/dialog
-import ../../share/units { Area, power_text }
+import ../../share/units { Area, DatedCharger }
 import ../../src/chargers { Employee }
+import ./charger_list { ChargerList }
 import ./layout { Field, Shell }
+
+// The table searches and sorts an employee's chargers as one text.
+data Row { id: Text, name: Text, email: Text, chargers: Text }
+
+Row is fields.Fields
+
+fn row_of(employee: Employee) -> Row {
+  Employee { id, name, email, chargers: list } = employee
+  Row { id, name, email, chargers: list.map(it => it.label()).join("; ") }
+}
 
 const columns: List<data_table.Column> = [
   data_table.column("name", "Employee"),
   data_table.column("email", "Email"),
-  data_table.column("charger.power", "Top power"),
-  data_table.column("charger.area", "Price area"),
+  data_table.column("chargers", "Top power and price area"),
   data_table.actions_column("Change", width: 140),
 ]
 
 view ChargersScreen() at "/chargers" in Shell {
   live employees = await Server.chargers.list()
-  live table = data_table.table(@employees, it => it.id, columns, default_sort: "name")
+  live table = data_table.table(@employees.map(row_of), it => it.id, columns, default_sort: "name")
   var open_id: Text? = none
 
   <title>"Chargers"</title>
   <header>
     <hgroup>
       <h1>"Chargers"</h1>
-      <p>"An employee can hand in claims once their charger is here."</p>
+      <p>"An employee can claim for a day once their charger for it is here."</p>
     </hgroup>
     <div class="search"><data_table.Search table={@table}/></div>
   </header>
   <data_table.Table table={@table} label="Chargers">
-    view cell(employee, field) {
-      match (field, employee.charger) {
-        ("name", _) => <a href="/chargers/{employee.id}">{employee.name}</a>
-        ("email", _) => "{employee.email}"
-        ("actions", _) => <ChangeButton employee={employee} on.click={@open_id = employee.id}/>
-        ("charger.power", some(charger)) => "{power_text(charger.power)}"
-        ("charger.area", some(charger)) => "{charger.area.label()}"
-        else => <span class="muted">"–"</span>
+    view cell(row, field) {
+      employee = @employees.first_where(it => it.id == row.id) else return
+      match field {
+        "name" => <a href="/chargers/{employee.id}">{employee.name}</a>
+        "email" => "{employee.email}"
+        "actions" => <ChangeButton employee={employee} on.click={@open_id = employee.id}/>
+        _ if employee.chargers.is_empty() => <span class="muted">"–"</span>
+        else => <ChargerList chargers={employee.chargers}/>
       }
     }
   </data_table.Table>
@@ -46,33 +57,58 @@ view ChargersScreen() at "/chargers" in Shell {
 }
 
 view ChangeButton(employee: Employee, ...button) {
-  live verb = if employee.charger is none { "Add" } else { "Change" }
+  live verb = if employee.chargers.is_empty() { "Add" } else { "Change" }
 
   <button class="small" aria-label="{@verb} {employee.name}'s charger" ...>{@verb}</button>
 }
 
 view ChargerDialog(employee: Employee, on.close) {
-  var draft = Draft.of(employee.charger)
+  live decision = calls.deciding_on(employee.chargers)
 
-  <dialog.Dialog aria-label="{employee.name}'s charger" on.close={on.close()}>
-    <hgroup><h2>"{employee.name}'s charger"</h2><p class="muted">{employee.email}</p></hgroup>
+  fn remove(dated: DatedCharger) {
+    question = "Remove this charger?"
+    if await dialog.confirm(question, dated.label(), accept: "Remove it", is_destructive: true) {
+      await Server.chargers.remove(employee.id, @decision.seen, dated.first_day)
+    }
+  }
+
+  <dialog.Dialog aria-label="{employee.name}'s chargers" on.close={on.close()}>
+    <hgroup><h2>"{employee.name}'s chargers"</h2><p class="muted">{employee.email}</p></hgroup>
+    if not employee.chargers.is_empty() {
+      <ul class="list">
+        for dated in employee.chargers {
+          <li>
+            <div>{dated.label()}</div>
+            <button
+              class="small"
+              aria-label="Remove {dated.label()}"
+              on.click={await remove(dated)}
+            >
+              "Remove"
+            </button>
+          </li>
+        }
+      </ul>
+    }
     <form
-      edits={edit @draft}
       key={employee.id}
       on.submit={
-        await Server.chargers.set(employee.id, form)
+        await Server.chargers.enter(employee.id, @decision.seen, form)
         on.close()
       }
     >
-      <Field label="Top power (kW)" inputmode="decimal" value={edit @draft.power} required/>
+      <Field label="First day" name="first_day" type="date" required autofocus/>
+      <Field label="Top power (kW)" name="power" inputmode="decimal" required/>
       <label>
         "Price area"
-        <select value={edit @draft.area} required>
+        <select name="area" required>
           <option value="">"Choose an area"</option>
           for area in Area.all key area { <option value={area.name}>{area.label()}</option> }
         </select>
       </label>
-      <p class="muted">"A change applies to claims that are handed in from now on."</p>
+      <p class="muted">
+        "A charger applies from its first day until the next one begins. To put one right, enter the same first day again."
+      </p>
       <footer>
         <button type="button" on.click={on.close()}>"Cancel"</button>
         <button class="primary">"Save"</button>

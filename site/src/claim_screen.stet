@@ -91,7 +91,7 @@ view Facts(page: ClaimPage) {
     </dl>
     if @row.has_old_charger {
       <p class="alert warning">
-        "The charger has been changed to {@row.charger_now?.label() else "none"} since this was handed in. The claim follows once it's handed in again."
+        "The charger for this day has been changed to {@row.charger_now?.label() else "none"} since this was handed in. The claim follows once it's handed in again."
       </p>
     }
   </div>

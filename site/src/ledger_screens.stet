@@ -4,6 +4,7 @@ import extra/data_table
 import ../../share/oslo
 import ../../share/units { kroner_text }
 import ../../src/claim_lists { ClaimRow, Ledger }
+import ./charger_list { ChargerList }
 import ./claim_cells { ClaimCell, session_columns }
 import ./layout { BackLink, Shell }
 
@@ -12,15 +13,12 @@ view MyClaims() at "/claims" in Shell {
 
   <title>"My claims"</title>
   <header>
-    <hgroup>
-      <h1>"My claims"</h1>
-      if @ledger.charger is some(charger) { <p>"Your charger: {charger.label()}"</p> }
-    </hgroup>
-    if @ledger.charger is not none {
+    <h1>"My claims"</h1>
+    if not @ledger.chargers.is_empty() {
       <a class="button primary" href="/claims/new"><Icon name={icons.plus}/>"New claim"</a>
     }
   </header>
-  if @ledger.charger is none {
+  if @ledger.chargers.is_empty() {
     <p class="alert">"A clerk has to enter your charger before you can hand in a claim."</p>
   }
   for row in @ledger.rows if row.stage is :returned {
@@ -40,12 +38,7 @@ view TheirClaims(id: Text) at "/chargers/{id}" in Shell {
 
   <title>"{@ledger.name}'s claims"</title>
   <BackLink href="/chargers">"All chargers"</BackLink>
-  <header>
-    <hgroup>
-      <h1>"{@ledger.name}'s claims"</h1>
-      if @ledger.charger is some(charger) { <p>"Charger: {charger.label()}"</p> }
-    </hgroup>
-  </header>
+  <header><h1>"{@ledger.name}'s claims"</h1></header>
   <LedgerBody ledger={@ledger}/>
 }
 
@@ -54,6 +47,12 @@ view LedgerBody(ledger: Ledger) {
   live table = data_table.table(ledger.rows, row => row.id, @columns, default_sort: "-plugged_in")
   live month = ledger.today.year_month()
 
+  if not ledger.chargers.is_empty() {
+    <div class="row own-chargers muted">
+      if ledger.chargers.size == 1 { "Charger:" } else { "Chargers:" }
+      <ChargerList chargers={ledger.chargers}/>
+    </div>
+  }
   if ledger.rows.is_empty() {
     <div class="empty"><Icon name={icons.battery_charging}/><p>"There are no claims yet."</p></div>
   } else {
