@@ -9,6 +9,7 @@ import ./chargers { driver, set_charger }
 import ./claim_page
 import ./claims { entry_for, night, price_the_night }
 import ./main { play }
+import ./office { december_night, priced_office }
 import ./people { invited }
 import ./prices { set_prices }
 
@@ -124,6 +125,28 @@ test "nothing is decided if the charger has changed since the claim was seen" wi
 
     decide_on(kari, id, :accept)
     expect row_seen_by(ann, id).stage is :accepted
+  })
+}
+
+test "a claim isn't accepted if it can't fit the charger as that's been put right" with scenarios {
+  play(() => {
+    office = priced_office()
+    id = office.bo.send(Server.claims.hand_in(december_night()))
+    set_charger(office.bo_id, Charger { power: 2, area: :no1 })
+    expect office.bo.send(Server.claim_lists.ledger(none)).chargers.size == 1
+    expect row_seen_by(office.kari, id).has_old_charger
+    expect decide_on(office.kari, id, :accept, each("", "He says so")) fails e
+      and e.message.contains("At most 6.00 kWh fits in 3 h at 2 kW")
+
+    set_charger(office.bo_id, Charger { power: 4, area: :no1 })
+    expect row_seen_by(office.kari, id).has_old_charger
+    expect decide_on(office.kari, id, :accept) fails e
+      and e.message.contains("say why you accept it")
+
+    _ = office.bo.send(Server.claims.correct(id, Edit.of(december_night(), december_night())))
+    row = row_seen_by(office.kari, id)
+    expect not row.has_old_charger and row.standing == :below
+    expect row.range == Range { lowest: 6.20, highest: 7.70 }
   })
 }
 
