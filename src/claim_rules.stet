@@ -3,7 +3,7 @@
 import ../share/oslo
 import ./access { Viewer, claim_at }
 import ./saved_claim { Claim, max_claims_a_year }
-import ./session { Span }
+import ./session { Session, Span }
 import ./state { State }
 
 // `was` is none for a new claim.
@@ -58,6 +58,14 @@ pub fn Change.is_by_right_person(self, writer: Viewer) -> Bool {
 pub fn Change.uses_entered_charger(self, db: State) -> Bool {
   @now.status is not :waiting
     or db.charger_on(@owner_id, @now.span().first_day()) == @now.statement.session.charger
+}
+
+// A claim keeps the charger that it was handed in with, but a clerk may have put that right since.
+pub fn Change.is_accepted_only_if_it_fits(self, db: State) -> Bool {
+  Session { span, energy, .. } = @now.statement.session
+  @now.status is not :accepted(_)
+    or (db.charger_on(@owner_id, span.first_day()) is some(charger)
+      and energy.units * 60 <= charger.power.units * (span.end - span.start))
 }
 
 pub fn Change.has_ended(self, now: Moment) -> Bool {
@@ -127,10 +135,11 @@ pub fn Change.is_accepted_on_true_range(self, db: State, now: Moment) -> Bool {
     and acceptance.range == session.range(acceptance.prices)
 }
 
-pub fn Change.has_needed_reason(self) -> Bool {
+pub fn Change.has_needed_reason(self, db: State) -> Bool {
   needs_one = match @now.status {
     :returned => true
     :accepted(acceptance) => @now.statement.cost > acceptance.range.highest
+      or db.charger_on(@owner_id, @now.span().first_day()) != @now.statement.session.charger
     :waiting | :withdrawn => false
   }
 

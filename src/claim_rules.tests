@@ -178,3 +178,32 @@ test "a return, or an acceptance above the range, has a reason" {
   expect broken_by_move(dear, moved(dear, decision, " ")).contains("has a reason")
   expect broken_by_move(dear, moved(dear, decision, "Grid rent")) == ""
 }
+
+// Ann's charger has been changed since she handed in 3 kWh for two hours.
+fn broken_with_charger(charger: Charger?, decision: Status, remark: Str) -> Text {
+  var first = handed_in(0)
+  first.statement.session.energy = 3
+  var before = with_claim(first)
+  key: (Text, time.Date) = ("ann", time.date(now))
+  if charger is some(it) { before.chargers.put(key, it) } else { before.chargers.remove(key) }
+  decided = Private("ann", moved(first, decision, remark))
+  broken_from(before, "kari", :clerk, db => db.claims.put("first", decided))
+}
+
+const of_three_kwh =
+  Status.accepted(Acceptance { ..acceptance, range: Range { lowest: 3, highest: 6 } })
+
+test "an accepted claim's energy fits its day's charger, whatever the reason" {
+  expect broken_with_charger(Charger { power: 1.5, area: :no1 }, of_three_kwh, "Why") == ""
+
+  too_weak: Charger? = each(some(Charger { power: 1.49, area: :no1 }), none)
+  expect broken_with_charger(too_weak, of_three_kwh, "Why").contains("fits its day's charger")
+  expect broken_with_charger(too_weak, :returned, "Why") == ""
+}
+
+test "accepting a claim whose charger has changed has a reason" {
+  expect broken_with_charger(Charger { power: 6, area: :no1 }, of_three_kwh, "") == ""
+
+  changed = each(Charger { power: 7, area: :no1 }, Charger { power: 6, area: :no2 })
+  expect broken_with_charger(changed, of_three_kwh, " ").contains("has a reason")
+}

@@ -200,8 +200,12 @@ fn guard_claims(before: State, after: State, edit tx: saved_state.Tx) {
     tx.keeps_rule("a claim is accepted on the range that its hours' prices give", true_range)
   proved require kept_true_range
 
-  has_reason = all_changes(before, after, writer, it => it.has_needed_reason())
+  fits = all_changes(before, after, writer, it => it.is_accepted_only_if_it_fits(after))
+  kept_fits = tx.keeps_rule("an accepted claim's energy fits its day's charger", fits)
+  proved require kept_fits
+
+  has_reason = all_changes(before, after, writer, it => it.has_needed_reason(after))
   kept_has_reason =
-    tx.keeps_rule("a return, or an acceptance above the range, has a reason", has_reason)
+    tx.keeps_rule("a return, or an unusual acceptance, has a reason", has_reason)
   proved require kept_has_reason
 }
