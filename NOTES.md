@@ -27,6 +27,7 @@ Claims:
 - A session with more energy than could fit is refused.
 - A whole session is measured against the charger that a clerk entered for the day on which it was plugged in, and never one that the employee supplies. It's refused if there's none.
 - Nobody claims for the same minute twice, or for a session that hasn't ended.
+- No claim is accepted with more energy than fits the charger that's then entered for its day, or if there's none.
 - A claim isn't accepted until each of its hours has a price.
 - A clerk decides on the figures that they saw. If the claim, its range or the charger for its day has changed since, they're told, and nothing is decided.
 - A clerk can't alter what an employee claimed.
@@ -49,7 +50,7 @@ Claims:
 - A claim can be handed in before its prices are entered.
 - A waiting or returned claim can be withdrawn, or corrected up to 20 times. A returned claim keeps its minutes, and a withdrawn one frees them.
 - An employee can hand in up to 2 000 claims in a calendar year, counting those that they withdraw.
-- Returning a claim needs a reason, and so does accepting one that's above its range. One that's below it is only pointed out.
+- Returning a claim needs a reason, and so does accepting one that's above its range or marked "Charger changed". One that's below its range is only pointed out.
 - A corrected price that leaves the range alone doesn't stop a decision. The acceptance keeps the corrected price.
 - An acceptance can't be undone, so a mistake has to be settled outside the app.
 - A clerk can accept, at once, the claims on the current page that are within range and whose charger hasn't changed. If one of them can't be accepted, none is.

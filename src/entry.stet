@@ -1,7 +1,7 @@
 // Turns what an employee typed into a session, or says what's wrong with it.
 import calls
 import ../share/oslo { WallTime }
-import ../share/units { Cost, Energy, duration_text, power_text }
+import ../share/units { Cost, Energy, Power, duration_text, power_text }
 import ./access { Viewer }
 import ./saved_claim { Statement }
 import ./session { Session, Span, max_days }
@@ -47,11 +47,13 @@ pub fn read_session(
     )
   }
 
-  session.fitting(span, energy, charger) else {
-    limit = "{span.capacity(charger.power)} kWh"
-    length = "{duration_text(span.minutes())} at {power_text(charger.power)}"
-    fail calls.invalid("At most {limit} fits in {length}.", field: "energy")
-  }
+  session.fitting(span, energy, charger)
+    else fail calls.invalid(what_fits(span, charger.power), field: "energy")
+}
+
+pub fn what_fits(span: Span, power: Power) -> Text {
+  length = "{duration_text(span.minutes())} at {power_text(power)}"
+  "At most {span.capacity(power)} kWh fits in {length}."
 }
 
 fn read_span(plugged_in: WallTime, unplugged: WallTime, now: Moment) -> Span {

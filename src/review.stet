@@ -8,8 +8,9 @@ import ../share/units { Area }
 import ./access { Found }
 import ./appraisal
 import ./claim_lists { ClaimRow, row_of }
+import ./entry
 import ./roles
-import ./saved_claim { Acceptance, Claim, Status }
+import ./saved_claim { Acceptance, Statement, Status }
 import ./state { State }
 
 // A day whose prices a waiting claim needs.
@@ -123,7 +124,7 @@ fn save_verdict(edit db: State, tx: Tx, found: Found, verdict: Verdict, remark: 
   }
 
   status: Status = match verdict {
-    :accept => :accepted(acceptance_of(db, found.saved, tx.now, remark))
+    :accept => :accepted(acceptance_of(db, found, tx.now, remark))
     :send_back => :returned
   }
 
@@ -132,15 +133,26 @@ fn save_verdict(edit db: State, tx: Tx, found: Found, verdict: Verdict, remark: 
   access.save(edit db, found.id, found.owner_id, saved)
 }
 
-fn acceptance_of(db: State, saved: Claim, now: Moment, remark: Str) -> Acceptance {
-  claim if succeeds { is_true_acceptance(db, saved, now, remark, result) }
+fn acceptance_of(db: State, found: Found, now: Moment, remark: Str) -> Acceptance {
+  claim if succeeds { is_true_acceptance(db, found, now, remark, result) }
 
-  session = saved.statement.session
+  Statement { session, cost } = found.saved.statement
+  charger = db.charger_on(found.owner_id, session.span.first_day())
+    else fail calls.invalid("This can't be accepted, since its day has no charger any more.")
+  if session.energy > session.span.capacity(charger.power) {
+    fits = entry.what_fits(session.span, charger.power)
+    fail calls.invalid("This can't be accepted with the charger as it is now. {fits}")
+  }
+
   prices = appraisal.all_known(db.prices_for(session))
     else fail calls.invalid("Enter each hour's price before you accept this claim.")
   range = session.range(prices)
-  if saved.statement.cost > range.highest and remark.is_blank() {
+  if cost > range.highest and remark.is_blank() {
     fail calls.invalid("This is above the range, so say why you accept it.", field: "remark")
+  }
+
+  if charger != session.charger and remark.is_blank() {
+    fail calls.invalid("The charger has changed, so say why you accept it.", field: "remark")
   }
 
   Acceptance { at: now, prices, range }
@@ -173,7 +185,8 @@ spec fn are_all_that_changed(before: State, after: State, tx: Tx, ids: [Text]) -
 
 // A clerk has just decided on someone else's waiting claim, and all that's new is their verdict.
 spec fn is_decided(before: State, after: State, tx: Tx, id: Text) -> Bool {
-  Found { owner_id, saved: was, .. } = access.claim_at(before, id) else return false
+  found = access.claim_at(before, id) else return false
+  Found { owner_id, saved: was, .. } = found
   Found { owner_id: new_owner_id, saved: now, .. } = access.claim_at(after, id) else return false
   step = now.history.last() else return false
   roles.is_clerk(tx.role)
@@ -186,7 +199,7 @@ spec fn is_decided(before: State, after: State, tx: Tx, id: Text) -> Bool {
     and (step.by_id, step.at, step.statement) == (tx.user_id, tx.now, now.statement)
     and step.stage == now.status.stage()
     and match now.status {
-      :accepted(acceptance) => is_true_acceptance(before, was, tx.now, step.remark, acceptance)
+      :accepted(acceptance) => is_true_acceptance(before, found, tx.now, step.remark, acceptance)
       :returned => not step.remark.is_blank()
       :waiting | :withdrawn => false
     }
@@ -194,13 +207,16 @@ spec fn is_decided(before: State, after: State, tx: Tx, id: Text) -> Bool {
 
 spec fn is_true_acceptance(
   db: State,
-  saved: Claim,
+  found: Found,
   now: Moment,
   remark: Str,
   acceptance: Acceptance,
 ) -> Bool {
+  Statement { session, cost } = found.saved.statement
+  charger = db.charger_on(found.owner_id, session.span.first_day()) else return false
   acceptance.at == now
-    and db.are_prices_of(saved.statement.session, acceptance.prices)
-    and acceptance.range == saved.statement.session.range(acceptance.prices)
-    and (saved.statement.cost <= acceptance.range.highest or not remark.is_blank())
+    and db.are_prices_of(session, acceptance.prices)
+    and acceptance.range == session.range(acceptance.prices)
+    and session.energy.units * 60 <= charger.power.units * (session.span.end - session.span.start)
+    and ((cost <= acceptance.range.highest and charger == session.charger) or not remark.is_blank())
 }

@@ -123,8 +123,10 @@ test "nothing is decided if the charger has changed since the claim was seen" wi
       and e.code == "changed_elsewhere"
     expect row_seen_by(ann, id).stage is :waiting
 
-    decide_on(kari, id, :accept)
-    expect row_seen_by(ann, id).stage is :accepted
+    // Only the charger that has moved can still give the 10 kWh.
+    verdict: Verdict = if changed?.area == :no2 { :accept } else { :send_back }
+    decide_on(kari, id, verdict, "Seen")
+    expect row_seen_by(ann, id).stage == if verdict is :accept { :accepted } else { :returned }
   })
 }
 
@@ -147,6 +149,18 @@ test "a claim isn't accepted if it can't fit the charger as that's been put righ
     row = row_seen_by(office.kari, id)
     expect not row.has_old_charger and row.standing == :below
     expect row.range == Range { lowest: 6.20, highest: 7.70 }
+  })
+}
+
+test "a claim whose day has lost its charger can be returned, but not accepted" with scenarios {
+  play(() => {
+    office = priced_office()
+    id = office.bo.send(Server.claims.hand_in(december_night()))
+    set_charger(office.bo_id, Charger { power: 6, area: :no1 }, from: "2026-12-02")
+    set_charger(office.bo_id, none)
+    expect decide_on(office.kari, id, :accept, "He had one") fails e
+      and e.message == "This can't be accepted, since its day has no charger any more."
+    decide_on(office.kari, id, :send_back, "You had no charger then")
   })
 }
 
@@ -256,6 +270,27 @@ test "a clerk returns a claim, the employee corrects it, and the clerk accepts i
     expect office.is_visible("You accepted ann's claim.")
     expect becomes_true(15s, () => home.is_visible("kari accepted it"))
     expect not home.is_visible("Correct") and home.count(css("nav .badge")) == 0
+  })
+}
+
+test "a marked claim that just fits is accepted with a reason, and keeps its own charger"
+    with scenarios, test_tabs {
+  play(() => {
+    office = priced_office()
+    id = office.bo.send(Server.claims.hand_in(december_night()))
+    set_charger(office.bo_id, Charger { power: 3, area: :no2 })
+    tab = office.kari.open_tab("/claims/{id}")
+    expect tab.is_visible("Charger changed")
+      and tab.has_text(css("form"), "give a reason either way")
+    tab.click("Accept")
+    expect tab.texts(css(".field-error")) == ["The charger has changed, so say why you accept it."]
+    tab.type("Note to bo", "He moved later that week")
+    tab.click("Accept")
+
+    tab.visit("/claims/{id}")
+    expect tab.texts(css(".facts dd")) == ["Accepted", "9.00 kWh", "3 h", "6 kW, NO1 Oslo"]
+    expect tab.texts(css(".range-summary dd")) == ["5.40 kr", "8.40 kr"]
+    expect not tab.is_visible("Charger changed")
   })
 }
 

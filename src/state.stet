@@ -205,7 +205,6 @@ fn guard_claims(before: State, after: State, edit tx: saved_state.Tx) {
   proved require kept_fits
 
   has_reason = all_changes(before, after, writer, it => it.has_needed_reason(after))
-  kept_has_reason =
-    tx.keeps_rule("a return, or an unusual acceptance, has a reason", has_reason)
+  kept_has_reason = tx.keeps_rule("a return, or an unusual acceptance, has a reason", has_reason)
   proved require kept_has_reason
 }

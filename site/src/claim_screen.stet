@@ -91,7 +91,14 @@ view Facts(page: ClaimPage) {
     </dl>
     if @row.has_old_charger {
       <p class="alert warning">
-        "The charger for this day has been changed to {@row.charger_now?.label() else "none"} since this was handed in. The claim follows once it's handed in again."
+        <span>
+          <b>"Charger changed"</b>
+          if @row.charger_now is some(charger) {
+            " to {charger.label()} for this day. The claim follows once it's handed in again."
+          } else {
+            " to none for this day, so the claim can't be accepted."
+          }
+        </span>
       </p>
     }
   </div>

@@ -8,7 +8,7 @@ import ../../src/review { Verdict }
 
 pub view DecisionForm(row: ClaimRow) {
   live decision = calls.deciding_on(row)
-  live needs_reason = row.standing == :above
+  live needs_reason = row.standing == :above or row.has_old_charger
 
   fn decide(verdict: Verdict, remark: Remark) {
     outcome = if verdict is :accept { "accepted" } else { "returned" }
@@ -21,7 +21,9 @@ pub view DecisionForm(row: ClaimRow) {
   <form class="card" on.submit={await decide(form)}>
     <label>"Note to {row.employee}" <textarea name="remark"></textarea></label>
     <small class="muted">
-      if @needs_reason {
+      if row.has_old_charger {
+        "This claim's charger has changed, so give a reason either way."
+      } else if @needs_reason {
         "This claim is above its range, so give a reason either way."
       } else {
         "Give a reason if you return it."
