@@ -43,6 +43,7 @@ Claims:
 - A claim keeps the charger that it was handed in with. An open claim is marked "Charger changed" just when the power or area for its own day is now different, or gone, and takes that day's charger when it's handed in again.
 - Prices are in øre per kWh with two decimals, from -1 000 to 10 000. A corrected price changes the range of every claim that hasn't been accepted.
 - A price is whatever the employer repays. The app adds no grid rent or VAT, and takes off no state support.
+- The app keeps who last changed each hour's price. Saving or pasting the same price again isn't a change. A price that was saved before that was kept is nobody's, and so is an hour whose price has been removed.
 - Pasted prices have to be whole days, and never replace a different price. One with three digits after its point or comma is refused, since it may be in thousands. If any of it is refused, none is saved.
 - The lowest cost is rounded down to whole øre and the highest up. Both ends are within the range.
 - A session lasts up to 31 days and has up to 10 000 kWh. A claim is for 0 to 100 000 kr, even if negative prices put its range below zero.

@@ -27,6 +27,8 @@ pub fn start_of(day: Date) -> Moment { norway.start_of_day(day) }
 
 // There are 24, but 23 on the day that summer time starts and 25 on the day that it ends.
 pub fn hours_of(day: Day) -> List<Int> {
+  claim every i, hour in result { hour == result[0] + i }
+
   next_day = day.plus_days(1) else panic("a Day is long before the last date")
   (first, end) = (minute_of(start_of(day)) / 60, minute_of(start_of(next_day)) / 60)
   List.filled_by(end - first, i => first + i)

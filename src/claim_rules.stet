@@ -129,7 +129,8 @@ pub fn Change.is_accepted_on_true_range(self, db: State, now: Moment) -> Bool {
   session = @now.statement.session
   (first_hour, last_hour) = (session.span.start / 60, (session.span.end - 1) / 60)
   area = session.charger.area.name
-  entered = List.filled_by(last_hour - first_hour + 1, i => db.prices.get((area, first_hour + i)))
+  entered =
+    List.filled_by(last_hour - first_hour + 1, i => db.prices.get((area, first_hour + i))?.price)
   acceptance.at == now
     and entered == acceptance.prices.map(price => some(price))
     and acceptance.range == session.range(acceptance.prices)

@@ -8,6 +8,7 @@ import ../share/units { Area, Charger, Cost, Power }
 import ./roles { Role }
 import ./saved_claim { Acceptance, Event, Statement, Status }
 import ./session { Session, Span }
+import ./state { SavedPrice }
 
 const now = Moment.epoch() + 10h
 
@@ -34,8 +35,8 @@ fn moved(take saved: Claim, status: Status, remark: Str = "") -> Claim {
 fn with_claim(first: Claim) -> State {
   var before = State {}
   before.chargers.insert(("ann", time.date(now)), Charger { power: 6, area: :no1 })
-  before.prices.insert(("no1", 0), 100)
-  before.prices.insert(("no1", 1), 200)
+  before.prices.insert(("no1", 0), SavedPrice { price: 100, changed_by: none })
+  before.prices.insert(("no1", 1), SavedPrice { price: 200, changed_by: "kari" })
   before.claims.insert("first", Private("ann", first))
   before
 }

@@ -1,11 +1,11 @@
 // The hourly prices. Only clerks read and enter them.
 import calls { Edit }
 import time { YearMonth }
-import server/backend { Now, Staff }
+import server/backend { Now, Staff, Tx }
 import ../share/oslo { Day }
 import ../share/units { Area, Price }
 import ./pasted_prices
-import ./state { State }
+import ./state { SavedPrice, State }
 
 // `price` is none until it has been entered.
 pub data HourPrice { key hour: Int, price: Price? }
@@ -41,10 +41,17 @@ export query on_day(_: Staff, db: State, area: Area, day: Day) -> List<HourPrice
   saved_hours(db, area, day)
 }
 
+// Saving the same price again isn't a change, so it stays with whoever made the last one.
+fn save_price(edit db: State, tx: Tx, area: Area, hour: Int, price: Price) {
+  if db.price(area, hour) == price { return }
+  db.prices.put((area.name, hour), SavedPrice { price, changed_by: tx.user_id })
+}
+
 // An hour that's left blank loses its price.
 export mutation set_day(
   _: Staff,
   edit db: State,
+  edit tx: Tx,
   area: Area,
   day: Day,
   change: Edit<List<HourPrice>>,
@@ -54,9 +61,13 @@ export mutation set_day(
     fail calls.invalid("Those aren't the hours of {oslo.day_text(day)}.")
   }
 
-  for entered in hours {
+  for i, entered in hours {
+    invariant every later in hours[i..] {
+      db.prices.row((area.name, later.hour)) == (old db).prices.row((area.name, later.hour))
+    }
+
     if entered.price is some(price) {
-      db.prices.put((area.name, entered.hour), price)
+      save_price(edit db, tx, area, entered.hour, price)
     } else {
       db.prices.remove((area.name, entered.hour))
     }
@@ -69,11 +80,11 @@ export mutation set_day(
 pub type Pasted = Text where it.size <= 200_000, "That's too much at once. Paste a year at a time."
 
 // Returns the number of days. This never replaces a price, since the clerk hasn't been shown it.
-export mutation paste(_: Staff, edit db: State, area: Area, text: Pasted) -> Int {
+export mutation paste(_: Staff, edit db: State, edit tx: Tx, area: Area, text: Pasted) -> Int {
   days = pasted_prices.read(text)
   for pasted in days {
-    for i, saved in saved_hours(db, area, pasted.day) {
-      if saved.price is some(price) and price != pasted.prices[i] {
+    for i, hour in oslo.hours_of(pasted.day) {
+      if db.price(area, hour) is some(price) and price != pasted.prices[i] {
         day = oslo.day_text(pasted.day)
         fail calls.invalid(
           "{day} has other prices already. Open that day to correct them.",
@@ -81,7 +92,7 @@ export mutation paste(_: Staff, edit db: State, area: Area, text: Pasted) -> Int
         )
       }
 
-      db.prices.put((area.name, saved.hour), pasted.prices[i])
+      save_price(edit db, tx, area, hour, pasted.prices[i])
     }
   }
 

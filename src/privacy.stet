@@ -7,7 +7,7 @@ import server/private_rows { Private }
 import server/store
 import ../share/oslo { WallTime }
 import ../share/stage { Remark }
-import ../share/units { Energy, Price }
+import ../share/units { Energy }
 import ./access { Found, Viewer, claim_at }
 import ./account
 import ./claim_lists
@@ -17,12 +17,12 @@ import ./entry { Entry }
 import ./roles { Role }
 import ./saved_claim { Claim }
 import ./session { Session }
-import ./state { State }
+import ./state { SavedPrice, State }
 
 // Puts any claim at all under an id, or with none, takes away the one that's there. So this covers
 // whether there's a claim, its times and amounts, its stage and its history. It also puts any
 // prices at all in place of those that are entered.
-pub data Secret { id: Text, row: Private<Claim>?, prices: store.Table<(Text, Int), Price> }
+pub data Secret { id: Text, row: Private<Claim>?, prices: store.Table<(Text, Int), SavedPrice> }
 
 // Returns none if the caller has a right to know the difference. This doesn't ask src/access.stet,
 // or a mistake there would change the rule along with the code.

@@ -56,11 +56,22 @@ pub ClaimIndexes is store.Indexes<Text, Private<Claim>> {
   }
 }
 
+// `changed_by` is the id of whoever last entered a different price for the hour.
+pub data SavedPrice { price: Price, changed_by: Text? }
+
+pub SavedPrice is store.Row {
+  version = 2
+
+  // A price that was saved before that was kept counts as nobody's.
+  fn upgrade(take old: Price) -> SavedPrice { SavedPrice { price: old, changed_by: none } }
+}
+
 pub type State {
   // By user id. Show these to others, and not email addresses.
   pub names: store.Table<Text, UserName> = store.Table(),
   pub chargers: store.Table<(Text, Date), Charger> = store.Table(),  // by employee and first day
-  pub prices: store.Table<(Text, Int), Price> = store.Table(),  // by the area's name and the hour
+  // by the area's name and the hour
+  pub prices: store.Table<(Text, Int), SavedPrice> = store.Table(),
   pub claims: store.Table<Text, Private<Claim>, store.InMemory, ClaimIndexes> = store.Table(),
 }
 
@@ -93,11 +104,11 @@ pub fn State.charger_on(self, employee_id: Str, day: Date) -> Charger? {
   @chargers.get(try @chargers.keys_in(:under(employee_id)).last_where(key => key.1 <= day))
 }
 
-pub fn State.price(self, area: Area, hour: Int) -> Price? { @prices.get((area.name, hour)) }
+pub fn State.price(self, area: Area, hour: Int) -> Price? { @prices.get((area.name, hour))?.price }
 
 // The price that's saved for the session's own area, `i` hours after the hour that it began in.
 pub spec fn State.price_in(self, session: Session, i: Int) -> Price? {
-  @prices.contents().get((session.charger.area.name, session.span.start / 60 + i))
+  @prices.contents().get((session.charger.area.name, session.span.start / 60 + i))?.price
 }
 
 pub spec fn State.are_prices_of(self, session: Session, prices: [Price]) -> Bool {
@@ -148,6 +159,13 @@ pub State is saved_state.Stored {
     clerks_set_prices = prices.all_changes(before.prices, (_, _, _) => is_clerk)
     kept_clerks_set_prices = tx.keeps_rule("only a clerk can enter a price", clerks_set_prices)
     proved require kept_clerks_set_prices
+
+    true_author = prices.all_changes(before.prices, (_, was, now) => {
+      now is not some(row) or (row.changed_by == tx.user_id and was?.price != row.price)
+    })
+
+    kept_true_author = tx.keeps_rule("a price is kept with whoever last changed it", true_author)
+    proved require kept_true_author
 
     guard_claims(before, after, edit tx)
   }

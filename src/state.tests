@@ -8,6 +8,7 @@ const anns_first: (Text, Date) = ("ann", Date { year: 2026, month: 1, day: 1 })
 fn is_allowed(user_id: Str, role: Role, make_edit: fn(edit State)) -> Bool {
   var before = State {}
   before.chargers.insert(anns_first, charger)
+  put_price(edit before, 0, 50, "per")
   var after = copy before, tx = saved_state.fake_tx(user_id, Moment.epoch(), role.rank())
   make_edit(edit after)
   saved_state.run_rules(before, after, edit tx)
@@ -27,7 +28,17 @@ test "only a clerk can enter a charger" {
   expect not is_allowed("ann", :employee, db => db.chargers.remove(anns_first))
 }
 
+fn put_price(edit db: State, hour: Int, price: Price, changed_by: Str?) {
+  db.prices.put(("no1", hour), SavedPrice { price, changed_by })
+}
+
 test "only a clerk can enter a price" {
-  expect is_allowed("kari", :clerk, db => db.prices.put(("no1", 5), 80))
-  expect not is_allowed("ann", :employee, db => db.prices.put(("no1", 5), 80))
+  expect is_allowed("kari", :clerk, db => put_price(edit db, 5, 80, "kari"))
+  expect not is_allowed("ann", :employee, db => put_price(edit db, 5, 80, "ann"))
+}
+
+test "a price is kept with whoever last changed it" {
+  expect is_allowed("kari", :clerk, db => put_price(edit db, 0, 51, "kari"))
+  expect not is_allowed("kari", :clerk, db => put_price(edit db, 0, 50, each("kari", none)))
+  expect not is_allowed("kari", :clerk, db => put_price(edit db, each(0, 5), 51, each("per", none)))
 }
