@@ -136,6 +136,14 @@ pub fn Change.is_accepted_on_true_range(self, db: State, now: Moment) -> Bool {
     and acceptance.range == session.range(acceptance.prices)
 }
 
+// This too looks the prices up itself.
+pub fn Change.is_accepted_alone_if_on_own_prices(self, before: State, after: State) -> Bool {
+  if @now.status is not :accepted(_) { return true }
+  Session { span, charger, .. } = @now.statement.session
+  span.hours().all(hour => after.prices.get((charger.area.name, hour))?.changed_by != @owner_id)
+    or after.claims.all_changes(before.claims, (id, _, _) => id == @id)
+}
+
 pub fn Change.has_needed_reason(self, db: State) -> Bool {
   needs_one = match @now.status {
     :returned => true

@@ -4,7 +4,7 @@ import time
 import server/private_rows { Private }
 import server/saved_state
 import ../share/range { Range }
-import ../share/units { Area, Charger, Cost, Power }
+import ../share/units { Area, Charger, Cost, Power, Price }
 import ./roles { Role }
 import ./saved_claim { Acceptance, Event, Statement, Status }
 import ./session { Session, Span }
@@ -207,4 +207,31 @@ test "accepting a claim whose charger has changed has a reason" {
 
   changed = each(Charger { power: 7, area: :no1 }, Charger { power: 6, area: :no2 })
   expect broken_with_charger(changed, of_three_kwh, " ").contains("has a reason")
+}
+
+test "a claim on its employee's own prices is accepted alone" {
+  var before = with_claim(handed_in(0))
+  before.chargers.insert(("bo", time.date(now)), Charger { power: 6, area: :no1 })
+  before.claims.insert("second", Private("bo", handed_in(0)))
+  (hour, author) = (each(0, 1, 2), each("ann", "per"))
+  before.prices.put(("no1", hour), SavedPrice {
+    price: Price(100 * (hour + 1)),
+    changed_by: author,
+  })
+
+  accepted = moved(handed_in(0), :accepted(acceptance))
+  alone =
+    broken_from(before, "kari", :clerk, db => db.claims.put("first", Private("ann", accepted)))
+  together = broken_from(before, "kari", :clerk, db => {
+    db.claims.put("first", Private("ann", accepted))
+    db.claims.put("second", Private("bo", accepted))
+  })
+
+  expect alone == ""
+  expect together
+    == if author == "ann" and hour < 2 {
+      "a claim on its employee's own prices is accepted alone"
+    } else {
+      ""
+    }
 }

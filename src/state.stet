@@ -222,6 +222,11 @@ fn guard_claims(before: State, after: State, edit tx: saved_state.Tx) {
   kept_fits = tx.keeps_rule("an accepted claim's energy fits its day's charger", fits)
   proved require kept_fits
 
+  alone =
+    all_changes(before, after, writer, it => it.is_accepted_alone_if_on_own_prices(before, after))
+  kept_alone = tx.keeps_rule("a claim on its employee's own prices is accepted alone", alone)
+  proved require kept_alone
+
   has_reason = all_changes(before, after, writer, it => it.has_needed_reason(after))
   kept_has_reason = tx.keeps_rule("a return, or an unusual acceptance, has a reason", has_reason)
   proved require kept_has_reason
