@@ -28,6 +28,7 @@ Claims:
 - A whole session is measured against the charger that a clerk entered for the day on which it was plugged in, and never one that the employee supplies. It's refused if there's none.
 - Nobody claims for the same minute twice, or for a session that hasn't ended.
 - No claim is accepted with more energy than fits the charger that's then entered for its day, or if there's none.
+- A claim that's marked "Own prices" is never accepted with others at once.
 - A claim isn't accepted until each of its hours has a price.
 - A clerk decides on the figures that they saw. If the claim, its range or the charger for its day has changed since, they're told, and nothing is decided.
 - A clerk can't alter what an employee claimed.
@@ -52,8 +53,9 @@ Claims:
 - A waiting or returned claim can be withdrawn, or corrected up to 20 times. A returned claim keeps its minutes, and a withdrawn one frees them.
 - An employee can hand in up to 2 000 claims in a calendar year, counting those that they withdraw.
 - Returning a claim needs a reason, and so does accepting one that's above its range or marked "Charger changed". One that's below its range is only pointed out.
-- A corrected price that leaves the range alone doesn't stop a decision. The acceptance keeps the corrected price.
+- A corrected price that leaves the range alone doesn't stop a decision on one claim, even if it brings the "Own prices" mark. The acceptance keeps the corrected price.
 - An acceptance can't be undone, so a mistake has to be settled outside the app.
-- A clerk can accept, at once, the claims on the current page that are within range and whose charger hasn't changed. If one of them can't be accepted, none is.
+- A waiting claim is marked "Own prices", in the queue and on its page, if its own employee last changed the price of any of its hours. Only clerks and admins see that.
+- A clerk can accept, at once, the claims on the current page that are within range and have neither mark. If one of them can't be accepted, none is.
 - Payroll goes by the month in which a claim was accepted, and a month's list is final three hours after that month ends, by the server's clock. Nobody closes a month. The list's file has semicolons and decimal commas.
 - Someone who is disabled can't sign in. Their claims stay, and can still be accepted and repaid.

@@ -11,6 +11,7 @@ import ./access { Found, Viewer }
 import ./account
 import ./appraisal
 import ./saved_claim { Statement }
+import ./session { Session }
 import ./state { State }
 
 // `start` and `end` are minutes, as in share/oslo.stet.
@@ -30,7 +31,7 @@ pub data ClaimRow {
   revision: Int,
   charger_now: Charger?,  // For its day. A clerk who was shown one change is told of the next.
   has_old_charger: Bool,  // A clerk has changed that day's charger, and this is still open.
-  is_routine: Bool,       // It needs no closer look than a list gives.
+  is_routine: Bool,       // These figures need no closer look than a list gives.
 }
 
 pub ClaimRow is fields.Fields
@@ -76,6 +77,19 @@ pub fn row_of(db: State, viewer: Viewer, found: Found) -> ClaimRow {
     has_old_charger,
     is_routine: standing == :within and not has_old_charger,
   }
+}
+
+// This mark isn't part of a row. A decision is stopped by any change to that, and a corrected price
+// that leaves the range alone mustn't stop one.
+pub fn has_own_prices(db: State, viewer: Viewer, found: Found) -> Bool {
+  claim result
+    == (viewer.is_clerk
+      and found.saved.status is :waiting
+      and db.has_price_by(found.saved.statement.session, found.owner_id))
+
+  if not viewer.is_clerk or found.saved.status is not :waiting { return false }
+  Session { span, charger, .. } = found.saved.statement.session
+  span.hours().any(hour => db.prices.get((charger.area.name, hour))?.changed_by == found.owner_id)
 }
 
 pub data Ledger { name: Text, chargers: List<DatedCharger>, today: Date, rows: List<ClaimRow> }

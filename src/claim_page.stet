@@ -28,6 +28,7 @@ pub data ClaimPage {
   charger: Charger,       // as it was when the claim was handed in
   appraisal: Appraisal?,  // none if the viewer may not see the prices
   history: List<Step>,
+  has_own_prices: Bool,
   is_own: Bool,
   refusal_to_change: Text?,
   may_decide: Bool,
@@ -47,6 +48,7 @@ export query open(user: User, db: State, id: Text) -> ClaimPage {
       none
     },
     history: found.saved.history.map(event => step_of(db, event)),
+    has_own_prices: claim_lists.has_own_prices(db, viewer, found),
     is_own: found.owner_id == viewer.id,
     refusal_to_change: viewer.refusal_to_change(found),
     may_decide: viewer.refusal_to_decide(found) is none,

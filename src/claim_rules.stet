@@ -138,6 +138,8 @@ pub fn Change.is_accepted_on_true_range(self, db: State, now: Moment) -> Bool {
 
 // This too looks the prices up itself.
 pub fn Change.is_accepted_alone_if_on_own_prices(self, before: State, after: State) -> Bool {
+  claim if not after.has_price_by(@now.statement.session, @owner_id) { result }
+
   if @now.status is not :accepted(_) { return true }
   Session { span, charger, .. } = @now.statement.session
   span.hours().all(hour => after.prices.get((charger.area.name, hour))?.changed_by != @owner_id)

@@ -1,11 +1,16 @@
 // A clerk may enter the prices for a night of their own, but another has to look at that claim.
-import calls { Seen }
+import calls { Edit, Seen }
+import test_tabs { css }
 import server/scenarios
+import ../share/oslo { day }
+import ../share/units { Area, Price }
+import ./claim_page
 import ./claims
+import ./people
 import ./main { play }
-import ./office { december_night, priced_office }
+import ./office { december_night, priced_office, unpriced_office }
 import ./prices { set_prices }
-import ./review { row_seen_by }
+import ./review { decide_on, row_seen_by }
 
 test "a clerk's claim on prices that she raised isn't accepted with the routine ones"
     with scenarios {
@@ -19,5 +24,110 @@ test "a clerk's claim on prices that she raised isn't accepted with the routine 
     expect office.admin.send(Server.review.accept_routine(Seen.of(rows))) fails e
       and e.message.contains("needs a closer look")
     expect ids.all(id => row_seen_by(office.admin, id).stage is :waiting)
+  })
+}
+
+test "her claim is marked until someone else changes those prices" with scenarios, test_tabs {
+  play(() => {
+    office = priced_office()
+    set_prices(office.kari, "2026-12-01", 20, [9000, 9000, 9000])
+    ids = [office.ann, office.kari].map(it => it.send(Server.claims.hand_in(december_night(810))))
+    (queue, page) = (office.admin.open_tab("/review"), office.kari.open_tab("/claims/{ids[1]}"))
+    expect queue.texts(css("tbody td:first-child")) == ["ann", "kari"]
+    expect queue.texts(css("tbody .badge")) == ["Within range", "Within range", "Own prices"]
+    expect queue.is_visible("Accept 1 within range") and page.is_visible("Own prices")
+
+    prices = office.admin.open_tab("/prices/no1/2026-12-01")
+    prices.click("Save prices")
+    expect prices.is_visible("The prices are saved.")
+    page.reload()
+    expect page.is_visible("Own prices")
+
+    set_prices(office.admin, "2026-12-01", 20, [100, 50, 80])
+    queue.reload()
+    page.reload()
+    expect queue.texts(css("tbody .badge")) == ["Above range", "Above range"]
+    expect not page.is_visible("Own prices")
+  })
+}
+
+test "a marked claim is accepted alone with no reason, and an employee isn't shown the mark"
+    with scenarios {
+  play(() => {
+    office = priced_office()
+    set_prices(office.kari, "2026-12-01", 21, [51])
+    id = office.kari.send(Server.claims.hand_in(december_night()))
+    office.admin.send(Server.people.set_role(office.kari_id, :employee))
+    expect office.admin.send(Server.claim_page.open(id)).has_own_prices
+    expect not office.kari.send(Server.claim_page.open(id)).has_own_prices
+
+    decide_on(office.admin, id, :accept)
+    expect not office.admin.send(Server.claim_page.open(id)).has_own_prices
+  })
+}
+
+// 1 kWh costs from 50 to 100 øre, whatever the third hour has between those.
+test "a price of her own that leaves the range alone stops only accepting several" with scenarios {
+  play(() => {
+    office = priced_office()
+    ids = [office.ann, office.kari].map(it => it.send(Server.claims.hand_in(december_night(1, 1))))
+    rows = ids.map(id => row_seen_by(office.admin, id))
+    set_prices(office.kari, "2026-12-01", 22, [81])
+
+    expect office.admin.send(Server.review.accept_routine(Seen.of(rows))) fails e
+      and e.message.contains("needs a closer look")
+    office.admin.send(Server.review.decide(Seen.of(rows[1]), :accept, ""))
+  })
+}
+
+test "pasting makes a price hers only if the hour had none" with scenarios {
+  play(() => {
+    office = unpriced_office()
+    entered = each(3, 2)
+    set_prices(office.admin, "2026-12-01", 20, List.filled(entered, Price(70)))
+    id = office.kari.send(Server.claims.hand_in(december_night()))
+    for clerk in [office.kari, office.admin] {
+      _ = clerk.send(Server.prices.paste(:no1, "2026-12-01{" 70".repeat(24)}"))
+      expect office.admin.send(Server.claim_page.open(id)).has_own_prices == (entered == 2)
+    }
+  })
+}
+
+// The night has 20:00, 21:00 and 22:00 in NO1.
+table Hour | area: Area | clock: Int | is_in_night: Bool {
+  before   | :no1       | 19         | false
+  first    | :no1       | 20         | true
+  last     | :no1       | 22         | true
+  after    | :no1       | 23         | false
+  far_away | :no2       | 20         | false
+}
+
+table Typed | price: Price? {
+  blank     | none
+  cheap     | 80
+  dear      | 100
+}
+
+type Edits = List<(Bool, Hour, Typed)> where it.size <= 12
+
+test "a claim is marked just when its employee last changed one of its own hours" (edits: Edits)
+    with scenarios {
+  set_time_limit(5m)
+  play(() => {
+    office = priced_office()
+    id = office.kari.send(Server.claims.hand_in(december_night()))
+    var is_hers = List.filled(Hour.all.size, false)
+    for (is_kari, hour, typed) in edits {
+      clerk = if is_kari { office.kari } else { office.admin }
+      saved = clerk.send(Server.prices.on_day(hour.area, day("2026-12-01")))
+      var hours = copy saved
+      hours[hour.clock].price = typed.price
+      _ = clerk.send(Server.prices.set_day(hour.area, day("2026-12-01"), Edit.of(saved, hours)))
+      if hours != saved { is_hers[Int(hour)] = is_kari and typed is not :blank }
+
+      is_marked = Hour.all.any(it => it.is_in_night and is_hers[Int(it)])
+      expect office.admin.send(Server.claim_page.open(id)).has_own_prices == is_marked
+      expect office.admin.send(Server.review.queue()).on_own_prices.has(id) == is_marked
+    }
   })
 }

@@ -7,7 +7,7 @@ import ../share/stage { Remark }
 import ../share/units { Area }
 import ./access { Found }
 import ./appraisal
-import ./claim_lists { ClaimRow, row_of }
+import ./claim_lists { ClaimRow, has_own_prices, row_of }
 import ./entry
 import ./roles
 import ./saved_claim { Acceptance, Statement, Status }
@@ -16,14 +16,17 @@ import ./state { State }
 // A day whose prices a waiting claim needs.
 pub data Gap { day: Date, area: Area }
 
-// `rows` leaves out the clerk's own claims, which are for another clerk to decide.
-pub data Queue { rows: List<ClaimRow>, gaps: List<Gap> }
+// `rows` leaves out the clerk's own claims, which are for another clerk to decide. `on_own_prices`
+// has the ids of those whose own employee last changed one of their prices.
+pub data Queue { rows: List<ClaimRow>, on_own_prices: List<Text>, gaps: List<Gap> }
 
 export query queue(staff: Staff, db: State) -> Queue {
   clerk = access.clerk(staff)
   waiting = clerk.claims_in(db, :waiting)
+  to_decide = waiting.filter(found => found.owner_id != staff.id)
   Queue {
-    rows: waiting.filter(it => it.owner_id != staff.id).map(it => row_of(db, clerk, it)),
+    rows: to_decide.map(found => row_of(db, clerk, found)),
+    on_own_prices: to_decide.filter(found => has_own_prices(db, clerk, found)).map(it => it.id),
     gaps: gaps_in(db, waiting),
   }
 }
@@ -78,6 +81,10 @@ export mutation accept_routine(_: Staff, edit db: State, edit tx: Tx, seen: Seen
   }
 
   claim if succeeds {
+    every row in seen.value { not is_on_own_prices(old db, row.id) }
+  }
+
+  claim if succeeds {
     are_all_that_changed(old db, db, tx, seen.value.map(row => row.id))
   }
 
@@ -95,7 +102,8 @@ export mutation accept_routine(_: Staff, edit db: State, edit tx: Tx, seen: Seen
   }
 
   seen.check_unchanged(rows)
-  if not rows.all(row => row.is_routine) {
+  if not rows.all(row => row.is_routine)
+      or ids.any(id => has_own_prices(db, clerk, clerk.claim_to_decide(db, id))) {
     fail calls.invalid("One of those claims needs a closer look, so open it to decide.")
   }
 
@@ -169,6 +177,10 @@ spec fn is_decided_as_seen(before: State, after: State, row: ClaimRow, verdict: 
     :accept => now.saved.status is :accepted(acceptance) and row.range == acceptance.range
     :send_back => now.saved.status is :returned
   }
+}
+
+spec fn is_on_own_prices(db: State, id: Text) -> Bool {
+  access.claim_at(db, id) is some(it) and db.has_price_by(it.saved.statement.session, it.owner_id)
 }
 
 spec fn are_all_that_changed(before: State, after: State, tx: Tx, ids: [Text]) -> Bool {

@@ -124,6 +124,13 @@ pub fn State.prices_for(self, session: Session) -> List<Price?> {
   session.span.hours().map(hour => @price(session.charger.area, hour))
 }
 
+// Whether that user was the last to change the price of any of the session's hours.
+pub spec fn State.has_price_by(self, session: Session, user_id: Str) -> Bool {
+  any i in 0..session.span.hour_count() {
+    @prices.row((session.charger.area.name, session.span.start / 60 + i))?.changed_by == user_id
+  }
+}
+
 pub const database = saved_state.Database<State>.new()
 
 // Users sign in with an email address that they've shown is theirs. Their session is in a cookie.

@@ -1,4 +1,5 @@
-"""Starts the server on data that was saved by commit 0965144, before chargers had dates.
+"""Starts the server on data that was saved by commit 0965144, before chargers had dates and
+prices had authors.
 
 Kari, a clerk, entered 6 kW in NO1 for herself, Ann and Bo, and the prices for 20:00 to 23:00 on
 1 December 2026. She and Ann each claimed 6 kr for 9 kWh in those hours, and she accepted Ann's.
@@ -42,6 +43,7 @@ def check_waiting_claim(admin, bo):
     queue = admin.call("review/queue")
     marks = [(row["employee"], row["range"], row["has_old_charger"]) for row in queue["rows"]]
     assert sorted(marks) == [("bo", RANGE, False), ("kari", RANGE, False)]
+    assert queue["on_own_prices"] == []
     admin.call("review/accept_routine", seen=queue["rows"])
     assert admin.call("review/queue")["rows"] == []
 

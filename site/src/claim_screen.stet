@@ -89,6 +89,14 @@ view Facts(page: ClaimPage) {
       <dt>"Plugged in for"</dt><dd>{duration_text(@row.end - @row.start)}</dd>
       <dt>"Charger"</dt><dd>{page.charger.label()}</dd>
     </dl>
+    if page.has_own_prices {
+      <p class="alert warning">
+        <span>
+          <b>"Own prices"</b>
+          ": {@row.employee} was the last to change the price of at least one of these hours."
+        </span>
+      </p>
+    }
     if @row.has_old_charger {
       <p class="alert warning">
         <span>

@@ -22,6 +22,8 @@ const columns = [data_table.column("employee", "Employee", filter: true, cell_cl
 view ReviewScreen() at "/review" in Shell {
   live queue = await Server.review.queue()
   live table = data_table.table(@queue.rows, row => row.id, columns, default_sort: "plugged_in")
+  live routine = @table.rows_at(@table.positions)
+    .filter(row => row.is_routine and not @queue.on_own_prices.has(row.id))
   live total = @queue.rows.sum(row => row.cost)
 
   <title>"To review"</title>
@@ -32,7 +34,7 @@ view ReviewScreen() at "/review" in Shell {
         <p>"{@queue.rows.size.with_noun("claim", "claims")} for {kroner_text(@total)} in all"</p>
       }
     </hgroup>
-    <AcceptRoutine rows={@table.rows_at(@table.positions).filter(row => row.is_routine)}/>
+    <AcceptRoutine rows={@routine}/>
   </header>
   if not @queue.gaps.is_empty() { <MissingPrices gaps={@queue.gaps}/> }
   if @queue.rows.is_empty() {
@@ -43,7 +45,14 @@ view ReviewScreen() at "/review" in Shell {
       <data_table.Filter table={@table} field="employee"/>
       <data_table.Filter table={@table} field="standing"/>
     </div>
-    <data_table.Table table={@table} label="Waiting claims" cell={ClaimCell}/>
+    <data_table.Table table={@table} label="Waiting claims">
+      view cell(row, field) {
+        <ClaimCell row={row} field={field}/>
+        if field == "standing" and @queue.on_own_prices.has(row.id) {
+          " "<span class="badge warning">"Own prices"</span>
+        }
+      }
+    </data_table.Table>
     <data_table.Footer table={@table}/>
   }
 }
