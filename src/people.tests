@@ -58,6 +58,17 @@ test "a clerk can't give a role, or change their equals or an admin" with scenar
   })
 }
 
+test "a clerk can't invite anyone, or send an invitation again" with scenarios {
+  play(() => {
+    ((kari, _), admin) = (invited("kari", :clerk), signed_in("admin"))
+    admin.send(Server.people.invite("cy", "cy@example.com", :employee))
+    name = each("kari2", "cy")
+    expect kari.send(Server.people.invite(name, "{name}@example.com", :employee)) fails e
+      and e.kind is :forbidden
+    expect admin.send(Server.people.list()).size == 3
+  })
+}
+
 test "an admin can disable another, even the first, but not themselves" with scenarios {
   play(() => {
     ((ann, ann_id), first) = (invited("ann", :admin), signed_in("admin"))
