@@ -155,8 +155,12 @@ pub State is saved_state.Stored {
     State { names, chargers, prices, claims: _ } = after
     is_clerk = roles.is_clerk(tx.role)
 
-    only_own_name = names.all_changes(before.names, (id, _, _) => id == tx.user_id)
-    tx.guard_rule("only a clerk can set someone else's name", only_own_name or is_clerk)
+    // Every account has a name, so this also stops a clerk from adding one.
+    admins_set_names = names.all_changes(before.names, (id, _, name) => {
+      id == tx.user_id or tx.role >= Role.admin.rank() or (is_clerk and name is none)
+    })
+
+    tx.guard_rule("only an admin can set someone else's name", admins_set_names)
 
     clerks_set_chargers = chargers.all_changes(before.chargers, (_, _, _) => is_clerk)
     kept_clerks_set_chargers =

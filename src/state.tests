@@ -9,16 +9,19 @@ fn is_allowed(user_id: Str, role: Role, make_edit: fn(edit State)) -> Bool {
   var before = State {}
   before.chargers.insert(anns_first, charger)
   put_price(edit before, 0, 50, "per")
+  before.names.insert("cy", "Cy")
   var after = copy before, tx = saved_state.fake_tx(user_id, Moment.epoch(), role.rank())
   make_edit(edit after)
   saved_state.run_rules(before, after, edit tx)
   tx.broken_rule is none
 }
 
-test "only a clerk can set someone else's name" {
+test "only an admin can set someone else's name, but a clerk can remove one" {
   expect is_allowed("ann", :employee, db => db.names.put("ann", "Ann"))
-  expect not is_allowed("bo", :employee, db => db.names.put("ann", "Ann"))
-  expect is_allowed("bo", :clerk, db => db.names.put("ann", "Ann"))
+  expect not is_allowed("bo", each(:employee, :clerk), db => db.names.put("ann", "Ann"))
+  expect is_allowed("bo", :admin, db => db.names.put("ann", "Ann"))
+  expect is_allowed("bo", :clerk, db => db.names.remove("cy"))
+  expect not is_allowed("bo", :employee, db => db.names.remove("cy"))
 }
 
 test "only a clerk can enter a charger" {
