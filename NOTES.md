@@ -12,8 +12,8 @@ Who may see and do what:
 - An employee sees their own chargers and their own claims. They hand in, correct and withdraw their own claims, and nobody else's.
 - An employee can't find out when a colleague was plugged in, or anything else about a colleague's claims.
 - No price that's entered, changed or removed makes any difference to what an employee is sent, even in a refusal, apart from those that their own accepted claims keep. So until a claim is accepted, they see no range, no comparison with one, and no sign of missing prices.
-- A clerk also sees and enters prices, enters chargers, sees every claim, accepts or returns claims, takes out the payroll list, and invites, disables and enables employees.
-- An admin is a clerk who also gives out roles.
+- A clerk also sees and enters prices, enters chargers, sees every claim, accepts or returns claims, takes out the payroll list, disables and enables employees, and withdraws their invitations.
+- An admin is a clerk who also gives out roles. Only an admin invites, or sends an invitation again.
 - Nobody accepts or returns their own claim.
 
 The range:

@@ -69,6 +69,20 @@ test "a clerk can't invite anyone, or send an invitation again" with scenarios {
   })
 }
 
+test "a clerk isn't offered an invitation, but still disables and enables an employee"
+    with scenarios, test_tabs {
+  play(() => {
+    _ = invited("bo")
+    tab = invited("kari", :clerk).0.open_tab("/people")
+    expect not tab.is_visible("Invite someone")
+    for (action, status) in [("Disable", "Disabled"), ("Enable", "Active")] {
+      tab.click("Change bo@example.com")
+      tab.click(action)
+      expect tab.texts(css("tbody .status")) == ["Active", status, "Active"]
+    }
+  })
+}
+
 test "an admin can disable another, even the first, but not themselves" with scenarios {
   play(() => {
     ((ann, ann_id), first) = (invited("ann", :admin), signed_in("admin"))

@@ -25,11 +25,13 @@ view PeopleScreen() at "/people" in Shell {
 
   <title>"People"</title>
   <header>
-    <hgroup><h1>"People"</h1><p>"Only those who are invited can sign in."</p></hgroup>
+    <hgroup><h1>"People"</h1><p>"Only those whom an admin has invited can sign in."</p></hgroup>
     <div class="search"><data_table.Search table={@table}/></div>
-    <button class="primary" on.click={@is_inviting = true}>
-      <Icon name={icons.user_plus}/>"Invite someone"
-    </button>
+    if @me.is_admin {
+      <button class="primary" on.click={@is_inviting = true}>
+        <Icon name={icons.user_plus}/>"Invite someone"
+      </button>
+    }
   </header>
   <data_table.Table table={@table} label="People">
     view cell(person, field) {
@@ -44,7 +46,7 @@ view PeopleScreen() at "/people" in Shell {
   </data_table.Table>
   if @table.page_count > 1 { <data_table.Footer table={@table}/> }
   if @is_inviting {
-    <InviteDialog is_admin={@me.is_admin} on.close={@is_inviting = false}/>
+    <InviteDialog on.close={@is_inviting = false}/>
   }
 }
 
@@ -77,7 +79,7 @@ view PersonMenu(person: Person, is_admin: Bool) {
   </menus.Menu>
 }
 
-view InviteDialog(is_admin: Bool, on.close) {
+view InviteDialog(on.close) {
   <dialog.Dialog aria-label="Invite someone" on.close={on.close()}>
     <h2>"Invite someone"</h2>
     <form
@@ -95,16 +97,14 @@ view InviteDialog(is_admin: Bool, on.close) {
       <label>
         "Their role"
         <select name="role">
-          for role in Role.all if is_admin or role is :employee key role {
+          for role in Role.all key role {
             <option value={role}>{role.name}</option>
           }
         </select>
       </label>
-      if is_admin {
-        <p class="muted">
-          "A clerk sees everyone's claims. An admin does too, and can demote or disable any other admin, including you."
-        </p>
-      }
+      <p class="muted">
+        "A clerk sees everyone's claims. An admin does too, and can demote or disable any other admin, including you."
+      </p>
       <footer>
         <button type="button" on.click={on.close()}>"Cancel"</button>
         <button class="primary">"Invite"</button>

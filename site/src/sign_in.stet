@@ -18,7 +18,7 @@ pub view SignInForm() {
       // This loads a new page, so that SignInAgain doesn't stay over it.
       <a href="/forgot-password" rel="external">"Forgot your password?"</a>
     </form>
-    <p class="muted">"New here? Ask a clerk to invite you."</p>
+    <p class="muted">"New here? Ask an admin to invite you."</p>
   </div>
 }
 
