@@ -66,6 +66,20 @@ test "an employee can't see everyone's chargers, or make their own faster" with 
   })
 }
 
+test "a clerk can't add, replace or remove a charger of her own" with scenarios {
+  play(() => {
+    (kari, id) = driver("kari", role: :clerk)
+    (seen, faster) = (chargers_seen(id), Charger { power: 22, area: :no1 })
+    changing = each(
+      Server.chargers.enter(id, seen, day("2027-01-01"), faster),
+      Server.chargers.enter(id, seen, day("2026-01-01"), faster),
+      Server.chargers.remove(id, seen, day("2026-01-01")),
+    )
+    expect kari.send(changing) fails e and e.kind is :forbidden
+    expect chargers_seen(id).value == seen.value
+  })
+}
+
 test "a clerk doesn't overwrite or remove a charger that another has just entered" with scenarios {
   play(() => {
     (_, id) = invited("ann")
