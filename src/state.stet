@@ -162,9 +162,10 @@ pub State is saved_state.Stored {
 
     tx.guard_rule("only an admin can set someone else's name", admins_set_names)
 
-    clerks_set_chargers = chargers.all_changes(before.chargers, (_, _, _) => is_clerk)
+    clerks_set_chargers =
+      chargers.all_changes(before.chargers, (key, _, _) => is_clerk and key.0 != tx.user_id)
     kept_clerks_set_chargers =
-      tx.keeps_rule("only a clerk can enter a charger", clerks_set_chargers)
+      tx.keeps_rule("only a clerk can enter a charger, and never their own", clerks_set_chargers)
     proved require kept_clerks_set_chargers
 
     clerks_set_prices = prices.all_changes(before.prices, (_, _, _) => is_clerk)

@@ -24,11 +24,14 @@ test "only an admin can set someone else's name, but a clerk can remove one" {
   expect not is_allowed("bo", :employee, db => db.names.remove("cy"))
 }
 
-test "only a clerk can enter a charger" {
+test "only a clerk can enter a charger, and never their own" {
   faster = Charger { ..charger, power: 22 }
   expect is_allowed("kari", :clerk, db => db.chargers.put(anns_first, faster))
-  expect not is_allowed("ann", :employee, db => db.chargers.put(anns_first, faster))
-  expect not is_allowed("ann", :employee, db => db.chargers.remove(anns_first))
+
+  (user_id, role) =
+    each(("bo", Role.employee), ("ann", :employee), ("ann", :clerk), ("ann", :admin))
+  expect not is_allowed(user_id, role, db => db.chargers.put(anns_first, faster))
+  expect not is_allowed(user_id, role, db => db.chargers.remove(anns_first))
 }
 
 fn put_price(edit db: State, hour: Int, price: Price, changed_by: Str?) {
