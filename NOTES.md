@@ -1,9 +1,10 @@
 # Notes
 
 ## Open questions
-Each says what the app does until the owner decides otherwise. This one allows real harm, so decide it before a release.
+Each says what the app does until the owner decides otherwise.
 
-- **How far is one clerk trusted?** Fully, since a small office may have few. A clerk may enter their own charger, and can raise their own night's prices until another clerk has accepted the claim as within range. They can also invite a second address of their own, and accept its claims. The app shows nobody who entered a price or a charger, or who sent an invitation. The alternatives are to show that, or to have a second person confirm each.
+- **Should what clerks did before these rules be checked?** An account that a clerk invited, and a charger that a clerk entered for themselves, stay as they are, and the app can't tell which those are. An admin should look through People and Chargers once.
+- **May someone who is invited ask for their link again?** They can, by "Forgot your password?", as anyone can for their address. The new link only goes to the address that was invited, and expires when the first does, so it doesn't count as sending an invitation again.
 
 ## Rules that must always hold
 Who may see and do what:
@@ -15,6 +16,7 @@ Who may see and do what:
 - A clerk also sees and enters prices, enters chargers, sees every claim, accepts or returns claims, takes out the payroll list, disables and enables employees, and withdraws their invitations.
 - An admin is a clerk who also gives out roles. Only an admin invites, or sends an invitation again.
 - Nobody accepts or returns their own claim.
+- Nobody enters, changes or removes their own charger, not even an admin.
 
 The range:
 

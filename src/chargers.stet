@@ -1,22 +1,30 @@
 // Each employee's chargers, which a clerk enters.
 import calls { Seen }
-import server/backend { Staff }
+import server/backend { Staff, Tx }
 import ../share/oslo { Day }
 import ../share/units { Charger, DatedCharger }
+import ./access
 import ./account
 import ./state { State, database }
 
 // Two employees can have the same name, but not the same address.
-pub data Employee { key id: Text, name: Text, email: Text, chargers: List<DatedCharger> }
+pub data Employee {
+  key id: Text,
+  name: Text,
+  email: Text,
+  chargers: List<DatedCharger>,
+  may_change: Bool,
+}
 
 // Everyone who has an account, whether or not they have a charger.
-export query list(_: Staff) -> List<Employee> {
+export query list(staff: Staff) -> List<Employee> {
   db = database.state()
   database.members().list().items.map(member => Employee {
     id: member.id,
     name: account.name_of(db, member.id),
     email: member.name,
     chargers: db.chargers_of(member.id),
+    may_change: access.clerk(staff).may_change_chargers(member.id),
   })
 }
 
@@ -25,11 +33,13 @@ export query list(_: Staff) -> List<Employee> {
 export mutation enter(
   _: Staff,
   edit db: State,
+  edit tx: Tx,
   employee_id: Text,
   seen: Seen<List<DatedCharger>>,
   first_day: Day,
   charger: Charger,
 ) {
+  access.writer(tx).check_may_change_chargers(employee_id)
   if not db.names.has(employee_id) { fail calls.not_found("That person has been removed.") }
   seen.check_unchanged(db.chargers_of(employee_id))
   db.chargers.put((employee_id, first_day), charger)
@@ -39,10 +49,12 @@ export mutation enter(
 export mutation remove(
   _: Staff,
   edit db: State,
+  edit tx: Tx,
   employee_id: Text,
   seen: Seen<List<DatedCharger>>,
   first_day: Day,
 ) {
+  access.writer(tx).check_may_change_chargers(employee_id)
   seen.check_unchanged(db.chargers_of(employee_id))
   db.chargers.remove((employee_id, first_day))
 }

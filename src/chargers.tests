@@ -80,6 +80,21 @@ test "a clerk can't add, replace or remove a charger of her own" with scenarios 
   })
 }
 
+test "an admin is refused a charger of their own too, and a clerk enters it"
+    with scenarios, test_tabs {
+  play(() => {
+    ((kari, _), admin) = (invited("kari", :clerk), signed_in("admin"))
+    (id, charger) = (admin.send(Server.account.me()).id, Charger { power: 6, area: :no1 })
+    entering = Server.chargers.enter(id, chargers_seen(id), day("2026-01-01"), charger)
+    expect admin.send(entering) fails e and e.kind is :forbidden
+    tab = admin.open_tab("/chargers")
+    expect tab.is_visible("Add kari's charger") and not tab.is_visible("Add Admin's charger")
+
+    kari.send(entering)
+    expect chargers_seen(id).value.map(it => it.charger) == [charger]
+  })
+}
+
 test "a clerk doesn't overwrite or remove a charger that another has just entered" with scenarios {
   play(() => {
     (_, id) = invited("ann")

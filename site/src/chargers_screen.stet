@@ -14,7 +14,7 @@ data Row { id: Text, name: Text, email: Text, chargers: Text }
 Row is fields.Fields
 
 fn row_of(employee: Employee) -> Row {
-  Employee { id, name, email, chargers: list } = employee
+  Employee { id, name, email, chargers: list, .. } = employee
   Row { id, name, email, chargers: list.map(it => it.label()).join("; ") }
 }
 
@@ -34,7 +34,9 @@ view ChargersScreen() at "/chargers" in Shell {
   <header>
     <hgroup>
       <h1>"Chargers"</h1>
-      <p>"An employee can claim for a day once their charger for it is here."</p>
+      <p>
+        "An employee can claim for a day once their charger for it is here. Another clerk enters your own."
+      </p>
     </hgroup>
     <div class="search"><data_table.Search table={@table}/></div>
   </header>
@@ -44,7 +46,11 @@ view ChargersScreen() at "/chargers" in Shell {
       match field {
         "name" => <a href="/chargers/{employee.id}">{employee.name}</a>
         "email" => "{employee.email}"
-        "actions" => <ChangeButton employee={employee} on.click={@open_id = employee.id}/>
+        "actions" => {
+          if employee.may_change {
+            <ChangeButton employee={employee} on.click={@open_id = employee.id}/>
+          }
+        }
         _ if employee.chargers.is_empty() => <span class="muted">"–"</span>
         else => <ChargerList chargers={employee.chargers}/>
       }
