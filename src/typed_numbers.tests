@@ -4,6 +4,7 @@ import server/scenarios
 import ./account { sign_in_by_form }
 import ./chargers { driver }
 import ./claim_lists
+import ./claims { night }
 import ./main { play }
 
 fn open_in(language: Str, name: Str, address: Str) -> BrowserTab {
@@ -38,5 +39,66 @@ test "a cost with three digits after its mark is refused beside its field, and s
     tab.type("Cost (kr)", if language == "nb-NO" { "10,52" } else { "10.52" })
     tab.click("Hand in")
     expect ann.send(Server.claim_lists.ledger(none)).rows.map(row => row.cost) == [10.52]
+  })
+}
+
+table Language | tag: Str {
+  english      | "en-US"
+  norwegian    | "nb-NO"
+  german       | "de-DE"
+  french       | "fr-FR"
+}
+
+type NumberField = cost | energy | correction | price | power
+type Whole = Int where 0 <= it <= 9
+type Thousandths = Int where 1 <= it <= 999
+
+// Fills in that field's form, sends it, and returns the tab and the field's label.
+fn send(field: NumberField, language: Language, typed: Str) -> (BrowserTab, Text) {
+  (ann, _) = driver("ann")
+  match field {
+    :cost | :energy => {
+      tab = open_in(language.tag, "ann", "/claims/new")
+      if field is :cost { hand_in(tab, "9", typed) } else { hand_in(tab, typed, "6") }
+      (tab, if field is :cost { "Cost (kr)" } else { "Energy (kWh)" })
+    }
+    :correction => {
+      id = ann.send(Server.claims.hand_in(night()))
+      tab = open_in(language.tag, "ann", "/claims/{id}/correct")
+      tab.type("Cost (kr)", typed)
+      tab.click("Hand in again")
+      (tab, "Cost (kr)")
+    }
+    :price => {
+      tab = open_in(language.tag, "admin", "/prices/no1/2027-01-01")
+      tab.type("20:00", typed)
+      tab.click("Save prices")
+      (tab, "20:00")
+    }
+    :power => {
+      tab = open_in(language.tag, "admin", "/chargers")
+      tab.click("Change ann's charger")
+      tab.type("First day", "2027-01-01")
+      tab.type("Top power (kW)", typed)
+      tab.type(css("dialog select"), "NO1 Oslo")
+      tab.click("Save")
+      (tab, "Top power (kW)")
+    }
+  }
+}
+
+test "no field saves a number that has three digits after its mark, in any language" (
+  language: Language,
+  whole: Whole,
+  thousandths: Thousandths,
+  has_comma: Bool,
+) with scenarios, test_tabs {
+  set_time_limit(5m)
+  field: NumberField = each(:cost, :energy, :correction, :price, :power)
+  typed = "{whole}{if has_comma { "," } else { "." }}{thousandths.zero_pad(3)}"
+  play(() => {
+    (tab, label) = send(field, language, typed)
+    expect tab.count(css(".field-error")) == 1 and tab.attribute(label, "aria-invalid") == "true"
+    expect tab.value(label) == typed
   })
 }
