@@ -50,6 +50,7 @@ Claims:
 - Pasted prices have to be whole days, and never replace a different price. One with three digits after its point or comma is refused, since it may be in thousands. If any of it is refused, none is saved.
 - The lowest cost is rounded down to whole øre and the highest up. Both ends are within the range.
 - A session lasts up to 31 days and has up to 10 000 kWh. A claim is for 0 to 100 000 kr, even if negative prices put its range below zero.
+- A typed cost, energy or price with three digits after a comma or point is refused beside its field, in any language. That includes 1,234.50.
 - In a new claim, the last date follows the first by a day, until the employee chooses it themselves.
 - A claim can be handed in before its prices are entered.
 - A waiting or returned claim can be withdrawn, or corrected up to 20 times. A returned claim keeps its minutes, and a withdrawn one frees them.

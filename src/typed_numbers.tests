@@ -42,6 +42,24 @@ test "a cost with three digits after its mark is refused beside its field, and s
   })
 }
 
+test "such a cost is still refused after a reload, and a large one needs no mark"
+    with scenarios, test_tabs {
+  play(() => {
+    (ann, _) = driver("ann")
+    tab = open_in("en-US", "ann", "/claims/new")
+    hand_in(tab, "9", "10,523")
+    tab.reload()
+    tab.click("Hand in")
+    expect tab.texts(css(".field-error")) == ["Write at most two digits after a comma or point."]
+
+    tab.type("Cost (kr)", "10523")
+    tab.click("Hand in")
+    tab.visit("/claims/{ann.send(Server.claim_lists.ledger(none)).rows[0].id}/correct")
+    tab.click("Hand in again")
+    expect tab.is_visible("ann claims 10 523.00 kr")
+  })
+}
+
 table Language | tag: Str {
   english      | "en-US"
   norwegian    | "nb-NO"

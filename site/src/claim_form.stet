@@ -8,6 +8,7 @@ import ../../src/claims
 import ../../src/entry { Entry }
 import ./appraisal_views { NightChart, RangeSummary }
 import ./layout { Field }
+import ./thousands
 
 pub view EntryFields(edit draft: Draft<Entry>, remark_label: Str, on.change_last_day) {
   <WallTimeFields label="Plugged in" wall={edit @draft.plugged_in} on.change_day={}/>
@@ -17,8 +18,8 @@ pub view EntryFields(edit draft: Draft<Entry>, remark_label: Str, on.change_last
     on.change_day={on.change_last_day()}
   />
   <div class="pair">
-    <Field label="Energy (kWh)" inputmode="decimal" value={edit @draft.energy} required/>
-    <Field label="Cost (kr)" inputmode="decimal" value={edit @draft.cost} required/>
+    <Field label="Energy (kWh)" inputmode="decimal" value={edit @draft.energy} form-problem={thousands.problem(@draft.energy.text())} required/>
+    <Field label="Cost (kr)" inputmode="decimal" value={edit @draft.cost} form-problem={thousands.problem(@draft.cost.text())} required/>
   </div>
   <label>{remark_label} <textarea name="remark"></textarea></label>
 }
@@ -48,13 +49,14 @@ pub view EntryPreview(id: Text, draft: Draft<Entry>) {
   <div class="card stack preview">
     if draft.plugged_in.value() is some(plugged_in)
         and draft.unplugged.value() is some(unplugged)
-        and draft.energy.value() is some(energy) {
+        and draft.energy.value() is some(energy)
+        and thousands.problem(draft.energy.text()) is none {
       <Answer
         id={id}
         plugged_in={plugged_in}
         unplugged={unplugged}
         energy={energy}
-        cost={draft.cost.value()}
+        cost={if thousands.problem(draft.cost.text()) is none { draft.cost.value() } else { none }}
       />
     } else {
       <div class="empty">

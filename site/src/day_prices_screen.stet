@@ -7,6 +7,7 @@ import ../../src/prices { HourPrice }
 import ./layout { BackLink, Field, Shell }
 import ./paste_dialog { PasteButton }
 import ./price_bars { Bar, HourAxis, PriceBars, scale_for }
+import ./thousands
 
 view DayPricesScreen(area: Area, day: Day) at "/prices/{area}/{day}" in Shell {
   live hours = await Server.prices.on_day(area, day)
@@ -48,7 +49,7 @@ view DayForm(area: Area, day: Day, hours: List<HourPrice>) {
   >
     <div class="hour-grid">
       for i, it in hours {
-        <Field label={oslo.clock_text(it.hour * 60)} value={edit @draft[i].price}/>
+        <Field label={oslo.clock_text(it.hour * 60)} value={edit @draft[i].price} form-problem={thousands.problem(@draft[i].price.text())}/>
       }
     </div>
     <footer>
