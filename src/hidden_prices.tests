@@ -70,7 +70,7 @@ test "an employee's form checks the energy and the times, and looks the same wit
     expect tab.texts(css(".preview")) == ["At most 18.00 kWh fits in 3 h at 6 kW."]
     tab.type("Energy (kWh)", "9")
     expect tab.texts(css(".preview"))
-      == ["The energy fits, and you haven't claimed for these times before."]
+      == ["The energy fits, and the times overlap no other claim of yours."]
     tab.click("Hand in")
 
     tab.click("Tue 1 Dec 2026")

@@ -76,7 +76,7 @@ view Answer(id: Text, plugged_in: WallTime, unplugged: WallTime, energy: Energy,
       none => <div class="skeleton"></div>
       some(:refused(reason)) => <p class="alert danger" role="status">{reason}</p>
       some(:fits) => <p class="alert success" role="status">
-        "The energy fits, and you haven't claimed for these times before."
+        "The energy fits, and the times overlap no other claim of yours."
       </p>
       some(:possible(found)) => {
         if found.range is some(range) {
