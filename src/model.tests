@@ -3,7 +3,7 @@
 import calls { Edit, Seen }
 import server/scenarios { TestClient, kill, start }
 import ../share/stage { Stage }
-import ../share/units { Charger, Cost, Kroner }
+import ../share/units { Charger, Cost, Kroner, Power }
 import ./chargers { driver, set_charger }
 import ./claim_lists
 import ./claim_page
@@ -13,6 +13,7 @@ import ./main { play }
 import ./payroll
 import ./people { invited }
 import ./review { row_seen_by }
+import ./account
 
 table Person | is_clerk: Bool {
   ann        | false
@@ -34,6 +35,26 @@ table Amount | cost: Cost {
   high       | 0.90
 }
 
+// Of the evenings, only `night` begins on the second of these days.
+table FirstDay | date: Str {
+  eve          | "2026-01-01"
+  morning      | "2027-02-28"
+}
+
+// Both chargers can give 1 kWh in an hour, so they give the same range.
+table Plug | power: Power? {
+  strong   | 6
+  weak     | 1
+  gone     | none
+}
+
+// Everyone begins with a strong charger from `eve`.
+data Plugs { eve: Plug = :strong, morning: Plug = :gone }
+
+fn Plugs.during(self, evening: Evening) -> Plug {
+  if evening is :night and @morning is not :gone { @morning } else { @eve }
+}
+
 // A number picks one of the claims so far.
 type Action =
   | hand_in(Person, Evening, Amount)
@@ -41,6 +62,7 @@ type Action =
   | withdraw(Caller, u8)
   | accept(Caller, u8)
   | send_back(Caller, u8)
+  | set_plug(Person, FirstDay, Plug)
   | crash
 
 // Most calls would be refused if anyone at all made them.
@@ -52,10 +74,15 @@ data ModelClaim {
   owner: Person,
   evening: Evening,
   cost: Cost,
+  plug: Plug,
   history: List<(Text, Stage)>,
 }
 
 fn ModelClaim.stage(self) -> Stage { @history[@history.size - 1].1 }
+
+fn ModelClaim.is_marked(self, plugs: [Plugs]) -> Bool {
+  @stage() is :waiting | :returned and plugs[Int(@owner)].during(@evening) != @plug
+}
 
 fn ModelClaim.highest_shown_to(self, person: Person) -> Kroner? {
   if person.is_clerk or @stage() is :accepted { @evening.highest } else { none }
@@ -80,33 +107,48 @@ test "the server agrees with a plain list of claims" (actions: Actions) with sce
     set_charger(kari_id, Charger { power: 6, area: :no1 })
     price_the_night(kari)
     clients = [driver("ann").0, driver("bo").0, kari]
-    var model = List<ModelClaim>()
+    var model = List<ModelClaim>(), plugs = List.filled(3, Plugs {})
     for action in [Action.hand_in(:ann, :long, :high), :hand_in(:kari, :late, :low)] + actions {
-      take_step(clients, edit model, action)
-      compare(clients, model)
+      take_step(clients, edit model, edit plugs, action)
+      compare(clients, model, plugs)
     }
   })
 }
 
-fn take_step(clients: [TestClient], edit model: List<ModelClaim>, action: Action) {
+fn take_step(
+  clients: [TestClient],
+  edit model: List<ModelClaim>,
+  edit plugs: List<Plugs>,
+  action: Action,
+) {
   match action {
     :hand_in(owner, evening, amount) => {
       reply = clients[Int(owner)].post_call(Server.claims.hand_in(typed(evening, amount.cost)))
-      expect reply.status() == if is_taken(model, owner, evening, "") { 400 } else { 200 }
+      plug = plugs[Int(owner)].during(evening)
+      expect reply.status()
+        == if plug is :gone or is_taken(model, owner, evening, "") { 400 } else { 200 }
       if reply.status() != 200 { return }
       history: List<(Text, Stage)> = [(owner.name, :waiting)]
-      model.push(ModelClaim { id: reply.text_at(""), owner, evening, cost: amount.cost, history })
+      model.push(ModelClaim {
+        id: reply.text_at(""),
+        owner,
+        evening,
+        cost: amount.cost,
+        plug,
+        history,
+      })
     }
     :correct(caller, n, evening, amount) => {
       was = copy model[Int(n) % model.size]
       person = if caller is :someone(it) { it } else { was.owner }
       change = Edit.of(typed(was.evening, was.cost), typed(evening, amount.cost))
       status = clients[Int(person)].post_call(Server.claims.correct(was.id, change)).status()
-      is_refused = is_taken(model, person, evening, was.id)
+      plug = plugs[Int(person)].during(evening)
+      is_refused = plug is :gone or is_taken(model, person, evening, was.id)
       expect status == (refusal_to_change(was, person) else if is_refused { 400 } else { 200 })
       if status != 200 { return }
       edit changed = model[Int(n) % model.size]
-      (changed.evening, changed.cost) = (evening, amount.cost)
+      (changed.evening, changed.cost, changed.plug) = (evening, amount.cost, plug)
       changed.history.push((person.name, :waiting))
     }
     :withdraw(caller, n) => {
@@ -117,8 +159,19 @@ fn take_step(clients: [TestClient], edit model: List<ModelClaim>, action: Action
       expect status == (refusal_to_change(picked, person) else 200)
       if status == 200 { picked.history.push((person.name, :withdrawn)) }
     }
-    :accept(caller, n) => decide_on(clients, edit model[Int(n) % model.size], caller, :accepted)
-    :send_back(caller, n) => decide_on(clients, edit model[Int(n) % model.size], caller, :returned)
+    :accept(caller, n) =>
+      decide_on(clients, edit model[Int(n) % model.size], plugs, caller, :accepted)
+    :send_back(caller, n) =>
+      decide_on(clients, edit model[Int(n) % model.size], plugs, caller, :returned)
+    :set_plug(person, first_day, plug) => {
+      charger = plug.power.map(power => Charger { power, area: :no1 })
+      set_charger(clients[Int(person)].send(Server.account.me()).id, charger, from: first_day.date)
+      if first_day is :eve {
+        plugs[Int(person)].eve = plug
+      } else {
+        plugs[Int(person)].morning = plug
+      }
+    }
     :crash => {
       kill()
       start([])
@@ -135,7 +188,13 @@ fn refusal_to_change(picked: ModelClaim, person: Person) -> Int? {
 }
 
 // A return has a reason, and an acceptance has none.
-fn decide_on(clients: [TestClient], edit picked: ModelClaim, caller: Caller, stage: Stage) {
+fn decide_on(
+  clients: [TestClient],
+  edit picked: ModelClaim,
+  plugs: [Plugs],
+  caller: Caller,
+  stage: Stage,
+) {
   person = if caller is :someone(it) { it } else { Person.kari }
   seen = Seen.of(row_seen_by(clients[Int(Person.kari)], picked.id))
   deciding = if stage is :accepted {
@@ -146,12 +205,13 @@ fn decide_on(clients: [TestClient], edit picked: ModelClaim, caller: Caller, sta
 
   status = clients[Int(person)].post_call(deciding).status()
   may_decide = person.is_clerk and person != picked.owner and picked.stage() is :waiting
-  lacks_reason = stage is :accepted and picked.cost > picked.evening.highest
+  lacks_reason =
+    stage is :accepted and (picked.cost > picked.evening.highest or picked.is_marked(plugs))
   expect status == if not may_decide { 403 } else if lacks_reason { 400 } else { 200 }
   if status == 200 { picked.history.push((person.name, stage)) }
 }
 
-fn compare(clients: [TestClient], model: [ModelClaim]) {
+fn compare(clients: [TestClient], model: [ModelClaim], plugs: [Plugs]) {
   kari = clients[Int(Person.kari)]
   for_kari = model.filter(it => it.stage() is :waiting and it.owner != :kari).map(it => it.id)
   expect kari.send(Server.review.queue()).rows.map(row => row.id) == for_kari
@@ -172,6 +232,10 @@ fn compare(clients: [TestClient], model: [ModelClaim]) {
     for expected in own {
       page = client.send(Server.claim_page.open(expected.id))
       expect page.entry == typed(expected.evening, expected.cost)
+      expect page.row.has_old_charger == expected.is_marked(plugs)
+
+      // Kari entered all the prices.
+      expect page.has_own_prices == (person is :kari and expected.stage() is :waiting)
       expect page.history.map(step => (step.by_name, step.stage)) == expected.history
     }
   }

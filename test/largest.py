@@ -1,4 +1,4 @@
-"""Pastes a year of prices, and hands in the longest sessions and a claim for every night.
+"""Enters a year of prices and chargers, and hands in the longest session and one for every night.
 
 Each range is compared with one that's worked out here in exact fractions, by Python's own clocks.
 Another employee then hands in all the claims that the server will take.
@@ -12,7 +12,6 @@ from built_server import PASSWORD, Client, running, wait_for
 
 OSLO = ZoneInfo("Europe/Oslo")
 DAYS = [date(2025, 1, 1) + timedelta(n) for n in range(365)]
-POWER = Fraction("7.4")
 
 
 def minute(day, clock="00:00"):
@@ -24,18 +23,19 @@ def hours_of(day):
 
 
 random.seed(1)
+POWERS = {day: Fraction(random.randint(600, 4300), 100) for day in DAYS}
 PRICES = {hour: Fraction(random.randint(-2000, 60000), 100) for day in DAYS for hour in hours_of(day)}
 
 
-def ore_for(minute_prices, energy):
+def ore_for(minute_prices, energy, power):
     """Charges at full power through the minutes in the order given."""
-    whole, part = divmod(energy * 60 / POWER, 1)
-    return (sum(minute_prices[:whole]) + part * minute_prices[whole]) * POWER / 60
+    whole, part = divmod(energy * 60 / power, 1)
+    return (sum(minute_prices[:whole]) + part * minute_prices[whole]) * power / 60
 
 
-def expected_range(start, end, energy):
+def expected_range(start, end, energy, power):
     by_price = sorted(PRICES[m // 60] for m in range(start, end))
-    lowest, highest = ore_for(by_price, energy), ore_for(by_price[::-1], energy)
+    lowest, highest = ore_for(by_price, energy, power), ore_for(by_price[::-1], energy, power)
     return {"lowest": Fraction(math.floor(lowest), 100), "highest": Fraction(math.ceil(highest), 100)}
 
 
@@ -45,14 +45,17 @@ def add_employee(clerk, log_path, name):
     code = wait_for(log_path, rf"(?s){email}.*?/reset#([\w.-]+)")[1]
     employee.call("reset/set_password", code=code, password=PASSWORD)
     employee.sign_in(name)
-    own_id, charger = employee.call("account/me")["id"], {"power": POWER, "area": "no1"}
-    clerk.call("chargers/enter", employee_id=own_id, seen=[], first_day=str(DAYS[0]), charger=charger)
+    own_id, seen = employee.call("account/me")["id"], []
+    for day in DAYS:
+        dated = {"first_day": str(day), "charger": {"power": POWERS[day], "area": "no1"}}
+        clerk.call("chargers/enter", employee_id=own_id, seen=seen, **dated)
+        seen.append(dated)
     return employee
 
 
 def hand_in(employee, first, last, energy):
     """Claims the lowest possible cost, and returns the claim's id and the range it should have."""
-    bounds = expected_range(minute(first, "17:41"), minute(last, "07:13"), energy)
+    bounds = expected_range(minute(first, "17:41"), minute(last, "07:13"), energy, POWERS[first])
     typed = {
         "plugged_in": {"day": str(first), "time": "17:41"},
         "unplugged": {"day": str(last), "time": "07:13"},
