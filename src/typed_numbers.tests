@@ -106,13 +106,13 @@ fn send(field: NumberField, language: Language, typed: Str) -> (BrowserTab, Text
 }
 
 test "no field saves a number that has three digits after its mark, in any language" (
+  field: NumberField,
   language: Language,
   whole: Whole,
   thousandths: Thousandths,
   has_comma: Bool,
 ) with scenarios, test_tabs {
   set_time_limit(5m)
-  field: NumberField = each(:cost, :energy, :correction, :price, :power)
   typed = "{whole}{if has_comma { "," } else { "." }}{thousandths.zero_pad(3)}"
   play(() => {
     (tab, label) = send(field, language, typed)
