@@ -18,8 +18,20 @@ pub view EntryFields(edit draft: Draft<Entry>, remark_label: Str, on.change_last
     on.change_day={on.change_last_day()}
   />
   <div class="pair">
-    <Field label="Energy (kWh)" inputmode="decimal" value={edit @draft.energy} form-problem={thousands.problem(@draft.energy.text())} required/>
-    <Field label="Cost (kr)" inputmode="decimal" value={edit @draft.cost} form-problem={thousands.problem(@draft.cost.text())} required/>
+    <Field
+      label="Energy (kWh)"
+      inputmode="decimal"
+      value={edit @draft.energy}
+      form-problem={thousands.problem(@draft.energy.text())}
+      required
+    />
+    <Field
+      label="Cost (kr)"
+      inputmode="decimal"
+      value={edit @draft.cost}
+      form-problem={thousands.problem(@draft.cost.text())}
+      required
+    />
   </div>
   <label>{remark_label} <textarea name="remark"></textarea></label>
 }

@@ -49,7 +49,11 @@ view DayForm(area: Area, day: Day, hours: List<HourPrice>) {
   >
     <div class="hour-grid">
       for i, it in hours {
-        <Field label={oslo.clock_text(it.hour * 60)} value={edit @draft[i].price} form-problem={thousands.problem(@draft[i].price.text())}/>
+        <Field
+          label={oslo.clock_text(it.hour * 60)}
+          value={edit @draft[i].price}
+          form-problem={thousands.problem(@draft[i].price.text())}
+        />
       }
     </div>
     <footer>
