@@ -1,28 +1,26 @@
 # Notes
 
 ## Open questions
-Each says what the app does until the owner decides otherwise.
-
-- **Should what clerks did before these rules be checked?** An account that a clerk invited, and a charger that a clerk entered for themselves, stay as they are, and the app can't tell which those are. An admin should look through People and Chargers once.
-- **May someone who is invited ask for their link again?** They can, by "Forgot your password?", as anyone can for their address. The new link only goes to the address that was invited, and expires when the first does, so it doesn't count as sending an invitation again.
+There are none.
 
 ## Rules that must always hold
 Who may see and do what:
 
 - A visitor can only sign in. Nobody joins without an invitation.
-- An employee sees their own chargers and their own claims. They hand in, correct and withdraw their own claims, and nobody else's.
+- An employee sees their own chargers, tariffs and claims. They hand in, correct and withdraw their own claims, and nobody else's.
 - An employee can't find out when a colleague was plugged in, or anything else about a colleague's claims.
-- No price that's entered, changed or removed makes any difference to what an employee is sent, even in a refusal, apart from those that their own accepted claims keep. So until a claim is accepted, they see no range, no comparison with one, and no sign of missing prices.
-- A clerk also sees and enters prices, enters chargers, sees every claim, accepts or returns claims, takes out the payroll list, disables and enables employees, and withdraws their invitations.
+- A colleague's tariff makes no difference to what an employee is sent.
+- No price that's entered, changed or removed makes any difference to what an employee is sent, even in a refusal, apart from those that their own accepted claims keep. So until a claim is accepted, they see no hour's price, no range, no comparison with one, and no sign of missing prices.
+- A clerk also sees and enters prices, sees and enters chargers and tariffs, sees every claim, accepts or returns claims, takes out the payroll list, disables and enables employees, and withdraws their invitations.
 - An admin is a clerk who also gives out roles. Only an admin invites, or sends an invitation again.
 - Nobody accepts or returns their own claim.
-- Nobody enters, changes or removes their own charger, not even an admin.
+- Nobody enters, changes or removes their own charger or tariff, not even an admin.
 
 The range:
 
-- The lowest cost comes from filling the cheapest plugged-in hours first, and the highest from filling the dearest first.
+- The lowest cost comes from filling the cheapest plugged-in hours first, and the highest from filling the dearest first, by home price.
 - No hour is filled beyond the charger's power, and part of an hour counts in proportion.
-- No way of charging that energy in that session could cost less than the lowest, or more than the highest.
+- No way of charging that energy in that session could cost less than the lowest, or more than the highest, with each hour at the home price that its own employee's tariff for that day gives.
 
 Claims:
 
@@ -31,34 +29,46 @@ Claims:
 - Nobody claims for the same minute twice, or for a session that hasn't ended.
 - No claim is accepted with more energy than fits the charger that's then entered for its day, or if there's none.
 - A claim that's marked "Own prices" is never accepted with others at once.
-- A claim isn't accepted until each of its hours has a price.
+- A claim isn't accepted until each of its hours has a home price.
 - A clerk decides on the figures that they saw. If the claim, its range or the charger for its day has changed since, they're told, and nothing is decided.
 - A clerk can't alter what an employee claimed.
-- An accepted claim never changes, even if a price or a charger does.
+- An accepted claim never changes, even if a price, a charger or a tariff does. It keeps each hour's home price and its parts.
 - No claim is ever erased, and nor is its history. Each change adds one step to that, which truly says who made it, when, and what the claim then was.
 - Each accepted claim is on exactly one month's payroll list.
 
 ## Other rules
+- An account that a clerk invited, and a charger that a clerk entered for themselves, from when that was allowed, stay as they are. The app can't tell which those are.
+- Someone who is invited can ask for their link again by "Forgot your password?". It only goes to the address that was invited, and expires when the first does, so it doesn't count as sending an invitation again.
 - All times are Norway's, to the minute. A time that the clocks skipped is refused, and for one that they showed twice, the employee says which they mean.
 - A charger has 1 to 43 kW, and is in one of the price areas NO1 to NO5. Each area has its own prices.
 - A clerk enters each charger with its first day, from 2000 to 2099. It applies from that midnight until the employee's next one begins. Entering the same first day again replaces it, and a clerk can remove one. Clerks and that employee see the whole list.
 - A charger that was saved before they had dates applies from 1 January 2000.
 - A claim keeps the charger that it was handed in with. An open claim is marked "Charger changed" just when the power or area for its own day is now different, or gone, and takes that day's charger when it's handed in again.
 - Prices are in øre per kWh with two decimals, from -1 000 to 10 000. A corrected price changes the range of every claim that hasn't been accepted.
-- A price is whatever the employer repays. The app adds no grid rent or VAT, and takes off no state support.
+- A clerk enters, replaces and removes an employee's tariffs by first day, as with chargers, but in a separate list. A new tariff's form starts from the one with the latest first day, even if that hasn't begun, and leaves the first day blank.
+- A tariff has either a fixed price, or the market price with a markup and state support. It also has grid rent and VAT. Its amounts are in øre per kWh without VAT, from 0 to 1 000 with two decimals. The share of support and VAT are whole percentages, from 0 to 100.
+- The market price is the entered one for the claim's area, which should be without VAT. Support is a share of whatever that alone is above a threshold.
+- Grid rent has a day rate from one whole hour of Norway's clocks until a later one, from 00 to 24, either every day or Monday to Friday. Any other hour has the night rate.
+- An hour's home price is the fixed price, or the market price plus markup less support. That hour's grid rent is added, and then VAT on the whole. It's rounded once, to a hundredth of an øre, with halves away from zero. It may be negative, or beyond the limits for entered prices.
+- Each hour goes by the tariff for its own day in Norway, so a session can meet several. An hour with no tariff costs its entered price, and has no parts.
+- An hour on a fixed price doesn't use the entered price. It's never missing one, and never brings the "Own prices" mark.
+- A changed tariff works as a corrected price does, and doesn't bring "Charger changed".
+- A claim's chart shows home prices, and "Hour by hour" also shows their parts, in øre. Support and VAT are each rounded for showing, so the parts can add up to a hundredth of an øre more or less than the home price.
+- Payroll repays the cost that was claimed, whatever the tariff.
 - The app keeps who last changed each hour's price. Saving or pasting the same price again isn't a change. A price that was saved before that was kept is nobody's, and so is an hour whose price has been removed.
 - Pasted prices have to be whole days, and never replace a different price. One with three digits after its point or comma is refused, since it may be in thousands. If any of it is refused, none is saved.
 - The lowest cost is rounded down to whole øre and the highest up. Both ends are within the range.
 - A session lasts up to 31 days and has up to 10 000 kWh. A claim is for 0 to 100 000 kr, even if negative prices put its range below zero.
-- A typed cost, energy or price with three digits after a comma or point is refused beside its field, in any language. That includes 1,234.50.
+- A typed cost, energy, price or number in a tariff with three digits after a comma or point is refused beside its field, in any language. That includes 1,234.50.
 - In a new claim, the last date follows the first by a day, until the employee chooses it themselves.
+- On a narrow screen, the claim form's check comes before its Hand in button.
 - A claim can be handed in before its prices are entered.
 - A waiting or returned claim can be withdrawn, or corrected up to 20 times. A returned claim keeps its minutes, and a withdrawn one frees them.
 - An employee can hand in up to 2 000 claims in a calendar year, counting those that they withdraw.
 - Returning a claim needs a reason, and so does accepting one that's above its range or marked "Charger changed". One that's below its range is only pointed out.
 - A corrected price that leaves the range alone doesn't stop a decision on one claim, even if it brings the "Own prices" mark. The acceptance keeps the corrected price.
 - An acceptance can't be undone, so a mistake has to be settled outside the app.
-- A waiting claim is marked "Own prices", in the queue and on its page, if its own employee last changed the price of any of its hours. Only clerks and admins see that.
+- A waiting claim is marked "Own prices", in the queue and on its page, if its own employee last changed the entered price of any of its hours that uses one. Only clerks and admins see that.
 - A clerk can accept, at once, the claims on the current page that are within range and have neither mark. If one of them can't be accepted, none is.
 - Payroll goes by the month in which a claim was accepted, and a month's list is final three hours after that month ends, by the server's clock. Nobody closes a month. The list's file has semicolons and decimal commas.
 - Someone who is disabled can't sign in. Their claims stay, and can still be accepted and repaid.
