@@ -25,13 +25,12 @@ pub fn Viewer.may_see(self, employee_id: Str) -> Bool { @is_clerk or employee_id
 // their accepted claims keep. A range, and how a cost compares with it, would tell as much.
 pub fn Viewer.may_see_prices(self, stage: Stage) -> Bool { @is_clerk or stage is :accepted }
 
-pub fn Viewer.may_change_chargers(self, employee_id: Str) -> Bool {
-  @is_clerk and employee_id != @id
-}
+// That's the employee's chargers and tariffs.
+pub fn Viewer.may_change_home(self, employee_id: Str) -> Bool { @is_clerk and employee_id != @id }
 
-pub fn Viewer.check_may_change_chargers(self, employee_id: Str) {
-  if not @may_change_chargers(employee_id) {
-    fail calls.forbidden("Another clerk has to enter or change your own charger.")
+pub fn Viewer.check_may_change_home(self, employee_id: Str, what: Str) {
+  if not @may_change_home(employee_id) {
+    fail calls.forbidden("Another clerk has to enter or change your own {what}.")
   }
 }
 

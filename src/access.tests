@@ -3,16 +3,19 @@ import server/access_test { Customer }
 import server/scenarios { TestClient, anonymous, served_routes }
 import server/two_worlds
 import ../share/oslo { day }
+import ../share/tariff { DatedTariff }
 import ../share/units { Charger, DatedCharger }
 import ./account { signed_in }
 import ./chargers { driver }
 import ./claim_lists { ClaimRow }
 import ./claim_page
 import ./claims { entry_for, night }
+import ./home_price { fixed_tariff, market_tariff }
 import ./main { play }
 import ./people { invited }
 import ./prices { HourPrice }
 import ./review { row_seen_by }
+import ./tariffs
 
 // This fails if an employee can see or change what's another's, or use what's only for clerks. It
 // finds each export by itself.
@@ -35,6 +38,11 @@ test "a visitor can only sign in, or set a password by a mailed link" with scena
   })
 }
 
+// two_worlds tries each number that a secret's owner is sent in each input of a write. A clerk is
+// sent a month's hours, and trying those in a tariff is more than stet can record. So in those
+// scenes, only `pry` sends that call.
+const too_many_inputs: [Str] = ["POST /_calls/tariffs/enter"]
+
 // This plays a scene twice, changing only a secret, and fails if any route then sends an outsider
 // something different.
 test "only clerks can tell what an employee's email address is" with scenarios {
@@ -50,7 +58,7 @@ test "only clerks can tell what an employee's email address is" with scenarios {
 
     ann_id = admin.send(Server.people.list()).first_where(it => it.name == "Ann")?.id
     pry([bo, anonymous()], ann_id else panic("she was invited"), "")
-  })
+  }, except: too_many_inputs)
 }
 
 // src/privacy.stet proves these of the exports. The tests also cover what's around them, such as
@@ -134,6 +142,22 @@ test "an employee can't tell whether a night has prices, even by claiming for it
 
     id = bo.send(Server.claims.hand_in(night()))
     pry([bo, anonymous()], bo_id, id)
+  }, except: too_many_inputs)
+}
+
+test "an employee can't tell what tariff a colleague has" with scenarios {
+  set_time_limit(10m)
+  two_worlds.run(play, worlds => {
+    (admin, (ann, ann_id), (bo, _)) = (signed_in("admin"), driver("ann"), driver("bo"))
+    (seen, date) = (Seen<List<DatedTariff>>.of([]), day("2026-01-01"))
+    _ = worlds.secretly_either(
+      owner: ann,
+      outsiders: [bo, anonymous()],
+      () => admin.post_call(Server.tariffs.enter(ann_id, seen, date, market_tariff())),
+      () => admin.post_call(Server.tariffs.enter(ann_id, seen, date, fixed_tariff)),
+    )
+
+    pry([bo, anonymous()], ann_id, bo.send(Server.claims.hand_in(night())))
   })
 }
 
@@ -149,6 +173,7 @@ fn paste_prices() {
 fn pry(outsiders: [TestClient], ann_id: Str, id: Str) {
   (typed, date) = (night(), day("2027-02-27"))
   (no_chargers, charger) = (Seen<List<DatedCharger>>.of([]), Charger { power: 6, area: :no1 })
+  no_tariffs = Seen<List<DatedTariff>>.of([])
   for outsider in outsiders {
     _ = outsider.post_call(Server.claim_page.open(id))
     _ = outsider.post_call(Server.claim_lists.ledger(ann_id))
@@ -168,6 +193,8 @@ fn pry(outsiders: [TestClient], ann_id: Str, id: Str) {
     _ = outsider.post_call(Server.prices.paste(:no1, "2027-02-27{" 10".repeat(24)}"))
     _ = outsider.post_call(Server.chargers.enter(ann_id, no_chargers, date, charger))
     _ = outsider.post_call(Server.chargers.remove(ann_id, no_chargers, date))
+    _ = outsider.post_call(Server.tariffs.enter(ann_id, no_tariffs, date, fixed_tariff))
+    _ = outsider.post_call(Server.tariffs.remove(ann_id, no_tariffs, date))
   }
 }
 
@@ -189,7 +216,7 @@ fn set_up_users(name: Str) -> Customer {
     staff: [copy admin, copy clerk],  // They may see every user's data.
     staff_only: [
       "/_calls/people/*", "/_calls/chargers/*", "/_calls/prices/*", "/_calls/review/*",
-      "/_calls/payroll/*",
+      "/_calls/payroll/*", "/_calls/tariffs/*",
     ],
     refused: [(signed_out, "/_calls/account/me"), (clerk, only_for_admins)],
     leavers: [(leaver, admin.new_call(Server.people.set_disabled(leaver_id, true)))],

@@ -24,7 +24,7 @@ export query list(staff: Staff) -> List<Employee> {
     name: account.name_of(db, member.id),
     email: member.name,
     chargers: db.chargers_of(member.id),
-    may_change: access.clerk(staff).may_change_chargers(member.id),
+    may_change: access.clerk(staff).may_change_home(member.id),
   })
 }
 
@@ -39,7 +39,7 @@ export mutation enter(
   first_day: Day,
   charger: Charger,
 ) {
-  access.writer(tx).check_may_change_chargers(employee_id)
+  access.writer(tx).check_may_change_home(employee_id, "charger")
   if not db.names.has(employee_id) { fail calls.not_found("That person has been removed.") }
   seen.check_unchanged(db.chargers_of(employee_id))
   db.chargers.put((employee_id, first_day), charger)
@@ -54,7 +54,7 @@ export mutation remove(
   seen: Seen<List<DatedCharger>>,
   first_day: Day,
 ) {
-  access.writer(tx).check_may_change_chargers(employee_id)
+  access.writer(tx).check_may_change_home(employee_id, "charger")
   seen.check_unchanged(db.chargers_of(employee_id))
   db.chargers.remove((employee_id, first_day))
 }

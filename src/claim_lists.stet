@@ -6,6 +6,7 @@ import server/backend { Now, User }
 import ../share/oslo
 import ../share/range { Range, Standing, standing_of }
 import ../share/stage { Stage }
+import ../share/tariff { DatedTariff }
 import ../share/units { Charger, DatedCharger, Kroner, Kwh }
 import ./access { Found, Viewer }
 import ./account
@@ -92,7 +93,13 @@ pub fn has_own_prices(db: State, viewer: Viewer, found: Found) -> Bool {
   span.hours().any(hour => db.prices.get((charger.area.name, hour))?.changed_by == found.owner_id)
 }
 
-pub data Ledger { name: Text, chargers: List<DatedCharger>, today: Date, rows: List<ClaimRow> }
+pub data Ledger {
+  name: Text,
+  chargers: List<DatedCharger>,
+  tariffs: List<DatedTariff>,
+  today: Date,
+  rows: List<ClaimRow>,
+}
 
 // One employee's claims. With no id, they're the user's own.
 export query ledger(user: User, db: State, now: Now, employee_id: Text?) -> Ledger {
@@ -102,6 +109,7 @@ export query ledger(user: User, db: State, now: Now, employee_id: Text?) -> Ledg
   Ledger {
     name: account.name_of(db, id),
     chargers: db.chargers_of(id),
+    tariffs: db.tariffs_of(id),
     today: oslo.date_of(now),
     rows: viewer.claims_of(db, id).map(found => row_of(db, viewer, found)),
   }

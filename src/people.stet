@@ -76,8 +76,9 @@ Invitation is backend.Change {
 export mutation withdraw(staff: Staff, edit db: State, edit tx: Tx, id: Text) {
   members.withdraw_invitation(edit tx, id, members.as_staff(staff), database)
   db.names.remove(id)
-  access.writer(tx).check_may_change_chargers(id)
+  access.writer(tx).check_may_change_home(id, "charger or tariff")
   _ = db.chargers.remove_range(:under(id))
+  _ = db.tariffs.remove_range(:under(id))
 }
 
 export mutation set_role(staff: Staff, edit _db: State, edit tx: Tx, id: Text, role: Role) {

@@ -13,6 +13,7 @@ import ./prices
 import ./reset
 import ./review
 import ./state { database }
+import ./tariffs
 
 pub fn config() -> http.Config {
   http.Config {
@@ -32,6 +33,7 @@ pub fn add(edit router: backend.Router) {
   prices.add_routes(edit router)
   reset.add_routes(edit router)
   review.add_routes(edit router)
+  tariffs.add_routes(edit router)
   backend.add_sign_out(edit router, database)
   router.background(() => account_mail.send_links(database))
 }

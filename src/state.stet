@@ -5,6 +5,7 @@ import server/members
 import server/private_rows { Private }
 import server/saved_state
 import server/store
+import ../share/tariff { DatedTariff, Tariff }
 import ../share/units { Area, Charger, DatedCharger, Price }
 import ./access
 import ./claim_rules { all_changes, no_minute_is_claimed_twice }
@@ -70,6 +71,7 @@ pub type State {
   // By user id. Show these to others, and not email addresses.
   pub names: store.Table<Text, UserName> = store.Table(),
   pub chargers: store.Table<(Text, Date), Charger> = store.Table(),  // by employee and first day
+  pub tariffs: store.Table<(Text, Date), Tariff> = store.Table(),    // by employee and first day
   // by the area's name and the hour
   pub prices: store.Table<(Text, Int), SavedPrice> = store.Table(),
   pub claims: store.Table<Text, Private<Claim>, store.InMemory, ClaimIndexes> = store.Table(),
@@ -102,6 +104,13 @@ pub fn State.charger_on(self, employee_id: Str, day: Date) -> Charger? {
   }
 
   @chargers.get(try @chargers.keys_in(:under(employee_id)).last_where(key => key.1 <= day))
+}
+
+// The earliest comes first.
+pub fn State.tariffs_of(self, employee_id: Str) -> List<DatedTariff> {
+  @tariffs.all()
+    .under(employee_id)
+    .map(row => DatedTariff { first_day: row.key().1, tariff: row.value() })
 }
 
 pub fn State.price(self, area: Area, hour: Int) -> Price? { @prices.get((area.name, hour))?.price }
@@ -152,7 +161,7 @@ pub State is saved_state.Stored {
   // This runs after every change, whichever mutation made it. If a rule is broken, nothing is
   // saved.
   fn rules(before: State, after: State, edit tx: saved_state.Tx) {
-    State { names, chargers, prices, claims: _ } = after
+    State { names, chargers, tariffs, prices, claims: _ } = after
     is_clerk = roles.is_clerk(tx.role)
 
     // Every account has a name, so this also stops a clerk from adding one.
@@ -167,6 +176,12 @@ pub State is saved_state.Stored {
     kept_clerks_set_chargers =
       tx.keeps_rule("only a clerk can enter a charger, and never their own", clerks_set_chargers)
     proved require kept_clerks_set_chargers
+
+    clerks_set_tariffs =
+      tariffs.all_changes(before.tariffs, (key, _, _) => is_clerk and key.0 != tx.user_id)
+    kept_clerks_set_tariffs =
+      tx.keeps_rule("only a clerk can enter a tariff, and never their own", clerks_set_tariffs)
+    proved require kept_clerks_set_tariffs
 
     clerks_set_prices = prices.all_changes(before.prices, (_, _, _) => is_clerk)
     kept_clerks_set_prices = tx.keeps_rule("only a clerk can enter a price", clerks_set_prices)

@@ -1,5 +1,6 @@
 // These tests break each rule in `State.rules` on purpose. The mutations never do, so nothing else
 // would notice if a rule were weakened or removed.
+import ./home_price { fixed_tariff, market_tariff }
 
 const charger = Charger { power: 7.4, area: :no1 }
 const anns_first: (Text, Date) = ("ann", Date { year: 2026, month: 1, day: 1 })
@@ -8,6 +9,7 @@ const anns_first: (Text, Date) = ("ann", Date { year: 2026, month: 1, day: 1 })
 fn is_allowed(user_id: Str, role: Role, make_edit: fn(edit State)) -> Bool {
   var before = State {}
   before.chargers.insert(anns_first, charger)
+  before.tariffs.insert(anns_first, market_tariff())
   put_price(edit before, 0, 50, "per")
   before.names.insert("cy", "Cy")
   var after = copy before, tx = saved_state.fake_tx(user_id, Moment.epoch(), role.rank())
@@ -32,6 +34,17 @@ test "only a clerk can enter a charger, and never their own" {
     each(("bo", Role.employee), ("ann", :employee), ("ann", :clerk), ("ann", :admin))
   expect not is_allowed(user_id, role, db => db.chargers.put(anns_first, faster))
   expect not is_allowed(user_id, role, db => db.chargers.remove(anns_first))
+}
+
+test "only a clerk can enter a tariff, and never their own" {
+  expect is_allowed("kari", each(:clerk, :admin), db => db.tariffs.put(anns_first, fixed_tariff))
+
+  (user_id, role) =
+    each(("bo", Role.employee), ("ann", :employee), ("ann", :clerk), ("ann", :admin))
+  next: (Text, Date) = ("ann", Date { year: 2027, month: 1, day: 1 })
+  expect not is_allowed(user_id, role, db => db.tariffs.put(next, fixed_tariff))
+  expect not is_allowed(user_id, role, db => db.tariffs.put(anns_first, fixed_tariff))
+  expect not is_allowed(user_id, role, db => db.tariffs.remove(anns_first))
 }
 
 fn put_price(edit db: State, hour: Int, price: Price, changed_by: Str?) {
