@@ -16,13 +16,15 @@
 .with-form { display: grid; grid-template-columns: 24rem minmax(0, 1fr); gap: 1.5rem; align-items: start }
 .pair { display: grid; grid-template-columns: repeat(2, minmax(0, 1fr)); gap: .75rem }
 @media (width < 56rem) { .with-aside, .with-form { grid-template-columns: minmax(0, 1fr) } }
-@media (width < 68rem) { .account-name { display: none } }
-@media (48rem < width < 58rem) { .night-sky nav svg { display: none } }
+@media (width < 74rem) { .account-name { display: none } }
+@media (48rem < width < 64rem) { .night-sky nav svg { display: none } }
 .search { width: 14rem }
 .short-form { max-width: 28rem }
 .back-link { display: flex; align-items: center; gap: .25rem; width: fit-content; text-decoration: none }
-.chargers { margin: 0; padding: 0; list-style: none }
-.chargers li { margin: 0 }
+.chargers, .tariffs { margin: 0; padding: 0; list-style: none }
+.chargers li, .tariffs li { margin: 0 }
+.tariffs { display: grid; gap: .5rem }
+.tariff { display: grid }
 .own-chargers { align-items: baseline }
 .month-picker { flex-wrap: nowrap }
 .month-picker > b { min-width: 8.5rem; text-align: center }

@@ -1,4 +1,5 @@
 import tasks
+import test_tabs { BrowserTab, css }
 import server/scenarios { TestClient, kill, start, stored_rows }
 import ../share/oslo { day }
 import ./account { signed_in }
@@ -110,5 +111,119 @@ test "withdrawing an invitation removes all of that person's tariffs, and no oth
     expect stored_rows("tariffs").size == 1 and tariffs_seen(office.ann_id).value.size == 1
     late = Server.tariffs.enter(id, Seen<List<DatedTariff>>.of([]), day("2026-01-01"), fixed_tariff)
     expect office.kari.send(late) fails e and e.kind is :not_found
+  })
+}
+
+// ## Through the page
+
+pub fn type_market_tariff(tab: BrowserTab) {
+  fields: List<(Str, Str)> = [
+    ("First day", "2026-01-01"),
+    ("Power", "Market price"),
+    ("Markup (øre)", "4"),
+    ("State support (%)", "90"),
+    ("Threshold (øre)", "75"),
+    ("Day rate (øre)", "40"),
+    ("Night rate (øre)", "20"),
+    ("Day rate from (hour)", "06"),
+    ("Day rate to (hour)", "22"),
+    ("Days with a day rate", "Monday to Friday"),
+    ("VAT (%)", "25"),
+  ]
+  for (label, typed) in fields { tab.type(label, typed) }
+}
+
+test "a clerk enters tariffs, each starting from the latest, and the employee sees them"
+    with scenarios, test_tabs {
+  play(() => {
+    office = unpriced_office()
+    tab = office.kari.open_tab("/review")
+    tab.click("Tariffs")
+    expect not tab.is_visible("Add kari's tariff")
+    tab.click("Add ann's tariff")
+    type_market_tariff(tab)
+    tab.click("Save")
+
+    tab.click("Change ann's tariff")
+    expect ["First day", "Markup (øre)", "VAT (%)"].map(it => tab.value(it)) == ["", "4.00", "25"]
+    tab.type("First day", "2027-12-02")
+    tab.type("Power", "Fixed price")
+    tab.type("Fixed price (øre)", "40")
+    tab.click("Save")
+    expect tariffs_seen(office.ann_id).value.map(it => it.tariff) == [market_tariff(), fixed_tariff]
+
+    rent =
+      "Grid rent of 40.00 øre from 06 to 22 Monday to Friday, otherwise 20.00 øre. 25% VAT on top."
+    words: List<Text> = [
+      "From 1 January 2026",
+      "Market price plus 4.00 øre per kWh, with support of 90% above 75.00 øre.",
+      rent,
+      "From 2 December 2027",
+      "Fixed price of 40.00 øre per kWh.",
+      rent,
+    ]
+    expect tab.texts(css("tbody tr:nth-child(2) .tariff > *")) == words
+    expect office.ann.open_tab("/claims").texts(css(".tariff > *")) == words
+    expect office.bo.open_tab("/claims").count(css(".tariff")) == 0
+
+    // The latest is the one that begins last, and not the one that was entered last.
+    set_tariff(office.admin, office.ann_id, market_tariff(vat: 0))
+    tab.reload()
+    tab.click("Change ann's tariff")
+    expect tab.value("Fixed price (øre)") == "40.00" and tab.value("VAT (%)") == "25"
+    tab.click("Remove the tariff from 2 December 2027")
+    tab.click("Remove it")
+    expect tab.texts(css("dialog .tariff > b")) == ["From 1 January 2026"]
+    expect tab.value("VAT (%)") == "0"
+  })
+}
+
+test "what was typed for one employee doesn't start another's tariff" with scenarios, test_tabs {
+  play(() => {
+    tab = unpriced_office().kari.open_tab("/tariffs")
+    tab.click("Add ann's tariff")
+    type_market_tariff(tab)
+    tab.click(if each(true, false) { "Save" } else { "Cancel" })
+    tab.click("Add bo's tariff")
+    labels: List<Str> = ["First day", "Power", "Day rate (øre)", "Days with a day rate", "VAT (%)"]
+    expect labels.all(label => tab.value(label) == "")
+  })
+}
+
+test "a tariff that can't be right is refused beside its field" with scenarios, test_tabs {
+  play(() => {
+    office = unpriced_office()
+    tab = office.kari.open_tab("/tariffs")
+    tab.click("Add ann's tariff")
+    (amount, thousand) =
+      ("Enter an amount from 0 to 1 000 øre.", "Write at most two digits after a comma or point.")
+    mistakes: List<(Str, Str, Str)> = [
+      ("Day rate (øre)", "1000.01", amount),
+      (
+        "Night rate (øre)",
+        "1 000.01",
+        "Enter a plain number such as 1.50, with at most 2 decimal places.",
+      ),
+      ("Threshold (øre)", "-0.01", amount),
+      ("State support (%)", "101", "Enter a whole percentage from 0 to 100."),
+      ("Day rate to (hour)", "25", "Enter a whole hour from 00 to 24."),
+      ("Day rate to (hour)", "06", "The day rate has to end later than it begins."),
+      ("Markup (øre)", "0,495", thousand),
+      ("VAT (%)", "0,025", thousand),
+    ]
+    for (label, typed, reason) in mistakes {
+      type_market_tariff(tab)
+      tab.type(label, typed)
+      tab.click("Save")
+      expect tab.texts(css(".field-error")) == [reason]
+      expect tab.attribute(label, "aria-invalid") == "true" and tab.value(label) == typed
+    }
+
+    type_market_tariff(tab)
+    tab.type("Day rate from (hour)", "22")
+    tab.type("Day rate to (hour)", "06")
+    tab.click("Save")
+    expect tab.attribute("Day rate to (hour)", "aria-invalid") == "true"
+    expect tariffs_seen(office.ann_id).value.is_empty()
   })
 }

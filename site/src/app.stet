@@ -15,6 +15,7 @@ import ./people_screen
 import ./prices_screen
 import ./reset_screens
 import ./review_screen
+import ./tariffs_screen
 import ./sign_in { SignInForm }
 
 const config = site.Config {}

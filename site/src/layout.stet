@@ -55,6 +55,7 @@ pub view Shell(children: view()) in Layout {
         if @me.is_clerk {
           <NavLink section="prices"><Icon name={icons.chart_column}/>"Prices"</NavLink>
           <NavLink section="chargers"><Icon name={icons.plug}/>"Chargers"</NavLink>
+          <NavLink section="tariffs"><Icon name={icons.house}/>"Tariffs"</NavLink>
           <NavLink section="payroll"><Icon name={icons.banknote}/>"Payroll"</NavLink>
           <NavLink section="people"><Icon name={icons.users}/>"People"</NavLink>
         }

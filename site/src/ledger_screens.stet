@@ -7,6 +7,7 @@ import ../../src/claim_lists { ClaimRow, Ledger }
 import ./charger_list { ChargerList }
 import ./claim_cells { ClaimCell, session_columns }
 import ./layout { BackLink, Shell }
+import ./tariff_list { TariffList }
 
 view MyClaims() at "/claims" in Shell {
   live ledger = await Server.claim_lists.ledger(none)
@@ -51,6 +52,12 @@ view LedgerBody(ledger: Ledger) {
     <div class="row own-chargers muted">
       if ledger.chargers.size == 1 { "Charger:" } else { "Chargers:" }
       <ChargerList chargers={ledger.chargers}/>
+    </div>
+  }
+  if not ledger.tariffs.is_empty() {
+    <div class="row own-chargers muted">
+      if ledger.tariffs.size == 1 { "Tariff:" } else { "Tariffs:" }
+      <TariffList tariffs={ledger.tariffs}/>
     </div>
   }
   if ledger.rows.is_empty() {
