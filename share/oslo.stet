@@ -23,6 +23,8 @@ pub fn date_of(moment: Moment) -> Date { norway.to_local(moment).date }
 
 pub fn date_at(minute: Int) -> Date { date_of(moment_of(minute)) }
 
+pub fn clock_at(minute: Int) -> LocalTime { norway.to_local(moment_of(minute)) }
+
 pub fn start_of(day: Date) -> Moment { norway.start_of_day(day) }
 
 // There are 24, but 23 on the day that summer time starts and 25 on the day that it ends.

@@ -1,7 +1,8 @@
 // A session's range, with the hours behind it, as the page shows them.
 import ../share/range { Range }
-import ../share/units { Kwh, Price }
+import ../share/units { Kwh, OrePerKwh }
 import ./filling
+import ./home_price { HomePrice, Parts }
 import ./saved_claim { Claim }
 import ./session { Session }
 import ./state { State }
@@ -11,7 +12,8 @@ import ./state { State }
 pub data HourLine {
   key hour: Int,
   minutes: Int,
-  price: Price?,
+  price: OrePerKwh?,  // the home price
+  parts: Parts?,
   room: Kwh,
   cheapest: Kwh? = none,
   dearest: Kwh? = none,
@@ -21,34 +23,34 @@ pub data HourLine {
 pub data Appraisal { hours: List<HourLine>, range: Range? }
 
 // An accepted claim keeps the prices that it was accepted on. Any other follows the current ones.
-pub fn prices_of(db: State, saved: Claim) -> List<Price?> {
+pub fn prices_of(db: State, owner_id: Str, saved: Claim) -> List<HomePrice?> {
   if saved.status is :accepted(acceptance) { return acceptance.prices.map(price => some(price)) }
-  db.prices_for(saved.statement.session)
+  db.prices_for(owner_id, saved.statement.session)
 }
 
-pub fn range_of(db: State, saved: Claim) -> Range? {
+pub fn range_of(db: State, owner_id: Str, saved: Claim) -> Range? {
   spec session = saved.statement.session
   claim if saved.status is :accepted(acceptance) {
     result == acceptance.range
   } else if result is some(range) {
-    any prices: List<Price> {
-      db.are_prices_of(session, prices) and range == session.range(prices)
+    any prices: List<HomePrice> {
+      db.are_prices_of(owner_id, session, prices) and range == session.range(prices)
     }
   } else {
-    any i in 0..session.span.hour_count() { db.price_in(session, i) is none }
+    any i in 0..session.span.hour_count() { db.price_in(owner_id, session, i) is none }
   }
 
-  claim every prices: List<Price> {
-    if saved.status is not :accepted(_) and db.are_prices_of(session, prices) {
+  claim every prices: List<HomePrice> {
+    if saved.status is not :accepted(_) and db.are_prices_of(owner_id, session, prices) {
       result == session.range(prices)
     }
   }
 
   if saved.status is :accepted(acceptance) { return acceptance.range }
-  saved.statement.session.range(try all_known(prices_of(db, saved)))
+  saved.statement.session.range(try all_known(prices_of(db, owner_id, saved)))
 }
 
-pub fn all_known(prices: [Price?]) -> List<Price>? {
+pub fn all_known(prices: [HomePrice?]) -> List<HomePrice>? {
   claim if result is some(known) {
     known.size == prices.size and every i, price in known { prices[i] == price }
   } else {
@@ -59,7 +61,7 @@ pub fn all_known(prices: [Price?]) -> List<Price>? {
   if known.size == prices.size { known } else { none }
 }
 
-pub fn appraise(session: Session, prices: [Price?]) -> Appraisal {
+pub fn appraise(session: Session, prices: [HomePrice?]) -> Appraisal {
   require prices.size == session.span.hour_count()
   claim if all_known(prices) is some(known) {
     result.range == session.range(known)
@@ -71,7 +73,7 @@ pub fn appraise(session: Session, prices: [Price?]) -> Appraisal {
   for i, hour in session.span.hours() {
     minutes = session.span.minutes_in(hour)
     room = kwh_of(session.charger.power.units * minutes)
-    hours.push(HourLine { hour, minutes, price: prices[i], room })
+    hours.push(HourLine { hour, minutes, price: prices[i]?.total, parts: prices[i]?.parts, room })
   }
 
   known = all_known(prices) else return Appraisal { hours, range: none }

@@ -45,7 +45,7 @@ pub spec fn ClaimRow.shows(self, db: State, found: Found) -> Bool {
   (@id, @employee_id, @revision) == (found.id, found.owner_id, found.saved.history.size)
     and (@start, @end, @energy, @cost)
       == (session.span.start, session.span.end, session.energy, cost)
-    and @range == appraisal.range_of(db, found.saved)
+    and @range == appraisal.range_of(db, found.owner_id, found.saved)
     and @charger_now == db.charger_on(found.owner_id, session.span.first_day())
     and (found.saved.status is not :waiting or @is_routine == is_plain)
 }
@@ -56,7 +56,7 @@ pub fn row_of(db: State, viewer: Viewer, found: Found) -> ClaimRow {
   Found { id, owner_id, saved } = found
   stage = saved.status.stage()
   shows_prices = viewer.may_see_prices(stage)
-  range = if shows_prices { appraisal.range_of(db, saved) } else { none }
+  range = if shows_prices { appraisal.range_of(db, owner_id, saved) } else { none }
   standing = if shows_prices { some(standing_of(saved.statement.cost, range)) } else { none }
   charger_now = db.charger_on(owner_id, saved.span().first_day())
   has_old_charger = stage.is_open() and charger_now != saved.statement.session.charger

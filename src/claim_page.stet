@@ -43,7 +43,7 @@ export query open(user: User, db: State, id: Text) -> ClaimPage {
     entry: entry.entry_of(statement),
     charger: statement.session.charger,
     appraisal: if viewer.may_see_prices(found.saved.status.stage()) {
-      appraisal.appraise(statement.session, appraisal.prices_of(db, found.saved))
+      appraisal.appraise(statement.session, appraisal.prices_of(db, found.owner_id, found.saved))
     } else {
       none
     },

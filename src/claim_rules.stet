@@ -2,6 +2,7 @@
 // mutations test the same things first, in their own way, so that they can say what's wrong.
 import ../share/oslo
 import ./access { Viewer, claim_at }
+import ./home_price
 import ./saved_claim { Claim, max_claims_a_year }
 import ./session { Session, Span }
 import ./state { State }
@@ -122,17 +123,21 @@ pub fn Change.is_accepted_on_true_range(self, db: State, now: Moment) -> Bool {
   claim result
     == (@now.status is not :accepted(it)
       or (it.at == now
-        and db.are_prices_of(@now.statement.session, it.prices)
+        and db.are_prices_of(@owner_id, @now.statement.session, it.prices)
         and it.range == @now.statement.session.range(it.prices)))
 
   :accepted(acceptance) = @now.status else return true
   session = @now.statement.session
   (first_hour, last_hour) = (session.span.start / 60, (session.span.end - 1) / 60)
   area = session.charger.area.name
-  entered =
-    List.filled_by(last_hour - first_hour + 1, i => db.prices.get((area, first_hour + i))?.price)
+  prices = List.filled_by(last_hour - first_hour + 1, i => {
+    clock = oslo.clock_at((first_hour + i) * 60)
+    entered = db.prices.get((area, first_hour + i))?.price
+    home_price.of_hour(db.tariff_on(@owner_id, clock.date), entered, clock)
+  })
+
   acceptance.at == now
-    and entered == acceptance.prices.map(price => some(price))
+    and prices == acceptance.prices.map(price => some(price))
     and acceptance.range == session.range(acceptance.prices)
 }
 

@@ -5,6 +5,7 @@ import server/private_rows { Private }
 import server/saved_state
 import ../share/range { Range }
 import ../share/units { Area, Charger, Cost, Power, Price }
+import ./home_price { HomePrice, Parts, fixed_tariff, plain }
 import ./roles { Role }
 import ./saved_claim { Acceptance, Event, Statement, Status }
 import ./session { Session, Span }
@@ -14,7 +15,7 @@ const now = Moment.epoch() + 10h
 
 const acceptance = Acceptance {
   at: now,
-  prices: [100, 200],
+  prices: plain([100, 200]),
   range: Range { lowest: 1, highest: 2 },
 }
 
@@ -161,7 +162,7 @@ test "an employee's claims in a year are limited, even if they're withdrawn" {
 test "a claim is accepted on the range that its hours' prices give" {
   wrong = each(
     Acceptance { ..acceptance, range: Range { lowest: 1, highest: 3 } },
-    Acceptance { ..acceptance, prices: [200, 100] },
+    Acceptance { ..acceptance, prices: plain([200, 100]) },
     Acceptance { ..acceptance, at: now - 1h },
   )
   expect broken_by_move(handed_in(0), moved(handed_in(0), :accepted(wrong))).contains("prices give")
@@ -171,6 +172,28 @@ test "a claim is accepted on the range that its hours' prices give" {
   expect broken_by_move(unpriced, moved(unpriced, :accepted(acceptance))).contains("prices give")
   unpriced = handed_in(0, area: :no2)
   expect broken_by_move(unpriced, moved(unpriced, :accepted(acceptance))).contains("prices give")
+}
+
+test "a claim is accepted on its own employee's tariff, and keeps the true parts" {
+  first = handed_in(0, cost: 0.75)
+  var before = with_claim(first)
+  before.tariffs.insert((each("ann", "bo"), time.date(now)), fixed_tariff)
+  parts = Parts { is_fixed: true, power: 40, markup: 0, support: 0, grid_rent: 20, vat: 15 }
+  by_tariff = Acceptance {
+    at: now,
+    prices: List.filled(2, HomePrice { total: 75, parts }),
+    range: Range { lowest: 0.75, highest: 0.75 },
+  }
+
+  are_allowed = [acceptance, by_tariff, Acceptance { ..by_tariff, prices: plain([75, 75]) }].map(
+    it => {
+      accepted = Private("ann", moved(first, :accepted(it)))
+      broken_from(before, "kari", :clerk, db => db.claims.put("first", accepted)) == ""
+    }
+  )
+
+  is_anns = before.tariffs.has(("ann", time.date(now)))
+  expect are_allowed == [not is_anns, is_anns, false]
 }
 
 test "a return, or an acceptance above the range, has a reason" {

@@ -91,5 +91,5 @@ export query preview(
   }
 
   if not employee.may_see_prices(:waiting) { return :fits }
-  :possible(appraisal.appraise(session, db.prices_for(session)))
+  :possible(appraisal.appraise(session, db.prices_for(employee.id, session)))
 }

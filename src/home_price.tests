@@ -17,6 +17,9 @@ pub fn market_tariff(share: Percent = 90, vat: Percent = 25) -> Tariff {
 
 pub const fixed_tariff = Tariff { supply: :fixed(40), grid_rent: usual_rent, vat: 25 }
 
+// The home prices of hours that have no tariff.
+pub fn plain(ore: [OrePerKwh]) -> List<HomePrice> { ore.map(total => HomePrice { total }) }
+
 fn clock_of(text: Str) -> LocalTime { LocalTime { date: wall(text).day, time: wall(text).time } }
 
 // 1 December 2026 is a Tuesday.

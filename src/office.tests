@@ -33,6 +33,13 @@ pub fn priced_office() -> Office {
   office
 }
 
+// The admin has entered market prices for the night instead.
+pub fn market_office() -> Office {
+  office = unpriced_office()
+  set_prices(office.admin, "2026-12-01", 20, [100, 50, 60])
+  office
+}
+
 pub fn december_night(cost: Cost = 6, energy: Energy = 9) -> Entry {
   entry_for("2026-12-01 20:00", "2026-12-01 23:00", energy, cost)
 }

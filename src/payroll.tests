@@ -10,6 +10,7 @@ import ./account { signed_in }
 import ./chargers { driver }
 import ./claim_lists
 import ./claims { entry_for, night }
+import ./home_price { plain }
 import ./main { play }
 import ./people
 import ./roles { Role }
@@ -176,7 +177,7 @@ test "every month from 2000 to 2098 begins and ends at midnight in Norway" {
 fn accepted_claim(cost: Cost, at: Moment) -> Claim {
   charger = Charger { power: 6, area: :no1 }
   session = Session { span: Span { start: 0, end: 60 }, energy: 1, charger }
-  acceptance = Acceptance { at, prices: [100], range: Range { lowest: 1, highest: 1 } }
+  acceptance = Acceptance { at, prices: plain([100]), range: Range { lowest: 1, highest: 1 } }
   Claim { statement: Statement { session, cost }, status: :accepted(acceptance) }
 }
 

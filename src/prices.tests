@@ -15,6 +15,12 @@ pub fn set_prices(clerk: TestClient, date: Str, from: Int, ore: [Price], area: A
   _ = clerk.send(Server.prices.set_day(area, day(date), Edit.of(saved, hours)))
 }
 
+pub fn clear_prices(clerk: TestClient, date: Str) {
+  saved = clerk.send(Server.prices.on_day(:no1, day(date)))
+  blank = saved.map(it => HourPrice { hour: it.hour, price: none })
+  _ = clerk.send(Server.prices.set_day(:no1, day(date), Edit.of(saved, blank)))
+}
+
 test "a clerk enters a day's prices, and another can read them" with scenarios, test_tabs {
   play(() => {
     office = signed_in("admin").open_tab("/prices")

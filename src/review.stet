@@ -152,7 +152,7 @@ fn acceptance_of(db: State, found: Found, now: Moment, remark: Str) -> Acceptanc
     fail calls.invalid("This can't be accepted with the charger as it is now. {fits}")
   }
 
-  prices = appraisal.all_known(db.prices_for(session))
+  prices = appraisal.all_known(db.prices_for(found.owner_id, session))
     else fail calls.invalid("Enter each hour's price before you accept this claim.")
   range = session.range(prices)
   if cost > range.highest and remark.is_blank() {
@@ -227,7 +227,7 @@ spec fn is_true_acceptance(
   Statement { session, cost } = found.saved.statement
   charger = db.charger_on(found.owner_id, session.span.first_day()) else return false
   acceptance.at == now
-    and db.are_prices_of(session, acceptance.prices)
+    and db.are_prices_of(found.owner_id, session, acceptance.prices)
     and acceptance.range == session.range(acceptance.prices)
     and session.energy.units * 60 <= charger.power.units * (session.span.end - session.span.start)
     and ((cost <= acceptance.range.highest and charger == session.charger) or not remark.is_blank())

@@ -1,16 +1,35 @@
 // A claim as it's saved. Its owner is the employee, and is kept beside it in `State.claims`.
+import server/store
 import ../share/oslo
 import ../share/range { Range }
 import ../share/stage { Remark, Stage }
 import ../share/units { Cost, Price }
+import ./home_price { HomePrice }
 import ./session { Session, Span }
 
 // What the employee says happened. The session has its day's charger as that was entered when
 // they said so.
 pub data Statement { session: Session, cost: Cost }
 
-// The prices and the range are kept as they were then, since prices can be corrected later.
-pub data Acceptance { at: Moment, prices: List<Price>, range: Range }
+// The prices and the range are kept as they were then, since prices and tariffs can change later.
+pub data Acceptance { at: Moment, prices: List<HomePrice>, range: Range }
+
+pub Acceptance is store.Row {
+  version = 2
+
+  // Before there were tariffs, each hour cost its entered price.
+  fn upgrade(take old: AcceptanceV1) -> Acceptance {
+    Acceptance {
+      at: old.at,
+      prices: old.prices.map(total => HomePrice { total }),
+      range: old.range,
+    }
+  }
+}
+
+data AcceptanceV1 { at: Moment, prices: List<Price>, range: Range }
+
+pub AcceptanceV1 is store.Row
 
 pub type Status = waiting | returned | accepted(Acceptance) | withdrawn
 

@@ -5,9 +5,10 @@
 import time { Date }
 import ../share/oslo
 import ../share/range { Range }
-import ../share/units { Charger, Energy, Kroner, Kwh, Power, Price }
+import ../share/units { Charger, Energy, Kroner, Kwh, OrePerKwh, Power }
 import ./filling
 import ./filling { Slot }
+import ./home_price { HomePrice }
 
 pub const max_days = 31
 
@@ -76,12 +77,12 @@ pub fn fitting(span: Span, energy: Energy, charger: Charger) -> Session? {
 pub fn Session.ticks(self) -> Int { @energy.units * 60 }
 
 // `prices` has one for each of the span's hours.
-pub fn Session.slots(self, prices: [Price]) -> List<Slot> {
+pub fn Session.slots(self, prices: [HomePrice]) -> List<Slot> {
   require prices.size == @span.hour_count()
   claim result.size == prices.size
   claim every i, slot in result {
     slot.room == @charger.power.units * @span.minutes_in(@span.first_hour() + i)
-      and slot.price == prices[i].units
+      and slot.price == prices[i].total.units
   }
 
   claim result.sum(slot => slot.room) == @charger.power.units * (@span.end - @span.start)
@@ -92,14 +93,14 @@ pub fn Session.slots(self, prices: [Price]) -> List<Slot> {
       == @charger.power.units * @span.minutes_before(@span.first_hour() + i)
 
     minutes = @span.minutes_in(@span.first_hour() + i)
-    slots.push(Slot { room: @charger.power.units * minutes, price: price.units })
+    slots.push(Slot { room: @charger.power.units * minutes, price: price.total.units })
   }
 
   slots
 }
 
 // Rounds outward to whole øre, so that an honest claim is inside however it was rounded.
-pub fn Session.range(self, prices: [Price]) -> Range {
+pub fn Session.range(self, prices: [HomePrice]) -> Range {
   require prices.size == @span.hour_count()
   spec hours = @slots(prices)
   spec low = result.lowest.units * cost_units_per_ore
@@ -132,8 +133,8 @@ pub fn Session.range(self, prices: [Price]) -> Range {
 
 // The claims above share their units with the code, so this pins those without ticks: if the price
 // is the same all night, the session cost its kWh times that price.
-pub proof fn one_price_gives_one_cost(session: Session, prices: [Price], price: Price) {
-  require prices.size == session.span.hour_count(), every other in prices { other == price }
+pub proof fn one_price_gives_one_cost(session: Session, prices: [HomePrice], price: OrePerKwh) {
+  require prices.size == session.span.hour_count(), every other in prices { other.total == price }
 
   spec ten_thousandths_of_ore = session.energy.units * price.units
   claim session.range(prices).lowest.units == ten_thousandths_of_ore.floor_div(10_000)

@@ -5,10 +5,12 @@ import server/members
 import server/private_rows { Private }
 import server/saved_state
 import server/store
+import ../share/oslo
 import ../share/tariff { DatedTariff, Tariff }
 import ../share/units { Area, Charger, DatedCharger, Price }
 import ./access
 import ./claim_rules { all_changes, no_minute_is_claimed_twice }
+import ./home_price { HomePrice }
 import ./roles
 import ./roles { Role }
 import ./saved_claim { Claim }
@@ -113,24 +115,56 @@ pub fn State.tariffs_of(self, employee_id: Str) -> List<DatedTariff> {
     .map(row => DatedTariff { first_day: row.key().1, tariff: row.value() })
 }
 
+// Of the employee's tariffs that have begun by that day, this is the one that began last.
+pub fn State.tariff_on(self, employee_id: Str, day: Date) -> Tariff? {
+  claim (result is none)
+    == every first: Date { first > day or @tariffs.row((employee_id, first)) is none }
+  claim every first: Date {
+    if first <= day and @tariffs.row((employee_id, first)) is some(tariff) {
+      result == tariff or any next: Date {
+        first < next <= day and @tariffs.row((employee_id, next)) is not none
+      }
+    }
+  }
+
+  begun = @tariffs.all().under(employee_id).through((employee_id, day))
+  @tariffs.get(try begun.reversed().limit(1).keys().first())
+}
+
 pub fn State.price(self, area: Area, hour: Int) -> Price? { @prices.get((area.name, hour))?.price }
 
-// The price that's saved for the session's own area, `i` hours after the hour that it began in.
-pub spec fn State.price_in(self, session: Session, i: Int) -> Price? {
-  @prices.contents().get((session.charger.area.name, session.span.start / 60 + i))?.price
+// The employee's home price `i` hours after the hour that the session began in. It goes by their
+// tariff for that hour's own day, and by the price that's saved for the session's area.
+pub spec fn State.price_in(self, employee_id: Str, session: Session, i: Int) -> HomePrice? {
+  hour = session.span.start / 60 + i
+  clock = oslo.clock_at(hour * 60)
+  entered = @prices.contents().get((session.charger.area.name, hour))?.price
+  home_price.of_hour(@tariff_on(employee_id, clock.date), entered, clock)
 }
 
-pub spec fn State.are_prices_of(self, session: Session, prices: [Price]) -> Bool {
+pub spec fn State.are_prices_of(
+  self,
+  employee_id: Str,
+  session: Session,
+  prices: [HomePrice],
+) -> Bool {
   prices.size == session.span.hour_count()
-    and every i, price in prices { @price_in(session, i) == price }
+    and every i, price in prices { @price_in(employee_id, session, i) == price }
 }
 
-// Gives the price of each of the session's hours, or none where it hasn't been entered.
-pub fn State.prices_for(self, session: Session) -> List<Price?> {
+// Gives each of the session's home prices, or none where it needs one that hasn't been entered.
+pub fn State.prices_for(self, employee_id: Str, session: Session) -> List<HomePrice?> {
   claim result.size == session.span.hour_count()
-  claim every i, price in result { price == @price_in(session, i) }
+  claim every i, price in result { price == @price_in(employee_id, session, i) }
 
-  session.span.hours().map(hour => @price(session.charger.area, hour))
+  session.span.hours().map(hour => {
+    clock = oslo.clock_at(hour * 60)
+    home_price.of_hour(
+      @tariff_on(employee_id, clock.date),
+      @price(session.charger.area, hour),
+      clock,
+    )
+  })
 }
 
 // Whether that user was the last to change the price of any of the session's hours.

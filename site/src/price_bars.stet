@@ -1,14 +1,14 @@
 // A bar for each hour's price.
 import ../../share/oslo
-import ../../share/units { OrePerKwh, Price }
+import ../../share/units { OrePerKwh }
 
 // A bar's width follows `minutes`, so part of an hour is drawn in proportion.
-pub data Bar { key hour: Int, price: Price?, minutes: Int = 60 }
+pub data Bar { key hour: Int, price: OrePerKwh?, minutes: Int = 60 }
 
 // The prices at the bottom and the top of a chart. Zero is always in view.
 pub data Scale { bottom: OrePerKwh, top: OrePerKwh }
 
-pub fn scale_for(prices: [Price]) -> Scale {
+pub fn scale_for(prices: [OrePerKwh]) -> Scale {
   Scale { bottom: min(prices.min() else 0, 0), top: max(prices.max() else 0, 1) }
 }
 
