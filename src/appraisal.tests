@@ -1,6 +1,7 @@
 // Ranges that go by each home's own tariff.
 import calls { Seen }
 import server/scenarios { TestClient, kill, start }
+import ../share/oslo { day }
 import ../share/units { Charger, Kroner, Price }
 import ./chargers { set_charger }
 import ./claim_page
@@ -50,6 +51,7 @@ test "grid rent goes by Norway's weekdays and clocks" with scenarios {
     ].map(typed => office.bo.send(Server.claims.hand_in(typed)))
     expect ids.map(id => row_seen_by(office.kari, id).range)
       == [between(7.50, 9.00), between(6.75, 6.75), between(9.00, 9.00)]
+    expect office.kari.send(Server.review.queue()).gaps.is_empty()
 
     var daily = fixed_tariff
     daily.grid_rent.daytime.days = :every_day
@@ -69,6 +71,7 @@ test "each hour goes by its own day's tariff, and the charger by the first day" 
       Server.claims.hand_in(entry_for("2026-12-01 23:00", "2026-12-02 01:00", 8))
     )
     expect prices_seen_by(office.kari, id) == [none, 75]
+    expect office.kari.send(Server.review.queue()).gaps.map(it => it.day) == [day("2026-12-01")]
     expect decide_on(office.kari, id, :accept, "Trust me") fails e
       and e.message == "Enter each hour's price before you accept this claim."
 

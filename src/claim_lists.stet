@@ -86,11 +86,14 @@ pub fn has_own_prices(db: State, viewer: Viewer, found: Found) -> Bool {
   claim result
     == (viewer.is_clerk
       and found.saved.status is :waiting
-      and db.has_price_by(found.saved.statement.session, found.owner_id))
+      and db.has_own_price(found.owner_id, found.saved.statement.session))
 
   if not viewer.is_clerk or found.saved.status is not :waiting { return false }
   Session { span, charger, .. } = found.saved.statement.session
-  span.hours().any(hour => db.prices.get((charger.area.name, hour))?.changed_by == found.owner_id)
+  span.hours().any(hour => {
+    db.prices.get((charger.area.name, hour))?.changed_by == found.owner_id
+      and not db.has_fixed_price(found.owner_id, hour)
+  })
 }
 
 pub data Ledger {

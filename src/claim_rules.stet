@@ -143,12 +143,16 @@ pub fn Change.is_accepted_on_true_range(self, db: State, now: Moment) -> Bool {
 
 // This too looks the prices up itself.
 pub fn Change.is_accepted_alone_if_on_own_prices(self, before: State, after: State) -> Bool {
-  claim if not after.has_price_by(@now.statement.session, @owner_id) { result }
+  claim if not after.has_own_price(@owner_id, @now.statement.session) { result }
 
   if @now.status is not :accepted(_) { return true }
   Session { span, charger, .. } = @now.statement.session
-  span.hours().all(hour => after.prices.get((charger.area.name, hour))?.changed_by != @owner_id)
-    or after.claims.all_changes(before.claims, (id, _, _) => id == @id)
+  has_none = span.hours().all(hour => {
+    after.prices.get((charger.area.name, hour))?.changed_by != @owner_id
+      or after.has_fixed_price(@owner_id, hour)
+  })
+
+  has_none or after.claims.all_changes(before.claims, (id, _, _) => id == @id)
 }
 
 pub fn Change.has_needed_reason(self, db: State) -> Bool {

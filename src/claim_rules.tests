@@ -5,7 +5,7 @@ import server/private_rows { Private }
 import server/saved_state
 import ../share/range { Range }
 import ../share/units { Area, Charger, Cost, Power, Price }
-import ./home_price { HomePrice, Parts, fixed_tariff, plain }
+import ./home_price { HomePrice, Parts, fixed_tariff, market_tariff, plain }
 import ./roles { Role }
 import ./saved_claim { Acceptance, Event, Statement, Status }
 import ./session { Session, Span }
@@ -256,5 +256,30 @@ test "a claim on its employee's own prices is accepted alone" {
       "a claim on its employee's own prices is accepted alone"
     } else {
       ""
+    }
+}
+
+test "an hour on a fixed price isn't on its employee's own prices, but one on the market is" {
+  first = handed_in(0, cost: 0.75)
+  var before = with_claim(first)
+  before.chargers.insert(("bo", time.date(now)), Charger { power: 6, area: :no1 })
+  before.claims.insert("second", Private("bo", first))
+  before.prices.put(("no1", 0), SavedPrice { price: 100, changed_by: "ann" })
+  tariff = each(fixed_tariff, market_tariff())
+  before.tariffs.insert(("ann", time.date(now)), tariff)
+
+  session = first.statement.session
+  prices = before.prices_for("ann", session).filter_map(it => it)
+  anns = Acceptance { at: now, prices, range: session.range(prices) }
+  together = broken_from(before, "kari", :clerk, db => {
+    db.claims.put("first", Private("ann", moved(first, :accepted(anns))))
+    db.claims.put("second", Private("bo", moved(first, :accepted(acceptance))))
+  })
+
+  expect together
+    == if tariff == fixed_tariff {
+      ""
+    } else {
+      "a claim on its employee's own prices is accepted alone"
     }
 }

@@ -5,12 +5,14 @@ import server/scenarios
 import ../share/oslo { day }
 import ../share/units { Area, Price }
 import ./claim_page
-import ./claims
+import ./claims { entry_for }
+import ./home_price { fixed_tariff, market_tariff }
 import ./people
 import ./main { play }
-import ./office { december_night, priced_office, unpriced_office }
+import ./office { december_night, market_office, priced_office, unpriced_office }
 import ./prices { set_prices }
 import ./review { decide_on, row_seen_by }
+import ./tariffs { set_tariff }
 
 test "a clerk's claim on prices that she raised isn't accepted with the routine ones"
     with scenarios {
@@ -90,6 +92,42 @@ test "pasting makes a price hers only if the hour had none" with scenarios {
       _ = clerk.send(Server.prices.paste(:no1, "2026-12-01{" 70".repeat(24)}"))
       expect office.admin.send(Server.claim_page.open(id)).has_own_prices == (entered == 2)
     }
+  })
+}
+
+test "a fixed price takes the mark away, so her claim can be accepted with others"
+    with scenarios, test_tabs {
+  play(() => {
+    office = market_office()
+    set_prices(office.kari, "2026-12-01", 20, [90])
+    id = office.kari.send(Server.claims.hand_in(december_night(7)))
+    _ = office.ann.send(Server.claims.hand_in(december_night(6)))
+    queue = office.admin.open_tab("/review")
+    expect queue.texts(css("tbody td:first-child")) == ["kari", "ann"]
+    expect queue.texts(css("tbody .badge")) == ["Within range", "Own prices", "Within range"]
+
+    set_tariff(office.admin, office.kari_id, fixed_tariff)
+    queue.reload()
+    expect queue.texts(css("tbody .badge")) == ["Below range", "Within range"]
+    expect queue.is_visible("7.50 – 9.00 kr")
+
+    _ = office.kari.send(Server.claims.correct(id, Edit.of(december_night(7), december_night(8))))
+    queue.reload()
+    queue.click("Accept 2 within range")
+    queue.click("Accept")
+    expect queue.is_visible("No claims are waiting for you.")
+  })
+}
+
+test "on a night with two tariffs, only the hours on the market can bring the mark" with scenarios {
+  play(() => {
+    office = unpriced_office()
+    (first, second) = each((market_tariff(), fixed_tariff), (fixed_tariff, market_tariff()))
+    set_tariff(office.admin, office.kari_id, first)
+    set_tariff(office.admin, office.kari_id, second, from: "2026-12-02")
+    id = office.kari.send(Server.claims.hand_in(entry_for("2026-12-01 23:00", "2026-12-02 01:00")))
+    set_prices(office.kari, "2026-12-02", 0, [80])
+    expect office.admin.send(Server.claim_page.open(id)).has_own_prices == (first == fixed_tariff)
   })
 }
 

@@ -36,7 +36,7 @@ fn gaps_in(db: State, waiting: [Found]) -> List<Gap> {
   for found in waiting {
     area = found.saved.statement.session.charger.area
     for hour in found.saved.span().hours() {
-      if db.price(area, hour) is not none { continue }
+      if db.price(area, hour) is not none or db.has_fixed_price(found.owner_id, hour) { continue }
       gaps.add(Gap { day: oslo.date_at(hour * 60), area })
     }
   }
@@ -180,7 +180,7 @@ spec fn is_decided_as_seen(before: State, after: State, row: ClaimRow, verdict: 
 }
 
 spec fn is_on_own_prices(db: State, id: Text) -> Bool {
-  access.claim_at(db, id) is some(it) and db.has_price_by(it.saved.statement.session, it.owner_id)
+  access.claim_at(db, id) is some(it) and db.has_own_price(it.owner_id, it.saved.statement.session)
 }
 
 spec fn are_all_that_changed(before: State, after: State, tx: Tx, ids: [Text]) -> Bool {

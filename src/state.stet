@@ -131,6 +131,11 @@ pub fn State.tariff_on(self, employee_id: Str, day: Date) -> Tariff? {
   @tariffs.get(try begun.reversed().limit(1).keys().first())
 }
 
+// Such an hour doesn't use the entered price at all.
+pub fn State.has_fixed_price(self, employee_id: Str, hour: Int) -> Bool {
+  @tariff_on(employee_id, oslo.clock_at(hour * 60).date)?.supply is some(:fixed(_))
+}
+
 pub fn State.price(self, area: Area, hour: Int) -> Price? { @prices.get((area.name, hour))?.price }
 
 // The employee's home price `i` hours after the hour that the session began in. It goes by their
@@ -167,10 +172,12 @@ pub fn State.prices_for(self, employee_id: Str, session: Session) -> List<HomePr
   })
 }
 
-// Whether that user was the last to change the price of any of the session's hours.
-pub spec fn State.has_price_by(self, session: Session, user_id: Str) -> Bool {
+// Whether the employee was the last to change an entered price that their session uses.
+pub spec fn State.has_own_price(self, employee_id: Str, session: Session) -> Bool {
   any i in 0..session.span.hour_count() {
-    @prices.row((session.charger.area.name, session.span.start / 60 + i))?.changed_by == user_id
+    hour = session.span.start / 60 + i
+    @prices.row((session.charger.area.name, hour))?.changed_by == employee_id
+      and @tariff_on(employee_id, oslo.clock_at(hour * 60).date)?.supply is not some(:fixed(_))
   }
 }
 
