@@ -14,8 +14,8 @@ import ./home_price { fixed_tariff, market_tariff }
 import ./main { play }
 import ./people { invited }
 import ./prices { HourPrice }
-import ./review { row_seen_by }
-import ./tariffs
+import ./review { decide_on, row_seen_by }
+import ./tariffs { set_tariff }
 
 // This fails if an employee can see or change what's another's, or use what's only for clerks. It
 // finds each export by itself.
@@ -159,6 +159,27 @@ test "an employee can't tell what tariff a colleague has" with scenarios {
 
     pry([bo, anonymous()], ann_id, bo.send(Server.claims.hand_in(night())))
   })
+}
+
+test "an employee on a fixed price can't tell of prices or a colleague's tariff, even once accepted"
+    with scenarios {
+  set_time_limit(10m)
+  two_worlds.run(play, worlds => {
+    (admin, (_, ann_id), (bo, bo_id)) = (signed_in("admin"), driver("ann"), driver("bo"))
+    set_tariff(admin, bo_id, fixed_tariff)
+    (seen, date) = (Seen<List<DatedTariff>>.of([]), day("2026-01-01"))
+    _ = worlds.secretly_either(
+      owner: admin,
+      outsiders: [bo, anonymous()],
+      () => admin.post_call(Server.prices.paste(:no1, flat_prices)),
+      () => admin.post_call(Server.tariffs.enter(ann_id, seen, date, market_tariff())),
+    )
+
+    id = bo.send(Server.claims.hand_in(night(10, 7.50)))
+    _ = (bo.send(Server.claim_page.open(id)), bo.send(Server.claim_lists.ledger(none)))
+    decide_on(admin, id, :accept)
+    pry([bo, anonymous()], ann_id, id)
+  }, except: too_many_inputs)
 }
 
 // two_worlds tries each value in the scene as an input, and `price_the_night` has too many.

@@ -1,10 +1,15 @@
 import calls { Edit }
-import test_tabs { css }
+import test_tabs { BrowserTab, css }
 import server/scenarios
 import ./account { signed_in }
 import ./chargers { driver, set_charger }
-import ./claims { night, price_the_night }
+import ./claims { entry_for, night, price_the_night }
+import ./home_price { fixed_tariff, market_tariff }
 import ./main { play }
+import ./office { december_night, market_office }
+import ./prices { clear_prices }
+import ./review { decide_on }
+import ./tariffs { set_tariff }
 
 test "a claim's screen shows its range, and both ways of charging" with scenarios, test_tabs {
   play(() => {
@@ -25,6 +30,51 @@ test "a claim's screen shows its range, and both ways of charging" with scenario
     tab.click("Hour by hour")
     expect tab.texts(css("tbody tr:nth-child(4) td"))
       == ["Sun 01:00", "15", "70.00", "1.50", "0.00", "1.50"]
+    expect tab.count(css(".parts")) == 0
+  })
+}
+
+// Opens "Hour by hour", and returns the cells of each hour's parts.
+pub fn parts_shown(tab: BrowserTab) -> List<List<Text>> {
+  tab.click("Hour by hour")
+  tab.texts(css(".parts tbody td")).chunks(8).map(row => row.map(cell => copy cell))
+}
+
+test "a claim's screen shows its home prices and their parts, and keeps them once it's accepted"
+    with scenarios, test_tabs {
+  play(() => {
+    office = market_office()
+    set_tariff(office.kari, office.ann_id, market_tariff())
+    id = office.ann.send(Server.claims.hand_in(december_night(11)))
+    (client, is_accepted) = each((office.kari, false), (office.kari, true), (office.ann, true))
+    if is_accepted {
+      decide_on(office.kari, id, :accept)
+      set_tariff(office.admin, office.ann_id, none)
+      clear_prices(office.admin, "2026-12-01")
+    }
+
+    tab = client.open_tab("/claims/{id}")
+    expect tab.texts(css(".range-summary dd")) == ["9.82 kr", "12.64 kr"]
+    expect tab.texts(css(".bar span")) == ["152", "118", "105"]
+    expect tab.texts(css(".cheapest > div")) == ["", "3.0", "6.0"]
+    expect parts_shown(tab) == [
+      ["Tue 20:00", "100.00", "", "4.00", "22.50", "40.00", "30.38", "151.88"],
+      ["Tue 21:00", "50.00", "", "4.00", "0.00", "40.00", "23.50", "117.50"],
+      ["Tue 22:00", "60.00", "", "4.00", "0.00", "20.00", "21.00", "105.00"],
+    ]
+  })
+}
+
+test "an hour with no tariff has no parts, beside one on a fixed price" with scenarios, test_tabs {
+  play(() => {
+    office = market_office()
+    set_tariff(office.kari, office.ann_id, fixed_tariff, from: "2026-12-02")
+    id = office.ann.send(Server.claims.hand_in(entry_for("2026-12-01 22:00", "2026-12-02 01:00")))
+    expect parts_shown(office.kari.open_tab("/claims/{id}")) == [
+      ["Tue 22:00", "", "", "", "", "", "", "60.00"],
+      ["Tue 23:00", "", "", "", "", "", "", "Missing"],
+      ["Wed 00:00", "", "40.00", "0.00", "0.00", "20.00", "15.00", "75.00"],
+    ]
   })
 }
 

@@ -4,10 +4,13 @@ import calls { Edit }
 import test_tabs { BrowserTab, css }
 import server/scenarios
 import ../share/oslo { day }
+import ./claim_page { parts_shown }
+import ./home_price { fixed_tariff }
 import ./main { play }
-import ./office { december_night, priced_office, unpriced_office }
+import ./office { december_night, market_office, priced_office, unpriced_office }
 import ./prices { set_prices }
 import ./review { decide_on }
+import ./tariffs { set_tariff }
 import ./claims
 
 test "an employee can't read a colleague's night off the prices" with scenarios, test_tabs {
@@ -58,6 +61,32 @@ test "an employee sees a claim's prices and range only once it's accepted"
     expect tab.is_visible("Within range")
     tab.visit("/claims")
     expect tab.is_visible("5.40 – 8.40 kr")
+  })
+}
+
+test "an employee on a fixed price sees their tariff, but no range until the claim is accepted"
+    with scenarios, test_tabs {
+  play(() => {
+    office = if each(true, false) { market_office() } else { unpriced_office() }
+    set_tariff(office.kari, office.bo_id, fixed_tariff)
+    tab = office.bo.open_tab("/claims/new")
+    type_december_night(tab, "9")
+    tab.type("Cost (kr)", "8")
+    expect shows_no_prices(tab)
+    tab.click("Hand in")
+    expect tab.is_visible("Fixed price of 40.00 øre per kWh.")
+    expect tab.texts(css("tbody td"))[1..] == ["9.00 kWh", "8.00 kr", "–", "Waiting"]
+    tab.click("Tue 1 Dec 2026")
+    expect tab.is_visible("bo claims 8.00 kr") and shows_no_prices(tab)
+
+    decide_on(office.kari, office.kari.send(Server.review.queue()).rows[0].id, :accept)
+    tab.reload()
+    expect tab.texts(css(".range-summary dd")) == ["7.50 kr", "9.00 kr"]
+    expect parts_shown(tab) == [
+      ["Tue 20:00", "", "40.00", "0.00", "0.00", "40.00", "20.00", "100.00"],
+      ["Tue 21:00", "", "40.00", "0.00", "0.00", "40.00", "20.00", "100.00"],
+      ["Tue 22:00", "", "40.00", "0.00", "0.00", "20.00", "15.00", "75.00"],
+    ]
   })
 }
 

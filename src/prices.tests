@@ -38,6 +38,15 @@ test "a clerk enters a day's prices, and another can read them" with scenarios, 
   })
 }
 
+test "both screens say which prices to enter" with scenarios, test_tabs {
+  play(() => {
+    tab = signed_in("admin").open_tab(each("/prices", "/prices/no1/2027-02-27"))
+    expect tab.is_visible(
+      "For anyone who has a tariff, entered prices should be market prices without VAT."
+    )
+  })
+}
+
 test "the calendar has each area's own averages, and says what's missing"
     with scenarios, test_tabs {
   play(() => {

@@ -13,3 +13,5 @@
 .fill { height: 100% }
 .cheapest .fill { background: color-mix(in oklab, var(--cheap) 55%, var(--card)) }
 .dearest .fill { background: color-mix(in oklab, var(--dear) 55%, var(--card)) }
+
+.parts > p { max-width: none; margin-block: 1.5rem .5rem }

@@ -3,7 +3,7 @@ import fields
 import extra/data_table
 import ../../share/oslo
 import ../../share/range { Range, standing_of }
-import ../../share/units { Kroner, Kwh, kroner_text }
+import ../../share/units { Kroner, Kwh, OrePerKwh, kroner_text }
 import ../../src/appraisal { HourLine }
 import ./price_bars { Bar, HourAxis, PriceBars, scale_for }
 import ./range_bar { RangeBar, StandingBadge }
@@ -38,7 +38,7 @@ pub view NightChart(hours: List<HourLine>) {
   live bars = hours.map(it => Bar { hour: it.hour, price: it.price, minutes: it.minutes })
 
   <figure class="night" class.crowded={hours.size > 48}>
-    <small class="muted">"Price, in øre per kWh"</small>
+    <small class="muted">"Home price, in øre per kWh"</small>
     <PriceBars bars={@bars} scale={scale_for(hours.filter_map(it => it.price))} has_figures={true}/>
     <HourAxis bars={@bars}/>
     if hours.all(it => it.price is not none) {
@@ -79,7 +79,7 @@ HourRow is fields.Fields
 const hour_columns: List<data_table.Column> = [
   data_table.column("hour", "Hour", sortable: false),
   data_table.column("minutes", "Minutes", sortable: false),
-  data_table.column("price", "Price (øre)", sortable: false, numeric: true),
+  data_table.column("price", "Home price (øre)", sortable: false, numeric: true),
   data_table.column("room", "Room (kWh)", sortable: false),
   data_table.column("cheapest", "Cheapest (kWh)", sortable: false),
   data_table.column("dearest", "Dearest (kWh)", sortable: false),
@@ -92,6 +92,48 @@ fn hour_row(line: HourLine) -> HourRow {
   HourRow { id: "{hour}", hour: name, minutes, price, room, cheapest, dearest }
 }
 
+data PartsRow {
+  id: Text,
+  hour: Text,
+  market: OrePerKwh?,
+  fixed: OrePerKwh?,
+  markup: OrePerKwh?,
+  support: OrePerKwh?,
+  grid_rent: OrePerKwh?,
+  vat: OrePerKwh?,
+  price: Text,
+}
+
+PartsRow is fields.Fields
+
+const parts_columns: List<data_table.Column> = [
+  data_table.column("hour", "Hour", sortable: false),
+  data_table.column("market", "Market price", sortable: false),
+  data_table.column("fixed", "Fixed price", sortable: false),
+  data_table.column("markup", "Markup", sortable: false),
+  data_table.column("support", "Support", sortable: false),
+  data_table.column("grid_rent", "Grid rent", sortable: false),
+  data_table.column("vat", "VAT", sortable: false),
+  data_table.column("price", "Home price", sortable: false, numeric: true),
+]
+
+fn parts_row(line: HourLine) -> PartsRow {
+  HourRow { id, hour, price, .. } = hour_row(line)
+  parts = line.parts
+  is_fixed = parts?.is_fixed == true
+  PartsRow {
+    id,
+    hour,
+    market: if is_fixed { none } else { parts?.power },
+    fixed: if is_fixed { parts?.power } else { none },
+    markup: parts?.markup,
+    support: parts?.support,
+    grid_rent: parts?.grid_rent,
+    vat: parts?.vat,
+    price,
+  }
+}
+
 // The chart's figures in full, for checking by hand and for screen readers.
 pub view HourTable(hours: List<HourLine>) {
   live table = data_table.table(hours.map(hour_row), row => row.id, hour_columns)
@@ -100,5 +142,19 @@ pub view HourTable(hours: List<HourLine>) {
     <summary>"Hour by hour"</summary>
     <data_table.Table table={@table} label="Hour by hour" cards={false}/>
     if @table.page_count > 1 { <data_table.Footer table={@table}/> }
+    if hours.any(it => it.parts is not none) { <PartsTable hours={hours}/> }
   </details>
+}
+
+// These don't fit beside the other columns.
+view PartsTable(hours: List<HourLine>) {
+  live table = data_table.table(hours.map(parts_row), row => row.id, parts_columns)
+
+  <div class="parts">
+    <p class="muted">
+      "The parts of each home price, in øre per kWh. Support is taken off. It and VAT are rounded here, but not in the sum."
+    </p>
+    <data_table.Table table={@table} label="Parts of each home price" cards={false}/>
+    if @table.page_count > 1 { <data_table.Footer table={@table}/> }
+  </div>
 }

@@ -7,6 +7,7 @@ import ../../src/prices { HourPrice }
 import ./layout { BackLink, Field, Shell }
 import ./paste_dialog { PasteButton }
 import ./price_bars { Bar, HourAxis, PriceBars, scale_for }
+import ./prices_screen { market_price_note }
 import ./thousands
 
 view DayPricesScreen(area: Area, day: Day) at "/prices/{area}/{day}" in Shell {
@@ -20,6 +21,7 @@ view DayPricesScreen(area: Area, day: Day) at "/prices/{area}/{day}" in Shell {
     <hgroup>
       <h1>{oslo.day_text(day)}</h1>
       <p>"{area.label()}, in øre per kWh"</p>
+      <p>{market_price_note}</p>
     </hgroup>
     if @known.size < @hours.size { <PasteButton area={area} start="{day}\n"/> }
   </header>

@@ -9,6 +9,9 @@ import ./month_picker { MonthPicker }
 import ./paste_dialog { PasteButton }
 import ./price_bars { Bar, PriceBars, Scale, scale_for }
 
+pub const market_price_note =
+  "For anyone who has a tariff, entered prices should be market prices without VAT."
+
 const weekdays: List<Text> = ["Mon", "Tue", "Wed", "Thu", "Fri", "Sat", "Sun"]
 
 view PricesScreen(edit area: Area? = none, edit month: YearMonth? = none) at "/prices" in Shell {
@@ -19,6 +22,7 @@ view PricesScreen(edit area: Area? = none, edit month: YearMonth? = none) at "/p
     <hgroup>
       <h1>"Prices"</h1>
       <p>"Each day's hours and their average, in øre per kWh."</p>
+      <p>{market_price_note}</p>
     </hgroup>
     <MonthPicker month={@shown.month} on.pick={@month = value}/>
     <PasteButton area={@shown.area}/>
