@@ -13,7 +13,13 @@
 .account-link { color: inherit; text-decoration: none; flex-wrap: nowrap }
 .with-aside { display: grid; grid-template-columns: minmax(0, 1fr) 21rem; gap: 1.5rem; align-items: start }
 .with-aside > :only-child { max-width: 32rem }
-.with-form { display: grid; grid-template-columns: 24rem minmax(0, 1fr); gap: 1.5rem; align-items: start }
+.with-form { display: grid; grid-template-columns: 24rem minmax(0, 1fr); gap: 1rem 1.5rem; align-items: start; max-width: none }
+.with-form > * { grid-column: 1 }
+.with-form > footer { margin: 0; padding: 0; border: 0 }
+@media (width >= 56rem) {
+  .with-form { grid-template-rows: auto auto 1fr }
+  .with-form > .preview { grid-area: 1 / 2 / span 3 }
+}
 .pair { display: grid; grid-template-columns: repeat(2, minmax(0, 1fr)); gap: .75rem }
 @media (width < 56rem) { .with-aside, .with-form { grid-template-columns: minmax(0, 1fr) } }
 @media (width < 74rem) { .account-name { display: none } }

@@ -156,3 +156,21 @@ test "both dates of a night come back with the rest, after a reload or Back"
       == ["2027-02-27", "2027-02-28", "10"]
   })
 }
+
+test "the check is above Hand in on a phone, and beside the fields on a wide screen"
+    with scenarios, test_tabs {
+  play(() => {
+    (ann, _) = driver("ann")
+    id = ann.send(Server.claims.hand_in(entry_for("2027-02-01 20:00", "2027-02-02 06:00")))
+    (address, button) = each(("/claims/new", "Hand in"), ("/claims/{id}/correct", "Hand in again"))
+    tab = ann.open_tab(address)
+    tab.resize(390, 800)
+    type_night(tab, "17", "5")
+    (check, cost) = (tab.bounding_box(css(".preview")), tab.bounding_box("Cost (kr)"))
+    expect cost.y < check.y and check.y + check.height <= tab.bounding_box(button).y
+
+    tab.resize(1280, 800)
+    (beside, wide_cost) = (tab.bounding_box(css(".preview")), tab.bounding_box("Cost (kr)"))
+    expect beside.x > wide_cost.x + wide_cost.width and beside.y < wide_cost.y
+  })
+}

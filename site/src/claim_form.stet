@@ -11,29 +11,31 @@ import ./layout { Field }
 import ./thousands
 
 pub view EntryFields(edit draft: Draft<Entry>, remark_label: Str, on.change_last_day) {
-  <WallTimeFields label="Plugged in" wall={edit @draft.plugged_in} on.change_day={}/>
-  <WallTimeFields
-    label="Unplugged"
-    wall={edit @draft.unplugged}
-    on.change_day={on.change_last_day()}
-  />
-  <div class="pair">
-    <Field
-      label="Energy (kWh)"
-      inputmode="decimal"
-      value={edit @draft.energy}
-      form-problem={thousands.problem(@draft.energy.text())}
-      required
+  <div class="card stack">
+    <WallTimeFields label="Plugged in" wall={edit @draft.plugged_in} on.change_day={}/>
+    <WallTimeFields
+      label="Unplugged"
+      wall={edit @draft.unplugged}
+      on.change_day={on.change_last_day()}
     />
-    <Field
-      label="Cost (kr)"
-      inputmode="decimal"
-      value={edit @draft.cost}
-      form-problem={thousands.problem(@draft.cost.text())}
-      required
-    />
+    <div class="pair">
+      <Field
+        label="Energy (kWh)"
+        inputmode="decimal"
+        value={edit @draft.energy}
+        form-problem={thousands.problem(@draft.energy.text())}
+        required
+      />
+      <Field
+        label="Cost (kr)"
+        inputmode="decimal"
+        value={edit @draft.cost}
+        form-problem={thousands.problem(@draft.cost.text())}
+        required
+      />
+    </div>
+    <label>{remark_label} <textarea name="remark"></textarea></label>
   </div>
-  <label>{remark_label} <textarea name="remark"></textarea></label>
 }
 
 // The day is heard by on.input. With on.change, a reload just after would empty the form.

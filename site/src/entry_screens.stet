@@ -42,27 +42,25 @@ view NewClaim() at "/claims/new" in Shell {
       <h1>"New claim"</h1><p>"Use the figures from your charger's app, in Norwegian time."</p>
     </hgroup>
   </header>
-  <div class="with-form">
-    <form
-      class="card"
-      edits={edit @draft}
-      key={1}
-      on.submit={
-        _ = await Server.claims.hand_in(form)
-        form.reset()
-        toasts.show("Your claim has been handed in.", kind: :success)
-        router.push("/claims")
-      }
-    >
-      <EntryFields
-        draft={edit @draft}
-        remark_label="Comment (optional)"
-        on.change_last_day={@has_chosen_last_day = true}
-      />
-      <footer><button class="primary">"Hand in"</button></footer>
-    </form>
+  <form
+    class="with-form"
+    edits={edit @draft}
+    key={1}
+    on.submit={
+      _ = await Server.claims.hand_in(form)
+      form.reset()
+      toasts.show("Your claim has been handed in.", kind: :success)
+      router.push("/claims")
+    }
+  >
+    <EntryFields
+      draft={edit @draft}
+      remark_label="Comment (optional)"
+      on.change_last_day={@has_chosen_last_day = true}
+    />
     <EntryPreview id="" draft={@draft}/>
-  </div>
+    <footer><button class="primary">"Hand in"</button></footer>
+  </form>
 }
 
 view CorrectClaim(id: Text) at "/claims/{id}/correct" in Shell {
@@ -85,23 +83,21 @@ view Correction(page: ClaimPage) {
   live id = page.row.id
   var draft = Draft.of(page.entry)
 
-  <div class="with-form">
-    <form
-      class="card"
-      edits={edit @draft}
-      key={@id}
-      on.submit={
-        await Server.claims.correct(@id, form)
-        toasts.show("Your claim has been handed in again.", kind: :success)
-        router.push("/claims/{@id}")
-      }
-    >
-      <EntryFields draft={edit @draft} remark_label="Reply (optional)" on.change_last_day={}/>
-      <footer>
-        <button type="button" on.click={router.push("/claims/{@id}")}>"Cancel"</button>
-        <button class="primary">"Hand in again"</button>
-      </footer>
-    </form>
+  <form
+    class="with-form"
+    edits={edit @draft}
+    key={@id}
+    on.submit={
+      await Server.claims.correct(@id, form)
+      toasts.show("Your claim has been handed in again.", kind: :success)
+      router.push("/claims/{@id}")
+    }
+  >
+    <EntryFields draft={edit @draft} remark_label="Reply (optional)" on.change_last_day={}/>
     <EntryPreview id={@id} draft={@draft}/>
-  </div>
+    <footer>
+      <button type="button" on.click={router.push("/claims/{@id}")}>"Cancel"</button>
+      <button class="primary">"Hand in again"</button>
+    </footer>
+  </form>
 }
