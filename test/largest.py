@@ -1,9 +1,9 @@
-"""Enters a year of prices and chargers, and hands in the longest session and one for every night.
+"""Enters a year of prices, chargers and tariffs, and hands in the longest session and one for every night.
 
 Each range is compared with one that's worked out here in exact fractions, by Python's own clocks.
 Another employee then hands in all the claims that the server will take.
 """
-import math, random, sys, tempfile, urllib.error
+import functools, math, random, sys, tempfile, urllib.error
 from datetime import date, datetime, timedelta
 from fractions import Fraction
 from zoneinfo import ZoneInfo
@@ -27,6 +27,46 @@ POWERS = {day: Fraction(random.randint(600, 4300), 100) for day in DAYS}
 PRICES = {hour: Fraction(random.randint(-2000, 60000), 100) for day in DAYS for hour in hours_of(day)}
 
 
+def any_tariff():
+    def rate():
+        return Fraction(random.randint(0, random.choice([10_000, 100_000])), 100)
+
+    market = {"markup": rate(), "share": random.randint(0, 100), "threshold": rate()}
+    start, end = sorted(random.sample(range(25), 2))
+    daytime = {"from": start, "until": end, "days": random.choice(["weekdays", "every_day"])}
+    return {
+        "supply": random.choice([{"market": market}, {"market": market}, {"fixed": rate()}]),
+        "grid_rent": {"day_rate": rate(), "night_rate": rate(), "daytime": daytime},
+        "vat": random.randint(0, 100),
+    }
+
+
+# The first days have no tariff, and after that most days begin a new one.
+TARIFFS = {day: any_tariff() for day in DAYS[10:] if random.random() < 0.7}
+
+
+@functools.cache
+def home_price(hour):
+    clock = datetime.fromtimestamp(hour * 3600, OSLO)
+    begun = [day for day in TARIFFS if day <= clock.date()]
+    if not begun:
+        return PRICES[hour]
+
+    tariff = TARIFFS[max(begun)]
+    if market := tariff["supply"].get("market"):
+        support = max(PRICES[hour] - market["threshold"], 0) * Fraction(market["share"], 100)
+        power = PRICES[hour] + market["markup"] - support
+    else:
+        power = tariff["supply"]["fixed"]
+
+    daytime = tariff["grid_rent"]["daytime"]
+    has_day_rate = daytime["days"] == "every_day" or clock.strftime("%a") not in ("Sat", "Sun")
+    is_day = has_day_rate and clock.hour in range(daytime["from"], daytime["until"])
+    rent = tariff["grid_rent"]["day_rate" if is_day else "night_rate"]
+    hundredths = (power + rent) * (100 + tariff["vat"])
+    return Fraction(math.floor(abs(hundredths) + Fraction(1, 2)), 100 if hundredths >= 0 else -100)
+
+
 def ore_for(minute_prices, energy, power):
     """Charges at full power through the minutes in the order given."""
     whole, part = divmod(energy * 60 / power, 1)
@@ -34,7 +74,7 @@ def ore_for(minute_prices, energy, power):
 
 
 def expected_range(start, end, energy, power):
-    by_price = sorted(PRICES[m // 60] for m in range(start, end))
+    by_price = sorted(home_price(m // 60) for m in range(start, end))
     lowest, highest = ore_for(by_price, energy, power), ore_for(by_price[::-1], energy, power)
     return {"lowest": Fraction(math.floor(lowest), 100), "highest": Fraction(math.ceil(highest), 100)}
 
@@ -53,6 +93,14 @@ def add_employee(clerk, log_path, name):
     return employee
 
 
+def add_tariffs(clerk, employee):
+    own_id, seen = employee.call("account/me")["id"], []
+    for day, tariff in TARIFFS.items():
+        dated = {"first_day": str(day), "tariff": tariff}
+        clerk.call("tariffs/enter", employee_id=own_id, seen=seen, **dated)
+        seen.append(dated)
+
+
 def hand_in(employee, first, last, energy):
     """Claims the lowest possible cost, and returns the claim's id and the range it should have."""
     bounds = expected_range(minute(first, "17:41"), minute(last, "07:13"), energy, POWERS[first])
@@ -68,6 +116,7 @@ def hand_in(employee, first, last, energy):
 def check_a_year(clerk, ann):
     lines = [" ".join([str(day)] + [str(float(PRICES[h])) for h in hours_of(day)]) for day in DAYS]
     assert clerk.call("prices/paste", area="no1", text="\n".join(lines)) == 365
+    add_tariffs(clerk, ann)
 
     claims = [hand_in(ann, DAYS[0], DAYS[31], Fraction("2500.01"))]
     claims += [hand_in(ann, day, day + timedelta(1), Fraction("41.37")) for day in DAYS[31:-1]]
@@ -75,6 +124,8 @@ def check_a_year(clerk, ann):
     assert {row["id"]: row["range"] for row in rows} == dict(claims)
 
     clerk.call("review/accept_routine", seen=rows)
+    hours = ann.call("claim_page/open", id=claims[0][0])["appraisal"]["hours"]
+    assert len(hours) > 700 and all(it["price"] == home_price(it["hour"]) for it in hours)
     [line] = clerk.call("payroll/in_month")["lines"]
     assert line["amount"] == sum(max(bounds["lowest"], 0) for _, bounds in claims)
 
