@@ -92,7 +92,7 @@ pub fn has_own_prices(db: State, viewer: Viewer, found: Found) -> Bool {
   Session { span, charger, .. } = found.saved.statement.session
   span.hours().any(hour => {
     db.prices.get((charger.area.name, hour))?.changed_by == found.owner_id
-      and not db.has_fixed_price(found.owner_id, hour)
+      and not db.has_fixed_price(found.owner_id, oslo.date_at(hour * 60))
   })
 }
 

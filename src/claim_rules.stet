@@ -130,26 +130,41 @@ pub fn Change.is_accepted_on_true_range(self, db: State, now: Moment) -> Bool {
   session = @now.statement.session
   (first_hour, last_hour) = (session.span.start / 60, (session.span.end - 1) / 60)
   area = session.charger.area.name
-  prices = List.filled_by(last_hour - first_hour + 1, i => {
-    clock = oslo.clock_at((first_hour + i) * 60)
-    entered = db.prices.get((area, first_hour + i))?.price
-    home_price.of_hour(db.tariff_on(@owner_id, clock.date), entered, clock)
-  })
+  if acceptance.prices.size != last_hour - first_hour + 1 { return false }
 
-  acceptance.at == now
-    and prices == acceptance.prices.map(price => some(price))
-    and acceptance.range == session.range(acceptance.prices)
+  var day = session.span.first_day()
+  var tariff = db.tariff_on(@owner_id, day)
+  for i, price in acceptance.prices {
+    invariant tariff == db.tariff_on(@owner_id, day)
+    invariant every done in 0..i {
+      db.price_in(@owner_id, session, done) == acceptance.prices[done]
+    }
+
+    clock = oslo.clock_at((first_hour + i) * 60)
+    if clock.date != day {
+      (day, tariff) = (clock.date, db.tariff_on(@owner_id, clock.date))
+    }
+
+    entered = db.prices.get((area, first_hour + i))?.price
+    if home_price.of_hour(tariff, entered, clock) != price { return false }
+  }
+
+  acceptance.at == now and acceptance.range == session.range(acceptance.prices)
 }
 
 // This too looks the prices up itself.
 pub fn Change.is_accepted_alone_if_on_own_prices(self, before: State, after: State) -> Bool {
   claim if not after.has_own_price(@owner_id, @now.statement.session) { result }
+  claim if identical(after, State { ..before, claims: after.claims })
+      and not before.has_own_price(@owner_id, @now.statement.session) {
+    result
+  }
 
   if @now.status is not :accepted(_) { return true }
   Session { span, charger, .. } = @now.statement.session
   has_none = span.hours().all(hour => {
     after.prices.get((charger.area.name, hour))?.changed_by != @owner_id
-      or after.has_fixed_price(@owner_id, hour)
+      or after.has_fixed_price(@owner_id, oslo.date_at(hour * 60))
   })
 
   has_none or after.claims.all_changes(before.claims, (id, _, _) => id == @id)

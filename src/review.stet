@@ -35,9 +35,9 @@ fn gaps_in(db: State, waiting: [Found]) -> List<Gap> {
   var gaps = Set<Gap>()
   for found in waiting {
     area = found.saved.statement.session.charger.area
-    for hour in found.saved.span().hours() {
-      if db.price(area, hour) is not none or db.has_fixed_price(found.owner_id, hour) { continue }
-      gaps.add(Gap { day: oslo.date_at(hour * 60), area })
+    unpriced = found.saved.span().hours().filter(hour => db.price(area, hour) is none)
+    for day in Set.of(unpriced.map(hour => oslo.date_at(hour * 60))) {
+      if not db.has_fixed_price(found.owner_id, day) { gaps.add(Gap { day, area }) }
     }
   }
 

@@ -127,13 +127,17 @@ pub fn State.tariff_on(self, employee_id: Str, day: Date) -> Tariff? {
     }
   }
 
-  begun = @tariffs.all().under(employee_id).through((employee_id, day))
-  @tariffs.get(try begun.reversed().limit(1).keys().first())
+  // Most claims are recent, so this seldom goes far.
+  for row in @tariffs.all().under(employee_id).reversed() {
+    if row.key().1 <= day { return row.value() }
+  }
+
+  none
 }
 
-// Such an hour doesn't use the entered price at all.
-pub fn State.has_fixed_price(self, employee_id: Str, hour: Int) -> Bool {
-  @tariff_on(employee_id, oslo.clock_at(hour * 60).date)?.supply is some(:fixed(_))
+// Such a day doesn't use the entered prices at all.
+pub fn State.has_fixed_price(self, employee_id: Str, day: Date) -> Bool {
+  @tariff_on(employee_id, day)?.supply is some(:fixed(_))
 }
 
 pub fn State.price(self, area: Area, hour: Int) -> Price? { @prices.get((area.name, hour))?.price }
@@ -162,22 +166,31 @@ pub fn State.prices_for(self, employee_id: Str, session: Session) -> List<HomePr
   claim result.size == session.span.hour_count()
   claim every i, price in result { price == @price_in(employee_id, session, i) }
 
-  session.span.hours().map(hour => {
+  // Finding the tariff takes longer than all the rest, so that's done once for each day.
+  var prices = List<HomePrice?>(), day = session.span.first_day()
+  var tariff = @tariff_on(employee_id, day)
+  for done, hour in session.span.hours() {
+    invariant tariff == @tariff_on(employee_id, day) and prices.size == done
+    invariant every i, price in prices { price == @price_in(employee_id, session, i) }
+
     clock = oslo.clock_at(hour * 60)
-    home_price.of_hour(
-      @tariff_on(employee_id, clock.date),
-      @price(session.charger.area, hour),
-      clock,
-    )
-  })
+    if clock.date != day {
+      (day, tariff) = (clock.date, @tariff_on(employee_id, clock.date))
+    }
+
+    prices.push(home_price.of_hour(tariff, @price(session.charger.area, hour), clock))
+  }
+
+  prices
 }
 
 // Whether the employee was the last to change an entered price that their session uses.
 pub spec fn State.has_own_price(self, employee_id: Str, session: Session) -> Bool {
+  opaque
   any i in 0..session.span.hour_count() {
     hour = session.span.start / 60 + i
     @prices.row((session.charger.area.name, hour))?.changed_by == employee_id
-      and @tariff_on(employee_id, oslo.clock_at(hour * 60).date)?.supply is not some(:fixed(_))
+      and @tariff_on(employee_id, oslo.date_at(hour * 60))?.supply is not some(:fixed(_))
   }
 }
 
