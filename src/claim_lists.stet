@@ -50,7 +50,17 @@ pub spec fn ClaimRow.shows(self, db: State, found: Found) -> Bool {
     and (found.saved.status is not :waiting or @is_routine == is_plain)
 }
 
+// This much is true of a row whoever it's for.
+spec fn ClaimRow.has_figures_of(self, found: Found) -> Bool {
+  Statement { session, cost } = found.saved.statement
+  (@id, @employee_id, @stage) == (found.id, found.owner_id, found.saved.status.stage())
+    and (@start, @end, @energy, @cost)
+      == (session.span.start, session.span.end, session.energy, cost)
+    and (found.saved.status is not :accepted(acceptance) or @range == acceptance.range)
+}
+
 pub fn row_of(db: State, viewer: Viewer, found: Found) -> ClaimRow {
+  claim result.has_figures_of(found)
   claim if viewer.is_clerk { result.shows(db, found) }
 
   Found { id, owner_id, saved } = found
@@ -106,6 +116,9 @@ pub data Ledger {
 
 // One employee's claims. With no id, they're the user's own.
 export query ledger(user: User, db: State, now: Now, employee_id: Text?) -> Ledger {
+  claim if employee_id is none and db.names.row(user.id) is not none { succeeds }
+  claim if succeeds { are_rows_of(db, employee_id else user.id, result.rows) }
+
   viewer = access.viewer(user)
   id = employee_id else viewer.id
   if not viewer.may_see(id) or not db.names.has(id) { fail calls.not_found() }
@@ -116,6 +129,21 @@ export query ledger(user: User, db: State, now: Now, employee_id: Text?) -> Ledg
     today: oslo.date_of(now),
     rows: viewer.claims_of(db, id).map(found => row_of(db, viewer, found)),
   }
+}
+
+// Each of the employee's claims has one row, with its true figures, and there are no others.
+spec fn are_rows_of(db: State, employee_id: Text, rows: [ClaimRow]) -> Bool {
+  are_true = every row in rows {
+    access.claim_at(db, row.id) is some(found)
+      and found.owner_id == employee_id
+      and row.has_figures_of(found)
+  }
+
+  has_each = every id: Text {
+    if access.claim_at(db, id)?.owner_id == employee_id { rows.any(row => row.id == id) }
+  }
+
+  are_true and has_each and rows.all_distinct(row => row.id)
 }
 
 // How many claims the user has to do something about.

@@ -1,12 +1,15 @@
-// Proves that nothing an employee is sent depends on a colleague's claims, or on the prices that
-// are entered. Each function here makes a call in two worlds, which differ in those, and compares
-// the outcomes. Nothing calls them. Add one for each new export that an employee may use.
+// Proves that nothing an employee is sent depends on a colleague's claims or tariffs, or on the
+// prices that are entered. Each function here makes a call in two worlds, which differ in those,
+// and compares the outcomes. Nothing calls them. Add one for each new export that an employee may
+// use.
 import calls { Edit, Seen }
+import time { Date }
 import server/backend { Now, Tx, User }
 import server/private_rows { Private }
 import server/store
 import ../share/oslo { WallTime }
 import ../share/stage { Remark }
+import ../share/tariff { Tariff }
 import ../share/units { Energy }
 import ./access { Found, Viewer, claim_at }
 import ./account
@@ -21,14 +24,22 @@ import ./state { SavedPrice, State }
 
 // Puts any claim at all under an id, or with none, takes away the one that's there. So this covers
 // whether there's a claim, its times and amounts, its stage and its history. It also puts any
-// prices at all in place of those that are entered.
-pub data Secret { id: Text, row: Private<Claim>?, prices: store.Table<(Text, Int), SavedPrice> }
+// prices at all in place of those that are entered, and puts or takes away a tariff as it does a
+// claim.
+pub data Secret {
+  id: Text,
+  row: Private<Claim>?,
+  prices: store.Table<(Text, Int), SavedPrice>,
+  tariff_key: (Text, Date),
+  tariff: Tariff?,
+}
 
 // Returns none if the caller has a right to know the difference. This doesn't ask src/access.stet,
 // or a mistake there would change the rule along with the code.
 fn other_world(db: State, caller_id: Str, rank: Int, secret: Secret) -> State? {
   if rank != Role.employee.rank() { return none }
   if secret.row?.owner == caller_id or db.claims.get(secret.id)?.owner == caller_id { return none }
+  if secret.tariff_key.0 == caller_id { return none }
 
   var other = copy db
   other.prices = copy secret.prices
@@ -36,6 +47,12 @@ fn other_world(db: State, caller_id: Str, rank: Int, secret: Secret) -> State? {
     other.claims.put(secret.id, row)
   } else {
     other.claims.remove(secret.id)
+  }
+
+  if secret.tariff is some(tariff) {
+    other.tariffs.put(secret.tariff_key, tariff)
+  } else {
+    other.tariffs.remove(secret.tariff_key)
   }
 
   other
@@ -84,6 +101,7 @@ pub fn ledger_tells_nothing(
   rows = own.map(found => claim_lists.row_of(db, viewer, found))
   other_rows = own.map(found => claim_lists.row_of(other, viewer, found))
   prove every i in 0..own.size { rows[i] == other_rows[i] }
+  same_tariffs(db, other, viewer.id)
   first = outcome(() => claim_lists.ledger(user, db, now, id))
   second = outcome(() => claim_lists.ledger(user, other, now, id))
   proof_only(identical(first, second))
@@ -142,7 +160,13 @@ spec fn are_alike<T, E>(
   :replied((reply, db)) = first else return identical(first, second)
   :replied((other_reply, other)) = second else return false
   identical(reply, other_reply)
-    and identical(other, State { ..db, claims: other.claims, prices: secret.prices })
+    and identical(other, State {
+      ..db,
+      claims: other.claims,
+      prices: secret.prices,
+      tariffs: other.tariffs,
+    })
+    and other.tariffs.differs_only_at(db.tariffs, secret.tariff_key)
     and every id: Text { id == secret.id or claim_at(db, id) == claim_at(other, id) }
 }
 
@@ -239,4 +263,16 @@ fn own_claims(db: State, other: State, viewer: Viewer) -> List<Found> {
   (first, second) = (viewer.claims_of(db, viewer.id), viewer.claims_of(other, viewer.id))
   proof same_members_sorted(first, second, (a, b) => a.id < b.id)
   first
+}
+
+// The same goes for a walk over the employee's tariffs.
+fn same_tariffs(db: State, other: State, employee_id: Str) {
+  proved require every day: Date {
+    db.tariffs.row((employee_id, day)) == other.tariffs.row((employee_id, day))
+  }
+
+  claim identical(db.tariffs_of(employee_id), other.tariffs_of(employee_id))
+
+  (first, second) = (db.tariffs_of(employee_id), other.tariffs_of(employee_id))
+  proof same_members_sorted(first, second, (a, b) => a.first_day < b.first_day)
 }

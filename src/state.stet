@@ -110,9 +110,17 @@ pub fn State.charger_on(self, employee_id: Str, day: Date) -> Charger? {
 
 // The earliest comes first.
 pub fn State.tariffs_of(self, employee_id: Str) -> List<DatedTariff> {
-  @tariffs.all()
-    .under(employee_id)
-    .map(row => DatedTariff { first_day: row.key().1, tariff: row.value() })
+  claim every it in result { @tariffs.row((employee_id, it.first_day)) == it.tariff }
+  claim every day: Date {
+    @tariffs.row((employee_id, day)) is none or result.any(it => it.first_day == day)
+  }
+
+  claim result.strictly_sorted((a, b) => a.first_day < b.first_day)
+
+  @tariffs.keys_in(:under(employee_id)).map(key => DatedTariff {
+    first_day: key.1,
+    tariff: @tariffs.get(key) else panic("that key is in the table"),
+  })
 }
 
 // Of the employee's tariffs that have begun by that day, this is the one that began last.
