@@ -3,17 +3,20 @@
 import calls { Edit, Seen }
 import server/scenarios { TestClient, kill, start }
 import ../share/stage { Stage }
+import ../share/tariff { Tariff }
 import ../share/units { Charger, Cost, Kroner, Power }
 import ./chargers { driver, set_charger }
 import ./claim_lists
 import ./claim_page
 import ./claims { entry_for, price_the_night }
 import ./entry { Entry }
+import ./home_price { fixed_tariff, market_tariff }
 import ./main { play }
 import ./payroll
 import ./people { invited }
 import ./review { row_seen_by }
-import ./account
+import ./account { signed_in }
+import ./tariffs { set_tariff }
 
 table Person | is_clerk: Bool {
   ann        | false
@@ -21,13 +24,20 @@ table Person | is_clerk: Bool {
   kari       | true
 }
 
-// Each is for 1 kWh, so by `price_the_night` the most that it can cost is its dearest hour's price.
-// `first` and `last` number its hours.
-table Evening | first: Int | last: Int | from: Str          | to: Str            | highest: Kroner {
-  early       | 0          | 0         | "2027-02-27 22:00" | "2027-02-27 23:00" | 0.90
-  long        | 0          | 1         | "2027-02-27 22:00" | "2027-02-28 00:00" | 0.90
-  late        | 1          | 2         | "2027-02-27 23:00" | "2027-02-28 01:00" | 0.50
-  night       | 3          | 3         | "2027-02-28 01:00" | "2027-02-28 02:00" | 0.70
+// Each is for 1 kWh, so the most that it can cost is its dearest hour's home price. `first` and
+// `last` number its hours.
+table Evening | first: Int | last: Int | from: Str          | to: Str {
+  early       | 0          | 0         | "2027-02-27 22:00" | "2027-02-27 23:00"
+  long        | 0          | 1         | "2027-02-27 22:00" | "2027-02-28 00:00"
+  late        | 1          | 2         | "2027-02-27 23:00" | "2027-02-28 01:00"
+  night       | 3          | 3         | "2027-02-28 01:00" | "2027-02-28 02:00"
+}
+
+// What 1 kWh costs in each of those hours by `price_the_night`, worked out by hand and rounded up.
+table Deal | costs: [Kroner] {
+  absent   | [0.90, 0.20, 0.50, 0.70]
+  market   | [1.26, 0.55, 0.93, 1.18]
+  fixed    | [0.75, 0.75, 0.75, 0.75]
 }
 
 table Amount | cost: Cost {
@@ -48,12 +58,24 @@ table Plug | power: Power? {
   gone     | none
 }
 
-// Everyone begins with a strong charger from `eve`.
-data Plugs { eve: Plug = :strong, morning: Plug = :gone }
+// Everyone begins with a strong charger from `eve`, and no tariff.
+data Home {
+  eve: Plug = :strong,
+  morning: Plug = :gone,
+  eve_deal: Deal = :absent,
+  morning_deal: Deal = :absent,
+}
 
-fn Plugs.during(self, evening: Evening) -> Plug {
+fn Home.during(self, evening: Evening) -> Plug {
   if evening is :night and @morning is not :gone { @morning } else { @eve }
 }
+
+// The last two hours are after midnight.
+fn Home.deal_in(self, hour: Int) -> Deal {
+  if hour >= 2 and @morning_deal is not :absent { @morning_deal } else { @eve_deal }
+}
+
+fn Evening.hours(self) -> List<Int> { List.filled_by(@last - @first + 1, i => @first + i) }
 
 // A number picks one of the claims so far.
 type Action =
@@ -63,6 +85,7 @@ type Action =
   | accept(Caller, u8)
   | send_back(Caller, u8)
   | set_plug(Person, FirstDay, Plug)
+  | set_deal(Person, FirstDay, Deal)
   | crash
 
 // Most calls would be refused if anyone at all made them.
@@ -76,16 +99,22 @@ data ModelClaim {
   cost: Cost,
   plug: Plug,
   history: List<(Text, Stage)>,
+  accepted_highest: Kroner? = none,
 }
 
 fn ModelClaim.stage(self) -> Stage { @history[@history.size - 1].1 }
 
-fn ModelClaim.is_marked(self, plugs: [Plugs]) -> Bool {
-  @stage() is :waiting | :returned and plugs[Int(@owner)].during(@evening) != @plug
+fn ModelClaim.is_marked(self, homes: [Home]) -> Bool {
+  @stage() is :waiting | :returned and homes[Int(@owner)].during(@evening) != @plug
 }
 
-fn ModelClaim.highest_shown_to(self, person: Person) -> Kroner? {
-  if person.is_clerk or @stage() is :accepted { @evening.highest } else { none }
+fn ModelClaim.highest(self, homes: [Home]) -> Kroner {
+  costs = @evening.hours().map(hour => homes[Int(@owner)].deal_in(hour).costs[hour])
+  @accepted_highest else costs.max() else panic("an evening has an hour")
+}
+
+fn ModelClaim.highest_shown_to(self, person: Person, homes: [Home]) -> Kroner? {
+  if person.is_clerk or @stage() is :accepted { @highest(homes) } else { none }
 }
 
 fn typed(evening: Evening, cost: Cost) -> Entry { entry_for(evening.from, evening.to, 1, cost) }
@@ -107,10 +136,10 @@ test "the server agrees with a plain list of claims" (actions: Actions) with sce
     set_charger(kari_id, Charger { power: 6, area: :no1 })
     price_the_night(kari)
     clients = [driver("ann").0, driver("bo").0, kari]
-    var model = List<ModelClaim>(), plugs = List.filled(3, Plugs {})
+    var model = List<ModelClaim>(), homes = List.filled(3, Home {})
     for action in [Action.hand_in(:ann, :long, :high), :hand_in(:kari, :late, :low)] + actions {
-      take_step(clients, edit model, edit plugs, action)
-      compare(clients, model, plugs)
+      take_step(clients, edit model, edit homes, action)
+      compare(clients, model, homes)
     }
   })
 }
@@ -118,13 +147,13 @@ test "the server agrees with a plain list of claims" (actions: Actions) with sce
 fn take_step(
   clients: [TestClient],
   edit model: List<ModelClaim>,
-  edit plugs: List<Plugs>,
+  edit homes: List<Home>,
   action: Action,
 ) {
   match action {
     :hand_in(owner, evening, amount) => {
       reply = clients[Int(owner)].post_call(Server.claims.hand_in(typed(evening, amount.cost)))
-      plug = plugs[Int(owner)].during(evening)
+      plug = homes[Int(owner)].during(evening)
       expect reply.status()
         == if plug is :gone or is_taken(model, owner, evening, "") { 400 } else { 200 }
       if reply.status() != 200 { return }
@@ -143,7 +172,7 @@ fn take_step(
       person = if caller is :someone(it) { it } else { was.owner }
       change = Edit.of(typed(was.evening, was.cost), typed(evening, amount.cost))
       status = clients[Int(person)].post_call(Server.claims.correct(was.id, change)).status()
-      plug = plugs[Int(person)].during(evening)
+      plug = homes[Int(person)].during(evening)
       is_refused = plug is :gone or is_taken(model, person, evening, was.id)
       expect status == (refusal_to_change(was, person) else if is_refused { 400 } else { 200 })
       if status != 200 { return }
@@ -160,17 +189,29 @@ fn take_step(
       if status == 200 { picked.history.push((person.name, :withdrawn)) }
     }
     :accept(caller, n) =>
-      decide_on(clients, edit model[Int(n) % model.size], plugs, caller, :accepted)
+      decide_on(clients, edit model[Int(n) % model.size], homes, caller, :accepted)
     :send_back(caller, n) =>
-      decide_on(clients, edit model[Int(n) % model.size], plugs, caller, :returned)
+      decide_on(clients, edit model[Int(n) % model.size], homes, caller, :returned)
     :set_plug(person, first_day, plug) => {
       charger = plug.power.map(power => Charger { power, area: :no1 })
       set_charger(clients[Int(person)].send(Server.account.me()).id, charger, from: first_day.date)
       if first_day is :eve {
-        plugs[Int(person)].eve = plug
+        homes[Int(person)].eve = plug
       } else {
-        plugs[Int(person)].morning = plug
+        homes[Int(person)].morning = plug
       }
+    }
+    :set_deal(person, first_day, deal) => {
+      tariff: Tariff? = match deal {
+        :absent => none
+        :market => market_tariff()
+        :fixed => fixed_tariff
+      }
+
+      id = clients[Int(person)].send(Server.account.me()).id
+      set_tariff(signed_in("admin"), id, tariff, from: first_day.date)
+      edit home = homes[Int(person)]
+      if first_day is :eve { home.eve_deal = deal } else { home.morning_deal = deal }
     }
     :crash => {
       kill()
@@ -191,7 +232,7 @@ fn refusal_to_change(picked: ModelClaim, person: Person) -> Int? {
 fn decide_on(
   clients: [TestClient],
   edit picked: ModelClaim,
-  plugs: [Plugs],
+  homes: [Home],
   caller: Caller,
   stage: Stage,
 ) {
@@ -206,12 +247,14 @@ fn decide_on(
   status = clients[Int(person)].post_call(deciding).status()
   may_decide = person.is_clerk and person != picked.owner and picked.stage() is :waiting
   lacks_reason =
-    stage is :accepted and (picked.cost > picked.evening.highest or picked.is_marked(plugs))
+    stage is :accepted and (picked.cost > picked.highest(homes) or picked.is_marked(homes))
   expect status == if not may_decide { 403 } else if lacks_reason { 400 } else { 200 }
-  if status == 200 { picked.history.push((person.name, stage)) }
+  if status != 200 { return }
+  picked.history.push((person.name, stage))
+  if stage is :accepted { picked.accepted_highest = picked.highest(homes) }
 }
 
-fn compare(clients: [TestClient], model: [ModelClaim], plugs: [Plugs]) {
+fn compare(clients: [TestClient], model: [ModelClaim], homes: [Home]) {
   kari = clients[Int(Person.kari)]
   for_kari = model.filter(it => it.stage() is :waiting and it.owner != :kari).map(it => it.id)
   expect kari.send(Server.review.queue()).rows.map(row => row.id) == for_kari
@@ -220,9 +263,9 @@ fn compare(clients: [TestClient], model: [ModelClaim], plugs: [Plugs]) {
     (client, own) = (clients[Int(person)], model.filter(it => it.owner == person))
     rows = client.send(Server.claim_lists.ledger(none)).rows
     expect rows.map(it => (it.id, it.stage, it.cost, it.range?.highest))
-      == own.map(it => (it.id, it.stage(), Kroner(it.cost), it.highest_shown_to(person)))
+      == own.map(it => (it.id, it.stage(), Kroner(it.cost), it.highest_shown_to(person, homes)))
     expect own.map(it => row_seen_by(kari, it.id).range?.highest)
-      == own.map(it => some(it.evening.highest))
+      == own.map(it => some(it.highest(homes)))
 
     counts = client.send(Server.claim_lists.to_do())
     expect counts.to_correct == own.count(it => it.stage() is :returned)
@@ -232,10 +275,11 @@ fn compare(clients: [TestClient], model: [ModelClaim], plugs: [Plugs]) {
     for expected in own {
       page = client.send(Server.claim_page.open(expected.id))
       expect page.entry == typed(expected.evening, expected.cost)
-      expect page.row.has_old_charger == expected.is_marked(plugs)
+      expect page.row.has_old_charger == expected.is_marked(homes)
 
       // Kari entered all the prices.
-      expect page.has_own_prices == (person is :kari and expected.stage() is :waiting)
+      uses_them = expected.evening.hours().any(it => homes[Int(person)].deal_in(it) is not :fixed)
+      expect page.has_own_prices == (person is :kari and expected.stage() is :waiting and uses_them)
       expect page.history.map(step => (step.by_name, step.stage)) == expected.history
     }
   }

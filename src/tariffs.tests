@@ -1,3 +1,4 @@
+import json
 import tasks
 import test_tabs { BrowserTab, css }
 import server/scenarios { TestClient, kill, start, stored_rows }
@@ -111,6 +112,28 @@ test "withdrawing an invitation removes all of that person's tariffs, and no oth
     expect stored_rows("tariffs").size == 1 and tariffs_seen(office.ann_id).value.size == 1
     late = Server.tariffs.enter(id, Seen<List<DatedTariff>>.of([]), day("2026-01-01"), fixed_tariff)
     expect office.kari.send(late) fails e and e.kind is :not_found
+  })
+}
+
+// The page never sends these, but anyone can write a request.
+test "the server refuses a tariff that's outside the limits" with scenarios {
+  play(() => {
+    office = unpriced_office()
+    start = `{"employee_id":"` + office.ann_id + `","seen":[],"first_day":"2026-01-01","tariff":`
+    good = start + json.encode(market_tariff()) + "}"
+    mistakes: List<(Str, Str)> = [
+      (`"day_rate":40.00`, `"day_rate":1000.01`),
+      (`"share":90`, `"share":101`),
+      (`"from":6,"until":22`, `"from":22,"until":6`),
+      (`"until":22`, `"until":25`),
+      (`"markup":4.00`, `"markup":0.495`),
+      (`"vat":25`, `"vat":-1`),
+    ]
+    for (right, wrong) in mistakes {
+      expect office.kari.post("/_calls/tariffs/enter", good.replace(right, wrong)).status() == 400
+    }
+
+    expect office.kari.post("/_calls/tariffs/enter", good).status() == 200
   })
 }
 
