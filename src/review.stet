@@ -17,7 +17,7 @@ import ./state { State }
 pub data Gap { day: Date, area: Area }
 
 // `rows` leaves out the clerk's own claims, which are for another clerk to decide. `on_own_prices`
-// has the ids of those whose own employee last changed one of their prices.
+// has the ids of those whose own employee last changed a price that they use.
 pub data Queue { rows: List<ClaimRow>, on_own_prices: List<Text>, gaps: List<Gap> }
 
 export query queue(staff: Staff, db: State) -> Queue {
