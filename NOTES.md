@@ -1,7 +1,7 @@
 # Notes
 
 ## Open questions
-There are none.
+- Is there room enough in the claim numbers? With one counter for everyone, the gaps in an employee's numbers would tell them when colleagues hand in claims. So each account has a series of its own, and nine digits then give 9 999 accounts 99 999 claims each. That's 50 years at the yearly limit. Every account that's ever invited counts, even if its invitation is withdrawn. Beyond either, handing in is refused.
 
 ## Rules that must always hold
 Who may see and do what:
@@ -9,6 +9,7 @@ Who may see and do what:
 - A visitor can only sign in. Nobody joins without an invitation.
 - An employee sees their own chargers, tariffs and claims. They hand in, correct and withdraw their own claims, and nobody else's.
 - An employee can't find out when a colleague was plugged in, or anything else about a colleague's claims.
+- A claim's number doesn't depend on a colleague's claims. Looking for a colleague's number gets the same answer as one that no claim has.
 - A colleague's tariff makes no difference to what an employee is sent.
 - No price that's entered, changed or removed makes any difference to what an employee is sent, even in a refusal, apart from those that their own accepted claims keep. So until a claim is accepted, they see no hour's price, no range, no comparison with one, and no sign of missing prices.
 - A clerk also sees and enters prices, sees and enters chargers and tariffs, sees every claim, accepts or returns claims, takes out the payroll list, disables and enables employees, and withdraws their invitations.
@@ -35,6 +36,9 @@ Claims:
 - An accepted claim never changes, even if a price, a charger or a tariff does. It keeps each hour's home price and its parts.
 - No claim is ever erased, and nor is its history. Each change adds one step to that, which truly says who made it, when, and what the claim then was.
 - Each accepted claim is on exactly one month's payroll list.
+- No two claims ever have the same number, even if one has been withdrawn.
+- A claim's number never changes.
+- A payroll line lists the numbers of just the claims that it adds up.
 
 ## Other rules
 - An account that a clerk invited, and a charger that a clerk entered for themselves, from when that was allowed, stay as they are. The app can't tell which those are.
@@ -53,7 +57,7 @@ Claims:
 - Each hour goes by the tariff for its own day in Norway, so a session can meet several. An hour with no tariff costs its entered price, and has no parts.
 - An hour on a fixed price doesn't use the entered price. It's never missing one, and never brings the "Own prices" mark.
 - A changed tariff works as a corrected price does, and doesn't bring "Charger changed".
-- A claim's chart shows home prices, and "Hour by hour" also shows their parts, in øre. Support and VAT are each rounded for showing, so the parts can add up to a hundredth of an øre more or less than the home price.
+- A claim's chart shows home prices, and "Hour by hour" also shows their parts, in øre. Support and VAT are each rounded for showing, so the parts can add up to a hundredth of an øre more or less than the home price. "Market price" or "Fixed price" is left out if it's blank for every hour of the claim.
 - Payroll repays the cost that was claimed, whatever the tariff.
 - The app keeps who last changed each hour's price. Saving or pasting the same price again isn't a change. A price that was saved before that was kept is nobody's, and so is an hour whose price has been removed.
 - Pasted prices have to be whole days, and never replace a different price. One with three digits after its point or comma is refused, since it may be in thousands. If any of it is refused, none is saved.
@@ -63,6 +67,12 @@ Claims:
 - In a new claim, the last date follows the first by a day, until the employee chooses it themselves.
 - On a narrow screen, the claim form's check comes before its Hand in button.
 - A claim can be handed in before its prices are entered.
+- A claim gets its number when it's first handed in. That has at most nine digits, doesn't begin with 0, and is higher than those of its employee's earlier claims.
+- A number is the account's series and then five digits that count its claims, so the third account's first claim is 300001. Series go by the order of invitation, so a number does tell how many accounts came before.
+- Claims that were saved before there were numbers get theirs when the server starts, in the order that each employee first handed them in.
+- The number is on the claim's page, in the review queue and in each employee's list. Those lists can be sorted by it, but open by when the car was plugged in.
+- "Find by number", on My claims and Review, opens any claim that the person may see, whatever its status. Spaces are ignored. For anything else, it says "There's no such claim." beside the box.
+- Under "Possible cost", an employee's list says "Shown once accepted" for a waiting or returned claim, and has a dash for a withdrawn one.
 - A waiting or returned claim can be withdrawn, or corrected up to 20 times. A returned claim keeps its minutes, and a withdrawn one frees them.
 - An employee can hand in up to 2 000 claims in a calendar year, counting those that they withdraw.
 - Returning a claim needs a reason, and so does accepting one that's above its range or marked "Charger changed". One that's below its range is only pointed out.
@@ -70,5 +80,5 @@ Claims:
 - An acceptance can't be undone, so a mistake has to be settled outside the app.
 - A waiting claim is marked "Own prices", in the queue and on its page, if its own employee last changed the entered price of any of its hours that uses one. Only clerks and admins see that.
 - A clerk can accept, at once, the claims on the current page that are within range and have neither mark. If one of them can't be accepted, none is.
-- Payroll goes by the month in which a claim was accepted, and a month's list is final three hours after that month ends, by the server's clock. Nobody closes a month. The list's file has semicolons and decimal commas.
+- Payroll goes by the month in which a claim was accepted, and a month's list is final three hours after that month ends, by the server's clock. Nobody closes a month. The list's file has semicolons and decimal commas. Its last column, "Claim numbers", has each line's numbers, lowest first, with a comma and a space between them.
 - Someone who is disabled can't sign in. Their claims stay, and can still be accepted and repaid.
