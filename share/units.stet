@@ -19,6 +19,9 @@ pub type Cost = Kroner where 0 <= it <= 100_000, "Enter an amount from 0 to 100 
 // Prices do go below zero. These limits are beyond those of the Nordic power exchange.
 pub type Price = OrePerKwh where -1_000 <= it <= 10_000, "Enter a price from -1 000 to 10 000 øre."
 
+// At most nine digits, so that it can be read out on the phone.
+pub type ClaimNumber = Int where 1 <= it <= 999_999_999
+
 // Norway's five price areas. Each has its own price for every hour.
 pub table Area | code: Str | region: Str {
   no1          | "NO1"     | "Oslo"

@@ -4,6 +4,7 @@ import calls
 import server/backend { Staff, Tx, User }
 import server/private_rows { Private }
 import ../share/stage { Stage }
+import ../share/units { ClaimNumber }
 import ./roles
 import ./saved_claim { Claim }
 import ./session { Span }
@@ -62,16 +63,26 @@ pub spec fn is_only_change(before: State, after: State, found: Found) -> Bool {
     }
 }
 
+// The same, for a new claim and its number.
+pub spec fn is_only_addition(before: State, after: State, found: Found, number: ClaimNumber) -> Bool {
+  key = (found.owner_id, found.id)
+  before.claims.row(found.id) is none
+    and before.numbers.row(key) is none
+    and after.numbers.row(key) == number
+    and after.numbers.differs_only_at(before.numbers, key)
+    and is_only_change(State { ..before, numbers: after.numbers }, after, found)
+}
+
 // The mutations save claims through these two, whose claims are what the rules' proofs start from.
-pub fn add(edit db: State, id: Str, owner_id: Str, saved: Claim) {
-  claim (old db).claims.row(id) is none
-    and is_only_change(old db, db, Found { id, owner_id, saved })
+pub fn add(edit db: State, id: Str, owner_id: Str, number: ClaimNumber, saved: Claim) {
+  claim is_only_addition(old db, db, Found { id, owner_id, saved }, number)
   claim every key: (Text, Int) {
     db.claims.count_by(it => it.owner_and_year, key)
       <= (old db).claims.count_by(it => it.owner_and_year, key) + 1
   }
 
   db.claims.insert(id, Private(owner_id, saved))
+  db.numbers.insert((owner_id, id), number)
 }
 
 pub fn save(edit db: State, id: Str, owner_id: Str, saved: Claim) {

@@ -180,3 +180,10 @@ pub fn Change.has_needed_reason(self, db: State) -> Bool {
 
   not needs_one or (@now.history.last() is some(event) and not event.remark.is_blank())
 }
+
+pub fn Change.has_highest_number(self, before: State, after: State) -> Bool {
+  if @was is not none { return true }
+  number = after.numbers.get((@owner_id, @id)) else return false
+  before.numbers.keys_in(:under(@owner_id))
+    .all(key => before.numbers.get(key) is some(it) and it < number)
+}

@@ -4,7 +4,7 @@ import time
 import server/private_rows { Private }
 import server/saved_state
 import ../share/range { Range }
-import ../share/units { Area, Charger, Cost, Power, Price }
+import ../share/units { Area, Charger, ClaimNumber, Cost, Power, Price }
 import ./home_price { HomePrice, Parts, fixed_tariff, market_tariff, plain }
 import ./roles { Role }
 import ./saved_claim { Acceptance, Event, Statement, Status }
@@ -38,7 +38,7 @@ fn with_claim(first: Claim) -> State {
   before.chargers.insert(("ann", time.date(now)), Charger { power: 6, area: :no1 })
   before.prices.insert(("no1", 0), SavedPrice { price: 100, changed_by: none })
   before.prices.insert(("no1", 1), SavedPrice { price: 200, changed_by: "kari" })
-  before.claims.insert("first", Private("ann", first))
+  access.add(edit before, "first", "ann", 100_002, first)
   before
 }
 
@@ -59,7 +59,11 @@ fn broken_by_move(was: Claim, to: Claim, user_id: Str = "kari", role: Role = :cl
 }
 
 fn broken_by_adding(second: Claim, first: Claim = handed_in(0), user_id: Str = "ann") -> Text {
-  broken(first, user_id, :clerk, db => db.claims.put("second", Private("ann", second)))
+  broken(first, user_id, :clerk, db => add_second(edit db, second))
+}
+
+fn add_second(edit db: State, second: Claim) {
+  access.add(edit db, "second", "ann", 100_003, second)
 }
 
 test "an employee makes a claim, and a different clerk decides on it" {
@@ -141,9 +145,12 @@ test "a session has its own day's charger, and not the next day's" {
   var before = with_claim(handed_in(0))
   before.chargers.insert(("ann", time.date(now + 24h)), Charger { power: 22, area: :no1 })
   power: Power = each(6, 22)
-  second = Private("ann", handed_in(120, power: power))
-  expect broken_from(before, "ann", :employee, db => db.claims.put("second", second))
-    == if power == 6 { "" } else { "a session has the charger that a clerk entered for its day" }
+  expect broken_from(
+    before,
+    "ann",
+    :employee,
+    db => add_second(edit db, handed_in(120, power: power)),
+  ) == if power == 6 { "" } else { "a session has the charger that a clerk entered for its day" }
 }
 
 test "an employee's claims in a year are limited, even if they're withdrawn" {
@@ -153,10 +160,20 @@ test "an employee's claims in a year are limited, even if they're withdrawn" {
     before.claims.insert("{i}", Private("ann", moved(first, :withdrawn)))
   }
 
-  (second, corrected) = (Private("ann", handed_in(120)), Private("ann", moved(first, :waiting)))
+  corrected = Private("ann", moved(first, :waiting))
   expect broken_from(before, "ann", :employee, db => db.claims.put("first", corrected)) == ""
-  expect broken_from(before, "ann", :employee, db => db.claims.put("second", second))
+  expect broken_from(before, "ann", :employee, db => add_second(edit db, handed_in(120)))
     == if count == 2000 { "an employee's claims in a year are limited" } else { "" }
+}
+
+test "a new claim has a higher number than its employee's earlier ones, even a withdrawn one" {
+  rule = "a new claim has a higher number than its employee's earlier ones"
+  (first, second) = (moved(handed_in(0), each(:waiting, :withdrawn)), handed_in(120))
+  number: ClaimNumber = each(100_001, 100_002, 100_003)
+  expect broken(first, "ann", :employee, db => access.add(edit db, "second", "ann", number, second))
+    == if number == 100_003 { "" } else { rule }
+  expect broken(first, "ann", :employee, db => db.claims.put("second", Private("ann", second)))
+    == rule
 }
 
 test "a claim is accepted on the range that its hours' prices give" {

@@ -6,6 +6,7 @@ import ../share/stage { Remark }
 import ../share/units { Energy }
 import ./access { Viewer }
 import ./appraisal { Appraisal }
+import ./claim_numbers
 import ./entry { Entry }
 import ./saved_claim { Claim, Statement, max_claims_a_year }
 import ./state { State }
@@ -23,8 +24,10 @@ export mutation hand_in(edit db: State, edit tx: Tx, typed: Entry, remark: Remar
 
   var saved = Claim { statement: read_statement(db, employee, tx.now, none, typed) }
   saved.move_to(:waiting, employee.id, tx.now, remark)
+  number = claim_numbers.next_for(db, employee.id)
+    else fail calls.invalid("There are no claim numbers left for your account.")
   id = tx.new_id()
-  access.add(edit db, id, employee.id, saved)
+  access.add(edit db, id, employee.id, number, saved)
   id
 }
 

@@ -3,9 +3,10 @@ import server/saved_state
 import server/scenarios { TestClient, anonymous, kill, start }
 import ../share/oslo { wall }
 import ../share/range { Range }
-import ../share/units { Charger, Cost }
+import ../share/units { Charger, ClaimNumber, Cost }
 import ./account { signed_in }
 import ./chargers { driver }
+import ./claim_numbers { with_drivers }
 import ./main { play }
 import ./people { invited }
 import ./prices { set_prices }
@@ -176,16 +177,14 @@ test "a claim can be corrected twenty times, and can still be withdrawn after th
 }
 
 test "the yearly limit is each employee's own, and starts over at midnight in Norway" {
-  var db = State {}
-  for name in ["ann", "bo"] {
-    db.chargers.insert((name, oslo.day("2026-01-01")), Charger { power: 6, area: :no1 })
-  }
-
+  var db = with_drivers(["ann", "bo"])
   new_year = oslo.start_of(oslo.day("2028-01-01"))
   var tx = saved_state.fake_tx("ann", new_year - 1ms, 0)
   var withdrawn = Claim { statement: read_statement(db, access.writer(tx), tx.now, none, night()) }
   withdrawn.move_to(:withdrawn, "ann", tx.now, "")
-  for i in 0..1999 { access.add(edit db, "{i}", "ann", withdrawn) }
+  for i in 0..1999 {
+    access.add(edit db, "{i}", "ann", ClaimNumber(100_001 + i), withdrawn)
+  }
 
   _ = hand_in(edit db, edit tx, night())
   another = entry_for("2027-02-01 20:00", "2027-02-02 06:00")

@@ -12,6 +12,7 @@ import ./access
 import ./account
 import ./account { UserName }
 import ./account_mail
+import ./claim_numbers
 import ./roles
 import ./roles { Role }
 import ./state { database, State }
@@ -24,7 +25,10 @@ pub fn add_first_admin() {
     "ADMIN_PASSWORD",
     database,
     Role.admin.rank(),
-    (draft, admin) => { draft.state.names.insert(admin.id, "Admin") },
+    (draft, admin) => {
+      draft.state.names.insert(admin.id, "Admin")
+      claim_numbers.add_series(edit draft.state, admin.id)
+    },
   )
 }
 
@@ -69,6 +73,7 @@ Invitation is backend.Change {
     member = password_reset.invite(edit tx, @email, members.as_staff(staff), database)
     members.set_role(edit tx, member.id, @role.rank(), members.as_staff(staff), database)
     db.names.put(member.id, @name)
+    claim_numbers.add_series(edit db, member.id)
   }
 }
 

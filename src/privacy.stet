@@ -195,8 +195,9 @@ pub fn handing_in_tells_nothing(
   :replied((other_id, other_after)) = second else return proof_only(false)
   proof_only(
     claim_at(after, id) is some(found)
-      and access.is_only_change(db, after, found)
-      and access.is_only_change(other, other_after, Found { ..found, id: other_id })
+      and after.numbers.row((found.owner_id, id)) is some(number)
+      and access.is_only_addition(db, after, found, number)
+      and access.is_only_addition(other, other_after, Found { ..found, id: other_id }, number)
   )
 }
 

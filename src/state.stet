@@ -7,7 +7,7 @@ import server/saved_state
 import server/store
 import ../share/oslo
 import ../share/tariff { DatedTariff, Tariff }
-import ../share/units { Area, Charger, DatedCharger, Price }
+import ../share/units { Area, Charger, ClaimNumber, DatedCharger, Price }
 import ./access
 import ./claim_rules { all_changes, no_minute_is_claimed_twice }
 import ./home_price { HomePrice }
@@ -59,6 +59,12 @@ pub ClaimIndexes is store.Indexes<Text, Private<Claim>> {
   }
 }
 
+pub data NumberIndexes { number: store.Index<Int> }
+
+pub NumberIndexes is store.Indexes<(Text, Text), ClaimNumber> {
+  fn add_keys(edit self, _key: (Text, Text), number: ClaimNumber) { @number.add_unique(number) }
+}
+
 // `changed_by` is the id of whoever last entered a different price for the hour.
 pub data SavedPrice { price: Price, changed_by: Text? }
 
@@ -77,6 +83,11 @@ pub type State {
   // by the area's name and the hour
   pub prices: store.Table<(Text, Int), SavedPrice> = store.Table(),
   pub claims: store.Table<Text, Private<Claim>, store.InMemory, ClaimIndexes> = store.Table(),
+  // By employee and claim id. They're kept beside the claims, so that one which was closed before
+  // there were numbers can get one without changing.
+  pub numbers: store.Table<(Text, Text), ClaimNumber, store.InMemory, NumberIndexes> =
+    store.Table(),
+  pub series: store.Table<Text, Int> = store.Table(),  // by user id, as claim_numbers.stet explains
 }
 
 pub State is store.Tables { chargers as store.key_version(2, by: with_first_day) }
@@ -223,7 +234,7 @@ pub State is saved_state.Stored {
   // This runs after every change, whichever mutation made it. If a rule is broken, nothing is
   // saved.
   fn rules(before: State, after: State, edit tx: saved_state.Tx) {
-    State { names, chargers, tariffs, prices, claims: _ } = after
+    State { names, chargers, tariffs, prices, claims: _, numbers, series } = after
     is_clerk = roles.is_clerk(tx.role)
 
     // Every account has a name, so this also stops a clerk from adding one.
@@ -255,6 +266,14 @@ pub State is saved_state.Stored {
 
     kept_true_author = tx.keeps_rule("a price is kept with whoever last changed it", true_author)
     proved require kept_true_author
+
+    numbers_stay = numbers.all_old_rows(before.numbers, _ => false)
+    kept_numbers_stay = tx.keeps_rule("a claim's number never changes", numbers_stay)
+    proved require kept_numbers_stay
+
+    series_stay = series.all_old_rows(before.series, _ => false)
+    kept_series_stay = tx.keeps_rule("an account's series never changes", series_stay)
+    proved require kept_series_stay
 
     guard_claims(before, after, edit tx)
   }
@@ -319,4 +338,7 @@ fn guard_claims(before: State, after: State, edit tx: saved_state.Tx) {
   has_reason = all_changes(before, after, writer, it => it.has_needed_reason(after))
   kept_has_reason = tx.keeps_rule("a return, or an unusual acceptance, has a reason", has_reason)
   proved require kept_has_reason
+
+  has_number = all_changes(before, after, writer, it => it.has_highest_number(before, after))
+  tx.guard_rule("a new claim has a higher number than its employee's earlier ones", has_number)
 }

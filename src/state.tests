@@ -12,6 +12,8 @@ fn is_allowed(user_id: Str, role: Role, make_edit: fn(edit State)) -> Bool {
   before.tariffs.insert(anns_first, market_tariff())
   put_price(edit before, 0, 50, "per")
   before.names.insert("cy", "Cy")
+  before.series.insert("ann", 1)
+  before.numbers.insert(("ann", "first"), 100_001)
   var after = copy before, tx = saved_state.fake_tx(user_id, Moment.epoch(), role.rank())
   make_edit(edit after)
   saved_state.run_rules(before, after, edit tx)
@@ -60,4 +62,12 @@ test "a price is kept with whoever last changed it" {
   expect is_allowed("kari", :clerk, db => put_price(edit db, 0, 51, "kari"))
   expect not is_allowed("kari", :clerk, db => put_price(edit db, 0, 50, each("kari", none)))
   expect not is_allowed("kari", :clerk, db => put_price(edit db, each(0, 5), 51, each("per", none)))
+}
+
+test "nobody changes or removes a claim's number, or an account's series" {
+  (user_id, role) = each(("ann", Role.employee), ("bo", :admin), ("", :employee))
+  expect not is_allowed(user_id, role, db => db.numbers.put(("ann", "first"), 100_002))
+  expect not is_allowed(user_id, role, db => db.numbers.remove(("ann", "first")))
+  expect not is_allowed(user_id, role, db => db.series.put("ann", 2))
+  expect not is_allowed(user_id, role, db => db.series.remove("ann"))
 }
