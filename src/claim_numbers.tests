@@ -1,8 +1,11 @@
 import calls
+import server/private_rows { Private }
 import server/saved_state
 import ../share/oslo
 import ../share/units { Charger }
 import ./claims { entry_for }
+import ./saved_claim { Claim, Statement }
+import ./session { Session, Span }
 
 // Each of them has a series, in this order, and a charger.
 pub fn with_drivers(names: [Str]) -> State {
@@ -46,4 +49,27 @@ test "no number has more than nine digits" {
   for i in 1..=10_000 { add_series(edit db, "{i}") }
   expect next_for(db, "9999") == 999_900_001
   expect next_for(db, "10000") is none
+}
+
+fn add_old_claim(edit db: State, id: Str, owner_id: Str) {
+  charger = Charger { power: 6, area: :no1 }
+  session = Session { span: Span { start: 0, end: 60 }, energy: 1, charger }
+  db.claims.insert(id, Private(owner_id, Claim { statement: Statement { session, cost: 1 } }))
+}
+
+test "old claims get the same numbers whatever a colleague has, even if a start is cut short" {
+  var db = State {}
+  for id in ["ann", "bo"] { db.names.insert(id, "Someone") }
+  for id in ["2", "4", "5"] { add_old_claim(edit db, id, "bo") }
+  if each(true, false) {
+    for id in ["1", "3"] { add_old_claim(edit db, id, "ann") }
+  }
+
+  for id in without_series(db) { add_series(edit db, id) }
+  for id in without_number(db)[..each(0..=3)] { add_number(edit db, id) }
+  expect without_series(db).is_empty()
+  for id in without_number(db) { add_number(edit db, id) }
+
+  expect db.numbers.size() == db.claims.size()
+  expect ["2", "4", "5"].filter_map(id => db.numbers.get(("bo", id))) == [200_001, 200_002, 200_003]
 }
