@@ -48,6 +48,8 @@
   .session-cell, .name-cell { white-space: normal }
   .range-cell { min-width: 7rem }
 }
+/* Any narrower, and the rows are cards. */
+@media (48rem < width < 60rem) { .queue :is(th, td):not(:first-child) { padding-inline-start: .5rem } }
 
 /* Signing in */
 .lobby { max-width: 28rem; padding-top: 12vh }

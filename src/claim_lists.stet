@@ -7,7 +7,7 @@ import ../share/oslo
 import ../share/range { Range, Standing, standing_of }
 import ../share/stage { Stage }
 import ../share/tariff { DatedTariff }
-import ../share/units { Charger, DatedCharger, Kroner, Kwh }
+import ../share/units { Charger, ClaimNumber, DatedCharger, Kroner, Kwh }
 import ./access { Found, Viewer }
 import ./account
 import ./appraisal
@@ -18,6 +18,7 @@ import ./state { State }
 // `start` and `end` are minutes, as in share/oslo.stet.
 pub data ClaimRow {
   key id: Text,
+  number: ClaimNumber,
   employee_id: Text,
   employee: Text,
   plugged_in: Moment,  // A table would align `start` as a number, so it sorts by this.
@@ -51,16 +52,17 @@ pub spec fn ClaimRow.shows(self, db: State, found: Found) -> Bool {
 }
 
 // This much is true of a row whoever it's for.
-spec fn ClaimRow.has_figures_of(self, found: Found) -> Bool {
+spec fn ClaimRow.has_figures_of(self, db: State, found: Found) -> Bool {
   Statement { session, cost } = found.saved.statement
   (@id, @employee_id, @stage) == (found.id, found.owner_id, found.saved.status.stage())
+    and db.numbers.row((found.owner_id, found.id)) == @number
     and (@start, @end, @energy, @cost)
       == (session.span.start, session.span.end, session.energy, cost)
     and (found.saved.status is not :accepted(acceptance) or @range == acceptance.range)
 }
 
 pub fn row_of(db: State, viewer: Viewer, found: Found) -> ClaimRow {
-  claim result.has_figures_of(found)
+  claim result.has_figures_of(db, found)
   claim if viewer.is_clerk { result.shows(db, found) }
 
   Found { id, owner_id, saved } = found
@@ -72,6 +74,7 @@ pub fn row_of(db: State, viewer: Viewer, found: Found) -> ClaimRow {
   has_old_charger = stage.is_open() and charger_now != saved.statement.session.charger
   ClaimRow {
     id,
+    number: db.number_of(owner_id, id),
     employee_id: owner_id,
     employee: account.name_of(db, owner_id),
     plugged_in: oslo.moment_of(saved.span().start),
@@ -136,7 +139,7 @@ spec fn are_rows_of(db: State, employee_id: Text, rows: [ClaimRow]) -> Bool {
   are_true = every row in rows {
     access.claim_at(db, row.id) is some(found)
       and found.owner_id == employee_id
-      and row.has_figures_of(found)
+      and row.has_figures_of(db, found)
   }
 
   has_each = every id: Text {

@@ -23,11 +23,12 @@ test "an employee sees their own claims, newest first, and what's waiting"
     tab = ann.open_tab("/claims")
     expect tab.texts(css("tbody a")) == ["Sun 28 Feb 2027", "Sat 27 Feb 2027", "Mon 1 Feb 2027"]
     expect tab.texts(css("tbody .status")) == ["Waiting", "Waiting", "Withdrawn"]
-    expect tab.texts(css("tbody tr:nth-child(2) td"))[1..4] == ["10.00 kWh", "4.30 kr", "–"]
+    expect tab.texts(css("tbody tr:nth-child(2) td"))[1..5]
+      == ["200001", "10.00 kWh", "4.30 kr", "–"]
     expect tab.texts(css(".stats dd"))[..2] == ["5.30 kr", "2 claims, 12.50 kWh"]
 
     office = signed_in("admin").open_tab("/chargers/{ann_id}")
-    expect office.texts(css("tbody td:nth-child(4)"))
+    expect office.texts(css("tbody td:nth-child(5)"))
       == ["Not known yet", "3.20 – 6.50 kr", "Not known yet"]
     expect office.attribute(css(".marker"), "style") == "left: 40%;"
   })

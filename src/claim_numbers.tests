@@ -1,9 +1,16 @@
-import calls
+import calls { Edit }
+import tasks
+import test_tabs { BrowserTab, css }
 import server/private_rows { Private }
 import server/saved_state
+import server/scenarios { kill, start }
 import ../share/oslo
 import ../share/units { Charger }
 import ./claims { entry_for }
+import ./claim_lists
+import ./main { play }
+import ./office { december_night, market_office, three_hours }
+import ./review { decide_on, row_seen_by }
 import ./saved_claim { Claim, Statement }
 import ./session { Session, Span }
 
@@ -72,4 +79,66 @@ test "old claims get the same numbers whatever a colleague has, even if a start 
 
   expect db.numbers.size() == db.claims.size()
   expect ["2", "4", "5"].filter_map(id => db.numbers.get(("bo", id))) == [200_001, 200_002, 200_003]
+}
+
+// ## On the screens
+
+// Each row's number, after the time that its car was plugged in.
+fn numbers_listed(tab: BrowserTab) -> List<Text> {
+  numbers = tab.texts(css("tbody .session-cell + td"))
+  times = tab.texts(css("tbody .session-cell small"))
+  List.filled_by(times.size, i => "{times[i][..5]} {numbers[i]}")
+}
+
+test "each list has the number that's on the claim's page, and can be sorted by it"
+    with scenarios, test_tabs {
+  play(() => {
+    office = market_office()
+    for i, id in office.hand_in_three_hours() {
+      expect office.ann.open_tab("/claims/{id}").texts(css(".facts dd"))[0] == "30000{i + 1}"
+    }
+
+    newest_first: List<Text> = ["22:00 300001", "21:00 300003", "20:00 300002"]
+    for (client, address, at_first) in [
+      (office.ann, "/claims", newest_first),
+      (office.kari, "/chargers/{office.ann_id}", newest_first),
+      (office.kari, "/review", newest_first.reversed()),
+    ] {
+      tab = client.open_tab(address)
+      expect numbers_listed(tab) == at_first
+      tab.click("Number")
+      expect numbers_listed(tab) == ["22:00 300001", "20:00 300002", "21:00 300003"]
+      tab.reload()
+      expect numbers_listed(tab) == at_first
+    }
+  })
+}
+
+test "a claim keeps its number through a return, a correction, an acceptance and a restart"
+    with scenarios {
+  play(() => {
+    office = market_office()
+    id = office.ann.send(Server.claims.hand_in(december_night()))
+    expect row_seen_by(office.ann, id).number == 300_001
+    decide_on(office.kari, id, :send_back, "Check it")
+    expect row_seen_by(office.ann, id).number == 300_001
+    later = entry_for("2026-12-01 20:30", "2026-12-01 23:00", 9, 6.50)
+    _ = office.ann.send(Server.claims.correct(id, Edit.of(december_night(), later)))
+    expect row_seen_by(office.ann, id).number == 300_001
+    decide_on(office.kari, id, :accept)
+    expect row_seen_by(office.ann, id).number == 300_001
+    kill()
+    start([])
+    expect row_seen_by(office.ann, id).number == 300_001
+  })
+}
+
+test "claims that are handed in at the same time each get a number of their own" with scenarios {
+  play(() => {
+    office = market_office()
+    clients = [office.ann, office.bo]
+    _ = tasks.map_index(6, i => clients[i % 2].send(Server.claims.hand_in(three_hours()[i / 2])))
+    expect clients.map(it => it.send(Server.claim_lists.ledger(none)).rows.map(row => row.number))
+      == [[300_001, 300_002, 300_003], [400_001, 400_002, 400_003]]
+  })
 }

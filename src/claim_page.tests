@@ -18,7 +18,8 @@ test "a claim's screen shows its range, and both ways of charging" with scenario
     tab = admin.open_tab("/claims/{ann.send(Server.claims.hand_in(night(10, 7)))}")
     expect tab.texts(css(".range-summary dd")) == ["3.20 kr", "6.50 kr"]
     expect tab.is_visible("7.00 kr is 0.50 kr more than it can have cost.")
-    expect tab.texts(css(".facts dd")) == ["Waiting", "10.00 kWh", "2 h 45 min", "6 kW, NO1 Oslo"]
+    expect tab.texts(css(".facts dd"))
+      == ["200001", "Waiting", "10.00 kWh", "2 h 45 min", "6 kW, NO1 Oslo"]
 
     expect tab.texts(css(".hour-axis span")) == ["22", "23", "00", "01"]
     expect tab.texts(css(".bar span")) == ["90", "20", "50", "70"]

@@ -38,7 +38,7 @@ test "an employee sees a claim's prices and range only once it's accepted"
     office = priced_office()
     id = office.ann.send(Server.claims.hand_in(december_night()))
     queue = office.kari.open_tab("/review")
-    expect queue.texts(css("tbody td"))[4..] == ["5.40 – 8.40 kr", "Within range"]
+    expect queue.texts(css("tbody td"))[5..] == ["5.40 – 8.40 kr", "Within range"]
 
     tab = office.ann.open_tab("/claims")
     for stage in ["Waiting", "Returned"] {
@@ -50,7 +50,7 @@ test "an employee sees a claim's prices and range only once it's accepted"
 
       expect tab.is_visible("ann claims 6.00 kr")
         and tab.is_visible("Tue 1 Dec 2026, 20:00 – 23:00")
-      expect tab.texts(css(".facts dd"))[..2] == [stage, "9.00 kWh"]
+      expect tab.texts(css(".facts dd"))[..3] == ["300001", stage, "9.00 kWh"]
     }
 
     _ = office.ann.send(Server.claims.correct(id, Edit.of(december_night(), december_night())))
@@ -75,7 +75,7 @@ test "an employee on a fixed price sees their tariff, but no range until the cla
     expect shows_no_prices(tab)
     tab.click("Hand in")
     expect tab.is_visible("Fixed price of 40.00 øre per kWh.")
-    expect tab.texts(css("tbody td"))[1..] == ["9.00 kWh", "8.00 kr", "–", "Waiting"]
+    expect tab.texts(css("tbody td"))[1..] == ["400001", "9.00 kWh", "8.00 kr", "–", "Waiting"]
     tab.click("Tue 1 Dec 2026")
     expect tab.is_visible("bo claims 8.00 kr") and shows_no_prices(tab)
 

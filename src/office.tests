@@ -40,6 +40,20 @@ pub fn market_office() -> Office {
   office
 }
 
+// They're in the order that Ann hands them in.
+pub fn three_hours() -> List<Entry> {
+  [
+    entry_for("2026-12-01 22:00", "2026-12-01 23:00", 3, 1.80),
+    entry_for("2026-12-01 20:00", "2026-12-01 21:00", 3, 3.00),
+    entry_for("2026-12-01 21:00", "2026-12-01 22:00", 3, 1.50),
+  ]
+}
+
+// Returns their ids.
+pub fn Office.hand_in_three_hours(self) -> List<Text> {
+  three_hours().map(typed => @ann.send(Server.claims.hand_in(typed)))
+}
+
 pub fn december_night(cost: Cost = 6, energy: Energy = 9) -> Entry {
   entry_for("2026-12-01 20:00", "2026-12-01 23:00", energy, cost)
 }

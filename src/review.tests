@@ -288,7 +288,8 @@ test "a marked claim that just fits is accepted with a reason, and keeps its own
     tab.click("Accept")
 
     tab.visit("/claims/{id}")
-    expect tab.texts(css(".facts dd")) == ["Accepted", "9.00 kWh", "3 h", "6 kW, NO1 Oslo"]
+    expect tab.texts(css(".facts dd"))
+      == ["400001", "Accepted", "9.00 kWh", "3 h", "6 kW, NO1 Oslo"]
     expect tab.texts(css(".range-summary dd")) == ["5.40 kr", "8.40 kr"]
     expect not tab.is_visible("Charger changed")
   })

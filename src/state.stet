@@ -159,6 +159,11 @@ pub fn State.has_fixed_price(self, employee_id: Str, day: Date) -> Bool {
   @tariff_on(employee_id, day)?.supply is some(:fixed(_))
 }
 
+// A claim gets one when it's handed in, or else before the server takes any calls.
+pub fn State.number_of(self, owner_id: Str, id: Str) -> ClaimNumber {
+  @numbers.get((owner_id, id)) else panic("every claim has a number")
+}
+
 pub fn State.price(self, area: Area, hour: Int) -> Price? { @prices.get((area.name, hour))?.price }
 
 // The employee's home price `i` hours after the hour that the session began in. It goes by their

@@ -8,6 +8,7 @@ import ./range_bar { RangeBar, StandingBadge }
 
 pub const session_columns: List<Column> = [
   data_table.column("plugged_in", "Plugged in", cell_class: "session-cell", searchable: false),
+  data_table.column("number", "Number"),
   data_table.column("energy", "Energy"),
   data_table.column("cost", "Claimed"),
   data_table.column("range", "Possible cost", has_data: false),
@@ -20,6 +21,7 @@ pub view ClaimCell(row: ClaimRow, field: Text) {
       <a class="row-link" href="/claims/{row.id}">{oslo.day_text(oslo.date_at(row.start))}</a>
       <small class="muted">{oslo.clocks_text(row.start, row.end)}</small>
     }
+    "number" => <span class="muted">"{row.number}"</span>
     "energy" => "{row.energy} kWh"
     "cost" => <b>{kroner_text(row.cost)}</b>
     "range" => <RangeCell row={row}/>

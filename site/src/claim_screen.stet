@@ -84,6 +84,7 @@ view Facts(page: ClaimPage) {
 
   <div class="card stack">
     <dl class="facts">
+      <dt>"Number"</dt><dd>"{@row.number}"</dd>
       <dt>"Status"</dt><dd><StageBadge stage={@row.stage}/></dd>
       <dt>"Energy"</dt><dd>"{@row.energy} kWh"</dd>
       <dt>"Plugged in for"</dt><dd>{duration_text(@row.end - @row.start)}</dd>

@@ -45,7 +45,7 @@ view ReviewScreen() at "/review" in Shell {
       <data_table.Filter table={@table} field="employee"/>
       <data_table.Filter table={@table} field="standing"/>
     </div>
-    <data_table.Table table={@table} label="Waiting claims">
+    <data_table.Table table={@table} label="Waiting claims" class="queue">
       view cell(row, field) {
         <ClaimCell row={row} field={field}/>
         if field == "standing" and @queue.on_own_prices.has(row.id) {
