@@ -25,6 +25,8 @@
 @media (width < 74rem) { .account-name { display: none } }
 @media (48rem < width < 64rem) { .night-sky nav svg { display: none } }
 .search { width: 14rem }
+.find-box { display: grid; grid-template-columns: minmax(0, 14rem) auto; justify-content: start; align-items: start; gap: .5rem }
+.find-box input { width: 100% }
 .short-form { max-width: 28rem }
 .back-link { display: flex; align-items: center; gap: .25rem; width: fit-content; text-decoration: none }
 .chargers, .tariffs { margin: 0; padding: 0; list-style: none }

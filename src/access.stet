@@ -64,7 +64,12 @@ pub spec fn is_only_change(before: State, after: State, found: Found) -> Bool {
 }
 
 // The same, for a new claim and its number.
-pub spec fn is_only_addition(before: State, after: State, found: Found, number: ClaimNumber) -> Bool {
+pub spec fn is_only_addition(
+  before: State,
+  after: State,
+  found: Found,
+  number: ClaimNumber,
+) -> Bool {
   key = (found.owner_id, found.id)
   before.claims.row(found.id) is none
     and before.numbers.row(key) is none
@@ -110,6 +115,19 @@ fn Viewer.find(self, db: State, id: Str) -> Found? {
 // Someone else's claim gets the same answer as one that doesn't exist.
 pub fn Viewer.claim_by_id(self, db: State, id: Str) -> Found {
   @find(db, id) else fail calls.not_found("There's no such claim.")
+}
+
+// Returns the id of the claim that has this number, if the viewer may see it.
+pub fn Viewer.id_with_number(self, db: State, number: Int) -> Text? {
+  // Numbers can be guessed, so an employee only searches their own. Finding a colleague's and then
+  // refusing it would take a time that tells that it's there.
+  keys = if @is_clerk {
+    db.numbers.all_with_key(it => it.number, number).keys()
+  } else {
+    db.numbers.keys_in(:under(@id))
+  }
+
+  keys.first_where(key => db.numbers.get(key) == number)?.1
 }
 
 pub fn Viewer.claims_of(self, db: State, owner_id: Str) -> List<Found> {

@@ -190,7 +190,8 @@ fn paste_prices() {
 }
 
 // Sends the calls that two_worlds can't make up. The outsiders claim for the same night as Ann, so
-// a check for overlaps that looked at her claims would tell them.
+// a check for overlaps that looked at her claims would tell them, as would a shared counter for
+// their numbers. They also look for her first claim's number, and for their own.
 fn pry(outsiders: [TestClient], ann_id: Str, id: Str) {
   (typed, date) = (night(), day("2027-02-27"))
   (no_chargers, charger) = (Seen<List<DatedCharger>>.of([]), Charger { power: 6, area: :no1 })
@@ -206,6 +207,8 @@ fn pry(outsiders: [TestClient], ann_id: Str, id: Str) {
     _ = outsider.post_call(Server.claims.correct(id, Edit.of(typed, typed)))
     _ = outsider.post_call(Server.claims.withdraw(id, Seen.of(typed)))
     _ = outsider.post_call(Server.claims.hand_in(typed))
+    for number in ["200001", "300001"] { _ = outsider.post_call(Server.claim_page.find(number)) }
+    _ = outsider.post_call(Server.claim_lists.ledger(none))
     _ = outsider.post_call(Server.claim_lists.to_do())
     _ = outsider.post_call(Server.review.accept_routine(Seen<List<ClaimRow>>.of([])))
     _ = outsider.post_call(Server.prices.in_month(:no1, date.year_month()))
@@ -244,11 +247,12 @@ fn set_up_users(name: Str) -> Customer {
   }
 }
 
-// The test can't make up a time of day, so this sends each call that needs one.
+// The test can't make up a time of day or a claim's number, so this sends each call that needs one.
 fn make_claims(employee: TestClient, name: Str) {
   typed = night()
   _ = employee.send(Server.claims.preview("", typed.plugged_in, typed.unplugged, typed.energy))
   id = employee.send(Server.claims.hand_in(typed, "From {name}"))
+  _ = employee.send(Server.claim_page.find("{row_seen_by(employee, id).number}"))
   _ = employee.send(Server.claims.correct(id, Edit.of(typed, typed), "Again from {name}"))
 
   mistake = entry_for("2027-02-01 20:00", "2027-02-02 06:00")

@@ -1,4 +1,4 @@
-import calls { Edit }
+import calls { Edit, Seen }
 import tasks
 import test_tabs { BrowserTab, css }
 import server/private_rows { Private }
@@ -8,6 +8,7 @@ import ../share/oslo
 import ../share/units { Charger }
 import ./claims { entry_for }
 import ./claim_lists
+import ./claim_page
 import ./main { play }
 import ./office { december_night, market_office, three_hours }
 import ./review { decide_on, row_seen_by }
@@ -140,5 +141,50 @@ test "claims that are handed in at the same time each get a number of their own"
     _ = tasks.map_index(6, i => clients[i % 2].send(Server.claims.hand_in(three_hours()[i / 2])))
     expect clients.map(it => it.send(Server.claim_lists.ledger(none)).rows.map(row => row.number))
       == [[300_001, 300_002, 300_003], [400_001, 400_002, 400_003]]
+  })
+}
+
+// Returns the address that the box leads to, or else what it says.
+fn look_for(tab: BrowserTab, address: Str, typed: Str) -> Text {
+  tab.visit(address)
+  tab.type("Find by number", typed)
+  tab.click("Find")
+  if tab.address() != address { return tab.address() }
+  expect tab.attribute("Find by number", "aria-invalid") == "true"
+  tab.texts(css(".find-box input + *")).join("")
+}
+
+test "a withdrawn claim's number isn't used again, and still opens it" with scenarios, test_tabs {
+  play(() => {
+    office = market_office()
+    first = office.ann.send(Server.claims.hand_in(december_night()))
+    office.ann.send(Server.claims.withdraw(first, Seen.of(december_night())))
+    second = office.ann.send(Server.claims.hand_in(december_night()))
+    expect [first, second].map(id => row_seen_by(office.ann, id).number) == [300_001, 300_002]
+
+    for (client, address) in [(office.ann, "/claims"), (office.kari, "/review")] {
+      tab = client.open_tab(address)
+      expect look_for(tab, address, "300001") == "/claims/{first}"
+      expect look_for(tab, address, "3 00001") == "/claims/{first}"
+      expect look_for(tab, address, "300002") == "/claims/{second}"
+      nothings: [Text] = ["0", "abc", "9".repeat(20), "", "300003"]
+      for typed in nothings {
+        expect look_for(tab, address, typed) == "There's no such claim."
+      }
+    }
+  })
+}
+
+test "a clerk finds a claim though none is waiting, and a colleague is told that there's none"
+    with scenarios, test_tabs {
+  play(() => {
+    office = market_office()
+    id = office.ann.send(Server.claims.hand_in(december_night()))
+    decide_on(office.kari, id, each(:accept, :send_back), "As agreed")
+    for address in ["/review", "/claims"] {
+      expect look_for(office.kari.open_tab("/"), address, "300001") == "/claims/{id}"
+    }
+
+    expect look_for(office.bo.open_tab("/"), "/claims", "300001") == "There's no such claim."
   })
 }

@@ -1,4 +1,6 @@
 // One claim, with all that's behind it.
+import calls
+import unicode
 import server/backend { User }
 import ../share/stage { Stage }
 import ../share/units { Charger, Kroner, Kwh }
@@ -54,6 +56,19 @@ export query open(user: User, db: State, id: Text) -> ClaimPage {
     may_decide: viewer.refusal_to_decide(found) is none,
   }
 }
+
+// Returns the claim's id. `number` is as it was typed.
+export query find(user: User, db: State, number: Text) -> Text {
+  refusal = calls.invalid("There's no such claim.", field: "number")
+  wanted = read_number(number) else fail refusal
+  access.viewer(user).id_with_number(db, wanted) else fail refusal
+}
+
+// A number that's copied from a spreadsheet may have no-break spaces.
+fn read_number(typed: Str) -> Int? { unicode.words(typed).list().join("").bytes.parse_digits(10) }
+
+expect read_number(each("300001", " 3 00 001 ", "300\u{a0}001", "300\u{202f}001")) == 300_001
+expect read_number(each("", " ", "abc", "-300001", "300001x", "300,001", "9".repeat(20))) is none
 
 fn step_of(db: State, event: Event) -> Step {
   session = event.statement.session

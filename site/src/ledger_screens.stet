@@ -6,6 +6,7 @@ import ../../share/units { kroner_text }
 import ../../src/claim_lists { ClaimRow, Ledger }
 import ./charger_list { ChargerList }
 import ./claim_cells { ClaimCell, session_columns }
+import ./find_box { FindBox }
 import ./layout { BackLink, Shell }
 import ./tariff_list { TariffList }
 
@@ -31,6 +32,7 @@ view MyClaims() at "/claims" in Shell {
       </span>
     </p>
   }
+  <FindBox/>
   <LedgerBody ledger={@ledger}/>
 }
 

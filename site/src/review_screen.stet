@@ -10,6 +10,7 @@ import ../../share/units { kroner_text }
 import ../../src/claim_lists { ClaimRow }
 import ../../src/review { Gap }
 import ./claim_cells { ClaimCell, session_columns }
+import ./find_box { FindBox }
 import ./layout { Shell }
 
 const standings =
@@ -37,6 +38,7 @@ view ReviewScreen() at "/review" in Shell {
     <AcceptRoutine rows={@routine}/>
   </header>
   if not @queue.gaps.is_empty() { <MissingPrices gaps={@queue.gaps}/> }
+  <FindBox/>
   if @queue.rows.is_empty() {
     <div class="empty"><Icon name={icons.check_check}/><p>"No claims are waiting for you."</p></div>
   } else {
