@@ -6,7 +6,7 @@ import time { YearMonth }
 import server/backend { Now, Staff }
 import server/members { Members }
 import ../share/oslo
-import ../share/units { Kroner, Kwh }
+import ../share/units { ClaimNumber, Kroner, Kwh }
 import ./access { Found, Viewer }
 import ./account
 import ./state { State, database }
@@ -19,6 +19,7 @@ pub data PayLine {
   claims: Int = 0,
   energy: Kwh = 0,
   amount: Kroner = 0,
+  numbers: List<ClaimNumber> = [],  // lowest first
 }
 
 pub PayLine is fields.Fields
@@ -82,9 +83,10 @@ fn add_up(db: State, accounts: Members, accepted: [Found]) -> List<PayLine> {
     line.claims += 1
     line.energy += found.saved.statement.session.energy
     line.amount += found.saved.statement.cost
+    line.numbers.push(db.number_of(found.owner_id, found.id))
   }
 
-  lines.values()
+  lines.values().map(line => PayLine { ..line, numbers: line.numbers.sorted() })
 }
 
 fn blank_line(db: State, accounts: Members, employee_id: Str) -> PayLine {

@@ -12,6 +12,7 @@ import ./claim_lists
 import ./claims { entry_for, night }
 import ./home_price { plain }
 import ./main { play }
+import ./office { december_night, market_office }
 import ./people
 import ./roles { Role }
 import ./saved_claim { Acceptance, Claim, Statement }
@@ -38,12 +39,31 @@ test "the list adds up each employee's accepted claims, and no others" with scen
     tab.click("Download CSV")
     file = tab.downloads()[0]
     expect file.name == "home-charging-2027-03-so-far.csv"
-    expect file.text().replace("\"", "").lines()[1..]
-      == ["ann;ann@example.com;2;12,50;17,75", "bo;bo@example.com;1;10,00;4,00"]
+    expect file.text().replace("\"", "").lines()[1..] == [
+      "ann;ann@example.com;2;12,50;17,75;300001, 300002",
+      "bo;bo@example.com;1;10,00;4,00;400001",
+    ]
 
     tab.click("Previous month")
     expect tab.is_visible("No claims were accepted in February 2027.")
     expect ann.send(Server.payroll.in_month(none)) fails e and e.kind is :forbidden
+  })
+}
+
+test "the file ends each line with its claims' numbers, lowest first" with scenarios, test_tabs {
+  play(() => {
+    office = market_office()
+    anns = office.hand_in_three_hours()
+    bos = office.bo.send(Server.claims.hand_in(december_night()))
+    for id in [anns[2], anns[0], bos] { decide_on(office.kari, id, :accept) }
+
+    tab = office.kari.open_tab("/payroll")
+    tab.click("Download CSV")
+    expect tab.downloads()[0].text().replace("\"", "").lines() == [
+      "Employee;Email;Claims;Energy (kWh);To repay (kr);Claim numbers",
+      "ann;ann@example.com;2;6,00;3,30;300001, 300003",
+      "bo;bo@example.com;1;9,00;6,00;400001",
+    ]
   })
 }
 
@@ -197,6 +217,7 @@ test "a claim that's accepted at midnight itself is on the new month's list alon
   })
 
   expect lists.map(it => it.lines.sum(line => line.amount)) == [0, 1, 320, 0]
+  expect lists.map(it => it.lines.flat_map(line => line.numbers)) == [[], [1], [2, 3], []]
   expect lists.map(it => it.is_final) == [true, now == midnight + 3h, false, false]
 }
 

@@ -41,7 +41,7 @@ with tempfile.TemporaryDirectory() as folder:
             assert [summary(ann, row["id"]) for row in rows] == OLD_CLAIMS
             assert [row["number"] for row in kari.call("review/queue")["rows"]] == [400001, 300002]
             [line] = kari.call("payroll/in_month", month="2027-01")["lines"]
-            assert (line["name"], line["amount"]) == ("ann", Fraction("1.80"))
+            assert (line["name"], line["amount"], line["numbers"]) == ("ann", Fraction("1.80"), [300001])
 
             if is_last:
                 assert summary(ann, ann.call("claims/hand_in", typed=AGAIN))[0] == 300004

@@ -67,10 +67,11 @@ view PayCell(line: PayLine, field: Text) {
 // to show æ, ø and å.
 fn sheet_of(lines: [PayLine]) -> Text {
   var sheet = csv.Writer.for_people(';', [:words, :words])
-  sheet.write_row(["Employee", "Email", "Claims", "Energy (kWh)", "To repay (kr)"])
+  sheet.write_row(["Employee", "Email", "Claims", "Energy (kWh)", "To repay (kr)", "Claim numbers"])
   for line in lines {
     (energy, amount) = ("{line.energy}".replace(".", ","), "{line.amount}".replace(".", ","))
-    sheet.write_row([line.name, line.email, "{line.claims}", energy, amount])
+    numbers = line.numbers.map(number => "{number}").join(", ")
+    sheet.write_row([line.name, line.email, "{line.claims}", energy, amount, numbers])
   }
 
   "\u{feff}{sheet.take_text()}"
