@@ -1,11 +1,12 @@
 import calls { Edit, Seen }
 import test_tabs { css }
-import server/scenarios { TestClient }
+import server/scenarios { TestClient, becomes_true }
 import ../share/units { Charger }
 import ./account { signed_in }
 import ./chargers { driver, set_charger }
 import ./claims { entry_for, night, price_the_night }
 import ./main { play }
+import ./office { market_office, three_hours }
 import ./people { invited }
 import ./review { decide_on, waiting_claim }
 
@@ -24,13 +25,32 @@ test "an employee sees their own claims, newest first, and what's waiting"
     expect tab.texts(css("tbody a")) == ["Sun 28 Feb 2027", "Sat 27 Feb 2027", "Mon 1 Feb 2027"]
     expect tab.texts(css("tbody .status")) == ["Waiting", "Waiting", "Withdrawn"]
     expect tab.texts(css("tbody tr:nth-child(2) td"))[1..5]
-      == ["200001", "10.00 kWh", "4.30 kr", "–"]
+      == ["200001", "10.00 kWh", "4.30 kr", "Shown once accepted"]
     expect tab.texts(css(".stats dd"))[..2] == ["5.30 kr", "2 claims, 12.50 kWh"]
 
     office = signed_in("admin").open_tab("/chargers/{ann_id}")
     expect office.texts(css("tbody td:nth-child(5)"))
       == ["Not known yet", "3.20 – 6.50 kr", "Not known yet"]
     expect office.attribute(css(".marker"), "style") == "left: 40%;"
+  })
+}
+
+test "an open claim's possible cost is shown once it's accepted, and a withdrawn one has a dash"
+    with scenarios, test_tabs {
+  play(() => {
+    office = market_office()
+    ids = office.hand_in_three_hours()
+    decide_on(office.kari, ids[0], :accept)
+    decide_on(office.kari, ids[1], :send_back, "Check it")
+    (tab, costs) = (office.ann.open_tab("/claims"), css("tbody td:nth-child(5)"))
+    tab.click("Number")
+    expect tab.texts(costs) == ["1.80 – 1.80 kr", "Shown once accepted", "Shown once accepted"]
+
+    office.ann.send(Server.claims.withdraw(ids[2], Seen.of(three_hours()[2])))
+    expect becomes_true(
+      10s,
+      () => tab.texts(costs) == ["1.80 – 1.80 kr", "Shown once accepted", "–"],
+    )
   })
 }
 

@@ -75,7 +75,8 @@ test "an employee on a fixed price sees their tariff, but no range until the cla
     expect shows_no_prices(tab)
     tab.click("Hand in")
     expect tab.is_visible("Fixed price of 40.00 øre per kWh.")
-    expect tab.texts(css("tbody td"))[1..] == ["400001", "9.00 kWh", "8.00 kr", "–", "Waiting"]
+    expect tab.texts(css("tbody td"))[1..]
+      == ["400001", "9.00 kWh", "8.00 kr", "Shown once accepted", "Waiting"]
     tab.click("Tue 1 Dec 2026")
     expect tab.is_visible("bo claims 8.00 kr") and shows_no_prices(tab)
 

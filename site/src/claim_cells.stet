@@ -41,6 +41,8 @@ view RangeCell(row: ClaimRow) {
     </div>
   } else if row.standing is some(:unpriced) {
     <small class="muted">"Not known yet"</small>
+  } else if row.stage.is_open() {
+    <small class="muted">"Shown once accepted"</small>
   } else {
     <span class="muted">"–"</span>
   }
