@@ -1,13 +1,13 @@
 import calls { Edit }
 import test_tabs { BrowserTab, css }
-import server/scenarios
+import server/scenarios { TestClient }
 import ./account { signed_in }
 import ./chargers { driver, set_charger }
 import ./claims { entry_for, night, price_the_night }
 import ./home_price { fixed_tariff, market_tariff }
 import ./main { play }
 import ./office { december_night, market_office }
-import ./prices { clear_prices }
+import ./prices { clear_prices, set_prices }
 import ./review { decide_on }
 import ./tariffs { set_tariff }
 
@@ -38,7 +38,8 @@ test "a claim's screen shows its range, and both ways of charging" with scenario
 // Opens "Hour by hour", and returns the cells of each hour's parts.
 pub fn parts_shown(tab: BrowserTab) -> List<List<Text>> {
   tab.click("Hour by hour")
-  tab.texts(css(".parts tbody td")).chunks(8).map(row => row.map(cell => copy cell))
+  width = tab.count(css(".parts thead th"))
+  tab.texts(css(".parts tbody td")).chunks(width).map(row => row.map(cell => copy cell))
 }
 
 test "a claim's screen shows its home prices and their parts, and keeps them once it's accepted"
@@ -59,9 +60,9 @@ test "a claim's screen shows its home prices and their parts, and keeps them onc
     expect tab.texts(css(".bar span")) == ["152", "118", "105"]
     expect tab.texts(css(".cheapest > div")) == ["", "3.0", "6.0"]
     expect parts_shown(tab) == [
-      ["Tue 20:00", "100.00", "", "4.00", "22.50", "40.00", "30.38", "151.88"],
-      ["Tue 21:00", "50.00", "", "4.00", "0.00", "40.00", "23.50", "117.50"],
-      ["Tue 22:00", "60.00", "", "4.00", "0.00", "20.00", "21.00", "105.00"],
+      ["Tue 20:00", "100.00", "4.00", "22.50", "40.00", "30.38", "151.88"],
+      ["Tue 21:00", "50.00", "4.00", "0.00", "40.00", "23.50", "117.50"],
+      ["Tue 22:00", "60.00", "4.00", "0.00", "20.00", "21.00", "105.00"],
     ]
   })
 }
@@ -72,11 +73,43 @@ test "an hour with no tariff has no parts, beside one on a fixed price" with sce
     set_tariff(office.kari, office.ann_id, fixed_tariff, from: "2026-12-02")
     id = office.ann.send(Server.claims.hand_in(entry_for("2026-12-01 22:00", "2026-12-02 01:00")))
     expect parts_shown(office.kari.open_tab("/claims/{id}")) == [
-      ["Tue 22:00", "", "", "", "", "", "", "60.00"],
-      ["Tue 23:00", "", "", "", "", "", "", "Missing"],
-      ["Wed 00:00", "", "40.00", "0.00", "0.00", "20.00", "15.00", "75.00"],
+      ["Tue 22:00", "", "", "", "", "", "60.00"],
+      ["Tue 23:00", "", "", "", "", "", "Missing"],
+      ["Wed 00:00", "40.00", "0.00", "0.00", "20.00", "15.00", "75.00"],
     ]
   })
+}
+
+test "the parts leave out the market or the fixed price if no hour has one"
+    with scenarios, test_tabs {
+  play(() => {
+    office = market_office()
+    set_tariff(office.kari, office.ann_id, market_tariff())
+    set_tariff(office.kari, office.bo_id, fixed_tariff)
+    expect price_columns(office.kari, office.ann, december_night()) == ["Market price"]
+    expect price_columns(office.kari, office.bo, december_night()) == ["Fixed price"]
+
+    set_tariff(office.kari, office.ann_id, fixed_tariff, from: "2026-12-02")
+    set_prices(office.kari, "2026-12-01", 23, [80])
+    across = entry_for("2026-12-01 23:00", "2026-12-02 01:00")
+    expect price_columns(office.kari, office.ann, across) == ["Market price", "Fixed price"]
+
+    // Here the only hour on the market isn't on the table's first page.
+    set_tariff(office.kari, office.bo_id, market_tariff(), from: "2026-12-05")
+    set_prices(office.kari, "2026-12-05", 0, [80])
+    long = entry_for("2026-12-03 00:00", "2026-12-05 01:00")
+    expect price_columns(office.kari, office.bo, long) == ["Market price", "Fixed price"]
+  })
+}
+
+// Hands in a claim, and returns the headings that the clerk sees between "Hour" and "Markup".
+fn price_columns(clerk: TestClient, employee: TestClient, typed: Entry) -> List<Text> {
+  tab = clerk.open_tab("/claims/{employee.send(Server.claims.hand_in(typed))}")
+  tab.click("Hour by hour")
+  headings = tab.texts(css(".parts thead th"))
+  expect headings[0] == "Hour"
+  expect headings[headings.size - 5..] == ["Markup", "Support", "Grid rent", "VAT", "Home price"]
+  headings[1..headings.size - 5]
 }
 
 test "a claim keeps its charger until it's handed in again" with scenarios, test_tabs {

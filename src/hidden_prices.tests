@@ -84,9 +84,9 @@ test "an employee on a fixed price sees their tariff, but no range until the cla
     tab.reload()
     expect tab.texts(css(".range-summary dd")) == ["7.50 kr", "9.00 kr"]
     expect parts_shown(tab) == [
-      ["Tue 20:00", "", "40.00", "0.00", "0.00", "40.00", "20.00", "100.00"],
-      ["Tue 21:00", "", "40.00", "0.00", "0.00", "40.00", "20.00", "100.00"],
-      ["Tue 22:00", "", "40.00", "0.00", "0.00", "20.00", "15.00", "75.00"],
+      ["Tue 20:00", "40.00", "0.00", "0.00", "40.00", "20.00", "100.00"],
+      ["Tue 21:00", "40.00", "0.00", "0.00", "40.00", "20.00", "100.00"],
+      ["Tue 22:00", "40.00", "0.00", "0.00", "20.00", "15.00", "75.00"],
     ]
   })
 }

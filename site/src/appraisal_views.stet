@@ -148,7 +148,14 @@ pub view HourTable(hours: List<HourLine>) {
 
 // These don't fit beside the other columns.
 view PartsTable(hours: List<HourLine>) {
-  live table = data_table.table(hours.map(parts_row), row => row.id, parts_columns)
+  live rows = hours.map(parts_row)
+  live columns = parts_columns.filter(column => match column.field {
+    "market" => @rows.any(row => row.market is not none)
+    "fixed" => @rows.any(row => row.fixed is not none)
+    else => true
+  })
+
+  live table = data_table.table(@rows, row => row.id, @columns)
 
   <div class="parts">
     <p class="muted">
