@@ -94,6 +94,7 @@ type Actions = List<Action> where it.size <= 24
 
 data ModelClaim {
   id: Text,
+  number: Int,
   owner: Person,
   evening: Evening,
   cost: Cost,
@@ -157,9 +158,17 @@ fn take_step(
       expect reply.status()
         == if plug is :gone or is_taken(model, owner, evening, "") { 400 } else { 200 }
       if reply.status() != 200 { return }
+      number = row_seen_by(clients[Int(owner)], reply.text_at("")).number
+      expect model.all(it => if it.owner == owner {
+        it.number < number
+      } else {
+        it.number != number
+      })
+
       history: List<(Text, Stage)> = [(owner.name, :waiting)]
       model.push(ModelClaim {
         id: reply.text_at(""),
+        number,
         owner,
         evening,
         cost: amount.cost,
@@ -264,6 +273,7 @@ fn compare(clients: [TestClient], model: [ModelClaim], homes: [Home]) {
     rows = client.send(Server.claim_lists.ledger(none)).rows
     expect rows.map(it => (it.id, it.stage, it.cost, it.range?.highest))
       == own.map(it => (it.id, it.stage(), Kroner(it.cost), it.highest_shown_to(person, homes)))
+    expect rows.map(it => Int(it.number)) == own.map(it => it.number)
     expect own.map(it => row_seen_by(kari, it.id).range?.highest)
       == own.map(it => some(it.highest(homes)))
 
@@ -272,6 +282,20 @@ fn compare(clients: [TestClient], model: [ModelClaim], homes: [Home]) {
     expect counts.to_review == if person.is_clerk { for_kari.size } else { 0 }
     expect lines.filter(line => line.name == person.name).sum(line => line.amount)
       == own.filter(it => it.stage() is :accepted).sum(it => Kroner(it.cost))
+    expect lines
+        .filter(line => line.name == person.name)
+        .flat_map(line => line.numbers)
+        .map(it => Int(it))
+      == own.filter(it => it.stage() is :accepted).map(it => it.number)
+    for wanted in model {
+      reply = client.post_call(Server.claim_page.find("{wanted.number}"))
+      if person.is_clerk or wanted.owner == person {
+        expect reply.text_at("") == wanted.id
+      } else {
+        expect reply.status() == 400
+      }
+    }
+
     for expected in own {
       page = client.send(Server.claim_page.open(expected.id))
       expect page.entry == typed(expected.evening, expected.cost)

@@ -128,6 +128,8 @@ def check_a_year(clerk, ann):
     assert len(hours) > 700 and all(it["price"] == home_price(it["hour"]) for it in hours)
     [line] = clerk.call("payroll/in_month")["lines"]
     assert line["amount"] == sum(max(bounds["lowest"], 0) for _, bounds in claims)
+    numbers = {row["id"]: row["number"] for row in rows}
+    assert line["numbers"] == [numbers[claim_id] for claim_id, _ in claims]
 
 
 def one_hour(day, hour):
@@ -147,8 +149,10 @@ def check_a_flood(employee):
             employee.call("claims/withdraw", id=employee.call("claims/hand_in", typed=again), seen=again)
     except urllib.error.HTTPError as refusal:
         assert "2 000 claims this year" in refusal.read().decode()
-    saved = len(employee.call("claim_lists/ledger")["rows"])
-    assert saved == 2000, f"one employee saved {saved} claims"
+    rows = employee.call("claim_lists/ledger")["rows"]
+    assert len(rows) == 2000, f"one employee saved {len(rows)} claims"
+    assert [row["number"] for row in rows] == list(range(300001, 302001))
+    assert employee.call("claim_page/find", number="302 000") == rows[-1]["id"]
 
 
 with tempfile.TemporaryDirectory() as folder, running(sys.argv[1], folder) as port:
