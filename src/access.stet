@@ -4,7 +4,6 @@ import calls
 import server/backend { Staff, Tx, User }
 import server/private_rows { Private }
 import ../share/stage { Stage }
-import ../share/units { ClaimNumber }
 import ./roles
 import ./saved_claim { Claim }
 import ./session { Span }
@@ -63,31 +62,16 @@ pub spec fn is_only_change(before: State, after: State, found: Found) -> Bool {
     }
 }
 
-// The same, for a new claim and its number.
-pub spec fn is_only_addition(
-  before: State,
-  after: State,
-  found: Found,
-  number: ClaimNumber,
-) -> Bool {
-  key = (found.owner_id, found.id)
-  before.claims.row(found.id) is none
-    and before.numbers.row(key) is none
-    and after.numbers.row(key) == number
-    and after.numbers.differs_only_at(before.numbers, key)
-    and is_only_change(State { ..before, numbers: after.numbers }, after, found)
-}
-
 // The mutations save claims through these two, whose claims are what the rules' proofs start from.
-pub fn add(edit db: State, id: Str, owner_id: Str, number: ClaimNumber, saved: Claim) {
-  claim is_only_addition(old db, db, Found { id, owner_id, saved }, number)
+pub fn add(edit db: State, id: Str, owner_id: Str, saved: Claim) {
+  claim (old db).claims.row(id) is none
+    and is_only_change(old db, db, Found { id, owner_id, saved })
   claim every key: (Text, Int) {
     db.claims.count_by(it => it.owner_and_year, key)
       <= (old db).claims.count_by(it => it.owner_and_year, key) + 1
   }
 
   db.claims.insert(id, Private(owner_id, saved))
-  db.numbers.insert((owner_id, id), number)
 }
 
 pub fn save(edit db: State, id: Str, owner_id: Str, saved: Claim) {
@@ -119,6 +103,19 @@ pub fn Viewer.claim_by_id(self, db: State, id: Str) -> Found {
 
 // Returns the id of the claim that has this number, if the viewer may see it.
 pub fn Viewer.id_with_number(self, db: State, number: Int) -> Text? {
+  claim if result is some(id) {
+    any owner_id: Text {
+      @may_see(owner_id) and db.numbers.row((owner_id, id)) == number
+    }
+  } else {
+    every key: (Text, Text) { not @may_see(key.0) or db.numbers.row(key) != number }
+  }
+
+  // A proof that starts from any rows at all has to be told which it is if several have the number.
+  claim if not @is_clerk and result is some(id) {
+    every other: Text { other >= id or db.numbers.row((@id, other)) != number }
+  }
+
   // Numbers can be guessed, so an employee only searches their own. Finding a colleague's and then
   // refusing it would take a time that tells that it's there.
   keys = if @is_clerk {

@@ -8,7 +8,6 @@ import ../share/oslo
 import ../share/units { Charger }
 import ./claims { entry_for }
 import ./claim_lists
-import ./claim_page
 import ./main { play }
 import ./office { december_night, market_office, three_hours }
 import ./review { decide_on, row_seen_by }
@@ -24,6 +23,12 @@ pub fn with_drivers(names: [Str]) -> State {
   }
 
   db
+}
+
+// Saves one of Ann's claims with just this number.
+pub fn add_claim(edit db: State, id: Str, number: ClaimNumber, saved: Claim) {
+  db.claims.insert(id, Private("ann", saved))
+  db.numbers.insert(("ann", id), number)
 }
 
 // Hands in an evening in February, and returns its number.
@@ -74,9 +79,9 @@ test "old claims get the same numbers whatever a colleague has, even if a start 
   }
 
   for id in without_series(db) { add_series(edit db, id) }
-  for id in without_number(db)[..each(0..=3)] { add_number(edit db, id) }
+  for id in without_number(db)[..each(0..=3)] { number_old_claim(edit db, id) }
   expect without_series(db).is_empty()
-  for id in without_number(db) { add_number(edit db, id) }
+  for id in without_number(db) { number_old_claim(edit db, id) }
 
   expect db.numbers.size() == db.claims.size()
   expect ["2", "4", "5"].filter_map(id => db.numbers.get(("bo", id))) == [200_001, 200_002, 200_003]

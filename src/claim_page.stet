@@ -65,7 +65,9 @@ export query find(user: User, db: State, number: Text) -> Text {
 }
 
 // A number that's copied from a spreadsheet may have no-break spaces.
-fn read_number(typed: Str) -> Int? { unicode.words(typed).list().join("").bytes.parse_digits(10) }
+pub fn read_number(typed: Str) -> Int? {
+  unicode.words(typed).list().join("").bytes.parse_digits(10)
+}
 
 expect read_number(each("300001", " 3 00 001 ", "300\u{a0}001", "300\u{202f}001")) == 300_001
 expect read_number(each("", " ", "abc", "-300001", "300001x", "300,001", "9".repeat(20))) is none

@@ -182,8 +182,14 @@ pub fn Change.has_needed_reason(self, db: State) -> Bool {
 }
 
 pub fn Change.has_highest_number(self, before: State, after: State) -> Bool {
+  claim if @was is not none { result }
+  claim if @was is none {
+    result
+      == (after.numbers.row((@owner_id, @id)) is some(number)
+        and before.has_only_numbers_below(@owner_id, number))
+  }
+
   if @was is not none { return true }
   number = after.numbers.get((@owner_id, @id)) else return false
-  before.numbers.keys_in(:under(@owner_id))
-    .all(key => before.numbers.get(key) is some(it) and it < number)
+  before.numbers.all().under(@owner_id).to_list().all(row => row.1 < number)
 }

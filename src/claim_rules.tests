@@ -5,6 +5,7 @@ import server/private_rows { Private }
 import server/saved_state
 import ../share/range { Range }
 import ../share/units { Area, Charger, ClaimNumber, Cost, Power, Price }
+import ./claim_numbers { add_claim }
 import ./home_price { HomePrice, Parts, fixed_tariff, market_tariff, plain }
 import ./roles { Role }
 import ./saved_claim { Acceptance, Event, Statement, Status }
@@ -38,7 +39,7 @@ fn with_claim(first: Claim) -> State {
   before.chargers.insert(("ann", time.date(now)), Charger { power: 6, area: :no1 })
   before.prices.insert(("no1", 0), SavedPrice { price: 100, changed_by: none })
   before.prices.insert(("no1", 1), SavedPrice { price: 200, changed_by: "kari" })
-  access.add(edit before, "first", "ann", 100_002, first)
+  add_claim(edit before, "first", 100_002, first)
   before
 }
 
@@ -62,9 +63,7 @@ fn broken_by_adding(second: Claim, first: Claim = handed_in(0), user_id: Str = "
   broken(first, user_id, :clerk, db => add_second(edit db, second))
 }
 
-fn add_second(edit db: State, second: Claim) {
-  access.add(edit db, "second", "ann", 100_003, second)
-}
+fn add_second(edit db: State, second: Claim) { add_claim(edit db, "second", 100_003, second) }
 
 test "an employee makes a claim, and a different clerk decides on it" {
   (first, rule) = (handed_in(0), "an employee makes a claim, and a different clerk decides on it")
@@ -170,7 +169,7 @@ test "a new claim has a higher number than its employee's earlier ones, even a w
   rule = "a new claim has a higher number than its employee's earlier ones"
   (first, second) = (moved(handed_in(0), each(:waiting, :withdrawn)), handed_in(120))
   number: ClaimNumber = each(100_001, 100_002, 100_003)
-  expect broken(first, "ann", :employee, db => access.add(edit db, "second", "ann", number, second))
+  expect broken(first, "ann", :employee, db => add_claim(edit db, "second", number, second))
     == if number == 100_003 { "" } else { rule }
   expect broken(first, "ann", :employee, db => db.claims.put("second", Private("ann", second)))
     == rule

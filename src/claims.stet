@@ -24,10 +24,12 @@ export mutation hand_in(edit db: State, edit tx: Tx, typed: Entry, remark: Remar
 
   var saved = Claim { statement: read_statement(db, employee, tx.now, none, typed) }
   saved.move_to(:waiting, employee.id, tx.now, remark)
-  number = claim_numbers.next_for(db, employee.id)
-    else fail calls.invalid("There are no claim numbers left for your account.")
   id = tx.new_id()
-  access.add(edit db, id, employee.id, number, saved)
+  if not claim_numbers.add_number(edit db, employee.id, id) {
+    fail calls.invalid("There are no claim numbers left for your account.")
+  }
+
+  access.add(edit db, id, employee.id, saved)
   id
 }
 

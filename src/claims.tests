@@ -3,7 +3,7 @@ import server/saved_state
 import server/scenarios { TestClient, anonymous, kill, start }
 import ../share/oslo { wall }
 import ../share/range { Range }
-import ../share/units { Charger, ClaimNumber, Cost }
+import ../share/units { Charger, Cost }
 import ./account { signed_in }
 import ./chargers { driver }
 import ./claim_numbers { with_drivers }
@@ -182,9 +182,7 @@ test "the yearly limit is each employee's own, and starts over at midnight in No
   var tx = saved_state.fake_tx("ann", new_year - 1ms, 0)
   var withdrawn = Claim { statement: read_statement(db, access.writer(tx), tx.now, none, night()) }
   withdrawn.move_to(:withdrawn, "ann", tx.now, "")
-  for i in 0..1999 {
-    access.add(edit db, "{i}", "ann", ClaimNumber(100_001 + i), withdrawn)
-  }
+  for i in 0..1999 { access.add(edit db, "{i}", "ann", withdrawn) }
 
   _ = hand_in(edit db, edit tx, night())
   another = entry_for("2027-02-01 20:00", "2027-02-02 06:00")

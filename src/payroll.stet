@@ -47,6 +47,7 @@ fn payroll_of(
     result.is_final == (until + time_to_settle <= now) and any accepted: List<Found> {
       access.are_accepted_between(db, from, until, accepted)
         and are_totals_of(result.lines, accepted)
+        and every line in result.lines { line.lists_numbers_of(db, accepted) }
     }
   }
 
@@ -71,10 +72,14 @@ pub proof fn months_meet(month: YearMonth, next: YearMonth) {
 
 fn add_up(db: State, accounts: Members, accepted: [Found]) -> List<PayLine> {
   claim are_totals_of(result, accepted)
+  claim every line in result { line.lists_numbers_of(db, accepted) }
 
   var lines = Map<Text, PayLine>()
   for done, found in accepted {
     invariant every id, line in lines { line.employee_id == id and line.adds_up(accepted[..done]) }
+    invariant every id, line in lines {
+      line.numbers.size == line.claims and line.numbers == numbers_of(db, id, accepted[..done])
+    }
 
     invariant every earlier in accepted[..done] { lines.has(earlier.owner_id) }
     invariant lines.values().sum(line => line.amount.units) == accepted[..done].sum(ore_of)
@@ -109,6 +114,19 @@ spec fn PayLine.adds_up(self, accepted: [Found]) -> Bool {
     and @claims == accepted.count(it => it.owner_id == id)
     and @energy.units == accepted.sum(it => if it.owner_id == id { energy_of(it) } else { 0 })
     and @amount.units == accepted.sum(it => if it.owner_id == id { ore_of(it) } else { 0 })
+}
+
+// It has a number for each of the claims that it adds up, and no others, lowest first.
+spec fn PayLine.lists_numbers_of(self, db: State, accepted: [Found]) -> Bool {
+  @numbers.size == @claims
+    and is_permutation(@numbers, numbers_of(db, @employee_id, accepted))
+    and @numbers.sorted((a, b) => a < b)
+}
+
+spec fn numbers_of(db: State, employee_id: Text, accepted: [Found]) -> [ClaimNumber] {
+  accepted
+    .filter(it => it.owner_id == employee_id)
+    .filter_map(it => db.numbers.row((employee_id, it.id)))
 }
 
 spec fn ore_of(found: Found) -> Int { found.saved.statement.cost.units }

@@ -9,6 +9,7 @@ import ../share/units { Charger, Cost }
 import ./account { signed_in }
 import ./chargers { driver }
 import ./claim_lists
+import ./claim_numbers { add_claim }
 import ./claims { entry_for, night }
 import ./home_price { plain }
 import ./main { play }
@@ -205,9 +206,9 @@ test "a claim that's accepted at midnight itself is on the new month's list alon
   (year, month) = each((2027, 4), (2027, 11), (2028, 1), (2028, 3))
   (midnight, new_month) = (first_midnight(year, month), YearMonth { year, month })
   var db = State {}
-  access.add(edit db, "before", "ann", 1, accepted_claim(1, midnight - 1ms))
-  access.add(edit db, "at", "ann", 2, accepted_claim(20, midnight))
-  access.add(edit db, "after", "ann", 3, accepted_claim(300, midnight + 1ms))
+  add_claim(edit db, "before", 1, accepted_claim(1, midnight - 1ms))
+  add_claim(edit db, "at", 2, accepted_claim(20, midnight))
+  add_claim(edit db, "after", 3, accepted_claim(300, midnight + 1ms))
 
   tx = saved_state.fake_tx("kari", midnight, Role.clerk.rank())
   now = midnight + each(3h - 1ms, 3h)
@@ -237,7 +238,7 @@ test "a final list never changes, even by an acceptance whose time is up to two 
 
   var db = State {}
   first = payroll_of(db, tx.members, access.writer(tx), shown, now)
-  access.add(edit db, "late", "ann", 1, accepted_claim(1, now - 1m * behind))
+  add_claim(edit db, "late", 1, accepted_claim(1, now - 1m * behind))
   second = payroll_of(db, tx.members, access.writer(tx), shown, now)
   if first.is_final { expect second == first }
 }

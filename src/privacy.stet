@@ -10,10 +10,11 @@ import server/store
 import ../share/oslo { WallTime }
 import ../share/stage { Remark }
 import ../share/tariff { Tariff }
-import ../share/units { Energy }
+import ../share/units { ClaimNumber, Energy }
 import ./access { Found, Viewer, claim_at }
 import ./account
 import ./claim_lists
+import ./claim_numbers
 import ./claim_page
 import ./claims
 import ./entry { Entry }
@@ -24,14 +25,16 @@ import ./state { SavedPrice, State }
 
 // Puts any claim at all under an id, or with none, takes away the one that's there. So this covers
 // whether there's a claim, its times and amounts, its stage and its history. It also puts any
-// prices at all in place of those that are entered, and puts or takes away a tariff as it does a
-// claim.
+// prices at all in place of those that are entered, and puts or takes away a tariff and a
+// claim's number as it does a claim.
 pub data Secret {
   id: Text,
   row: Private<Claim>?,
   prices: store.Table<(Text, Int), SavedPrice>,
   tariff_key: (Text, Date),
   tariff: Tariff?,
+  number_key: (Text, Text),
+  number: ClaimNumber?,
 }
 
 // Returns none if the caller has a right to know the difference. This doesn't ask src/access.stet,
@@ -39,7 +42,7 @@ pub data Secret {
 fn other_world(db: State, caller_id: Str, rank: Int, secret: Secret) -> State? {
   if rank != Role.employee.rank() { return none }
   if secret.row?.owner == caller_id or db.claims.get(secret.id)?.owner == caller_id { return none }
-  if secret.tariff_key.0 == caller_id { return none }
+  if secret.tariff_key.0 == caller_id or secret.number_key.0 == caller_id { return none }
 
   var other = copy db
   other.prices = copy secret.prices
@@ -53,6 +56,12 @@ fn other_world(db: State, caller_id: Str, rank: Int, secret: Secret) -> State? {
     other.tariffs.put(secret.tariff_key, tariff)
   } else {
     other.tariffs.remove(secret.tariff_key)
+  }
+
+  if secret.number is some(number) {
+    other.numbers.put(secret.number_key, number)
+  } else {
+    other.numbers.remove(secret.number_key)
   }
 
   other
@@ -83,6 +92,22 @@ pub fn claim_page_tells_nothing(db: State, user: User, secret: Secret, id: Text)
   other = other_world(db, user.id, user.role, secret) else return proof_only(true)
   first = outcome(() => claim_page.open(user, db, id))
   second = outcome(() => claim_page.open(user, other, id))
+  proof_only(identical(first, second))
+}
+
+pub fn finding_tells_nothing(db: State, user: User, secret: Secret, number: Text) -> ProofOnly<Bool>
+    fails nothing {
+  claim result
+
+  other = other_world(db, user.id, user.role, secret) else return proof_only(true)
+  if claim_page.read_number(number) is some(it) {
+    viewer = access.viewer(user)
+    (id, other_id) = (viewer.id_with_number(db, it), viewer.id_with_number(other, it))
+    prove id == other_id
+  }
+
+  first = outcome(() => claim_page.find(user, db, number))
+  second = outcome(() => claim_page.find(user, other, number))
   proof_only(identical(first, second))
 }
 
@@ -165,9 +190,19 @@ spec fn are_alike<T, E>(
       claims: other.claims,
       prices: secret.prices,
       tariffs: other.tariffs,
+      numbers: other.numbers,
     })
     and other.tariffs.differs_only_at(db.tariffs, secret.tariff_key)
+    and other.numbers.differs_only_at(db.numbers, secret.number_key)
     and every id: Text { id == secret.id or claim_at(db, id) == claim_at(other, id) }
+}
+
+// All that's new is this claim and its number.
+spec fn is_only_addition(before: State, after: State, found: Found, number: ClaimNumber) -> Bool {
+  key = (found.owner_id, found.id)
+  after.numbers.row(key) == number
+    and after.numbers.differs_only_at(before.numbers, key)
+    and access.is_only_change(State { ..before, numbers: after.numbers }, after, found)
 }
 
 // A new claim's id is random, so this compares what's saved under it.
@@ -189,6 +224,9 @@ pub fn handing_in_tells_nothing(
   (count, other_count) =
     (employee.count_own_in_year(db, year), employee.count_own_in_year(other, year))
   prove count == other_count
+  (next, other_next) =
+    (claim_numbers.next_for(db, employee.id), claim_numbers.next_for(other, employee.id))
+  prove next == other_next
   first = dry_run(db, tx, (world, it) => claims.hand_in(edit world, edit it, typed, remark))
   second = dry_run(other, tx, (world, it) => claims.hand_in(edit world, edit it, typed, remark))
   :replied((id, after)) = first else return proof_only(identical(first, second))
@@ -196,8 +234,8 @@ pub fn handing_in_tells_nothing(
   proof_only(
     claim_at(after, id) is some(found)
       and after.numbers.row((found.owner_id, id)) is some(number)
-      and access.is_only_addition(db, after, found, number)
-      and access.is_only_addition(other, other_after, Found { ..found, id: other_id }, number)
+      and is_only_addition(db, after, found, number)
+      and is_only_addition(other, other_after, Found { ..found, id: other_id }, number)
   )
 }
 

@@ -9,6 +9,7 @@ import ../share/oslo
 import ../share/tariff { DatedTariff, Tariff }
 import ../share/units { Area, Charger, ClaimNumber, DatedCharger, Price }
 import ./access
+import ./claim_numbers
 import ./claim_rules { all_changes, no_minute_is_claimed_twice }
 import ./home_price { HomePrice }
 import ./roles
@@ -162,6 +163,13 @@ pub fn State.has_fixed_price(self, employee_id: Str, day: Date) -> Bool {
 // A claim gets one when it's handed in, or else before the server takes any calls.
 pub fn State.number_of(self, owner_id: Str, id: Str) -> ClaimNumber {
   @numbers.get((owner_id, id)) else panic("every claim has a number")
+}
+
+pub spec fn State.has_only_numbers_below(self, owner_id: Str, number: Int) -> Bool {
+  opaque
+  every key: (Text, Text) {
+    if key.0 == owner_id and @numbers.row(key) is some(it) { it < number }
+  }
 }
 
 pub fn State.price(self, area: Area, hour: Int) -> Price? { @prices.get((area.name, hour))?.price }
@@ -346,4 +354,9 @@ fn guard_claims(before: State, after: State, edit tx: saved_state.Tx) {
 
   has_number = all_changes(before, after, writer, it => it.has_highest_number(before, after))
   tx.guard_rule("a new claim has a higher number than its employee's earlier ones", has_number)
+  if not tx.skips_proof {
+    spec were_valid = claim_numbers.are_valid(before.series, before.numbers)
+    proved require if were_valid { has_number }
+    proved require if were_valid { claim_numbers.are_valid(after.series, after.numbers) }
+  }
 }
