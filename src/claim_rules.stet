@@ -191,5 +191,5 @@ pub fn Change.has_highest_number(self, before: State, after: State) -> Bool {
 
   if @was is not none { return true }
   number = after.numbers.get((@owner_id, @id)) else return false
-  before.numbers.all().under(@owner_id).to_list().all(row => row.1 < number)
+  before.numbers.all().under(@owner_id).values().all(earlier => earlier < number)
 }
