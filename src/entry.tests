@@ -1,7 +1,7 @@
 // The form for a claim, through the page.
 import random
 import test_tabs { BrowserTab, css, open_blank_tab }
-import server/scenarios { wait }
+import server/scenarios { TestClient, wait }
 import ./account { sign_in_by_form, signed_in }
 import ./chargers { driver }
 import ./claims { entry_for, night, price_the_night }
@@ -172,5 +172,77 @@ test "the check is above Hand in on a phone, and beside the fields on a wide scr
     tab.resize(1280, 800)
     (beside, wide_cost) = (tab.bounding_box(css(".preview")), tab.bounding_box("Cost (kr)"))
     expect beside.x > wide_cost.x + wide_cost.width and beside.y < wide_cost.y
+  })
+}
+
+// ## A form that's finished the next day
+
+const labels: List<Text> = [
+  "Plugged in on", "Plugged in at", "Unplugged on", "Unplugged at", "Energy (kWh)", "Cost (kr)",
+]
+
+const blank_on_tuesday: List<Text> = ["2027-03-01", "", "2027-03-02", "", "", ""]
+
+fn fields_of(tab: BrowserTab) -> List<Text> { labels.map(label => tab.value(label)) }
+
+// Ann opens New claim at 21:00 on Monday 1 March.
+fn monday_evening() -> (TestClient, BrowserTab) {
+  (ann, _) = driver("ann")
+  wait(11h)
+  (ann, ann.open_tab("/claims/new"))
+}
+
+fn type_figures(tab: BrowserTab) {
+  tab.type("Plugged in at", "20:17")
+  tab.type("Unplugged at", "06:17")
+  tab.type("Energy (kWh)", "9")
+  tab.type("Cost (kr)", "9")
+}
+
+test "a claim that's finished the next day is for the night that it was begun for"
+    with scenarios, test_tabs {
+  set_time_limit(2m)
+  play(() => {
+    (ann, tab) = monday_evening()
+    (first, last) = each(("2027-02-28", "2027-03-01"), ("2027-02-19", "2027-02-22"))
+    if first == "2027-02-19" or each(false, true) {
+      tab.type("Plugged in on", first)
+      tab.type("Unplugged on", last)
+    }
+
+    type_figures(tab)
+    wait(11h)
+    if each(true, false) {
+      tab.reload()
+    } else {
+      tab.click("Your account")
+      tab.back()
+    }
+
+    expect fields_of(tab) == [first, "20:17", last, "06:17", "9", "9"]
+    tab.click("Hand in")
+    id = ann.send(Server.claim_lists.ledger(none)).rows[0].id
+    expect ann.send(Server.claim_page.open(id)).entry
+      == entry_for("{first} 20:17", "{last} 06:17", 9, 9)
+    tab.click("New claim")
+    expect fields_of(tab) == blank_on_tuesday
+  })
+}
+
+test "a tab that was closed the day before comes back whole, or not at all"
+    with scenarios, test_tabs {
+  play(() => {
+    (ann, tab) = monday_evening()
+    if each(false, true) {
+      tab.type("Plugged in on", "2027-02-19")
+      tab.type("Unplugged on", "2027-02-22")
+    }
+
+    type_figures(tab)
+    left = fields_of(tab)
+    tab.close()
+    wait(11h)
+    shown = fields_of(ann.open_tab("/claims/new"))
+    expect shown == left or shown == blank_on_tuesday
   })
 }
