@@ -1,4 +1,5 @@
 // The form for a claim, through the page.
+import calls { Edit }
 import random
 import test_tabs { BrowserTab, css, open_blank_tab }
 import server/scenarios { TestClient, wait }
@@ -244,5 +245,94 @@ test "a tab that was closed the day before comes back whole, or not at all"
     wait(11h)
     shown = fields_of(ann.open_tab("/claims/new"))
     expect shown == left or shown == blank_on_tuesday
+  })
+}
+
+// The dates include those that the form suggests, on the day that it's opened and on the next.
+table Typing | field: Int | text: Str {
+  friday     | 0          | "2027-02-26"
+  sunday     | 0          | "2027-02-28"
+  monday     | 0          | "2027-03-01"
+  to_sunday  | 2          | "2027-02-28"
+  to_monday  | 2          | "2027-03-01"
+  to_tuesday | 2          | "2027-03-02"
+  evening    | 1          | "20:17"
+  morning    | 3          | "06:17"
+  energy     | 4          | "9"
+  cost       | 5          | "9"
+}
+
+table Break | keeps_typing: Bool {
+  reload    | true
+  back      | true
+  link_back | false
+  address   | false
+  new_tab   | false
+}
+
+table Pause | length: Duration {
+  brief     | 1s
+  overnight | 11h
+  days      | 49h
+}
+
+type Sittings = List<(List<Typing>, Pause, Break)>
+  where it.size <= 3 and it.all(sitting => sitting.0.size <= 5)
+
+fn come_back(ann: TestClient, edit tab: BrowserTab, pause: Pause, how: Break) {
+  match how {
+    :back | :link_back => tab.click(css("nav a", text: "My claims"))
+    :new_tab => tab.close()
+    :reload | :address => {}
+  }
+
+  wait(pause.length)
+  match how {
+    :reload => tab.reload()
+    :back => tab.back()
+    :link_back => tab.click("New claim")
+    :address => tab.visit("/claims/new")
+    :new_tab => tab = ann.open_tab("/claims/new")
+  }
+}
+
+fn has_figures(fields: [Text]) -> Bool { [1, 3, 4, 5].any(i => not fields[i].is_empty()) }
+
+test "figures only come back under the dates that they were left with" (sittings: Sittings)
+    with scenarios, test_tabs {
+  set_time_limit(10m)
+  play(() => {
+    (ann, first_tab) = monday_evening()
+    var tab = copy first_tab
+    for (typings, pause, how) in sittings {
+      for typing in typings { tab.type(labels[typing.field], typing.text) }
+      tab.type("Energy (kWh)", "41")
+      left = fields_of(tab)
+      come_back(ann, edit tab, pause, how)
+
+      // The browser keeps typing for a day.
+      shown = fields_of(tab)
+      if has_figures(shown) or (how.keeps_typing and pause is not :days) { expect shown == left }
+    }
+  })
+}
+
+test "a correction's figures don't come back under dates that were corrected elsewhere"
+    with scenarios, test_tabs {
+  play(() => {
+    (ann, _) = driver("ann")
+    id = ann.send(Server.claims.hand_in(night()))
+    tab = ann.open_tab("/claims/{id}/correct")
+    tab.type("Cost (kr)", "7")
+    (is_moved, is_reload) = (each(false, true), each(false, true))
+    if not is_reload { tab.click("Your account") }
+    if is_moved {
+      moved = entry_for("2027-02-20 22:30", "2027-02-21 01:15")
+      _ = ann.send(Server.claims.correct(id, Edit.of(night(), moved)))
+    }
+
+    if is_reload { tab.reload() } else { tab.back() }
+    expect (tab.value("Plugged in on"), tab.value("Cost (kr)"))
+      == if is_moved { ("2027-02-20", "5.00") } else { ("2027-02-27", "7") }
   })
 }
