@@ -27,6 +27,7 @@ Claims:
 
 - A session with more energy than could fit is refused.
 - A whole session is measured against the charger that a clerk entered for the day on which it was plugged in, and never one that the employee supplies. It's refused if there's none.
+- A form never comes back with one night's figures under another night's dates.
 - Nobody claims for the same minute twice, or for a session that hasn't ended.
 - No claim is accepted with more energy than fits the charger that's then entered for its day, or if there's none.
 - A claim that's marked "Own prices" is never accepted with others at once.
@@ -65,6 +66,7 @@ Claims:
 - A session lasts up to 31 days and has up to 10 000 kWh. A claim is for 0 to 100 000 kr, even if negative prices put its range below zero.
 - A typed cost, energy, price or number in a tariff with three digits after a comma or point is refused beside its field, in any language. That includes 1,234.50.
 - In a new claim, the last date follows the first by a day, until the employee chooses it themselves.
+- When a new claim's typing is put back, as after a reload or Back, both dates come back as they stood. Otherwise the form suggests last night. A correction's typing isn't put back if the claim has been moved to other dates meanwhile.
 - On a narrow screen, the claim form's check comes before its Hand in button.
 - A claim can be handed in before its prices are entered.
 - A claim gets its number when it's first handed in. That has at most nine digits, doesn't begin with 0, and is higher than those of its employee's earlier claims.

@@ -282,7 +282,10 @@ type Sittings = List<(List<Typing>, Pause, Break)>
 fn come_back(ann: TestClient, edit tab: BrowserTab, pause: Pause, how: Break) {
   match how {
     :back | :link_back => tab.click(css("nav a", text: "My claims"))
-    :new_tab => tab.close()
+    :new_tab => {
+      wait(2s)  // Chromium takes a moment to copy the typing to the device.
+      tab.close()
+    }
     :reload | :address => {}
   }
 
@@ -296,7 +299,10 @@ fn come_back(ann: TestClient, edit tab: BrowserTab, pause: Pause, how: Break) {
   }
 }
 
-fn has_figures(fields: [Text]) -> Bool { [1, 3, 4, 5].any(i => not fields[i].is_empty()) }
+fn blank_today() -> List<Text> {
+  today = oslo.date_of(Clock.now())
+  ["{today.plus_days(-1) else today}", "", "{today}", "", "", ""]
+}
 
 test "figures only come back under the dates that they were left with" (sittings: Sittings)
     with scenarios, test_tabs {
@@ -312,8 +318,55 @@ test "figures only come back under the dates that they were left with" (sittings
 
       // The browser keeps typing for a day.
       shown = fields_of(tab)
-      if has_figures(shown) or (how.keeps_typing and pause is not :days) { expect shown == left }
+      if shown != blank_today() or (how.keeps_typing and pause is not :days) {
+        expect shown == left
+      }
     }
+  })
+}
+
+test "a last date that was typed comes back and stays, even if it's the one that was suggested"
+    with scenarios, test_tabs {
+  set_time_limit(2m)
+  play(() => {
+    (ann, first_tab) = monday_evening()
+    var tab = copy first_tab
+    tab.type("Unplugged on", "2027-02-28")
+    tab.type("Unplugged on", "2027-03-01")
+    tab.type("Plugged in on", "2027-02-26")
+    type_figures(tab)
+    for pause in [Pause.brief, :overnight] {
+      come_back(ann, edit tab, pause, each(:reload, :back, :new_tab))
+      expect fields_of(tab) == ["2027-02-26", "20:17", "2027-03-01", "06:17", "9", "9"]
+    }
+
+    tab.type("Plugged in on", "2027-02-25")
+    expect tab.value("Unplugged on") == "2027-03-01"
+  })
+}
+
+test "two tabs each keep their own night" with scenarios, test_tabs {
+  play(() => {
+    (ann, monday_tab) = monday_evening()
+    type_figures(monday_tab)
+    wait(11h)
+    tuesday_tab = ann.open_tab("/claims/new")
+    expect fields_of(tuesday_tab) == blank_on_tuesday
+    tuesday_tab.type("Comment (optional)", "At the cabin")
+
+    for tab in [monday_tab, tuesday_tab] { tab.reload() }
+    expect fields_of(monday_tab) == ["2027-02-28", "20:17", "2027-03-01", "06:17", "9", "9"]
+    expect fields_of(tuesday_tab) == blank_on_tuesday
+    expect tuesday_tab.value("Comment (optional)") == "At the cabin"
+  })
+}
+
+test "a form that was never touched moves on to the next night" with scenarios, test_tabs {
+  play(() => {
+    (ann, first_tab) = monday_evening()
+    var tab = copy first_tab
+    come_back(ann, edit tab, :overnight, each(Break.all))
+    expect fields_of(tab) == blank_on_tuesday
   })
 }
 

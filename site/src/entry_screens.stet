@@ -1,17 +1,18 @@
 // Where an employee hands in a claim, or corrects one.
 import editing { Draft }
 import router
-import time { Date }
 import widgets/toasts
 import ../../share/oslo { Day }
 import ../../src/claim_page { ClaimPage }
 import ../../src/claims
 import ../../src/entry { Entry }
 import ./claim_form { EntryFields, EntryPreview }
+import ./form_dates { FormDates }
 import ./layout { BackLink, Shell }
 
 // Most sessions run through one night.
-fn suggest_night(edit draft: Draft<Entry>, evening: Date?) {
+fn suggest_night(edit draft: Draft<Entry>, now: Moment) {
+  evening = oslo.date_of(now).plus_days(-1)
   if evening is some(date) and Day.of(date) is some(first) { draft.plugged_in.day.set(first) }
   suggest_morning(edit draft)
 }
@@ -23,9 +24,18 @@ fn suggest_morning(edit draft: Draft<Entry>) {
 }
 
 view NewClaim() at "/claims/new" in Shell {
-  var last_night = oslo.date_of(Clock.now()).plus_days(-1)
-  var draft = Draft<Entry>.blank().preset((edit new) => suggest_night(edit new, @last_night))
+  var unfinished = form_dates.load()
+  var opened_at = @unfinished?.opened_at else Clock.now()
+  var draft = Draft<Entry>.blank().preset((edit new) => suggest_night(edit new, @opened_at))
+  var has_typing = false
   var has_chosen_last_day = false
+  live dates = FormDates {
+    opened_at: @opened_at,
+    first: @draft.plugged_in.day.text(),
+    last: @draft.unplugged.day.text(),
+    has_chosen_last_day: @has_chosen_last_day,
+  }
+
   live first_day = @draft.plugged_in.day.value()
 
   // If the field's own handler did this, its date wouldn't come back after a reload or Back.
@@ -33,6 +43,26 @@ view NewClaim() at "/claims/new" in Shell {
     restart on @first_day
 
     if not @has_chosen_last_day { suggest_morning(edit @draft) }
+  }
+
+  task keep_dates {
+    run while @has_typing
+    restart on @dates
+
+    form_dates.save(@dates)
+  }
+
+  // The page puts any typing back as soon as the form is drawn. If there's none, it starts afresh.
+  task put_dates_back {
+    left = @unfinished else return
+    await sleep(0s)
+    if @has_typing {
+      editing.enter(edit @draft.plugged_in.day, left.first)
+      editing.enter(edit @draft.unplugged.day, left.last)
+      @has_chosen_last_day = left.has_chosen_last_day
+    } else {
+      @opened_at = Clock.now()
+    }
   }
 
   <title>"New claim"</title>
@@ -45,9 +75,12 @@ view NewClaim() at "/claims/new" in Shell {
   <form
     class="with-form"
     edits={edit @draft}
-    key={1}
+    key={@opened_at}
+    on.input={@has_typing = true}
     on.submit={
       _ = await Server.claims.hand_in(form)
+      @has_typing = false
+      form_dates.save(none)
       form.reset()
       toasts.show("Your claim has been handed in.", kind: :success)
       router.push("/claims")
@@ -83,10 +116,13 @@ view Correction(page: ClaimPage) {
   live id = page.row.id
   var draft = Draft.of(page.entry)
 
+  // These are in the form's key, so that its typing isn't put back under other dates.
+  var opened_for = (page.entry.plugged_in.day, page.entry.unplugged.day)
+
   <form
     class="with-form"
     edits={edit @draft}
-    key={@id}
+    key={(@id, @opened_for)}
     on.submit={
       await Server.claims.correct(@id, form)
       toasts.show("Your claim has been handed in again.", kind: :success)
