@@ -1,7 +1,7 @@
 import calls { Edit }
 import tasks
 import test_tabs { css }
-import server/scenarios { TestClient, becomes_true, kill, start, stored_rows }
+import server/scenarios { TestClient, becomes_true, kill, start, stored_rows, wait }
 import ../share/range { Range }
 import ../share/units { Charger, Cost }
 import ./account { signed_in }
@@ -377,5 +377,27 @@ test "a claim that arrives while the question is open isn't accepted unseen"
     expect becomes_true(15s, () => office.has_text(css("main"), "2 claims"))
     office.click("Accept")
     expect row_seen_by(kari, late).stage is :waiting
+  })
+}
+
+test "a decision is stopped once if the claim was returned and corrected while it was open"
+    with scenarios, test_tabs {
+  play(() => {
+    office = priced_office()
+    id = office.ann.send(Server.claims.hand_in(december_night(6)))
+    tab = office.kari.open_tab("/claims/{id}")
+    decide_on(office.admin, id, :send_back, "Check it")
+    wait(1m)
+    _ = office.ann.send(Server.claims.correct(id, Edit.of(december_night(6), december_night(8))))
+    expect becomes_true(15s, () => tab.is_visible("ann claims 8.00 kr"))
+
+    button = each("Accept", "Return")
+    if button == "Return" { tab.type("Note to ann", "Check it again") }
+    tab.click(button)
+    expect tab.has_text(css("body"), "has changed since")
+    expect row_seen_by(office.ann, id).stage is :waiting
+    tab.click(button)
+    row = row_seen_by(office.ann, id)
+    expect row.cost == 8 and row.stage == if button == "Accept" { :accepted } else { :returned }
   })
 }
