@@ -1,6 +1,6 @@
 import calls { Edit }
 import tasks
-import test_tabs { css }
+import test_tabs { BrowserTab, css }
 import server/scenarios { TestClient, becomes_true, kill, start, stored_rows, wait }
 import ../share/range { Range }
 import ../share/units { Charger, Cost }
@@ -8,8 +8,10 @@ import ./account { signed_in }
 import ./chargers { driver, set_charger }
 import ./claim_page
 import ./claims { entry_for, night, price_the_night }
+import ./entry { Entry }
 import ./main { play }
-import ./office { december_night, priced_office }
+import ./office { Office, december_night, priced_office }
+import ./payroll
 import ./people { invited }
 import ./prices { set_prices }
 
@@ -399,5 +401,94 @@ test "a decision is stopped once if the claim was returned and corrected while i
     tab.click(button)
     row = row_seen_by(office.ann, id)
     expect row.cost == 8 and row.stage == if button == "Accept" { :accepted } else { :returned }
+  })
+}
+
+// What a claim can go through while a clerk has it on her screen.
+type Happening = returned | handed_in(Sum) | tab_hidden | tab_shown | an_hour
+type Happenings = List<Happening> where it.size <= 5
+
+table Sum | cost: Cost {
+  same    | 6
+  higher  | 8
+  above   | 9
+}
+
+// The claim is waiting again afterward, and the tab shows it as it is.
+fn go_through(office: Office, id: Str, tab: BrowserTab, happenings: [Happening]) {
+  for happening in happenings {
+    match happening {
+      :returned => if row_seen_by(office.ann, id).stage is :waiting {
+        decide_on(office.admin, id, :send_back, "Check it")
+      }
+      :handed_in(sum) => hand_in_again(office.ann, id, december_night(sum.cost))
+      :tab_hidden => tab.hide()
+      :tab_shown => tab.show()
+      :an_hour => wait(1h)
+    }
+
+    wait(15s)
+  }
+
+  if row_seen_by(office.ann, id).stage is :returned {
+    hand_in_again(office.ann, id, december_night(7))
+  }
+
+  tab.show()
+  wait(15s)
+}
+
+pub fn hand_in_again(employee: TestClient, id: Str, typed: Entry) {
+  saved = employee.send(Server.claim_page.open(id)).entry
+  _ = employee.send(Server.claims.correct(id, Edit.of(saved, typed)))
+}
+
+test "a first press decides just when the claim is as the clerk opened it" (
+  opens_returned: Bool,
+  happenings: Happenings,
+  accepts: Bool,
+) with scenarios, test_tabs {
+  set_time_limit(5m)
+  play(() => {
+    office = priced_office()
+    id = office.ann.send(Server.claims.hand_in(december_night(6)))
+    if opens_returned { decide_on(office.admin, id, :send_back, "Check it") }
+    (tab, opened) = (office.kari.open_tab("/claims/{id}"), row_seen_by(office.kari, id))
+    go_through(office, id, tab, happenings)
+
+    has_changed = row_seen_by(office.kari, id) != opened
+    button = if accepts { "Accept" } else { "Return" }
+    tab.type("Note to ann", "I've looked at it")
+    tab.click(button)
+    if has_changed {
+      expect tab.has_text(css("body"), "has changed since")
+      expect row_seen_by(office.ann, id).stage is :waiting
+      tab.click(button)
+    }
+
+    expect row_seen_by(office.ann, id).stage == if accepts { :accepted } else { :returned }
+  })
+}
+
+test "the queue's question only accepts the claim as it was when that was asked" (
+  happenings: Happenings,
+  bo_claims: Bool,
+) with scenarios, test_tabs {
+  set_time_limit(5m)
+  play(() => {
+    office = priced_office()
+    id = office.ann.send(Server.claims.hand_in(december_night(6)))
+    (tab, opened) = (office.kari.open_tab("/review"), row_seen_by(office.kari, id))
+    tab.click("Accept 1 within range")
+    go_through(office, id, tab, happenings)
+    if bo_claims { _ = office.bo.send(Server.claims.hand_in(december_night(6))) }
+    wait(15s)
+
+    has_changed = bo_claims or row_seen_by(office.kari, id) != opened
+
+    // The question goes if its button does.
+    if tab.count(css("dialog")) > 0 { tab.click("Accept") }
+    expect office.kari.send(Server.payroll.in_month(none)).lines.sum(line => line.amount)
+      == if has_changed { 0 } else { 6 }
   })
 }
