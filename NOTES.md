@@ -32,7 +32,7 @@ Claims:
 - No claim is accepted with more energy than fits the charger that's then entered for its day, or if there's none.
 - A claim that's marked "Own prices" is never accepted with others at once.
 - A claim isn't accepted until each of its hours has a home price.
-- A clerk decides on the figures that they saw. If the claim, its range or the charger for its day has changed since, they're told, and nothing is decided.
+- A clerk decides on the figures that they saw. If the claim, its range or the charger for its day has changed since they opened it, whatever it went through meanwhile, they're told, and nothing is decided.
 - A clerk can't alter what an employee claimed.
 - An accepted claim never changes, even if a price, a charger or a tariff does. It keeps each hour's home price and its parts.
 - No claim is ever erased, and nor is its history. Each change adds one step to that, which truly says who made it, when, and what the claim then was.

@@ -47,7 +47,7 @@ view ClaimScreen(id: Text) at "/claims/{id}" in Shell {
     <div class="stack">
       <Facts page={@page}/>
       <History steps={@page.history}/>
-      if @page.may_decide { <DecisionForm row={@row}/> }
+      if not @page.is_own { <DecisionForm row={@row} may_decide={@page.may_decide}/> }
     </div>
   </div>
 }

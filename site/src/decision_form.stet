@@ -6,7 +6,9 @@ import ../../share/stage { Remark }
 import ../../src/claim_lists { ClaimRow }
 import ../../src/review { Verdict }
 
-pub view DecisionForm(row: ClaimRow) {
+// This stays, hidden, while there's nothing to decide. Drawn anew, it would forget what the clerk
+// opened, and take a claim that came back changed for one that they had seen.
+pub view DecisionForm(row: ClaimRow, may_decide: Bool) {
   live decision = calls.deciding_on(row)
   live needs_reason = row.standing == :above or row.has_old_charger
 
@@ -18,7 +20,7 @@ pub view DecisionForm(row: ClaimRow) {
     router.push("/review")
   }
 
-  <form class="card" on.submit={await decide(form)}>
+  <form class="card" hidden={not may_decide} on.submit={await decide(form)}>
     <label>"Note to {row.employee}" <textarea name="remark"></textarea></label>
     <small class="muted">
       if row.has_old_charger {
