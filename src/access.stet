@@ -230,6 +230,23 @@ pub fn Viewer.clash(self, db: State, span: Span, except_id: Str?) -> Found? {
   @claims_of(db, @id).first_where(it => it.id != except_id and it.saved.holds_any_of(span))
 }
 
+// A clerk has returned this claim, or one of its employee's that had some of the same minutes and
+// has been withdrawn.
+pub spec fn is_returned_before(db: State, found: Found) -> Bool {
+  opaque
+  found.saved.was_ever_returned() or any id: Text {
+    claim_at(db, id) is some(other) and is_given_up_for(other, found)
+  }
+}
+
+spec fn is_given_up_for(other: Found, found: Found) -> Bool {
+  other.owner_id == found.owner_id
+    and other.saved.status is :withdrawn
+    and other.saved.was_ever_returned()
+    and other.saved.span().start < found.saved.span().end
+    and found.saved.span().start < other.saved.span().end
+}
+
 // Returns why the viewer can't correct or withdraw this claim, or none if they can.
 pub fn Viewer.refusal_to_change(self, found: Found) -> Text? {
   claim (result is none) == (found.owner_id == @id and found.saved.status is :waiting | :returned)

@@ -170,6 +170,24 @@ pub fn Change.is_accepted_alone_if_on_own_prices(self, before: State, after: Sta
   has_none or after.claims.all_changes(before.claims, (id, _, _) => id == @id)
 }
 
+// Nobody opens the claims that are accepted together, so none of them may need a closer look.
+pub spec fn accepts_only_routine_together(before: State, after: State) -> Bool {
+  every id: Text {
+    every other_id: Text {
+      if id != other_id
+          and is_newly_accepted(before, after, id)
+          and is_newly_accepted(before, after, other_id) {
+        claim_at(before, id) is some(found) and not access.is_returned_before(before, found)
+      }
+    }
+  }
+}
+
+spec fn is_newly_accepted(before: State, after: State, id: Text) -> Bool {
+  claim_at(after, id)?.saved.status is some(:accepted(_))
+    and claim_at(before, id)?.saved.status is not some(:accepted(_))
+}
+
 pub fn Change.has_needed_reason(self, db: State) -> Bool {
   needs_one = match @now.status {
     :returned => true

@@ -61,6 +61,8 @@ pub const max_claims_a_year = 2000
 // The year in which it was first handed in.
 pub fn Claim.year(self) -> Int? { oslo.date_of((try @history.first()).at).year }
 
+pub fn Claim.was_ever_returned(self) -> Bool { @history.any(event => event.stage is :returned) }
+
 // A withdrawn claim frees its minutes, so that they can be claimed again.
 pub fn Claim.holds_any_of(self, span: Span) -> Bool {
   claim result

@@ -347,6 +347,9 @@ fn guard_claims(before: State, after: State, edit tx: saved_state.Tx) {
     all_changes(before, after, writer, it => it.is_accepted_alone_if_on_own_prices(before, after))
   kept_alone = tx.keeps_rule("a claim on its employee's own prices is accepted alone", alone)
   proved require kept_alone
+  if not tx.skips_proof {
+    proved require claim_rules.accepts_only_routine_together(before, after)
+  }
 
   has_reason = all_changes(before, after, writer, it => it.has_needed_reason(after))
   kept_has_reason = tx.keeps_rule("a return, or an unusual acceptance, has a reason", has_reason)
