@@ -30,7 +30,7 @@ Claims:
 - A form never comes back with one night's figures under another night's dates.
 - Nobody claims for the same minute twice, or for a session that hasn't ended.
 - No claim is accepted with more energy than fits the charger that's then entered for its day, or if there's none.
-- A claim that's marked "Own prices" is never accepted with others at once.
+- Accepting several at once never takes a claim that has a mark.
 - A claim isn't accepted until each of its hours has a home price.
 - A clerk decides on the figures that they saw. If the claim, its range or the charger for its day has changed since they opened it, whatever it went through meanwhile, they're told, and nothing is decided.
 - A clerk can't alter what an employee claimed.
@@ -81,6 +81,7 @@ Claims:
 - A corrected price that leaves the range alone doesn't stop a decision on one claim, even if it brings the "Own prices" mark. The acceptance keeps the corrected price.
 - An acceptance can't be undone, so a mistake has to be settled outside the app.
 - A waiting claim is marked "Own prices", in the queue and on its page, if its own employee last changed the entered price of any of its hours that uses one. Only clerks and admins see that.
-- A clerk can accept, at once, the claims on the current page that are within range and have neither mark. If one of them can't be accepted, none is.
+- A waiting claim is marked "Returned before" if it was ever returned, or if it shares a minute with a withdrawn claim of the same employee that was ever returned. Its page gives the number of each of those. Accepting it needs no reason.
+- A clerk can accept, at once, the claims on the current page that are within range and have no mark. If one of them can't be accepted, none is.
 - Payroll goes by the month in which a claim was accepted, and a month's list is final three hours after that month ends, by the server's clock. Nobody closes a month. The list's file has semicolons and decimal commas. Its last column, "Claim numbers", has each line's numbers, lowest first, with a comma and a space between them.
 - Someone who is disabled can't sign in. Their claims stay, and can still be accepted and repaid.

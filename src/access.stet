@@ -25,6 +25,9 @@ pub fn Viewer.may_see(self, employee_id: Str) -> Bool { @is_clerk or employee_id
 // their accepted claims keep. A range, and how a cost compares with it, would tell as much.
 pub fn Viewer.may_see_prices(self, stage: Stage) -> Bool { @is_clerk or stage is :accepted }
 
+// Those are what tell a clerk to look closer at a claim. Its employee only sees "Charger changed".
+pub fn Viewer.may_see_marks(self, stage: Stage) -> Bool { @is_clerk and stage is :waiting }
+
 // That's the employee's chargers and tariffs.
 pub fn Viewer.may_change_home(self, employee_id: Str) -> Bool { @is_clerk and employee_id != @id }
 
@@ -205,6 +208,11 @@ pub spec fn year_of(stored: Private<Claim>) -> Int? {
   (try stored.read(private_rows.read_as(stored.owner))).year()
 }
 
+pub spec fn is_given_up(stored: Private<Claim>) -> Bool {
+  opaque
+  stored.read(private_rows.read_as(stored.owner)) is some(saved) and saved.is_given_up()
+}
+
 // None of the employee's other claims has any of these minutes, unless it's withdrawn.
 pub spec fn is_free(db: State, owner_id: Text, span: Span, except_id: Str?) -> Bool {
   every id: Text {
@@ -237,6 +245,36 @@ pub spec fn is_returned_before(db: State, found: Found) -> Bool {
   found.saved.was_ever_returned() or any id: Text {
     claim_at(db, id) is some(other) and is_given_up_for(other, found)
   }
+}
+
+// Finds those withdrawn claims, with the oldest first.
+pub fn Viewer.given_up_for(self, db: State, found: Found) -> List<Found> {
+  claim every other in result {
+    claim_at(db, other.id) == other and is_given_up_for(other, found)
+  }
+
+  claim if @is_clerk {
+    is_returned_before(db, found) == (found.saved.was_ever_returned() or not result.is_empty())
+  }
+
+  @given_up_by(db, found.owner_id).filter(other => other.saved.span().overlaps(found.saved.span()))
+}
+
+fn Viewer.given_up_by(self, db: State, owner_id: Str) -> List<Found> {
+  claim every found in result {
+    claim_at(db, found.id) == found and found.owner_id == owner_id and found.saved.is_given_up()
+  }
+
+  claim every id: Text {
+    if @is_clerk
+        and claim_at(db, id) is some(it)
+        and it.owner_id == owner_id
+        and it.saved.is_given_up() {
+      result.has(it)
+    }
+  }
+
+  @find_all(db, db.claims.all_with_key(it => it.given_up_by, owner_id).keys())
 }
 
 spec fn is_given_up_for(other: Found, found: Found) -> Bool {

@@ -31,9 +31,10 @@ pub data ClaimRow {
   stage: Stage,
   accepted_on: Date?,
   revision: Int,
-  charger_now: Charger?,  // For its day. A clerk who was shown one change is told of the next.
-  has_old_charger: Bool,  // A clerk has changed that day's charger, and this is still open.
-  is_routine: Bool,       // These figures need no closer look than a list gives.
+  charger_now: Charger?,     // For its day. A clerk who was shown one change is told of the next.
+  has_old_charger: Bool,     // A clerk has changed that day's charger, and this is still open.
+  is_returned_before: Bool,  // It's waiting, and a clerk once returned it or one that it replaces.
+  is_routine: Bool,          // These figures need no closer look than a list gives.
 }
 
 pub ClaimRow is fields.Fields
@@ -41,13 +42,17 @@ pub ClaimRow is fields.Fields
 // The row has this claim's own figures, as they are now.
 pub spec fn ClaimRow.shows(self, db: State, found: Found) -> Bool {
   Statement { session, cost } = found.saved.statement
-  is_plain =
-    @range is some(it) and it.lowest <= cost <= it.highest and @charger_now == session.charger
+  is_plain = @range is some(it)
+    and it.lowest <= cost <= it.highest
+    and @charger_now == session.charger
+    and not @is_returned_before
   (@id, @employee_id, @revision) == (found.id, found.owner_id, found.saved.history.size)
     and (@start, @end, @energy, @cost)
       == (session.span.start, session.span.end, session.energy, cost)
     and @range == appraisal.range_of(db, found.owner_id, found.saved)
     and @charger_now == db.charger_on(found.owner_id, session.span.first_day())
+    and @is_returned_before
+      == (found.saved.status is :waiting and access.is_returned_before(db, found))
     and (found.saved.status is not :waiting or @is_routine == is_plain)
 }
 
@@ -72,6 +77,8 @@ pub fn row_of(db: State, viewer: Viewer, found: Found) -> ClaimRow {
   standing = if shows_prices { some(standing_of(saved.statement.cost, range)) } else { none }
   charger_now = db.charger_on(owner_id, saved.span().first_day())
   has_old_charger = stage.is_open() and charger_now != saved.statement.session.charger
+  is_returned_before = viewer.may_see_marks(stage)
+    and (saved.was_ever_returned() or not viewer.given_up_for(db, found).is_empty())
   ClaimRow {
     id,
     number: db.number_of(owner_id, id),
@@ -89,7 +96,8 @@ pub fn row_of(db: State, viewer: Viewer, found: Found) -> ClaimRow {
     revision: saved.history.size,
     charger_now,
     has_old_charger,
-    is_routine: standing == :within and not has_old_charger,
+    is_returned_before,
+    is_routine: standing == :within and not has_old_charger and not is_returned_before,
   }
 }
 
@@ -101,7 +109,7 @@ pub fn has_own_prices(db: State, viewer: Viewer, found: Found) -> Bool {
       and found.saved.status is :waiting
       and db.has_own_price(found.owner_id, found.saved.statement.session))
 
-  if not viewer.is_clerk or found.saved.status is not :waiting { return false }
+  if not viewer.may_see_marks(found.saved.status.stage()) { return false }
   Session { span, charger, .. } = found.saved.statement.session
   span.hours().any(hour => {
     db.prices.get((charger.area.name, hour))?.changed_by == found.owner_id

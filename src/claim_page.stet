@@ -3,7 +3,7 @@ import calls
 import unicode
 import server/backend { User }
 import ../share/stage { Stage }
-import ../share/units { Charger, Kroner, Kwh }
+import ../share/units { Charger, ClaimNumber, Kroner, Kwh }
 import ./access
 import ./account
 import ./appraisal { Appraisal }
@@ -31,6 +31,7 @@ pub data ClaimPage {
   appraisal: Appraisal?,  // none if the viewer may not see the prices
   history: List<Step>,
   has_own_prices: Bool,
+  replaces: List<ClaimNumber>,  // Withdrawn claims that mark this one as returned before.
   is_own: Bool,
   refusal_to_change: Text?,
   may_decide: Bool,
@@ -51,6 +52,11 @@ export query open(user: User, db: State, id: Text) -> ClaimPage {
     },
     history: found.saved.history.map(event => step_of(db, event)),
     has_own_prices: claim_lists.has_own_prices(db, viewer, found),
+    replaces: if viewer.may_see_marks(found.saved.status.stage()) {
+      viewer.given_up_for(db, found).map(it => db.number_of(it.owner_id, it.id))
+    } else {
+      []
+    },
     is_own: found.owner_id == viewer.id,
     refusal_to_change: viewer.refusal_to_change(found),
     may_decide: viewer.refusal_to_decide(found) is none,

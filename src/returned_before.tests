@@ -1,8 +1,10 @@
 // A claim that a clerk has objected to needs another look, however it comes back.
 import calls { Seen }
+import test_tabs { css }
 import server/scenarios { stored_rows }
 import ../share/units { Cost }
-import ./claims
+import ./claim_page
+import ./claims { entry_for }
 import ./main { play }
 import ./office { december_night, priced_office }
 import ./review { decide_on, hand_in_again, row_seen_by }
@@ -25,5 +27,81 @@ test "a returned claim that's handed in again isn't accepted with the routine on
     expect office.kari.send(Server.review.accept_routine(Seen.of(rows))) fails e
       and e.message.contains("needs a closer look")
     expect stored_rows("claims") == saved
+  })
+}
+
+test "it's marked for clerks alone, and is accepted on its page with no reason"
+    with scenarios, test_tabs {
+  play(() => {
+    office = priced_office()
+    ids = [office.ann, office.bo].map(it => it.send(Server.claims.hand_in(december_night())))
+    decide_on(office.kari, ids[0], :send_back, "That was your own car")
+    expect not row_seen_by(office.kari, ids[0]).is_returned_before
+    hand_in_again(office.ann, ids[0], december_night(each(6, 6.01)))
+    expect not office.ann.open_tab("/claims/{ids[0]}").is_visible("Returned before")
+
+    tab = office.kari.open_tab("/review")
+    expect tab.texts(css("tbody td:first-child")) == ["ann", "bo"]
+    expect tab.texts(css("tbody .badge")) == ["Within range", "Returned before", "Within range"]
+    tab.click("Accept 1 within range")
+    tab.click("Accept")
+    expect ids.map(id => row_seen_by(office.kari, id).stage) == [:waiting, :accepted]
+
+    tab.click("Tue 1 Dec 2026")
+    expect tab.texts(css(".card .alert")) == ["Returned before: the history says why."]
+    tab.click("Accept")
+    row = row_seen_by(office.kari, ids[0])
+    expect row.stage is :accepted and not row.is_returned_before
+  })
+}
+
+test "a claim for any minute of one that was returned and withdrawn is marked, and names it"
+    with scenarios, test_tabs {
+  play(() => {
+    office = priced_office()
+    first = office.ann.send(Server.claims.hand_in(december_night()))
+    decide_on(office.kari, first, :send_back, "That was your own car")
+    if each(false, true) { hand_in_again(office.ann, first, december_night()) }
+    office.ann.send(Server.claims.withdraw(first, Seen.of(december_night())))
+
+    ids = [("20:00", "21:00"), ("23:00", "23:30"), ("19:00", "20:00"), ("22:59", "23:00")].map(
+      ((from, to)) => {
+        typed = entry_for("2026-12-01 {from}", "2026-12-01 {to}", 0.1, 0.1)
+        office.ann.send(Server.claims.hand_in(typed))
+      }
+    )
+
+    expect ids.map(id => row_seen_by(office.kari, id).is_returned_before)
+      == [true, false, false, true]
+    expect office.kari.open_tab("/claims/{ids[0]}").texts(css(".card .alert")) == [
+      "Returned before: this shares minutes with claim 300001, which ann withdrew after a return.",
+    ]
+    own_page = office.ann.send(Server.claim_page.open(ids[0]))
+    expect not own_page.row.is_returned_before and own_page.replaces.is_empty()
+
+    // A colleague's return doesn't count, and nor does a correction or a withdrawal without one.
+    bos = office.bo.send(Server.claims.hand_in(december_night()))
+    hand_in_again(office.bo, bos, december_night(7))
+    expect row_seen_by(office.kari, bos).is_routine
+    office.bo.send(Server.claims.withdraw(bos, Seen.of(december_night(7))))
+    again = office.bo.send(Server.claims.hand_in(december_night()))
+    expect row_seen_by(office.kari, again).is_routine
+  })
+}
+
+test "the page gives the number of each withdrawn claim that brings the mark" with scenarios {
+  play(() => {
+    office = priced_office()
+    for id in office.hand_in_three_hours() {
+      if row_seen_by(office.kari, id).number != 300_002 {
+        decide_on(office.kari, id, :send_back, "Make it one claim")
+      }
+
+      typed = office.ann.send(Server.claim_page.open(id)).entry
+      office.ann.send(Server.claims.withdraw(id, Seen.of(typed)))
+    }
+
+    id = office.ann.send(Server.claims.hand_in(december_night()))
+    expect office.kari.send(Server.claim_page.open(id)).replaces == [300_001, 300_003]
   })
 }

@@ -26,6 +26,7 @@ pub data ClaimIndexes {
   owner: store.Index<Text>,
   stage: store.Index<Text>,
   returned_to: store.Index<Text>,
+  given_up_by: store.Index<Text>,
   accepted_at: store.Index<Moment>,
   owner_and_year: store.Index<(Text, Int)>,
 }
@@ -40,6 +41,11 @@ pub ClaimIndexes is store.Indexes<Text, Private<Claim>> {
       stored.owner == id or @returned_to.has(id) == (old @returned_to).has(id)
     }
 
+    claim every id: Text {
+      @given_up_by.has(id)
+        == ((old @given_up_by).has(id) or (stored.owner == id and access.is_given_up(stored)))
+    }
+
     claim every at: Moment {
       @accepted_at.has(at) == ((old @accepted_at).has(at) or access.accepted_at(stored) == at)
     }
@@ -51,10 +57,11 @@ pub ClaimIndexes is store.Indexes<Text, Private<Claim>> {
     }
 
     saved = stored.read_for_index(@stage)
-    (status, year) = (saved.status, saved.year())
+    (status, year, is_given_up) = (saved.status, saved.year(), saved.is_given_up())
     @owner.add(stored.owner)
     @stage.add(status.stage().name)
     if status is :returned { @returned_to.add(stored.owner) }
+    if is_given_up { @given_up_by.add(stored.owner) }
     if status is :accepted(acceptance) { @accepted_at.add(acceptance.at) }
     if year is some(it) { @owner_and_year.add((stored.owner, it)) }
   }

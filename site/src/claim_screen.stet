@@ -98,6 +98,19 @@ view Facts(page: ClaimPage) {
         </span>
       </p>
     }
+    if @row.is_returned_before {
+      <p class="alert warning">
+        <span>
+          <b>"Returned before"</b>
+          if page.replaces.is_empty() {
+            ": the history says why."
+          } else {
+            numbers = page.replaces.map(number => "claim {number}").join(" and ")
+            ": this shares minutes with {numbers}, which {@row.employee} withdrew after a return."
+          }
+        </span>
+      </p>
+    }
     if @row.has_old_charger {
       <p class="alert warning">
         <span>

@@ -50,14 +50,17 @@ view ReviewScreen() at "/review" in Shell {
     <data_table.Table table={@table} label="Waiting claims" class="queue">
       view cell(row, field) {
         <ClaimCell row={row} field={field}/>
-        if field == "standing" and @queue.on_own_prices.has(row.id) {
-          " "<span class="badge warning">"Own prices"</span>
+        if field == "standing" {
+          if @queue.on_own_prices.has(row.id) { <Mark label="Own prices"/> }
+          if row.is_returned_before { <Mark label="Returned before"/> }
         }
       }
     </data_table.Table>
     <data_table.Footer table={@table}/>
   }
 }
+
+view Mark(label: Str) { " "<span class="badge warning">{label}</span> }
 
 // This is only given the rows on the table's current page, so each range is in view.
 view AcceptRoutine(rows: List<ClaimRow>) {
