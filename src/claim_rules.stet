@@ -177,7 +177,9 @@ pub spec fn accepts_only_routine_together(before: State, after: State) -> Bool {
       if id != other_id
           and is_newly_accepted(before, after, id)
           and is_newly_accepted(before, after, other_id) {
-        claim_at(before, id) is some(found) and not access.is_returned_before(before, found)
+        claim_at(before, id) is some(found)
+          and not access.is_returned_before(before, found)
+          and not before.has_two_chargers(found.owner_id, found.saved.span())
       }
     }
   }
@@ -193,6 +195,7 @@ pub fn Change.has_needed_reason(self, db: State) -> Bool {
     :returned => true
     :accepted(acceptance) => @now.statement.cost > acceptance.range.highest
       or db.charger_on(@owner_id, @now.span().first_day()) != @now.statement.session.charger
+      or not db.other_chargers(@owner_id, @now.span()).is_empty()
     :waiting | :withdrawn => false
   }
 

@@ -248,6 +248,25 @@ test "accepting a claim whose charger has changed has a reason" {
   expect broken_with_charger(changed, of_three_kwh, " ").contains("has a reason")
 }
 
+test "accepting a claim that runs into another charger's day has a reason" {
+  start = oslo.wall("2026-12-01 23:00").minute() else panic("the clocks showed that")
+  (first, power) = (handed_in(start), Power(each(6, 7)))
+  var before = with_claim(first)
+  before.chargers.insert(("ann", oslo.day("2026-12-02")), Charger { power, area: :no1 })
+  for i, price in [Price(100), 200] {
+    before.prices.insert(("no1", start / 60 + i), SavedPrice { price, changed_by: none })
+  }
+
+  remark: Str = each("", "Why")
+  accepted = Private("ann", moved(first, :accepted(acceptance), remark))
+  expect broken_from(before, "kari", :clerk, db => db.claims.put("first", accepted))
+    == if power == 7 and remark == "" {
+      "a return, or an unusual acceptance, has a reason"
+    } else {
+      ""
+    }
+}
+
 test "a claim on its employee's own prices is accepted alone" {
   var before = with_claim(handed_in(0))
   before.chargers.insert(("bo", time.date(now)), Charger { power: 6, area: :no1 })

@@ -23,6 +23,7 @@ pub data Span { start: Minute, end: Minute } where 0 < end - start <= max_days *
 
 pub fn Span.minutes(self) -> Int { @end - @start }
 pub fn Span.first_day(self) -> Date { oslo.date_at(@start) }
+pub fn Span.last_day(self) -> Date { oslo.date_at(@end - 1) }
 pub fn Span.first_hour(self) -> Int { @start / 60 }
 pub fn Span.hour_count(self) -> Int { (@end + 59) / 60 - @start / 60 }
 

@@ -15,7 +15,7 @@ import ./home_price { HomePrice }
 import ./roles
 import ./roles { Role }
 import ./saved_claim { Claim }
-import ./session { Session }
+import ./session { Session, Span }
 
 // A form shows the message that follows each `where`.
 pub type UserName = Text
@@ -125,6 +125,30 @@ pub fn State.charger_on(self, employee_id: Str, day: Date) -> Charger? {
   }
 
   @chargers.get(try @chargers.keys_in(:under(employee_id)).last_where(key => key.1 <= day))
+}
+
+// Whether a charger begins during the session that has another power or area than its first day's.
+pub spec fn State.has_two_chargers(self, employee_id: Str, span: Span) -> Bool {
+  at_first = @charger_on(employee_id, span.first_day())
+  any day: Date {
+    span.first_day() < day <= span.last_day()
+      and @chargers.row((employee_id, day)) is some(charger)
+      and charger != at_first
+  }
+}
+
+// Gives each of those chargers, with the earliest first.
+pub fn State.other_chargers(self, employee_id: Str, span: Span) -> List<DatedCharger> {
+  claim result.is_empty() != @has_two_chargers(employee_id, span)
+
+  (first_day, last_day) = (span.first_day(), span.last_day())
+  at_first = @charger_on(employee_id, first_day)
+  keys = @chargers.keys_in(:under(employee_id))
+    .filter(key => first_day < key.1 <= last_day and @chargers.get(key) != at_first)
+  keys.map(key => DatedCharger {
+    first_day: key.1,
+    charger: @chargers.get(key) else panic("that key is in the table"),
+  })
 }
 
 // The earliest comes first.
