@@ -77,11 +77,13 @@ Claims:
 - Under "Possible cost", an employee's list says "Shown once accepted" for a waiting or returned claim, and has a dash for a withdrawn one.
 - A waiting or returned claim can be withdrawn, or corrected up to 20 times. A returned claim keeps its minutes, and a withdrawn one frees them.
 - An employee can hand in up to 2 000 claims in a calendar year, counting those that they withdraw.
-- Returning a claim needs a reason, and so does accepting one that's above its range or marked "Charger changed". One that's below its range is only pointed out.
+- Returning a claim needs a reason, and so does accepting one that's above its range, or marked "Charger changed" or "Two chargers". One that's below its range is only pointed out.
 - A corrected price that leaves the range alone doesn't stop a decision on one claim, even if it brings the "Own prices" mark. The acceptance keeps the corrected price.
 - An acceptance can't be undone, so a mistake has to be settled outside the app.
 - A waiting claim is marked "Own prices", in the queue and on its page, if its own employee last changed the entered price of any of its hours that uses one. Only clerks and admins see that.
 - A waiting claim is marked "Returned before" if it was ever returned, or if it shares a minute with a withdrawn claim of the same employee that was ever returned. Its page gives the number of each of those. Accepting it needs no reason.
+- A waiting claim is marked "Two chargers" if any of its minutes is on a day whose charger now has another power or area than its first day's now has, or if only a later day has one. Its page names each such charger and its first day. A change to one of those stops a decision, as a change to the first day's does.
+- Those two marks are in the queue and on the claim's page, beside any others, and only clerks and admins see them.
 - A clerk can accept, at once, the claims on the current page that are within range and have no mark. If one of them can't be accepted, none is.
 - Payroll goes by the month in which a claim was accepted, and a month's list is final three hours after that month ends, by the server's clock. Nobody closes a month. The list's file has semicolons and decimal commas. Its last column, "Claim numbers", has each line's numbers, lowest first, with a comma and a space between them.
 - Someone who is disabled can't sign in. Their claims stay, and can still be accepted and repaid.

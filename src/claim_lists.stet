@@ -34,6 +34,7 @@ pub data ClaimRow {
   charger_now: Charger?,     // For its day. A clerk who was shown one change is told of the next.
   has_old_charger: Bool,     // A clerk has changed that day's charger, and this is still open.
   is_returned_before: Bool,  // It's waiting, and a clerk once returned it or one that it replaces.
+  other_chargers: List<DatedCharger>,  // These mark a waiting claim as having two chargers.
   is_routine: Bool,          // These figures need no closer look than a list gives.
 }
 
@@ -46,6 +47,7 @@ pub spec fn ClaimRow.shows(self, db: State, found: Found) -> Bool {
     and it.lowest <= cost <= it.highest
     and @charger_now == session.charger
     and not @is_returned_before
+    and @other_chargers.is_empty()
   (@id, @employee_id, @revision) == (found.id, found.owner_id, found.saved.history.size)
     and (@start, @end, @energy, @cost)
       == (session.span.start, session.span.end, session.energy, cost)
@@ -53,6 +55,8 @@ pub spec fn ClaimRow.shows(self, db: State, found: Found) -> Bool {
     and @charger_now == db.charger_on(found.owner_id, session.span.first_day())
     and @is_returned_before
       == (found.saved.status is :waiting and access.is_returned_before(db, found))
+    and @other_chargers.is_empty()
+      != (found.saved.status is :waiting and db.has_two_chargers(found.owner_id, session.span))
     and (found.saved.status is not :waiting or @is_routine == is_plain)
 }
 
@@ -77,8 +81,11 @@ pub fn row_of(db: State, viewer: Viewer, found: Found) -> ClaimRow {
   standing = if shows_prices { some(standing_of(saved.statement.cost, range)) } else { none }
   charger_now = db.charger_on(owner_id, saved.span().first_day())
   has_old_charger = stage.is_open() and charger_now != saved.statement.session.charger
-  is_returned_before = viewer.may_see_marks(stage)
+  shows_marks = viewer.may_see_marks(stage)
+  is_returned_before = shows_marks
     and (saved.was_ever_returned() or not viewer.given_up_for(db, found).is_empty())
+  other_chargers = if shows_marks { db.other_chargers(owner_id, saved.span()) } else { [] }
+  is_marked = has_old_charger or is_returned_before or not other_chargers.is_empty()
   ClaimRow {
     id,
     number: db.number_of(owner_id, id),
@@ -97,7 +104,8 @@ pub fn row_of(db: State, viewer: Viewer, found: Found) -> ClaimRow {
     charger_now,
     has_old_charger,
     is_returned_before,
-    is_routine: standing == :within and not has_old_charger and not is_returned_before,
+    other_chargers,
+    is_routine: standing == :within and not is_marked,
   }
 }
 

@@ -163,6 +163,10 @@ fn acceptance_of(db: State, found: Found, now: Moment, remark: Str) -> Acceptanc
     fail calls.invalid("The charger has changed, so say why you accept it.", field: "remark")
   }
 
+  if remark.is_blank() and not db.other_chargers(found.owner_id, session.span).is_empty() {
+    fail calls.invalid("This has two chargers, so say why you accept it.", field: "remark")
+  }
+
   Acceptance { at: now, prices, range }
 }
 
@@ -226,9 +230,12 @@ spec fn is_true_acceptance(
 ) -> Bool {
   Statement { session, cost } = found.saved.statement
   charger = db.charger_on(found.owner_id, session.span.first_day()) else return false
+  is_usual = cost <= acceptance.range.highest
+    and charger == session.charger
+    and not db.has_two_chargers(found.owner_id, session.span)
   acceptance.at == now
     and db.are_prices_of(found.owner_id, session, acceptance.prices)
     and acceptance.range == session.range(acceptance.prices)
     and session.energy.units * 60 <= charger.power.units * (session.span.end - session.span.start)
-    and ((cost <= acceptance.range.highest and charger == session.charger) or not remark.is_blank())
+    and (is_usual or not remark.is_blank())
 }

@@ -1,6 +1,8 @@
 // A session goes by its first day's charger, so one that runs into another's days needs a look.
 import calls { Seen }
+import test_tabs { css }
 import server/scenarios { TestClient }
+import ../share/oslo { day }
 import ../share/range { Range }
 import ../share/units { Area, Charger, Price }
 import ./chargers { set_charger }
@@ -9,7 +11,7 @@ import ./main { play }
 import ./office { Office, december_night, priced_office }
 import ./people { invited }
 import ./prices { set_prices }
-import ./review { decide_on, row_seen_by }
+import ./review { decide_on, hand_in_again, row_seen_by }
 
 const old_charger = Charger { power: 22, area: :no2 }
 
@@ -40,5 +42,116 @@ test "one minute on an old charger doesn't get a whole session accepted as routi
     expect decide_on(office.kari, ids[1], :accept, " ") fails e
       and e.message.contains("say why you accept it")
     expect ids.all(id => row_seen_by(office.kari, id).stage is :waiting)
+  })
+}
+
+test "it's marked for clerks alone, names the other charger, and is accepted with a reason"
+    with scenarios, test_tabs {
+  play(() => {
+    office = priced_office()
+    (cy, _, id) = claim_across_move(office)
+    expect row_seen_by(cy, id).other_chargers.is_empty()
+
+    tab = office.kari.open_tab("/review")
+    expect tab.texts(css("tbody .badge")) == ["Within range", "Two chargers"]
+    expect tab.count(css("main > header button")) == 0
+    tab.click("Sat 31 Oct 2026")
+    expect tab.texts(css(".card .alert")) == [
+      "Two chargers: the range goes by the first day's, but the session also has 2.3 kW, NO4 Tromsø, from 1 November 2026.",
+    ]
+    expect tab.has_text(css("form"), "has two chargers, so give a reason either way")
+    tab.click("Accept")
+    expect tab.texts(css(".field-error")) == ["This has two chargers, so say why you accept it."]
+    tab.type("Note to cy", "He moved that afternoon")
+    tab.click("Accept")
+    row = row_seen_by(office.kari, id)
+    expect row.stage is :accepted and row.other_chargers.is_empty()
+  })
+}
+
+test "the mark goes if the chargers are the same, or the session ends at that midnight"
+    with scenarios {
+  play(() => {
+    office = priced_office()
+    (cy, cy_id, id) = claim_across_move(office)
+    if each(true, false) {
+      set_charger(cy_id, old_charger, from: "2026-11-01")
+    } else {
+      hand_in_again(cy, id, entry_for("2026-10-31 22:00", "2026-11-01 00:00", 10, 10))
+    }
+
+    office.kari.send(Server.review.accept_routine(Seen.of([row_seen_by(office.kari, id)])))
+  })
+}
+
+test "nothing is decided if the other charger has changed since the claim was seen" with scenarios {
+  play(() => {
+    office = priced_office()
+    (_, cy_id, id) = claim_across_move(office)
+    seen = Seen.of(row_seen_by(office.kari, id))
+    set_charger(cy_id, Charger { power: 1, area: :no4 }, from: "2026-11-01")
+    expect office.kari.send(Server.review.decide(seen, :accept, "Seen")) fails e
+      and e.code == "changed_elsewhere"
+  })
+}
+
+test "all four marks show beside each other" with scenarios, test_tabs {
+  play(() => {
+    office = priced_office()
+    typed = entry_for("2026-12-01 22:00", "2026-12-02 01:00")
+    id = office.kari.send(Server.claims.hand_in(typed))
+    decide_on(office.admin, id, :send_back, "Check it")
+    hand_in_again(office.kari, id, typed)
+    set_prices(office.kari, "2026-12-01", 23, [70])
+    set_charger(office.kari_id, Charger { power: 7, area: :no1 })
+    set_charger(office.kari_id, Charger { power: 6, area: :no1 }, from: "2026-12-02")
+
+    tab = office.admin.open_tab("/review")
+    expect tab.texts(css("tbody .badge"))
+      == ["Charger changed", "Own prices", "Returned before", "Two chargers"]
+    tab.click("Tue 1 Dec 2026")
+    expect tab.texts(css(".card .alert b"))
+      == ["Own prices", "Returned before", "Two chargers", "Charger changed"]
+  })
+}
+
+table Plug | charger: Charger? {
+  absent   | none
+  usual    | Charger { power: 6, area: :no1 }
+  weaker   | Charger { power: 5.99, area: :no1 }
+  moved    | Charger { power: 6, area: :no2 }
+}
+
+// The clocks go back on the second of these.
+const dates: [Str] = ["2026-10-24", "2026-10-25", "2026-10-26", "2026-10-27"]
+
+// `last` is the last of those days that the session has a minute of.
+table Ending | to: Str            | last: Int {
+  same_day   | "2026-10-25 00:00" | 0
+  one_minute | "2026-10-25 00:01" | 1
+  long_day   | "2026-10-26 00:00" | 1
+  third_day  | "2026-10-26 00:01" | 2
+}
+
+type Plugs = List<Plug> where it.size == 4
+
+test "the mark names just the chargers of the session's days that differ from its first's" (
+  plugs: Plugs,
+  ending: Ending,
+) with scenarios {
+  set_time_limit(5m)
+  play(() => {
+    office = priced_office()
+    id = office.ann.send(Server.claims.hand_in(entry_for("2026-10-24 20:00", ending.to)))
+    var in_use = ("2026-01-01", Plug.usual), by_day = List<(Str, Plug)>()
+    for i, plug in plugs {
+      set_charger(office.ann_id, plug.charger, from: dates[i])
+      if plug is not :absent { in_use = (dates[i], plug) }
+      by_day.push(in_use)
+    }
+
+    others = Set.of(by_day[..ending.last + 1].filter(it => it.1 != by_day[0].1)).keys()
+    expect row_seen_by(office.kari, id).other_chargers.map(it => (it.first_day, some(it.charger)))
+      == others.map(it => (day(it.0), it.1.charger))
   })
 }

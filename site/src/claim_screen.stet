@@ -111,6 +111,14 @@ view Facts(page: ClaimPage) {
         </span>
       </p>
     }
+    if not @row.other_chargers.is_empty() {
+      <p class="alert warning">
+        <span>
+          <b>"Two chargers"</b>
+          ": the range goes by the first day's, but the session also has {@row.other_chargers.map(it => it.label()).join(", and ")}."
+        </span>
+      </p>
+    }
     if @row.has_old_charger {
       <p class="alert warning">
         <span>

@@ -10,7 +10,8 @@ import ../../src/review { Verdict }
 // opened, and take a claim that came back changed for one that they had seen.
 pub view DecisionForm(row: ClaimRow, may_decide: Bool) {
   live decision = calls.deciding_on(row)
-  live needs_reason = row.standing == :above or row.has_old_charger
+  live has_two_chargers = not row.other_chargers.is_empty()
+  live needs_reason = row.standing == :above or row.has_old_charger or @has_two_chargers
 
   fn decide(verdict: Verdict, remark: Remark) {
     outcome = if verdict is :accept { "accepted" } else { "returned" }
@@ -25,6 +26,8 @@ pub view DecisionForm(row: ClaimRow, may_decide: Bool) {
     <small class="muted">
       if row.has_old_charger {
         "This claim's charger has changed, so give a reason either way."
+      } else if @has_two_chargers {
+        "This claim has two chargers, so give a reason either way."
       } else if @needs_reason {
         "This claim is above its range, so give a reason either way."
       } else {

@@ -53,6 +53,7 @@ view ReviewScreen() at "/review" in Shell {
         if field == "standing" {
           if @queue.on_own_prices.has(row.id) { <Mark label="Own prices"/> }
           if row.is_returned_before { <Mark label="Returned before"/> }
+          if not row.other_chargers.is_empty() { <Mark label="Two chargers"/> }
         }
       }
     </data_table.Table>
