@@ -147,6 +147,21 @@ pub fn Viewer.claims_of(self, db: State, owner_id: Str) -> List<Found> {
 }
 
 pub fn Viewer.claims_in(self, db: State, stage: Stage) -> List<Found> {
+  claim if stage is :waiting {
+    every found in result {
+      claim_at(db, found.id) == found and found.saved.status is :waiting
+    }
+  }
+
+  claim every id: Text {
+    if stage is :waiting
+        and @is_clerk
+        and claim_at(db, id) is some(it)
+        and it.saved.status is :waiting {
+      result.has(it)
+    }
+  }
+
   @find_all(db, db.claims.all_with_key(it => it.stage, stage.name).keys())
 }
 
@@ -206,6 +221,11 @@ pub spec fn accepted_at(stored: Private<Claim>) -> Moment? {
 pub spec fn year_of(stored: Private<Claim>) -> Int? {
   opaque
   (try stored.read(private_rows.read_as(stored.owner))).year()
+}
+
+pub spec fn is_waiting(stored: Private<Claim>) -> Bool {
+  opaque
+  stored.read(private_rows.read_as(stored.owner)) is some(saved) and saved.status is :waiting
 }
 
 pub spec fn is_given_up(stored: Private<Claim>) -> Bool {

@@ -31,11 +31,11 @@ pub data ClaimRow {
   stage: Stage,
   accepted_on: Date?,
   revision: Int,
-  charger_now: Charger?,     // For its day. A clerk who was shown one change is told of the next.
-  has_old_charger: Bool,     // A clerk has changed that day's charger, and this is still open.
+  charger_now: Charger?,  // For its day. A clerk who was shown one change is told of the next.
+  has_old_charger: Bool,  // A clerk has changed that day's charger, and this is still open.
   is_returned_before: Bool,  // It's waiting, and a clerk once returned it or one that it replaces.
   other_chargers: List<DatedCharger>,  // These mark a waiting claim as having two chargers.
-  is_routine: Bool,          // These figures need no closer look than a list gives.
+  is_routine: Bool,  // These figures need no closer look than a list gives.
 }
 
 pub ClaimRow is fields.Fields
@@ -82,8 +82,8 @@ pub fn row_of(db: State, viewer: Viewer, found: Found) -> ClaimRow {
   charger_now = db.charger_on(owner_id, saved.span().first_day())
   has_old_charger = stage.is_open() and charger_now != saved.statement.session.charger
   shows_marks = viewer.may_see_marks(stage)
-  is_returned_before = shows_marks
-    and (saved.was_ever_returned() or not viewer.given_up_for(db, found).is_empty())
+  is_returned_before =
+    shows_marks and (saved.was_ever_returned() or not viewer.given_up_for(db, found).is_empty())
   other_chargers = if shows_marks { db.other_chargers(owner_id, saved.span()) } else { [] }
   is_marked = has_old_charger or is_returned_before or not other_chargers.is_empty()
   ClaimRow {

@@ -170,7 +170,8 @@ pub fn Change.is_accepted_alone_if_on_own_prices(self, before: State, after: Sta
   has_none or after.claims.all_changes(before.claims, (id, _, _) => id == @id)
 }
 
-// Nobody opens the claims that are accepted together, so none of them may need a closer look.
+// Nobody opens the claims that are accepted together, so none of them may need a closer look. Nor
+// may they be picked out of an employee's by which have prices, since that employee can see which.
 pub spec fn accepts_only_routine_together(before: State, after: State) -> Bool {
   every id: Text {
     every other_id: Text {
@@ -180,8 +181,20 @@ pub spec fn accepts_only_routine_together(before: State, after: State) -> Bool {
         claim_at(before, id) is some(found)
           and not access.is_returned_before(before, found)
           and not before.has_two_chargers(found.owner_id, found.saved.span())
+          and not is_held_back(before, found.owner_id)
       }
     }
+  }
+}
+
+// Whether any hour of any of the employee's waiting claims lacks a price.
+pub spec fn is_held_back(db: State, owner_id: Text) -> Bool {
+  opaque
+  any id: Text {
+    claim_at(db, id) is some(found)
+      and found.owner_id == owner_id
+      and found.saved.status is :waiting
+      and db.lacks_price(owner_id, found.saved.statement.session)
   }
 }
 

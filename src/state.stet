@@ -37,6 +37,8 @@ pub ClaimIndexes is store.Indexes<Text, Private<Claim>> {
       @owner.has(id) == ((old @owner).has(id) or stored.owner == id)
     }
 
+    claim @stage.has("waiting") == ((old @stage).has("waiting") or access.is_waiting(stored))
+
     claim every id: Text {
       stored.owner == id or @returned_to.has(id) == (old @returned_to).has(id)
     }
@@ -178,16 +180,49 @@ pub fn State.tariff_on(self, employee_id: Str, day: Date) -> Tariff? {
     }
   }
 
+  claim if result is some(tariff) {
+    any first: Date {
+      @tariffs.row((employee_id, first)) == tariff and @is_last_tariff(employee_id, first, day)
+    }
+  }
+
   // Most claims are recent, so this seldom goes far.
   for row in @tariffs.all().under(employee_id).reversed() {
-    if row.key().1 <= day { return row.value() }
+    invariant every first: Date {
+      first > day
+        or @tariffs.row((employee_id, first)) is none
+        or _rest.rows_left().has((employee_id, first))
+    }
+
+    if row.key().1 <= day {
+      prove @is_last_tariff(employee_id, row.key().1, day)
+      return row.value()
+    }
   }
 
   none
 }
 
+// No tariff of the employee's begins after `first` and by `day`.
+spec fn State.is_last_tariff(self, employee_id: Str, first: Date, day: Date) -> Bool {
+  first <= day and every next: Date {
+    next <= first or next > day or @tariffs.row((employee_id, next)) is none
+  }
+}
+
+// A proof of `State.rules` can't follow `tariff_on` for every hour of every claim, but can this.
+spec fn State.is_on_fixed_price(self, employee_id: Str, day: Date) -> Bool {
+  opaque
+  any first: Date {
+    @tariffs.row((employee_id, first))?.supply is some(:fixed(_))
+      and @is_last_tariff(employee_id, first, day)
+  }
+}
+
 // Such a day doesn't use the entered prices at all.
 pub fn State.has_fixed_price(self, employee_id: Str, day: Date) -> Bool {
+  claim result == @is_on_fixed_price(employee_id, day)
+
   @tariff_on(employee_id, day)?.supply is some(:fixed(_))
 }
 
@@ -245,6 +280,16 @@ pub fn State.prices_for(self, employee_id: Str, session: Session) -> List<HomePr
   }
 
   prices
+}
+
+// Whether the session uses an entered price that isn't there.
+pub spec fn State.lacks_price(self, employee_id: Str, session: Session) -> Bool {
+  opaque
+  any i in 0..session.span.hour_count() {
+    hour = session.span.start / 60 + i
+    @prices.row((session.charger.area.name, hour)) is none
+      and not @is_on_fixed_price(employee_id, oslo.date_at(hour * 60))
+  }
 }
 
 // Whether the employee was the last to change an entered price that their session uses.
