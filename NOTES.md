@@ -30,7 +30,7 @@ Claims:
 - A form never comes back with one night's figures under another night's dates.
 - Nobody claims for the same minute twice, or for a session that hasn't ended.
 - No claim is accepted with more energy than fits the charger that's then entered for its day, or if there's none.
-- Accepting several at once never takes a claim that has a mark.
+- Accepting several at once never takes a claim that has a mark, or whose employee has a waiting claim without prices.
 - A claim isn't accepted until each of its hours has a home price.
 - A clerk decides on the figures that they saw. If the claim, its range or the charger for its day has changed since they opened it, whatever it went through meanwhile, they're told, and nothing is decided.
 - A clerk can't alter what an employee claimed.
@@ -85,5 +85,6 @@ Claims:
 - A waiting claim is marked "Two chargers" if any of its minutes is on a day whose charger now has another power or area than its first day's now has, or if only a later day has one. Its page names each such charger and its first day. A change to one of those stops a decision, as a change to the first day's does.
 - Those two marks are in the queue and on the claim's page, beside any others, and only clerks and admins see them.
 - A clerk can accept, at once, the claims on the current page that are within range and have no mark. If one of them can't be accepted, none is.
+- While any waiting claim of an employee lacks a price, all of theirs are held back from that, whatever the page and filters show, and even if just one would be accepted. The queue names each such employee. Their claims can still be accepted on their own pages.
 - Payroll goes by the month in which a claim was accepted, and a month's list is final three hours after that month ends, by the server's clock. Nobody closes a month. The list's file has semicolons and decimal commas. Its last column, "Claim numbers", has each line's numbers, lowest first, with a comma and a space between them.
 - Someone who is disabled can't sign in. Their claims stay, and can still be accepted and repaid.

@@ -1,11 +1,16 @@
 // If just the claims that have prices were accepted together, an employee could tell from their own
 // list which hours a clerk had entered for a colleague.
 import calls { Seen }
+import test_tabs { css, role }
 import server/scenarios { stored_rows }
 import ./claims { entry_for }
+import ./home_price { fixed_tariff }
 import ./main { play }
 import ./office { Office, december_night, priced_office }
-import ./review { row_seen_by }
+import ./payroll
+import ./prices { set_prices }
+import ./review { decide_on, row_seen_by }
+import ./tariffs { set_tariff }
 
 // Returns the ids of Bo's night, and of Ann's hours at 19:00, which has no price, and at 21:00.
 fn hand_in_all(office: Office) -> (Text, Text, Text) {
@@ -29,5 +34,66 @@ test "accepting several doesn't show an employee which of her hours a colleague 
     expect office.kari.send(Server.review.accept_routine(Seen.of(rows[each(0, 1)..]))) fails e
       and e.message.contains("held back")
     expect stored_rows("claims") == saved
+  })
+}
+
+test "the queue says whose are held back, even if a filter hides the claim that lacks a price"
+    with scenarios, test_tabs {
+  play(() => {
+    office = priced_office()
+    (bos, _, priced) = hand_in_all(office)
+    tab = office.kari.open_tab("/review")
+    if each(false, true) {
+      tab.click("Filter by Check")
+      tab.click(role(:checkbox, "Within range"))
+      tab.press("escape")
+      expect tab.count(css("tbody tr")) == 2
+    }
+
+    expect tab.has_text(css(".held-back"), "Held back for missing prices: ann's claims.")
+    tab.click("Accept 1 within range")
+    tab.click("Accept")
+    expect [bos, priced].map(id => row_seen_by(office.kari, id).stage) == [:accepted, :waiting]
+
+    tab.visit("/claims/{priced}")
+    tab.click("Accept")
+    expect row_seen_by(office.kari, priced).stage is :accepted
+  })
+}
+
+test "they're held back by a claim that's on another page" with scenarios, test_tabs {
+  play(() => {
+    office = priced_office()
+    for minute in 10..35 {
+      typed = entry_for("2026-12-01 20:{minute}", "2026-12-01 20:{minute + 1}", 0.1, 0.1)
+      _ = office.ann.send(Server.claims.hand_in(typed))
+    }
+
+    tab = office.kari.open_tab("/review")
+    expect tab.is_visible("Accept 25 within range")
+    _ = office.ann.send(Server.claims.hand_in(entry_for("2026-12-01 22:00", "2026-12-01 23:01", 1)))
+    tab.reload()
+    expect tab.texts(css("tbody .badge")) == List.filled(25, "Within range")
+    expect tab.count(css("main > header button")) == 0 and tab.count(css(".held-back")) == 1
+  })
+}
+
+test "they're no longer held back once that claim has a price, or isn't waiting"
+    with scenarios, test_tabs {
+  play(() => {
+    office = priced_office()
+    (_, unpriced, _) = hand_in_all(office)
+    (remedy, count) = each(("price", 3), ("return", 2), ("fixed price", 1))
+    match remedy {
+      "price" => set_prices(office.kari, "2026-12-01", 19, [50])
+      "return" => decide_on(office.kari, unpriced, :send_back, "Check it")
+      else => set_tariff(office.kari, office.ann_id, fixed_tariff)  // Hers are then below range.
+    }
+
+    tab = office.kari.open_tab("/review")
+    expect tab.count(css(".held-back")) == 0
+    tab.click("Accept {count} within range")
+    tab.click("Accept")
+    expect office.kari.send(Server.payroll.in_month(none)).lines.sum(it => it.numbers.size) == count
   })
 }

@@ -5,9 +5,10 @@ import server/backend { Staff, Tx }
 import ../share/oslo
 import ../share/stage { Remark }
 import ../share/units { Area }
-import ./access { Found }
+import ./access { Found, Viewer }
 import ./appraisal
 import ./claim_lists { ClaimRow, has_own_prices, row_of }
+import ./claim_rules { is_held_back }
 import ./entry
 import ./roles
 import ./saved_claim { Acceptance, Statement, Status }
@@ -81,7 +82,9 @@ export mutation accept_routine(_: Staff, edit db: State, edit tx: Tx, seen: Seen
   }
 
   claim if succeeds {
-    every row in seen.value { not is_on_own_prices(old db, row.id) }
+    every row in seen.value {
+      not is_on_own_prices(old db, row.id) and not is_held_back(old db, row.employee_id)
+    }
   }
 
   claim if succeeds {
@@ -107,6 +110,12 @@ export mutation accept_routine(_: Staff, edit db: State, edit tx: Tx, seen: Seen
     fail calls.invalid("One of those claims needs a closer look, so open it to decide.")
   }
 
+  if is_any_held_back(db, clerk, Set.of(rows.map(row => row.employee_id))) {
+    fail calls.invalid(
+      "One of those is held back, since another of its employee's claims needs prices."
+    )
+  }
+
   for done, id in ids {
     invariant are_all_that_changed(old db, db, tx, ids[..done])
     invariant every earlier in ids[..done] {
@@ -115,6 +124,24 @@ export mutation accept_routine(_: Staff, edit db: State, edit tx: Tx, seen: Seen
 
     save_verdict(edit db, tx, clerk.claim_to_decide(db, id), :accept, "")
   }
+}
+
+fn is_any_held_back(db: State, clerk: Viewer, employee_ids: Set<Text>) -> Bool {
+  claim if clerk.is_clerk {
+    result == any id in employee_ids { is_held_back(db, id) }
+  }
+
+  clerk.claims_in(db, :waiting)
+    .any(found => { employee_ids.has(found.owner_id) and needs_prices(db, found) })
+}
+
+fn needs_prices(db: State, found: Found) -> Bool {
+  claim result == db.lacks_price(found.owner_id, found.saved.statement.session)
+
+  area = found.saved.statement.session.charger.area
+  found.saved.span().hours().any(hour => {
+    db.price(area, hour) is none and not db.has_fixed_price(found.owner_id, oslo.date_at(hour * 60))
+  })
 }
 
 fn save_verdict(edit db: State, tx: Tx, found: Found, verdict: Verdict, remark: Remark) {

@@ -23,8 +23,12 @@ const columns = [data_table.column("employee", "Employee", filter: true, cell_cl
 view ReviewScreen() at "/review" in Shell {
   live queue = await Server.review.queue()
   live table = data_table.table(@queue.rows, row => row.id, columns, default_sort: "plugged_in")
-  live routine = @table.rows_at(@table.positions)
-    .filter(row => row.is_routine and not @queue.on_own_prices.has(row.id))
+  live held_back =
+    Map.of(@queue.rows.filter(row => row.range is none), row => (row.employee_id, row.employee))
+  live routine = @table.rows_at(@table.positions).filter(row => {
+    row.is_routine and not @queue.on_own_prices.has(row.id) and not @held_back.has(row.employee_id)
+  })
+
   live total = @queue.rows.sum(row => row.cost)
 
   <title>"To review"</title>
@@ -38,6 +42,7 @@ view ReviewScreen() at "/review" in Shell {
     <AcceptRoutine rows={@routine}/>
   </header>
   if not @queue.gaps.is_empty() { <MissingPrices gaps={@queue.gaps}/> }
+  if not @held_back.is_empty() { <HeldBack names={@held_back.values().sorted()}/> }
   <FindBox/>
   if @queue.rows.is_empty() {
     <div class="empty"><Icon name={icons.check_check}/><p>"No claims are waiting for you."</p></div>
@@ -93,5 +98,15 @@ view MissingPrices(gaps: List<Gap>) {
       <a href="/prices/{gap.area.name}/{gap.day}">"{oslo.day_text(gap.day)} in {gap.area.code}"</a>
     }
     if gaps.size > max_links { "and {gaps.size - max_links} more" }
+  </p>
+}
+
+view HeldBack(names: List<Text>) {
+  <p class="alert held-back">
+    <span>
+      <b>"Held back for missing prices:"</b>
+      " {names.map(name => "{name}'s").join(", ")} claims."
+      " Until all of an employee's waiting claims have prices, each has to be accepted on its own page."
+    </span>
   </p>
 }
