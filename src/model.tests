@@ -31,13 +31,14 @@ table Evening | first: Int | last: Int | from: Str          | to: Str {
   long        | 0          | 1         | "2027-02-27 22:00" | "2027-02-28 00:00"
   late        | 1          | 2         | "2027-02-27 23:00" | "2027-02-28 01:00"
   night       | 3          | 3         | "2027-02-28 01:00" | "2027-02-28 02:00"
+  unpriced    | 4          | 4         | "2027-02-28 03:00" | "2027-02-28 04:00"
 }
 
 // What 1 kWh costs in each of those hours by `price_the_night`, worked out by hand and rounded up.
-table Deal | costs: [Kroner] {
-  absent   | [0.90, 0.20, 0.50, 0.70]
-  market   | [1.26, 0.55, 0.93, 1.18]
-  fixed    | [0.75, 0.75, 0.75, 0.75]
+table Deal | costs: [Kroner?] {
+  absent   | [0.90, 0.20, 0.50, 0.70, none]
+  market   | [1.26, 0.55, 0.93, 1.18, none]
+  fixed    | [0.75, 0.75, 0.75, 0.75, 0.75]
 }
 
 table Amount | cost: Cost {
@@ -45,7 +46,7 @@ table Amount | cost: Cost {
   high       | 0.90
 }
 
-// Of the evenings, only `night` begins on the second of these days.
+// Of the evenings, only `night` and `unpriced` begin on the second of these days.
 table FirstDay | date: Str {
   eve          | "2026-01-01"
   morning      | "2027-02-28"
@@ -67,10 +68,10 @@ data Home {
 }
 
 fn Home.during(self, evening: Evening) -> Plug {
-  if evening is :night and @morning is not :gone { @morning } else { @eve }
+  if evening.first >= 2 and @morning is not :gone { @morning } else { @eve }
 }
 
-// The last two hours are after midnight.
+// From hour 2 on, it's after midnight.
 fn Home.deal_in(self, hour: Int) -> Deal {
   if hour >= 2 and @morning_deal is not :absent { @morning_deal } else { @eve_deal }
 }
@@ -84,6 +85,7 @@ type Action =
   | withdraw(Caller, u8)
   | accept(Caller, u8)
   | send_back(Caller, u8)
+  | accept_together(u8)  // Its bits pick among the waiting claims that Kari may decide on.
   | set_plug(Person, FirstDay, Plug)
   | set_deal(Person, FirstDay, Deal)
   | crash
@@ -109,9 +111,44 @@ fn ModelClaim.is_marked(self, homes: [Home]) -> Bool {
   @stage() is :waiting | :returned and homes[Int(@owner)].during(@evening) != @plug
 }
 
-fn ModelClaim.highest(self, homes: [Home]) -> Kroner {
-  costs = @evening.hours().map(hour => homes[Int(@owner)].deal_in(hour).costs[hour])
-  @accepted_highest else costs.max() else panic("an evening has an hour")
+// Only `late` has minutes on both days.
+fn ModelClaim.has_two_chargers(self, homes: [Home]) -> Bool {
+  home = homes[Int(@owner)]
+  @stage() is :waiting and @evening is :late and home.during(:night) != home.during(:late)
+}
+
+fn ModelClaim.was_returned(self) -> Bool { @history.any(step => step.1 is :returned) }
+
+fn ModelClaim.replaces(self, model: [ModelClaim]) -> List<Int> {
+  if @stage() is not :waiting { return [] }
+  model
+    .filter(it => it.owner == @owner and it.stage() is :withdrawn and it.was_returned())
+    .filter(it => it.evening.hours().any(hour => @evening.hours().has(hour)))
+    .map(it => it.number)
+}
+
+fn ModelClaim.is_returned_before(self, model: [ModelClaim]) -> Bool {
+  @stage() is :waiting and (@was_returned() or not @replaces(model).is_empty())
+}
+
+// It's empty if an hour has no price.
+fn ModelClaim.costs(self, homes: [Home]) -> List<Kroner> {
+  @evening.hours().filter_map(hour => homes[Int(@owner)].deal_in(hour).costs[hour])
+}
+
+fn ModelClaim.highest(self, homes: [Home]) -> Kroner? {
+  if @stage() is :accepted { @accepted_highest } else { @costs(homes).max() }
+}
+
+// Kari doesn't decide on her own claims, so none of those that she does is on own prices.
+fn ModelClaim.may_go_with_others(self, model: [ModelClaim], homes: [Home]) -> Bool {
+  costs = @costs(homes)
+  costs.any(it => it <= @cost)
+    and costs.any(it => it >= @cost)
+    and not (@is_marked(homes) or @has_two_chargers(homes) or @is_returned_before(model))
+    and model.all(
+      it => it.owner != @owner or it.stage() != :waiting or it.highest(homes) is not none
+    )
 }
 
 fn ModelClaim.highest_shown_to(self, person: Person, homes: [Home]) -> Kroner? {
@@ -201,6 +238,7 @@ fn take_step(
       decide_on(clients, edit model[Int(n) % model.size], homes, caller, :accepted)
     :send_back(caller, n) =>
       decide_on(clients, edit model[Int(n) % model.size], homes, caller, :returned)
+    :accept_together(bits) => accept_together(clients[Int(Person.kari)], edit model, homes, bits)
     :set_plug(person, first_day, plug) => {
       charger = plug.power.map(power => Charger { power, area: :no1 })
       set_charger(clients[Int(person)].send(Server.account.me()).id, charger, from: first_day.date)
@@ -255,12 +293,31 @@ fn decide_on(
 
   status = clients[Int(person)].post_call(deciding).status()
   may_decide = person.is_clerk and person != picked.owner and picked.stage() is :waiting
-  lacks_reason =
-    stage is :accepted and (picked.cost > picked.highest(homes) or picked.is_marked(homes))
-  expect status == if not may_decide { 403 } else if lacks_reason { 400 } else { 200 }
+  is_plain = picked.highest(homes) is some(highest)
+    and picked.cost <= highest
+    and not (picked.is_marked(homes) or picked.has_two_chargers(homes))
+  expect status
+    == if not may_decide { 403 } else if stage is :accepted and not is_plain { 400 } else { 200 }
   if status != 200 { return }
-  picked.history.push((person.name, stage))
   if stage is :accepted { picked.accepted_highest = picked.highest(homes) }
+  picked.history.push((person.name, stage))
+}
+
+fn accept_together(kari: TestClient, edit model: List<ModelClaim>, homes: [Home], bits: u8) {
+  var picked = List<ModelClaim>()
+  for i, it in model.filter(it => it.stage() is :waiting and it.owner != :kari) {
+    if ((Int(bits) >> (i % 8)) & 1) == 1 { picked.push(it) }
+  }
+
+  seen = Seen.of(picked.map(it => row_seen_by(kari, it.id)))
+  status = kari.post_call(Server.review.accept_routine(seen)).status()
+  expect status == if picked.all(it => it.may_go_with_others(model, homes)) { 200 } else { 400 }
+  if status != 200 { return }
+  for edit it in model {
+    if not picked.any(other => other.id == it.id) { continue }
+    it.accepted_highest = it.highest(homes)
+    it.history.push(("kari", :accepted))
+  }
 }
 
 fn compare(clients: [TestClient], model: [ModelClaim], homes: [Home]) {
@@ -275,7 +332,7 @@ fn compare(clients: [TestClient], model: [ModelClaim], homes: [Home]) {
       == own.map(it => (it.id, it.stage(), Kroner(it.cost), it.highest_shown_to(person, homes)))
     expect rows.map(it => Int(it.number)) == own.map(it => it.number)
     expect own.map(it => row_seen_by(kari, it.id).range?.highest)
-      == own.map(it => some(it.highest(homes)))
+      == own.map(it => it.highest(homes))
 
     counts = client.send(Server.claim_lists.to_do())
     expect counts.to_correct == own.count(it => it.stage() is :returned)
@@ -301,8 +358,18 @@ fn compare(clients: [TestClient], model: [ModelClaim], homes: [Home]) {
       expect page.entry == typed(expected.evening, expected.cost)
       expect page.row.has_old_charger == expected.is_marked(homes)
 
+      for_clerk = kari.send(Server.claim_page.open(expected.id))
+      expect for_clerk.row.is_returned_before == expected.is_returned_before(model)
+      expect for_clerk.replaces.map(it => Int(it)) == expected.replaces(model)
+      expect for_clerk.row.other_chargers.is_empty() != expected.has_two_chargers(homes)
+      expect person.is_clerk
+        or (not page.row.is_returned_before
+          and page.replaces.is_empty()
+          and page.row.other_chargers.is_empty())
+
       // Kari entered all the prices.
-      uses_them = expected.evening.hours().any(it => homes[Int(person)].deal_in(it) is not :fixed)
+      uses_them = expected.evening is not :unpriced
+        and expected.evening.hours().any(it => homes[Int(person)].deal_in(it) is not :fixed)
       expect page.has_own_prices == (person is :kari and expected.stage() is :waiting and uses_them)
       expect page.history.map(step => (step.by_name, step.stage)) == expected.history
     }
