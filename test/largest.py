@@ -1,7 +1,8 @@
 """Enters a year of prices, chargers and tariffs, and hands in the longest session and one for every night.
 
 Each range is compared with one that's worked out here in exact fractions, by Python's own clocks.
-Another employee then hands in all the claims that the server will take.
+One employee has another power every day, so each of her claims has to be accepted alone. For a second
+it's entered anew but stays the same, so his are accepted at once. A third then hands in all the claims that the server will take.
 """
 import functools, math, random, sys, tempfile, urllib.error
 from datetime import date, datetime, timedelta
@@ -24,6 +25,7 @@ def hours_of(day):
 
 random.seed(1)
 POWERS = {day: Fraction(random.randint(600, 4300), 100) for day in DAYS}
+ONE_POWER = dict.fromkeys(DAYS, Fraction("7.4"))
 PRICES = {hour: Fraction(random.randint(-2000, 60000), 100) for day in DAYS for hour in hours_of(day)}
 
 
@@ -79,7 +81,7 @@ def expected_range(start, end, energy, power):
     return {"lowest": Fraction(math.floor(lowest), 100), "highest": Fraction(math.ceil(highest), 100)}
 
 
-def add_employee(clerk, log_path, name):
+def add_employee(clerk, log_path, name, powers):
     email, employee = f"{name}@example.com", Client(clerk.port)
     clerk.call("people/invite", name=name, email=email, role="employee")
     code = wait_for(log_path, rf"(?s){email}.*?/reset#([\w.-]+)")[1]
@@ -87,7 +89,7 @@ def add_employee(clerk, log_path, name):
     employee.sign_in(name)
     own_id, seen = employee.call("account/me")["id"], []
     for day in DAYS:
-        dated = {"first_day": str(day), "charger": {"power": POWERS[day], "area": "no1"}}
+        dated = {"first_day": str(day), "charger": {"power": powers[day], "area": "no1"}}
         clerk.call("chargers/enter", employee_id=own_id, seen=seen, **dated)
         seen.append(dated)
     return employee
@@ -101,9 +103,9 @@ def add_tariffs(clerk, employee):
         seen.append(dated)
 
 
-def hand_in(employee, first, last, energy):
+def hand_in(employee, powers, first, last, energy):
     """Claims the lowest possible cost, and returns the claim's id and the range it should have."""
-    bounds = expected_range(minute(first, "17:41"), minute(last, "07:13"), energy, POWERS[first])
+    bounds = expected_range(minute(first, "17:41"), minute(last, "07:13"), energy, powers[first])
     typed = {
         "plugged_in": {"day": str(first), "time": "17:41"},
         "unplugged": {"day": str(last), "time": "07:13"},
@@ -113,20 +115,31 @@ def hand_in(employee, first, last, energy):
     return employee.call("claims/hand_in", typed=typed), bounds
 
 
-def check_a_year(clerk, ann):
+def add_prices(clerk):
     lines = [" ".join([str(day)] + [str(float(PRICES[h])) for h in hours_of(day)]) for day in DAYS]
     assert clerk.call("prices/paste", area="no1", text="\n".join(lines)) == 365
-    add_tariffs(clerk, ann)
 
-    claims = [hand_in(ann, DAYS[0], DAYS[31], Fraction("2500.01"))]
-    claims += [hand_in(ann, day, day + timedelta(1), Fraction("41.37")) for day in DAYS[31:-1]]
+
+def check_a_year(clerk, employee, powers):
+    add_tariffs(clerk, employee)
+    nights = [(day, day + timedelta(1)) for day in DAYS[31:-1]]
+    claims = [hand_in(employee, powers, DAYS[0], DAYS[31], Fraction("2500.01"))]
+    claims += [hand_in(employee, powers, first, last, Fraction("41.37")) for first, last in nights]
     rows = clerk.call("review/queue")["rows"]
     assert {row["id"]: row["range"] for row in rows} == dict(claims)
+    assert [[it["first_day"] for it in row["other_chargers"]] for row in rows] == [
+        [str(day) for day in DAYS if first < day <= last and powers[day] != powers[first]]
+        for first, last in [(DAYS[0], DAYS[31])] + nights
+    ]
 
-    clerk.call("review/accept_routine", seen=rows)
-    hours = ann.call("claim_page/open", id=claims[0][0])["appraisal"]["hours"]
+    clerk.call("review/accept_routine", seen=[row for row in rows if not row["other_chargers"]])
+    for row in rows:
+        if row["other_chargers"]:
+            clerk.call("review/decide", seen=row, verdict="accept", remark="It was the first one")
+
+    hours = employee.call("claim_page/open", id=claims[0][0])["appraisal"]["hours"]
     assert len(hours) > 700 and all(it["price"] == home_price(it["hour"]) for it in hours)
-    [line] = clerk.call("payroll/in_month")["lines"]
+    [line] = [it for it in clerk.call("payroll/in_month")["lines"] if it["name"] == rows[0]["employee"]]
     assert line["amount"] == sum(max(bounds["lowest"], 0) for _, bounds in claims)
     numbers = {row["id"]: row["number"] for row in rows}
     assert line["numbers"] == [numbers[claim_id] for claim_id, _ in claims]
@@ -157,5 +170,8 @@ def check_a_flood(employee):
 
 with tempfile.TemporaryDirectory() as folder, running(sys.argv[1], folder) as port:
     clerk = Client(port).sign_in("admin")
-    check_a_year(clerk, add_employee(clerk, f"{folder}/log", "ann"))
-    check_a_flood(add_employee(clerk, f"{folder}/log", "bo"))
+    ann, bo = (add_employee(clerk, f"{folder}/log", name, POWERS) for name in ("ann", "bo"))
+    add_prices(clerk)
+    check_a_year(clerk, ann, POWERS)
+    check_a_year(clerk, add_employee(clerk, f"{folder}/log", "cy", ONE_POWER), ONE_POWER)
+    check_a_flood(bo)
