@@ -45,6 +45,8 @@
 
 /* Tables of claims */
 .session-cell small { display: block }
+.check-cell { white-space: normal }
+.check-cell .badge { margin: .125rem 0 }
 .range-cell { display: grid; gap: .3rem; min-width: 10rem; max-width: 16rem; padding-bottom: .25rem; text-align: center }
 @media (width < 60rem) {
   .session-cell, .name-cell { white-space: normal }

@@ -95,7 +95,7 @@ test "nothing is decided if the other charger has changed since the claim was se
   })
 }
 
-test "all four marks show beside each other" with scenarios, test_tabs {
+test "all four marks show beside each other, even on a tablet" with scenarios, test_tabs {
   play(() => {
     office = priced_office()
     typed = entry_for("2026-12-01 22:00", "2026-12-02 01:00")
@@ -109,6 +109,8 @@ test "all four marks show beside each other" with scenarios, test_tabs {
     tab = office.admin.open_tab("/review")
     expect tab.texts(css("tbody .badge"))
       == ["Charger changed", "Own prices", "Returned before", "Two chargers"]
+    tab.resize(800, 900)
+    expect tab.bounding_boxes(css("tbody .badge")).all(box => box.x + box.width <= 770.0)
     tab.click("Tue 1 Dec 2026")
     expect tab.texts(css(".card .alert b"))
       == ["Own prices", "Returned before", "Two chargers", "Charger changed"]

@@ -18,7 +18,7 @@ const standings =
 
 const columns = [data_table.column("employee", "Employee", filter: true, cell_class: "name-cell")]
   + session_columns
-  + [data_table.column("standing", "Check", options: standings)]
+  + [data_table.column("standing", "Check", options: standings, cell_class: "check-cell")]
 
 view ReviewScreen() at "/review" in Shell {
   live queue = await Server.review.queue()
