@@ -25,7 +25,7 @@ pub fn Viewer.may_see(self, employee_id: Str) -> Bool { @is_clerk or employee_id
 // their accepted claims keep. A range, and how a cost compares with it, would tell as much.
 pub fn Viewer.may_see_prices(self, stage: Stage) -> Bool { @is_clerk or stage is :accepted }
 
-// Those are what tell a clerk to look closer at a claim. Its employee only sees "Charger changed".
+// A mark tells a clerk to look closer at a claim. "Charger changed" is the only one for everyone.
 pub fn Viewer.may_see_marks(self, stage: Stage) -> Bool { @is_clerk and stage is :waiting }
 
 // That's the employee's chargers and tariffs.

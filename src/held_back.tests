@@ -6,7 +6,7 @@ import server/scenarios { stored_rows }
 import ./claims { entry_for }
 import ./home_price { fixed_tariff }
 import ./main { play }
-import ./office { Office, december_night, priced_office }
+import ./office { Office, december_night, priced_office, unpriced_office }
 import ./payroll
 import ./prices { set_prices }
 import ./review { decide_on, row_seen_by }
@@ -58,6 +58,15 @@ test "the queue says whose are held back, even if a filter hides the claim that 
     tab.visit("/claims/{priced}")
     tab.click("Accept")
     expect row_seen_by(office.kari, priced).stage is :accepted
+  })
+}
+
+test "the queue names each of those employees once" with scenarios, test_tabs {
+  play(() => {
+    office = unpriced_office()
+    _ = hand_in_all(office)
+    tab = office.kari.open_tab("/review")
+    expect tab.has_text(css(".held-back"), "Held back for missing prices: ann's, bo's claims.")
   })
 }
 

@@ -132,7 +132,7 @@ fn is_any_held_back(db: State, clerk: Viewer, employee_ids: Set<Text>) -> Bool {
   }
 
   clerk.claims_in(db, :waiting)
-    .any(found => { employee_ids.has(found.owner_id) and needs_prices(db, found) })
+    .any(found => employee_ids.has(found.owner_id) and needs_prices(db, found))
 }
 
 fn needs_prices(db: State, found: Found) -> Bool {

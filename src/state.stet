@@ -368,7 +368,7 @@ pub State is saved_state.Stored {
   }
 }
 
-// Each of these is tested on every change, and is also proved of every mutation.
+// Each of these is proved of every mutation, and each that has a name is also tested on every change.
 fn guard_claims(before: State, after: State, edit tx: saved_state.Tx) {
   (writer, now) = (access.writer(tx), tx.now)
 
