@@ -1,7 +1,7 @@
 # Notes
 
 ## Open questions
-- Is there room enough in the claim numbers? With one counter for everyone, the gaps in an employee's numbers would tell them when colleagues hand in claims. So each account has a series of its own, and nine digits then give 9 999 accounts 99 999 claims each. That's 50 years at the yearly limit. Every account that's ever invited counts, even if its invitation is withdrawn. Beyond either, handing in is refused.
+- Should "Returned before" also go by the minutes that a withdrawn claim had when it was returned? Today it goes by those that it had when it was withdrawn, as the ticket says. So an employee can correct a returned claim to another night, withdraw it, and claim for the first night again with no mark.
 
 ## Rules that must always hold
 Who may see and do what:
@@ -71,6 +71,7 @@ Claims:
 - A claim can be handed in before its prices are entered.
 - A claim gets its number when it's first handed in. That has at most nine digits, doesn't begin with 0, and is higher than those of its employee's earlier claims.
 - A number is the account's series and then five digits that count its claims, so the third account's first claim is 300001. Series go by the order of invitation, so a number does tell how many accounts came before.
+- There are numbers for 9 999 accounts with 99 999 claims each. Every account that's ever invited counts, even if its invitation is withdrawn. Beyond either, handing in is refused.
 - Claims that were saved before there were numbers get theirs when the server starts, in the order that each employee first handed them in.
 - The number is on the claim's page, in the review queue and in each employee's list. Those lists can be sorted by it, but open by when the car was plugged in.
 - "Find by number", on My claims and Review, opens any claim that the person may see, whatever its status. Spaces are ignored. For anything else, it says "There's no such claim." beside the box.
@@ -83,7 +84,7 @@ Claims:
 - A waiting claim is marked "Own prices", in the queue and on its page, if its own employee last changed the entered price of any of its hours that uses one. Only clerks and admins see that.
 - A waiting claim is marked "Returned before" if it was ever returned, or if it shares a minute with a withdrawn claim of the same employee that was ever returned. Its page gives the number of each of those. Accepting it needs no reason.
 - A waiting claim is marked "Two chargers" if any of its minutes is on a day whose charger now has another power or area than its first day's now has, or if only a later day has one. Its page names each such charger and its first day. A change to one of those stops a decision, as a change to the first day's does.
-- Those two marks are in the queue and on the claim's page, beside any others, and only clerks and admins see them.
+- "Returned before" and "Two chargers" are in the queue and on the claim's page, beside any others, and only clerks and admins see them.
 - A clerk can accept, at once, the claims on the current page that are within range and have no mark. If one of them can't be accepted, none is.
 - While any waiting claim of an employee lacks a price, all of theirs are held back from that, whatever the page and filters show, and even if just one would be accepted. The queue names each such employee. Their claims can still be accepted on their own pages.
 - Payroll goes by the month in which a claim was accepted, and a month's list is final three hours after that month ends, by the server's clock. Nobody closes a month. The list's file has semicolons and decimal commas. Its last column, "Claim numbers", has each line's numbers, lowest first, with a comma and a space between them.
