@@ -309,17 +309,19 @@ test "figures only come back under the dates that they were left with" (sittings
   set_time_limit(10m)
   play(() => {
     (ann, first_tab) = monday_evening()
-    var tab = copy first_tab
+    var tab = copy first_tab, begun_at = Clock.now()
     for (typings, pause, how) in sittings {
       for typing in typings { tab.type(labels[typing.field], typing.text) }
       tab.type("Energy (kWh)", "41")
       left = fields_of(tab)
       come_back(ann, edit tab, pause, how)
 
-      // The browser keeps typing for a day.
+      // The browser keeps what's typed in each field for a day, and puts back all of it or none.
       shown = fields_of(tab)
-      if shown != blank_today() or (how.keeps_typing and pause is not :days) {
+      if shown != blank_today() or (how.keeps_typing and Clock.now() - begun_at < 24h) {
         expect shown == left
+      } else {
+        begun_at = Clock.now()
       }
     }
   })
