@@ -14,7 +14,7 @@ import ./home_price { fixed_tariff, market_tariff }
 import ./main { play }
 import ./people { invited }
 import ./prices { HourPrice }
-import ./review { decide_on, row_seen_by }
+import ./review { row_seen_by }
 import ./tariffs { set_tariff }
 
 // This fails if an employee can see or change what's another's, or use what's only for clerks. It
@@ -42,6 +42,9 @@ test "a visitor can only sign in, or set a password by a mailed link" with scena
 // sent a month's hours, and trying those in a tariff is more than stet can record. So in those
 // scenes, only `pry` sends that call.
 const too_many_inputs: [Str] = ["POST /_calls/tariffs/enter"]
+
+// The same goes for trying them in a claim's row, so the scene that has a decision sends that too.
+const too_many_with_a_decision: [Str] = ["POST /_calls/tariffs/enter", "POST /_calls/review/decide"]
 
 // This plays a scene twice, changing only a secret, and fails if any route then sends an outsider
 // something different.
@@ -177,9 +180,11 @@ test "an employee on a fixed price can't tell of prices or a colleague's tariff,
 
     id = bo.send(Server.claims.hand_in(night(10, 7.50)))
     _ = (bo.send(Server.claim_page.open(id)), bo.send(Server.claim_lists.ledger(none)))
-    decide_on(admin, id, :accept)
+    deciding = Server.review.decide(Seen.of(row_seen_by(admin, id)), :accept, "")
+    for outsider in [bo, anonymous()] { _ = outsider.post_call(deciding) }
+    admin.send(deciding)
     pry([bo, anonymous()], ann_id, id)
-  }, except: too_many_inputs)
+  }, except: too_many_with_a_decision)
 }
 
 // two_worlds tries each value in the scene as an input, and `price_the_night` has too many.
