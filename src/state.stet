@@ -368,7 +368,7 @@ pub State is saved_state.Stored {
   }
 }
 
-// Each of these is proved of every mutation, and each that has a name is also tested on every change.
+// Each of these is proved of every mutation. Each that has a name is also tested on every change.
 fn guard_claims(before: State, after: State, edit tx: saved_state.Tx) {
   (writer, now) = (access.writer(tx), tx.now)
 
