@@ -5,17 +5,17 @@ import server/two_worlds
 import ../share/oslo { day }
 import ../share/tariff { DatedTariff }
 import ../share/units { Charger, DatedCharger }
-import ./account { signed_in }
-import ./chargers { driver }
+import ./chargers
 import ./claim_lists { ClaimRow }
 import ./claim_page
-import ./claims { entry_for, night }
-import ./home_price { fixed_tariff, market_tariff }
+import ./claims
 import ./main { play }
-import ./people { invited }
+import ./office { driver, invited, row_seen_by, set_tariff, signed_in }
+import ./people
 import ./prices { HourPrice }
-import ./review { row_seen_by }
-import ./tariffs { set_tariff }
+import ./review
+import ./samples { entry_for, fixed_tariff, market_tariff, night }
+import ./tariffs
 
 // This fails if an employee can see or change what's another's, or use what's only for clerks. It
 // finds each export by itself.

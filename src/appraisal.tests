@@ -3,16 +3,15 @@ import calls { Seen }
 import server/scenarios { TestClient, kill, start }
 import ../share/oslo { day }
 import ../share/units { Charger, Kroner, Price }
-import ./chargers { set_charger }
 import ./claim_page
-import ./claims { entry_for }
-import ./home_price { fixed_tariff, market_tariff }
+import ./claims
 import ./main { play }
-import ./office { december_night, market_office }
+import ./office {
+  clear_prices, decide_on, market_office, row_seen_by, set_charger, set_prices, set_tariff,
+}
 import ./payroll
-import ./prices { clear_prices, set_prices }
-import ./review { decide_on, row_seen_by }
-import ./tariffs { set_tariff }
+import ./review
+import ./samples { december_night, entry_for, fixed_tariff, market_tariff }
 
 fn hours_seen_by(client: TestClient, id: Str) -> List<HourLine> {
   (client.send(Server.claim_page.open(id)).appraisal

@@ -4,39 +4,14 @@ import server/scenarios { TestClient, stored_rows }
 import ../share/oslo { day }
 import ../share/range { Range }
 import ../share/units { Power }
-import ./account { signed_in }
-import ./claims { entry_for }
-import ./main { play }
-import ./office { december_night, priced_office }
-import ./people { invited }
-import ./review { decide_on, row_seen_by }
-import ./roles { Role }
-import ./claims
 import ./claim_page
-
-// Returns someone who has a charger in Oslo's price area, and their id.
-pub fn driver(name: Str, power: Power = 6, role: Role = :employee) -> (TestClient, Text) {
-  (client, id) = invited(name, role)
-  set_charger(id, Charger { power, area: :no1 })
-  (client, id)
+import ./claims
+import ./main { play }
+import ./office {
+  chargers_seen, decide_on, driver, invited, priced_office, row_seen_by, set_charger, signed_in,
 }
-
-fn chargers_seen(employee_id: Str) -> Seen<List<DatedCharger>> {
-  everyone = signed_in("admin").send(Server.chargers.list())
-  Seen.of((everyone.first_where(it => it.id == employee_id) else panic("not listed")).chargers)
-}
-
-// The admin enters, replaces or removes the employee's charger that has this first day.
-pub fn set_charger(employee_id: Str, charger: Charger?, from: Str = "2026-01-01") {
-  seen = chargers_seen(employee_id)
-  signed_in("admin").send(
-    if charger is some(entered) {
-      Server.chargers.enter(employee_id, seen, day(from), entered)
-    } else {
-      Server.chargers.remove(employee_id, seen, day(from))
-    }
-  )
-}
+import ./people
+import ./samples { december_night, entry_for }
 
 test "a clerk enters a charger, and is told of a power that can't be right"
     with scenarios, test_tabs {

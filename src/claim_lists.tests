@@ -2,13 +2,12 @@ import calls { Edit, Seen }
 import test_tabs { css }
 import server/scenarios { TestClient, becomes_true }
 import ../share/units { Charger }
-import ./account { signed_in }
-import ./chargers { driver, set_charger }
-import ./claims { entry_for, night, price_the_night }
+import ./claims
 import ./main { play }
-import ./office { market_office, three_hours }
-import ./people { invited }
-import ./review { decide_on, waiting_claim }
+import ./office {
+  decide_on, driver, invited, market_office, price_the_night, set_charger, signed_in, waiting_claim,
+}
+import ./samples { entry_for, night, three_hours }
 
 test "an employee sees their own claims, newest first, and what's waiting"
     with scenarios, test_tabs {

@@ -6,30 +6,13 @@ import server/saved_state
 import server/scenarios { kill, start }
 import ../share/oslo
 import ../share/units { Charger }
-import ./claims { entry_for }
 import ./claim_lists
+import ./claims
 import ./main { play }
-import ./office { december_night, market_office, three_hours }
-import ./review { decide_on, row_seen_by }
+import ./office { decide_on, market_office, row_seen_by }
+import ./samples { december_night, entry_for, three_hours, with_drivers }
 import ./saved_claim { Claim, Statement }
 import ./session { Session, Span }
-
-// Each of them has a series, in this order, and a charger.
-pub fn with_drivers(names: [Str]) -> State {
-  var db = State {}
-  for name in names {
-    add_series(edit db, name)
-    db.chargers.insert((name, oslo.day("2026-01-01")), Charger { power: 6, area: :no1 })
-  }
-
-  db
-}
-
-// Saves one of Ann's claims with just this number.
-pub fn add_claim(edit db: State, id: Str, number: ClaimNumber, saved: Claim) {
-  db.claims.insert(id, Private("ann", saved))
-  db.numbers.insert(("ann", id), number)
-}
 
 // Hands in an evening in February, and returns its number.
 fn hand_in(edit db: State, name: Str, day: Int) -> Int {

@@ -1,15 +1,14 @@
 import calls { Edit }
 import test_tabs { BrowserTab, css }
 import server/scenarios { TestClient }
-import ./account { signed_in }
-import ./chargers { driver, set_charger }
-import ./claims { entry_for, night, price_the_night }
-import ./home_price { fixed_tariff, market_tariff }
+import ./claims
 import ./main { play }
-import ./office { december_night, market_office }
-import ./prices { clear_prices, set_prices }
-import ./review { decide_on }
-import ./tariffs { set_tariff }
+import ./office {
+  clear_prices, decide_on, driver, market_office, price_the_night, set_charger, set_prices,
+  set_tariff, signed_in,
+}
+import ./page_steps { parts_shown }
+import ./samples { december_night, entry_for, fixed_tariff, market_tariff, night }
 
 test "a claim's screen shows its range, and both ways of charging" with scenarios, test_tabs {
   play(() => {
@@ -33,13 +32,6 @@ test "a claim's screen shows its range, and both ways of charging" with scenario
       == ["Sun 01:00", "15", "70.00", "1.50", "0.00", "1.50"]
     expect tab.count(css(".parts")) == 0
   })
-}
-
-// Opens "Hour by hour", and returns the cells of each hour's parts.
-pub fn parts_shown(tab: BrowserTab) -> List<List<Text>> {
-  tab.click("Hour by hour")
-  width = tab.count(css(".parts thead th"))
-  tab.texts(css(".parts tbody td")).chunks(width).map(row => row.map(cell => copy cell))
 }
 
 test "a claim's screen shows its home prices and their parts, and keeps them once it's accepted"

@@ -5,9 +5,9 @@ import server/private_rows { Private }
 import server/saved_state
 import ../share/range { Range }
 import ../share/units { Area, Charger, ClaimNumber, Cost, Power, Price }
-import ./claim_numbers { add_claim }
-import ./home_price { HomePrice, Parts, fixed_tariff, market_tariff, plain }
+import ./home_price { HomePrice, Parts }
 import ./roles { Role }
+import ./samples { add_claim, fixed_tariff, market_tariff, plain }
 import ./saved_claim { Acceptance, Event, Statement, Status }
 import ./session { Session, Span }
 import ./state { SavedPrice }

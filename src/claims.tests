@@ -3,30 +3,11 @@ import server/saved_state
 import server/scenarios { TestClient, anonymous, kill, start }
 import ../share/oslo { wall }
 import ../share/range { Range }
-import ../share/units { Charger, Cost }
-import ./account { signed_in }
-import ./chargers { driver }
-import ./claim_numbers { with_drivers }
 import ./main { play }
-import ./people { invited }
-import ./prices { set_prices }
-import ./review { decide_on, waiting_claim }
-
-pub fn entry_for(from: Str, to: Str, energy: Energy = 10, cost: Cost = 5) -> Entry {
-  Entry { plugged_in: wall(from), unplugged: wall(to), energy, cost }
+import ./office {
+  decide_on, driver, invited, price_the_night, set_prices, signed_in, waiting_claim,
 }
-
-// At 6 kW, this night's four hours have room for 3, 6, 6 and 1.5 kWh.
-pub fn night(energy: Energy = 10, cost: Cost = 5) -> Entry {
-  entry_for("2027-02-27 22:30", "2027-02-28 01:15", energy, cost)
-}
-
-// With these, 10 kWh costs from 6 × 20 + 4 × 50 = 320 øre to 3 × 90 + 1.5 × 70 + 5.5 × 50 = 650.
-// The hours on either side would change both.
-pub fn price_the_night(clerk: TestClient) {
-  set_prices(clerk, "2027-02-27", 21, [500, 90, 20])
-  set_prices(clerk, "2027-02-28", 0, [50, 70, 1])
-}
+import ./samples { entry_for, night, with_drivers }
 
 fn previewed(clerk: TestClient, typed: Entry) -> Appraisal {
   asking = Server.claims.preview("", typed.plugged_in, typed.unplugged, typed.energy)

@@ -3,12 +3,13 @@ import calls { Edit }
 import random
 import test_tabs { BrowserTab, css, open_blank_tab }
 import server/scenarios { TestClient, wait }
-import ./account { sign_in_by_form, signed_in }
-import ./chargers { driver }
-import ./claims { entry_for, night, price_the_night }
-import ./main { play }
 import ./claim_lists
 import ./claim_page
+import ./claims
+import ./main { play }
+import ./office { driver, price_the_night, signed_in }
+import ./page_steps { sign_in_by_form }
+import ./samples { entry_for, night }
 
 // Choosing the evening's date also sets the morning's.
 fn type_night(tab: BrowserTab, energy: Str, cost: Str) {

@@ -3,14 +3,14 @@
 import calls { Seen }
 import test_tabs { css, role }
 import server/scenarios { stored_rows }
-import ./claims { entry_for }
-import ./home_price { fixed_tariff }
+import ./claims
 import ./main { play }
-import ./office { Office, december_night, priced_office, unpriced_office }
+import ./office {
+  Office, decide_on, priced_office, row_seen_by, set_prices, set_tariff, unpriced_office,
+}
 import ./payroll
-import ./prices { set_prices }
-import ./review { decide_on, row_seen_by }
-import ./tariffs { set_tariff }
+import ./review
+import ./samples { december_night, entry_for, fixed_tariff }
 
 // Returns the ids of Bo's night, and of Ann's hours at 19:00, which has no price, and at 21:00.
 fn hand_in_all(office: Office) -> (Text, Text, Text) {

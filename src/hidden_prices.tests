@@ -4,14 +4,13 @@ import calls { Edit }
 import test_tabs { BrowserTab, css }
 import server/scenarios
 import ../share/oslo { day }
-import ./claim_page { parts_shown }
-import ./home_price { fixed_tariff }
-import ./main { play }
-import ./office { december_night, market_office, priced_office, unpriced_office }
-import ./prices { set_prices }
-import ./review { decide_on }
-import ./tariffs { set_tariff }
 import ./claims
+import ./main { play }
+import ./office { decide_on, market_office, priced_office, set_prices, set_tariff, unpriced_office }
+import ./page_steps { parts_shown }
+import ./prices
+import ./review
+import ./samples { december_night, fixed_tariff }
 
 test "an employee can't read a colleague's night off the prices" with scenarios, test_tabs {
   play(() => {

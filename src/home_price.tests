@@ -1,24 +1,6 @@
 import ../share/oslo { wall }
 import ../share/tariff { Daytime, MarketTerms, Percent }
-
-const usual_rent = GridRent {
-  day_rate: 40,
-  night_rate: 20,
-  daytime: Daytime { from: 6, until: 22, days: :weekdays },
-}
-
-pub fn market_tariff(share: Percent = 90, vat: Percent = 25) -> Tariff {
-  Tariff {
-    supply: :market(MarketTerms { markup: 4, share, threshold: 75 }),
-    grid_rent: usual_rent,
-    vat,
-  }
-}
-
-pub const fixed_tariff = Tariff { supply: :fixed(40), grid_rent: usual_rent, vat: 25 }
-
-// The home prices of hours that have no tariff.
-pub fn plain(ore: [OrePerKwh]) -> List<HomePrice> { ore.map(total => HomePrice { total }) }
+import ./samples { fixed_tariff, market_tariff }
 
 fn clock_of(text: Str) -> LocalTime { LocalTime { date: wall(text).day, time: wall(text).time } }
 

@@ -5,18 +5,18 @@ import server/scenarios { TestClient, kill, start }
 import ../share/stage { Stage }
 import ../share/tariff { Tariff }
 import ../share/units { Charger, Cost, Kroner, Power }
-import ./chargers { driver, set_charger }
+import ./account
 import ./claim_lists
 import ./claim_page
-import ./claims { entry_for, price_the_night }
+import ./claims
 import ./entry { Entry }
-import ./home_price { fixed_tariff, market_tariff }
 import ./main { play }
+import ./office {
+  driver, invited, price_the_night, row_seen_by, set_charger, set_tariff, signed_in,
+}
 import ./payroll
-import ./people { invited }
-import ./review { row_seen_by }
-import ./account { signed_in }
-import ./tariffs { set_tariff }
+import ./review
+import ./samples { entry_for, fixed_tariff, market_tariff }
 
 table Person | is_clerk: Bool {
   ann        | false

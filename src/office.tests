@@ -1,11 +1,24 @@
-// A small office and one December night, which the scenes for the owner's cases start from.
-import server/scenarios { TestClient }
-import ../share/units { Cost, Energy }
-import ./account { signed_in }
-import ./chargers { driver }
-import ./claims { entry_for }
+// The people that the scenes start from, and the calls that they make.
+import calls { Edit, Seen }
+import server/scenarios {
+  Checkpoint, TestClient, anonymous, as_user, becomes_true, checkpoint, last_as_reply,
+}
+import ../share/oslo { day }
+import ../share/tariff { DatedTariff, Tariff }
+import ../share/units { Area, Charger, Cost, DatedCharger, Power, Price }
+import ./account
+import ./chargers
+import ./claim_lists { ClaimRow }
+import ./claim_page
+import ./claims
 import ./entry { Entry }
-import ./prices { set_prices }
+import ./people
+import ./prices { HourPrice }
+import ./reset
+import ./review { Verdict }
+import ./roles { Role }
+import ./samples { night, three_hours }
+import ./tariffs
 
 // Kari is a clerk, and Ann and Bo are employees.
 pub data Office {
@@ -40,20 +53,123 @@ pub fn market_office() -> Office {
   office
 }
 
-// They're in the order that Ann hands them in.
-pub fn three_hours() -> List<Entry> {
-  [
-    entry_for("2026-12-01 22:00", "2026-12-01 23:00", 3, 1.80),
-    entry_for("2026-12-01 20:00", "2026-12-01 21:00", 3, 3.00),
-    entry_for("2026-12-01 21:00", "2026-12-01 22:00", 3, 1.50),
-  ]
-}
-
 // Returns their ids.
 pub fn Office.hand_in_three_hours(self) -> List<Text> {
   three_hours().map(typed => @ann.send(Server.claims.hand_in(typed)))
 }
 
-pub fn december_night(cost: Cost = 6, energy: Energy = 9) -> Entry {
-  entry_for("2026-12-01 20:00", "2026-12-01 23:00", energy, cost)
+// Returns a clerk, an employee, and their claim for a night whose range is 3.20 to 6.50 kr.
+pub fn waiting_claim(cost: Cost = 5) -> (TestClient, TestClient, Text) {
+  ((kari, _), (ann, _)) = (invited("kari", :clerk), driver("ann"))
+  price_the_night(kari)
+  id = ann.send(Server.claims.hand_in(night(10, cost)))
+  (kari, ann, id)
+}
+
+// With these, 10 kWh costs from 6 × 20 + 4 × 50 = 320 øre to 3 × 90 + 1.5 × 70 + 5.5 × 50 = 650.
+// The hours on either side would change both.
+pub fn price_the_night(clerk: TestClient) {
+  set_prices(clerk, "2027-02-27", 21, [500, 90, 20])
+  set_prices(clerk, "2027-02-28", 0, [50, 70, 1])
+}
+
+// ## Accounts
+
+// The settings in `play` add an admin, who is `signed_in("admin")`.
+pub fn signed_in(name: Str) -> TestClient {
+  signing_in = Server.account.sign_in("{name}@example.com", "a-password")
+  as_user(name).with_login(anonymous().post_call(signing_in))
+}
+
+// Returns someone whom the admin has invited, and their account's id.
+pub fn invited(name: Str, role: Role = :employee) -> (TestClient, Text) {
+  (admin, since) = (signed_in("admin"), checkpoint())
+  admin.send(Server.people.invite(name, "{name}@example.com", role))
+  anonymous().send(Server.reset.set_password(mailed_code(name, since), "a-password"))
+  (signed_in(name), id_of(admin, name))
+}
+
+// Returns someone who has a charger in Oslo's price area, and their id.
+pub fn driver(name: Str, power: Power = 6, role: Role = :employee) -> (TestClient, Text) {
+  (client, id) = invited(name, role)
+  set_charger(id, Charger { power, area: :no1 })
+  (client, id)
+}
+
+pub fn id_of(staff: TestClient, name: Str) -> Text {
+  everyone = staff.send(Server.people.list())
+  copy (everyone.first_where(it => it.email == "{name}@example.com") else panic("not listed")).id
+}
+
+// Returns the code in the newest mail to them, which starts with a link that ends in it.
+pub fn mailed_code(name: Str, since: Checkpoint) -> Text {
+  to_them: Text = "MAIL {name.lower_ascii()}@example.com"
+  expect becomes_true(20s, () => not since.outgoing_calls(to_them).is_empty())
+  line = copy last_as_reply(since.outgoing_calls(to_them)).body.lines()[0]
+  Text(line.cut('#').1 else line)
+}
+
+// ## Chargers, tariffs and prices
+
+pub fn chargers_seen(employee_id: Str) -> Seen<List<DatedCharger>> {
+  everyone = signed_in("admin").send(Server.chargers.list())
+  Seen.of((everyone.first_where(it => it.id == employee_id) else panic("not listed")).chargers)
+}
+
+// The admin enters, replaces or removes the employee's charger that has this first day.
+pub fn set_charger(employee_id: Str, charger: Charger?, from: Str = "2026-01-01") {
+  seen = chargers_seen(employee_id)
+  signed_in("admin").send(
+    if charger is some(entered) {
+      Server.chargers.enter(employee_id, seen, day(from), entered)
+    } else {
+      Server.chargers.remove(employee_id, seen, day(from))
+    }
+  )
+}
+
+pub fn tariffs_seen(employee_id: Str) -> Seen<List<DatedTariff>> {
+  everyone = signed_in("admin").send(Server.tariffs.list())
+  Seen.of((everyone.first_where(it => it.id == employee_id) else panic("not listed")).tariffs)
+}
+
+// The clerk enters, replaces or removes the employee's tariff that has this first day.
+pub fn set_tariff(clerk: TestClient, employee_id: Str, tariff: Tariff?, from: Str = "2026-01-01") {
+  seen = tariffs_seen(employee_id)
+  clerk.send(
+    if tariff is some(entered) {
+      Server.tariffs.enter(employee_id, seen, day(from), entered)
+    } else {
+      Server.tariffs.remove(employee_id, seen, day(from))
+    }
+  )
+}
+
+// Sets some of a day's hours, which are counted from midnight, and leaves the rest alone.
+pub fn set_prices(clerk: TestClient, date: Str, from: Int, ore: [Price], area: Area = :no1) {
+  saved = clerk.send(Server.prices.on_day(area, day(date)))
+  var hours = copy saved
+  for i, price in ore { hours[from + i].price = price }
+  _ = clerk.send(Server.prices.set_day(area, day(date), Edit.of(saved, hours)))
+}
+
+pub fn clear_prices(clerk: TestClient, date: Str) {
+  saved = clerk.send(Server.prices.on_day(:no1, day(date)))
+  blank = saved.map(it => HourPrice { hour: it.hour, price: none })
+  _ = clerk.send(Server.prices.set_day(:no1, day(date), Edit.of(saved, blank)))
+}
+
+// ## Claims
+
+pub fn hand_in_again(employee: TestClient, id: Str, typed: Entry) {
+  saved = employee.send(Server.claim_page.open(id)).entry
+  _ = employee.send(Server.claims.correct(id, Edit.of(saved, typed)))
+}
+
+pub fn row_seen_by(client: TestClient, id: Str) -> ClaimRow {
+  client.send(Server.claim_page.open(id)).row
+}
+
+pub fn decide_on(clerk: TestClient, id: Str, verdict: Verdict, remark: Str = "") {
+  clerk.send(Server.review.decide(Seen.of(row_seen_by(clerk, id)), verdict, remark))
 }

@@ -5,14 +5,15 @@ import server/scenarios
 import ../share/oslo { day }
 import ../share/units { Area, Price }
 import ./claim_page
-import ./claims { entry_for }
-import ./home_price { fixed_tariff, market_tariff }
-import ./people
+import ./claims
 import ./main { play }
-import ./office { december_night, market_office, priced_office, unpriced_office }
-import ./prices { set_prices }
-import ./review { decide_on, row_seen_by }
-import ./tariffs { set_tariff }
+import ./office {
+  decide_on, market_office, priced_office, row_seen_by, set_prices, set_tariff, unpriced_office,
+}
+import ./people
+import ./prices
+import ./review
+import ./samples { december_night, entry_for, fixed_tariff, market_tariff }
 
 test "a clerk's claim on prices that she raised isn't accepted with the routine ones"
     with scenarios {

@@ -6,19 +6,16 @@ import server/scenarios { move_clock, set_disk_fault, wait }
 import ../share/oslo { day }
 import ../share/range { Range }
 import ../share/units { Charger, Cost }
-import ./account { signed_in }
-import ./chargers { driver }
 import ./claim_lists
-import ./claim_numbers { add_claim }
-import ./claims { entry_for, night }
-import ./home_price { plain }
+import ./claims
 import ./main { play }
-import ./office { december_night, market_office }
+import ./office { decide_on, driver, market_office, row_seen_by, signed_in, waiting_claim }
 import ./people
+import ./review
 import ./roles { Role }
+import ./samples { add_claim, december_night, entry_for, night, plain }
 import ./saved_claim { Acceptance, Claim, Statement }
 import ./session { Session, Span }
-import ./review { decide_on, row_seen_by, waiting_claim }
 
 const march = YearMonth { year: 2027, month: 3 }
 

@@ -1,27 +1,12 @@
 import test_tabs { css }
 import server/scenarios { TestClient, anonymous, checkpoint }
 import ../share/units { Charger }
-import ./account { mailed_code, signed_in }
-import ./chargers { set_charger }
-import ./claims { night, price_the_night }
+import ./claims
 import ./main { play }
+import ./office { decide_on, id_of, invited, mailed_code, price_the_night, set_charger, signed_in }
 import ./people
 import ./reset
-import ./review { decide_on }
-import ./roles { Role }
-
-// Returns someone whom the admin has invited, and their account's id.
-pub fn invited(name: Str, role: Role = :employee) -> (TestClient, Text) {
-  (admin, since) = (signed_in("admin"), checkpoint())
-  admin.send(Server.people.invite(name, "{name}@example.com", role))
-  anonymous().send(Server.reset.set_password(mailed_code(name, since), "a-password"))
-  (signed_in(name), id_of(admin, name))
-}
-
-fn id_of(staff: TestClient, name: Str) -> Text {
-  everyone = staff.send(Server.people.list())
-  copy (everyone.first_where(it => it.email == "{name}@example.com") else panic("not listed")).id
-}
+import ./samples { night }
 
 test "an admin invites someone as a clerk, demotes them, and disables them"
     with scenarios, test_tabs {

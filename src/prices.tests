@@ -2,24 +2,8 @@ import test_tabs { css }
 import server/scenarios { TestClient }
 import ../share/oslo { day }
 import ../share/units { Charger }
-import ./account { signed_in }
 import ./main { play }
-import ./people { invited }
-import ./chargers { set_charger }
-
-// Sets some of a day's hours, which are counted from midnight, and leaves the rest alone.
-pub fn set_prices(clerk: TestClient, date: Str, from: Int, ore: [Price], area: Area = :no1) {
-  saved = clerk.send(Server.prices.on_day(area, day(date)))
-  var hours = copy saved
-  for i, price in ore { hours[from + i].price = price }
-  _ = clerk.send(Server.prices.set_day(area, day(date), Edit.of(saved, hours)))
-}
-
-pub fn clear_prices(clerk: TestClient, date: Str) {
-  saved = clerk.send(Server.prices.on_day(:no1, day(date)))
-  blank = saved.map(it => HourPrice { hour: it.hour, price: none })
-  _ = clerk.send(Server.prices.set_day(:no1, day(date), Edit.of(saved, blank)))
-}
+import ./office { invited, set_charger, set_prices, signed_in }
 
 test "a clerk enters a day's prices, and another can read them" with scenarios, test_tabs {
   play(() => {

@@ -4,10 +4,11 @@ import test_tabs { css }
 import server/scenarios { stored_rows }
 import ../share/units { Cost }
 import ./claim_page
-import ./claims { entry_for }
+import ./claims
 import ./main { play }
-import ./office { december_night, priced_office }
-import ./review { decide_on, hand_in_again, row_seen_by }
+import ./office { decide_on, hand_in_again, priced_office, row_seen_by }
+import ./review
+import ./samples { december_night, entry_for }
 
 test "a returned claim that's handed in again isn't accepted with the routine ones" with scenarios {
   play(() => {

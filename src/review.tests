@@ -4,32 +4,17 @@ import test_tabs { BrowserTab, css }
 import server/scenarios { TestClient, becomes_true, kill, start, stored_rows, wait }
 import ../share/range { Range }
 import ../share/units { Charger, Cost }
-import ./account { signed_in }
-import ./chargers { driver, set_charger }
+import ./account
 import ./claim_page
-import ./claims { entry_for, night, price_the_night }
-import ./entry { Entry }
+import ./claims
 import ./main { play }
-import ./office { Office, december_night, priced_office }
+import ./office {
+  Office, decide_on, driver, hand_in_again, priced_office, row_seen_by, set_charger, set_prices,
+  signed_in, waiting_claim,
+}
 import ./payroll
-import ./people { invited }
-import ./prices { set_prices }
-
-pub fn row_seen_by(client: TestClient, id: Str) -> ClaimRow {
-  client.send(Server.claim_page.open(id)).row
-}
-
-pub fn decide_on(clerk: TestClient, id: Str, verdict: Verdict, remark: Str = "") {
-  clerk.send(Server.review.decide(Seen.of(row_seen_by(clerk, id)), verdict, remark))
-}
-
-// Returns a clerk, an employee, and their claim for a night whose range is 3.20 to 6.50 kr.
-pub fn waiting_claim(cost: Cost = 5) -> (TestClient, TestClient, Text) {
-  ((kari, _), (ann, _)) = (invited("kari", :clerk), driver("ann"))
-  price_the_night(kari)
-  id = ann.send(Server.claims.hand_in(night(10, cost)))
-  (kari, ann, id)
-}
+import ./people
+import ./samples { december_night, entry_for, night }
 
 test "an accepted claim outlasts a corrected price and a restart, and can't be changed"
     with scenarios {
@@ -436,11 +421,6 @@ fn go_through(office: Office, id: Str, tab: BrowserTab, happenings: [Happening])
 
   tab.show()
   wait(15s)
-}
-
-pub fn hand_in_again(employee: TestClient, id: Str, typed: Entry) {
-  saved = employee.send(Server.claim_page.open(id)).entry
-  _ = employee.send(Server.claims.correct(id, Edit.of(saved, typed)))
 }
 
 test "a first press decides just when the claim is as the clerk opened it" (

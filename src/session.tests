@@ -1,4 +1,4 @@
-import ./home_price { plain }
+import ./samples { plain }
 
 fn span_of(start: Int, end: Int) -> Span { Span { start, end } }
 

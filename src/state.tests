@@ -1,6 +1,6 @@
 // These tests break each rule in `State.rules` on purpose. The mutations never do, so nothing else
 // would notice if a rule were weakened or removed.
-import ./home_price { fixed_tariff, market_tariff }
+import ./samples { fixed_tariff, market_tariff }
 
 const charger = Charger { power: 7.4, area: :no1 }
 const anns_first: (Text, Date) = ("ann", Date { year: 2026, month: 1, day: 1 })

@@ -3,29 +3,11 @@ import tasks
 import test_tabs { BrowserTab, css }
 import server/scenarios { TestClient, kill, start, stored_rows }
 import ../share/oslo { day }
-import ./account { signed_in }
 import ./claim_lists
-import ./home_price { fixed_tariff, market_tariff }
 import ./main { play }
-import ./office { unpriced_office }
+import ./office { set_tariff, tariffs_seen, unpriced_office }
 import ./people
-
-pub fn tariffs_seen(employee_id: Str) -> Seen<List<DatedTariff>> {
-  everyone = signed_in("admin").send(Server.tariffs.list())
-  Seen.of((everyone.first_where(it => it.id == employee_id) else panic("not listed")).tariffs)
-}
-
-// The clerk enters, replaces or removes the employee's tariff that has this first day.
-pub fn set_tariff(clerk: TestClient, employee_id: Str, tariff: Tariff?, from: Str = "2026-01-01") {
-  seen = tariffs_seen(employee_id)
-  clerk.send(
-    if tariff is some(entered) {
-      Server.tariffs.enter(employee_id, seen, day(from), entered)
-    } else {
-      Server.tariffs.remove(employee_id, seen, day(from))
-    }
-  )
-}
+import ./samples { fixed_tariff, market_tariff }
 
 test "a clerk adds, replaces and removes tariffs, which leaves the chargers alone" with scenarios {
   play(() => {
@@ -139,7 +121,7 @@ test "the server refuses a tariff that's outside the limits" with scenarios {
 
 // ## Through the page
 
-pub fn type_market_tariff(tab: BrowserTab) {
+fn type_market_tariff(tab: BrowserTab) {
   fields: List<(Str, Str)> = [
     ("First day", "2026-01-01"),
     ("Power", "Market price"),

@@ -5,13 +5,13 @@ import server/scenarios { TestClient }
 import ../share/oslo { day }
 import ../share/range { Range }
 import ../share/units { Area, Charger, Price }
-import ./chargers { set_charger }
-import ./claims { entry_for }
+import ./claims
 import ./main { play }
-import ./office { Office, december_night, priced_office }
-import ./people { invited }
-import ./prices { set_prices }
-import ./review { decide_on, hand_in_again, row_seen_by }
+import ./office {
+  Office, decide_on, hand_in_again, invited, priced_office, row_seen_by, set_charger, set_prices,
+}
+import ./review
+import ./samples { december_night, entry_for }
 
 const old_charger = Charger { power: 22, area: :no2 }
 

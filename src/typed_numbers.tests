@@ -1,11 +1,12 @@
 // A browser may take a comma or a point for the mark between thousands, whatever the person meant.
 import test_tabs { BrowserTab, css, open_blank_tab }
 import server/scenarios
-import ./account { sign_in_by_form }
-import ./chargers { driver }
 import ./claim_lists
-import ./claims { night }
+import ./claims
 import ./main { play }
+import ./office { driver }
+import ./page_steps { sign_in_by_form }
+import ./samples { night }
 
 fn open_in(language: Str, name: Str, address: Str) -> BrowserTab {
   tab = open_blank_tab()
