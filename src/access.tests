@@ -14,7 +14,7 @@ import ./office { driver, invited, row_seen_by, set_tariff, signed_in }
 import ./people
 import ./prices { HourPrice }
 import ./review
-import ./samples { entry_for, fixed_tariff, market_tariff, night }
+import ./samples { entry_for, fixed_tariff, late_night, market_tariff }
 import ./tariffs
 
 // This fails if an employee can see or change what's another's, or use what's only for clerks. It
@@ -74,7 +74,7 @@ test "an employee can't tell when a colleague was plugged in" with scenarios {
     _ = worlds.secretly_either(
       owner: ann,
       outsiders: [bo, anonymous()],
-      () => ann.post_call(Server.claims.hand_in(night())),
+      () => ann.post_call(Server.claims.hand_in(late_night())),
       () => ann.post_call(Server.claims.hand_in(entry_for("2027-02-10 18:00", "2027-02-11 07:00"))),
     )
 
@@ -90,7 +90,7 @@ test "an employee can't tell whether a colleague has any claims" with scenarios 
     reply = worlds.secretly(
       owner: ann,
       outsiders: [bo, anonymous()],
-      () => ann.post_call(Server.claims.hand_in(night())),
+      () => ann.post_call(Server.claims.hand_in(late_night())),
     )
 
     pry([bo, anonymous()], ann_id, reply.text_at(""))
@@ -102,12 +102,16 @@ test "an employee can't tell how much a colleague claimed" with scenarios {
   two_worlds.run(play, worlds => {
     ((ann, ann_id), (bo, _)) = (driver("ann"), driver("bo"))
     paste_prices()
-    id = ann.send(Server.claims.hand_in(night()))
+    id = ann.send(Server.claims.hand_in(late_night()))
     _ = worlds.secretly_either(
       owner: ann,
       outsiders: [bo, anonymous()],
-      () => ann.post_call(Server.claims.correct(id, Edit.of(night(), night()), "As I said")),
-      () => ann.post_call(Server.claims.correct(id, Edit.of(night(), night(16, 90)), "More")),
+      () => ann.post_call(
+        Server.claims.correct(id, Edit.of(late_night(), late_night()), "As I said")
+      ),
+      () => ann.post_call(
+        Server.claims.correct(id, Edit.of(late_night(), late_night(90, energy: 16)), "More")
+      ),
     )
 
     pry([bo, anonymous()], ann_id, id)
@@ -119,7 +123,7 @@ test "an employee can't tell whether a colleague's claim was returned or accepte
   two_worlds.run(play, worlds => {
     ((ann, ann_id), (bo, _)) = (driver("ann"), driver("bo"))
     paste_prices()
-    id = ann.send(Server.claims.hand_in(night()))
+    id = ann.send(Server.claims.hand_in(late_night()))
     admin = signed_in("admin")
     seen = Seen.of(row_seen_by(admin, id))
     _ = worlds.secretly_either(
@@ -143,7 +147,7 @@ test "an employee can't tell whether a night has prices, even by claiming for it
       () => admin.post_call(Server.prices.paste(:no1, flat_prices)),
     )
 
-    id = bo.send(Server.claims.hand_in(night()))
+    id = bo.send(Server.claims.hand_in(late_night()))
     pry([bo, anonymous()], bo_id, id)
   }, except: too_many_inputs)
 }
@@ -160,7 +164,7 @@ test "an employee can't tell what tariff a colleague has" with scenarios {
       () => admin.post_call(Server.tariffs.enter(ann_id, seen, date, fixed_tariff)),
     )
 
-    pry([bo, anonymous()], ann_id, bo.send(Server.claims.hand_in(night())))
+    pry([bo, anonymous()], ann_id, bo.send(Server.claims.hand_in(late_night())))
   })
 }
 
@@ -178,7 +182,7 @@ test "an employee on a fixed price can't tell of prices or a colleague's tariff,
       () => admin.post_call(Server.tariffs.enter(ann_id, seen, date, market_tariff())),
     )
 
-    id = bo.send(Server.claims.hand_in(night(10, 7.50)))
+    id = bo.send(Server.claims.hand_in(late_night(7.50)))
     _ = (bo.send(Server.claim_page.open(id)), bo.send(Server.claim_lists.ledger(none)))
     deciding = Server.review.decide(Seen.of(row_seen_by(admin, id)), :accept, "")
     for outsider in [bo, anonymous()] { _ = outsider.post_call(deciding) }
@@ -187,7 +191,7 @@ test "an employee on a fixed price can't tell of prices or a colleague's tariff,
   }, except: too_many_with_a_decision)
 }
 
-// two_worlds tries each value in the scene as an input, and `price_the_night` has too many.
+// two_worlds tries each value in the scene as an input, and `price_late_night` has too many.
 const flat_prices = "2027-02-27{" 40".repeat(24)} 2027-02-28{" 60".repeat(24)}"
 
 fn paste_prices() {
@@ -198,7 +202,7 @@ fn paste_prices() {
 // a check for overlaps that looked at her claims would tell them, as would a shared counter for
 // their numbers. They also look for her first claim's number, and for their own.
 fn pry(outsiders: [TestClient], ann_id: Str, id: Str) {
-  (typed, date) = (night(), day("2027-02-27"))
+  (typed, date) = (late_night(), day("2027-02-27"))
   (no_chargers, charger) = (Seen<List<DatedCharger>>.of([]), Charger { power: 6, area: :no1 })
   no_tariffs = Seen<List<DatedTariff>>.of([])
   for outsider in outsiders {
@@ -254,7 +258,7 @@ fn set_up_users(name: Str) -> Customer {
 
 // The test can't make up a time of day or a claim's number, so this sends each call that needs one.
 fn make_claims(employee: TestClient, name: Str) {
-  typed = night()
+  typed = late_night()
   _ = employee.send(Server.claims.preview("", typed.plugged_in, typed.unplugged, typed.energy))
   id = employee.send(Server.claims.hand_in(typed, "From {name}"))
   _ = employee.send(Server.claim_page.find("{row_seen_by(employee, id).number}"))

@@ -7,11 +7,11 @@ import ./claim_page
 import ./claims
 import ./main { play }
 import ./office {
-  clear_prices, decide_on, market_office, row_seen_by, set_charger, set_prices, set_tariff,
+  Office, clear_prices, decide_on, row_seen_by, set_charger, set_prices, set_tariff,
 }
 import ./payroll
 import ./review
-import ./samples { december_night, entry_for, fixed_tariff, market_tariff }
+import ./samples { entry_for, fixed_tariff, market_prices, market_tariff, night }
 
 fn hours_seen_by(client: TestClient, id: Str) -> List<HourLine> {
   (client.send(Server.claim_page.open(id)).appraisal
@@ -26,9 +26,9 @@ fn between(lowest: Kroner, highest: Kroner) -> Range { Range { lowest, highest }
 
 test "the same night has a different range in each home" with scenarios {
   play(() => {
-    office = market_office()
+    office = Office(prices: market_prices)
     set_tariff(office.kari, office.ann_id, market_tariff())
-    ids = [office.ann, office.bo].map(it => it.send(Server.claims.hand_in(december_night(11))))
+    ids = [office.ann, office.bo].map(it => it.send(Server.claims.hand_in(night(11))))
     expect ids.map(id => row_seen_by(office.kari, id)).map(row => (row.standing, row.range))
       == [(:within, between(9.82, 12.64)), (:above, between(4.80, 7.80))]
     expect prices_seen_by(office.kari, ids[0]) == [151.88, 117.50, 105.00]
@@ -41,7 +41,7 @@ test "the same night has a different range in each home" with scenarios {
 
 test "grid rent goes by Norway's weekdays and clocks" with scenarios {
   play(() => {
-    office = market_office()
+    office = Office(prices: market_prices)
     set_tariff(office.kari, office.bo_id, fixed_tariff)
     ids = [
       entry_for("2026-12-02 20:00", "2026-12-02 23:00", 9),
@@ -62,7 +62,7 @@ test "grid rent goes by Norway's weekdays and clocks" with scenarios {
 
 test "each hour goes by its own day's tariff, and the charger by the first day" with scenarios {
   play(() => {
-    office = market_office()
+    office = Office(prices: market_prices)
     set_tariff(office.kari, office.ann_id, market_tariff())
     set_tariff(office.kari, office.ann_id, fixed_tariff, from: "2026-12-02")
     set_charger(office.ann_id, Charger { power: 22, area: :no2 }, from: "2026-12-02")
@@ -87,9 +87,9 @@ test "each hour goes by its own day's tariff, and the charger by the first day" 
 test "a changed tariff stops a decision on the old range, but never changes an accepted claim"
     with scenarios {
   play(() => {
-    office = market_office()
+    office = Office(prices: market_prices)
     set_tariff(office.kari, office.ann_id, market_tariff())
-    id = office.ann.send(Server.claims.hand_in(december_night(11)))
+    id = office.ann.send(Server.claims.hand_in(night(11)))
     (seen, hours) = (row_seen_by(office.kari, id), hours_seen_by(office.kari, id))
     set_tariff(office.admin, office.ann_id, market_tariff(vat: 0))
     expect office.kari.send(Server.review.decide(Seen.of(seen), :accept, "")) fails e
@@ -117,7 +117,7 @@ test "a changed tariff stops a decision on the old range, but never changes an a
 
 test "a home price that's beyond the limits for entered ones is accepted and kept" with scenarios {
   play(() => {
-    office = market_office()
+    office = Office(prices: market_prices)
     set_tariff(office.kari, office.ann_id, market_tariff(share: 0))
     id = office.ann.send(
       Server.claims.hand_in(entry_for("2026-12-01 22:00", "2026-12-01 23:00", 1))
@@ -139,7 +139,7 @@ test "a home price that's beyond the limits for entered ones is accepted and kep
 
 test "a clerk's own form goes by her own tariff" with scenarios {
   play(() => {
-    (office, typed) = (market_office(), december_night())
+    (office, typed) = (Office(prices: market_prices), night())
     set_tariff(office.admin, office.kari_id, market_tariff())
     asking = Server.claims.preview("", typed.plugged_in, typed.unplugged, typed.energy)
     expect office.kari.send(asking) is :possible(found) and found.range == between(9.82, 12.64)

@@ -8,10 +8,10 @@ import ./claim_page
 import ./claims
 import ./main { play }
 import ./office {
-  chargers_seen, decide_on, driver, invited, priced_office, row_seen_by, set_charger, signed_in,
+  Office, chargers_seen, decide_on, driver, invited, row_seen_by, set_charger, signed_in,
 }
 import ./people
-import ./samples { december_night, entry_for }
+import ./samples { entry_for, night }
 
 test "a clerk enters a charger, and is told of a power that can't be right"
     with scenarios, test_tabs {
@@ -99,12 +99,12 @@ test "a clerk can tell which of two namesakes a charger is for" with scenarios, 
 
 test "a night from before a move keeps its own area's prices when it's corrected" with scenarios {
   play(() => {
-    office = priced_office()
-    id = office.ann.send(Server.claims.hand_in(december_night(6)))
+    office = Office()
+    id = office.ann.send(Server.claims.hand_in(night(6)))
     set_charger(office.ann_id, Charger { power: 6, area: :no2 }, from: "2026-12-02")
     was_marked = row_seen_by(office.kari, id).has_old_charger
 
-    _ = office.ann.send(Server.claims.correct(id, Edit.of(december_night(6), december_night(18))))
+    _ = office.ann.send(Server.claims.correct(id, Edit.of(night(6), night(18))))
     row = row_seen_by(office.kari, id)
     expect row.range == Range { lowest: 5.40, highest: 8.40 } and row.standing == :above
     expect not was_marked and not row.has_old_charger
@@ -127,7 +127,7 @@ test "a night from before a move keeps its own area's prices when it's corrected
 test "a clerk adds, replaces and removes chargers, and the employee sees the whole list"
     with scenarios, test_tabs {
   play(() => {
-    office = priced_office()
+    office = Office()
     tab = office.kari.open_tab("/chargers")
     for (first_day, power) in [("2027-06-01", "11"), ("2025-03-01", "3.7"), ("2026-01-01", "2")] {
       tab.click("Change ann's charger")
@@ -156,8 +156,8 @@ test "a clerk adds, replaces and removes chargers, and the employee sees the who
 
 test "an open claim is marked just when its own day's charger is different or gone" with scenarios {
   play(() => {
-    office = priced_office()
-    id = office.ann.send(Server.claims.hand_in(december_night()))
+    office = Office()
+    id = office.ann.send(Server.claims.hand_in(night()))
     if each(false, true) { decide_on(office.kari, id, :send_back, "Check it") }
     (same, other) = (Charger { power: 6, area: :no1 }, Charger { power: 6, area: :no2 })
     steps: List<(Str, Charger?, Bool)> = [

@@ -9,8 +9,8 @@ import ../share/units { Charger }
 import ./claim_lists
 import ./claims
 import ./main { play }
-import ./office { decide_on, market_office, row_seen_by }
-import ./samples { december_night, entry_for, three_hours, with_drivers }
+import ./office { Office, decide_on, row_seen_by }
+import ./samples { entry_for, night, three_hours, with_drivers }
 import ./saved_claim { Claim, Statement }
 import ./session { Session, Span }
 
@@ -82,7 +82,7 @@ fn numbers_listed(tab: BrowserTab) -> List<Text> {
 test "each list has the number that's on the claim's page, and can be sorted by it"
     with scenarios, test_tabs {
   play(() => {
-    office = market_office()
+    office = Office()
     for i, id in office.hand_in_three_hours() {
       expect office.ann.open_tab("/claims/{id}").texts(css(".facts dd"))[0] == "30000{i + 1}"
     }
@@ -106,13 +106,13 @@ test "each list has the number that's on the claim's page, and can be sorted by 
 test "a claim keeps its number through a return, a correction, an acceptance and a restart"
     with scenarios {
   play(() => {
-    office = market_office()
-    id = office.ann.send(Server.claims.hand_in(december_night()))
+    office = Office()
+    id = office.ann.send(Server.claims.hand_in(night()))
     expect row_seen_by(office.ann, id).number == 300_001
     decide_on(office.kari, id, :send_back, "Check it")
     expect row_seen_by(office.ann, id).number == 300_001
     later = entry_for("2026-12-01 20:30", "2026-12-01 23:00", 9, 6.50)
-    _ = office.ann.send(Server.claims.correct(id, Edit.of(december_night(), later)))
+    _ = office.ann.send(Server.claims.correct(id, Edit.of(night(), later)))
     expect row_seen_by(office.ann, id).number == 300_001
     decide_on(office.kari, id, :accept)
     expect row_seen_by(office.ann, id).number == 300_001
@@ -124,7 +124,7 @@ test "a claim keeps its number through a return, a correction, an acceptance and
 
 test "claims that are handed in at the same time each get a number of their own" with scenarios {
   play(() => {
-    office = market_office()
+    office = Office()
     clients = [office.ann, office.bo]
     _ = tasks.map_index(6, i => clients[i % 2].send(Server.claims.hand_in(three_hours()[i / 2])))
     expect clients.map(it => it.send(Server.claim_lists.ledger(none)).rows.map(row => row.number))
@@ -144,10 +144,10 @@ fn look_for(tab: BrowserTab, address: Str, typed: Str) -> Text {
 
 test "a withdrawn claim's number isn't used again, and still opens it" with scenarios, test_tabs {
   play(() => {
-    office = market_office()
-    first = office.ann.send(Server.claims.hand_in(december_night()))
-    office.ann.send(Server.claims.withdraw(first, Seen.of(december_night())))
-    second = office.ann.send(Server.claims.hand_in(december_night()))
+    office = Office()
+    first = office.ann.send(Server.claims.hand_in(night()))
+    office.ann.send(Server.claims.withdraw(first, Seen.of(night())))
+    second = office.ann.send(Server.claims.hand_in(night()))
     expect [first, second].map(id => row_seen_by(office.ann, id).number) == [300_001, 300_002]
 
     for (client, address) in [(office.ann, "/claims"), (office.kari, "/review")] {
@@ -166,8 +166,8 @@ test "a withdrawn claim's number isn't used again, and still opens it" with scen
 test "a clerk finds a claim though none is waiting, and a colleague is told that there's none"
     with scenarios, test_tabs {
   play(() => {
-    office = market_office()
-    id = office.ann.send(Server.claims.hand_in(december_night()))
+    office = Office()
+    id = office.ann.send(Server.claims.hand_in(night()))
     decide_on(office.kari, id, each(:accept, :send_back), "As agreed")
     for address in ["/review", "/claims"] {
       expect look_for(office.kari.open_tab("/"), address, "300001") == "/claims/{id}"

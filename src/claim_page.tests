@@ -4,17 +4,17 @@ import server/scenarios { TestClient }
 import ./claims
 import ./main { play }
 import ./office {
-  clear_prices, decide_on, driver, market_office, price_the_night, set_charger, set_prices,
-  set_tariff, signed_in,
+  Office, clear_prices, decide_on, driver, price_late_night, set_charger, set_prices, set_tariff,
+  signed_in,
 }
 import ./page_steps { parts_shown }
-import ./samples { december_night, entry_for, fixed_tariff, market_tariff, night }
+import ./samples { entry_for, fixed_tariff, late_night, market_prices, market_tariff, night }
 
 test "a claim's screen shows its range, and both ways of charging" with scenarios, test_tabs {
   play(() => {
     ((ann, _), admin) = (driver("ann"), signed_in("admin"))
-    price_the_night(admin)
-    tab = admin.open_tab("/claims/{ann.send(Server.claims.hand_in(night(10, 7)))}")
+    price_late_night(admin)
+    tab = admin.open_tab("/claims/{ann.send(Server.claims.hand_in(late_night(7)))}")
     expect tab.texts(css(".range-summary dd")) == ["3.20 kr", "6.50 kr"]
     expect tab.is_visible("7.00 kr is 0.50 kr more than it can have cost.")
     expect tab.texts(css(".facts dd"))
@@ -37,9 +37,9 @@ test "a claim's screen shows its range, and both ways of charging" with scenario
 test "a claim's screen shows its home prices and their parts, and keeps them once it's accepted"
     with scenarios, test_tabs {
   play(() => {
-    office = market_office()
+    office = Office(prices: market_prices)
     set_tariff(office.kari, office.ann_id, market_tariff())
-    id = office.ann.send(Server.claims.hand_in(december_night(11)))
+    id = office.ann.send(Server.claims.hand_in(night(11)))
     (client, is_accepted) = each((office.kari, false), (office.kari, true), (office.ann, true))
     if is_accepted {
       decide_on(office.kari, id, :accept)
@@ -61,7 +61,7 @@ test "a claim's screen shows its home prices and their parts, and keeps them onc
 
 test "an hour with no tariff has no parts, beside one on a fixed price" with scenarios, test_tabs {
   play(() => {
-    office = market_office()
+    office = Office(prices: market_prices)
     set_tariff(office.kari, office.ann_id, fixed_tariff, from: "2026-12-02")
     id = office.ann.send(Server.claims.hand_in(entry_for("2026-12-01 22:00", "2026-12-02 01:00")))
     expect parts_shown(office.kari.open_tab("/claims/{id}")) == [
@@ -75,11 +75,11 @@ test "an hour with no tariff has no parts, beside one on a fixed price" with sce
 test "the parts leave out the market or the fixed price if no hour has one"
     with scenarios, test_tabs {
   play(() => {
-    office = market_office()
+    office = Office(prices: market_prices)
     set_tariff(office.kari, office.ann_id, market_tariff())
     set_tariff(office.kari, office.bo_id, fixed_tariff)
-    expect price_columns(office.kari, office.ann, december_night()) == ["Market price"]
-    expect price_columns(office.kari, office.bo, december_night()) == ["Fixed price"]
+    expect price_columns(office.kari, office.ann, night()) == ["Market price"]
+    expect price_columns(office.kari, office.bo, night()) == ["Fixed price"]
 
     set_tariff(office.kari, office.ann_id, fixed_tariff, from: "2026-12-02")
     set_prices(office.kari, "2026-12-01", 23, [80])
@@ -107,8 +107,8 @@ fn price_columns(clerk: TestClient, employee: TestClient, typed: Entry) -> List<
 test "a claim keeps its charger until it's handed in again" with scenarios, test_tabs {
   play(() => {
     ((ann, ann_id), admin) = (driver("ann"), signed_in("admin"))
-    price_the_night(admin)
-    id = ann.send(Server.claims.hand_in(night()))
+    price_late_night(admin)
+    id = ann.send(Server.claims.hand_in(late_night()))
     set_charger(ann_id, Charger { power: 12, area: :no1 })
     tab = admin.open_tab("/claims/{id}")
     expect tab.texts(css(".range-summary dd")) == ["3.20 kr", "6.50 kr"]
@@ -116,7 +116,7 @@ test "a claim keeps its charger until it's handed in again" with scenarios, test
     expect not tab.is_visible("Withdraw")
 
     // All 10 kWh now fit at 20 øre. The dearest way is 6 at 90, 3 at 70 and 1 at 50.
-    _ = ann.send(Server.claims.correct(id, Edit.of(night(), night())))
+    _ = ann.send(Server.claims.correct(id, Edit.of(late_night(), late_night())))
     tab.reload()
     expect tab.texts(css(".range-summary dd")) == ["2.00 kr", "8.00 kr"]
   })
@@ -125,7 +125,7 @@ test "a claim keeps its charger until it's handed in again" with scenarios, test
 test "an employee withdraws a claim, which a colleague can't even open" with scenarios, test_tabs {
   play(() => {
     ((ann, _), (bo, _)) = (driver("ann"), driver("bo"))
-    id = ann.send(Server.claims.hand_in(night(), "Before the trip to Hamar"))
+    id = ann.send(Server.claims.hand_in(late_night(), "Before the trip to Hamar"))
     expect bo.open_tab("/claims/{id}").is_visible("There's no such claim.")
 
     tab = ann.open_tab("/claims/{id}")

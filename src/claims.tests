@@ -5,9 +5,9 @@ import ../share/oslo { wall }
 import ../share/range { Range }
 import ./main { play }
 import ./office {
-  decide_on, driver, invited, price_the_night, set_prices, signed_in, waiting_claim,
+  decide_on, driver, invited, price_late_night, set_prices, signed_in, waiting_claim,
 }
-import ./samples { entry_for, night, with_drivers }
+import ./samples { entry_for, late_night, with_drivers }
 
 fn previewed(clerk: TestClient, typed: Entry) -> Appraisal {
   asking = Server.claims.preview("", typed.plugged_in, typed.unplugged, typed.energy)
@@ -25,17 +25,18 @@ test "the range goes by the hours' prices in the employee's own area" with scena
     (ann, admin) = (driver("ann", role: :clerk).0, signed_in("admin"))
     set_prices(admin, "2027-02-27", 22, [1, 1], area: :no2)
     set_prices(admin, "2027-02-28", 0, [1, 1], area: :no2)
-    expect previewed(ann, night()).range is none
+    expect previewed(ann, late_night()).range is none
 
-    price_the_night(admin)
-    expect previewed(ann, night()).range == Range { lowest: 3.20, highest: 6.50 }
+    price_late_night(admin)
+    expect previewed(ann, late_night()).range == Range { lowest: 3.20, highest: 6.50 }
   })
 }
 
 test "a session that can't have happened is refused, with the reason" with scenarios {
   play(() => {
     (ann, _) = driver("ann")
-    expect refusal_of(ann, night(16.51)) == "At most 16.50 kWh fits in 2 h 45 min at 6 kW."
+    expect refusal_of(ann, late_night(energy: 16.51))
+      == "At most 16.50 kWh fits in 2 h 45 min at 6 kW."
     expect refusal_of(ann, entry_for("2027-02-27 22:30", "2027-02-27 22:30"))
       == "This has to be after you plugged in."
     expect refusal_of(ann, entry_for("2027-03-01 01:00", "2027-03-01 10:30"))
@@ -44,9 +45,10 @@ test "a session that can't have happened is refused, with the reason" with scena
       == "A session can last up to 31 days."
     expect refusal_of(ann, entry_for("2026-03-29 02:30", "2026-03-29 07:00"))
       == "The clocks skipped from 02:00 to 03:00 that night."
-    expect refusal_of(invited("bo").0, night()).starts_with("A clerk has to enter your charger")
-    expect anonymous().send(Server.claims.hand_in(night())) fails e and e.kind is :signed_out
-    expect refusal_of(ann, night(16.5)) == "none"
+    expect refusal_of(invited("bo").0, late_night())
+      .starts_with("A clerk has to enter your charger")
+    expect anonymous().send(Server.claims.hand_in(late_night())) fails e and e.kind is :signed_out
+    expect refusal_of(ann, late_night(energy: 16.5)) == "none"
   })
 }
 
@@ -63,20 +65,21 @@ test "a night when the clocks change is an hour shorter or longer" with scenario
 test "no minute is claimed twice, until the first claim is withdrawn" with scenarios {
   play(() => {
     ((ann, _), (bo, _)) = (driver("ann"), driver("bo"))
-    id = ann.send(Server.claims.hand_in(night()))
+    id = ann.send(Server.claims.hand_in(late_night()))
     overlapping = entry_for("2027-02-27 19:00", "2027-02-27 22:31")
     expect refusal_of(ann, overlapping)
       == "You've already claimed for Sat 27 Feb 2027, 22:30 – 01:15, which overlaps this."
     expect refusal_of(ann, entry_for("2027-02-28 01:15", "2027-02-28 06:00")) == "none"
-    expect refusal_of(bo, night()) == "none"
+    expect refusal_of(bo, late_night()) == "none"
 
-    _ = ann.send(Server.claims.correct(id, Edit.of(night(), night(12))))
-    expect ann.send(Server.claims.withdraw(id, Seen.of(night()))) fails e
+    _ = ann.send(Server.claims.correct(id, Edit.of(late_night(), late_night(energy: 12))))
+    expect ann.send(Server.claims.withdraw(id, Seen.of(late_night()))) fails e
       and e.code == "changed_elsewhere"
-    ann.send(Server.claims.withdraw(id, Seen.of(night(12))))
+    ann.send(Server.claims.withdraw(id, Seen.of(late_night(energy: 12))))
     expect refusal_of(ann, overlapping) == "none"
-    expect ann.send(Server.claims.correct(id, Edit.of(night(12), night()))) fails e
-      and e.message == "This claim has been withdrawn, so it can't be changed."
+    expect ann.send(
+      Server.claims.correct(id, Edit.of(late_night(energy: 12), late_night()))
+    ) fails e and e.message == "This claim has been withdrawn, so it can't be changed."
   })
 }
 
@@ -93,7 +96,7 @@ test "a correction can't move onto another claim's minutes, and frees those that
     with scenarios {
   play(() => {
     (ann, _) = driver("ann")
-    _ = ann.send(Server.claims.hand_in(night()))
+    _ = ann.send(Server.claims.hand_in(late_night()))
     morning = entry_for("2027-02-28 02:00", "2027-02-28 08:00")
     id = ann.send(Server.claims.hand_in(morning))
 
@@ -116,7 +119,7 @@ test "of the same night sent from four devices at once, just one is saved" with 
   play(() => {
     (ann, _) = driver("ann")
     simulate(only: [], () => {
-      replies = tasks.map_index(4, _ => ann.post_call(Server.claims.hand_in(night())))
+      replies = tasks.map_index(4, _ => ann.post_call(Server.claims.hand_in(late_night())))
       expect replies.count(reply => reply.status() == 200) == 1
       expect replies.count(reply => reply.contains("You've already claimed")) == 3
     })
@@ -126,19 +129,19 @@ test "of the same night sent from four devices at once, just one is saved" with 
 test "a claim that's sent again after a crash is the same claim" with scenarios {
   play(() => {
     same_call = driver("ann").0.with_header("idempotency-key", "first-night")
-    id = same_call.send(Server.claims.hand_in(night()))
+    id = same_call.send(Server.claims.hand_in(late_night()))
     kill()
     start([])
-    expect same_call.send(Server.claims.hand_in(night())) == id
+    expect same_call.send(Server.claims.hand_in(late_night())) == id
   })
 }
 
 test "only its owner can correct or withdraw a claim" with scenarios {
   play(() => {
     ((ann, _), (bo, _), admin) = (driver("ann"), driver("bo"), signed_in("admin"))
-    id = ann.send(Server.claims.hand_in(night()))
-    correcting = Server.claims.correct(id, Edit.of(night(), night(cost: 1)))
-    withdrawing = Server.claims.withdraw(id, Seen.of(night()))
+    id = ann.send(Server.claims.hand_in(late_night()))
+    correcting = Server.claims.correct(id, Edit.of(late_night(), late_night(1)))
+    withdrawing = Server.claims.withdraw(id, Seen.of(late_night()))
     expect bo.send(correcting) fails e and e.kind is :not_found
     expect bo.send(withdrawing) fails e and e.kind is :not_found
     expect admin.send(correcting) fails e and e.kind is :forbidden
@@ -149,11 +152,11 @@ test "only its owner can correct or withdraw a claim" with scenarios {
 test "a claim can be corrected twenty times, and can still be withdrawn after that" with scenarios {
   play(() => {
     (ann, _) = driver("ann")
-    id = ann.send(Server.claims.hand_in(night()))
-    correcting = Server.claims.correct(id, Edit.of(night(), night()))
+    id = ann.send(Server.claims.hand_in(late_night()))
+    correcting = Server.claims.correct(id, Edit.of(late_night(), late_night()))
     for _ in 0..20 { _ = ann.send(correcting) }
     expect ann.send(correcting) fails e and e.message.contains("corrected too many times")
-    ann.send(Server.claims.withdraw(id, Seen.of(night())))
+    ann.send(Server.claims.withdraw(id, Seen.of(late_night())))
   })
 }
 
@@ -161,11 +164,14 @@ test "the yearly limit is each employee's own, and starts over at midnight in No
   var db = with_drivers(["ann", "bo"])
   new_year = oslo.start_of(oslo.day("2028-01-01"))
   var tx = saved_state.fake_tx("ann", new_year - 1ms, 0)
-  var withdrawn = Claim { statement: read_statement(db, access.writer(tx), tx.now, none, night()) }
+  var withdrawn = Claim {
+    statement: read_statement(db, access.writer(tx), tx.now, none, late_night()),
+  }
+
   withdrawn.move_to(:withdrawn, "ann", tx.now, "")
   for i in 0..1999 { access.add(edit db, "{i}", "ann", withdrawn) }
 
-  _ = hand_in(edit db, edit tx, night())
+  _ = hand_in(edit db, edit tx, late_night())
   another = entry_for("2027-02-01 20:00", "2027-02-02 06:00")
   expect hand_in(edit db, edit tx, another) fails calls.CallError(e)
     and e.message == "You've handed in 2 000 claims this year, which is the most that you can."

@@ -7,9 +7,9 @@ import ./claim_lists
 import ./claim_page
 import ./claims
 import ./main { play }
-import ./office { driver, price_the_night, signed_in }
+import ./office { driver, price_late_night, signed_in }
 import ./page_steps { sign_in_by_form }
-import ./samples { entry_for, night }
+import ./samples { entry_for, late_night }
 
 // Choosing the evening's date also sets the morning's.
 fn type_night(tab: BrowserTab, energy: Str, cost: Str) {
@@ -23,7 +23,7 @@ fn type_night(tab: BrowserTab, energy: Str, cost: Str) {
 test "a clerk sees their own range as they type, even from abroad, and hands in"
     with scenarios, test_tabs {
   play(() => {
-    price_the_night(signed_in("admin"))
+    price_late_night(signed_in("admin"))
     (_, tab) = (driver("ann", role: :clerk), open_blank_tab())
     tab.set_time_zone("America/Los_Angeles")
     tab.set_language("nb-NO")
@@ -80,7 +80,7 @@ test "a claim is handed in once, whatever the network does" with scenarios, test
 test "a correction keeps what the claim said before in its history" with scenarios, test_tabs {
   play(() => {
     (ann, _) = driver("ann")
-    tab = ann.open_tab("/claims/{ann.send(Server.claims.hand_in(night(10, 50)))}")
+    tab = ann.open_tab("/claims/{ann.send(Server.claims.hand_in(late_night(50)))}")
     tab.click("Correct")
     expect tab.value("Unplugged at") == "01:15" and tab.count(css(".preview .danger")) == 0
     tab.type("Cost (kr)", "5")
@@ -377,14 +377,14 @@ test "a correction's figures don't come back under dates that were corrected els
     with scenarios, test_tabs {
   play(() => {
     (ann, _) = driver("ann")
-    id = ann.send(Server.claims.hand_in(night()))
+    id = ann.send(Server.claims.hand_in(late_night()))
     tab = ann.open_tab("/claims/{id}/correct")
     tab.type("Cost (kr)", "7")
     (is_moved, is_reload) = (each(false, true), each(false, true))
     if not is_reload { tab.click("Your account") }
     if is_moved {
       moved = entry_for("2027-02-20 22:30", "2027-02-21 01:15")
-      _ = ann.send(Server.claims.correct(id, Edit.of(night(), moved)))
+      _ = ann.send(Server.claims.correct(id, Edit.of(late_night(), moved)))
     }
 
     if is_reload { tab.reload() } else { tab.back() }

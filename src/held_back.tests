@@ -5,17 +5,15 @@ import test_tabs { css, role }
 import server/scenarios { stored_rows }
 import ./claims
 import ./main { play }
-import ./office {
-  Office, decide_on, priced_office, row_seen_by, set_prices, set_tariff, unpriced_office,
-}
+import ./office { Office, decide_on, row_seen_by, set_prices, set_tariff }
 import ./payroll
 import ./review
-import ./samples { december_night, entry_for, fixed_tariff }
+import ./samples { entry_for, fixed_tariff, night }
 
 // Returns the ids of Bo's night, and of Ann's hours at 19:00, which has no price, and at 21:00.
 fn hand_in_all(office: Office) -> (Text, Text, Text) {
   (
-    office.bo.send(Server.claims.hand_in(december_night())),
+    office.bo.send(Server.claims.hand_in(night())),
     office.ann.send(
       Server.claims.hand_in(entry_for("2026-12-01 19:00", "2026-12-01 20:00", 3, 1.50))
     ),
@@ -28,7 +26,7 @@ fn hand_in_all(office: Office) -> (Text, Text, Text) {
 test "accepting several doesn't show an employee which of her hours a colleague claimed for"
     with scenarios {
   play(() => {
-    office = priced_office()
+    office = Office()
     (bos, _, priced) = hand_in_all(office)
     (rows, saved) = ([bos, priced].map(id => row_seen_by(office.kari, id)), stored_rows("claims"))
     expect office.kari.send(Server.review.accept_routine(Seen.of(rows[each(0, 1)..]))) fails e
@@ -40,7 +38,7 @@ test "accepting several doesn't show an employee which of her hours a colleague 
 test "the queue says whose are held back, even if a filter hides the claim that lacks a price"
     with scenarios, test_tabs {
   play(() => {
-    office = priced_office()
+    office = Office()
     (bos, _, priced) = hand_in_all(office)
     tab = office.kari.open_tab("/review")
     if each(false, true) {
@@ -63,7 +61,7 @@ test "the queue says whose are held back, even if a filter hides the claim that 
 
 test "the queue names each of those employees once" with scenarios, test_tabs {
   play(() => {
-    office = unpriced_office()
+    office = Office(prices: [])
     _ = hand_in_all(office)
     tab = office.kari.open_tab("/review")
     expect tab.has_text(css(".held-back"), "Held back for missing prices: ann's, bo's claims.")
@@ -72,7 +70,7 @@ test "the queue names each of those employees once" with scenarios, test_tabs {
 
 test "they're held back by a claim that's on another page" with scenarios, test_tabs {
   play(() => {
-    office = priced_office()
+    office = Office()
     for minute in 10..35 {
       typed = entry_for("2026-12-01 20:{minute}", "2026-12-01 20:{minute + 1}", 0.1, 0.1)
       _ = office.ann.send(Server.claims.hand_in(typed))
@@ -90,7 +88,7 @@ test "they're held back by a claim that's on another page" with scenarios, test_
 test "they're no longer held back once that claim has a price, or isn't waiting"
     with scenarios, test_tabs {
   play(() => {
-    office = priced_office()
+    office = Office()
     (_, unpriced, _) = hand_in_all(office)
     (remedy, count) = each(("price", 3), ("return", 2), ("fixed price", 1))
     match remedy {

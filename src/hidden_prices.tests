@@ -6,16 +6,16 @@ import server/scenarios
 import ../share/oslo { day }
 import ./claims
 import ./main { play }
-import ./office { decide_on, market_office, priced_office, set_prices, set_tariff, unpriced_office }
+import ./office { Office, decide_on, set_prices, set_tariff }
 import ./page_steps { parts_shown }
 import ./prices
 import ./review
-import ./samples { december_night, fixed_tariff }
+import ./samples { fixed_tariff, night }
 
 test "an employee can't read a colleague's night off the prices" with scenarios, test_tabs {
   play(() => {
-    office = unpriced_office()
-    _ = office.ann.send(Server.claims.hand_in(december_night()))
+    office = Office(prices: [])
+    _ = office.ann.send(Server.claims.hand_in(night()))
     set_prices(office.kari, "2026-12-01", 20, [100, 50, 80])
 
     tab = office.bo.open_tab(each("/prices?month=2026-12", "/prices/no1/2026-12-01"))
@@ -34,8 +34,8 @@ fn shows_no_prices(tab: BrowserTab) -> Bool {
 test "an employee sees a claim's prices and range only once it's accepted"
     with scenarios, test_tabs {
   play(() => {
-    office = priced_office()
-    id = office.ann.send(Server.claims.hand_in(december_night()))
+    office = Office()
+    id = office.ann.send(Server.claims.hand_in(night()))
     queue = office.kari.open_tab("/review")
     expect queue.texts(css("tbody td"))[5..] == ["5.40 – 8.40 kr", "Within range"]
 
@@ -52,7 +52,7 @@ test "an employee sees a claim's prices and range only once it's accepted"
       expect tab.texts(css(".facts dd"))[..3] == ["300001", stage, "9.00 kWh"]
     }
 
-    _ = office.ann.send(Server.claims.correct(id, Edit.of(december_night(), december_night())))
+    _ = office.ann.send(Server.claims.correct(id, Edit.of(night(), night())))
     decide_on(office.kari, id, :accept)
     tab.reload()
     expect tab.texts(css(".bar span")) == ["100", "50", "80"]
@@ -66,7 +66,7 @@ test "an employee sees a claim's prices and range only once it's accepted"
 test "an employee on a fixed price sees their tariff, but no range until the claim is accepted"
     with scenarios, test_tabs {
   play(() => {
-    office = if each(true, false) { market_office() } else { unpriced_office() }
+    office = if each(true, false) { Office() } else { Office(prices: []) }
     set_tariff(office.kari, office.bo_id, fixed_tariff)
     tab = office.bo.open_tab("/claims/new")
     type_december_night(tab, "9")
@@ -93,7 +93,7 @@ test "an employee on a fixed price sees their tariff, but no range until the cla
 test "an employee's form checks the energy and the times, and looks the same without prices"
     with scenarios, test_tabs {
   play(() => {
-    office = if each(true, false) { priced_office() } else { unpriced_office() }
+    office = if each(true, false) { Office() } else { Office(prices: []) }
     tab = office.bo.open_tab("/claims/new")
     type_december_night(tab, "18.01")
     expect tab.texts(css(".preview")) == ["At most 18.00 kWh fits in 3 h at 6 kW."]
@@ -107,7 +107,7 @@ test "an employee's form checks the energy and the times, and looks the same wit
     tab.click("Withdraw it")
     expect tab.is_visible("bo withdrew it") and shows_no_prices(tab)
 
-    _ = office.bo.send(Server.claims.hand_in(december_night()))
+    _ = office.bo.send(Server.claims.hand_in(night()))
     tab.visit("/claims/new")
     type_december_night(tab, "9")
     expect tab.has_text(css(".preview"), "You've already claimed for Tue 1 Dec 2026")

@@ -12,7 +12,7 @@ import ./claims
 import ./entry { Entry }
 import ./main { play }
 import ./office {
-  driver, invited, price_the_night, row_seen_by, set_charger, set_tariff, signed_in,
+  driver, invited, price_late_night, row_seen_by, set_charger, set_tariff, signed_in,
 }
 import ./payroll
 import ./review
@@ -34,7 +34,7 @@ table Evening | first: Int | last: Int | from: Str          | to: Str {
   unpriced    | 4          | 4         | "2027-02-28 03:00" | "2027-02-28 04:00"
 }
 
-// What 1 kWh costs in each of those hours by `price_the_night`, worked out by hand and rounded up.
+// What 1 kWh costs in each of those hours by `price_late_night`, worked out by hand and rounded up.
 table Deal | costs: [Kroner?] {
   absent   | [0.90, 0.20, 0.50, 0.70, none]
   market   | [1.26, 0.55, 0.93, 1.18, none]
@@ -172,7 +172,7 @@ test "the server agrees with a plain list of claims" (actions: Actions) with sce
   play(() => {
     (kari, kari_id) = invited("kari", :clerk)
     set_charger(kari_id, Charger { power: 6, area: :no1 })
-    price_the_night(kari)
+    price_late_night(kari)
     clients = [driver("ann").0, driver("bo").0, kari]
     var model = List<ModelClaim>(), homes = List.filled(3, Home {})
     for action in [Action.hand_in(:ann, :long, :high), :hand_in(:kari, :late, :low)] + actions {

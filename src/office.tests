@@ -17,7 +17,7 @@ import ./prices { HourPrice }
 import ./reset
 import ./review { Verdict }
 import ./roles { Role }
-import ./samples { night, three_hours }
+import ./samples { late_night, three_hours }
 import ./tariffs
 
 // Kari is a clerk, and Ann and Bo are employees.
@@ -31,26 +31,19 @@ pub data Office {
   bo_id: Text,
 }
 
-// The admin has given each of the three 6 kW in NO1.
-pub fn unpriced_office() -> Office {
+// The admin invites Kari, Ann and Bo, in that order, and gives each 6 kW in NO1 from 1 January
+// 2026. `prices` are what the admin enters there for the hours of `night()`, which then costs 5.40
+// to 8.40 kr. In NO2 those hours have 200 øre.
+pub fn Office.new(prices: [Price] = [100, 50, 80]) -> Office {
   ((kari, kari_id), (ann, ann_id), (bo, bo_id)) =
     (driver("kari", role: :clerk), driver("ann"), driver("bo"))
-  Office { admin: signed_in("admin"), kari, ann, bo, kari_id, ann_id, bo_id }
-}
+  admin = signed_in("admin")
+  if not prices.is_empty() {
+    set_prices(admin, "2026-12-01", 20, prices)
+    set_prices(admin, "2026-12-01", 20, [200, 200, 200], area: :no2)
+  }
 
-// The admin has also entered the night's prices, so it costs 5.40 to 8.40 kr in NO1, and 18 in NO2.
-pub fn priced_office() -> Office {
-  office = unpriced_office()
-  set_prices(office.admin, "2026-12-01", 20, [100, 50, 80])
-  set_prices(office.admin, "2026-12-01", 20, [200, 200, 200], area: :no2)
-  office
-}
-
-// The admin has entered market prices for the night instead.
-pub fn market_office() -> Office {
-  office = unpriced_office()
-  set_prices(office.admin, "2026-12-01", 20, [100, 50, 60])
-  office
+  Office { admin, kari, ann, bo, kari_id, ann_id, bo_id }
 }
 
 // Returns their ids.
@@ -61,14 +54,14 @@ pub fn Office.hand_in_three_hours(self) -> List<Text> {
 // Returns a clerk, an employee, and their claim for a night whose range is 3.20 to 6.50 kr.
 pub fn waiting_claim(cost: Cost = 5) -> (TestClient, TestClient, Text) {
   ((kari, _), (ann, _)) = (invited("kari", :clerk), driver("ann"))
-  price_the_night(kari)
-  id = ann.send(Server.claims.hand_in(night(10, cost)))
+  price_late_night(kari)
+  id = ann.send(Server.claims.hand_in(late_night(cost)))
   (kari, ann, id)
 }
 
 // With these, 10 kWh costs from 6 × 20 + 4 × 50 = 320 øre to 3 × 90 + 1.5 × 70 + 5.5 × 50 = 650.
 // The hours on either side would change both.
-pub fn price_the_night(clerk: TestClient) {
+pub fn price_late_night(clerk: TestClient) {
   set_prices(clerk, "2027-02-27", 21, [500, 90, 20])
   set_prices(clerk, "2027-02-28", 0, [50, 70, 1])
 }

@@ -7,20 +7,18 @@ import ../share/units { Area, Price }
 import ./claim_page
 import ./claims
 import ./main { play }
-import ./office {
-  decide_on, market_office, priced_office, row_seen_by, set_prices, set_tariff, unpriced_office,
-}
+import ./office { Office, decide_on, row_seen_by, set_prices, set_tariff }
 import ./people
 import ./prices
 import ./review
-import ./samples { december_night, entry_for, fixed_tariff, market_tariff }
+import ./samples { entry_for, fixed_tariff, market_prices, market_tariff, night }
 
 test "a clerk's claim on prices that she raised isn't accepted with the routine ones"
     with scenarios {
   play(() => {
-    office = priced_office()
+    office = Office()
     set_prices(office.kari, "2026-12-01", 20, [9000, 9000, 9000])
-    ids = [office.ann, office.kari].map(it => it.send(Server.claims.hand_in(december_night(810))))
+    ids = [office.ann, office.kari].map(it => it.send(Server.claims.hand_in(night(810))))
     rows = ids.map(id => row_seen_by(office.admin, id))
     expect rows.all(row => row.standing == :within)
 
@@ -32,9 +30,9 @@ test "a clerk's claim on prices that she raised isn't accepted with the routine 
 
 test "her claim is marked until someone else changes those prices" with scenarios, test_tabs {
   play(() => {
-    office = priced_office()
+    office = Office()
     set_prices(office.kari, "2026-12-01", 20, [9000, 9000, 9000])
-    ids = [office.ann, office.kari].map(it => it.send(Server.claims.hand_in(december_night(810))))
+    ids = [office.ann, office.kari].map(it => it.send(Server.claims.hand_in(night(810))))
     (queue, page) = (office.admin.open_tab("/review"), office.kari.open_tab("/claims/{ids[1]}"))
     expect queue.texts(css("tbody td:first-child")) == ["ann", "kari"]
     expect queue.texts(css("tbody .badge")) == ["Within range", "Within range", "Own prices"]
@@ -57,9 +55,9 @@ test "her claim is marked until someone else changes those prices" with scenario
 test "a marked claim is accepted alone with no reason, and an employee isn't shown the mark"
     with scenarios {
   play(() => {
-    office = priced_office()
+    office = Office()
     set_prices(office.kari, "2026-12-01", 21, [51])
-    id = office.kari.send(Server.claims.hand_in(december_night()))
+    id = office.kari.send(Server.claims.hand_in(night()))
     office.admin.send(Server.people.set_role(office.kari_id, :employee))
     expect office.admin.send(Server.claim_page.open(id)).has_own_prices
     expect not office.kari.send(Server.claim_page.open(id)).has_own_prices
@@ -72,8 +70,8 @@ test "a marked claim is accepted alone with no reason, and an employee isn't sho
 // 1 kWh costs from 50 to 100 øre, whatever the third hour has between those.
 test "a price of her own that leaves the range alone stops only accepting several" with scenarios {
   play(() => {
-    office = priced_office()
-    ids = [office.ann, office.kari].map(it => it.send(Server.claims.hand_in(december_night(1, 1))))
+    office = Office()
+    ids = [office.ann, office.kari].map(it => it.send(Server.claims.hand_in(night(1, energy: 1))))
     rows = ids.map(id => row_seen_by(office.admin, id))
     set_prices(office.kari, "2026-12-01", 22, [81])
 
@@ -85,10 +83,10 @@ test "a price of her own that leaves the range alone stops only accepting severa
 
 test "pasting makes a price hers only if the hour had none" with scenarios {
   play(() => {
-    office = unpriced_office()
+    office = Office(prices: [])
     entered = each(3, 2)
     set_prices(office.admin, "2026-12-01", 20, List.filled(entered, Price(70)))
-    id = office.kari.send(Server.claims.hand_in(december_night()))
+    id = office.kari.send(Server.claims.hand_in(night()))
     for clerk in [office.kari, office.admin] {
       _ = clerk.send(Server.prices.paste(:no1, "2026-12-01{" 70".repeat(24)}"))
       expect office.admin.send(Server.claim_page.open(id)).has_own_prices == (entered == 2)
@@ -99,10 +97,10 @@ test "pasting makes a price hers only if the hour had none" with scenarios {
 test "a fixed price takes the mark away, so her claim can be accepted with others"
     with scenarios, test_tabs {
   play(() => {
-    office = market_office()
+    office = Office(prices: market_prices)
     set_prices(office.kari, "2026-12-01", 20, [90])
-    id = office.kari.send(Server.claims.hand_in(december_night(7)))
-    _ = office.ann.send(Server.claims.hand_in(december_night(6)))
+    id = office.kari.send(Server.claims.hand_in(night(7)))
+    _ = office.ann.send(Server.claims.hand_in(night(6)))
     queue = office.admin.open_tab("/review")
     expect queue.texts(css("tbody td:first-child")) == ["kari", "ann"]
     expect queue.texts(css("tbody .badge")) == ["Within range", "Own prices", "Within range"]
@@ -112,7 +110,7 @@ test "a fixed price takes the mark away, so her claim can be accepted with other
     expect queue.texts(css("tbody .badge")) == ["Below range", "Within range"]
     expect queue.is_visible("7.50 – 9.00 kr")
 
-    _ = office.kari.send(Server.claims.correct(id, Edit.of(december_night(7), december_night(8))))
+    _ = office.kari.send(Server.claims.correct(id, Edit.of(night(7), night(8))))
     queue.reload()
     queue.click("Accept 2 within range")
     queue.click("Accept")
@@ -122,7 +120,7 @@ test "a fixed price takes the mark away, so her claim can be accepted with other
 
 test "on a night with two tariffs, only the hours on the market can bring the mark" with scenarios {
   play(() => {
-    office = unpriced_office()
+    office = Office(prices: [])
     (first, second) = each((market_tariff(), fixed_tariff), (fixed_tariff, market_tariff()))
     set_tariff(office.admin, office.kari_id, first)
     set_tariff(office.admin, office.kari_id, second, from: "2026-12-02")
@@ -153,8 +151,8 @@ test "a claim is marked just when its employee last changed one of its own hours
     with scenarios {
   set_time_limit(5m)
   play(() => {
-    office = priced_office()
-    id = office.kari.send(Server.claims.hand_in(december_night()))
+    office = Office()
+    id = office.kari.send(Server.claims.hand_in(night()))
     var is_hers = List.filled(Hour.all.size, false)
     for (is_kari, hour, typed) in edits {
       clerk = if is_kari { office.kari } else { office.admin }

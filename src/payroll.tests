@@ -9,11 +9,11 @@ import ../share/units { Charger, Cost }
 import ./claim_lists
 import ./claims
 import ./main { play }
-import ./office { decide_on, driver, market_office, row_seen_by, signed_in, waiting_claim }
+import ./office { Office, decide_on, driver, row_seen_by, signed_in, waiting_claim }
 import ./people
 import ./review
 import ./roles { Role }
-import ./samples { add_claim, december_night, entry_for, night, plain }
+import ./samples { add_claim, entry_for, late_night, night, plain }
 import ./saved_claim { Acceptance, Claim, Statement }
 import ./session { Session, Span }
 
@@ -25,8 +25,8 @@ test "the list adds up each employee's accepted claims, and no others" with scen
     decide_on(kari, first, :accept)
     second = entry_for("2027-02-27 21:00", "2027-02-27 22:00", 2.5, 12.5)
     decide_on(kari, ann.send(Server.claims.hand_in(second)), :accept)
-    decide_on(kari, bo.send(Server.claims.hand_in(night(10, 4))), :accept)
-    decide_on(kari, cy.send(Server.claims.hand_in(night())), :send_back, "Check it")
+    decide_on(kari, bo.send(Server.claims.hand_in(late_night(4))), :accept)
+    decide_on(kari, cy.send(Server.claims.hand_in(late_night())), :send_back, "Check it")
     _ = bo.send(Server.claims.hand_in(second))
 
     tab = kari.open_tab("/payroll")
@@ -50,16 +50,16 @@ test "the list adds up each employee's accepted claims, and no others" with scen
 
 test "the file ends each line with its claims' numbers, lowest first" with scenarios, test_tabs {
   play(() => {
-    office = market_office()
+    office = Office()
     anns = office.hand_in_three_hours()
-    bos = office.bo.send(Server.claims.hand_in(december_night()))
+    bos = office.bo.send(Server.claims.hand_in(night()))
     for id in [anns[2], anns[0], bos] { decide_on(office.kari, id, :accept) }
 
     tab = office.kari.open_tab("/payroll")
     tab.click("Download CSV")
     expect tab.downloads()[0].text().replace("\"", "").lines() == [
       "Employee;Email;Claims;Energy (kWh);To repay (kr);Claim numbers",
-      "ann;ann@example.com;2;6,00;3,30;300001, 300003",
+      "ann;ann@example.com;2;6,00;3,90;300001, 300003",
       "bo;bo@example.com;1;9,00;6,00;400001",
     ]
   })

@@ -3,10 +3,10 @@ import server/scenarios { TestClient, anonymous, checkpoint }
 import ../share/units { Charger }
 import ./claims
 import ./main { play }
-import ./office { decide_on, id_of, invited, mailed_code, price_the_night, set_charger, signed_in }
+import ./office { decide_on, id_of, invited, mailed_code, price_late_night, set_charger, signed_in }
 import ./people
 import ./reset
-import ./samples { night }
+import ./samples { late_night }
 
 test "an admin invites someone as a clerk, demotes them, and disables them"
     with scenarios, test_tabs {
@@ -81,13 +81,13 @@ test "each list of people tells apart two who differ only in their address"
     with scenarios, test_tabs {
   play(() => {
     admin = signed_in("admin")
-    price_the_night(admin)
+    price_late_night(admin)
     for login in ["ola", "olah"] {
       since = checkpoint()
       admin.send(Server.people.invite("Ola Hansen", "{login}@example.com", :employee))
       anonymous().send(Server.reset.set_password(mailed_code(login, since), "a-password"))
       set_charger(id_of(admin, login), Charger { power: 6, area: :no1 })
-      decide_on(admin, signed_in(login).send(Server.claims.hand_in(night())), :accept)
+      decide_on(admin, signed_in(login).send(Server.claims.hand_in(late_night())), :accept)
     }
 
     // This follows the menu, so it covers a list that's added later.

@@ -6,21 +6,21 @@ import ../share/units { Cost }
 import ./claim_page
 import ./claims
 import ./main { play }
-import ./office { decide_on, hand_in_again, priced_office, row_seen_by }
+import ./office { Office, decide_on, hand_in_again, row_seen_by }
 import ./review
-import ./samples { december_night, entry_for }
+import ./samples { entry_for, night }
 
 test "a returned claim that's handed in again isn't accepted with the routine ones" with scenarios {
   play(() => {
-    office = priced_office()
-    var ids = [office.ann, office.bo].map(it => it.send(Server.claims.hand_in(december_night())))
+    office = Office()
+    var ids = [office.ann, office.bo].map(it => it.send(Server.claims.hand_in(night())))
     decide_on(office.kari, ids[0], :send_back, "That was your own car")
     cost: Cost = each(6, 6.01)
     if each(true, false) {
-      hand_in_again(office.ann, ids[0], december_night(cost))
+      hand_in_again(office.ann, ids[0], night(cost))
     } else {
-      office.ann.send(Server.claims.withdraw(ids[0], Seen.of(december_night())))
-      ids[0] = office.ann.send(Server.claims.hand_in(december_night(cost)))
+      office.ann.send(Server.claims.withdraw(ids[0], Seen.of(night())))
+      ids[0] = office.ann.send(Server.claims.hand_in(night(cost)))
     }
 
     (rows, saved) = (ids.map(id => row_seen_by(office.kari, id)), stored_rows("claims"))
@@ -34,11 +34,11 @@ test "a returned claim that's handed in again isn't accepted with the routine on
 test "it's marked for clerks alone, and is accepted on its page with no reason"
     with scenarios, test_tabs {
   play(() => {
-    office = priced_office()
-    ids = [office.ann, office.bo].map(it => it.send(Server.claims.hand_in(december_night())))
+    office = Office()
+    ids = [office.ann, office.bo].map(it => it.send(Server.claims.hand_in(night())))
     decide_on(office.kari, ids[0], :send_back, "That was your own car")
     expect not row_seen_by(office.kari, ids[0]).is_returned_before
-    hand_in_again(office.ann, ids[0], december_night(each(6, 6.01)))
+    hand_in_again(office.ann, ids[0], night(each(6, 6.01)))
     expect not office.ann.open_tab("/claims/{ids[0]}").is_visible("Returned before")
 
     tab = office.kari.open_tab("/review")
@@ -59,11 +59,11 @@ test "it's marked for clerks alone, and is accepted on its page with no reason"
 test "a claim for any minute of one that was returned and withdrawn is marked, and names it"
     with scenarios, test_tabs {
   play(() => {
-    office = priced_office()
-    first = office.ann.send(Server.claims.hand_in(december_night()))
+    office = Office()
+    first = office.ann.send(Server.claims.hand_in(night()))
     decide_on(office.kari, first, :send_back, "That was your own car")
-    if each(false, true) { hand_in_again(office.ann, first, december_night()) }
-    office.ann.send(Server.claims.withdraw(first, Seen.of(december_night())))
+    if each(false, true) { hand_in_again(office.ann, first, night()) }
+    office.ann.send(Server.claims.withdraw(first, Seen.of(night())))
 
     ids = [("20:00", "21:00"), ("23:00", "23:30"), ("19:00", "20:00"), ("22:59", "23:00")].map(
       ((from, to)) => {
@@ -81,18 +81,18 @@ test "a claim for any minute of one that was returned and withdrawn is marked, a
     expect not own_page.row.is_returned_before and own_page.replaces.is_empty()
 
     // A colleague's return doesn't count, and nor does a correction or a withdrawal without one.
-    bos = office.bo.send(Server.claims.hand_in(december_night()))
-    hand_in_again(office.bo, bos, december_night(7))
+    bos = office.bo.send(Server.claims.hand_in(night()))
+    hand_in_again(office.bo, bos, night(7))
     expect row_seen_by(office.kari, bos).is_routine
-    office.bo.send(Server.claims.withdraw(bos, Seen.of(december_night(7))))
-    again = office.bo.send(Server.claims.hand_in(december_night()))
+    office.bo.send(Server.claims.withdraw(bos, Seen.of(night(7))))
+    again = office.bo.send(Server.claims.hand_in(night()))
     expect row_seen_by(office.kari, again).is_routine
   })
 }
 
 test "the page gives the number of each withdrawn claim that brings the mark" with scenarios {
   play(() => {
-    office = priced_office()
+    office = Office()
     for id in office.hand_in_three_hours() {
       if row_seen_by(office.kari, id).number != 300_002 {
         decide_on(office.kari, id, :send_back, "Make it one claim")
@@ -102,7 +102,7 @@ test "the page gives the number of each withdrawn claim that brings the mark" wi
       office.ann.send(Server.claims.withdraw(id, Seen.of(typed)))
     }
 
-    id = office.ann.send(Server.claims.hand_in(december_night()))
+    id = office.ann.send(Server.claims.hand_in(night()))
     expect office.kari.send(Server.claim_page.open(id)).replaces == [300_001, 300_003]
   })
 }

@@ -9,12 +9,12 @@ import ./claim_page
 import ./claims
 import ./main { play }
 import ./office {
-  Office, decide_on, driver, hand_in_again, priced_office, row_seen_by, set_charger, set_prices,
-  signed_in, waiting_claim,
+  Office, decide_on, driver, hand_in_again, row_seen_by, set_charger, set_prices, signed_in,
+  waiting_claim,
 }
 import ./payroll
 import ./people
-import ./samples { december_night, entry_for, night }
+import ./samples { entry_for, late_night, night }
 
 test "an accepted claim outlasts a corrected price and a restart, and can't be changed"
     with scenarios {
@@ -28,9 +28,10 @@ test "an accepted claim outlasts a corrected price and a restart, and can't be c
     page = ann.send(Server.claim_page.open(id))
     expect page.row.stage is :accepted and page.row.range == Range { lowest: 3.20, highest: 6.50 }
     expect page.appraisal.map(it => it.hours[0].price == 90) == true
-    expect ann.send(Server.claims.correct(id, Edit.of(night(), night(cost: 6)))) fails e
+    expect ann.send(Server.claims.correct(id, Edit.of(late_night(), late_night(6)))) fails e
       and e.message == "This claim has been accepted, so it can't be changed."
-    expect ann.send(Server.claims.withdraw(id, Seen.of(night()))) fails e and e.kind is :forbidden
+    expect ann.send(Server.claims.withdraw(id, Seen.of(late_night()))) fails e
+      and e.kind is :forbidden
     expect decide_on(kari, id, :send_back, "Oops") fails e
       and e.message == "This claim has already been accepted."
   })
@@ -54,7 +55,7 @@ test "a claim isn't accepted while an hour has no price" with scenarios {
     ((ann, _), admin) = (driver("ann"), signed_in("admin"))
     set_prices(admin, "2027-02-27", 22, [90, 20])
     set_prices(admin, "2027-02-28", 0, [50])
-    id = ann.send(Server.claims.hand_in(night()))
+    id = ann.send(Server.claims.hand_in(late_night()))
     expect decide_on(admin, id, :accept, "Trust me") fails e
       and e.message == "Enter each hour's price before you accept this claim."
   })
@@ -80,8 +81,9 @@ test "nothing is decided if the claim or its range has changed since it was seen
     (kari, ann, id) = waiting_claim()
     seen: List<ClaimRow> = [row_seen_by(kari, id)]
     match each("cost", "comment", "price") {
-      "cost" => _ = ann.send(Server.claims.correct(id, Edit.of(night(), night(cost: 6))))
-      "comment" => _ = ann.send(Server.claims.correct(id, Edit.of(night(), night()), "Wait"))
+      "cost" => _ = ann.send(Server.claims.correct(id, Edit.of(late_night(), late_night(6))))
+      "comment" =>
+        _ = ann.send(Server.claims.correct(id, Edit.of(late_night(), late_night()), "Wait"))
       else => set_prices(signed_in("admin"), "2027-02-27", 22, [80])
     }
 
@@ -119,8 +121,8 @@ test "nothing is decided if the charger has changed since the claim was seen" wi
 
 test "a claim isn't accepted if it can't fit the charger as that's been put right" with scenarios {
   play(() => {
-    office = priced_office()
-    id = office.bo.send(Server.claims.hand_in(december_night()))
+    office = Office()
+    id = office.bo.send(Server.claims.hand_in(night()))
     set_charger(office.bo_id, Charger { power: 2, area: :no1 })
     expect office.bo.send(Server.claim_lists.ledger(none)).chargers.size == 1
     expect row_seen_by(office.kari, id).has_old_charger
@@ -132,7 +134,7 @@ test "a claim isn't accepted if it can't fit the charger as that's been put righ
     expect decide_on(office.kari, id, :accept) fails e
       and e.message.contains("say why you accept it")
 
-    _ = office.bo.send(Server.claims.correct(id, Edit.of(december_night(), december_night())))
+    _ = office.bo.send(Server.claims.correct(id, Edit.of(night(), night())))
     row = row_seen_by(office.kari, id)
     expect not row.has_old_charger and row.standing == :below
     expect row.range == Range { lowest: 6.20, highest: 7.70 }
@@ -141,8 +143,8 @@ test "a claim isn't accepted if it can't fit the charger as that's been put righ
 
 test "a claim whose day has lost its charger can be returned, but not accepted" with scenarios {
   play(() => {
-    office = priced_office()
-    id = office.bo.send(Server.claims.hand_in(december_night()))
+    office = Office()
+    id = office.bo.send(Server.claims.hand_in(night()))
     set_charger(office.bo_id, Charger { power: 6, area: :no1 }, from: "2026-12-02")
     set_charger(office.bo_id, none)
     expect decide_on(office.kari, id, :accept, "He had one") fails e
@@ -156,12 +158,12 @@ test "accepting several at once saves none if one of them can't be accepted" wit
   play(() => {
     (kari, _, first) = waiting_claim()
     (second, (bo, _)) = (also_claims("cy", 4), driver("bo"))
-    var third = bo.send(Server.claims.hand_in(night()))
+    var third = bo.send(Server.claims.hand_in(late_night()))
     fault = each("stale", "returned", "own", "twice", "above", "made up")
     match fault {
       "own" => {
         set_charger(kari.send(Server.account.me()).id, Charger { power: 6, area: :no1 })
-        third = kari.send(Server.claims.hand_in(night()))
+        third = kari.send(Server.claims.hand_in(late_night()))
       }
       "twice" => third = copy first
       "above" | "made up" => third = also_claims("di", 6.51)
@@ -170,7 +172,7 @@ test "accepting several at once saves none if one of them can't be accepted" wit
 
     var seen = [copy first, copy second, copy third].map(id => row_seen_by(kari, id))
     match fault {
-      "stale" => _ = bo.send(Server.claims.correct(third, Edit.of(night(), night(cost: 6))))
+      "stale" => _ = bo.send(Server.claims.correct(third, Edit.of(late_night(), late_night(6))))
       "returned" => decide_on(signed_in("admin"), third, :send_back, "Check it")
       "made up" => seen[2] = ClaimRow { ..seen[2], standing: :within, is_routine: true }
       else => {}
@@ -201,7 +203,7 @@ test "when two clerks and the employee act at once, just one of them succeeds" w
       replies = tasks.map_index(3, i => match i {
         0 => kari.post_call(Server.review.decide(seen, :accept, ""))
         1 => admin.post_call(Server.review.accept_routine(Seen.of([seen.value])))
-        else => ann.post_call(Server.claims.withdraw(id, Seen.of(night())))
+        else => ann.post_call(Server.claims.withdraw(id, Seen.of(late_night())))
       })
 
       expect replies.map(reply => reply.status()).sorted() == [200, 403, 403]
@@ -225,7 +227,7 @@ test "a claim is accepted once, even if the server crashes or its disk fails" wi
 
 // Has a new employee claim for the same night as Ann, and returns the claim's id.
 fn also_claims(name: Str, cost: Cost) -> Text {
-  driver(name).0.send(Server.claims.hand_in(night(10, cost)))
+  driver(name).0.send(Server.claims.hand_in(late_night(cost)))
 }
 
 test "a clerk returns a claim, the employee corrects it, and the clerk accepts it"
@@ -263,8 +265,8 @@ test "a clerk returns a claim, the employee corrects it, and the clerk accepts i
 test "a marked claim that just fits is accepted with a reason, and keeps its own charger"
     with scenarios, test_tabs {
   play(() => {
-    office = priced_office()
-    id = office.bo.send(Server.claims.hand_in(december_night()))
+    office = Office()
+    id = office.bo.send(Server.claims.hand_in(night()))
     set_charger(office.bo_id, Charger { power: 3, area: :no2 })
     tab = office.kari.open_tab("/claims/{id}")
     expect tab.is_visible("Charger changed")
@@ -344,7 +346,7 @@ test "Accept is stopped once if the cost changed while the clerk was looking"
   play(() => {
     (kari, ann, id) = waiting_claim(4)
     office = kari.open_tab("/claims/{id}")
-    _ = ann.send(Server.claims.correct(id, Edit.of(night(cost: 4), night(cost: 6))))
+    _ = ann.send(Server.claims.correct(id, Edit.of(late_night(4), late_night(6))))
     expect becomes_true(15s, () => office.is_visible("ann claims 6.00 kr"))
     office.click("Accept")
     expect office.has_text(css("body"), "has changed since")
@@ -370,12 +372,12 @@ test "a claim that arrives while the question is open isn't accepted unseen"
 test "a decision is stopped once if the claim was returned and corrected while it was open"
     with scenarios, test_tabs {
   play(() => {
-    office = priced_office()
-    id = office.ann.send(Server.claims.hand_in(december_night(6)))
+    office = Office()
+    id = office.ann.send(Server.claims.hand_in(night(6)))
     tab = office.kari.open_tab("/claims/{id}")
     decide_on(office.admin, id, :send_back, "Check it")
     wait(1m)
-    _ = office.ann.send(Server.claims.correct(id, Edit.of(december_night(6), december_night(8))))
+    _ = office.ann.send(Server.claims.correct(id, Edit.of(night(6), night(8))))
     expect becomes_true(15s, () => tab.is_visible("ann claims 8.00 kr"))
 
     button = each("Accept", "Return")
@@ -406,7 +408,7 @@ fn go_through(office: Office, id: Str, tab: BrowserTab, happenings: [Happening])
       :returned => if row_seen_by(office.ann, id).stage is :waiting {
         decide_on(office.admin, id, :send_back, "Check it")
       }
-      :handed_in(sum) => hand_in_again(office.ann, id, december_night(sum.cost))
+      :handed_in(sum) => hand_in_again(office.ann, id, night(sum.cost))
       :tab_hidden => tab.hide()
       :tab_shown => tab.show()
       :an_hour => wait(1h)
@@ -415,9 +417,7 @@ fn go_through(office: Office, id: Str, tab: BrowserTab, happenings: [Happening])
     wait(15s)
   }
 
-  if row_seen_by(office.ann, id).stage is :returned {
-    hand_in_again(office.ann, id, december_night(7))
-  }
+  if row_seen_by(office.ann, id).stage is :returned { hand_in_again(office.ann, id, night(7)) }
 
   tab.show()
   wait(15s)
@@ -430,8 +430,8 @@ test "a first press decides just when the claim is as the clerk opened it" (
 ) with scenarios, test_tabs {
   set_time_limit(5m)
   play(() => {
-    office = priced_office()
-    id = office.ann.send(Server.claims.hand_in(december_night(6)))
+    office = Office()
+    id = office.ann.send(Server.claims.hand_in(night(6)))
     if opens_returned { decide_on(office.admin, id, :send_back, "Check it") }
     (tab, opened) = (office.kari.open_tab("/claims/{id}"), row_seen_by(office.kari, id))
     go_through(office, id, tab, happenings)
@@ -456,12 +456,12 @@ test "the queue's question only accepts the claim as it was when that was asked"
 ) with scenarios, test_tabs {
   set_time_limit(5m)
   play(() => {
-    office = priced_office()
-    id = office.ann.send(Server.claims.hand_in(december_night(6)))
+    office = Office()
+    id = office.ann.send(Server.claims.hand_in(night(6)))
     (tab, opened) = (office.kari.open_tab("/review"), row_seen_by(office.kari, id))
     tab.click("Accept 1 within range")
     go_through(office, id, tab, happenings)
-    if bo_claims { _ = office.bo.send(Server.claims.hand_in(december_night(6))) }
+    if bo_claims { _ = office.bo.send(Server.claims.hand_in(night(6))) }
     wait(15s)
 
     has_changed = bo_claims or row_seen_by(office.kari, id) != opened

@@ -2,7 +2,7 @@
 import server/private_rows { Private }
 import ../share/oslo { day, wall }
 import ../share/tariff { Daytime, GridRent, MarketTerms, Percent, Tariff }
-import ../share/units { Charger, ClaimNumber, Cost, Energy, OrePerKwh }
+import ../share/units { Charger, ClaimNumber, Cost, Energy, OrePerKwh, Price }
 import ./claim_numbers { add_series }
 import ./entry { Entry }
 import ./home_price { HomePrice }
@@ -15,21 +15,23 @@ pub fn entry_for(from: Str, to: Str, energy: Energy = 10, cost: Cost = 5) -> Ent
   Entry { plugged_in: wall(from), unplugged: wall(to), energy, cost }
 }
 
-pub fn december_night(cost: Cost = 6, energy: Energy = 9) -> Entry {
+// The session that a test uses unless it needs another. 1 December 2026 is a Tuesday.
+pub fn night(cost: Cost = 6, energy: Energy = 9) -> Entry {
   entry_for("2026-12-01 20:00", "2026-12-01 23:00", energy, cost)
 }
 
-// They're in the order that Ann hands them in.
+// The night's hours, each at what it cost, in the order that Ann hands them in.
 pub fn three_hours() -> List<Entry> {
   [
-    entry_for("2026-12-01 22:00", "2026-12-01 23:00", 3, 1.80),
+    entry_for("2026-12-01 22:00", "2026-12-01 23:00", 3, 2.40),
     entry_for("2026-12-01 20:00", "2026-12-01 21:00", 3, 3.00),
     entry_for("2026-12-01 21:00", "2026-12-01 22:00", 3, 1.50),
   ]
 }
 
-// At 6 kW, this night's four hours have room for 3, 6, 6 and 1.5 kWh.
-pub fn night(energy: Energy = 10, cost: Cost = 5) -> Entry {
+// For a test that needs a midnight, or parts of hours. At 6 kW, its four hours have room for 3, 6,
+// 6 and 1.5 kWh.
+pub fn late_night(cost: Cost = 5, energy: Energy = 10) -> Entry {
   entry_for("2027-02-27 22:30", "2027-02-28 01:15", energy, cost)
 }
 
@@ -50,6 +52,9 @@ pub fn market_tariff(share: Percent = 90, vat: Percent = 25) -> Tariff {
 }
 
 pub const fixed_tariff = Tariff { supply: :fixed(40), grid_rent: usual_rent, vat: 25 }
+
+// With these for the night, `market_tariff()` makes another hour the cheapest.
+pub const market_prices: [Price] = [100, 50, 60]
 
 // The home prices of hours that have no tariff.
 pub fn plain(ore: [OrePerKwh]) -> List<HomePrice> { ore.map(total => HomePrice { total }) }

@@ -5,13 +5,13 @@ import server/scenarios { TestClient, kill, start, stored_rows }
 import ../share/oslo { day }
 import ./claim_lists
 import ./main { play }
-import ./office { set_tariff, tariffs_seen, unpriced_office }
+import ./office { Office, set_tariff, tariffs_seen }
 import ./people
 import ./samples { fixed_tariff, market_tariff }
 
 test "a clerk adds, replaces and removes tariffs, which leaves the chargers alone" with scenarios {
   play(() => {
-    office = unpriced_office()
+    office = Office(prices: [])
     chargers = stored_rows("chargers")
     for from in ["2027-06-01", "2025-03-01", "2026-01-01"] {
       set_tariff(office.kari, office.ann_id, market_tariff(), from: from)
@@ -32,7 +32,7 @@ test "a clerk adds, replaces and removes tariffs, which leaves the chargers alon
 
 test "nobody adds, replaces or removes a tariff of their own" with scenarios {
   play(() => {
-    office = unpriced_office()
+    office = Office(prices: [])
     client = each(office.kari, office.admin, office.ann)
     id = client.send(Server.account.me()).id
     set_tariff(if id == office.kari_id { office.admin } else { office.kari }, id, market_tariff())
@@ -52,7 +52,7 @@ test "nobody adds, replaces or removes a tariff of their own" with scenarios {
 
 test "an employee can't enter or see a colleague's tariff" with scenarios {
   play(() => {
-    office = unpriced_office()
+    office = Office(prices: [])
     set_tariff(office.kari, office.bo_id, fixed_tariff)
     expect set_tariff(office.ann, office.bo_id, each(some(market_tariff()), none)) fails e
       and e.kind is :forbidden
@@ -63,7 +63,7 @@ test "an employee can't enter or see a colleague's tariff" with scenarios {
 
 test "of two clerks who change the same list at once, one is told of the other" with scenarios {
   play(() => {
-    office = unpriced_office()
+    office = Office(prices: [])
     set_tariff(office.kari, office.ann_id, market_tariff())
     (id, seen, first_day) = (office.ann_id, tariffs_seen(office.ann_id), day("2026-01-01"))
     simulate(only: [], () => {
@@ -82,7 +82,7 @@ test "of two clerks who change the same list at once, one is told of the other" 
 test "withdrawing an invitation removes all of that person's tariffs, and no others"
     with scenarios {
   play(() => {
-    office = unpriced_office()
+    office = Office(prices: [])
     set_tariff(office.kari, office.ann_id, fixed_tariff)
     office.admin.send(Server.people.invite("cy", "cy@example.com", :employee))
     id = office.kari.send(Server.tariffs.list()).first_where(it => it.name == "cy")?.id else ""
@@ -100,7 +100,7 @@ test "withdrawing an invitation removes all of that person's tariffs, and no oth
 // The page never sends these, but anyone can write a request.
 test "the server refuses a tariff that's outside the limits" with scenarios {
   play(() => {
-    office = unpriced_office()
+    office = Office(prices: [])
     start = `{"employee_id":"` + office.ann_id + `","seen":[],"first_day":"2026-01-01","tariff":`
     good = start + json.encode(market_tariff()) + "}"
     mistakes: List<(Str, Str)> = [
@@ -141,7 +141,7 @@ fn type_market_tariff(tab: BrowserTab) {
 test "a clerk enters tariffs, each starting from the latest, and the employee sees them"
     with scenarios, test_tabs {
   play(() => {
-    office = unpriced_office()
+    office = Office(prices: [])
     tab = office.kari.open_tab("/review")
     tab.click("Tariffs")
     expect not tab.is_visible("Add kari's tariff")
@@ -185,7 +185,7 @@ test "a clerk enters tariffs, each starting from the latest, and the employee se
 
 test "what was typed for one employee doesn't start another's tariff" with scenarios, test_tabs {
   play(() => {
-    tab = unpriced_office().kari.open_tab("/tariffs")
+    tab = Office(prices: []).kari.open_tab("/tariffs")
     tab.click("Add ann's tariff")
     type_market_tariff(tab)
     tab.click(if each(true, false) { "Save" } else { "Cancel" })
@@ -197,7 +197,7 @@ test "what was typed for one employee doesn't start another's tariff" with scena
 
 test "a tariff that can't be right is refused beside its field" with scenarios, test_tabs {
   play(() => {
-    office = unpriced_office()
+    office = Office(prices: [])
     tab = office.kari.open_tab("/tariffs")
     tab.click("Add ann's tariff")
     (amount, thousand) =

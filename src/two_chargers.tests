@@ -7,11 +7,9 @@ import ../share/range { Range }
 import ../share/units { Area, Charger, Price }
 import ./claims
 import ./main { play }
-import ./office {
-  Office, decide_on, hand_in_again, invited, priced_office, row_seen_by, set_charger, set_prices,
-}
+import ./office { Office, decide_on, hand_in_again, invited, row_seen_by, set_charger, set_prices }
 import ./review
-import ./samples { december_night, entry_for }
+import ./samples { entry_for, night }
 
 const old_charger = Charger { power: 22, area: :no2 }
 
@@ -32,8 +30,8 @@ fn claim_across_move(office: Office) -> (TestClient, Text, Text) {
 
 test "one minute on an old charger doesn't get a whole session accepted as routine" with scenarios {
   play(() => {
-    office = priced_office()
-    ids = [office.bo.send(Server.claims.hand_in(december_night())), claim_across_move(office).2]
+    office = Office()
+    ids = [office.bo.send(Server.claims.hand_in(night())), claim_across_move(office).2]
     rows = ids.map(id => row_seen_by(office.kari, id))
     expect rows[1].range == Range { lowest: 200, highest: 200 }
 
@@ -48,7 +46,7 @@ test "one minute on an old charger doesn't get a whole session accepted as routi
 test "it's marked for clerks alone, names the other charger, and is accepted with a reason"
     with scenarios, test_tabs {
   play(() => {
-    office = priced_office()
+    office = Office()
     (cy, _, id) = claim_across_move(office)
     expect row_seen_by(cy, id).other_chargers.is_empty()
 
@@ -72,7 +70,7 @@ test "it's marked for clerks alone, names the other charger, and is accepted wit
 test "the mark goes if the chargers are the same, or the session ends at that midnight"
     with scenarios {
   play(() => {
-    office = priced_office()
+    office = Office()
     (cy, cy_id, id) = claim_across_move(office)
     if each(true, false) {
       set_charger(cy_id, old_charger, from: "2026-11-01")
@@ -86,7 +84,7 @@ test "the mark goes if the chargers are the same, or the session ends at that mi
 
 test "nothing is decided if the other charger has changed since the claim was seen" with scenarios {
   play(() => {
-    office = priced_office()
+    office = Office()
     (_, cy_id, id) = claim_across_move(office)
     seen = Seen.of(row_seen_by(office.kari, id))
     set_charger(cy_id, Charger { power: 1, area: :no4 }, from: "2026-11-01")
@@ -97,7 +95,7 @@ test "nothing is decided if the other charger has changed since the claim was se
 
 test "all four marks show beside each other, even on a tablet" with scenarios, test_tabs {
   play(() => {
-    office = priced_office()
+    office = Office()
     typed = entry_for("2026-12-01 22:00", "2026-12-02 01:00")
     id = office.kari.send(Server.claims.hand_in(typed))
     decide_on(office.admin, id, :send_back, "Check it")
@@ -143,7 +141,7 @@ test "the mark names just the chargers of the session's days that differ from it
 ) with scenarios {
   set_time_limit(5m)
   play(() => {
-    office = priced_office()
+    office = Office()
     id = office.ann.send(Server.claims.hand_in(entry_for("2026-10-24 20:00", ending.to)))
     var in_use = ("2026-01-01", Plug.usual), by_day = List<(Str, Plug)>()
     for i, plug in plugs {

@@ -6,7 +6,7 @@ import ./claims
 import ./main { play }
 import ./office { driver }
 import ./page_steps { sign_in_by_form }
-import ./samples { night }
+import ./samples { late_night }
 
 fn open_in(language: Str, name: Str, address: Str) -> BrowserTab {
   tab = open_blank_tab()
@@ -82,7 +82,7 @@ fn send(field: NumberField, language: Language, typed: Str) -> (BrowserTab, Text
       (tab, if field is :cost { "Cost (kr)" } else { "Energy (kWh)" })
     }
     :correction => {
-      id = ann.send(Server.claims.hand_in(night()))
+      id = ann.send(Server.claims.hand_in(late_night()))
       tab = open_in(language.tag, "ann", "/claims/{id}/correct")
       tab.type("Cost (kr)", typed)
       tab.click("Hand in again")
