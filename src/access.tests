@@ -10,7 +10,10 @@ import ./claim_lists { ClaimRow }
 import ./claim_page
 import ./claims
 import ./main { play }
-import ./office { driver, invited, row_seen_by, set_tariff, signed_in }
+import ./office {
+  driver, hand_in_again, hand_in_new, invited, page_seen_by, row_seen_by, set_tariff, signed_in,
+  withdraw_claim,
+}
 import ./people
 import ./prices { HourPrice }
 import ./review
@@ -102,7 +105,7 @@ test "an employee can't tell how much a colleague claimed" with scenarios {
   two_worlds.run(play, worlds => {
     ((ann, ann_id), (bo, _)) = (driver("ann"), driver("bo"))
     paste_prices()
-    id = ann.send(Server.claims.hand_in(late_night()))
+    id = hand_in_new(ann, late_night())
     _ = worlds.secretly_either(
       owner: ann,
       outsiders: [bo, anonymous()],
@@ -123,7 +126,7 @@ test "an employee can't tell whether a colleague's claim was returned or accepte
   two_worlds.run(play, worlds => {
     ((ann, ann_id), (bo, _)) = (driver("ann"), driver("bo"))
     paste_prices()
-    id = ann.send(Server.claims.hand_in(late_night()))
+    id = hand_in_new(ann, late_night())
     admin = signed_in("admin")
     seen = Seen.of(row_seen_by(admin, id))
     _ = worlds.secretly_either(
@@ -147,7 +150,7 @@ test "an employee can't tell whether a night has prices, even by claiming for it
       () => admin.post_call(Server.prices.paste(:no1, flat_prices)),
     )
 
-    id = bo.send(Server.claims.hand_in(late_night()))
+    id = hand_in_new(bo, late_night())
     pry([bo, anonymous()], bo_id, id)
   }, except: too_many_inputs)
 }
@@ -164,7 +167,7 @@ test "an employee can't tell what tariff a colleague has" with scenarios {
       () => admin.post_call(Server.tariffs.enter(ann_id, seen, date, fixed_tariff)),
     )
 
-    pry([bo, anonymous()], ann_id, bo.send(Server.claims.hand_in(late_night())))
+    pry([bo, anonymous()], ann_id, hand_in_new(bo, late_night()))
   })
 }
 
@@ -182,8 +185,8 @@ test "an employee on a fixed price can't tell of prices or a colleague's tariff,
       () => admin.post_call(Server.tariffs.enter(ann_id, seen, date, market_tariff())),
     )
 
-    id = bo.send(Server.claims.hand_in(late_night(7.50)))
-    _ = (bo.send(Server.claim_page.open(id)), bo.send(Server.claim_lists.ledger(none)))
+    id = hand_in_new(bo, late_night(7.50))
+    _ = (page_seen_by(bo, id), bo.send(Server.claim_lists.ledger(none)))
     deciding = Server.review.decide(Seen.of(row_seen_by(admin, id)), :accept, "")
     for outsider in [bo, anonymous()] { _ = outsider.post_call(deciding) }
     admin.send(deciding)
@@ -260,11 +263,11 @@ fn set_up_users(name: Str) -> Customer {
 fn make_claims(employee: TestClient, name: Str) {
   typed = late_night()
   _ = employee.send(Server.claims.preview("", typed.plugged_in, typed.unplugged, typed.energy))
-  id = employee.send(Server.claims.hand_in(typed, "From {name}"))
+  id = hand_in_new(employee, typed, "From {name}")
   _ = employee.send(Server.claim_page.find("{row_seen_by(employee, id).number}"))
-  _ = employee.send(Server.claims.correct(id, Edit.of(typed, typed), "Again from {name}"))
+  hand_in_again(employee, id, typed, "Again from {name}")
 
   mistake = entry_for("2027-02-01 20:00", "2027-02-02 06:00")
-  mistake_id = employee.send(Server.claims.hand_in(mistake, "A mistake of {name}'s"))
-  employee.send(Server.claims.withdraw(mistake_id, Seen.of(mistake)))
+  mistake_id = hand_in_new(employee, mistake, "A mistake of {name}'s")
+  withdraw_claim(employee, mistake_id)
 }

@@ -3,19 +3,18 @@ import calls { Seen }
 import server/scenarios { TestClient, kill, start }
 import ../share/oslo { day }
 import ../share/units { Charger, Kroner, Price }
-import ./claim_page
 import ./claims
 import ./main { play }
 import ./office {
-  Office, clear_prices, decide_on, row_seen_by, set_charger, set_prices, set_tariff,
+  Office, accept_at_once, clear_prices, decide_on, decide_on_row, hand_in_new, page_seen_by,
+  row_seen_by, set_charger, set_prices, set_tariff,
 }
 import ./payroll
 import ./review
 import ./samples { entry_for, fixed_tariff, market_prices, market_tariff, night }
 
 fn hours_seen_by(client: TestClient, id: Str) -> List<HourLine> {
-  (client.send(Server.claim_page.open(id)).appraisal
-    else panic("they may not see the prices")).hours
+  (page_seen_by(client, id).appraisal else panic("they may not see the prices")).hours
 }
 
 fn prices_seen_by(client: TestClient, id: Str) -> List<OrePerKwh?> {
@@ -28,7 +27,7 @@ test "the same night has a different range in each home" with scenarios {
   play(() => {
     office = Office(prices: market_prices)
     set_tariff(office.kari, office.ann_id, market_tariff())
-    ids = [office.ann, office.bo].map(it => it.send(Server.claims.hand_in(night(11))))
+    ids = [office.ann, office.bo].map(it => hand_in_new(it, night(11)))
     expect ids.map(id => row_seen_by(office.kari, id)).map(row => (row.standing, row.range))
       == [(:within, between(9.82, 12.64)), (:above, between(4.80, 7.80))]
     expect prices_seen_by(office.kari, ids[0]) == [151.88, 117.50, 105.00]
@@ -47,7 +46,7 @@ test "grid rent goes by Norway's weekdays and clocks" with scenarios {
       entry_for("2026-12-02 20:00", "2026-12-02 23:00", 9),
       entry_for("2026-12-05 20:00", "2026-12-05 23:00", 9),
       entry_for("2026-10-25 05:00", "2026-10-25 07:00", 12),
-    ].map(typed => office.bo.send(Server.claims.hand_in(typed)))
+    ].map(typed => hand_in_new(office.bo, typed))
     expect ids.map(id => row_seen_by(office.kari, id).range)
       == [between(7.50, 9.00), between(6.75, 6.75), between(9.00, 9.00)]
     expect office.kari.send(Server.review.queue()).gaps.is_empty()
@@ -66,9 +65,7 @@ test "each hour goes by its own day's tariff, and the charger by the first day" 
     set_tariff(office.kari, office.ann_id, market_tariff())
     set_tariff(office.kari, office.ann_id, fixed_tariff, from: "2026-12-02")
     set_charger(office.ann_id, Charger { power: 22, area: :no2 }, from: "2026-12-02")
-    id = office.ann.send(
-      Server.claims.hand_in(entry_for("2026-12-01 23:00", "2026-12-02 01:00", 8))
-    )
+    id = hand_in_new(office.ann, entry_for("2026-12-01 23:00", "2026-12-02 01:00", 8))
     expect prices_seen_by(office.kari, id) == [none, 75]
     expect office.kari.send(Server.review.queue()).gaps.map(it => it.day) == [day("2026-12-01")]
     expect decide_on(office.kari, id, :accept, "Trust me") fails e
@@ -89,14 +86,12 @@ test "a changed tariff stops a decision on the old range, but never changes an a
   play(() => {
     office = Office(prices: market_prices)
     set_tariff(office.kari, office.ann_id, market_tariff())
-    id = office.ann.send(Server.claims.hand_in(night(11)))
+    id = hand_in_new(office.ann, night(11))
     (seen, hours) = (row_seen_by(office.kari, id), hours_seen_by(office.kari, id))
     set_tariff(office.admin, office.ann_id, market_tariff(vat: 0))
-    expect office.kari.send(Server.review.decide(Seen.of(seen), :accept, "")) fails e
-      and e.code == "changed_elsewhere"
-    expect office.kari.send(Server.review.accept_routine(Seen.of([seen]))) fails e
-      and e.code == "changed_elsewhere"
-    page = office.kari.send(Server.claim_page.open(id))
+    expect decide_on_row(office.kari, seen, :accept) fails e and e.code == "changed_elsewhere"
+    expect accept_at_once(office.kari, [seen]) fails e and e.code == "changed_elsewhere"
+    page = page_seen_by(office.kari, id)
     expect page.row.standing == :above and page.row.range == between(7.86, 10.11)
     expect not page.row.has_old_charger and not page.has_own_prices
 
@@ -119,9 +114,7 @@ test "a home price that's beyond the limits for entered ones is accepted and kep
   play(() => {
     office = Office(prices: market_prices)
     set_tariff(office.kari, office.ann_id, market_tariff(share: 0))
-    id = office.ann.send(
-      Server.claims.hand_in(entry_for("2026-12-01 22:00", "2026-12-01 23:00", 1))
-    )
+    id = hand_in_new(office.ann, entry_for("2026-12-01 22:00", "2026-12-01 23:00", 1))
     cases: List<(Price, OrePerKwh, Range)> = [
       (10_000, 12_530, between(125.30, 125.30)),
       (-1_000, -1_220, between(-12.20, -12.20)),

@@ -4,11 +4,11 @@ import server/scenarios { TestClient, stored_rows }
 import ../share/oslo { day }
 import ../share/range { Range }
 import ../share/units { Power }
-import ./claim_page
 import ./claims
 import ./main { play }
 import ./office {
-  Office, chargers_seen, decide_on, driver, invited, row_seen_by, set_charger, signed_in,
+  Office, chargers_seen, decide_on, driver, hand_in_again, hand_in_new, invited, page_seen_by,
+  row_seen_by, set_charger, signed_in,
 }
 import ./people
 import ./samples { entry_for, night }
@@ -100,11 +100,11 @@ test "a clerk can tell which of two namesakes a charger is for" with scenarios, 
 test "a night from before a move keeps its own area's prices when it's corrected" with scenarios {
   play(() => {
     office = Office()
-    id = office.ann.send(Server.claims.hand_in(night(6)))
+    id = hand_in_new(office.ann, night(6))
     set_charger(office.ann_id, Charger { power: 6, area: :no2 }, from: "2026-12-02")
     was_marked = row_seen_by(office.kari, id).has_old_charger
 
-    _ = office.ann.send(Server.claims.correct(id, Edit.of(night(6), night(18))))
+    hand_in_again(office.ann, id, night(18))
     row = row_seen_by(office.kari, id)
     expect row.range == Range { lowest: 5.40, highest: 8.40 } and row.standing == :above
     expect not was_marked and not row.has_old_charger
@@ -112,13 +112,13 @@ test "a night from before a move keeps its own area's prices when it's corrected
     areas = [
       ("2026-12-01 23:00", "2026-12-02 01:00"), ("2026-12-02 01:00", "2026-12-02 03:00"),
     ].map(((from, to)) => {
-      later = office.ann.send(Server.claims.hand_in(entry_for(from, to)))
-      office.ann.send(Server.claim_page.open(later)).charger.area
+      later = hand_in_new(office.ann, entry_for(from, to))
+      page_seen_by(office.ann, later).charger.area
     })
 
     expect areas == [:no1, :no2]
     too_early = entry_for("2025-12-31 23:00", "2026-01-01 06:00")
-    expect office.ann.send(Server.claims.hand_in(too_early)) fails e
+    expect hand_in_new(office.ann, too_early) fails e
       and e.message
         == "A clerk has to enter your charger for Wed 31 Dec 2025 before you can claim for it."
   })
@@ -157,7 +157,7 @@ test "a clerk adds, replaces and removes chargers, and the employee sees the who
 test "an open claim is marked just when its own day's charger is different or gone" with scenarios {
   play(() => {
     office = Office()
-    id = office.ann.send(Server.claims.hand_in(night()))
+    id = hand_in_new(office.ann, night())
     if each(false, true) { decide_on(office.kari, id, :send_back, "Check it") }
     (same, other) = (Charger { power: 6, area: :no1 }, Charger { power: 6, area: :no2 })
     steps: List<(Str, Charger?, Bool)> = [
@@ -226,7 +226,7 @@ test "a session goes by its own day's charger, in whatever order chargers are en
       expected = model[..plugging.latest + 1].filter_map(it => it).last()
       expect reply.status() == if expected is none { 400 } else { 200 }
       if expected is none { continue }
-      expect ann.send(Server.claim_page.open(reply.text_at(""))).charger == expected
+      expect page_seen_by(ann, reply.text_at("")).charger == expected
     }
   })
 }

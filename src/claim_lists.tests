@@ -2,12 +2,12 @@ import calls { Edit, Seen }
 import test_tabs { css }
 import server/scenarios { TestClient, becomes_true }
 import ../share/units { Charger }
-import ./claims
 import ./main { play }
 import ./office {
-  Office, decide_on, driver, invited, price_late_night, set_charger, signed_in, waiting_claim,
+  Office, decide_on, driver, hand_in_again, hand_in_new, invited, price_late_night, set_charger,
+  signed_in, waiting_claim, withdraw_claim,
 }
-import ./samples { entry_for, late_night, three_hours }
+import ./samples { entry_for, late_night }
 
 test "an employee sees their own claims, newest first, and what's waiting"
     with scenarios, test_tabs {
@@ -15,10 +15,10 @@ test "an employee sees their own claims, newest first, and what's waiting"
     ((ann, ann_id), (bo, _)) = (driver("ann"), driver("bo"))
     price_late_night(signed_in("admin"))
     mistake = entry_for("2027-02-01 20:00", "2027-02-02 06:00", 30, 20)
-    _ = ann.send(Server.claims.hand_in(late_night(4.30)))
-    ann.send(Server.claims.withdraw(ann.send(Server.claims.hand_in(mistake)), Seen.of(mistake)))
-    _ = ann.send(Server.claims.hand_in(entry_for("2027-02-28 22:00", "2027-03-01 06:00", 2.5, 1)))
-    _ = bo.send(Server.claims.hand_in(late_night(7, energy: 7)))
+    _ = hand_in_new(ann, late_night(4.30))
+    withdraw_claim(ann, hand_in_new(ann, mistake))
+    _ = hand_in_new(ann, entry_for("2027-02-28 22:00", "2027-03-01 06:00", 2.5, 1))
+    _ = hand_in_new(bo, late_night(7, energy: 7))
 
     tab = ann.open_tab("/claims")
     expect tab.texts(css("tbody a")) == ["Sun 28 Feb 2027", "Sat 27 Feb 2027", "Mon 1 Feb 2027"]
@@ -45,7 +45,7 @@ test "an open claim's possible cost is shown once it's accepted, and a withdrawn
     tab.click("Number")
     expect tab.texts(costs) == ["2.40 – 2.40 kr", "Shown once accepted", "Shown once accepted"]
 
-    office.ann.send(Server.claims.withdraw(ids[2], Seen.of(three_hours()[2])))
+    withdraw_claim(office.ann, ids[2])
     expect becomes_true(
       10s,
       () => tab.texts(costs) == ["2.40 – 2.40 kr", "Shown once accepted", "–"],
@@ -56,7 +56,7 @@ test "an open claim's possible cost is shown once it's accepted, and a withdrawn
 test "a clerk can open an employee's claims, and a colleague can't" with scenarios, test_tabs {
   play(() => {
     ((ann, ann_id), (bo, _)) = (driver("ann"), invited("bo"))
-    _ = ann.send(Server.claims.hand_in(late_night()))
+    _ = hand_in_new(ann, late_night())
     office = signed_in("admin").open_tab("/chargers")
     office.click("ann")
     expect office.is_visible("ann's claims") and office.is_visible("22:30 – 01:15")
@@ -72,17 +72,14 @@ test "the menu's counts have only what each person has to do" with scenarios {
   play(() => {
     ((kari, ann, first), (bo, _), admin) = (waiting_claim(), driver("bo"), signed_in("admin"))
     set_charger(kari.send(Server.account.me()).id, Charger { power: 6, area: :no1 })
-    _ = (
-      bo.send(Server.claims.hand_in(late_night())),
-      kari.send(Server.claims.hand_in(late_night())),
-    )
+    _ = (hand_in_new(bo, late_night()), hand_in_new(kari, late_night()))
     everyone = [ann, bo, kari, admin]
     expect everyone.map(counts_of) == [(0, 0), (0, 0), (2, 0), (3, 0)]
 
     decide_on(everyone[2], first, :send_back, "Check it")
     expect everyone.map(counts_of) == [(0, 1), (0, 0), (1, 0), (2, 0)]
 
-    _ = everyone[0].send(Server.claims.correct(first, Edit.of(late_night(), late_night())))
+    hand_in_again(everyone[0], first, late_night())
     expect everyone.map(counts_of) == [(0, 0), (0, 0), (2, 0), (3, 0)]
   })
 }

@@ -9,7 +9,7 @@ import ../share/units { Charger }
 import ./claim_lists
 import ./claims
 import ./main { play }
-import ./office { Office, decide_on, row_seen_by }
+import ./office { Office, decide_on, hand_in_again, hand_in_new, row_seen_by, withdraw_claim }
 import ./samples { entry_for, night, three_hours, with_drivers }
 import ./saved_claim { Claim, Statement }
 import ./session { Session, Span }
@@ -107,12 +107,12 @@ test "a claim keeps its number through a return, a correction, an acceptance and
     with scenarios {
   play(() => {
     office = Office()
-    id = office.ann.send(Server.claims.hand_in(night()))
+    id = hand_in_new(office.ann, night())
     expect row_seen_by(office.ann, id).number == 300_001
     decide_on(office.kari, id, :send_back, "Check it")
     expect row_seen_by(office.ann, id).number == 300_001
     later = entry_for("2026-12-01 20:30", "2026-12-01 23:00", 9, 6.50)
-    _ = office.ann.send(Server.claims.correct(id, Edit.of(night(), later)))
+    hand_in_again(office.ann, id, later)
     expect row_seen_by(office.ann, id).number == 300_001
     decide_on(office.kari, id, :accept)
     expect row_seen_by(office.ann, id).number == 300_001
@@ -126,7 +126,7 @@ test "claims that are handed in at the same time each get a number of their own"
   play(() => {
     office = Office()
     clients = [office.ann, office.bo]
-    _ = tasks.map_index(6, i => clients[i % 2].send(Server.claims.hand_in(three_hours()[i / 2])))
+    _ = tasks.map_index(6, i => hand_in_new(clients[i % 2], three_hours()[i / 2]))
     expect clients.map(it => it.send(Server.claim_lists.ledger(none)).rows.map(row => row.number))
       == [[300_001, 300_002, 300_003], [400_001, 400_002, 400_003]]
   })
@@ -145,9 +145,9 @@ fn look_for(tab: BrowserTab, address: Str, typed: Str) -> Text {
 test "a withdrawn claim's number isn't used again, and still opens it" with scenarios, test_tabs {
   play(() => {
     office = Office()
-    first = office.ann.send(Server.claims.hand_in(night()))
-    office.ann.send(Server.claims.withdraw(first, Seen.of(night())))
-    second = office.ann.send(Server.claims.hand_in(night()))
+    first = hand_in_new(office.ann, night())
+    withdraw_claim(office.ann, first)
+    second = hand_in_new(office.ann, night())
     expect [first, second].map(id => row_seen_by(office.ann, id).number) == [300_001, 300_002]
 
     for (client, address) in [(office.ann, "/claims"), (office.kari, "/review")] {
@@ -167,7 +167,7 @@ test "a clerk finds a claim though none is waiting, and a colleague is told that
     with scenarios, test_tabs {
   play(() => {
     office = Office()
-    id = office.ann.send(Server.claims.hand_in(night()))
+    id = hand_in_new(office.ann, night())
     decide_on(office.kari, id, each(:accept, :send_back), "As agreed")
     for address in ["/review", "/claims"] {
       expect look_for(office.kari.open_tab("/"), address, "300001") == "/claims/{id}"

@@ -1,11 +1,9 @@
-import calls { Edit }
 import test_tabs { BrowserTab, css }
 import server/scenarios { TestClient }
-import ./claims
 import ./main { play }
 import ./office {
-  Office, clear_prices, decide_on, driver, price_late_night, set_charger, set_prices, set_tariff,
-  signed_in,
+  Office, clear_prices, decide_on, driver, hand_in_again, hand_in_new, price_late_night,
+  set_charger, set_prices, set_tariff, signed_in,
 }
 import ./page_steps { parts_shown }
 import ./samples { entry_for, fixed_tariff, late_night, market_prices, market_tariff, night }
@@ -14,7 +12,7 @@ test "a claim's screen shows its range, and both ways of charging" with scenario
   play(() => {
     ((ann, _), admin) = (driver("ann"), signed_in("admin"))
     price_late_night(admin)
-    tab = admin.open_tab("/claims/{ann.send(Server.claims.hand_in(late_night(7)))}")
+    tab = admin.open_tab("/claims/{hand_in_new(ann, late_night(7))}")
     expect tab.texts(css(".range-summary dd")) == ["3.20 kr", "6.50 kr"]
     expect tab.is_visible("7.00 kr is 0.50 kr more than it can have cost.")
     expect tab.texts(css(".facts dd"))
@@ -39,7 +37,7 @@ test "a claim's screen shows its home prices and their parts, and keeps them onc
   play(() => {
     office = Office(prices: market_prices)
     set_tariff(office.kari, office.ann_id, market_tariff())
-    id = office.ann.send(Server.claims.hand_in(night(11)))
+    id = hand_in_new(office.ann, night(11))
     (client, is_accepted) = each((office.kari, false), (office.kari, true), (office.ann, true))
     if is_accepted {
       decide_on(office.kari, id, :accept)
@@ -63,7 +61,7 @@ test "an hour with no tariff has no parts, beside one on a fixed price" with sce
   play(() => {
     office = Office(prices: market_prices)
     set_tariff(office.kari, office.ann_id, fixed_tariff, from: "2026-12-02")
-    id = office.ann.send(Server.claims.hand_in(entry_for("2026-12-01 22:00", "2026-12-02 01:00")))
+    id = hand_in_new(office.ann, entry_for("2026-12-01 22:00", "2026-12-02 01:00"))
     expect parts_shown(office.kari.open_tab("/claims/{id}")) == [
       ["Tue 22:00", "", "", "", "", "", "60.00"],
       ["Tue 23:00", "", "", "", "", "", "Missing"],
@@ -96,7 +94,7 @@ test "the parts leave out the market or the fixed price if no hour has one"
 
 // Hands in a claim, and returns the headings that the clerk sees between "Hour" and "Markup".
 fn price_columns(clerk: TestClient, employee: TestClient, typed: Entry) -> List<Text> {
-  tab = clerk.open_tab("/claims/{employee.send(Server.claims.hand_in(typed))}")
+  tab = clerk.open_tab("/claims/{hand_in_new(employee, typed)}")
   tab.click("Hour by hour")
   headings = tab.texts(css(".parts thead th"))
   expect headings[0] == "Hour"
@@ -108,7 +106,7 @@ test "a claim keeps its charger until it's handed in again" with scenarios, test
   play(() => {
     ((ann, ann_id), admin) = (driver("ann"), signed_in("admin"))
     price_late_night(admin)
-    id = ann.send(Server.claims.hand_in(late_night()))
+    id = hand_in_new(ann, late_night())
     set_charger(ann_id, Charger { power: 12, area: :no1 })
     tab = admin.open_tab("/claims/{id}")
     expect tab.texts(css(".range-summary dd")) == ["3.20 kr", "6.50 kr"]
@@ -116,7 +114,7 @@ test "a claim keeps its charger until it's handed in again" with scenarios, test
     expect not tab.is_visible("Withdraw")
 
     // All 10 kWh now fit at 20 øre. The dearest way is 6 at 90, 3 at 70 and 1 at 50.
-    _ = ann.send(Server.claims.correct(id, Edit.of(late_night(), late_night())))
+    hand_in_again(ann, id, late_night())
     tab.reload()
     expect tab.texts(css(".range-summary dd")) == ["2.00 kr", "8.00 kr"]
   })
@@ -125,7 +123,7 @@ test "a claim keeps its charger until it's handed in again" with scenarios, test
 test "an employee withdraws a claim, which a colleague can't even open" with scenarios, test_tabs {
   play(() => {
     ((ann, _), (bo, _)) = (driver("ann"), driver("bo"))
-    id = ann.send(Server.claims.hand_in(late_night(), "Before the trip to Hamar"))
+    id = hand_in_new(ann, late_night(), "Before the trip to Hamar")
     expect bo.open_tab("/claims/{id}").is_visible("There's no such claim.")
 
     tab = ann.open_tab("/claims/{id}")

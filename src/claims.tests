@@ -5,7 +5,8 @@ import ../share/oslo { wall }
 import ../share/range { Range }
 import ./main { play }
 import ./office {
-  decide_on, driver, invited, price_late_night, set_prices, signed_in, waiting_claim,
+  decide_on, driver, hand_in_again, hand_in_new, invited, price_late_night, set_prices, signed_in,
+  waiting_claim, withdraw_claim,
 }
 import ./samples { entry_for, late_night, with_drivers }
 
@@ -16,7 +17,7 @@ fn previewed(clerk: TestClient, typed: Entry) -> Appraisal {
 }
 
 fn refusal_of(employee: TestClient, typed: Entry) -> Text {
-  _ = employee.send(Server.claims.hand_in(typed)) catch e { return e.message }
+  _ = hand_in_new(employee, typed) catch e { return e.message }
   "none"
 }
 
@@ -65,17 +66,17 @@ test "a night when the clocks change is an hour shorter or longer" with scenario
 test "no minute is claimed twice, until the first claim is withdrawn" with scenarios {
   play(() => {
     ((ann, _), (bo, _)) = (driver("ann"), driver("bo"))
-    id = ann.send(Server.claims.hand_in(late_night()))
+    id = hand_in_new(ann, late_night())
     overlapping = entry_for("2027-02-27 19:00", "2027-02-27 22:31")
     expect refusal_of(ann, overlapping)
       == "You've already claimed for Sat 27 Feb 2027, 22:30 – 01:15, which overlaps this."
     expect refusal_of(ann, entry_for("2027-02-28 01:15", "2027-02-28 06:00")) == "none"
     expect refusal_of(bo, late_night()) == "none"
 
-    _ = ann.send(Server.claims.correct(id, Edit.of(late_night(), late_night(energy: 12))))
+    hand_in_again(ann, id, late_night(energy: 12))
     expect ann.send(Server.claims.withdraw(id, Seen.of(late_night()))) fails e
       and e.code == "changed_elsewhere"
-    ann.send(Server.claims.withdraw(id, Seen.of(late_night(energy: 12))))
+    withdraw_claim(ann, id)
     expect refusal_of(ann, overlapping) == "none"
     expect ann.send(
       Server.claims.correct(id, Edit.of(late_night(energy: 12), late_night()))
@@ -96,9 +97,9 @@ test "a correction can't move onto another claim's minutes, and frees those that
     with scenarios {
   play(() => {
     (ann, _) = driver("ann")
-    _ = ann.send(Server.claims.hand_in(late_night()))
+    _ = hand_in_new(ann, late_night())
     morning = entry_for("2027-02-28 02:00", "2027-02-28 08:00")
-    id = ann.send(Server.claims.hand_in(morning))
+    id = hand_in_new(ann, morning)
 
     overlapping = each(
       entry_for("2027-02-28 01:14", "2027-02-28 08:00"),
@@ -129,17 +130,17 @@ test "of the same night sent from four devices at once, just one is saved" with 
 test "a claim that's sent again after a crash is the same claim" with scenarios {
   play(() => {
     same_call = driver("ann").0.with_header("idempotency-key", "first-night")
-    id = same_call.send(Server.claims.hand_in(late_night()))
+    id = hand_in_new(same_call, late_night())
     kill()
     start([])
-    expect same_call.send(Server.claims.hand_in(late_night())) == id
+    expect hand_in_new(same_call, late_night()) == id
   })
 }
 
 test "only its owner can correct or withdraw a claim" with scenarios {
   play(() => {
     ((ann, _), (bo, _), admin) = (driver("ann"), driver("bo"), signed_in("admin"))
-    id = ann.send(Server.claims.hand_in(late_night()))
+    id = hand_in_new(ann, late_night())
     correcting = Server.claims.correct(id, Edit.of(late_night(), late_night(1)))
     withdrawing = Server.claims.withdraw(id, Seen.of(late_night()))
     expect bo.send(correcting) fails e and e.kind is :not_found
@@ -152,11 +153,11 @@ test "only its owner can correct or withdraw a claim" with scenarios {
 test "a claim can be corrected twenty times, and can still be withdrawn after that" with scenarios {
   play(() => {
     (ann, _) = driver("ann")
-    id = ann.send(Server.claims.hand_in(late_night()))
+    id = hand_in_new(ann, late_night())
     correcting = Server.claims.correct(id, Edit.of(late_night(), late_night()))
     for _ in 0..20 { _ = ann.send(correcting) }
     expect ann.send(correcting) fails e and e.message.contains("corrected too many times")
-    ann.send(Server.claims.withdraw(id, Seen.of(late_night())))
+    withdraw_claim(ann, id)
   })
 }
 

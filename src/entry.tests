@@ -4,10 +4,8 @@ import random
 import test_tabs { BrowserTab, css, open_blank_tab }
 import server/scenarios { TestClient, wait }
 import ./claim_lists
-import ./claim_page
-import ./claims
 import ./main { play }
-import ./office { driver, price_late_night, signed_in }
+import ./office { driver, hand_in_again, hand_in_new, page_seen_by, price_late_night, signed_in }
 import ./page_steps { sign_in_by_form }
 import ./samples { entry_for, late_night }
 
@@ -80,7 +78,7 @@ test "a claim is handed in once, whatever the network does" with scenarios, test
 test "a correction keeps what the claim said before in its history" with scenarios, test_tabs {
   play(() => {
     (ann, _) = driver("ann")
-    tab = ann.open_tab("/claims/{ann.send(Server.claims.hand_in(late_night(50)))}")
+    tab = ann.open_tab("/claims/{hand_in_new(ann, late_night(50))}")
     tab.click("Correct")
     expect tab.value("Unplugged at") == "01:15" and tab.count(css(".preview .danger")) == 0
     tab.type("Cost (kr)", "5")
@@ -137,7 +135,7 @@ test "a claim is for what was typed, in whatever order the fields were filled in
 
     tab.click("Hand in")
     id = ann.send(Server.claim_lists.ledger(none)).rows[0].id
-    expect ann.send(Server.claim_page.open(id)).entry
+    expect page_seen_by(ann, id).entry
       == entry_for("2027-02-19 16:10", "2027-02-22 07:45", 41.5, 38.2)
   })
 }
@@ -163,7 +161,7 @@ test "the check is above Hand in on a phone, and beside the fields on a wide scr
     with scenarios, test_tabs {
   play(() => {
     (ann, _) = driver("ann")
-    id = ann.send(Server.claims.hand_in(entry_for("2027-02-01 20:00", "2027-02-02 06:00")))
+    id = hand_in_new(ann, entry_for("2027-02-01 20:00", "2027-02-02 06:00"))
     (address, button) = each(("/claims/new", "Hand in"), ("/claims/{id}/correct", "Hand in again"))
     tab = ann.open_tab(address)
     tab.resize(390, 800)
@@ -224,8 +222,7 @@ test "a claim that's finished the next day is for the night that it was begun fo
     expect fields_of(tab) == [first, "20:17", last, "06:17", "9", "9"]
     tab.click("Hand in")
     id = ann.send(Server.claim_lists.ledger(none)).rows[0].id
-    expect ann.send(Server.claim_page.open(id)).entry
-      == entry_for("{first} 20:17", "{last} 06:17", 9, 9)
+    expect page_seen_by(ann, id).entry == entry_for("{first} 20:17", "{last} 06:17", 9, 9)
     tab.click("New claim")
     expect fields_of(tab) == blank_on_tuesday
   })
@@ -377,14 +374,14 @@ test "a correction's figures don't come back under dates that were corrected els
     with scenarios, test_tabs {
   play(() => {
     (ann, _) = driver("ann")
-    id = ann.send(Server.claims.hand_in(late_night()))
+    id = hand_in_new(ann, late_night())
     tab = ann.open_tab("/claims/{id}/correct")
     tab.type("Cost (kr)", "7")
     (is_moved, is_reload) = (each(false, true), each(false, true))
     if not is_reload { tab.click("Your account") }
     if is_moved {
       moved = entry_for("2027-02-20 22:30", "2027-02-21 01:15")
-      _ = ann.send(Server.claims.correct(id, Edit.of(late_night(), moved)))
+      hand_in_again(ann, id, moved)
     }
 
     if is_reload { tab.reload() } else { tab.back() }

@@ -3,23 +3,19 @@
 import calls { Seen }
 import test_tabs { css, role }
 import server/scenarios { stored_rows }
-import ./claims
 import ./main { play }
-import ./office { Office, decide_on, row_seen_by, set_prices, set_tariff }
+import ./office {
+  Office, accept_at_once, decide_on, hand_in_new, row_seen_by, set_prices, set_tariff,
+}
 import ./payroll
-import ./review
 import ./samples { entry_for, fixed_tariff, night }
 
 // Returns the ids of Bo's night, and of Ann's hours at 19:00, which has no price, and at 21:00.
 fn hand_in_all(office: Office) -> (Text, Text, Text) {
   (
-    office.bo.send(Server.claims.hand_in(night())),
-    office.ann.send(
-      Server.claims.hand_in(entry_for("2026-12-01 19:00", "2026-12-01 20:00", 3, 1.50))
-    ),
-    office.ann.send(
-      Server.claims.hand_in(entry_for("2026-12-01 21:00", "2026-12-01 22:00", 3, 1.50))
-    ),
+    hand_in_new(office.bo, night()),
+    hand_in_new(office.ann, entry_for("2026-12-01 19:00", "2026-12-01 20:00", 3, 1.50)),
+    hand_in_new(office.ann, entry_for("2026-12-01 21:00", "2026-12-01 22:00", 3, 1.50)),
   )
 }
 
@@ -29,7 +25,7 @@ test "accepting several doesn't show an employee which of her hours a colleague 
     office = Office()
     (bos, _, priced) = hand_in_all(office)
     (rows, saved) = ([bos, priced].map(id => row_seen_by(office.kari, id)), stored_rows("claims"))
-    expect office.kari.send(Server.review.accept_routine(Seen.of(rows[each(0, 1)..]))) fails e
+    expect accept_at_once(office.kari, rows[each(0, 1)..]) fails e
       and e.message.contains("held back")
     expect stored_rows("claims") == saved
   })
@@ -73,12 +69,12 @@ test "they're held back by a claim that's on another page" with scenarios, test_
     office = Office()
     for minute in 10..35 {
       typed = entry_for("2026-12-01 20:{minute}", "2026-12-01 20:{minute + 1}", 0.1, 0.1)
-      _ = office.ann.send(Server.claims.hand_in(typed))
+      _ = hand_in_new(office.ann, typed)
     }
 
     tab = office.kari.open_tab("/review")
     expect tab.is_visible("Accept 25 within range")
-    _ = office.ann.send(Server.claims.hand_in(entry_for("2026-12-01 22:00", "2026-12-01 23:01", 1)))
+    _ = hand_in_new(office.ann, entry_for("2026-12-01 22:00", "2026-12-01 23:01", 1))
     tab.reload()
     expect tab.texts(css("tbody .badge")) == List.filled(25, "Within range")
     expect tab.count(css("main > header button")) == 0 and tab.count(css(".held-back")) == 1

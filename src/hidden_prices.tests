@@ -4,9 +4,8 @@ import calls { Edit }
 import test_tabs { BrowserTab, css }
 import server/scenarios
 import ../share/oslo { day }
-import ./claims
 import ./main { play }
-import ./office { Office, decide_on, set_prices, set_tariff }
+import ./office { Office, decide_on, hand_in_again, hand_in_new, set_prices, set_tariff }
 import ./page_steps { parts_shown }
 import ./prices
 import ./review
@@ -15,7 +14,7 @@ import ./samples { fixed_tariff, night }
 test "an employee can't read a colleague's night off the prices" with scenarios, test_tabs {
   play(() => {
     office = Office(prices: [])
-    _ = office.ann.send(Server.claims.hand_in(night()))
+    _ = hand_in_new(office.ann, night())
     set_prices(office.kari, "2026-12-01", 20, [100, 50, 80])
 
     tab = office.bo.open_tab(each("/prices?month=2026-12", "/prices/no1/2026-12-01"))
@@ -35,7 +34,7 @@ test "an employee sees a claim's prices and range only once it's accepted"
     with scenarios, test_tabs {
   play(() => {
     office = Office()
-    id = office.ann.send(Server.claims.hand_in(night()))
+    id = hand_in_new(office.ann, night())
     queue = office.kari.open_tab("/review")
     expect queue.texts(css("tbody td"))[5..] == ["5.40 – 8.40 kr", "Within range"]
 
@@ -52,7 +51,7 @@ test "an employee sees a claim's prices and range only once it's accepted"
       expect tab.texts(css(".facts dd"))[..3] == ["300001", stage, "9.00 kWh"]
     }
 
-    _ = office.ann.send(Server.claims.correct(id, Edit.of(night(), night())))
+    hand_in_again(office.ann, id, night())
     decide_on(office.kari, id, :accept)
     tab.reload()
     expect tab.texts(css(".bar span")) == ["100", "50", "80"]
@@ -107,7 +106,7 @@ test "an employee's form checks the energy and the times, and looks the same wit
     tab.click("Withdraw it")
     expect tab.is_visible("bo withdrew it") and shows_no_prices(tab)
 
-    _ = office.bo.send(Server.claims.hand_in(night()))
+    _ = hand_in_new(office.bo, night())
     tab.visit("/claims/new")
     type_december_night(tab, "9")
     expect tab.has_text(css(".preview"), "You've already claimed for Tue 1 Dec 2026")

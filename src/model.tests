@@ -12,7 +12,7 @@ import ./claims
 import ./entry { Entry }
 import ./main { play }
 import ./office {
-  driver, invited, price_late_night, row_seen_by, set_charger, set_tariff, signed_in,
+  driver, invited, page_seen_by, price_late_night, row_seen_by, set_charger, set_tariff, signed_in,
 }
 import ./payroll
 import ./review
@@ -354,11 +354,11 @@ fn compare(clients: [TestClient], model: [ModelClaim], homes: [Home]) {
     }
 
     for expected in own {
-      page = client.send(Server.claim_page.open(expected.id))
+      page = page_seen_by(client, expected.id)
       expect page.entry == typed(expected.evening, expected.cost)
       expect page.row.has_old_charger == expected.is_marked(homes)
 
-      for_clerk = kari.send(Server.claim_page.open(expected.id))
+      for_clerk = page_seen_by(kari, expected.id)
       expect for_clerk.row.is_returned_before == expected.is_returned_before(model)
       expect for_clerk.replaces.map(it => Int(it)) == expected.replaces(model)
       expect for_clerk.row.other_chargers.is_empty() != expected.has_two_chargers(homes)

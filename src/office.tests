@@ -9,7 +9,7 @@ import ../share/units { Area, Charger, Cost, DatedCharger, Power, Price }
 import ./account
 import ./chargers
 import ./claim_lists { ClaimRow }
-import ./claim_page
+import ./claim_page { ClaimPage }
 import ./claims
 import ./entry { Entry }
 import ./people
@@ -48,14 +48,14 @@ pub fn Office.new(prices: [Price] = [100, 50, 80]) -> Office {
 
 // Returns their ids.
 pub fn Office.hand_in_three_hours(self) -> List<Text> {
-  three_hours().map(typed => @ann.send(Server.claims.hand_in(typed)))
+  three_hours().map(typed => hand_in_new(@ann, typed))
 }
 
 // Returns a clerk, an employee, and their claim for a night whose range is 3.20 to 6.50 kr.
 pub fn waiting_claim(cost: Cost = 5) -> (TestClient, TestClient, Text) {
   ((kari, _), (ann, _)) = (invited("kari", :clerk), driver("ann"))
   price_late_night(kari)
-  id = ann.send(Server.claims.hand_in(late_night(cost)))
+  id = hand_in_new(ann, late_night(cost))
   (kari, ann, id)
 }
 
@@ -154,15 +154,36 @@ pub fn clear_prices(clerk: TestClient, date: Str) {
 
 // ## Claims
 
-pub fn hand_in_again(employee: TestClient, id: Str, typed: Entry) {
-  saved = employee.send(Server.claim_page.open(id)).entry
-  _ = employee.send(Server.claims.correct(id, Edit.of(saved, typed)))
+// Returns the claim's id.
+pub fn hand_in_new(employee: TestClient, typed: Entry, remark: Str = "") -> Text {
+  employee.send(Server.claims.hand_in(typed, remark))
 }
 
-pub fn row_seen_by(client: TestClient, id: Str) -> ClaimRow {
-  client.send(Server.claim_page.open(id)).row
+pub fn hand_in_again(employee: TestClient, id: Str, typed: Entry, remark: Str = "") {
+  _ = employee.send(
+    Server.claims.correct(id, Edit.of(page_seen_by(employee, id).entry, typed), remark)
+  )
 }
+
+pub fn withdraw_claim(employee: TestClient, id: Str) {
+  employee.send(Server.claims.withdraw(id, Seen.of(page_seen_by(employee, id).entry)))
+}
+
+pub fn page_seen_by(client: TestClient, id: Str) -> ClaimPage {
+  client.send(Server.claim_page.open(id))
+}
+
+pub fn row_seen_by(client: TestClient, id: Str) -> ClaimRow { page_seen_by(client, id).row }
 
 pub fn decide_on(clerk: TestClient, id: Str, verdict: Verdict, remark: Str = "") {
-  clerk.send(Server.review.decide(Seen.of(row_seen_by(clerk, id)), verdict, remark))
+  decide_on_row(clerk, row_seen_by(clerk, id), verdict, remark)
+}
+
+// The row is what the clerk saw, which may be out of date.
+pub fn decide_on_row(clerk: TestClient, row: ClaimRow, verdict: Verdict, remark: Str = "") {
+  clerk.send(Server.review.decide(Seen.of(row), verdict, remark))
+}
+
+pub fn accept_at_once(clerk: TestClient, rows: List<ClaimRow>) {
+  clerk.send(Server.review.accept_routine(Seen.of(rows)))
 }

@@ -4,10 +4,11 @@ import test_tabs { css }
 import server/scenarios
 import ../share/oslo { day }
 import ../share/units { Area, Price }
-import ./claim_page
-import ./claims
 import ./main { play }
-import ./office { Office, decide_on, row_seen_by, set_prices, set_tariff }
+import ./office {
+  Office, accept_at_once, decide_on, decide_on_row, hand_in_again, hand_in_new, page_seen_by,
+  row_seen_by, set_prices, set_tariff,
+}
 import ./people
 import ./prices
 import ./review
@@ -18,12 +19,11 @@ test "a clerk's claim on prices that she raised isn't accepted with the routine 
   play(() => {
     office = Office()
     set_prices(office.kari, "2026-12-01", 20, [9000, 9000, 9000])
-    ids = [office.ann, office.kari].map(it => it.send(Server.claims.hand_in(night(810))))
+    ids = [office.ann, office.kari].map(it => hand_in_new(it, night(810)))
     rows = ids.map(id => row_seen_by(office.admin, id))
     expect rows.all(row => row.standing == :within)
 
-    expect office.admin.send(Server.review.accept_routine(Seen.of(rows))) fails e
-      and e.message.contains("needs a closer look")
+    expect accept_at_once(office.admin, rows) fails e and e.message.contains("needs a closer look")
     expect ids.all(id => row_seen_by(office.admin, id).stage is :waiting)
   })
 }
@@ -32,7 +32,7 @@ test "her claim is marked until someone else changes those prices" with scenario
   play(() => {
     office = Office()
     set_prices(office.kari, "2026-12-01", 20, [9000, 9000, 9000])
-    ids = [office.ann, office.kari].map(it => it.send(Server.claims.hand_in(night(810))))
+    ids = [office.ann, office.kari].map(it => hand_in_new(it, night(810)))
     (queue, page) = (office.admin.open_tab("/review"), office.kari.open_tab("/claims/{ids[1]}"))
     expect queue.texts(css("tbody td:first-child")) == ["ann", "kari"]
     expect queue.texts(css("tbody .badge")) == ["Within range", "Within range", "Own prices"]
@@ -57,13 +57,13 @@ test "a marked claim is accepted alone with no reason, and an employee isn't sho
   play(() => {
     office = Office()
     set_prices(office.kari, "2026-12-01", 21, [51])
-    id = office.kari.send(Server.claims.hand_in(night()))
+    id = hand_in_new(office.kari, night())
     office.admin.send(Server.people.set_role(office.kari_id, :employee))
-    expect office.admin.send(Server.claim_page.open(id)).has_own_prices
-    expect not office.kari.send(Server.claim_page.open(id)).has_own_prices
+    expect page_seen_by(office.admin, id).has_own_prices
+    expect not page_seen_by(office.kari, id).has_own_prices
 
     decide_on(office.admin, id, :accept)
-    expect not office.admin.send(Server.claim_page.open(id)).has_own_prices
+    expect not page_seen_by(office.admin, id).has_own_prices
   })
 }
 
@@ -71,13 +71,12 @@ test "a marked claim is accepted alone with no reason, and an employee isn't sho
 test "a price of her own that leaves the range alone stops only accepting several" with scenarios {
   play(() => {
     office = Office()
-    ids = [office.ann, office.kari].map(it => it.send(Server.claims.hand_in(night(1, energy: 1))))
+    ids = [office.ann, office.kari].map(it => hand_in_new(it, night(1, energy: 1)))
     rows = ids.map(id => row_seen_by(office.admin, id))
     set_prices(office.kari, "2026-12-01", 22, [81])
 
-    expect office.admin.send(Server.review.accept_routine(Seen.of(rows))) fails e
-      and e.message.contains("needs a closer look")
-    office.admin.send(Server.review.decide(Seen.of(rows[1]), :accept, ""))
+    expect accept_at_once(office.admin, rows) fails e and e.message.contains("needs a closer look")
+    decide_on_row(office.admin, rows[1], :accept)
   })
 }
 
@@ -86,10 +85,10 @@ test "pasting makes a price hers only if the hour had none" with scenarios {
     office = Office(prices: [])
     entered = each(3, 2)
     set_prices(office.admin, "2026-12-01", 20, List.filled(entered, Price(70)))
-    id = office.kari.send(Server.claims.hand_in(night()))
+    id = hand_in_new(office.kari, night())
     for clerk in [office.kari, office.admin] {
       _ = clerk.send(Server.prices.paste(:no1, "2026-12-01{" 70".repeat(24)}"))
-      expect office.admin.send(Server.claim_page.open(id)).has_own_prices == (entered == 2)
+      expect page_seen_by(office.admin, id).has_own_prices == (entered == 2)
     }
   })
 }
@@ -99,8 +98,8 @@ test "a fixed price takes the mark away, so her claim can be accepted with other
   play(() => {
     office = Office(prices: market_prices)
     set_prices(office.kari, "2026-12-01", 20, [90])
-    id = office.kari.send(Server.claims.hand_in(night(7)))
-    _ = office.ann.send(Server.claims.hand_in(night(6)))
+    id = hand_in_new(office.kari, night(7))
+    _ = hand_in_new(office.ann, night(6))
     queue = office.admin.open_tab("/review")
     expect queue.texts(css("tbody td:first-child")) == ["kari", "ann"]
     expect queue.texts(css("tbody .badge")) == ["Within range", "Own prices", "Within range"]
@@ -110,7 +109,7 @@ test "a fixed price takes the mark away, so her claim can be accepted with other
     expect queue.texts(css("tbody .badge")) == ["Below range", "Within range"]
     expect queue.is_visible("7.50 – 9.00 kr")
 
-    _ = office.kari.send(Server.claims.correct(id, Edit.of(night(7), night(8))))
+    hand_in_again(office.kari, id, night(8))
     queue.reload()
     queue.click("Accept 2 within range")
     queue.click("Accept")
@@ -124,9 +123,9 @@ test "on a night with two tariffs, only the hours on the market can bring the ma
     (first, second) = each((market_tariff(), fixed_tariff), (fixed_tariff, market_tariff()))
     set_tariff(office.admin, office.kari_id, first)
     set_tariff(office.admin, office.kari_id, second, from: "2026-12-02")
-    id = office.kari.send(Server.claims.hand_in(entry_for("2026-12-01 23:00", "2026-12-02 01:00")))
+    id = hand_in_new(office.kari, entry_for("2026-12-01 23:00", "2026-12-02 01:00"))
     set_prices(office.kari, "2026-12-02", 0, [80])
-    expect office.admin.send(Server.claim_page.open(id)).has_own_prices == (first == fixed_tariff)
+    expect page_seen_by(office.admin, id).has_own_prices == (first == fixed_tariff)
   })
 }
 
@@ -152,7 +151,7 @@ test "a claim is marked just when its employee last changed one of its own hours
   set_time_limit(5m)
   play(() => {
     office = Office()
-    id = office.kari.send(Server.claims.hand_in(night()))
+    id = hand_in_new(office.kari, night())
     var is_hers = List.filled(Hour.all.size, false)
     for (is_kari, hour, typed) in edits {
       clerk = if is_kari { office.kari } else { office.admin }
@@ -163,7 +162,7 @@ test "a claim is marked just when its employee last changed one of its own hours
       if hours != saved { is_hers[Int(hour)] = is_kari and typed is not :blank }
 
       is_marked = Hour.all.any(it => it.is_in_night and is_hers[Int(it)])
-      expect office.admin.send(Server.claim_page.open(id)).has_own_prices == is_marked
+      expect page_seen_by(office.admin, id).has_own_prices == is_marked
       expect office.admin.send(Server.review.queue()).on_own_prices.has(id) == is_marked
     }
   })

@@ -7,9 +7,10 @@ import ../share/oslo { day }
 import ../share/range { Range }
 import ../share/units { Charger, Cost }
 import ./claim_lists
-import ./claims
 import ./main { play }
-import ./office { Office, decide_on, driver, row_seen_by, signed_in, waiting_claim }
+import ./office {
+  Office, accept_at_once, decide_on, driver, hand_in_new, row_seen_by, signed_in, waiting_claim,
+}
 import ./people
 import ./review
 import ./roles { Role }
@@ -24,10 +25,10 @@ test "the list adds up each employee's accepted claims, and no others" with scen
     ((kari, ann, first), (bo, _), (cy, _)) = (waiting_claim(5.25), driver("bo"), driver("cy"))
     decide_on(kari, first, :accept)
     second = entry_for("2027-02-27 21:00", "2027-02-27 22:00", 2.5, 12.5)
-    decide_on(kari, ann.send(Server.claims.hand_in(second)), :accept)
-    decide_on(kari, bo.send(Server.claims.hand_in(late_night(4))), :accept)
-    decide_on(kari, cy.send(Server.claims.hand_in(late_night())), :send_back, "Check it")
-    _ = bo.send(Server.claims.hand_in(second))
+    decide_on(kari, hand_in_new(ann, second), :accept)
+    decide_on(kari, hand_in_new(bo, late_night(4)), :accept)
+    decide_on(kari, hand_in_new(cy, late_night()), :send_back, "Check it")
+    _ = hand_in_new(bo, second)
 
     tab = kari.open_tab("/payroll")
     expect tab.texts(css(".stats dd")) == ["21.75 kr", "22.50 kWh", "3"]
@@ -52,7 +53,7 @@ test "the file ends each line with its claims' numbers, lowest first" with scena
   play(() => {
     office = Office()
     anns = office.hand_in_three_hours()
-    bos = office.bo.send(Server.claims.hand_in(night()))
+    bos = hand_in_new(office.bo, night())
     for id in [anns[2], anns[0], bos] { decide_on(office.kari, id, :accept) }
 
     tab = office.kari.open_tab("/payroll")
@@ -69,8 +70,7 @@ test "a month ends at midnight in Norway, and its list is final three hours late
     with scenarios, test_tabs {
   play(() => {
     (kari, ann, first) = waiting_claim(5)
-    second =
-      ann.send(Server.claims.hand_in(entry_for("2027-02-27 21:00", "2027-02-27 22:00", 2, 10)))
+    second = hand_in_new(ann, entry_for("2027-02-27 21:00", "2027-02-27 22:00", 2, 10))
 
     // It's then 23:30 on March 31 in Norway, and an hour later it's still March in UTC.
     wait(30 * 24h + 12h + 30m)
@@ -94,8 +94,7 @@ test "a month ends at midnight in Norway, and its list is final three hours late
 test "the year's last list and the next year's first each have their own claims" with scenarios {
   play(() => {
     (_, ann, first) = waiting_claim(5)
-    second =
-      ann.send(Server.claims.hand_in(entry_for("2027-02-27 21:00", "2027-02-27 22:00", 2, 10)))
+    second = hand_in_new(ann, entry_for("2027-02-27 21:00", "2027-02-27 22:00", 2, 10))
 
     // It's then 23:59 on December 31 in Norway, and two minutes later it's still 2027 in UTC.
     wait(305 * 24h + 13h + 59m)
@@ -150,14 +149,13 @@ test "a list isn't final while a clock that's put right could go back into it" w
 test "a disabled employee's claims are still accepted and repaid" with scenarios {
   play(() => {
     (kari, ann, first) = waiting_claim(5)
-    second =
-      ann.send(Server.claims.hand_in(entry_for("2027-02-27 21:00", "2027-02-27 22:00", 2, 10)))
+    second = hand_in_new(ann, entry_for("2027-02-27 21:00", "2027-02-27 22:00", 2, 10))
     kari.send(Server.people.set_disabled(row_seen_by(kari, first).employee_id, true))
     expect ann.send(Server.claim_lists.to_do()) fails e and e.kind is :signed_out
 
     expect kari.send(Server.review.queue()).rows.size == 2
     decide_on(kari, first, :accept)
-    kari.send(Server.review.accept_routine(Seen.of([row_seen_by(kari, second)])))
+    accept_at_once(kari, [row_seen_by(kari, second)])
     lines = kari.send(Server.payroll.in_month(none)).lines
     expect lines.map(it => (it.name, it.email, it.amount)) == [("ann", "ann@example.com", 15)]
   })

@@ -1,9 +1,10 @@
 import test_tabs { css }
 import server/scenarios { TestClient, anonymous, checkpoint }
 import ../share/units { Charger }
-import ./claims
 import ./main { play }
-import ./office { decide_on, id_of, invited, mailed_code, price_late_night, set_charger, signed_in }
+import ./office {
+  decide_on, hand_in_new, id_of, invited, mailed_code, price_late_night, set_charger, signed_in,
+}
 import ./people
 import ./reset
 import ./samples { late_night }
@@ -87,7 +88,7 @@ test "each list of people tells apart two who differ only in their address"
       admin.send(Server.people.invite("Ola Hansen", "{login}@example.com", :employee))
       anonymous().send(Server.reset.set_password(mailed_code(login, since), "a-password"))
       set_charger(id_of(admin, login), Charger { power: 6, area: :no1 })
-      decide_on(admin, signed_in(login).send(Server.claims.hand_in(late_night())), :accept)
+      decide_on(admin, hand_in_new(signed_in(login), late_night()), :accept)
     }
 
     // This follows the menu, so it covers a list that's added later.

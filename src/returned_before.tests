@@ -1,32 +1,30 @@
 // A claim that a clerk has objected to needs another look, however it comes back.
-import calls { Seen }
 import test_tabs { css }
 import server/scenarios { stored_rows }
 import ../share/units { Cost }
-import ./claim_page
-import ./claims
 import ./main { play }
-import ./office { Office, decide_on, hand_in_again, row_seen_by }
-import ./review
+import ./office {
+  Office, accept_at_once, decide_on, hand_in_again, hand_in_new, page_seen_by, row_seen_by,
+  withdraw_claim,
+}
 import ./samples { entry_for, night }
 
 test "a returned claim that's handed in again isn't accepted with the routine ones" with scenarios {
   play(() => {
     office = Office()
-    var ids = [office.ann, office.bo].map(it => it.send(Server.claims.hand_in(night())))
+    var ids = [office.ann, office.bo].map(it => hand_in_new(it, night()))
     decide_on(office.kari, ids[0], :send_back, "That was your own car")
     cost: Cost = each(6, 6.01)
     if each(true, false) {
       hand_in_again(office.ann, ids[0], night(cost))
     } else {
-      office.ann.send(Server.claims.withdraw(ids[0], Seen.of(night())))
-      ids[0] = office.ann.send(Server.claims.hand_in(night(cost)))
+      withdraw_claim(office.ann, ids[0])
+      ids[0] = hand_in_new(office.ann, night(cost))
     }
 
     (rows, saved) = (ids.map(id => row_seen_by(office.kari, id)), stored_rows("claims"))
     expect rows.all(row => row.standing == :within)
-    expect office.kari.send(Server.review.accept_routine(Seen.of(rows))) fails e
-      and e.message.contains("needs a closer look")
+    expect accept_at_once(office.kari, rows) fails e and e.message.contains("needs a closer look")
     expect stored_rows("claims") == saved
   })
 }
@@ -35,7 +33,7 @@ test "it's marked for clerks alone, and is accepted on its page with no reason"
     with scenarios, test_tabs {
   play(() => {
     office = Office()
-    ids = [office.ann, office.bo].map(it => it.send(Server.claims.hand_in(night())))
+    ids = [office.ann, office.bo].map(it => hand_in_new(it, night()))
     decide_on(office.kari, ids[0], :send_back, "That was your own car")
     expect not row_seen_by(office.kari, ids[0]).is_returned_before
     hand_in_again(office.ann, ids[0], night(each(6, 6.01)))
@@ -60,15 +58,15 @@ test "a claim for any minute of one that was returned and withdrawn is marked, a
     with scenarios, test_tabs {
   play(() => {
     office = Office()
-    first = office.ann.send(Server.claims.hand_in(night()))
+    first = hand_in_new(office.ann, night())
     decide_on(office.kari, first, :send_back, "That was your own car")
     if each(false, true) { hand_in_again(office.ann, first, night()) }
-    office.ann.send(Server.claims.withdraw(first, Seen.of(night())))
+    withdraw_claim(office.ann, first)
 
     ids = [("20:00", "21:00"), ("23:00", "23:30"), ("19:00", "20:00"), ("22:59", "23:00")].map(
       ((from, to)) => {
         typed = entry_for("2026-12-01 {from}", "2026-12-01 {to}", 0.1, 0.1)
-        office.ann.send(Server.claims.hand_in(typed))
+        hand_in_new(office.ann, typed)
       }
     )
 
@@ -77,15 +75,15 @@ test "a claim for any minute of one that was returned and withdrawn is marked, a
     expect office.kari.open_tab("/claims/{ids[0]}").texts(css(".card .alert")) == [
       "Returned before: this shares minutes with claim 300001, which ann withdrew after a return.",
     ]
-    own_page = office.ann.send(Server.claim_page.open(ids[0]))
+    own_page = page_seen_by(office.ann, ids[0])
     expect not own_page.row.is_returned_before and own_page.replaces.is_empty()
 
     // A colleague's return doesn't count, and nor does a correction or a withdrawal without one.
-    bos = office.bo.send(Server.claims.hand_in(night()))
+    bos = hand_in_new(office.bo, night())
     hand_in_again(office.bo, bos, night(7))
     expect row_seen_by(office.kari, bos).is_routine
-    office.bo.send(Server.claims.withdraw(bos, Seen.of(night(7))))
-    again = office.bo.send(Server.claims.hand_in(night()))
+    withdraw_claim(office.bo, bos)
+    again = hand_in_new(office.bo, night())
     expect row_seen_by(office.kari, again).is_routine
   })
 }
@@ -98,11 +96,10 @@ test "the page gives the number of each withdrawn claim that brings the mark" wi
         decide_on(office.kari, id, :send_back, "Make it one claim")
       }
 
-      typed = office.ann.send(Server.claim_page.open(id)).entry
-      office.ann.send(Server.claims.withdraw(id, Seen.of(typed)))
+      withdraw_claim(office.ann, id)
     }
 
-    id = office.ann.send(Server.claims.hand_in(night()))
-    expect office.kari.send(Server.claim_page.open(id)).replaces == [300_001, 300_003]
+    id = hand_in_new(office.ann, night())
+    expect page_seen_by(office.kari, id).replaces == [300_001, 300_003]
   })
 }

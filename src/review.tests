@@ -5,12 +5,11 @@ import server/scenarios { TestClient, becomes_true, kill, start, stored_rows, wa
 import ../share/range { Range }
 import ../share/units { Charger, Cost }
 import ./account
-import ./claim_page
 import ./claims
 import ./main { play }
 import ./office {
-  Office, decide_on, driver, hand_in_again, row_seen_by, set_charger, set_prices, signed_in,
-  waiting_claim,
+  Office, accept_at_once, decide_on, driver, hand_in_again, hand_in_new, page_seen_by, row_seen_by,
+  set_charger, set_prices, signed_in, waiting_claim,
 }
 import ./payroll
 import ./people
@@ -25,7 +24,7 @@ test "an accepted claim outlasts a corrected price and a restart, and can't be c
     kill()
     start([])
 
-    page = ann.send(Server.claim_page.open(id))
+    page = page_seen_by(ann, id)
     expect page.row.stage is :accepted and page.row.range == Range { lowest: 3.20, highest: 6.50 }
     expect page.appraisal.map(it => it.hours[0].price == 90) == true
     expect ann.send(Server.claims.correct(id, Edit.of(late_night(), late_night(6)))) fails e
@@ -43,7 +42,7 @@ test "returning needs a reason, and so does accepting above the range" with scen
     expect decide_on(kari, id, :send_back, " ") fails e
       and e.message == "Say what needs correcting."
     expect decide_on(kari, id, :accept) fails e and e.message.contains("say why you accept it")
-    expect kari.send(Server.review.accept_routine(Seen.of([row_seen_by(kari, id)]))) fails e
+    expect accept_at_once(kari, [row_seen_by(kari, id)]) fails e
       and e.message.contains("needs a closer look")
     decide_on(kari, id, :accept, "It includes grid rent.")
     expect row_seen_by(ann, id).stage is :accepted
@@ -55,7 +54,7 @@ test "a claim isn't accepted while an hour has no price" with scenarios {
     ((ann, _), admin) = (driver("ann"), signed_in("admin"))
     set_prices(admin, "2027-02-27", 22, [90, 20])
     set_prices(admin, "2027-02-28", 0, [50])
-    id = ann.send(Server.claims.hand_in(late_night()))
+    id = hand_in_new(ann, late_night())
     expect decide_on(admin, id, :accept, "Trust me") fails e
       and e.message == "Enter each hour's price before you accept this claim."
   })
@@ -81,16 +80,14 @@ test "nothing is decided if the claim or its range has changed since it was seen
     (kari, ann, id) = waiting_claim()
     seen: List<ClaimRow> = [row_seen_by(kari, id)]
     match each("cost", "comment", "price") {
-      "cost" => _ = ann.send(Server.claims.correct(id, Edit.of(late_night(), late_night(6))))
-      "comment" =>
-        _ = ann.send(Server.claims.correct(id, Edit.of(late_night(), late_night()), "Wait"))
+      "cost" => hand_in_again(ann, id, late_night(6))
+      "comment" => hand_in_again(ann, id, late_night(), "Wait")
       else => set_prices(signed_in("admin"), "2027-02-27", 22, [80])
     }
 
     expect kari.send(Server.review.decide(Seen.of(seen[0]), :accept, "")) fails e
       and e.code == "changed_elsewhere"
-    expect kari.send(Server.review.accept_routine(Seen.of(seen))) fails e
-      and e.code == "changed_elsewhere"
+    expect accept_at_once(kari, seen) fails e and e.code == "changed_elsewhere"
     expect row_seen_by(ann, id).stage is :waiting
   })
 }
@@ -108,8 +105,7 @@ test "nothing is decided if the charger has changed since the claim was seen" wi
 
     expect kari.send(Server.review.decide(seen, each(:accept, :send_back), "Seen")) fails e
       and e.code == "changed_elsewhere"
-    expect kari.send(Server.review.accept_routine(Seen.of([seen.value]))) fails e
-      and e.code == "changed_elsewhere"
+    expect accept_at_once(kari, [seen.value]) fails e and e.code == "changed_elsewhere"
     expect row_seen_by(ann, id).stage is :waiting
 
     // Only the charger that has moved can still give the 10 kWh.
@@ -122,7 +118,7 @@ test "nothing is decided if the charger has changed since the claim was seen" wi
 test "a claim isn't accepted if it can't fit the charger as that's been put right" with scenarios {
   play(() => {
     office = Office()
-    id = office.bo.send(Server.claims.hand_in(night()))
+    id = hand_in_new(office.bo, night())
     set_charger(office.bo_id, Charger { power: 2, area: :no1 })
     expect office.bo.send(Server.claim_lists.ledger(none)).chargers.size == 1
     expect row_seen_by(office.kari, id).has_old_charger
@@ -134,7 +130,7 @@ test "a claim isn't accepted if it can't fit the charger as that's been put righ
     expect decide_on(office.kari, id, :accept) fails e
       and e.message.contains("say why you accept it")
 
-    _ = office.bo.send(Server.claims.correct(id, Edit.of(night(), night())))
+    hand_in_again(office.bo, id, night())
     row = row_seen_by(office.kari, id)
     expect not row.has_old_charger and row.standing == :below
     expect row.range == Range { lowest: 6.20, highest: 7.70 }
@@ -144,7 +140,7 @@ test "a claim isn't accepted if it can't fit the charger as that's been put righ
 test "a claim whose day has lost its charger can be returned, but not accepted" with scenarios {
   play(() => {
     office = Office()
-    id = office.bo.send(Server.claims.hand_in(night()))
+    id = hand_in_new(office.bo, night())
     set_charger(office.bo_id, Charger { power: 6, area: :no1 }, from: "2026-12-02")
     set_charger(office.bo_id, none)
     expect decide_on(office.kari, id, :accept, "He had one") fails e
@@ -158,12 +154,12 @@ test "accepting several at once saves none if one of them can't be accepted" wit
   play(() => {
     (kari, _, first) = waiting_claim()
     (second, (bo, _)) = (also_claims("cy", 4), driver("bo"))
-    var third = bo.send(Server.claims.hand_in(late_night()))
+    var third = hand_in_new(bo, late_night())
     fault = each("stale", "returned", "own", "twice", "above", "made up")
     match fault {
       "own" => {
         set_charger(kari.send(Server.account.me()).id, Charger { power: 6, area: :no1 })
-        third = kari.send(Server.claims.hand_in(late_night()))
+        third = hand_in_new(kari, late_night())
       }
       "twice" => third = copy first
       "above" | "made up" => third = also_claims("di", 6.51)
@@ -172,14 +168,14 @@ test "accepting several at once saves none if one of them can't be accepted" wit
 
     var seen = [copy first, copy second, copy third].map(id => row_seen_by(kari, id))
     match fault {
-      "stale" => _ = bo.send(Server.claims.correct(third, Edit.of(late_night(), late_night(6))))
+      "stale" => hand_in_again(bo, third, late_night(6))
       "returned" => decide_on(signed_in("admin"), third, :send_back, "Check it")
       "made up" => seen[2] = ClaimRow { ..seen[2], standing: :within, is_routine: true }
       else => {}
     }
 
     saved = stored_rows("claims")
-    expect kari.send(Server.review.accept_routine(Seen.of(seen))) fails e and match fault {
+    expect accept_at_once(kari, seen) fails e and match fault {
       "stale" | "made up" => e.code == "changed_elsewhere"
       "returned" => e.message == "This claim has already been returned."
       "own" => e.message == "Another clerk has to decide on your own claim."
@@ -190,7 +186,7 @@ test "accepting several at once saves none if one of them can't be accepted" wit
     expect saved.size >= 3 and stored_rows("claims") == saved
 
     seen.truncate(2)
-    kari.send(Server.review.accept_routine(Seen.of(seen)))
+    accept_at_once(kari, seen)
     expect [first, second].all(id => row_seen_by(kari, id).stage is :accepted)
   })
 }
@@ -207,7 +203,7 @@ test "when two clerks and the employee act at once, just one of them succeeds" w
       })
 
       expect replies.map(reply => reply.status()).sorted() == [200, 403, 403]
-      expect ann.send(Server.claim_page.open(id)).history.size == 2
+      expect page_seen_by(ann, id).history.size == 2
     })
   })
 }
@@ -219,16 +215,14 @@ test "a claim is accepted once, even if the server crashes or its disk fails" wi
     same_call = kari.with_header("idempotency-key", "first-try")
     _ = simulate(() => same_call.post_call(accepting))
     same_call.send(accepting)
-    expect ann.send(Server.claim_page.open(id)).history.map(it => it.stage) == [:waiting, :accepted]
+    expect page_seen_by(ann, id).history.map(it => it.stage) == [:waiting, :accepted]
   })
 }
 
 // ## Through the page
 
 // Has a new employee claim for the same night as Ann, and returns the claim's id.
-fn also_claims(name: Str, cost: Cost) -> Text {
-  driver(name).0.send(Server.claims.hand_in(late_night(cost)))
-}
+fn also_claims(name: Str, cost: Cost) -> Text { hand_in_new(driver(name).0, late_night(cost)) }
 
 test "a clerk returns a claim, the employee corrects it, and the clerk accepts it"
     with scenarios, test_tabs {
@@ -266,7 +260,7 @@ test "a marked claim that just fits is accepted with a reason, and keeps its own
     with scenarios, test_tabs {
   play(() => {
     office = Office()
-    id = office.bo.send(Server.claims.hand_in(night()))
+    id = hand_in_new(office.bo, night())
     set_charger(office.bo_id, Charger { power: 3, area: :no2 })
     tab = office.kari.open_tab("/claims/{id}")
     expect tab.is_visible("Charger changed")
@@ -308,7 +302,7 @@ test "only the claims that are in view are offered for accepting" with scenarios
     for minute in 0..26 {
       (from, to) =
         ("2027-02-27 21:{minute.zero_pad(2)}", "2027-02-27 21:{(minute + 1).zero_pad(2)}")
-      _ = ann.send(Server.claims.hand_in(entry_for(from, to, 0.1, 0.5)))
+      _ = hand_in_new(ann, entry_for(from, to, 0.1, 0.5))
     }
 
     office = kari.open_tab("/review")
@@ -334,8 +328,7 @@ test "a clerk is shown which days need prices, once each" with scenarios, test_t
 
 test "a long session without prices doesn't bury the queue in links" with scenarios, test_tabs {
   play(() => {
-    _ = driver("ann").0
-      .send(Server.claims.hand_in(entry_for("2027-02-01 20:00", "2027-02-20 06:00")))
+    _ = hand_in_new(driver("ann").0, entry_for("2027-02-01 20:00", "2027-02-20 06:00"))
     office = signed_in("admin").open_tab("/review")
     expect office.count(css(".gaps a")) == 6 and office.has_text(css(".gaps"), "and 14 more")
   })
@@ -346,7 +339,7 @@ test "Accept is stopped once if the cost changed while the clerk was looking"
   play(() => {
     (kari, ann, id) = waiting_claim(4)
     office = kari.open_tab("/claims/{id}")
-    _ = ann.send(Server.claims.correct(id, Edit.of(late_night(4), late_night(6))))
+    hand_in_again(ann, id, late_night(6))
     expect becomes_true(15s, () => office.is_visible("ann claims 6.00 kr"))
     office.click("Accept")
     expect office.has_text(css("body"), "has changed since")
@@ -373,11 +366,11 @@ test "a decision is stopped once if the claim was returned and corrected while i
     with scenarios, test_tabs {
   play(() => {
     office = Office()
-    id = office.ann.send(Server.claims.hand_in(night(6)))
+    id = hand_in_new(office.ann, night(6))
     tab = office.kari.open_tab("/claims/{id}")
     decide_on(office.admin, id, :send_back, "Check it")
     wait(1m)
-    _ = office.ann.send(Server.claims.correct(id, Edit.of(night(6), night(8))))
+    hand_in_again(office.ann, id, night(8))
     expect becomes_true(15s, () => tab.is_visible("ann claims 8.00 kr"))
 
     button = each("Accept", "Return")
@@ -431,7 +424,7 @@ test "a first press decides just when the claim is as the clerk opened it" (
   set_time_limit(5m)
   play(() => {
     office = Office()
-    id = office.ann.send(Server.claims.hand_in(night(6)))
+    id = hand_in_new(office.ann, night(6))
     if opens_returned { decide_on(office.admin, id, :send_back, "Check it") }
     (tab, opened) = (office.kari.open_tab("/claims/{id}"), row_seen_by(office.kari, id))
     go_through(office, id, tab, happenings)
@@ -457,11 +450,11 @@ test "the queue's question only accepts the claim as it was when that was asked"
   set_time_limit(5m)
   play(() => {
     office = Office()
-    id = office.ann.send(Server.claims.hand_in(night(6)))
+    id = hand_in_new(office.ann, night(6))
     (tab, opened) = (office.kari.open_tab("/review"), row_seen_by(office.kari, id))
     tab.click("Accept 1 within range")
     go_through(office, id, tab, happenings)
-    if bo_claims { _ = office.bo.send(Server.claims.hand_in(night(6))) }
+    if bo_claims { _ = hand_in_new(office.bo, night(6)) }
     wait(15s)
 
     has_changed = bo_claims or row_seen_by(office.kari, id) != opened

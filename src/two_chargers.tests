@@ -1,14 +1,14 @@
 // A session goes by its first day's charger, so one that runs into another's days needs a look.
-import calls { Seen }
 import test_tabs { css }
 import server/scenarios { TestClient }
 import ../share/oslo { day }
 import ../share/range { Range }
 import ../share/units { Area, Charger, Price }
-import ./claims
 import ./main { play }
-import ./office { Office, decide_on, hand_in_again, invited, row_seen_by, set_charger, set_prices }
-import ./review
+import ./office {
+  Office, accept_at_once, decide_on, decide_on_row, hand_in_again, hand_in_new, invited,
+  row_seen_by, set_charger, set_prices,
+}
 import ./samples { entry_for, night }
 
 const old_charger = Charger { power: 22, area: :no2 }
@@ -24,19 +24,18 @@ fn claim_across_move(office: Office) -> (TestClient, Text, Text) {
     set_prices(office.admin, date, 0, List.filled(24, Price(10)), area: :no4)
   }
 
-  id = cy.send(Server.claims.hand_in(entry_for("2026-10-31 23:59", "2026-11-01 10:00", 200, 200)))
+  id = hand_in_new(cy, entry_for("2026-10-31 23:59", "2026-11-01 10:00", 200, 200))
   (cy, cy_id, id)
 }
 
 test "one minute on an old charger doesn't get a whole session accepted as routine" with scenarios {
   play(() => {
     office = Office()
-    ids = [office.bo.send(Server.claims.hand_in(night())), claim_across_move(office).2]
+    ids = [hand_in_new(office.bo, night()), claim_across_move(office).2]
     rows = ids.map(id => row_seen_by(office.kari, id))
     expect rows[1].range == Range { lowest: 200, highest: 200 }
 
-    expect office.kari.send(Server.review.accept_routine(Seen.of(rows))) fails e
-      and e.message.contains("needs a closer look")
+    expect accept_at_once(office.kari, rows) fails e and e.message.contains("needs a closer look")
     expect decide_on(office.kari, ids[1], :accept, " ") fails e
       and e.message.contains("say why you accept it")
     expect ids.all(id => row_seen_by(office.kari, id).stage is :waiting)
@@ -78,7 +77,7 @@ test "the mark goes if the chargers are the same, or the session ends at that mi
       hand_in_again(cy, id, entry_for("2026-10-31 22:00", "2026-11-01 00:00", 10, 10))
     }
 
-    office.kari.send(Server.review.accept_routine(Seen.of([row_seen_by(office.kari, id)])))
+    accept_at_once(office.kari, [row_seen_by(office.kari, id)])
   })
 }
 
@@ -86,9 +85,9 @@ test "nothing is decided if the other charger has changed since the claim was se
   play(() => {
     office = Office()
     (_, cy_id, id) = claim_across_move(office)
-    seen = Seen.of(row_seen_by(office.kari, id))
+    seen = row_seen_by(office.kari, id)
     set_charger(cy_id, Charger { power: 1, area: :no4 }, from: "2026-11-01")
-    expect office.kari.send(Server.review.decide(seen, :accept, "Seen")) fails e
+    expect decide_on_row(office.kari, seen, :accept, "Seen") fails e
       and e.code == "changed_elsewhere"
   })
 }
@@ -97,7 +96,7 @@ test "all four marks show beside each other, even on a tablet" with scenarios, t
   play(() => {
     office = Office()
     typed = entry_for("2026-12-01 22:00", "2026-12-02 01:00")
-    id = office.kari.send(Server.claims.hand_in(typed))
+    id = hand_in_new(office.kari, typed)
     decide_on(office.admin, id, :send_back, "Check it")
     hand_in_again(office.kari, id, typed)
     set_prices(office.kari, "2026-12-01", 23, [70])
@@ -142,7 +141,7 @@ test "the mark names just the chargers of the session's days that differ from it
   set_time_limit(5m)
   play(() => {
     office = Office()
-    id = office.ann.send(Server.claims.hand_in(entry_for("2026-10-24 20:00", ending.to)))
+    id = hand_in_new(office.ann, entry_for("2026-10-24 20:00", ending.to))
     var in_use = ("2026-01-01", Plug.usual), by_day = List<(Str, Plug)>()
     for i, plug in plugs {
       set_charger(office.ann_id, plug.charger, from: dates[i])

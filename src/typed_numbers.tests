@@ -2,9 +2,8 @@
 import test_tabs { BrowserTab, css, open_blank_tab }
 import server/scenarios
 import ./claim_lists
-import ./claims
 import ./main { play }
-import ./office { driver }
+import ./office { driver, hand_in_new }
 import ./page_steps { sign_in_by_form }
 import ./samples { late_night }
 
@@ -82,7 +81,7 @@ fn send(field: NumberField, language: Language, typed: Str) -> (BrowserTab, Text
       (tab, if field is :cost { "Cost (kr)" } else { "Energy (kWh)" })
     }
     :correction => {
-      id = ann.send(Server.claims.hand_in(late_night()))
+      id = hand_in_new(ann, late_night())
       tab = open_in(language.tag, "ann", "/claims/{id}/correct")
       tab.type("Cost (kr)", typed)
       tab.click("Hand in again")
