@@ -17,7 +17,7 @@ import ./office {
 import ./people
 import ./prices { HourPrice }
 import ./review
-import ./samples { entry_for, fixed_tariff, late_night, market_tariff }
+import ./samples { entry_for, fixed_tariff, market_tariff, night }
 import ./tariffs
 
 // This fails if an employee can see or change what's another's, or use what's only for clerks. It
@@ -77,7 +77,7 @@ test "an employee can't tell when a colleague was plugged in" with scenarios {
     _ = worlds.secretly_either(
       owner: ann,
       outsiders: [bo, anonymous()],
-      () => ann.post_call(Server.claims.hand_in(late_night())),
+      () => ann.post_call(Server.claims.hand_in(night())),
       () => ann.post_call(Server.claims.hand_in(entry_for("2027-02-10 18:00", "2027-02-11 07:00"))),
     )
 
@@ -93,7 +93,7 @@ test "an employee can't tell whether a colleague has any claims" with scenarios 
     reply = worlds.secretly(
       owner: ann,
       outsiders: [bo, anonymous()],
-      () => ann.post_call(Server.claims.hand_in(late_night())),
+      () => ann.post_call(Server.claims.hand_in(night())),
     )
 
     pry([bo, anonymous()], ann_id, reply.text_at(""))
@@ -105,15 +105,13 @@ test "an employee can't tell how much a colleague claimed" with scenarios {
   two_worlds.run(play, worlds => {
     ((ann, ann_id), (bo, _)) = (driver("ann"), driver("bo"))
     paste_prices()
-    id = hand_in_new(ann, late_night())
+    id = hand_in_new(ann, night())
     _ = worlds.secretly_either(
       owner: ann,
       outsiders: [bo, anonymous()],
+      () => ann.post_call(Server.claims.correct(id, Edit.of(night(), night()), "As I said")),
       () => ann.post_call(
-        Server.claims.correct(id, Edit.of(late_night(), late_night()), "As I said")
-      ),
-      () => ann.post_call(
-        Server.claims.correct(id, Edit.of(late_night(), late_night(90, energy: 16)), "More")
+        Server.claims.correct(id, Edit.of(night(), night(90, energy: 16)), "More")
       ),
     )
 
@@ -126,7 +124,7 @@ test "an employee can't tell whether a colleague's claim was returned or accepte
   two_worlds.run(play, worlds => {
     ((ann, ann_id), (bo, _)) = (driver("ann"), driver("bo"))
     paste_prices()
-    id = hand_in_new(ann, late_night())
+    id = hand_in_new(ann, night())
     admin = signed_in("admin")
     seen = Seen.of(row_seen_by(admin, id))
     _ = worlds.secretly_either(
@@ -150,7 +148,7 @@ test "an employee can't tell whether a night has prices, even by claiming for it
       () => admin.post_call(Server.prices.paste(:no1, flat_prices)),
     )
 
-    id = hand_in_new(bo, late_night())
+    id = hand_in_new(bo, night())
     pry([bo, anonymous()], bo_id, id)
   }, except: too_many_inputs)
 }
@@ -167,7 +165,7 @@ test "an employee can't tell what tariff a colleague has" with scenarios {
       () => admin.post_call(Server.tariffs.enter(ann_id, seen, date, fixed_tariff)),
     )
 
-    pry([bo, anonymous()], ann_id, hand_in_new(bo, late_night()))
+    pry([bo, anonymous()], ann_id, hand_in_new(bo, night()))
   })
 }
 
@@ -185,7 +183,7 @@ test "an employee on a fixed price can't tell of prices or a colleague's tariff,
       () => admin.post_call(Server.tariffs.enter(ann_id, seen, date, market_tariff())),
     )
 
-    id = hand_in_new(bo, late_night(7.50))
+    id = hand_in_new(bo, night(7.50))
     _ = (page_seen_by(bo, id), bo.send(Server.claim_lists.ledger(none)))
     deciding = Server.review.decide(Seen.of(row_seen_by(admin, id)), :accept, "")
     for outsider in [bo, anonymous()] { _ = outsider.post_call(deciding) }
@@ -194,8 +192,8 @@ test "an employee on a fixed price can't tell of prices or a colleague's tariff,
   }, except: too_many_with_a_decision)
 }
 
-// two_worlds tries each value in the scene as an input, and `price_late_night` has too many.
-const flat_prices = "2027-02-27{" 40".repeat(24)} 2027-02-28{" 60".repeat(24)}"
+// two_worlds tries each value in the scene as an input, and an `Office` has too many.
+const flat_prices = "2026-12-01{" 40".repeat(22)} 80 80"
 
 fn paste_prices() {
   _ = signed_in("admin").send(Server.prices.paste(:no1, flat_prices))
@@ -205,7 +203,7 @@ fn paste_prices() {
 // a check for overlaps that looked at her claims would tell them, as would a shared counter for
 // their numbers. They also look for her first claim's number, and for their own.
 fn pry(outsiders: [TestClient], ann_id: Str, id: Str) {
-  (typed, date) = (late_night(), day("2027-02-27"))
+  (typed, date) = (night(), day("2026-12-01"))
   (no_chargers, charger) = (Seen<List<DatedCharger>>.of([]), Charger { power: 6, area: :no1 })
   no_tariffs = Seen<List<DatedTariff>>.of([])
   for outsider in outsiders {
@@ -226,7 +224,7 @@ fn pry(outsiders: [TestClient], ann_id: Str, id: Str) {
     _ = outsider.post_call(Server.prices.in_month(:no1, date.year_month()))
     _ = outsider.post_call(Server.prices.on_day(:no1, date))
     _ = outsider.post_call(Server.prices.set_day(:no1, date, Edit<List<HourPrice>>.of([], [])))
-    _ = outsider.post_call(Server.prices.paste(:no1, "2027-02-27{" 10".repeat(24)}"))
+    _ = outsider.post_call(Server.prices.paste(:no1, "2026-12-01{" 10".repeat(24)}"))
     _ = outsider.post_call(Server.chargers.enter(ann_id, no_chargers, date, charger))
     _ = outsider.post_call(Server.chargers.remove(ann_id, no_chargers, date))
     _ = outsider.post_call(Server.tariffs.enter(ann_id, no_tariffs, date, fixed_tariff))
@@ -261,7 +259,7 @@ fn set_up_users(name: Str) -> Customer {
 
 // The test can't make up a time of day or a claim's number, so this sends each call that needs one.
 fn make_claims(employee: TestClient, name: Str) {
-  typed = late_night()
+  typed = night()
   _ = employee.send(Server.claims.preview("", typed.plugged_in, typed.unplugged, typed.energy))
   id = hand_in_new(employee, typed, "From {name}")
   _ = employee.send(Server.claim_page.find("{row_seen_by(employee, id).number}"))

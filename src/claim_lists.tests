@@ -1,36 +1,34 @@
 import calls { Edit, Seen }
 import test_tabs { css }
 import server/scenarios { TestClient, becomes_true }
-import ../share/units { Charger }
 import ./main { play }
 import ./office {
-  Office, decide_on, driver, hand_in_again, hand_in_new, invited, price_late_night, set_charger,
-  signed_in, waiting_claim, withdraw_claim,
+  Office, decide_on, driver, hand_in_again, hand_in_new, invited, signed_in, withdraw_claim,
 }
-import ./samples { entry_for, late_night }
+import ./samples { entry_for, late_night, night }
 
 test "an employee sees their own claims, newest first, and what's waiting"
     with scenarios, test_tabs {
   play(() => {
-    ((ann, ann_id), (bo, _)) = (driver("ann"), driver("bo"))
-    price_late_night(signed_in("admin"))
+    office = Office()
+    office.price_late_night()
     mistake = entry_for("2027-02-01 20:00", "2027-02-02 06:00", 30, 20)
-    _ = hand_in_new(ann, late_night(4.30))
-    withdraw_claim(ann, hand_in_new(ann, mistake))
-    _ = hand_in_new(ann, entry_for("2027-02-28 22:00", "2027-03-01 06:00", 2.5, 1))
-    _ = hand_in_new(bo, late_night(7, energy: 7))
+    _ = hand_in_new(office.ann, late_night(4.30))
+    withdraw_claim(office.ann, hand_in_new(office.ann, mistake))
+    _ = hand_in_new(office.ann, entry_for("2027-02-28 22:00", "2027-03-01 06:00", 2.5, 1))
+    _ = hand_in_new(office.bo, late_night(7, energy: 7))
 
-    tab = ann.open_tab("/claims")
+    tab = office.ann.open_tab("/claims")
     expect tab.texts(css("tbody a")) == ["Sun 28 Feb 2027", "Sat 27 Feb 2027", "Mon 1 Feb 2027"]
     expect tab.texts(css("tbody .status")) == ["Waiting", "Waiting", "Withdrawn"]
     expect tab.texts(css("tbody tr:nth-child(2) td"))[1..5]
-      == ["200001", "10.00 kWh", "4.30 kr", "Shown once accepted"]
+      == ["300001", "10.00 kWh", "4.30 kr", "Shown once accepted"]
     expect tab.texts(css(".stats dd"))[..2] == ["5.30 kr", "2 claims, 12.50 kWh"]
 
-    office = signed_in("admin").open_tab("/chargers/{ann_id}")
-    expect office.texts(css("tbody td:nth-child(5)"))
+    admins_tab = office.admin.open_tab("/chargers/{office.ann_id}")
+    expect admins_tab.texts(css("tbody td:nth-child(5)"))
       == ["Not known yet", "3.20 – 6.50 kr", "Not known yet"]
-    expect office.attribute(css(".marker"), "style") == "left: 40%;"
+    expect admins_tab.attribute(css(".marker"), "style") == "left: 40%;"
   })
 }
 
@@ -56,30 +54,30 @@ test "an open claim's possible cost is shown once it's accepted, and a withdrawn
 test "a clerk can open an employee's claims, and a colleague can't" with scenarios, test_tabs {
   play(() => {
     ((ann, ann_id), (bo, _)) = (driver("ann"), invited("bo"))
-    _ = hand_in_new(ann, late_night())
-    office = signed_in("admin").open_tab("/chargers")
-    office.click("ann")
-    expect office.is_visible("ann's claims") and office.is_visible("22:30 – 01:15")
+    _ = hand_in_new(ann, night())
+    admins_tab = signed_in("admin").open_tab("/chargers")
+    admins_tab.click("ann")
+    expect admins_tab.is_visible("ann's claims") and admins_tab.is_visible("20:00 – 23:00")
 
     expect bo.send(Server.claim_lists.ledger(ann_id)) fails e and e.kind is :not_found
-    home = bo.open_tab("/claims")
-    expect home.is_visible("There are no claims yet.")
-    expect home.is_visible("A clerk has to enter your charger before you can hand in a claim.")
+    bos_tab = bo.open_tab("/claims")
+    expect bos_tab.is_visible("There are no claims yet.")
+    expect bos_tab.is_visible("A clerk has to enter your charger before you can hand in a claim.")
   })
 }
 
 test "the menu's counts have only what each person has to do" with scenarios {
   play(() => {
-    ((kari, ann, first), (bo, _), admin) = (waiting_claim(), driver("bo"), signed_in("admin"))
-    set_charger(kari.send(Server.account.me()).id, Charger { power: 6, area: :no1 })
-    _ = (hand_in_new(bo, late_night()), hand_in_new(kari, late_night()))
-    everyone = [ann, bo, kari, admin]
+    office = Office()
+    first = hand_in_new(office.ann, night())
+    _ = (hand_in_new(office.bo, night()), hand_in_new(office.kari, night()))
+    everyone = [office.ann, office.bo, office.kari, office.admin]
     expect everyone.map(counts_of) == [(0, 0), (0, 0), (2, 0), (3, 0)]
 
-    decide_on(everyone[2], first, :send_back, "Check it")
+    decide_on(office.kari, first, :send_back, "Check it")
     expect everyone.map(counts_of) == [(0, 1), (0, 0), (1, 0), (2, 0)]
 
-    hand_in_again(everyone[0], first, late_night())
+    hand_in_again(office.ann, first, night())
     expect everyone.map(counts_of) == [(0, 0), (0, 0), (2, 0), (3, 0)]
   })
 }

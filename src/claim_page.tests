@@ -2,21 +2,20 @@ import test_tabs { BrowserTab, css }
 import server/scenarios { TestClient }
 import ./main { play }
 import ./office {
-  Office, clear_prices, decide_on, driver, hand_in_again, hand_in_new, price_late_night,
-  set_charger, set_prices, set_tariff, signed_in,
+  Office, clear_prices, decide_on, hand_in_again, hand_in_new, set_charger, set_prices, set_tariff,
 }
 import ./page_steps { parts_shown }
 import ./samples { entry_for, fixed_tariff, late_night, market_prices, market_tariff, night }
 
 test "a claim's screen shows its range, and both ways of charging" with scenarios, test_tabs {
   play(() => {
-    ((ann, _), admin) = (driver("ann"), signed_in("admin"))
-    price_late_night(admin)
-    tab = admin.open_tab("/claims/{hand_in_new(ann, late_night(7))}")
+    office = Office()
+    office.price_late_night()
+    tab = office.admin.open_tab("/claims/{hand_in_new(office.ann, late_night(7))}")
     expect tab.texts(css(".range-summary dd")) == ["3.20 kr", "6.50 kr"]
     expect tab.is_visible("7.00 kr is 0.50 kr more than it can have cost.")
     expect tab.texts(css(".facts dd"))
-      == ["200001", "Waiting", "10.00 kWh", "2 h 45 min", "6 kW, NO1 Oslo"]
+      == ["300001", "Waiting", "10.00 kWh", "2 h 45 min", "6 kW, NO1 Oslo"]
 
     expect tab.texts(css(".hour-axis span")) == ["22", "23", "00", "01"]
     expect tab.texts(css(".bar span")) == ["90", "20", "50", "70"]
@@ -104,17 +103,17 @@ fn price_columns(clerk: TestClient, employee: TestClient, typed: Entry) -> List<
 
 test "a claim keeps its charger until it's handed in again" with scenarios, test_tabs {
   play(() => {
-    ((ann, ann_id), admin) = (driver("ann"), signed_in("admin"))
-    price_late_night(admin)
-    id = hand_in_new(ann, late_night())
-    set_charger(ann_id, Charger { power: 12, area: :no1 })
-    tab = admin.open_tab("/claims/{id}")
+    office = Office()
+    office.price_late_night()
+    id = hand_in_new(office.ann, late_night())
+    set_charger(office.ann_id, Charger { power: 12, area: :no1 })
+    tab = office.admin.open_tab("/claims/{id}")
     expect tab.texts(css(".range-summary dd")) == ["3.20 kr", "6.50 kr"]
     expect tab.has_text(css(".alert"), "changed to 12 kW, NO1 Oslo")
     expect not tab.is_visible("Withdraw")
 
     // All 10 kWh now fit at 20 øre. The dearest way is 6 at 90, 3 at 70 and 1 at 50.
-    hand_in_again(ann, id, late_night())
+    hand_in_again(office.ann, id, late_night())
     tab.reload()
     expect tab.texts(css(".range-summary dd")) == ["2.00 kr", "8.00 kr"]
   })
@@ -122,11 +121,11 @@ test "a claim keeps its charger until it's handed in again" with scenarios, test
 
 test "an employee withdraws a claim, which a colleague can't even open" with scenarios, test_tabs {
   play(() => {
-    ((ann, _), (bo, _)) = (driver("ann"), driver("bo"))
-    id = hand_in_new(ann, late_night(), "Before the trip to Hamar")
-    expect bo.open_tab("/claims/{id}").is_visible("There's no such claim.")
+    office = Office()
+    id = hand_in_new(office.ann, night(), "Before the trip to Hamar")
+    expect office.bo.open_tab("/claims/{id}").is_visible("There's no such claim.")
 
-    tab = ann.open_tab("/claims/{id}")
+    tab = office.ann.open_tab("/claims/{id}")
     tab.click("Withdraw")
     tab.click("Withdraw it")
     expect tab.texts(css(".history p")) == ["ann withdrew it", "ann handed it in"]

@@ -5,10 +5,9 @@ import ../share/oslo { wall }
 import ../share/range { Range }
 import ./main { play }
 import ./office {
-  decide_on, driver, hand_in_again, hand_in_new, invited, price_late_night, set_prices, signed_in,
-  waiting_claim, withdraw_claim,
+  Office, decide_on, driver, hand_in_again, hand_in_new, invited, set_prices, withdraw_claim,
 }
-import ./samples { entry_for, late_night, with_drivers }
+import ./samples { entry_for, late_night, night, with_drivers }
 
 fn previewed(clerk: TestClient, typed: Entry) -> Appraisal {
   asking = Server.claims.preview("", typed.plugged_in, typed.unplugged, typed.energy)
@@ -23,13 +22,13 @@ fn refusal_of(employee: TestClient, typed: Entry) -> Text {
 
 test "the range goes by the hours' prices in the employee's own area" with scenarios {
   play(() => {
-    (ann, admin) = (driver("ann", role: :clerk).0, signed_in("admin"))
-    set_prices(admin, "2027-02-27", 22, [1, 1], area: :no2)
-    set_prices(admin, "2027-02-28", 0, [1, 1], area: :no2)
-    expect previewed(ann, late_night()).range is none
+    office = Office()
+    set_prices(office.admin, "2027-02-27", 22, [1, 1], area: :no2)
+    set_prices(office.admin, "2027-02-28", 0, [1, 1], area: :no2)
+    expect previewed(office.kari, late_night()).range is none
 
-    price_late_night(admin)
-    expect previewed(ann, late_night()).range == Range { lowest: 3.20, highest: 6.50 }
+    office.price_late_night()
+    expect previewed(office.kari, late_night()).range == Range { lowest: 3.20, highest: 6.50 }
   })
 }
 
@@ -86,10 +85,11 @@ test "no minute is claimed twice, until the first claim is withdrawn" with scena
 
 test "a returned or accepted claim keeps its minutes" with scenarios {
   play(() => {
-    (kari, ann, id) = waiting_claim()
-    decide_on(kari, id, each(:send_back, :accept), "Seen")
-    expect refusal_of(ann, entry_for("2027-02-28 01:14", "2027-02-28 06:00"))
-      == "You've already claimed for Sat 27 Feb 2027, 22:30 – 01:15, which overlaps this."
+    office = Office()
+    id = hand_in_new(office.ann, night())
+    decide_on(office.kari, id, each(:send_back, :accept), "Seen")
+    expect refusal_of(office.ann, entry_for("2026-12-01 22:59", "2026-12-02 06:00"))
+      == "You've already claimed for Tue 1 Dec 2026, 20:00 – 23:00, which overlaps this."
   })
 }
 
@@ -120,7 +120,7 @@ test "of the same night sent from four devices at once, just one is saved" with 
   play(() => {
     (ann, _) = driver("ann")
     simulate(only: [], () => {
-      replies = tasks.map_index(4, _ => ann.post_call(Server.claims.hand_in(late_night())))
+      replies = tasks.map_index(4, _ => ann.post_call(Server.claims.hand_in(night())))
       expect replies.count(reply => reply.status() == 200) == 1
       expect replies.count(reply => reply.contains("You've already claimed")) == 3
     })
@@ -130,31 +130,31 @@ test "of the same night sent from four devices at once, just one is saved" with 
 test "a claim that's sent again after a crash is the same claim" with scenarios {
   play(() => {
     same_call = driver("ann").0.with_header("idempotency-key", "first-night")
-    id = hand_in_new(same_call, late_night())
+    id = hand_in_new(same_call, night())
     kill()
     start([])
-    expect hand_in_new(same_call, late_night()) == id
+    expect hand_in_new(same_call, night()) == id
   })
 }
 
 test "only its owner can correct or withdraw a claim" with scenarios {
   play(() => {
-    ((ann, _), (bo, _), admin) = (driver("ann"), driver("bo"), signed_in("admin"))
-    id = hand_in_new(ann, late_night())
-    correcting = Server.claims.correct(id, Edit.of(late_night(), late_night(1)))
-    withdrawing = Server.claims.withdraw(id, Seen.of(late_night()))
-    expect bo.send(correcting) fails e and e.kind is :not_found
-    expect bo.send(withdrawing) fails e and e.kind is :not_found
-    expect admin.send(correcting) fails e and e.kind is :forbidden
-    expect admin.send(withdrawing) fails e and e.kind is :forbidden
+    office = Office()
+    id = hand_in_new(office.ann, night())
+    correcting = Server.claims.correct(id, Edit.of(night(), night(1)))
+    withdrawing = Server.claims.withdraw(id, Seen.of(night()))
+    expect office.bo.send(correcting) fails e and e.kind is :not_found
+    expect office.bo.send(withdrawing) fails e and e.kind is :not_found
+    expect office.admin.send(correcting) fails e and e.kind is :forbidden
+    expect office.admin.send(withdrawing) fails e and e.kind is :forbidden
   })
 }
 
 test "a claim can be corrected twenty times, and can still be withdrawn after that" with scenarios {
   play(() => {
     (ann, _) = driver("ann")
-    id = hand_in_new(ann, late_night())
-    correcting = Server.claims.correct(id, Edit.of(late_night(), late_night()))
+    id = hand_in_new(ann, night())
+    correcting = Server.claims.correct(id, Edit.of(night(), night()))
     for _ in 0..20 { _ = ann.send(correcting) }
     expect ann.send(correcting) fails e and e.message.contains("corrected too many times")
     withdraw_claim(ann, id)
@@ -165,14 +165,12 @@ test "the yearly limit is each employee's own, and starts over at midnight in No
   var db = with_drivers(["ann", "bo"])
   new_year = oslo.start_of(oslo.day("2028-01-01"))
   var tx = saved_state.fake_tx("ann", new_year - 1ms, 0)
-  var withdrawn = Claim {
-    statement: read_statement(db, access.writer(tx), tx.now, none, late_night()),
-  }
+  var withdrawn = Claim { statement: read_statement(db, access.writer(tx), tx.now, none, night()) }
 
   withdrawn.move_to(:withdrawn, "ann", tx.now, "")
   for i in 0..1999 { access.add(edit db, "{i}", "ann", withdrawn) }
 
-  _ = hand_in(edit db, edit tx, late_night())
+  _ = hand_in(edit db, edit tx, night())
   another = entry_for("2027-02-01 20:00", "2027-02-02 06:00")
   expect hand_in(edit db, edit tx, another) fails calls.CallError(e)
     and e.message == "You've handed in 2 000 claims this year, which is the most that you can."

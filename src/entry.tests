@@ -5,7 +5,7 @@ import test_tabs { BrowserTab, css, open_blank_tab }
 import server/scenarios { TestClient, wait }
 import ./claim_lists
 import ./main { play }
-import ./office { driver, hand_in_again, hand_in_new, page_seen_by, price_late_night, signed_in }
+import ./office { Office, driver, hand_in_again, hand_in_new, page_seen_by }
 import ./page_steps { sign_in_by_form }
 import ./samples { entry_for, late_night }
 
@@ -21,12 +21,12 @@ fn type_night(tab: BrowserTab, energy: Str, cost: Str) {
 test "a clerk sees their own range as they type, even from abroad, and hands in"
     with scenarios, test_tabs {
   play(() => {
-    price_late_night(signed_in("admin"))
-    (_, tab) = (driver("ann", role: :clerk), open_blank_tab())
+    Office().price_late_night()
+    tab = open_blank_tab()
     tab.set_time_zone("America/Los_Angeles")
     tab.set_language("nb-NO")
     tab.visit("/claims")
-    sign_in_by_form(tab, "ann", "a-password")
+    sign_in_by_form(tab, "kari", "a-password")
     tab.click("New claim")
     expect tab.value("Plugged in on") == "2027-02-28" and tab.value("Unplugged on") == "2027-03-01"
 

@@ -11,9 +11,7 @@ import ./claim_page
 import ./claims
 import ./entry { Entry }
 import ./main { play }
-import ./office {
-  driver, invited, page_seen_by, price_late_night, row_seen_by, set_charger, set_tariff, signed_in,
-}
+import ./office { Office, page_seen_by, row_seen_by, set_charger, set_tariff, signed_in }
 import ./payroll
 import ./review
 import ./samples { entry_for, fixed_tariff, market_tariff }
@@ -170,10 +168,9 @@ fn is_taken(model: [ModelClaim], owner: Person, evening: Evening, except_id: Str
 test "the server agrees with a plain list of claims" (actions: Actions) with scenarios {
   set_time_limit(5m)
   play(() => {
-    (kari, kari_id) = invited("kari", :clerk)
-    set_charger(kari_id, Charger { power: 6, area: :no1 })
-    price_late_night(kari)
-    clients = [driver("ann").0, driver("bo").0, kari]
+    office = Office(prices: [])
+    office.price_late_night()
+    clients = [office.ann, office.bo, office.kari]
     var model = List<ModelClaim>(), homes = List.filled(3, Home {})
     for action in [Action.hand_in(:ann, :long, :high), :hand_in(:kari, :late, :low)] + actions {
       take_step(clients, edit model, edit homes, action)

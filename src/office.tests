@@ -17,7 +17,7 @@ import ./prices { HourPrice }
 import ./reset
 import ./review { Verdict }
 import ./roles { Role }
-import ./samples { late_night, three_hours }
+import ./samples { three_hours }
 import ./tariffs
 
 // Kari is a clerk, and Ann and Bo are employees.
@@ -51,19 +51,11 @@ pub fn Office.hand_in_three_hours(self) -> List<Text> {
   three_hours().map(typed => hand_in_new(@ann, typed))
 }
 
-// Returns a clerk, an employee, and their claim for a night whose range is 3.20 to 6.50 kr.
-pub fn waiting_claim(cost: Cost = 5) -> (TestClient, TestClient, Text) {
-  ((kari, _), (ann, _)) = (invited("kari", :clerk), driver("ann"))
-  price_late_night(kari)
-  id = hand_in_new(ann, late_night(cost))
-  (kari, ann, id)
-}
-
-// With these, 10 kWh costs from 6 × 20 + 4 × 50 = 320 øre to 3 × 90 + 1.5 × 70 + 5.5 × 50 = 650.
-// The hours on either side would change both.
-pub fn price_late_night(clerk: TestClient) {
-  set_prices(clerk, "2027-02-27", 21, [500, 90, 20])
-  set_prices(clerk, "2027-02-28", 0, [50, 70, 1])
+// With these, `late_night()` costs from 6 × 20 + 4 × 50 = 320 øre to 3 × 90 + 1.5 × 70 + 5.5 × 50 =
+// 650. The hours on either side would change both.
+pub fn Office.price_late_night(self) {
+  set_prices(@kari, "2027-02-27", 21, [500, 90, 20])
+  set_prices(@kari, "2027-02-28", 0, [50, 70, 1])
 }
 
 // ## Accounts

@@ -9,12 +9,13 @@ import ../share/units { Charger, Cost }
 import ./claim_lists
 import ./main { play }
 import ./office {
-  Office, accept_at_once, decide_on, driver, hand_in_new, row_seen_by, signed_in, waiting_claim,
+  Office, accept_at_once, decide_on, driver, hand_in_new, row_seen_by, set_prices, signed_in,
+  withdraw_claim,
 }
 import ./people
 import ./review
 import ./roles { Role }
-import ./samples { add_claim, entry_for, late_night, night, plain }
+import ./samples { add_claim, entry_for, night, plain }
 import ./saved_claim { Acceptance, Claim, Statement }
 import ./session { Session, Span }
 
@@ -22,30 +23,31 @@ const march = YearMonth { year: 2027, month: 3 }
 
 test "the list adds up each employee's accepted claims, and no others" with scenarios, test_tabs {
   play(() => {
-    ((kari, ann, first), (bo, _), (cy, _)) = (waiting_claim(5.25), driver("bo"), driver("cy"))
-    decide_on(kari, first, :accept)
-    second = entry_for("2027-02-27 21:00", "2027-02-27 22:00", 2.5, 12.5)
-    decide_on(kari, hand_in_new(ann, second), :accept)
-    decide_on(kari, hand_in_new(bo, late_night(4)), :accept)
-    decide_on(kari, hand_in_new(cy, late_night()), :send_back, "Check it")
-    _ = hand_in_new(bo, second)
+    (office, (cy, _)) = (Office(), driver("cy"))
+    decide_on(office.kari, hand_in_new(office.ann, night(6.25)), :accept)
+    second = entry_for("2026-12-01 19:00", "2026-12-01 20:00", 2.5, 12.5)
+    set_prices(office.kari, "2026-12-01", 19, [500])
+    decide_on(office.kari, hand_in_new(office.ann, second), :accept)
+    decide_on(office.kari, hand_in_new(office.bo, night(7)), :accept)
+    decide_on(office.kari, hand_in_new(cy, night()), :send_back, "Check it")
+    _ = hand_in_new(office.bo, second)
 
-    tab = kari.open_tab("/payroll")
-    expect tab.texts(css(".stats dd")) == ["21.75 kr", "22.50 kWh", "3"]
+    tab = office.kari.open_tab("/payroll")
+    expect tab.texts(css(".stats dd")) == ["25.75 kr", "20.50 kWh", "3"]
     expect tab.texts(css("tbody tr:first-child td"))
-      == ["ann", "ann@example.com", "2", "12.50 kWh", "17.75 kr"]
+      == ["ann", "ann@example.com", "2", "11.50 kWh", "18.75 kr"]
 
     tab.click("Download CSV")
     file = tab.downloads()[0]
     expect file.name == "home-charging-2027-03-so-far.csv"
     expect file.text().replace("\"", "").lines()[1..] == [
-      "ann;ann@example.com;2;12,50;17,75;300001, 300002",
-      "bo;bo@example.com;1;10,00;4,00;400001",
+      "ann;ann@example.com;2;11,50;18,75;300001, 300002",
+      "bo;bo@example.com;1;9,00;7,00;400001",
     ]
 
     tab.click("Previous month")
     expect tab.is_visible("No claims were accepted in February 2027.")
-    expect ann.send(Server.payroll.in_month(none)) fails e and e.kind is :forbidden
+    expect office.ann.send(Server.payroll.in_month(none)) fails e and e.kind is :forbidden
   })
 }
 
@@ -69,8 +71,9 @@ test "the file ends each line with its claims' numbers, lowest first" with scena
 test "a month ends at midnight in Norway, and its list is final three hours later"
     with scenarios, test_tabs {
   play(() => {
-    (kari, ann, first) = waiting_claim(5)
-    second = hand_in_new(ann, entry_for("2027-02-27 21:00", "2027-02-27 22:00", 2, 10))
+    office = Office()
+    [first, second, third] = office.hand_in_three_hours() else panic("there are three")
+    withdraw_claim(office.ann, third)
 
     // It's then 23:30 on March 31 in Norway, and an hour later it's still March in UTC.
     wait(30 * 24h + 12h + 30m)
@@ -82,19 +85,18 @@ test "a month ends at midnight in Norway, and its list is final three hours late
     wait(3h)
 
     list = clerk.send(Server.payroll.in_month(march))
-    expect list.is_final and list.lines.map(it => it.amount) == [5]
-    expect clerk.send(Server.payroll.in_month(none)).lines.map(it => it.amount) == [10]
+    expect list.is_final and list.lines.map(it => it.amount) == [2.40]
+    expect clerk.send(Server.payroll.in_month(none)).lines.map(it => it.amount) == [3]
 
     // The employee's own totals are for what's waiting, this month and this year.
     totals = signed_in("ann").open_tab("/claims").texts(css(".stats dt + dd"))
-    expect totals == ["0.00 kr", "10.00 kr", "15.00 kr"]
+    expect totals == ["0.00 kr", "3.00 kr", "5.40 kr"]
   })
 }
 
 test "the year's last list and the next year's first each have their own claims" with scenarios {
   play(() => {
-    (_, ann, first) = waiting_claim(5)
-    second = hand_in_new(ann, entry_for("2027-02-27 21:00", "2027-02-27 22:00", 2, 10))
+    [first, second, _] = Office().hand_in_three_hours() else panic("there are three")
 
     // It's then 23:59 on December 31 in Norway, and two minutes later it's still 2027 in UTC.
     wait(305 * 24h + 13h + 59m)
@@ -105,16 +107,16 @@ test "the year's last list and the next year's first each have their own claims"
     wait(3h)
 
     december = clerk.send(Server.payroll.in_month(YearMonth { year: 2027, month: 12 }))
-    expect december.is_final and december.lines.map(it => it.amount) == [5]
+    expect december.is_final and december.lines.map(it => it.amount) == [2.40]
     january = clerk.send(Server.payroll.in_month(none))
     expect january.month == YearMonth { year: 2028, month: 1 }
-    expect not january.is_final and january.lines.map(it => it.amount) == [10]
+    expect not january.is_final and january.lines.map(it => it.amount) == [3]
   })
 }
 
 test "a list isn't final while an acceptance from before midnight is being saved" with scenarios {
   play(() => {
-    (_, _, id) = waiting_claim(5)
+    id = hand_in_new(Office().ann, night())
 
     // It's then four seconds to midnight on March 31 in Norway.
     wait(30 * 24h + 12h + 59m + 56s)
@@ -128,13 +130,13 @@ test "a list isn't final while an acceptance from before midnight is being saved
       expect early.lines.is_empty() and not early.is_final
     })
 
-    expect clerk.send(Server.payroll.in_month(march)).lines.map(it => it.amount) == [5]
+    expect clerk.send(Server.payroll.in_month(march)).lines.map(it => it.amount) == [6]
   })
 }
 
 test "a list isn't final while a clock that's put right could go back into it" with scenarios {
   play(() => {
-    (_, _, id) = waiting_claim(5)
+    id = hand_in_new(Office().ann, night())
 
     // The server's clock is five minutes fast, and says 00:02 on April 1 in Norway.
     wait(30 * 24h + 13h + 2m)
@@ -142,35 +144,37 @@ test "a list isn't final while a clock that's put right could go back into it" w
     expect not clerk.send(Server.payroll.in_month(march)).is_final
     move_clock(-5m)
     decide_on(clerk, id, :accept)
-    expect clerk.send(Server.payroll.in_month(march)).lines.map(it => it.amount) == [5]
+    expect clerk.send(Server.payroll.in_month(march)).lines.map(it => it.amount) == [6]
   })
 }
 
 test "a disabled employee's claims are still accepted and repaid" with scenarios {
   play(() => {
-    (kari, ann, first) = waiting_claim(5)
-    second = hand_in_new(ann, entry_for("2027-02-27 21:00", "2027-02-27 22:00", 2, 10))
-    kari.send(Server.people.set_disabled(row_seen_by(kari, first).employee_id, true))
-    expect ann.send(Server.claim_lists.to_do()) fails e and e.kind is :signed_out
+    office = Office()
+    [first, second, _] = office.hand_in_three_hours() else panic("there are three")
+    office.kari.send(Server.people.set_disabled(office.ann_id, true))
+    expect office.ann.send(Server.claim_lists.to_do()) fails e and e.kind is :signed_out
 
-    expect kari.send(Server.review.queue()).rows.size == 2
-    decide_on(kari, first, :accept)
-    accept_at_once(kari, [row_seen_by(kari, second)])
-    lines = kari.send(Server.payroll.in_month(none)).lines
-    expect lines.map(it => (it.name, it.email, it.amount)) == [("ann", "ann@example.com", 15)]
+    expect office.kari.send(Server.review.queue()).rows.size == 3
+    decide_on(office.kari, first, :accept)
+    accept_at_once(office.kari, [row_seen_by(office.kari, second)])
+    lines = office.kari.send(Server.payroll.in_month(none)).lines
+    expect lines.map(it => (it.name, it.email, it.amount)) == [("ann", "ann@example.com", 5.40)]
   })
 }
 
 test "a month that's far off has an empty list, or none" with scenarios {
   play(() => {
-    (kari, _, id) = waiting_claim()
-    decide_on(kari, id, :accept)
+    office = Office()
+    id = hand_in_new(office.ann, night())
+    decide_on(office.kari, id, :accept)
     for year in [1, 1969, 2026, 9999] {
-      expect kari.send(Server.payroll.in_month(YearMonth { year, month: 3 })).lines.is_empty()
+      expect office.kari.send(Server.payroll.in_month(YearMonth { year, month: 3 })).lines
+        .is_empty()
     }
 
     last = YearMonth { year: 9999, month: 12 }
-    expect kari.send(Server.payroll.in_month(last)) fails e and e.kind is :not_found
+    expect office.kari.send(Server.payroll.in_month(last)) fails e and e.kind is :not_found
   })
 }
 

@@ -3,32 +3,32 @@ import server/scenarios { TestClient, anonymous, checkpoint }
 import ../share/units { Charger }
 import ./main { play }
 import ./office {
-  decide_on, hand_in_new, id_of, invited, mailed_code, price_late_night, set_charger, signed_in,
+  decide_on, hand_in_new, id_of, invited, mailed_code, set_charger, set_prices, signed_in,
 }
 import ./people
 import ./reset
-import ./samples { late_night }
+import ./samples { night }
 
 test "an admin invites someone as a clerk, demotes them, and disables them"
     with scenarios, test_tabs {
   play(() => {
-    (office, since) = (signed_in("admin").open_tab("/account"), checkpoint())
-    office.click("People")
-    office.click("Invite someone")
-    office.type("Their name", "ann")
-    office.type("Their email", "ann@example.com")
-    office.type("Their role", "clerk")
-    office.click("Invite")
+    (tab, since) = (signed_in("admin").open_tab("/account"), checkpoint())
+    tab.click("People")
+    tab.click("Invite someone")
+    tab.type("Their name", "ann")
+    tab.type("Their email", "ann@example.com")
+    tab.type("Their role", "clerk")
+    tab.click("Invite")
     anonymous().send(Server.reset.set_password(mailed_code("ann", since), "a-password"))
 
     ann = signed_in("ann")
     expect ann.send(Server.people.list()).size == 2
-    office.click("Change ann@example.com")
-    office.click("Make employee")
+    tab.click("Change ann@example.com")
+    tab.click("Make employee")
     expect ann.send(Server.people.list()) fails e and e.kind is :forbidden
-    office.click("Change ann@example.com")
-    office.click("Disable")
-    expect office.texts(css("tbody .status")) == ["Active", "Disabled"]
+    tab.click("Change ann@example.com")
+    tab.click("Disable")
+    expect tab.texts(css("tbody .status")) == ["Active", "Disabled"]
     expect ann.send(Server.people.list()) fails e and e.kind is :signed_out
   })
 }
@@ -82,13 +82,13 @@ test "each list of people tells apart two who differ only in their address"
     with scenarios, test_tabs {
   play(() => {
     admin = signed_in("admin")
-    price_late_night(admin)
+    set_prices(admin, "2026-12-01", 20, [100, 50, 80])
     for login in ["ola", "olah"] {
       since = checkpoint()
       admin.send(Server.people.invite("Ola Hansen", "{login}@example.com", :employee))
       anonymous().send(Server.reset.set_password(mailed_code(login, since), "a-password"))
       set_charger(id_of(admin, login), Charger { power: 6, area: :no1 })
-      decide_on(admin, hand_in_new(signed_in(login), late_night()), :accept)
+      decide_on(admin, hand_in_new(signed_in(login), night()), :accept)
     }
 
     // This follows the menu, so it covers a list that's added later.

@@ -7,15 +7,15 @@ import ./office { invited, set_charger, set_prices, signed_in }
 
 test "a clerk enters a day's prices, and another can read them" with scenarios, test_tabs {
   play(() => {
-    office = signed_in("admin").open_tab("/prices")
-    office.click("Previous month")
-    office.click("Sat 27 Feb 2027")
-    office.type("00:00", "81.25")
-    office.type("01:00", "-20000")
-    office.click("Save prices")
-    expect office.is_visible("Enter a price from -1 000 to 10 000 øre.")
-    office.type("01:00", "-2")
-    office.click("Save prices")
+    tab = signed_in("admin").open_tab("/prices")
+    tab.click("Previous month")
+    tab.click("Sat 27 Feb 2027")
+    tab.type("00:00", "81.25")
+    tab.type("01:00", "-20000")
+    tab.click("Save prices")
+    expect tab.is_visible("Enter a price from -1 000 to 10 000 øre.")
+    tab.type("01:00", "-2")
+    tab.click("Save prices")
 
     other = invited("kari", :clerk).0.open_tab("/prices/no1/2027-02-27")
     expect ["00:00", "01:00", "02:00"].map(hour => other.value(hour)) == ["81.25", "-2.00", ""]

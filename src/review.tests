@@ -4,12 +4,11 @@ import test_tabs { BrowserTab, css }
 import server/scenarios { TestClient, becomes_true, kill, start, stored_rows, wait }
 import ../share/range { Range }
 import ../share/units { Charger, Cost }
-import ./account
 import ./claims
 import ./main { play }
 import ./office {
-  Office, accept_at_once, decide_on, driver, hand_in_again, hand_in_new, page_seen_by, row_seen_by,
-  set_charger, set_prices, signed_in, waiting_claim,
+  Office, accept_at_once, decide_on, decide_on_row, driver, hand_in_again, hand_in_new,
+  page_seen_by, row_seen_by, set_charger, set_prices, signed_in,
 }
 import ./payroll
 import ./people
@@ -18,100 +17,104 @@ import ./samples { entry_for, late_night, night }
 test "an accepted claim outlasts a corrected price and a restart, and can't be changed"
     with scenarios {
   play(() => {
-    (kari, ann, id) = waiting_claim()
-    decide_on(kari, id, :accept)
-    set_prices(kari, "2027-02-27", 22, [1, 2])
+    office = Office()
+    id = hand_in_new(office.ann, night())
+    decide_on(office.kari, id, :accept)
+    set_prices(office.kari, "2026-12-01", 20, [1, 2])
     kill()
     start([])
 
-    page = page_seen_by(ann, id)
-    expect page.row.stage is :accepted and page.row.range == Range { lowest: 3.20, highest: 6.50 }
-    expect page.appraisal.map(it => it.hours[0].price == 90) == true
-    expect ann.send(Server.claims.correct(id, Edit.of(late_night(), late_night(6)))) fails e
+    page = page_seen_by(office.ann, id)
+    expect page.row.stage is :accepted and page.row.range == Range { lowest: 5.40, highest: 8.40 }
+    expect page.appraisal.map(it => it.hours[0].price == 100) == true
+    expect office.ann.send(Server.claims.correct(id, Edit.of(night(), night(7)))) fails e
       and e.message == "This claim has been accepted, so it can't be changed."
-    expect ann.send(Server.claims.withdraw(id, Seen.of(late_night()))) fails e
+    expect office.ann.send(Server.claims.withdraw(id, Seen.of(night()))) fails e
       and e.kind is :forbidden
-    expect decide_on(kari, id, :send_back, "Oops") fails e
+    expect decide_on(office.kari, id, :send_back, "Oops") fails e
       and e.message == "This claim has already been accepted."
   })
 }
 
 test "returning needs a reason, and so does accepting above the range" with scenarios {
   play(() => {
-    (kari, ann, id) = waiting_claim(6.51)
-    expect decide_on(kari, id, :send_back, " ") fails e
+    office = Office()
+    id = hand_in_new(office.ann, night(8.41))
+    expect decide_on(office.kari, id, :send_back, " ") fails e
       and e.message == "Say what needs correcting."
-    expect decide_on(kari, id, :accept) fails e and e.message.contains("say why you accept it")
-    expect accept_at_once(kari, [row_seen_by(kari, id)]) fails e
+    expect decide_on(office.kari, id, :accept) fails e
+      and e.message.contains("say why you accept it")
+    expect accept_at_once(office.kari, [row_seen_by(office.kari, id)]) fails e
       and e.message.contains("needs a closer look")
-    decide_on(kari, id, :accept, "It includes grid rent.")
-    expect row_seen_by(ann, id).stage is :accepted
+    decide_on(office.kari, id, :accept, "It includes grid rent.")
+    expect row_seen_by(office.ann, id).stage is :accepted
   })
 }
 
 test "a claim isn't accepted while an hour has no price" with scenarios {
   play(() => {
-    ((ann, _), admin) = (driver("ann"), signed_in("admin"))
-    set_prices(admin, "2027-02-27", 22, [90, 20])
-    set_prices(admin, "2027-02-28", 0, [50])
-    id = hand_in_new(ann, late_night())
-    expect decide_on(admin, id, :accept, "Trust me") fails e
+    office = Office()
+    set_prices(office.admin, "2027-02-27", 22, [90, 20])
+    set_prices(office.admin, "2027-02-28", 0, [50])
+    id = hand_in_new(office.ann, late_night())
+    expect decide_on(office.admin, id, :accept, "Trust me") fails e
       and e.message == "Enter each hour's price before you accept this claim."
   })
 }
 
 test "nobody decides on their own claim, and no employee decides at all" with scenarios {
   play(() => {
-    (kari, ann, id) = waiting_claim()
-    expect decide_on(ann, id, :accept) fails e and e.kind is :forbidden
-    expect ann.send(Server.review.queue()) fails e and e.kind is :forbidden
+    office = Office()
+    id = hand_in_new(office.ann, night())
+    expect decide_on(office.ann, id, :accept) fails e and e.kind is :forbidden
+    expect office.ann.send(Server.review.queue()) fails e and e.kind is :forbidden
 
-    ann_id = row_seen_by(ann, id).employee_id
-    signed_in("admin").send(Server.people.set_role(ann_id, :admin))
-    expect decide_on(ann, id, each(:accept, :send_back), "Mine") fails e
+    office.admin.send(Server.people.set_role(office.ann_id, :admin))
+    expect decide_on(office.ann, id, each(:accept, :send_back), "Mine") fails e
       and e.message == "Another clerk has to decide on your own claim."
-    expect ann.send(Server.review.queue()).rows.is_empty()
-    expect kari.send(Server.review.queue()).rows.size == 1
+    expect office.ann.send(Server.review.queue()).rows.is_empty()
+    expect office.kari.send(Server.review.queue()).rows.size == 1
   })
 }
 
 test "nothing is decided if the claim or its range has changed since it was seen" with scenarios {
   play(() => {
-    (kari, ann, id) = waiting_claim()
-    seen: List<ClaimRow> = [row_seen_by(kari, id)]
+    office = Office()
+    id = hand_in_new(office.ann, night())
+    seen: List<ClaimRow> = [row_seen_by(office.kari, id)]
     match each("cost", "comment", "price") {
-      "cost" => hand_in_again(ann, id, late_night(6))
-      "comment" => hand_in_again(ann, id, late_night(), "Wait")
-      else => set_prices(signed_in("admin"), "2027-02-27", 22, [80])
+      "cost" => hand_in_again(office.ann, id, night(7))
+      "comment" => hand_in_again(office.ann, id, night(), "Wait")
+      else => set_prices(office.admin, "2026-12-01", 20, [90])
     }
 
-    expect kari.send(Server.review.decide(Seen.of(seen[0]), :accept, "")) fails e
-      and e.code == "changed_elsewhere"
-    expect accept_at_once(kari, seen) fails e and e.code == "changed_elsewhere"
-    expect row_seen_by(ann, id).stage is :waiting
+    expect decide_on_row(office.kari, seen[0], :accept) fails e and e.code == "changed_elsewhere"
+    expect accept_at_once(office.kari, seen) fails e and e.code == "changed_elsewhere"
+    expect row_seen_by(office.ann, id).stage is :waiting
   })
 }
 
 // With a second change, the screen has already warned of the first, and named that charger.
 test "nothing is decided if the charger has changed since the claim was seen" with scenarios {
   play(() => {
-    (kari, ann, id) = waiting_claim()
-    ann_id = row_seen_by(kari, id).employee_id
-    if each(false, true) { set_charger(ann_id, Charger { power: 7, area: :no1 }) }
-    seen = Seen.of(row_seen_by(kari, id))
+    office = Office()
+    id = hand_in_new(office.ann, night())
+    if each(false, true) { set_charger(office.ann_id, Charger { power: 7, area: :no1 }) }
+    seen = row_seen_by(office.kari, id)
     changed: Charger? =
       each(some(Charger { power: 2, area: :no1 }), some(Charger { power: 6, area: :no2 }), none)
-    set_charger(ann_id, changed)
+    set_charger(office.ann_id, changed)
 
-    expect kari.send(Server.review.decide(seen, each(:accept, :send_back), "Seen")) fails e
+    expect decide_on_row(office.kari, seen, each(:accept, :send_back), "Seen") fails e
       and e.code == "changed_elsewhere"
-    expect accept_at_once(kari, [seen.value]) fails e and e.code == "changed_elsewhere"
-    expect row_seen_by(ann, id).stage is :waiting
+    expect accept_at_once(office.kari, [seen]) fails e and e.code == "changed_elsewhere"
+    expect row_seen_by(office.ann, id).stage is :waiting
 
-    // Only the charger that has moved can still give the 10 kWh.
+    // Only the charger that has moved can still give the 9 kWh.
     verdict: Verdict = if changed?.area == :no2 { :accept } else { :send_back }
-    decide_on(kari, id, verdict, "Seen")
-    expect row_seen_by(ann, id).stage == if verdict is :accept { :accepted } else { :returned }
+    decide_on(office.kari, id, verdict, "Seen")
+    expect row_seen_by(office.ann, id).stage
+      == if verdict is :accept { :accepted } else { :returned }
   })
 }
 
@@ -152,30 +155,28 @@ test "a claim whose day has lost its charger can be returned, but not accepted" 
 // The claim that's at fault comes last, so the others have been dealt with by the time it's found.
 test "accepting several at once saves none if one of them can't be accepted" with scenarios {
   play(() => {
-    (kari, _, first) = waiting_claim()
-    (second, (bo, _)) = (also_claims("cy", 4), driver("bo"))
-    var third = hand_in_new(bo, late_night())
+    office = Office()
+    first = hand_in_new(office.ann, night())
+    second = also_claims("cy", 7)
+    var third = hand_in_new(office.bo, night())
     fault = each("stale", "returned", "own", "twice", "above", "made up")
     match fault {
-      "own" => {
-        set_charger(kari.send(Server.account.me()).id, Charger { power: 6, area: :no1 })
-        third = hand_in_new(kari, late_night())
-      }
+      "own" => third = hand_in_new(office.kari, night())
       "twice" => third = copy first
-      "above" | "made up" => third = also_claims("di", 6.51)
+      "above" | "made up" => third = also_claims("di", 8.41)
       else => {}
     }
 
-    var seen = [copy first, copy second, copy third].map(id => row_seen_by(kari, id))
+    var seen = [copy first, copy second, copy third].map(id => row_seen_by(office.kari, id))
     match fault {
-      "stale" => hand_in_again(bo, third, late_night(6))
-      "returned" => decide_on(signed_in("admin"), third, :send_back, "Check it")
+      "stale" => hand_in_again(office.bo, third, night(7))
+      "returned" => decide_on(office.admin, third, :send_back, "Check it")
       "made up" => seen[2] = ClaimRow { ..seen[2], standing: :within, is_routine: true }
       else => {}
     }
 
     saved = stored_rows("claims")
-    expect accept_at_once(kari, seen) fails e and match fault {
+    expect accept_at_once(office.kari, seen) fails e and match fault {
       "stale" | "made up" => e.code == "changed_elsewhere"
       "returned" => e.message == "This claim has already been returned."
       "own" => e.message == "Another clerk has to decide on your own claim."
@@ -186,73 +187,76 @@ test "accepting several at once saves none if one of them can't be accepted" wit
     expect saved.size >= 3 and stored_rows("claims") == saved
 
     seen.truncate(2)
-    accept_at_once(kari, seen)
-    expect [first, second].all(id => row_seen_by(kari, id).stage is :accepted)
+    accept_at_once(office.kari, seen)
+    expect [first, second].all(id => row_seen_by(office.kari, id).stage is :accepted)
   })
 }
 
 test "when two clerks and the employee act at once, just one of them succeeds" with scenarios {
   play(() => {
-    ((kari, ann, id), admin) = (waiting_claim(), signed_in("admin"))
-    seen = Seen.of(row_seen_by(kari, id))
+    office = Office()
+    id = hand_in_new(office.ann, night())
+    seen = Seen.of(row_seen_by(office.kari, id))
     simulate(only: [], () => {
       replies = tasks.map_index(3, i => match i {
-        0 => kari.post_call(Server.review.decide(seen, :accept, ""))
-        1 => admin.post_call(Server.review.accept_routine(Seen.of([seen.value])))
-        else => ann.post_call(Server.claims.withdraw(id, Seen.of(late_night())))
+        0 => office.kari.post_call(Server.review.decide(seen, :accept, ""))
+        1 => office.admin.post_call(Server.review.accept_routine(Seen.of([seen.value])))
+        else => office.ann.post_call(Server.claims.withdraw(id, Seen.of(night())))
       })
 
       expect replies.map(reply => reply.status()).sorted() == [200, 403, 403]
-      expect page_seen_by(ann, id).history.size == 2
+      expect page_seen_by(office.ann, id).history.size == 2
     })
   })
 }
 
 test "a claim is accepted once, even if the server crashes or its disk fails" with scenarios {
   play(() => {
-    (kari, ann, id) = waiting_claim()
-    accepting = Server.review.decide(Seen.of(row_seen_by(kari, id)), :accept, "")
-    same_call = kari.with_header("idempotency-key", "first-try")
+    office = Office()
+    id = hand_in_new(office.ann, night())
+    accepting = Server.review.decide(Seen.of(row_seen_by(office.kari, id)), :accept, "")
+    same_call = office.kari.with_header("idempotency-key", "first-try")
     _ = simulate(() => same_call.post_call(accepting))
     same_call.send(accepting)
-    expect page_seen_by(ann, id).history.map(it => it.stage) == [:waiting, :accepted]
+    expect page_seen_by(office.ann, id).history.map(it => it.stage) == [:waiting, :accepted]
   })
 }
 
 // ## Through the page
 
 // Has a new employee claim for the same night as Ann, and returns the claim's id.
-fn also_claims(name: Str, cost: Cost) -> Text { hand_in_new(driver(name).0, late_night(cost)) }
+fn also_claims(name: Str, cost: Cost) -> Text { hand_in_new(driver(name).0, night(cost)) }
 
 test "a clerk returns a claim, the employee corrects it, and the clerk accepts it"
     with scenarios, test_tabs {
   play(() => {
-    (kari, ann, _) = waiting_claim(50)
-    office = kari.open_tab("/")
-    office.click("Sat 27 Feb 2027")
-    expect office.is_visible("50.00 kr is 43.50 kr more than it can have cost.")
-    office.click("Return")
-    expect office.texts(css(".field-error")) == ["Say what needs correcting."]
-    office.type("Note to ann", "Is the point in the wrong place?")
-    office.click("Return")
-    expect office.is_visible("No claims are waiting for you.")
-    expect office.count(css("nav .badge")) == 0
+    office = Office()
+    _ = hand_in_new(office.ann, night(50))
+    karis_tab = office.kari.open_tab("/")
+    karis_tab.click("Tue 1 Dec 2026")
+    expect karis_tab.is_visible("50.00 kr is 41.60 kr more than it can have cost.")
+    karis_tab.click("Return")
+    expect karis_tab.texts(css(".field-error")) == ["Say what needs correcting."]
+    karis_tab.type("Note to ann", "Is the point in the wrong place?")
+    karis_tab.click("Return")
+    expect karis_tab.is_visible("No claims are waiting for you.")
+    expect karis_tab.count(css("nav .badge")) == 0
 
-    home = ann.open_tab("/")
-    expect home.texts(css("nav .badge")) == ["1"]
-    home.click("Sat 27 Feb 2027, 22:30 – 01:15")
-    expect not home.is_visible("Accept")
-    home.click("Correct")
-    expect home.is_visible("kari returned it: Is the point in the wrong place?")
-    home.type("Cost (kr)", "5")
-    home.click("Hand in again")
+    anns_tab = office.ann.open_tab("/")
+    expect anns_tab.texts(css("nav .badge")) == ["1"]
+    anns_tab.click("Tue 1 Dec 2026, 20:00 – 23:00")
+    expect not anns_tab.is_visible("Accept")
+    anns_tab.click("Correct")
+    expect anns_tab.is_visible("kari returned it: Is the point in the wrong place?")
+    anns_tab.type("Cost (kr)", "6")
+    anns_tab.click("Hand in again")
 
-    expect becomes_true(15s, () => office.is_visible("Within range"))
-    office.click("Sat 27 Feb 2027")
-    office.click("Accept")
-    expect office.is_visible("You accepted ann's claim.")
-    expect becomes_true(15s, () => home.is_visible("kari accepted it"))
-    expect not home.is_visible("Correct") and home.count(css("nav .badge")) == 0
+    expect becomes_true(15s, () => karis_tab.is_visible("Within range"))
+    karis_tab.click("Tue 1 Dec 2026")
+    karis_tab.click("Accept")
+    expect karis_tab.is_visible("You accepted ann's claim.")
+    expect becomes_true(15s, () => anns_tab.is_visible("kari accepted it"))
+    expect not anns_tab.is_visible("Correct") and anns_tab.count(css("nav .badge")) == 0
   })
 }
 
@@ -280,85 +284,89 @@ test "a marked claim that just fits is accepted with a reason, and keeps its own
 
 test "a clerk accepts all that are within range, and the rest stay" with scenarios, test_tabs {
   play(() => {
-    (kari, _, _) = waiting_claim(3.20)
-    _ = (also_claims("bo", 6.50), also_claims("cy", 6.51), also_claims("di", 3.19))
-    ed_id = row_seen_by(kari, also_claims("ed", 4)).employee_id
+    office = Office()
+    _ = hand_in_new(office.ann, night(5.40))
+    _ = (hand_in_new(office.bo, night(8.40)), also_claims("cy", 8.41), also_claims("di", 5.39))
+    ed_id = row_seen_by(office.kari, also_claims("ed", 6)).employee_id
     set_charger(ed_id, Charger { power: 3, area: :no1 })
 
-    office = kari.open_tab("/review")
-    expect office.is_visible("5 claims for 23.40 kr in all")
-    expect office.texts(css("nav .badge")) == ["5"]
-    office.click("Accept 2 within range")
-    expect office.is_visible("Accept 2 claims for 9.70 kr?")
-    office.click("Accept")
-    expect office.texts(css("tbody td:first-child")) == ["cy", "di", "ed"]
-    expect office.texts(css("tbody .badge")) == ["Above range", "Below range", "Charger changed"]
+    tab = office.kari.open_tab("/review")
+    expect tab.is_visible("5 claims for 33.60 kr in all")
+    expect tab.texts(css("nav .badge")) == ["5"]
+    tab.click("Accept 2 within range")
+    expect tab.is_visible("Accept 2 claims for 13.80 kr?")
+    tab.click("Accept")
+    expect tab.texts(css("tbody td:first-child")) == ["cy", "di", "ed"]
+    expect tab.texts(css("tbody .badge")) == ["Above range", "Below range", "Charger changed"]
   })
 }
 
 test "only the claims that are in view are offered for accepting" with scenarios, test_tabs {
   play(() => {
-    (kari, ann, _) = waiting_claim()
-    for minute in 0..26 {
-      (from, to) =
-        ("2027-02-27 21:{minute.zero_pad(2)}", "2027-02-27 21:{(minute + 1).zero_pad(2)}")
-      _ = hand_in_new(ann, entry_for(from, to, 0.1, 0.5))
+    office = Office()
+    _ = hand_in_new(office.bo, night())
+    for minute in 10..36 {
+      (from, to) = ("2026-12-01 20:{minute}", "2026-12-01 20:{minute + 1}")
+      _ = hand_in_new(office.ann, entry_for(from, to, 0.1, 0.1))
     }
 
-    office = kari.open_tab("/review")
-    expect office.is_visible("27 claims for 18.00 kr in all")
-    expect office.is_visible("Accept 25 within range")
+    tab = office.kari.open_tab("/review")
+    expect tab.is_visible("27 claims for 8.60 kr in all")
+    expect tab.is_visible("Accept 25 within range")
   })
 }
 
 test "a clerk is shown which days need prices, once each" with scenarios, test_tabs {
   play(() => {
-    (admin, _) = (signed_in("admin"), (also_claims("ann", 5), also_claims("bo", 5)))
-    office = admin.open_tab("/review")
-    expect office.texts(css(".gaps a")) == ["Sat 27 Feb 2027 in NO1", "Sun 28 Feb 2027 in NO1"]
-    set_prices(admin, "2027-02-27", 22, [90, 20])
-    set_prices(admin, "2027-02-28", 0, [50])
-    office.click("Sun 28 Feb 2027 in NO1")
-    office.type("01:00", "70")
-    office.click("Save prices")
-    office.visit("/review")
-    expect office.count(css(".gaps")) == 0 and office.is_visible("Accept 2 within range")
+    office = Office()
+    for employee in [office.ann, office.bo] { _ = hand_in_new(employee, late_night()) }
+    tab = office.admin.open_tab("/review")
+    expect tab.texts(css(".gaps a")) == ["Sat 27 Feb 2027 in NO1", "Sun 28 Feb 2027 in NO1"]
+    set_prices(office.admin, "2027-02-27", 22, [90, 20])
+    set_prices(office.admin, "2027-02-28", 0, [50])
+    tab.click("Sun 28 Feb 2027 in NO1")
+    tab.type("01:00", "70")
+    tab.click("Save prices")
+    tab.visit("/review")
+    expect tab.count(css(".gaps")) == 0 and tab.is_visible("Accept 2 within range")
   })
 }
 
 test "a long session without prices doesn't bury the queue in links" with scenarios, test_tabs {
   play(() => {
     _ = hand_in_new(driver("ann").0, entry_for("2027-02-01 20:00", "2027-02-20 06:00"))
-    office = signed_in("admin").open_tab("/review")
-    expect office.count(css(".gaps a")) == 6 and office.has_text(css(".gaps"), "and 14 more")
+    tab = signed_in("admin").open_tab("/review")
+    expect tab.count(css(".gaps a")) == 6 and tab.has_text(css(".gaps"), "and 14 more")
   })
 }
 
 test "Accept is stopped once if the cost changed while the clerk was looking"
     with scenarios, test_tabs {
   play(() => {
-    (kari, ann, id) = waiting_claim(4)
-    office = kari.open_tab("/claims/{id}")
-    hand_in_again(ann, id, late_night(6))
-    expect becomes_true(15s, () => office.is_visible("ann claims 6.00 kr"))
-    office.click("Accept")
-    expect office.has_text(css("body"), "has changed since")
-    expect row_seen_by(ann, id).stage is :waiting
-    office.click("Accept")
-    expect row_seen_by(ann, id).stage is :accepted
+    office = Office()
+    id = hand_in_new(office.ann, night())
+    tab = office.kari.open_tab("/claims/{id}")
+    hand_in_again(office.ann, id, night(8))
+    expect becomes_true(15s, () => tab.is_visible("ann claims 8.00 kr"))
+    tab.click("Accept")
+    expect tab.has_text(css("body"), "has changed since")
+    expect row_seen_by(office.ann, id).stage is :waiting
+    tab.click("Accept")
+    expect row_seen_by(office.ann, id).stage is :accepted
   })
 }
 
 test "a claim that arrives while the question is open isn't accepted unseen"
     with scenarios, test_tabs {
   play(() => {
-    (kari, _, _) = waiting_claim()
-    office = kari.open_tab("/review")
-    office.click("Accept 1 within range")
-    late = also_claims("bo", 6)
-    expect becomes_true(15s, () => office.has_text(css("main"), "2 claims"))
-    office.click("Accept")
-    expect row_seen_by(kari, late).stage is :waiting
+    office = Office()
+    _ = hand_in_new(office.ann, night())
+    tab = office.kari.open_tab("/review")
+    tab.click("Accept 1 within range")
+    late = hand_in_new(office.bo, night(7))
+    expect becomes_true(15s, () => tab.has_text(css("main"), "2 claims"))
+    tab.click("Accept")
+    expect row_seen_by(office.kari, late).stage is :waiting
   })
 }
 

@@ -5,7 +5,7 @@ import ./claim_lists
 import ./main { play }
 import ./office { driver, hand_in_new }
 import ./page_steps { sign_in_by_form }
-import ./samples { late_night }
+import ./samples { night }
 
 fn open_in(language: Str, name: Str, address: Str) -> BrowserTab {
   tab = open_blank_tab()
@@ -81,7 +81,7 @@ fn send(field: NumberField, language: Language, typed: Str) -> (BrowserTab, Text
       (tab, if field is :cost { "Cost (kr)" } else { "Energy (kWh)" })
     }
     :correction => {
-      id = hand_in_new(ann, late_night())
+      id = hand_in_new(ann, night())
       tab = open_in(language.tag, "ann", "/claims/{id}/correct")
       tab.type("Cost (kr)", typed)
       tab.click("Hand in again")
