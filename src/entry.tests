@@ -6,17 +6,8 @@ import server/scenarios { TestClient, wait }
 import ./claim_lists
 import ./main { play }
 import ./office { Office, driver, hand_in_again, hand_in_new, page_seen_by }
-import ./page_steps { sign_in_by_form }
+import ./page_steps { sign_in_by_form, type_claim }
 import ./samples { entry_for, late_night }
-
-// Choosing the evening's date also sets the morning's.
-fn type_night(tab: BrowserTab, energy: Str, cost: Str) {
-  tab.type("Plugged in on", "2027-02-27")
-  tab.type("Plugged in at", "22:30")
-  tab.type("Unplugged at", "01:15")
-  tab.type("Energy (kWh)", energy)
-  tab.type("Cost (kr)", cost)
-}
 
 test "a clerk sees their own range as they type, even from abroad, and hands in"
     with scenarios, test_tabs {
@@ -30,7 +21,8 @@ test "a clerk sees their own range as they type, even from abroad, and hands in"
     tab.click("New claim")
     expect tab.value("Plugged in on") == "2027-02-28" and tab.value("Unplugged on") == "2027-03-01"
 
-    type_night(tab, "10", "2,95")
+    // Choosing the evening's date also sets the morning's.
+    type_claim(tab, from: "2027-02-27 22:30", to: "01:15", energy: "10", cost: "2,95")
     expect tab.texts(css(".range-summary dd")) == ["3.20 kr", "6.50 kr"]
     expect tab.is_visible("2.95 kr is 0.25 kr less than it can have cost.")
     tab.click("Hand in")
@@ -41,11 +33,11 @@ test "a clerk sees their own range as they type, even from abroad, and hands in"
 test "energy that can't fit is refused, and what was typed stays" with scenarios, test_tabs {
   play(() => {
     tab = driver("ann").0.open_tab("/claims/new")
-    type_night(tab, "17", "5")
-    reason = "At most 16.50 kWh fits in 2 h 45 min at 6 kW."
+    type_claim(tab, energy: "19")
+    reason = "At most 18.00 kWh fits in 3 h at 6 kW."
     expect tab.texts(css(".preview .alert")) == [reason]
     tab.click("Hand in")
-    expect tab.texts(css(".field-error")) == [reason] and tab.value("Energy (kWh)") == "17"
+    expect tab.texts(css(".field-error")) == [reason] and tab.value("Energy (kWh)") == "19"
   })
 }
 
@@ -55,7 +47,7 @@ test "an employee says which 02:30 they mean, when the clocks go back" with scen
     tab.type("Plugged in on", "2026-10-24")
     tab.type("Plugged in at", "23:30")
     tab.type("Unplugged at", "02:30")
-    tab.type("Energy (kWh)", "99")
+    tab.type("Energy (kWh)", "99")  // The check doesn't wait for a cost.
     expect tab.is_visible("At most 18.00 kWh fits in 3 h at 6 kW.")
     tab.click("Unplugged after the clocks went back")
     expect tab.is_visible("At most 24.00 kWh fits in 4 h at 6 kW.")
@@ -66,7 +58,7 @@ test "a claim is handed in once, whatever the network does" with scenarios, test
   play(() => {
     (ann, _) = driver("ann")
     tab = ann.open_tab("/claims/new")
-    type_night(tab, "10", "5")
+    type_claim(tab)
     tab.set_network(each(:lost_request(1), :lost_reply(1), :repeat(5s)), only: "hand_in")
     tab.click("Hand in")
     wait(45s)
@@ -95,7 +87,7 @@ test "a correction keeps what the claim said before in its history" with scenari
 test "a time that can't be right is refused beside its field" with scenarios, test_tabs {
   play(() => {
     tab = driver("ann").0.open_tab("/claims/new")
-    type_night(tab, "10", "5")
+    type_claim(tab, from: "2027-02-27 22:30", to: "01:15")
     tab.type("Unplugged on", "2027-02-27")
     tab.click("Hand in")
     expect tab.texts(css(".field-error")) == ["This has to be after you plugged in."]
@@ -144,7 +136,7 @@ test "both dates of a night come back with the rest, after a reload or Back"
     with scenarios, test_tabs {
   play(() => {
     tab = driver("ann").0.open_tab("/claims/new")
-    type_night(tab, "10", "5")
+    type_claim(tab, from: "2027-02-27 22:30", to: "01:15")
     if each(true, false) {
       tab.reload()
     } else {
@@ -153,7 +145,7 @@ test "both dates of a night come back with the rest, after a reload or Back"
     }
 
     expect ["Plugged in on", "Unplugged on", "Energy (kWh)"].map(label => tab.value(label))
-      == ["2027-02-27", "2027-02-28", "10"]
+      == ["2027-02-27", "2027-02-28", "9"]
   })
 }
 
@@ -165,7 +157,7 @@ test "the check is above Hand in on a phone, and beside the fields on a wide scr
     (address, button) = each(("/claims/new", "Hand in"), ("/claims/{id}/correct", "Hand in again"))
     tab = ann.open_tab(address)
     tab.resize(390, 800)
-    type_night(tab, "17", "5")
+    type_claim(tab, energy: "19")
     (check, cost) = (tab.bounding_box(css(".preview")), tab.bounding_box("Cost (kr)"))
     expect cost.y < check.y and check.y + check.height <= tab.bounding_box(button).y
 
@@ -192,13 +184,6 @@ fn monday_evening() -> (TestClient, BrowserTab) {
   (ann, ann.open_tab("/claims/new"))
 }
 
-fn type_figures(tab: BrowserTab) {
-  tab.type("Plugged in at", "20:17")
-  tab.type("Unplugged at", "06:17")
-  tab.type("Energy (kWh)", "9")
-  tab.type("Cost (kr)", "9")
-}
-
 test "a claim that's finished the next day is for the night that it was begun for"
     with scenarios, test_tabs {
   set_time_limit(2m)
@@ -210,7 +195,7 @@ test "a claim that's finished the next day is for the night that it was begun fo
       tab.type("Unplugged on", last)
     }
 
-    type_figures(tab)
+    type_claim(tab, from: "20:17", to: "06:17")
     wait(11h)
     if each(true, false) {
       tab.reload()
@@ -219,10 +204,10 @@ test "a claim that's finished the next day is for the night that it was begun fo
       tab.back()
     }
 
-    expect fields_of(tab) == [first, "20:17", last, "06:17", "9", "9"]
+    expect fields_of(tab) == [first, "20:17", last, "06:17", "9", "6"]
     tab.click("Hand in")
     id = ann.send(Server.claim_lists.ledger(none)).rows[0].id
-    expect page_seen_by(ann, id).entry == entry_for("{first} 20:17", "{last} 06:17", 9, 9)
+    expect page_seen_by(ann, id).entry == entry_for("{first} 20:17", "{last} 06:17", 9, 6)
     tab.click("New claim")
     expect fields_of(tab) == blank_on_tuesday
   })
@@ -237,7 +222,7 @@ test "a tab that was closed the day before comes back whole, or not at all"
       tab.type("Unplugged on", "2027-02-22")
     }
 
-    type_figures(tab)
+    type_claim(tab, from: "20:17", to: "06:17")
     left = fields_of(tab)
     tab.close()
     wait(11h)
@@ -334,10 +319,10 @@ test "a last date that was typed comes back and stays, even if it's the one that
     tab.type("Unplugged on", "2027-02-28")
     tab.type("Unplugged on", "2027-03-01")
     tab.type("Plugged in on", "2027-02-26")
-    type_figures(tab)
+    type_claim(tab, from: "20:17", to: "06:17")
     for pause in [Pause.brief, :overnight] {
       come_back(ann, edit tab, pause, each(:reload, :back, :new_tab))
-      expect fields_of(tab) == ["2027-02-26", "20:17", "2027-03-01", "06:17", "9", "9"]
+      expect fields_of(tab) == ["2027-02-26", "20:17", "2027-03-01", "06:17", "9", "6"]
     }
 
     tab.type("Plugged in on", "2027-02-25")
@@ -348,14 +333,14 @@ test "a last date that was typed comes back and stays, even if it's the one that
 test "two tabs each keep their own night" with scenarios, test_tabs {
   play(() => {
     (ann, monday_tab) = monday_evening()
-    type_figures(monday_tab)
+    type_claim(monday_tab, from: "20:17", to: "06:17")
     wait(11h)
     tuesday_tab = ann.open_tab("/claims/new")
     expect fields_of(tuesday_tab) == blank_on_tuesday
     tuesday_tab.type("Comment (optional)", "At the cabin")
 
     for tab in [monday_tab, tuesday_tab] { tab.reload() }
-    expect fields_of(monday_tab) == ["2027-02-28", "20:17", "2027-03-01", "06:17", "9", "9"]
+    expect fields_of(monday_tab) == ["2027-02-28", "20:17", "2027-03-01", "06:17", "9", "6"]
     expect fields_of(tuesday_tab) == blank_on_tuesday
     expect tuesday_tab.value("Comment (optional)") == "At the cabin"
   })

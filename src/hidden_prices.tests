@@ -6,7 +6,7 @@ import server/scenarios
 import ../share/oslo { day }
 import ./main { play }
 import ./office { Office, decide_on, hand_in_again, hand_in_new, set_prices, set_tariff }
-import ./page_steps { parts_shown }
+import ./page_steps { parts_shown, type_claim }
 import ./prices
 import ./review
 import ./samples { fixed_tariff, night }
@@ -68,8 +68,7 @@ test "an employee on a fixed price sees their tariff, but no range until the cla
     office = if each(true, false) { Office() } else { Office(prices: []) }
     set_tariff(office.kari, office.bo_id, fixed_tariff)
     tab = office.bo.open_tab("/claims/new")
-    type_december_night(tab, "9")
-    tab.type("Cost (kr)", "8")
+    type_claim(tab, cost: "8")
     expect shows_no_prices(tab)
     tab.click("Hand in")
     expect tab.is_visible("Fixed price of 40.00 øre per kWh.")
@@ -94,7 +93,7 @@ test "an employee's form checks the energy and the times, and looks the same wit
   play(() => {
     office = if each(true, false) { Office() } else { Office(prices: []) }
     tab = office.bo.open_tab("/claims/new")
-    type_december_night(tab, "18.01")
+    type_claim(tab, energy: "18.01")
     expect tab.texts(css(".preview")) == ["At most 18.00 kWh fits in 3 h at 6 kW."]
     tab.type("Energy (kWh)", "9")
     expect tab.texts(css(".preview"))
@@ -108,18 +107,9 @@ test "an employee's form checks the energy and the times, and looks the same wit
 
     _ = hand_in_new(office.bo, night())
     tab.visit("/claims/new")
-    type_december_night(tab, "9")
+    type_claim(tab)
     expect tab.has_text(css(".preview"), "You've already claimed for Tue 1 Dec 2026")
     expect office.bo.send(Server.prices.in_month(:no1, day("2026-12-01").year_month())) fails e
       and e.kind is :forbidden
   })
-}
-
-fn type_december_night(tab: BrowserTab, energy: Str) {
-  tab.type("Plugged in on", "2026-12-01")
-  tab.type("Plugged in at", "20:00")
-  tab.type("Unplugged on", "2026-12-01")
-  tab.type("Unplugged at", "23:00")
-  tab.type("Energy (kWh)", energy)
-  tab.type("Cost (kr)", "6")
 }

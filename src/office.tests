@@ -1,4 +1,16 @@
-// The people that the scenes start from, and the calls that they make.
+// A new test starts here. This file has the people, and the calls that they make. samples.tests has
+// the sessions and tariffs, and page_steps.tests what's done on a page. A scene goes like this:
+//
+//     test "a clerk accepts a claim" with scenarios {
+//       play(() => {
+//         office = Office()
+//         id = hand_in_new(office.ann, night())
+//         decide_on(office.kari, id, :accept)
+//         expect row_seen_by(office.ann, id).stage is :accepted
+//       })
+//     }
+//
+// `driver` and `invited` add someone, and suit a scene that has to be small.
 import calls { Edit, Seen }
 import server/scenarios {
   Checkpoint, TestClient, anonymous, as_user, becomes_true, checkpoint, last_as_reply,

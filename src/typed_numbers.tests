@@ -4,7 +4,7 @@ import server/scenarios
 import ./claim_lists
 import ./main { play }
 import ./office { driver, hand_in_new }
-import ./page_steps { sign_in_by_form }
+import ./page_steps { sign_in_by_form, type_claim }
 import ./samples { night }
 
 fn open_in(language: Str, name: Str, address: Str) -> BrowserTab {
@@ -16,13 +16,8 @@ fn open_in(language: Str, name: Str, address: Str) -> BrowserTab {
 }
 
 // The session lasts a month, so that a thousand times the energy can fit too.
-fn hand_in(tab: BrowserTab, energy: Str, cost: Str) {
-  tab.type("Plugged in on", "2027-01-01")
-  tab.type("Plugged in at", "20:00")
-  tab.type("Unplugged on", "2027-02-01")
-  tab.type("Unplugged at", "06:00")
-  tab.type("Energy (kWh)", energy)
-  tab.type("Cost (kr)", cost)
+fn claim_a_month(tab: BrowserTab, energy: Str, cost: Str) {
+  type_claim(tab, from: "2027-01-01 20:00", to: "2027-02-01 06:00", energy: energy, cost: cost)
   tab.click("Hand in")
 }
 
@@ -32,7 +27,7 @@ test "a cost with three digits after its mark is refused beside its field, and s
     (ann, _) = driver("ann")
     (language, typed) = (each("en-US", "nb-NO"), each("10,523", "10.523"))
     tab = open_in(language, "ann", "/claims/new")
-    hand_in(tab, "9", typed)
+    claim_a_month(tab, "9", typed)
     expect ann.send(Server.claim_lists.ledger(none)).rows.is_empty()
     expect tab.attribute("Cost (kr)", "aria-invalid") == "true" and tab.value("Cost (kr)") == typed
 
@@ -47,7 +42,7 @@ test "such a cost is still refused after a reload, and a large one needs no mark
   play(() => {
     (ann, _) = driver("ann")
     tab = open_in("en-US", "ann", "/claims/new")
-    hand_in(tab, "9", "10,523")
+    claim_a_month(tab, "9", "10,523")
     tab.reload()
     tab.click("Hand in")
     expect tab.texts(css(".field-error")) == ["Write at most two digits after a comma or point."]
@@ -77,7 +72,7 @@ fn send(field: NumberField, language: Language, typed: Str) -> (BrowserTab, Text
   match field {
     :cost | :energy => {
       tab = open_in(language.tag, "ann", "/claims/new")
-      if field is :cost { hand_in(tab, "9", typed) } else { hand_in(tab, typed, "6") }
+      if field is :cost { claim_a_month(tab, "9", typed) } else { claim_a_month(tab, typed, "6") }
       (tab, if field is :cost { "Cost (kr)" } else { "Energy (kWh)" })
     }
     :correction => {
