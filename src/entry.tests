@@ -1,12 +1,13 @@
 // The form for a claim, through the page.
 import calls { Edit }
 import random
-import test_tabs { BrowserTab, css, open_blank_tab }
+import test_tabs { BrowserTab, css, open_blank_tab, open_tab }
 import server/scenarios { TestClient, wait }
 import ./claim_lists
 import ./main { play }
 import ./office { Office, driver, hand_in_again, hand_in_new, page_seen_by }
 import ./page_steps { sign_in_by_form, type_claim }
+import ./people
 import ./samples { entry_for, late_night }
 
 test "a clerk sees their own range as they type, even from abroad, and hands in"
@@ -352,6 +353,33 @@ test "a form that was never touched moves on to the next night" with scenarios, 
     var tab = copy first_tab
     come_back(ann, edit tab, :overnight, each(Break.all))
     expect fields_of(tab) == blank_on_tuesday
+  })
+}
+
+test "the next person at the browser gets nothing of an unfinished claim"
+    with scenarios, test_tabs {
+  play(() => {
+    (office, tab) = (Office(), open_tab("/claims/new"))
+    sign_in_by_form(tab, "ann", "a-password")
+    tab.type("Plugged in on", "2027-02-19")
+    tab.type("Unplugged on", "2027-02-22")
+    tab.type("Plugged in at", "20:17")
+    tab.type("Energy (kWh)", "9")
+    if each(true, false) {
+      tab.click("Your account")
+      tab.click("Sign out")
+    } else {
+      office.kari.send(Server.people.set_disabled(office.ann_id, true))
+      tab.reload()
+    }
+
+    sign_in_by_form(tab, "bo", "a-password")
+    tab.visit("/claims/new")
+    expect fields_of(tab) == ["2027-02-28", "", "2027-03-01", "", "", ""]
+    tab.type("Cost (kr)", "7")
+    tab.reload()
+    expect fields_of(tab) == ["2027-02-28", "", "2027-03-01", "", "", "7"]
+    expect not tab.screen().contains("2027-02-19") and not tab.screen().contains("20:17")
   })
 }
 

@@ -100,3 +100,21 @@ test "they're no longer held back once that claim has a price, or isn't waiting"
     expect office.kari.send(Server.payroll.in_month(none)).lines.sum(it => it.numbers.size) == count
   })
 }
+
+test "a clerk is told of the prices that her own claim lacks, but not that hers are held back"
+    with scenarios, test_tabs {
+  play(() => {
+    office = Office()
+    for employee in [office.bo, office.kari] { _ = hand_in_new(employee, night()) }
+    _ = hand_in_new(office.kari, entry_for("2026-12-01 19:00", "2026-12-01 20:00", 3, 1.50))
+
+    (hers, admins) = (office.kari.open_tab("/review"), office.admin.open_tab("/review"))
+    expect hers.texts(css("tbody td:first-child")) == ["bo"] and hers.count(css(".held-back")) == 0
+    expect admins.texts(css("tbody td:first-child")) == ["kari", "bo", "kari"]
+    expect admins.has_text(css(".held-back"), "Held back for missing prices: kari's claims.")
+    for tab in [hers, admins] {
+      expect tab.texts(css(".gaps a")) == ["Tue 1 Dec 2026 in NO1"]
+      expect tab.is_visible("Accept 1 within range")
+    }
+  })
+}

@@ -1,7 +1,7 @@
 // A clerk may enter the prices for a night of their own, but another has to look at that claim.
 import calls { Edit, Seen }
 import test_tabs { css }
-import server/scenarios
+import server/scenarios { becomes_true }
 import ../share/oslo { day }
 import ../share/units { Area, Price }
 import ./main { play }
@@ -77,6 +77,20 @@ test "a price of her own that leaves the range alone stops only accepting severa
 
     expect accept_at_once(office.admin, rows) fails e and e.message.contains("needs a closer look")
     decide_on_row(office.admin, rows[1], :accept)
+  })
+}
+
+test "a clerk who has the claim open isn't stopped when that mark comes or goes"
+    with scenarios, test_tabs {
+  play(() => {
+    (office, comes) = (Office(), each(true, false))
+    id = hand_in_new(office.kari, night(1, energy: 1))
+    if not comes { set_prices(office.kari, "2026-12-01", 22, [81]) }
+    tab = office.admin.open_tab("/claims/{id}")
+    set_prices(if comes { office.kari } else { office.admin }, "2026-12-01", 22, [82])
+    expect becomes_true(15s, () => tab.is_visible("Own prices") == comes)
+    tab.click("Accept")
+    expect row_seen_by(office.kari, id).stage is :accepted
   })
 }
 

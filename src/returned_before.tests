@@ -103,3 +103,25 @@ test "the page gives the number of each withdrawn claim that brings the mark" wi
     expect page_seen_by(office.kari, id).replaces == [300_001, 300_003]
   })
 }
+
+test "the mark goes by the minutes that a claim had when it was withdrawn"
+    with scenarios, test_tabs {
+  play(() => {
+    (office, third) = (Office(), entry_for("2026-12-03 20:00", "2026-12-03 23:00", 9, 6))
+    first = hand_in_new(office.ann, night())
+    decide_on(office.kari, first, :send_back, "That was your own car")
+    hand_in_again(office.ann, first, third)
+    withdraw_claim(office.ann, first)
+    _ = hand_in_new(office.ann, night())
+    tab = office.kari.open_tab("/review")
+    expect tab.texts(css("tbody .badge")) == ["Within range"]
+    expect tab.is_visible("Accept 1 within range")
+
+    _ = hand_in_new(office.ann, third)
+    tab.reload()
+    expect tab.texts(css("tbody .badge")) == ["Within range", "Needs prices", "Returned before"]
+    expect tab.count(css("main > header button")) == 0
+    tab.click("Thu 3 Dec 2026")
+    expect tab.has_text(css("main"), "this shares minutes with claim 300001,")
+  })
+}

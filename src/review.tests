@@ -1,6 +1,6 @@
 import calls { Edit }
 import tasks
-import test_tabs { BrowserTab, css }
+import test_tabs { BrowserTab, css, role }
 import server/scenarios { TestClient, becomes_true, kill, start, stored_rows, wait }
 import ../share/range { Range }
 import ../share/units { Charger, Cost }
@@ -298,6 +298,23 @@ test "a clerk accepts all that are within range, and the rest stay" with scenari
     tab.click("Accept")
     expect tab.texts(css("tbody td:first-child")) == ["cy", "di", "ed"]
     expect tab.texts(css("tbody .badge")) == ["Above range", "Below range", "Charger changed"]
+  })
+}
+
+test "a changed charger takes the place of the check's badge, but not in its filter"
+    with scenarios, test_tabs {
+  play(() => {
+    office = Office()
+    _ = (hand_in_new(office.ann, night()), hand_in_new(office.bo, night(9)))
+    set_charger(office.ann_id, Charger { power: 7, area: :no1 })
+    tab = office.kari.open_tab("/review")
+    expect tab.texts(css("tbody .badge")) == ["Charger changed", "Above range"]
+
+    tab.click("Filter by Check")
+    tab.click(role(:checkbox, "Within range"))
+    tab.press("escape")
+    expect tab.texts(css("tbody td:first-child")) == ["ann"]
+    expect tab.count(css("main > header button")) == 0
   })
 }
 

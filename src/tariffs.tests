@@ -1,11 +1,12 @@
 import json
 import tasks
 import test_tabs { BrowserTab, css }
-import server/scenarios { TestClient, kill, start, stored_rows }
+import server/scenarios { TestClient, kill, start, stored_rows, wait }
 import ../share/oslo { day }
+import ../share/units { Charger }
 import ./claim_lists
 import ./main { play }
-import ./office { Office, set_tariff, tariffs_seen }
+import ./office { Office, set_charger, set_tariff, tariffs_seen }
 import ./people
 import ./samples { fixed_tariff, market_tariff }
 
@@ -180,6 +181,26 @@ test "a clerk enters tariffs, each starting from the latest, and the employee se
     tab.click("Remove it")
     expect tab.texts(css("dialog .tariff > b")) == ["From 1 January 2026"]
     expect tab.value("VAT (%)") == "0"
+  })
+}
+
+test "the search finds an employee by their charger, but not by their tariff"
+    with scenarios, test_tabs {
+  play(() => {
+    office = Office()
+    set_charger(office.bo_id, Charger { power: 11, area: :no2 }, from: "2026-12-02")
+    set_tariff(office.kari, office.bo_id, fixed_tariff)
+    searches: List<(Str, Str, List<Text>)> = [
+      ("/chargers", "NO2", ["bo"]),
+      ("/tariffs", "bo@", ["bo"]),
+      ("/tariffs", "Fixed", []),
+    ]
+    for (address, typed, names) in searches {
+      tab = office.kari.open_tab(address)
+      tab.type(css(".search input"), typed)
+      wait(1s)
+      expect tab.texts(css("tbody a")) == names
+    }
   })
 }
 

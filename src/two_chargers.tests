@@ -114,6 +114,50 @@ test "all four marks show beside each other, even on a tablet" with scenarios, t
   })
 }
 
+// Ann has 11 kW from the 2nd, and claims too much for a session that runs into it.
+fn claim_above_range(office: Office) -> Text {
+  set_prices(office.admin, "2026-12-01", 23, [70])
+  set_prices(office.admin, "2026-12-02", 0, [60])
+  set_charger(office.ann_id, Charger { power: 11, area: :no1 }, from: "2026-12-02")
+  hand_in_new(office.ann, entry_for("2026-12-01 22:00", "2026-12-02 01:00", 10, 8))
+}
+
+test "if it's above its range too, the form names the chargers and the refusal the range"
+    with scenarios, test_tabs {
+  play(() => {
+    office = Office()
+    _ = claim_above_range(office)
+    tab = office.kari.open_tab("/review")
+    expect tab.is_visible("6.40 – 7.60 kr")
+    expect tab.texts(css("tbody .badge")) == ["Above range", "Two chargers"]
+    tab.click("Tue 1 Dec 2026")
+    expect tab.has_text(css("form"), "This claim has two chargers, so give a reason either way.")
+    tab.click("Accept")
+    expect tab.texts(css(".field-error")) == ["This is above the range, so say why you accept it."]
+  })
+}
+
+test "if its first day loses its charger, it has both marks, and its employee is shown one"
+    with scenarios, test_tabs {
+  play(() => {
+    office = Office()
+    id = claim_above_range(office)
+    set_charger(office.ann_id, none)
+    tab = office.kari.open_tab("/review")
+    expect tab.texts(css("tbody .badge")) == ["Charger changed", "Two chargers"]
+    tab.click("Tue 1 Dec 2026")
+    expect tab.has_text(
+      css("form"),
+      "This claim's charger has changed, so give a reason either way.",
+    )
+    tab.type("Note to ann", "She had one")
+    tab.click("Accept")
+    expect tab.is_visible("This can't be accepted, since its day has no charger any more.")
+    expect office.ann.open_tab("/claims/{id}").texts(css(".alert"))
+      == ["Charger changed to none for this day, so the claim can't be accepted."]
+  })
+}
+
 table Plug | charger: Charger? {
   absent   | none
   usual    | Charger { power: 6, area: :no1 }
