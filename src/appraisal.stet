@@ -5,6 +5,7 @@ import ./filling
 import ./home_price { HomePrice, Parts }
 import ./saved_claim { Claim }
 import ./session { Session }
+import ./session_prices { are_prices_of, price_in, prices_for }
 import ./state { State }
 
 // `room` is the most that the hour could take. `cheapest` and `dearest` are what it takes in each
@@ -25,7 +26,7 @@ pub data Appraisal { hours: List<HourLine>, range: Range? }
 // An accepted claim keeps the prices that it was accepted on. Any other follows the current ones.
 pub fn prices_of(db: State, owner_id: Str, saved: Claim) -> List<HomePrice?> {
   if saved.status is :accepted(acceptance) { return acceptance.prices.map(price => some(price)) }
-  db.prices_for(owner_id, saved.statement.session)
+  prices_for(db, owner_id, saved.statement.session)
 }
 
 pub fn range_of(db: State, owner_id: Str, saved: Claim) -> Range? {
@@ -34,14 +35,14 @@ pub fn range_of(db: State, owner_id: Str, saved: Claim) -> Range? {
     result == acceptance.range
   } else if result is some(range) {
     any prices: List<HomePrice> {
-      db.are_prices_of(owner_id, session, prices) and range == session.range(prices)
+      are_prices_of(db, owner_id, session, prices) and range == session.range(prices)
     }
   } else {
-    any i in 0..session.span.hour_count() { db.price_in(owner_id, session, i) is none }
+    any i in 0..session.span.hour_count() { price_in(db, owner_id, session, i) is none }
   }
 
   claim every prices: List<HomePrice> {
-    if saved.status is not :accepted(_) and db.are_prices_of(owner_id, session, prices) {
+    if saved.status is not :accepted(_) and are_prices_of(db, owner_id, session, prices) {
       result == session.range(prices)
     }
   }

@@ -5,6 +5,7 @@ import ../share/oslo { Day }
 import ../share/units { Charger, DatedCharger }
 import ./access
 import ./account
+import ./homes { chargers_of }
 import ./state { State, database }
 
 // Two employees can have the same name, but not the same address.
@@ -23,7 +24,7 @@ export query list(staff: Staff) -> List<Employee> {
     id: member.id,
     name: account.name_of(db, member.id),
     email: member.name,
-    chargers: db.chargers_of(member.id),
+    chargers: chargers_of(db, member.id),
     may_change: access.clerk(staff).may_change_home(member.id),
   })
 }
@@ -41,7 +42,7 @@ export mutation enter(
 ) {
   access.writer(tx).check_may_change_home(employee_id, "charger")
   if not db.names.has(employee_id) { fail calls.not_found("That person has been removed.") }
-  seen.check_unchanged(db.chargers_of(employee_id))
+  seen.check_unchanged(chargers_of(db, employee_id))
   db.chargers.put((employee_id, first_day), charger)
 }
 
@@ -55,6 +56,6 @@ export mutation remove(
   first_day: Day,
 ) {
   access.writer(tx).check_may_change_home(employee_id, "charger")
-  seen.check_unchanged(db.chargers_of(employee_id))
+  seen.check_unchanged(chargers_of(db, employee_id))
   db.chargers.remove((employee_id, first_day))
 }

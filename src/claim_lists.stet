@@ -11,8 +11,13 @@ import ../share/units { Charger, ClaimNumber, DatedCharger, Kroner, Kwh }
 import ./access { Found, Viewer }
 import ./account
 import ./appraisal
+import ./claim_numbers { number_of }
+import ./homes {
+  charger_on, chargers_of, has_fixed_price, has_two_chargers, other_chargers, tariffs_of,
+}
 import ./saved_claim { Statement }
 import ./session { Session }
+import ./session_prices { has_own_price }
 import ./state { State }
 
 // `start` and `end` are minutes, as in share/oslo.stet.
@@ -52,11 +57,11 @@ pub spec fn ClaimRow.shows(self, db: State, found: Found) -> Bool {
     and (@start, @end, @energy, @cost)
       == (session.span.start, session.span.end, session.energy, cost)
     and @range == appraisal.range_of(db, found.owner_id, found.saved)
-    and @charger_now == db.charger_on(found.owner_id, session.span.first_day())
+    and @charger_now == charger_on(db, found.owner_id, session.span.first_day())
     and @is_returned_before
       == (found.saved.status is :waiting and access.is_returned_before(db, found))
     and @other_chargers.is_empty()
-      != (found.saved.status is :waiting and db.has_two_chargers(found.owner_id, session.span))
+      != (found.saved.status is :waiting and has_two_chargers(db, found.owner_id, session.span))
     and (found.saved.status is not :waiting or @is_routine == is_plain)
 }
 
@@ -79,16 +84,16 @@ pub fn row_of(db: State, viewer: Viewer, found: Found) -> ClaimRow {
   shows_prices = viewer.may_see_prices(stage)
   range = if shows_prices { appraisal.range_of(db, owner_id, saved) } else { none }
   standing = if shows_prices { some(standing_of(saved.statement.cost, range)) } else { none }
-  charger_now = db.charger_on(owner_id, saved.span().first_day())
+  charger_now = charger_on(db, owner_id, saved.span().first_day())
   has_old_charger = stage.is_open() and charger_now != saved.statement.session.charger
   shows_marks = viewer.may_see_marks(stage)
   is_returned_before =
     shows_marks and (saved.was_ever_returned() or not viewer.given_up_for(db, found).is_empty())
-  other_chargers = if shows_marks { db.other_chargers(owner_id, saved.span()) } else { [] }
+  other_chargers = if shows_marks { other_chargers(db, owner_id, saved.span()) } else { [] }
   is_marked = has_old_charger or is_returned_before or not other_chargers.is_empty()
   ClaimRow {
     id,
-    number: db.number_of(owner_id, id),
+    number: number_of(db, owner_id, id),
     employee_id: owner_id,
     employee: account.name_of(db, owner_id),
     plugged_in: oslo.moment_of(saved.span().start),
@@ -115,13 +120,13 @@ pub fn has_own_prices(db: State, viewer: Viewer, found: Found) -> Bool {
   claim result
     == (viewer.is_clerk
       and found.saved.status is :waiting
-      and db.has_own_price(found.owner_id, found.saved.statement.session))
+      and has_own_price(db, found.owner_id, found.saved.statement.session))
 
   if not viewer.may_see_marks(found.saved.status.stage()) { return false }
   Session { span, charger, .. } = found.saved.statement.session
   span.hours().any(hour => {
     db.prices.get((charger.area.name, hour))?.changed_by == found.owner_id
-      and not db.has_fixed_price(found.owner_id, oslo.date_at(hour * 60))
+      and not has_fixed_price(db, found.owner_id, oslo.date_at(hour * 60))
   })
 }
 
@@ -143,8 +148,8 @@ export query ledger(user: User, db: State, now: Now, employee_id: Text?) -> Ledg
   if not viewer.may_see(id) or not db.names.has(id) { fail calls.not_found() }
   Ledger {
     name: account.name_of(db, id),
-    chargers: db.chargers_of(id),
-    tariffs: db.tariffs_of(id),
+    chargers: chargers_of(db, id),
+    tariffs: tariffs_of(db, id),
     today: oslo.date_of(now),
     rows: viewer.claims_of(db, id).map(found => row_of(db, viewer, found)),
   }

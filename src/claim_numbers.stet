@@ -40,7 +40,7 @@ pub fn add_number(edit db: State, owner_id: Str, id: Str) -> Bool {
   claim if are_valid((old db).series, (old db).numbers) { are_valid(db.series, db.numbers) }
   claim if are_valid((old db).series, (old db).numbers) and result {
     db.numbers.row((owner_id, id)) is some(number)
-      and (old db).has_only_numbers_below(owner_id, number)
+      and has_only_numbers_below(old db, owner_id, number)
   }
 
   number = next_for(db, owner_id) else return false
@@ -54,6 +54,18 @@ pub fn next_for(db: State, employee_id: Str) -> ClaimNumber? {
   place = db.numbers.count_under(employee_id) + 1
   if place >= series_size { return none }
   ClaimNumber.of(series * series_size + place)
+}
+
+// A claim gets one when it's handed in, or else before the server takes any calls.
+pub fn number_of(db: State, owner_id: Str, id: Str) -> ClaimNumber {
+  db.numbers.get((owner_id, id)) else panic("every claim has a number")
+}
+
+pub spec fn has_only_numbers_below(db: State, owner_id: Str, number: Int) -> Bool {
+  opaque
+  every key: (Text, Text) {
+    if key.0 == owner_id and db.numbers.row(key) is some(it) { it < number }
+  }
 }
 
 // ## Why no two claims have the same number

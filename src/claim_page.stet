@@ -8,6 +8,7 @@ import ./access
 import ./account
 import ./appraisal { Appraisal }
 import ./claim_lists { ClaimRow }
+import ./claim_numbers { number_of }
 import ./entry { Entry }
 import ./saved_claim { Event }
 import ./state { State }
@@ -53,7 +54,7 @@ export query open(user: User, db: State, id: Text) -> ClaimPage {
     history: found.saved.history.map(event => step_of(db, event)),
     has_own_prices: claim_lists.has_own_prices(db, viewer, found),
     replaces: if viewer.may_see_marks(found.saved.status.stage()) {
-      viewer.given_up_for(db, found).map(it => db.number_of(it.owner_id, it.id))
+      viewer.given_up_for(db, found).map(it => number_of(db, it.owner_id, it.id))
     } else {
       []
     },

@@ -2,9 +2,12 @@
 // mutations test the same things first, in their own way, so that they can say what's wrong.
 import ../share/oslo
 import ./access { Viewer, claim_at }
+import ./claim_numbers { has_only_numbers_below }
 import ./home_price
+import ./homes { charger_on, has_fixed_price, has_two_chargers, other_chargers, tariff_on }
 import ./saved_claim { Claim, max_claims_a_year }
 import ./session { Session, Span }
+import ./session_prices { are_prices_of, has_own_price, lacks_price, price_in }
 import ./state { State }
 
 // `was` is none for a new claim.
@@ -58,14 +61,14 @@ pub fn Change.is_by_right_person(self, writer: Viewer) -> Bool {
 
 pub fn Change.uses_entered_charger(self, db: State) -> Bool {
   @now.status is not :waiting
-    or db.charger_on(@owner_id, @now.span().first_day()) == @now.statement.session.charger
+    or charger_on(db, @owner_id, @now.span().first_day()) == @now.statement.session.charger
 }
 
 // A claim keeps the charger that it was handed in with, but a clerk may have put that right since.
 pub fn Change.is_accepted_only_if_it_fits(self, db: State) -> Bool {
   Session { span, energy, .. } = @now.statement.session
   @now.status is not :accepted(_)
-    or (db.charger_on(@owner_id, span.first_day()) is some(charger)
+    or (charger_on(db, @owner_id, span.first_day()) is some(charger)
       and energy.units * 60 <= charger.power.units * (span.end - span.start))
 }
 
@@ -118,12 +121,12 @@ pub fn Change.is_within_yearly_limit(self, after: State, now: Moment) -> Bool {
   @was is not none or after.claims.count_by(it => it.owner_and_year, key) <= max_claims_a_year
 }
 
-// This looks the prices up itself, so that it would notice a mistake in `State.prices_for`.
+// This looks the prices up itself, so that it would notice a mistake in `prices_for`.
 pub fn Change.is_accepted_on_true_range(self, db: State, now: Moment) -> Bool {
   claim result
     == (@now.status is not :accepted(it)
       or (it.at == now
-        and db.are_prices_of(@owner_id, @now.statement.session, it.prices)
+        and are_prices_of(db, @owner_id, @now.statement.session, it.prices)
         and it.range == @now.statement.session.range(it.prices)))
 
   :accepted(acceptance) = @now.status else return true
@@ -133,16 +136,16 @@ pub fn Change.is_accepted_on_true_range(self, db: State, now: Moment) -> Bool {
   if acceptance.prices.size != last_hour - first_hour + 1 { return false }
 
   var day = session.span.first_day()
-  var tariff = db.tariff_on(@owner_id, day)
+  var tariff = tariff_on(db, @owner_id, day)
   for i, price in acceptance.prices {
-    invariant tariff == db.tariff_on(@owner_id, day)
+    invariant tariff == tariff_on(db, @owner_id, day)
     invariant every done in 0..i {
-      db.price_in(@owner_id, session, done) == acceptance.prices[done]
+      price_in(db, @owner_id, session, done) == acceptance.prices[done]
     }
 
     clock = oslo.clock_at((first_hour + i) * 60)
     if clock.date != day {
-      (day, tariff) = (clock.date, db.tariff_on(@owner_id, clock.date))
+      (day, tariff) = (clock.date, tariff_on(db, @owner_id, clock.date))
     }
 
     entered = db.prices.get((area, first_hour + i))?.price
@@ -154,9 +157,9 @@ pub fn Change.is_accepted_on_true_range(self, db: State, now: Moment) -> Bool {
 
 // This too looks the prices up itself.
 pub fn Change.is_accepted_alone_if_on_own_prices(self, before: State, after: State) -> Bool {
-  claim if not after.has_own_price(@owner_id, @now.statement.session) { result }
+  claim if not has_own_price(after, @owner_id, @now.statement.session) { result }
   claim if identical(after, State { ..before, claims: after.claims })
-      and not before.has_own_price(@owner_id, @now.statement.session) {
+      and not has_own_price(before, @owner_id, @now.statement.session) {
     result
   }
 
@@ -164,7 +167,7 @@ pub fn Change.is_accepted_alone_if_on_own_prices(self, before: State, after: Sta
   Session { span, charger, .. } = @now.statement.session
   has_none = span.hours().all(hour => {
     after.prices.get((charger.area.name, hour))?.changed_by != @owner_id
-      or after.has_fixed_price(@owner_id, oslo.date_at(hour * 60))
+      or has_fixed_price(after, @owner_id, oslo.date_at(hour * 60))
   })
 
   has_none or after.claims.all_changes(before.claims, (id, _, _) => id == @id)
@@ -180,7 +183,7 @@ pub spec fn accepts_only_routine_together(before: State, after: State) -> Bool {
           and is_newly_accepted(before, after, other_id) {
         claim_at(before, id) is some(found)
           and not access.is_returned_before(before, found)
-          and not before.has_two_chargers(found.owner_id, found.saved.span())
+          and not has_two_chargers(before, found.owner_id, found.saved.span())
           and not is_held_back(before, found.owner_id)
       }
     }
@@ -194,7 +197,7 @@ pub spec fn is_held_back(db: State, owner_id: Text) -> Bool {
     claim_at(db, id) is some(found)
       and found.owner_id == owner_id
       and found.saved.status is :waiting
-      and db.lacks_price(owner_id, found.saved.statement.session)
+      and lacks_price(db, owner_id, found.saved.statement.session)
   }
 }
 
@@ -207,8 +210,8 @@ pub fn Change.has_needed_reason(self, db: State) -> Bool {
   needs_one = match @now.status {
     :returned => true
     :accepted(acceptance) => @now.statement.cost > acceptance.range.highest
-      or db.charger_on(@owner_id, @now.span().first_day()) != @now.statement.session.charger
-      or not db.other_chargers(@owner_id, @now.span()).is_empty()
+      or charger_on(db, @owner_id, @now.span().first_day()) != @now.statement.session.charger
+      or not other_chargers(db, @owner_id, @now.span()).is_empty()
     :waiting | :withdrawn => false
   }
 
@@ -220,7 +223,7 @@ pub fn Change.has_highest_number(self, before: State, after: State) -> Bool {
   claim if @was is none {
     result
       == (after.numbers.row((@owner_id, @id)) is some(number)
-        and before.has_only_numbers_below(@owner_id, number))
+        and has_only_numbers_below(before, @owner_id, number))
   }
 
   if @was is not none { return true }

@@ -10,6 +10,7 @@ import ./roles { Role }
 import ./samples { add_claim, fixed_tariff, market_tariff, plain }
 import ./saved_claim { Acceptance, Event, Statement, Status }
 import ./session { Session, Span }
+import ./session_prices { prices_for }
 import ./state { SavedPrice }
 
 const now = Moment.epoch() + 10h
@@ -304,7 +305,7 @@ test "an hour on a fixed price isn't on its employee's own prices, but one on th
   before.tariffs.insert(("ann", time.date(now)), tariff)
 
   session = first.statement.session
-  prices = before.prices_for("ann", session).filter_map(it => it)
+  prices = prices_for(before, "ann", session).filter_map(it => it)
   anns = Acceptance { at: now, prices, range: session.range(prices) }
   together = broken_from(before, "kari", :clerk, db => {
     db.claims.put("first", Private("ann", moved(first, :accepted(anns))))

@@ -9,6 +9,7 @@ import ./appraisal { Appraisal }
 import ./claim_numbers
 import ./entry { Entry }
 import ./saved_claim { Claim, Statement, max_claims_a_year }
+import ./session_prices { prices_for }
 import ./state { State }
 
 // Each correction adds to a claim's history, which would otherwise grow without end.
@@ -96,5 +97,5 @@ export query preview(
   }
 
   if not employee.may_see_prices(:waiting) { return :fits }
-  :possible(appraisal.appraise(session, db.prices_for(employee.id, session)))
+  :possible(appraisal.appraise(session, prices_for(db, employee.id, session)))
 }

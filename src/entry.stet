@@ -3,6 +3,7 @@ import calls
 import ../share/oslo { WallTime }
 import ../share/units { Cost, Energy, Power, duration_text, power_text }
 import ./access { Viewer }
+import ./homes { charger_on }
 import ./saved_claim { Statement }
 import ./session { Session, Span, max_days }
 import ./state { State }
@@ -29,13 +30,13 @@ pub fn read_session(
     result.energy == energy
       and plugged_in.minute() == result.span.start
       and unplugged.minute() == result.span.end
-      and db.charger_on(employee.id, result.span.first_day()) == result.charger
+      and charger_on(db, employee.id, result.span.first_day()) == result.charger
       and result.span.end <= oslo.minute_of(now)
       and access.is_free(db, employee.id, result.span, claim_id)
   }
 
   span = read_span(plugged_in, unplugged, now)
-  charger = db.charger_on(employee.id, span.first_day()) else {
+  charger = charger_on(db, employee.id, span.first_day()) else {
     day = oslo.day_text(span.first_day())
     fail calls.invalid("A clerk has to enter your charger for {day} before you can claim for it.")
   }

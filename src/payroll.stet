@@ -9,6 +9,7 @@ import ../share/oslo
 import ../share/units { ClaimNumber, Kroner, Kwh }
 import ./access { Found, Viewer }
 import ./account
+import ./claim_numbers { number_of }
 import ./state { State, database }
 
 // Two employees can have the same name, but not the same address.
@@ -88,7 +89,7 @@ fn add_up(db: State, accounts: Members, accepted: [Found]) -> List<PayLine> {
     line.claims += 1
     line.energy += found.saved.statement.session.energy
     line.amount += found.saved.statement.cost
-    line.numbers.push(db.number_of(found.owner_id, found.id))
+    line.numbers.push(number_of(db, found.owner_id, found.id))
   }
 
   lines.values().map(line => PayLine { ..line, numbers: line.numbers.sorted() })

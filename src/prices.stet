@@ -4,7 +4,9 @@ import time { YearMonth }
 import server/backend { Now, Staff, Tx }
 import ../share/oslo { Day }
 import ../share/units { Area, Price }
+import ./homes { charger_on }
 import ./pasted_prices
+import ./session_prices { entered_price }
 import ./state { SavedPrice, State }
 
 // `price` is none until it has been entered.
@@ -15,7 +17,7 @@ pub data DayPrices { key day: Day, hours: List<HourPrice> }
 pub data MonthPrices { area: Area, month: YearMonth, today: time.Date, days: List<DayPrices> }
 
 fn saved_hours(db: State, area: Area, day: Day) -> List<HourPrice> {
-  oslo.hours_of(day).map(hour => HourPrice { hour, price: db.price(area, hour) })
+  oslo.hours_of(day).map(hour => HourPrice { hour, price: entered_price(db, area, hour) })
 }
 
 // The defaults are the clerk's own area, and this month.
@@ -27,7 +29,7 @@ export query in_month(
   month: YearMonth?,
 ) -> MonthPrices {
   today = oslo.date_of(now)
-  shown_area = area else db.charger_on(staff.id, today)?.area else :no1
+  shown_area = area else charger_on(db, staff.id, today)?.area else :no1
   shown_month = month else today.year_month()
   dates = shown_month.first_day().through(shown_month.last_day())
   days = dates
@@ -43,7 +45,7 @@ export query on_day(_: Staff, db: State, area: Area, day: Day) -> List<HourPrice
 
 // Saving the same price again isn't a change, so it stays with whoever made the last one.
 fn save_price(edit db: State, tx: Tx, area: Area, hour: Int, price: Price) {
-  if db.price(area, hour) == price { return }
+  if entered_price(db, area, hour) == price { return }
   db.prices.put((area.name, hour), SavedPrice { price, changed_by: tx.user_id })
 }
 
@@ -84,7 +86,7 @@ export mutation paste(_: Staff, edit db: State, edit tx: Tx, area: Area, text: P
   days = pasted_prices.read(text)
   for pasted in days {
     for i, hour in oslo.hours_of(pasted.day) {
-      if db.price(area, hour) is some(price) and price != pasted.prices[i] {
+      if entered_price(db, area, hour) is some(price) and price != pasted.prices[i] {
         day = oslo.day_text(pasted.day)
         fail calls.invalid(
           "{day} has other prices already. Open that day to correct them.",

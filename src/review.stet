@@ -10,8 +10,10 @@ import ./appraisal
 import ./claim_lists { ClaimRow, has_own_prices, row_of }
 import ./claim_rules { is_held_back }
 import ./entry
+import ./homes { charger_on, has_fixed_price, has_two_chargers, other_chargers }
 import ./roles
 import ./saved_claim { Acceptance, Statement, Status }
+import ./session_prices { are_prices_of, entered_price, has_own_price, lacks_price, prices_for }
 import ./state { State }
 
 // A day whose prices a waiting claim needs.
@@ -36,9 +38,9 @@ fn gaps_in(db: State, waiting: [Found]) -> List<Gap> {
   var gaps = Set<Gap>()
   for found in waiting {
     area = found.saved.statement.session.charger.area
-    unpriced = found.saved.span().hours().filter(hour => db.price(area, hour) is none)
+    unpriced = found.saved.span().hours().filter(hour => entered_price(db, area, hour) is none)
     for day in Set.of(unpriced.map(hour => oslo.date_at(hour * 60))) {
-      if not db.has_fixed_price(found.owner_id, day) { gaps.add(Gap { day, area }) }
+      if not has_fixed_price(db, found.owner_id, day) { gaps.add(Gap { day, area }) }
     }
   }
 
@@ -136,11 +138,12 @@ fn is_any_held_back(db: State, clerk: Viewer, employee_ids: Set<Text>) -> Bool {
 }
 
 fn needs_prices(db: State, found: Found) -> Bool {
-  claim result == db.lacks_price(found.owner_id, found.saved.statement.session)
+  claim result == lacks_price(db, found.owner_id, found.saved.statement.session)
 
   area = found.saved.statement.session.charger.area
   found.saved.span().hours().any(hour => {
-    db.price(area, hour) is none and not db.has_fixed_price(found.owner_id, oslo.date_at(hour * 60))
+    entered_price(db, area, hour) is none
+      and not has_fixed_price(db, found.owner_id, oslo.date_at(hour * 60))
   })
 }
 
@@ -172,14 +175,14 @@ fn acceptance_of(db: State, found: Found, now: Moment, remark: Str) -> Acceptanc
   claim if succeeds { is_true_acceptance(db, found, now, remark, result) }
 
   Statement { session, cost } = found.saved.statement
-  charger = db.charger_on(found.owner_id, session.span.first_day())
+  charger = charger_on(db, found.owner_id, session.span.first_day())
     else fail calls.invalid("This can't be accepted, since its day has no charger any more.")
   if session.energy > session.span.capacity(charger.power) {
     fits = entry.what_fits(session.span, charger.power)
     fail calls.invalid("This can't be accepted with the charger as it is now. {fits}")
   }
 
-  prices = appraisal.all_known(db.prices_for(found.owner_id, session))
+  prices = appraisal.all_known(prices_for(db, found.owner_id, session))
     else fail calls.invalid("Enter each hour's price before you accept this claim.")
   range = session.range(prices)
   if cost > range.highest and remark.is_blank() {
@@ -190,7 +193,7 @@ fn acceptance_of(db: State, found: Found, now: Moment, remark: Str) -> Acceptanc
     fail calls.invalid("The charger has changed, so say why you accept it.", field: "remark")
   }
 
-  if remark.is_blank() and not db.other_chargers(found.owner_id, session.span).is_empty() {
+  if remark.is_blank() and not other_chargers(db, found.owner_id, session.span).is_empty() {
     fail calls.invalid("This has two chargers, so say why you accept it.", field: "remark")
   }
 
@@ -211,7 +214,7 @@ spec fn is_decided_as_seen(before: State, after: State, row: ClaimRow, verdict: 
 }
 
 spec fn is_on_own_prices(db: State, id: Text) -> Bool {
-  access.claim_at(db, id) is some(it) and db.has_own_price(it.owner_id, it.saved.statement.session)
+  access.claim_at(db, id) is some(it) and has_own_price(db, it.owner_id, it.saved.statement.session)
 }
 
 spec fn are_all_that_changed(before: State, after: State, tx: Tx, ids: [Text]) -> Bool {
@@ -256,12 +259,12 @@ spec fn is_true_acceptance(
   acceptance: Acceptance,
 ) -> Bool {
   Statement { session, cost } = found.saved.statement
-  charger = db.charger_on(found.owner_id, session.span.first_day()) else return false
+  charger = charger_on(db, found.owner_id, session.span.first_day()) else return false
   is_usual = cost <= acceptance.range.highest
     and charger == session.charger
-    and not db.has_two_chargers(found.owner_id, session.span)
+    and not has_two_chargers(db, found.owner_id, session.span)
   acceptance.at == now
-    and db.are_prices_of(found.owner_id, session, acceptance.prices)
+    and are_prices_of(db, found.owner_id, session, acceptance.prices)
     and acceptance.range == session.range(acceptance.prices)
     and session.energy.units * 60 <= charger.power.units * (session.span.end - session.span.start)
     and (is_usual or not remark.is_blank())

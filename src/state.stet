@@ -5,17 +5,14 @@ import server/members
 import server/private_rows { Private }
 import server/saved_state
 import server/store
-import ../share/oslo
-import ../share/tariff { DatedTariff, Tariff }
-import ../share/units { Area, Charger, ClaimNumber, DatedCharger, Price }
+import ../share/tariff { Tariff }
+import ../share/units { Charger, ClaimNumber, Price }
 import ./access
 import ./claim_numbers
 import ./claim_rules { all_changes, no_minute_is_claimed_twice }
-import ./home_price { HomePrice }
 import ./roles
 import ./roles { Role }
 import ./saved_claim { Claim }
-import ./session { Session, Span }
 
 // A form shows the message that follows each `where`.
 pub type UserName = Text
@@ -105,201 +102,6 @@ pub State is store.Tables { chargers as store.key_version(2, by: with_first_day)
 // A charger that was saved before they had dates applies from the first day that can be entered.
 fn with_first_day(employee_id: Text) -> (Text, Date)? {
   (employee_id, Date { year: 2000, month: 1, day: 1 })
-}
-
-// The earliest comes first.
-pub fn State.chargers_of(self, employee_id: Str) -> List<DatedCharger> {
-  @chargers.all()
-    .under(employee_id)
-    .map(row => DatedCharger { first_day: row.key().1, charger: row.value() })
-}
-
-// Of the employee's chargers that have begun by that day, this is the one that began last.
-pub fn State.charger_on(self, employee_id: Str, day: Date) -> Charger? {
-  claim (result is none)
-    == every first: Date { first > day or @chargers.row((employee_id, first)) is none }
-  claim every first: Date {
-    if first <= day and @chargers.row((employee_id, first)) is some(charger) {
-      result == charger or any next: Date {
-        first < next <= day and @chargers.row((employee_id, next)) is not none
-      }
-    }
-  }
-
-  @chargers.get(try @chargers.keys_in(:under(employee_id)).last_where(key => key.1 <= day))
-}
-
-// Whether a charger begins during the session that has another power or area than its first day's.
-pub spec fn State.has_two_chargers(self, employee_id: Str, span: Span) -> Bool {
-  at_first = @charger_on(employee_id, span.first_day())
-  any day: Date {
-    span.first_day() < day <= span.last_day()
-      and @chargers.row((employee_id, day)) is some(charger)
-      and charger != at_first
-  }
-}
-
-// Gives each of those chargers, with the earliest first.
-pub fn State.other_chargers(self, employee_id: Str, span: Span) -> List<DatedCharger> {
-  claim result.is_empty() != @has_two_chargers(employee_id, span)
-
-  (first_day, last_day) = (span.first_day(), span.last_day())
-  at_first = @charger_on(employee_id, first_day)
-  keys = @chargers.keys_in(:under(employee_id))
-    .filter(key => first_day < key.1 <= last_day and @chargers.get(key) != at_first)
-  keys.map(key => DatedCharger {
-    first_day: key.1,
-    charger: @chargers.get(key) else panic("that key is in the table"),
-  })
-}
-
-// The earliest comes first.
-pub fn State.tariffs_of(self, employee_id: Str) -> List<DatedTariff> {
-  claim every it in result { @tariffs.row((employee_id, it.first_day)) == it.tariff }
-  claim every day: Date {
-    @tariffs.row((employee_id, day)) is none or result.any(it => it.first_day == day)
-  }
-
-  claim result.strictly_sorted((a, b) => a.first_day < b.first_day)
-
-  @tariffs.keys_in(:under(employee_id)).map(key => DatedTariff {
-    first_day: key.1,
-    tariff: @tariffs.get(key) else panic("that key is in the table"),
-  })
-}
-
-// Of the employee's tariffs that have begun by that day, this is the one that began last.
-pub fn State.tariff_on(self, employee_id: Str, day: Date) -> Tariff? {
-  claim (result is none)
-    == every first: Date { first > day or @tariffs.row((employee_id, first)) is none }
-  claim every first: Date {
-    if first <= day and @tariffs.row((employee_id, first)) is some(tariff) {
-      result == tariff or any next: Date {
-        first < next <= day and @tariffs.row((employee_id, next)) is not none
-      }
-    }
-  }
-
-  claim if result is some(tariff) {
-    any first: Date {
-      @tariffs.row((employee_id, first)) == tariff and @is_last_tariff(employee_id, first, day)
-    }
-  }
-
-  // Most claims are recent, so this seldom goes far.
-  for row in @tariffs.all().under(employee_id).reversed() {
-    invariant every first: Date {
-      first > day
-        or @tariffs.row((employee_id, first)) is none
-        or _rest.rows_left().has((employee_id, first))
-    }
-
-    if row.key().1 <= day {
-      prove @is_last_tariff(employee_id, row.key().1, day)
-      return row.value()
-    }
-  }
-
-  none
-}
-
-// No tariff of the employee's begins after `first` and by `day`.
-spec fn State.is_last_tariff(self, employee_id: Str, first: Date, day: Date) -> Bool {
-  first <= day and every next: Date {
-    next <= first or next > day or @tariffs.row((employee_id, next)) is none
-  }
-}
-
-// A proof of `State.rules` can't follow `tariff_on` for every hour of every claim, but can this.
-spec fn State.is_on_fixed_price(self, employee_id: Str, day: Date) -> Bool {
-  opaque
-  any first: Date {
-    @tariffs.row((employee_id, first))?.supply is some(:fixed(_))
-      and @is_last_tariff(employee_id, first, day)
-  }
-}
-
-// Such a day doesn't use the entered prices at all.
-pub fn State.has_fixed_price(self, employee_id: Str, day: Date) -> Bool {
-  claim result == @is_on_fixed_price(employee_id, day)
-
-  @tariff_on(employee_id, day)?.supply is some(:fixed(_))
-}
-
-// A claim gets one when it's handed in, or else before the server takes any calls.
-pub fn State.number_of(self, owner_id: Str, id: Str) -> ClaimNumber {
-  @numbers.get((owner_id, id)) else panic("every claim has a number")
-}
-
-pub spec fn State.has_only_numbers_below(self, owner_id: Str, number: Int) -> Bool {
-  opaque
-  every key: (Text, Text) {
-    if key.0 == owner_id and @numbers.row(key) is some(it) { it < number }
-  }
-}
-
-pub fn State.price(self, area: Area, hour: Int) -> Price? { @prices.get((area.name, hour))?.price }
-
-// The employee's home price `i` hours after the hour that the session began in. It goes by their
-// tariff for that hour's own day, and by the price that's saved for the session's area.
-pub spec fn State.price_in(self, employee_id: Str, session: Session, i: Int) -> HomePrice? {
-  hour = session.span.start / 60 + i
-  clock = oslo.clock_at(hour * 60)
-  entered = @prices.contents().get((session.charger.area.name, hour))?.price
-  home_price.of_hour(@tariff_on(employee_id, clock.date), entered, clock)
-}
-
-pub spec fn State.are_prices_of(
-  self,
-  employee_id: Str,
-  session: Session,
-  prices: [HomePrice],
-) -> Bool {
-  prices.size == session.span.hour_count()
-    and every i, price in prices { @price_in(employee_id, session, i) == price }
-}
-
-// Gives each of the session's home prices, or none where it needs one that hasn't been entered.
-pub fn State.prices_for(self, employee_id: Str, session: Session) -> List<HomePrice?> {
-  claim result.size == session.span.hour_count()
-  claim every i, price in result { price == @price_in(employee_id, session, i) }
-
-  // Finding the tariff takes longer than all the rest, so that's done once for each day.
-  var prices = List<HomePrice?>(), day = session.span.first_day()
-  var tariff = @tariff_on(employee_id, day)
-  for done, hour in session.span.hours() {
-    invariant tariff == @tariff_on(employee_id, day) and prices.size == done
-    invariant every i, price in prices { price == @price_in(employee_id, session, i) }
-
-    clock = oslo.clock_at(hour * 60)
-    if clock.date != day {
-      (day, tariff) = (clock.date, @tariff_on(employee_id, clock.date))
-    }
-
-    prices.push(home_price.of_hour(tariff, @price(session.charger.area, hour), clock))
-  }
-
-  prices
-}
-
-// Whether the session uses an entered price that isn't there.
-pub spec fn State.lacks_price(self, employee_id: Str, session: Session) -> Bool {
-  opaque
-  any i in 0..session.span.hour_count() {
-    hour = session.span.start / 60 + i
-    @prices.row((session.charger.area.name, hour)) is none
-      and not @is_on_fixed_price(employee_id, oslo.date_at(hour * 60))
-  }
-}
-
-// Whether the employee was the last to change an entered price that their session uses.
-pub spec fn State.has_own_price(self, employee_id: Str, session: Session) -> Bool {
-  opaque
-  any i in 0..session.span.hour_count() {
-    hour = session.span.start / 60 + i
-    @prices.row((session.charger.area.name, hour))?.changed_by == employee_id
-      and @tariff_on(employee_id, oslo.date_at(hour * 60))?.supply is not some(:fixed(_))
-  }
 }
 
 pub const database = saved_state.Database<State>.new()

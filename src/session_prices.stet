@@ -1,0 +1,73 @@
+// Finds the prices of a session's hours.
+import ../share/oslo
+import ../share/units { Area, Price }
+import ./home_price { HomePrice }
+import ./homes { is_on_fixed_price, tariff_on }
+import ./session { Session }
+import ./state { State }
+
+pub fn entered_price(db: State, area: Area, hour: Int) -> Price? {
+  db.prices.get((area.name, hour))?.price
+}
+
+// The employee's home price `i` hours after the hour that the session began in. It goes by their
+// tariff for that hour's own day, and by the price that's saved for the session's area.
+pub spec fn price_in(db: State, employee_id: Str, session: Session, i: Int) -> HomePrice? {
+  hour = session.span.start / 60 + i
+  clock = oslo.clock_at(hour * 60)
+  entered = db.prices.contents().get((session.charger.area.name, hour))?.price
+  home_price.of_hour(tariff_on(db, employee_id, clock.date), entered, clock)
+}
+
+pub spec fn are_prices_of(
+  db: State,
+  employee_id: Str,
+  session: Session,
+  prices: [HomePrice],
+) -> Bool {
+  prices.size == session.span.hour_count()
+    and every i, price in prices { price_in(db, employee_id, session, i) == price }
+}
+
+// Gives each of the session's home prices, or none where it needs one that hasn't been entered.
+pub fn prices_for(db: State, employee_id: Str, session: Session) -> List<HomePrice?> {
+  claim result.size == session.span.hour_count()
+  claim every i, price in result { price == price_in(db, employee_id, session, i) }
+
+  // Finding the tariff takes longer than all the rest, so that's done once for each day.
+  var prices = List<HomePrice?>(), day = session.span.first_day()
+  var tariff = tariff_on(db, employee_id, day)
+  for done, hour in session.span.hours() {
+    invariant tariff == tariff_on(db, employee_id, day) and prices.size == done
+    invariant every i, price in prices { price == price_in(db, employee_id, session, i) }
+
+    clock = oslo.clock_at(hour * 60)
+    if clock.date != day {
+      (day, tariff) = (clock.date, tariff_on(db, employee_id, clock.date))
+    }
+
+    prices.push(home_price.of_hour(tariff, entered_price(db, session.charger.area, hour), clock))
+  }
+
+  prices
+}
+
+// Whether the session uses an entered price that isn't there.
+pub spec fn lacks_price(db: State, employee_id: Str, session: Session) -> Bool {
+  opaque
+  any i in 0..session.span.hour_count() {
+    hour = session.span.start / 60 + i
+    db.prices.row((session.charger.area.name, hour)) is none
+      and not is_on_fixed_price(db, employee_id, oslo.date_at(hour * 60))
+  }
+}
+
+// Whether the employee was the last to change an entered price that their session uses.
+pub spec fn has_own_price(db: State, employee_id: Str, session: Session) -> Bool {
+  opaque
+  any i in 0..session.span.hour_count() {
+    hour = session.span.start / 60 + i
+    db.prices.row((session.charger.area.name, hour))?.changed_by == employee_id
+      and tariff_on(db, employee_id, oslo.date_at(hour * 60))?.supply is not some(:fixed(_))
+  }
+}
