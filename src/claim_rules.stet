@@ -1,5 +1,6 @@
-// What any change to a claim has to obey. `State.rules` tests each of these after every change. The
-// mutations test the same things first, in their own way, so that they can say what's wrong.
+// What any change to a claim has to obey. state_rules.stet has each of these proved of every
+// change. It also checks each method of Change as the server runs, but a `spec fn` is only proved.
+// The mutations test the same things first, in their own way, so that they can say what's wrong.
 import ../share/oslo
 import ./access { Viewer, claim_at }
 import ./claim_numbers { has_only_numbers_below }

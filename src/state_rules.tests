@@ -1,6 +1,9 @@
 // These tests break each rule in `State.rules` on purpose. The mutations never do, so nothing else
 // would notice if a rule were weakened or removed.
+import time { Date }
+import ../share/units { Charger, Price }
 import ./samples { fixed_tariff, market_tariff }
+import ./state { SavedPrice }
 
 const charger = Charger { power: 7.4, area: :no1 }
 const anns_first: (Text, Date) = ("ann", Date { year: 2026, month: 1, day: 1 })
