@@ -6,7 +6,6 @@ import server/private_rows { Private }
 import ../share/stage { Stage }
 import ./roles
 import ./saved_claim { Claim }
-import ./session { Span }
 import ./state { State }
 
 // Who is asking. Only this module can make one, so a query can't ask as someone else.
@@ -165,6 +164,26 @@ pub fn Viewer.claims_in(self, db: State, stage: Stage) -> List<Found> {
   @find_all(db, db.claims.all_with_key(it => it.stage, stage.name).keys())
 }
 
+// The oldest comes first.
+pub fn Viewer.claims_withdrawn_after_return(self, db: State, owner_id: Str) -> List<Found> {
+  claim every found in result {
+    claim_at(db, found.id) == found
+      and found.owner_id == owner_id
+      and found.saved.is_withdrawn_after_return()
+  }
+
+  claim every id: Text {
+    if @is_clerk
+        and claim_at(db, id) is some(it)
+        and it.owner_id == owner_id
+        and it.saved.is_withdrawn_after_return() {
+      result.has(it)
+    }
+  }
+
+  @find_all(db, db.claims.all_with_key(it => it.withdrawn_after_return, owner_id).keys())
+}
+
 pub fn Viewer.count_own_returned(self, db: State) -> Int {
   db.claims.count_by(it => it.returned_to, @id)
 }
@@ -212,99 +231,6 @@ fn ids_accepted(db: State, from: Moment, until: Moment) -> List<Text> {
   db.claims.all_by(it => it.accepted_at).from(from).before(until).keys()
 }
 
-pub spec fn accepted_at(stored: Private<Claim>) -> Moment? {
-  opaque
-  saved = try stored.read(private_rows.read_as(stored.owner))
-  if saved.status is :accepted(acceptance) { acceptance.at } else { none }
-}
-
-pub spec fn year_of(stored: Private<Claim>) -> Int? {
-  opaque
-  (try stored.read(private_rows.read_as(stored.owner))).year()
-}
-
-pub spec fn is_waiting(stored: Private<Claim>) -> Bool {
-  opaque
-  stored.read(private_rows.read_as(stored.owner)) is some(saved) and saved.status is :waiting
-}
-
-pub spec fn is_given_up(stored: Private<Claim>) -> Bool {
-  opaque
-  stored.read(private_rows.read_as(stored.owner)) is some(saved) and saved.is_given_up()
-}
-
-// None of the employee's other claims has any of these minutes, unless it's withdrawn.
-pub spec fn is_free(db: State, owner_id: Text, span: Span, except_id: Str?) -> Bool {
-  every id: Text {
-    if id != except_id and claim_at(db, id) is some(other) and other.owner_id == owner_id {
-      other.saved.status is :withdrawn
-        or other.saved.span().end <= span.start
-        or span.end <= other.saved.span().start
-    }
-  }
-}
-
-// Finds a claim of the viewer's own that already holds some of these minutes.
-pub fn Viewer.clash(self, db: State, span: Span, except_id: Str?) -> Found? {
-  claim if result is some(found) {
-    claim_at(db, found.id) == found
-      and found.owner_id == @id
-      and found.id != except_id
-      and found.saved.holds_any_of(span)
-  } else {
-    is_free(db, @id, span, except_id)
-  }
-
-  @claims_of(db, @id).first_where(it => it.id != except_id and it.saved.holds_any_of(span))
-}
-
-// A clerk has returned this claim, or one of its employee's that had some of the same minutes and
-// has been withdrawn.
-pub spec fn is_returned_before(db: State, found: Found) -> Bool {
-  opaque
-  found.saved.was_ever_returned() or any id: Text {
-    claim_at(db, id) is some(other) and is_given_up_for(other, found)
-  }
-}
-
-// Finds those withdrawn claims, with the oldest first.
-pub fn Viewer.given_up_for(self, db: State, found: Found) -> List<Found> {
-  claim every other in result {
-    claim_at(db, other.id) == other and is_given_up_for(other, found)
-  }
-
-  claim if @is_clerk {
-    is_returned_before(db, found) == (found.saved.was_ever_returned() or not result.is_empty())
-  }
-
-  @given_up_by(db, found.owner_id).filter(other => other.saved.span().overlaps(found.saved.span()))
-}
-
-fn Viewer.given_up_by(self, db: State, owner_id: Str) -> List<Found> {
-  claim every found in result {
-    claim_at(db, found.id) == found and found.owner_id == owner_id and found.saved.is_given_up()
-  }
-
-  claim every id: Text {
-    if @is_clerk
-        and claim_at(db, id) is some(it)
-        and it.owner_id == owner_id
-        and it.saved.is_given_up() {
-      result.has(it)
-    }
-  }
-
-  @find_all(db, db.claims.all_with_key(it => it.given_up_by, owner_id).keys())
-}
-
-spec fn is_given_up_for(other: Found, found: Found) -> Bool {
-  other.owner_id == found.owner_id
-    and other.saved.status is :withdrawn
-    and other.saved.was_ever_returned()
-    and other.saved.span().start < found.saved.span().end
-    and found.saved.span().start < other.saved.span().end
-}
-
 // Returns why the viewer can't correct or withdraw this claim, or none if they can.
 pub fn Viewer.refusal_to_change(self, found: Found) -> Text? {
   claim (result is none) == (found.owner_id == @id and found.saved.status is :waiting | :returned)
@@ -342,4 +268,28 @@ pub fn Viewer.claim_to_decide(self, db: State, id: Str) -> Found {
   found = @claim_by_id(db, id)
   if @refusal_to_decide(found) is some(reason) { fail calls.forbidden(reason) }
   found
+}
+
+// ## What the claims' indexes go by, for their proofs
+
+pub spec fn accepted_at(stored: Private<Claim>) -> Moment? {
+  opaque
+  saved = try stored.read(private_rows.read_as(stored.owner))
+  if saved.status is :accepted(acceptance) { acceptance.at } else { none }
+}
+
+pub spec fn year_of(stored: Private<Claim>) -> Int? {
+  opaque
+  (try stored.read(private_rows.read_as(stored.owner))).year()
+}
+
+pub spec fn is_waiting(stored: Private<Claim>) -> Bool {
+  opaque
+  stored.read(private_rows.read_as(stored.owner)) is some(saved) and saved.status is :waiting
+}
+
+pub spec fn is_withdrawn_after_return(stored: Private<Claim>) -> Bool {
+  opaque
+  stored.read(private_rows.read_as(stored.owner)) is some(saved)
+    and saved.is_withdrawn_after_return()
 }

@@ -15,6 +15,7 @@ import ./claim_numbers { number_of }
 import ./homes {
   charger_on, chargers_of, has_fixed_price, has_two_chargers, other_chargers, tariffs_of,
 }
+import ./overlaps
 import ./saved_claim { Statement }
 import ./session { Session }
 import ./session_prices { has_own_price }
@@ -38,7 +39,7 @@ pub data ClaimRow {
   revision: Int,
   charger_now: Charger?,  // For its day. A clerk who was shown one change is told of the next.
   has_old_charger: Bool,  // A clerk has changed that day's charger, and this is still open.
-  is_returned_before: Bool,  // It's waiting, and a clerk once returned it or one that it replaces.
+  is_returned_before: Bool,  // It's waiting, and a clerk once returned it or one for its minutes.
   other_chargers: List<DatedCharger>,  // These mark a waiting claim as having two chargers.
   is_routine: Bool,  // These figures need no closer look than a list gives.
 }
@@ -59,7 +60,7 @@ pub spec fn ClaimRow.shows(self, db: State, found: Found) -> Bool {
     and @range == appraisal.range_of(db, found.owner_id, found.saved)
     and @charger_now == charger_on(db, found.owner_id, session.span.first_day())
     and @is_returned_before
-      == (found.saved.status is :waiting and access.is_returned_before(db, found))
+      == (found.saved.status is :waiting and overlaps.is_returned_before(db, found))
     and @other_chargers.is_empty()
       != (found.saved.status is :waiting and has_two_chargers(db, found.owner_id, session.span))
     and (found.saved.status is not :waiting or @is_routine == is_plain)
@@ -87,8 +88,9 @@ pub fn row_of(db: State, viewer: Viewer, found: Found) -> ClaimRow {
   charger_now = charger_on(db, owner_id, saved.span().first_day())
   has_old_charger = stage.is_open() and charger_now != saved.statement.session.charger
   shows_marks = viewer.may_see_marks(stage)
-  is_returned_before =
-    shows_marks and (saved.was_ever_returned() or not viewer.given_up_for(db, found).is_empty())
+  is_returned_before = shows_marks
+    and (saved.was_ever_returned()
+      or not overlaps.withdrawn_after_return(db, viewer, found).is_empty())
   other_chargers = if shows_marks { other_chargers(db, owner_id, saved.span()) } else { [] }
   is_marked = has_old_charger or is_returned_before or not other_chargers.is_empty()
   ClaimRow {

@@ -10,6 +10,7 @@ import ./appraisal { Appraisal }
 import ./claim_lists { ClaimRow }
 import ./claim_numbers { number_of }
 import ./entry { Entry }
+import ./overlaps
 import ./saved_claim { Event }
 import ./state { State }
 
@@ -32,7 +33,7 @@ pub data ClaimPage {
   appraisal: Appraisal?,  // none if the viewer may not see the prices
   history: List<Step>,
   has_own_prices: Bool,
-  replaces: List<ClaimNumber>,  // Withdrawn claims that mark this one as returned before.
+  withdrawn_after_return: List<ClaimNumber>,  // The claims that mark this one as returned before.
   is_own: Bool,
   refusal_to_change: Text?,
   may_decide: Bool,
@@ -53,8 +54,9 @@ export query open(user: User, db: State, id: Text) -> ClaimPage {
     },
     history: found.saved.history.map(event => step_of(db, event)),
     has_own_prices: claim_lists.has_own_prices(db, viewer, found),
-    replaces: if viewer.may_see_marks(found.saved.status.stage()) {
-      viewer.given_up_for(db, found).map(it => number_of(db, it.owner_id, it.id))
+    withdrawn_after_return: if viewer.may_see_marks(found.saved.status.stage()) {
+      overlaps.withdrawn_after_return(db, viewer, found)
+        .map(it => number_of(db, it.owner_id, it.id))
     } else {
       []
     },

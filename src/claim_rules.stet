@@ -6,6 +6,7 @@ import ./access { Viewer, claim_at }
 import ./claim_numbers { has_only_numbers_below }
 import ./home_price
 import ./homes { charger_on, has_fixed_price, has_two_chargers, other_chargers, tariff_on }
+import ./overlaps
 import ./saved_claim { Claim, max_claims_a_year }
 import ./session { Session, Span }
 import ./session_prices { are_prices_of, has_own_price, lacks_price, price_in }
@@ -77,12 +78,12 @@ pub fn Change.has_ended(self, now: Moment) -> Bool {
   @now.status is not :waiting or @now.span().end <= oslo.minute_of(now)
 }
 
-// Only handing in can give a claim new minutes. This doesn't use `Viewer.clash`, as the mutations
+// Only handing in can give a claim new minutes. This doesn't use `overlaps.clash`, as the mutations
 // do, so that it would notice a mistake there.
 pub fn Change.claims_no_minute_twice(self, after: State, writer: Viewer) -> Bool {
   claim if @now.status is not :waiting { result }
   claim if @now.status is :waiting and writer.id == @owner_id {
-    result == access.is_free(after, @owner_id, @now.span(), @id)
+    result == overlaps.is_free(after, @owner_id, @now.span(), @id)
   }
 
   if @now.status is not :waiting { return true }
@@ -183,7 +184,7 @@ pub spec fn accepts_only_routine_together(before: State, after: State) -> Bool {
           and is_newly_accepted(before, after, id)
           and is_newly_accepted(before, after, other_id) {
         claim_at(before, id) is some(found)
-          and not access.is_returned_before(before, found)
+          and not overlaps.is_returned_before(before, found)
           and not has_two_chargers(before, found.owner_id, found.saved.span())
           and not is_held_back(before, found.owner_id)
       }

@@ -4,6 +4,7 @@ import ../share/oslo { WallTime }
 import ../share/units { Cost, Energy, Power, duration_text, power_text }
 import ./access { Viewer }
 import ./homes { charger_on }
+import ./overlaps
 import ./saved_claim { Statement }
 import ./session { Session, Span, max_days }
 import ./state { State }
@@ -32,7 +33,7 @@ pub fn read_session(
       and unplugged.minute() == result.span.end
       and charger_on(db, employee.id, result.span.first_day()) == result.charger
       and result.span.end <= oslo.minute_of(now)
-      and access.is_free(db, employee.id, result.span, claim_id)
+      and overlaps.is_free(db, employee.id, result.span, claim_id)
   }
 
   span = read_span(plugged_in, unplugged, now)
@@ -41,7 +42,7 @@ pub fn read_session(
     fail calls.invalid("A clerk has to enter your charger for {day} before you can claim for it.")
   }
 
-  if employee.clash(db, span, claim_id) is some(other) {
+  if overlaps.clash(db, employee, span, claim_id) is some(other) {
     (start, end) = (other.saved.span().start, other.saved.span().end)
     fail calls.invalid(
       "You've already claimed for {oslo.span_text(start, end)}, which overlaps this."

@@ -117,7 +117,7 @@ fn ModelClaim.has_two_chargers(self, homes: [Home]) -> Bool {
 
 fn ModelClaim.was_returned(self) -> Bool { @history.any(step => step.1 is :returned) }
 
-fn ModelClaim.replaces(self, model: [ModelClaim]) -> List<Int> {
+fn ModelClaim.withdrawn_after_return(self, model: [ModelClaim]) -> List<Int> {
   if @stage() is not :waiting { return [] }
   model
     .filter(it => it.owner == @owner and it.stage() is :withdrawn and it.was_returned())
@@ -126,7 +126,7 @@ fn ModelClaim.replaces(self, model: [ModelClaim]) -> List<Int> {
 }
 
 fn ModelClaim.is_returned_before(self, model: [ModelClaim]) -> Bool {
-  @stage() is :waiting and (@was_returned() or not @replaces(model).is_empty())
+  @stage() is :waiting and (@was_returned() or not @withdrawn_after_return(model).is_empty())
 }
 
 // It's empty if an hour has no price.
@@ -357,11 +357,12 @@ fn compare(clients: [TestClient], model: [ModelClaim], homes: [Home]) {
 
       for_clerk = page_seen_by(kari, expected.id)
       expect for_clerk.row.is_returned_before == expected.is_returned_before(model)
-      expect for_clerk.replaces.map(it => Int(it)) == expected.replaces(model)
+      expect for_clerk.withdrawn_after_return.map(it => Int(it))
+        == expected.withdrawn_after_return(model)
       expect for_clerk.row.other_chargers.is_empty() != expected.has_two_chargers(homes)
       expect person.is_clerk
         or (not page.row.is_returned_before
-          and page.replaces.is_empty()
+          and page.withdrawn_after_return.is_empty()
           and page.row.other_chargers.is_empty())
 
       // Kari entered all the prices.

@@ -76,7 +76,7 @@ test "a claim for any minute of one that was returned and withdrawn is marked, a
       "Returned before: this shares minutes with claim 300001, which ann withdrew after a return.",
     ]
     own_page = page_seen_by(office.ann, ids[0])
-    expect not own_page.row.is_returned_before and own_page.replaces.is_empty()
+    expect not own_page.row.is_returned_before and own_page.withdrawn_after_return.is_empty()
 
     // A colleague's return doesn't count, and nor does a correction or a withdrawal without one.
     bos = hand_in_new(office.bo, night())
@@ -100,7 +100,7 @@ test "the page gives the number of each withdrawn claim that brings the mark" wi
     }
 
     id = hand_in_new(office.ann, night())
-    expect page_seen_by(office.kari, id).replaces == [300_001, 300_003]
+    expect page_seen_by(office.kari, id).withdrawn_after_return == [300_001, 300_003]
   })
 }
 

@@ -64,7 +64,9 @@ pub fn Claim.year(self) -> Int? { oslo.date_of((try @history.first()).at).year }
 pub fn Claim.was_ever_returned(self) -> Bool { @history.any(event => event.stage is :returned) }
 
 // A new claim for any of its minutes counts as returned before.
-pub fn Claim.is_given_up(self) -> Bool { @status is :withdrawn and @was_ever_returned() }
+pub fn Claim.is_withdrawn_after_return(self) -> Bool {
+  @status is :withdrawn and @was_ever_returned()
+}
 
 // A withdrawn claim frees its minutes, so that they can be claimed again.
 pub fn Claim.holds_any_of(self, span: Span) -> Bool {

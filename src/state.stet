@@ -21,7 +21,7 @@ pub data ClaimIndexes {
   owner: store.Index<Text>,
   stage: store.Index<Text>,
   returned_to: store.Index<Text>,
-  given_up_by: store.Index<Text>,
+  withdrawn_after_return: store.Index<Text>,
   accepted_at: store.Index<Moment>,
   owner_and_year: store.Index<(Text, Int)>,
 }
@@ -39,8 +39,9 @@ pub ClaimIndexes is store.Indexes<Text, Private<Claim>> {
     }
 
     claim every id: Text {
-      @given_up_by.has(id)
-        == ((old @given_up_by).has(id) or (stored.owner == id and access.is_given_up(stored)))
+      @withdrawn_after_return.has(id)
+        == ((old @withdrawn_after_return).has(id)
+          or (stored.owner == id and access.is_withdrawn_after_return(stored)))
     }
 
     claim every at: Moment {
@@ -54,11 +55,11 @@ pub ClaimIndexes is store.Indexes<Text, Private<Claim>> {
     }
 
     saved = stored.read_for_index(@stage)
-    (status, year, is_given_up) = (saved.status, saved.year(), saved.is_given_up())
+    (status, year) = (saved.status, saved.year())
     @owner.add(stored.owner)
     @stage.add(status.stage().name)
     if status is :returned { @returned_to.add(stored.owner) }
-    if is_given_up { @given_up_by.add(stored.owner) }
+    if saved.is_withdrawn_after_return() { @withdrawn_after_return.add(stored.owner) }
     if status is :accepted(acceptance) { @accepted_at.add(acceptance.at) }
     if year is some(it) { @owner_and_year.add((stored.owner, it)) }
   }

@@ -15,7 +15,7 @@ NEW_CHARGER = {"first_day": "2026-11-01", "charger": {"power": Fraction("2.3"), 
 
 def marks(clerk, number):
     page = clerk.call("claim_page/open", id=clerk.call("claim_page/find", number=number))
-    return page["row"]["is_returned_before"], page["replaces"], page["row"]["other_chargers"]
+    return page["row"]["is_returned_before"], page["withdrawn_after_return"], page["row"]["other_chargers"]
 
 
 with tempfile.TemporaryDirectory() as folder:

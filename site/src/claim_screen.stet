@@ -102,10 +102,10 @@ view Facts(page: ClaimPage) {
       <p class="alert warning">
         <span>
           <b>"Returned before"</b>
-          if page.replaces.is_empty() {
+          if page.withdrawn_after_return.is_empty() {
             ": the history says why."
           } else {
-            numbers = page.replaces.map(number => "claim {number}").join(" and ")
+            numbers = page.withdrawn_after_return.map(number => "claim {number}").join(" and ")
             ": this shares minutes with {numbers}, which {@row.employee} withdrew after a return."
           }
         </span>
