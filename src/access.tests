@@ -2,11 +2,12 @@ import calls { Edit, Seen }
 import server/access_test { Customer }
 import server/scenarios { TestClient, anonymous, served_routes }
 import server/two_worlds
+import ../share/claim_row { ClaimRow }
 import ../share/oslo { day }
 import ../share/tariff { DatedTariff }
 import ../share/units { Charger, DatedCharger }
 import ./chargers
-import ./claim_lists { ClaimRow }
+import ./claim_lists
 import ./claim_page
 import ./claims
 import ./main { play }

@@ -1,5 +1,4 @@
 // Ranges that go by each home's own tariff.
-import calls { Seen }
 import server/scenarios { TestClient, kill, start }
 import ../share/oslo { day }
 import ../share/units { Charger, Kroner, Price }
@@ -93,7 +92,7 @@ test "a changed tariff stops a decision on the old range, but never changes an a
     expect accept_at_once(office.kari, [seen]) fails e and e.code == "changed_elsewhere"
     page = page_seen_by(office.kari, id)
     expect page.row.standing == :above and page.row.range == between(7.86, 10.11)
-    expect not page.row.has_old_charger and not page.has_own_prices
+    expect page.row.marks.is_empty()
 
     set_tariff(office.admin, office.ann_id, market_tariff())
     decide_on(office.kari, id, :accept)

@@ -1,14 +1,12 @@
-import calls { Edit }
 import test_tabs { css }
-import server/scenarios { TestClient, stored_rows }
+import server/scenarios { stored_rows }
 import ../share/oslo { day }
 import ../share/range { Range }
-import ../share/units { Power }
 import ./claims
 import ./main { play }
 import ./office {
-  Office, chargers_seen, decide_on, driver, hand_in_again, hand_in_new, invited, page_seen_by,
-  row_seen_by, set_charger, signed_in,
+  Office, chargers_seen, decide_on, driver, hand_in_again, hand_in_new, invited, marks_seen_by,
+  page_seen_by, row_seen_by, set_charger, signed_in,
 }
 import ./people
 import ./samples { entry_for, night }
@@ -102,12 +100,12 @@ test "a night from before a move keeps its own area's prices when it's corrected
     office = Office()
     id = hand_in_new(office.ann, night(6))
     set_charger(office.ann_id, Charger { power: 6, area: :no2 }, from: "2026-12-02")
-    was_marked = row_seen_by(office.kari, id).has_old_charger
+    expect marks_seen_by(office.kari, id).is_empty()
 
     hand_in_again(office.ann, id, night(18))
     row = row_seen_by(office.kari, id)
     expect row.range == Range { lowest: 5.40, highest: 8.40 } and row.standing == :above
-    expect not was_marked and not row.has_old_charger
+    expect row.marks.is_empty()
 
     areas = [
       ("2026-12-01 23:00", "2026-12-02 01:00"), ("2026-12-02 01:00", "2026-12-02 03:00"),
@@ -170,7 +168,7 @@ test "an open claim is marked just when its own day's charger is different or go
     ]
     for (from, charger, is_marked) in steps {
       set_charger(office.ann_id, charger, from: from)
-      expect row_seen_by(office.kari, id).has_old_charger == is_marked
+      expect marks_seen_by(office.kari, id).has("Charger changed") == is_marked
     }
   })
 }

@@ -1,4 +1,3 @@
-import calls { Edit, Seen }
 import test_tabs { css }
 import server/scenarios { TestClient, becomes_true }
 import ./main { play }

@@ -2,12 +2,13 @@
 import calls
 import unicode
 import server/backend { User }
+import ../share/claim_row { ClaimRow }
 import ../share/stage { Stage }
 import ../share/units { Charger, ClaimNumber, Kroner, Kwh }
 import ./access
 import ./account
 import ./appraisal { Appraisal }
-import ./claim_lists { ClaimRow }
+import ./claim_lists
 import ./claim_numbers { number_of }
 import ./entry { Entry }
 import ./overlaps
@@ -32,7 +33,6 @@ pub data ClaimPage {
   charger: Charger,       // as it was when the claim was handed in
   appraisal: Appraisal?,  // none if the viewer may not see the prices
   history: List<Step>,
-  has_own_prices: Bool,
   withdrawn_after_return: List<ClaimNumber>,  // The claims that mark this one as returned before.
   is_own: Bool,
   refusal_to_change: Text?,
@@ -53,7 +53,6 @@ export query open(user: User, db: State, id: Text) -> ClaimPage {
       none
     },
     history: found.saved.history.map(event => step_of(db, event)),
-    has_own_prices: claim_lists.has_own_prices(db, viewer, found),
     withdrawn_after_return: if viewer.may_see_marks(found.saved.status.stage()) {
       overlaps.withdrawn_after_return(db, viewer, found)
         .map(it => number_of(db, it.owner_id, it.id))

@@ -2,12 +2,13 @@
 // change. It also checks each method of Change as the server runs, but a `spec fn` is only proved.
 // The mutations test the same things first, in their own way, so that they can say what's wrong.
 import ../share/oslo
-import ./access { Viewer, claim_at }
+import ../share/range { Range }
+import ./access { Found, Viewer, claim_at }
 import ./claim_numbers { has_only_numbers_below }
 import ./home_price
 import ./homes { charger_on, has_fixed_price, has_two_chargers, other_chargers, tariff_on }
 import ./overlaps
-import ./saved_claim { Claim, max_claims_a_year }
+import ./saved_claim { Claim, Statement, max_claims_a_year }
 import ./session { Session, Span }
 import ./session_prices { are_prices_of, has_own_price, lacks_price, price_in }
 import ./state { State }
@@ -175,8 +176,7 @@ pub fn Change.is_accepted_alone_if_on_own_prices(self, before: State, after: Sta
   has_none or after.claims.all_changes(before.claims, (id, _, _) => id == @id)
 }
 
-// Nobody opens the claims that are accepted together, so none of them may need a closer look. Nor
-// may they be picked out of an employee's by which have prices, since that employee can see which.
+// Nobody opens the claims that are accepted together, so each of them has to be routine.
 pub spec fn accepts_only_routine_together(before: State, after: State) -> Bool {
   every id: Text {
     every other_id: Text {
@@ -184,12 +184,23 @@ pub spec fn accepts_only_routine_together(before: State, after: State) -> Bool {
           and is_newly_accepted(before, after, id)
           and is_newly_accepted(before, after, other_id) {
         claim_at(before, id) is some(found)
-          and not overlaps.is_returned_before(before, found)
-          and not has_two_chargers(before, found.owner_id, found.saved.span())
-          and not is_held_back(before, found.owner_id)
+          and claim_at(after, id)?.saved.status is some(:accepted(acceptance))
+          and is_routine(before, found, acceptance.range)
       }
     }
   }
+}
+
+// It's within its range and has no mark, and its employee isn't held back. This doesn't use
+// share/mark.stet, as the mutation and the page do, so that it would notice a mistake there.
+pub spec fn is_routine(db: State, found: Found, range: Range) -> Bool {
+  Statement { session, cost } = found.saved.statement
+  range.lowest <= cost <= range.highest
+    and not has_own_price(db, found.owner_id, session)
+    and not overlaps.is_returned_before(db, found)
+    and not has_two_chargers(db, found.owner_id, session.span)
+    and charger_on(db, found.owner_id, session.span.first_day()) == session.charger
+    and not is_held_back(db, found.owner_id)
 }
 
 // Whether any hour of any of the employee's waiting claims lacks a price.

@@ -1,7 +1,7 @@
 import tasks
 import server/saved_state
 import server/scenarios { TestClient, anonymous, kill, start }
-import ../share/oslo { wall }
+import ../share/oslo
 import ../share/range { Range }
 import ./main { play }
 import ./office {

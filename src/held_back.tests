@@ -1,6 +1,5 @@
 // If just the claims that have prices were accepted together, an employee could tell from their own
 // list which hours a clerk had entered for a colleague.
-import calls { Seen }
 import test_tabs { css, role }
 import server/scenarios { stored_rows }
 import ./main { play }

@@ -105,7 +105,7 @@ data ModelClaim {
 
 fn ModelClaim.stage(self) -> Stage { @history[@history.size - 1].1 }
 
-fn ModelClaim.is_marked(self, homes: [Home]) -> Bool {
+fn ModelClaim.has_changed_charger(self, homes: [Home]) -> Bool {
   @stage() is :waiting | :returned and homes[Int(@owner)].during(@evening) != @plug
 }
 
@@ -129,6 +129,23 @@ fn ModelClaim.is_returned_before(self, model: [ModelClaim]) -> Bool {
   @stage() is :waiting and (@was_returned() or not @withdrawn_after_return(model).is_empty())
 }
 
+// Kari entered all the prices.
+fn ModelClaim.is_on_own_prices(self, homes: [Home]) -> Bool {
+  uses_them = @evening is not :unpriced
+    and @evening.hours().any(it => homes[Int(@owner)].deal_in(it) is not :fixed)
+  @owner is :kari and @stage() is :waiting and uses_them
+}
+
+fn ModelClaim.marks(self, model: [ModelClaim], homes: [Home], for_clerk: Bool) -> List<Text> {
+  marks: List<(Text, Bool)> = [
+    ("Own prices", for_clerk and @is_on_own_prices(homes)),
+    ("Returned before", for_clerk and @is_returned_before(model)),
+    ("Two chargers", for_clerk and @has_two_chargers(homes)),
+    ("Charger changed", @has_changed_charger(homes)),
+  ]
+  marks.filter(it => it.1).map(it => it.0)
+}
+
 // It's empty if an hour has no price.
 fn ModelClaim.costs(self, homes: [Home]) -> List<Kroner> {
   @evening.hours().filter_map(hour => homes[Int(@owner)].deal_in(hour).costs[hour])
@@ -143,7 +160,7 @@ fn ModelClaim.may_go_with_others(self, model: [ModelClaim], homes: [Home]) -> Bo
   costs = @costs(homes)
   costs.any(it => it <= @cost)
     and costs.any(it => it >= @cost)
-    and not (@is_marked(homes) or @has_two_chargers(homes) or @is_returned_before(model))
+    and not (@has_changed_charger(homes) or @has_two_chargers(homes) or @is_returned_before(model))
     and model.all(
       it => it.owner != @owner or it.stage() != :waiting or it.highest(homes) is not none
     )
@@ -292,7 +309,7 @@ fn decide_on(
   may_decide = person.is_clerk and person != picked.owner and picked.stage() is :waiting
   is_plain = picked.highest(homes) is some(highest)
     and picked.cost <= highest
-    and not (picked.is_marked(homes) or picked.has_two_chargers(homes))
+    and not (picked.has_changed_charger(homes) or picked.has_two_chargers(homes))
   expect status
     == if not may_decide { 403 } else if stage is :accepted and not is_plain { 400 } else { 200 }
   if status != 200 { return }
@@ -353,22 +370,14 @@ fn compare(clients: [TestClient], model: [ModelClaim], homes: [Home]) {
     for expected in own {
       page = page_seen_by(client, expected.id)
       expect page.entry == typed(expected.evening, expected.cost)
-      expect page.row.has_old_charger == expected.is_marked(homes)
 
       for_clerk = page_seen_by(kari, expected.id)
-      expect for_clerk.row.is_returned_before == expected.is_returned_before(model)
-      expect for_clerk.withdrawn_after_return.map(it => Int(it))
-        == expected.withdrawn_after_return(model)
-      expect for_clerk.row.other_chargers.is_empty() != expected.has_two_chargers(homes)
-      expect person.is_clerk
-        or (not page.row.is_returned_before
-          and page.withdrawn_after_return.is_empty()
-          and page.row.other_chargers.is_empty())
+      for (shown, is_clerk) in [(page, person.is_clerk), (for_clerk, true)] {
+        expect shown.row.marks.map(it => Text(it.label())) == expected.marks(model, homes, is_clerk)
+        expect shown.withdrawn_after_return.map(it => Int(it))
+          == if is_clerk { expected.withdrawn_after_return(model) } else { [] }
+      }
 
-      // Kari entered all the prices.
-      uses_them = expected.evening is not :unpriced
-        and expected.evening.hours().any(it => homes[Int(person)].deal_in(it) is not :fixed)
-      expect page.has_own_prices == (person is :kari and expected.stage() is :waiting and uses_them)
       expect page.history.map(step => (step.by_name, step.stage)) == expected.history
     }
   }

@@ -15,12 +15,12 @@ import calls { Edit, Seen }
 import server/scenarios {
   Checkpoint, TestClient, anonymous, as_user, becomes_true, checkpoint, last_as_reply,
 }
+import ../share/claim_row { ClaimRow }
 import ../share/oslo { day }
 import ../share/tariff { DatedTariff, Tariff }
-import ../share/units { Area, Charger, Cost, DatedCharger, Power, Price }
+import ../share/units { Area, Charger, DatedCharger, Power, Price }
 import ./account
 import ./chargers
-import ./claim_lists { ClaimRow }
 import ./claim_page { ClaimPage }
 import ./claims
 import ./entry { Entry }
@@ -179,15 +179,20 @@ pub fn page_seen_by(client: TestClient, id: Str) -> ClaimPage {
 
 pub fn row_seen_by(client: TestClient, id: Str) -> ClaimRow { page_seen_by(client, id).row }
 
+// Returns their labels, such as "Own prices".
+pub fn marks_seen_by(client: TestClient, id: Str) -> List<Text> {
+  row_seen_by(client, id).marks.map(mark => Text(mark.label()))
+}
+
 pub fn decide_on(clerk: TestClient, id: Str, verdict: Verdict, remark: Str = "") {
   decide_on_row(clerk, row_seen_by(clerk, id), verdict, remark)
 }
 
 // The row is what the clerk saw, which may be out of date.
 pub fn decide_on_row(clerk: TestClient, row: ClaimRow, verdict: Verdict, remark: Str = "") {
-  clerk.send(Server.review.decide(Seen.of(row), verdict, remark))
+  clerk.send(Server.review.decide(Seen.of(row.for_deciding()), verdict, remark))
 }
 
 pub fn accept_at_once(clerk: TestClient, rows: List<ClaimRow>) {
-  clerk.send(Server.review.accept_routine(Seen.of(rows)))
+  clerk.send(Server.review.accept_routine(Seen.of(rows.map(row => row.for_deciding()))))
 }

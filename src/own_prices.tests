@@ -1,12 +1,12 @@
 // A clerk may enter the prices for a night of their own, but another has to look at that claim.
-import calls { Edit, Seen }
+import calls { Edit }
 import test_tabs { css }
 import server/scenarios { becomes_true }
 import ../share/oslo { day }
 import ../share/units { Area, Price }
 import ./main { play }
 import ./office {
-  Office, accept_at_once, decide_on, decide_on_row, hand_in_again, hand_in_new, page_seen_by,
+  Office, accept_at_once, decide_on, decide_on_row, hand_in_again, hand_in_new, marks_seen_by,
   row_seen_by, set_prices, set_tariff,
 }
 import ./people
@@ -59,11 +59,11 @@ test "a marked claim is accepted alone with no reason, and an employee isn't sho
     set_prices(office.kari, "2026-12-01", 21, [51])
     id = hand_in_new(office.kari, night())
     office.admin.send(Server.people.set_role(office.kari_id, :employee))
-    expect page_seen_by(office.admin, id).has_own_prices
-    expect not page_seen_by(office.kari, id).has_own_prices
+    expect marks_seen_by(office.admin, id).has("Own prices")
+    expect not marks_seen_by(office.kari, id).has("Own prices")
 
     decide_on(office.admin, id, :accept)
-    expect not page_seen_by(office.admin, id).has_own_prices
+    expect not marks_seen_by(office.admin, id).has("Own prices")
   })
 }
 
@@ -102,7 +102,7 @@ test "pasting makes a price hers only if the hour had none" with scenarios {
     id = hand_in_new(office.kari, night())
     for clerk in [office.kari, office.admin] {
       _ = clerk.send(Server.prices.paste(:no1, "2026-12-01{" 70".repeat(24)}"))
-      expect page_seen_by(office.admin, id).has_own_prices == (entered == 2)
+      expect marks_seen_by(office.admin, id).has("Own prices") == (entered == 2)
     }
   })
 }
@@ -139,7 +139,7 @@ test "on a night with two tariffs, only the hours on the market can bring the ma
     set_tariff(office.admin, office.kari_id, second, from: "2026-12-02")
     id = hand_in_new(office.kari, entry_for("2026-12-01 23:00", "2026-12-02 01:00"))
     set_prices(office.kari, "2026-12-02", 0, [80])
-    expect page_seen_by(office.admin, id).has_own_prices == (first == fixed_tariff)
+    expect marks_seen_by(office.admin, id).has("Own prices") == (first == fixed_tariff)
   })
 }
 
@@ -176,8 +176,8 @@ test "a claim is marked just when its employee last changed one of its own hours
       if hours != saved { is_hers[Int(hour)] = is_kari and typed is not :blank }
 
       is_marked = Hour.all.any(it => it.is_in_night and is_hers[Int(it)])
-      expect page_seen_by(office.admin, id).has_own_prices == is_marked
-      expect office.admin.send(Server.review.queue()).on_own_prices.has(id) == is_marked
+      expect marks_seen_by(office.admin, id).has("Own prices") == is_marked
+      expect office.admin.send(Server.review.queue()).rows[0].marks.has(:own_prices) == is_marked
     }
   })
 }

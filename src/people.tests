@@ -1,5 +1,5 @@
 import test_tabs { css }
-import server/scenarios { TestClient, anonymous, checkpoint }
+import server/scenarios { anonymous, checkpoint }
 import ../share/units { Charger }
 import ./main { play }
 import ./office {

@@ -4,8 +4,8 @@ import server/scenarios { stored_rows }
 import ../share/units { Cost }
 import ./main { play }
 import ./office {
-  Office, accept_at_once, decide_on, hand_in_again, hand_in_new, page_seen_by, row_seen_by,
-  withdraw_claim,
+  Office, accept_at_once, decide_on, hand_in_again, hand_in_new, marks_seen_by, page_seen_by,
+  row_seen_by, withdraw_claim,
 }
 import ./samples { entry_for, night }
 
@@ -35,7 +35,7 @@ test "it's marked for clerks alone, and is accepted on its page with no reason"
     office = Office()
     ids = [office.ann, office.bo].map(it => hand_in_new(it, night()))
     decide_on(office.kari, ids[0], :send_back, "That was your own car")
-    expect not row_seen_by(office.kari, ids[0]).is_returned_before
+    expect marks_seen_by(office.kari, ids[0]).is_empty()
     hand_in_again(office.ann, ids[0], night(each(6, 6.01)))
     expect not office.ann.open_tab("/claims/{ids[0]}").is_visible("Returned before")
 
@@ -50,7 +50,7 @@ test "it's marked for clerks alone, and is accepted on its page with no reason"
     expect tab.texts(css(".card .alert")) == ["Returned before: the history says why."]
     tab.click("Accept")
     row = row_seen_by(office.kari, ids[0])
-    expect row.stage is :accepted and not row.is_returned_before
+    expect row.stage is :accepted and row.marks.is_empty()
   })
 }
 
@@ -70,21 +70,21 @@ test "a claim for any minute of one that was returned and withdrawn is marked, a
       }
     )
 
-    expect ids.map(id => row_seen_by(office.kari, id).is_returned_before)
+    expect ids.map(id => marks_seen_by(office.kari, id).has("Returned before"))
       == [true, false, false, true]
     expect office.kari.open_tab("/claims/{ids[0]}").texts(css(".card .alert")) == [
       "Returned before: this shares minutes with claim 300001, which ann withdrew after a return.",
     ]
     own_page = page_seen_by(office.ann, ids[0])
-    expect not own_page.row.is_returned_before and own_page.withdrawn_after_return.is_empty()
+    expect own_page.row.marks.is_empty() and own_page.withdrawn_after_return.is_empty()
 
     // A colleague's return doesn't count, and nor does a correction or a withdrawal without one.
     bos = hand_in_new(office.bo, night())
     hand_in_again(office.bo, bos, night(7))
-    expect row_seen_by(office.kari, bos).is_routine
+    expect marks_seen_by(office.kari, bos).is_empty()
     withdraw_claim(office.bo, bos)
     again = hand_in_new(office.bo, night())
-    expect row_seen_by(office.kari, again).is_routine
+    accept_at_once(office.kari, [row_seen_by(office.kari, again)])
   })
 }
 

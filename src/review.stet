@@ -2,49 +2,65 @@
 import calls { Seen }
 import time { Date }
 import server/backend { Staff, Tx }
-import ../share/oslo
+import ../share/claim_row { ClaimRow }
+import ../share/mark
 import ../share/stage { Remark }
 import ../share/units { Area }
 import ./access { Found, Viewer }
+import ./account
 import ./appraisal
-import ./claim_lists { ClaimRow, has_own_prices, row_of }
-import ./claim_rules { is_held_back }
+import ./claim_lists { row_of, shows }
+import ./claim_rules { is_held_back, is_routine }
 import ./entry
-import ./homes { charger_on, has_fixed_price, has_two_chargers, other_chargers }
+import ./homes { charger_on, has_two_chargers, other_chargers }
+import ./marks
 import ./roles
 import ./saved_claim { Acceptance, Statement, Status }
-import ./session_prices { are_prices_of, entered_price, has_own_price, lacks_price, prices_for }
+import ./session_prices { are_prices_of, lacks_price, prices_for, unpriced_days }
 import ./state { State }
 
 // A day whose prices a waiting claim needs.
 pub data Gap { day: Date, area: Area }
 
-// `rows` leaves out the clerk's own claims, which are for another clerk to decide. `on_own_prices`
-// has the ids of those whose own employee last changed a price that they use.
-pub data Queue { rows: List<ClaimRow>, on_own_prices: List<Text>, gaps: List<Gap> }
+// `rows` leaves out the clerk's own claims, which are for another clerk to decide. `held_back` has
+// the name of each other employee who is held back, by their id.
+pub data Queue { rows: List<ClaimRow>, held_back: Map<Text, Text>, gaps: List<Gap> }
 
 export query queue(staff: Staff, db: State) -> Queue {
   clerk = access.clerk(staff)
   waiting = clerk.claims_in(db, :waiting)
-  to_decide = waiting.filter(found => found.owner_id != staff.id)
+  missing = missing_prices(db, waiting)
+  held_back = missing.employee_ids.keys().filter(id => id != staff.id)
   Queue {
-    rows: to_decide.map(found => row_of(db, clerk, found)),
-    on_own_prices: to_decide.filter(found => has_own_prices(db, clerk, found)).map(it => it.id),
-    gaps: gaps_in(db, waiting),
+    rows: waiting
+      .filter(found => found.owner_id != staff.id)
+      .map(found => row_of(db, clerk, found)),
+    held_back: Map.of(held_back, id => (id, account.name_of(db, id))),
+    gaps: missing.gaps.keys().sorted_by(gap => (gap.day.day_number(), Int(gap.area))),
   }
 }
 
-fn gaps_in(db: State, waiting: [Found]) -> List<Gap> {
-  var gaps = Set<Gap>()
-  for found in waiting {
-    area = found.saved.statement.session.charger.area
-    unpriced = found.saved.span().hours().filter(hour => entered_price(db, area, hour) is none)
-    for day in Set.of(unpriced.map(hour => oslo.date_at(hour * 60))) {
-      if not has_fixed_price(db, found.owner_id, day) { gaps.add(Gap { day, area }) }
-    }
+// The prices that some claims lack, and whose claims those are.
+data MissingPrices { gaps: Set<Gap> = Set(), employee_ids: Set<Text> = Set() }
+
+fn missing_prices(db: State, claims: [Found]) -> MissingPrices {
+  claim every id: Text {
+    result.employee_ids.has(id) == is_any_unpriced(db, claims, id)
   }
 
-  gaps.keys().sorted_by(gap => (gap.day.day_number(), Int(gap.area)))
+  var missing = MissingPrices {}
+  for done, found in claims {
+    invariant every id: Text {
+      missing.employee_ids.has(id) == is_any_unpriced(db, claims[..done], id)
+    }
+
+    session = found.saved.statement.session
+    days = unpriced_days(db, found.owner_id, session)
+    for day in days { missing.gaps.add(Gap { day, area: session.charger.area }) }
+    if not days.is_empty() { missing.employee_ids.add(found.owner_id) }
+  }
+
+  missing
 }
 
 pub type Verdict = accept | send_back
@@ -70,22 +86,22 @@ export mutation decide(
 
   clerk = access.writer(tx)
   found = clerk.claim_to_decide(db, seen.value.id)
-  seen.check_unchanged(row_of(db, clerk, found))
+  seen.check_unchanged(row_of(db, clerk, found).for_deciding())
   save_verdict(edit db, tx, found, verdict, remark)
 }
 
-// Accepts all of these claims, or none. Each has to be one that needs no closer look.
+// Accepts all of these claims, or none. `mark.handling_of` has to allow each.
 // allow(mass-assignment): `seen` is only compared, and never saved.
 export mutation accept_routine(_: Staff, edit db: State, edit tx: Tx, seen: Seen<List<ClaimRow>>) {
   claim if succeeds {
-    every row in seen.value {
-      row.is_routine and is_decided_as_seen(old db, db, row, :accept)
-    }
+    every row in seen.value { is_decided_as_seen(old db, db, row, :accept) }
   }
 
   claim if succeeds {
     every row in seen.value {
-      not is_on_own_prices(old db, row.id) and not is_held_back(old db, row.employee_id)
+      access.claim_at(old db, row.id) is some(found)
+        and row.range is some(range)
+        and is_routine(old db, found, range)
     }
   }
 
@@ -100,19 +116,24 @@ export mutation accept_routine(_: Staff, edit db: State, edit tx: Tx, seen: Seen
   var rows = List<ClaimRow>()
   for id in ids {
     invariant every row in rows {
-      access.claim_at(db, row.id) is some(it) and row.shows(db, it)
+      access.claim_at(db, row.id) is some(it)
+        and it.saved.status is :waiting
+        and shows(row, db, it)
+        and row.marks == marks.marks_of(db, clerk, it)
     }
 
     rows.push(row_of(db, clerk, clerk.claim_to_decide(db, id)))
   }
 
-  seen.check_unchanged(rows)
-  if not rows.all(row => row.is_routine)
-      or ids.any(id => has_own_prices(db, clerk, clerk.claim_to_decide(db, id))) {
+  seen.check_unchanged(rows.map(row => row.for_deciding()))
+  held_back = held_back_among(db, clerk, Set.of(rows.map(row => row.employee_id)))
+  handlings =
+    rows.map(row => mark.handling_of(row.standing, row.marks, held_back.has(row.employee_id)))
+  if handlings.has(:closer_look) {
     fail calls.invalid("One of those claims needs a closer look, so open it to decide.")
   }
 
-  if is_any_held_back(db, clerk, Set.of(rows.map(row => row.employee_id))) {
+  if handlings.has(:held_back) {
     fail calls.invalid(
       "One of those is held back, since another of its employee's claims needs prices."
     )
@@ -128,23 +149,13 @@ export mutation accept_routine(_: Staff, edit db: State, edit tx: Tx, seen: Seen
   }
 }
 
-fn is_any_held_back(db: State, clerk: Viewer, employee_ids: Set<Text>) -> Bool {
+fn held_back_among(db: State, clerk: Viewer, employee_ids: Set<Text>) -> Set<Text> {
   claim if clerk.is_clerk {
-    result == any id in employee_ids { is_held_back(db, id) }
+    every id in employee_ids { result.has(id) == is_held_back(db, id) }
   }
 
-  clerk.claims_in(db, :waiting)
-    .any(found => employee_ids.has(found.owner_id) and needs_prices(db, found))
-}
-
-fn needs_prices(db: State, found: Found) -> Bool {
-  claim result == lacks_price(db, found.owner_id, found.saved.statement.session)
-
-  area = found.saved.statement.session.charger.area
-  found.saved.span().hours().any(hour => {
-    entered_price(db, area, hour) is none
-      and not has_fixed_price(db, found.owner_id, oslo.date_at(hour * 60))
-  })
+  theirs = clerk.claims_in(db, :waiting).filter(found => employee_ids.has(found.owner_id))
+  missing_prices(db, theirs).employee_ids
 }
 
 fn save_verdict(edit db: State, tx: Tx, found: Found, verdict: Verdict, remark: Remark) {
@@ -207,14 +218,16 @@ fn acceptance_of(db: State, found: Found, now: Moment, remark: Str) -> Acceptanc
 spec fn is_decided_as_seen(before: State, after: State, row: ClaimRow, verdict: Verdict) -> Bool {
   was = access.claim_at(before, row.id) else return false
   now = access.claim_at(after, row.id) else return false
-  row.shows(before, was) and now.saved.statement == was.saved.statement and match verdict {
+  shows(row, before, was) and now.saved.statement == was.saved.statement and match verdict {
     :accept => now.saved.status is :accepted(acceptance) and row.range == acceptance.range
     :send_back => now.saved.status is :returned
   }
 }
 
-spec fn is_on_own_prices(db: State, id: Text) -> Bool {
-  access.claim_at(db, id) is some(it) and has_own_price(db, it.owner_id, it.saved.statement.session)
+spec fn is_any_unpriced(db: State, claims: [Found], employee_id: Text) -> Bool {
+  claims.any(
+    it => it.owner_id == employee_id and lacks_price(db, employee_id, it.saved.statement.session)
+  )
 }
 
 spec fn are_all_that_changed(before: State, after: State, tx: Tx, ids: [Text]) -> Bool {

@@ -1,14 +1,14 @@
 import calls { Edit }
 import tasks
 import test_tabs { BrowserTab, css, role }
-import server/scenarios { TestClient, becomes_true, kill, start, stored_rows, wait }
+import server/scenarios { becomes_true, kill, start, stored_rows, wait }
 import ../share/range { Range }
 import ../share/units { Charger, Cost }
 import ./claims
 import ./main { play }
 import ./office {
   Office, accept_at_once, decide_on, decide_on_row, driver, hand_in_again, hand_in_new,
-  page_seen_by, row_seen_by, set_charger, set_prices, signed_in,
+  marks_seen_by, page_seen_by, row_seen_by, set_charger, set_prices, signed_in,
 }
 import ./payroll
 import ./people
@@ -124,18 +124,18 @@ test "a claim isn't accepted if it can't fit the charger as that's been put righ
     id = hand_in_new(office.bo, night())
     set_charger(office.bo_id, Charger { power: 2, area: :no1 })
     expect office.bo.send(Server.claim_lists.ledger(none)).chargers.size == 1
-    expect row_seen_by(office.kari, id).has_old_charger
+    expect marks_seen_by(office.kari, id) == ["Charger changed"]
     expect decide_on(office.kari, id, :accept, each("", "He says so")) fails e
       and e.message.contains("At most 6.00 kWh fits in 3 h at 2 kW")
 
     set_charger(office.bo_id, Charger { power: 4, area: :no1 })
-    expect row_seen_by(office.kari, id).has_old_charger
+    expect marks_seen_by(office.kari, id) == ["Charger changed"]
     expect decide_on(office.kari, id, :accept) fails e
       and e.message.contains("say why you accept it")
 
     hand_in_again(office.bo, id, night())
     row = row_seen_by(office.kari, id)
-    expect not row.has_old_charger and row.standing == :below
+    expect row.marks.is_empty() and row.standing == :below
     expect row.range == Range { lowest: 6.20, highest: 7.70 }
   })
 }
@@ -171,7 +171,7 @@ test "accepting several at once saves none if one of them can't be accepted" wit
     match fault {
       "stale" => hand_in_again(office.bo, third, night(7))
       "returned" => decide_on(office.admin, third, :send_back, "Check it")
-      "made up" => seen[2] = ClaimRow { ..seen[2], standing: :within, is_routine: true }
+      "made up" => seen[2] = ClaimRow { ..seen[2], standing: :within }
       else => {}
     }
 

@@ -3,11 +3,11 @@ import test_tabs { css }
 import server/scenarios { TestClient }
 import ../share/oslo { day }
 import ../share/range { Range }
-import ../share/units { Area, Charger, Price }
+import ../share/units { Charger, Price }
 import ./main { play }
 import ./office {
   Office, accept_at_once, decide_on, decide_on_row, hand_in_again, hand_in_new, invited,
-  row_seen_by, set_charger, set_prices,
+  marks_seen_by, row_seen_by, set_charger, set_prices,
 }
 import ./samples { entry_for, night }
 
@@ -47,7 +47,7 @@ test "it's marked for clerks alone, names the other charger, and is accepted wit
   play(() => {
     office = Office()
     (cy, _, id) = claim_across_move(office)
-    expect row_seen_by(cy, id).other_chargers.is_empty()
+    expect marks_seen_by(cy, id).is_empty()
 
     tab = office.kari.open_tab("/review")
     expect tab.texts(css("tbody .badge")) == ["Within range", "Two chargers"]
@@ -62,7 +62,7 @@ test "it's marked for clerks alone, names the other charger, and is accepted wit
     tab.type("Note to cy", "He moved that afternoon")
     tab.click("Accept")
     row = row_seen_by(office.kari, id)
-    expect row.stage is :accepted and row.other_chargers.is_empty()
+    expect row.stage is :accepted and row.marks.is_empty()
   })
 }
 
@@ -194,7 +194,12 @@ test "the mark names just the chargers of the session's days that differ from it
     }
 
     others = Set.of(by_day[..ending.last + 1].filter(it => it.1 != by_day[0].1)).keys()
-    expect row_seen_by(office.kari, id).other_chargers.map(it => (it.first_day, some(it.charger)))
-      == others.map(it => (day(it.0), it.1.charger))
+    named = row_seen_by(office.kari, id).marks.filter_map(mark => {
+      :two_chargers(list) = mark else return none
+      list.map(it => (it.first_day, some(it.charger)))
+    })
+
+    expect named
+      == if others.is_empty() { [] } else { [others.map(it => (day(it.0), it.1.charger))] }
   })
 }

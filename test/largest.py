@@ -127,14 +127,14 @@ def check_a_year(clerk, employee, powers):
     claims += [hand_in(employee, powers, first, last, Fraction("41.37")) for first, last in nights]
     rows = clerk.call("review/queue")["rows"]
     assert {row["id"]: row["range"] for row in rows} == dict(claims)
-    assert [[it["first_day"] for it in row["other_chargers"]] for row in rows] == [
+    assert [[it["first_day"] for mark in row["marks"] for it in mark["two_chargers"]] for row in rows] == [
         [str(day) for day in DAYS if first < day <= last and powers[day] != powers[first]]
         for first, last in [(DAYS[0], DAYS[31])] + nights
     ]
 
-    clerk.call("review/accept_routine", seen=[row for row in rows if not row["other_chargers"]])
+    clerk.call("review/accept_routine", seen=[row for row in rows if not row["marks"]])
     for row in rows:
-        if row["other_chargers"]:
+        if row["marks"]:
             clerk.call("review/decide", seen=row, verdict="accept", remark="It was the first one")
 
     hours = employee.call("claim_page/open", id=claims[0][0])["appraisal"]["hours"]

@@ -41,9 +41,8 @@ def check_accepted_claim(admin, ann):
 def check_waiting_claim(admin, bo):
     bo.call("claims/hand_in", typed=NIGHT)
     queue = admin.call("review/queue")
-    marks = [(row["employee"], row["range"], row["has_old_charger"]) for row in queue["rows"]]
-    assert sorted(marks) == [("bo", RANGE, False), ("kari", RANGE, False)]
-    assert queue["on_own_prices"] == []
+    marks = [(row["employee"], row["range"], row["marks"]) for row in queue["rows"]]
+    assert sorted(marks) == [("bo", RANGE, []), ("kari", RANGE, [])]
     admin.call("review/accept_routine", seen=queue["rows"])
     assert admin.call("review/queue")["rows"] == []
 

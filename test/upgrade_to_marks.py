@@ -15,7 +15,7 @@ NEW_CHARGER = {"first_day": "2026-11-01", "charger": {"power": Fraction("2.3"), 
 
 def marks(clerk, number):
     page = clerk.call("claim_page/open", id=clerk.call("claim_page/find", number=number))
-    return page["row"]["is_returned_before"], page["withdrawn_after_return"], page["row"]["other_chargers"]
+    return page["row"]["marks"], page["withdrawn_after_return"]
 
 
 with tempfile.TemporaryDirectory() as folder:
@@ -24,11 +24,11 @@ with tempfile.TemporaryDirectory() as folder:
 
     with running(sys.argv[1], folder) as port:
         kari = Client(port).sign_in("kari")
-        assert marks(kari, "300001") == (True, [], [])
-        assert marks(kari, "400001") == (False, [], [])
-        assert marks(kari, "400003") == (True, [400002], [])
-        assert marks(kari, "500001") == (False, [], [NEW_CHARGER])
+        assert marks(kari, "300001") == (["returned_before"], [])
+        assert marks(kari, "400001") == ([], [])
+        assert marks(kari, "400003") == (["returned_before"], [400002])
+        assert marks(kari, "500001") == ([{"two_chargers": [NEW_CHARGER]}], [])
         rows = kari.call("review/queue")["rows"]
-        assert [(row["standing"], row["is_routine"]) for row in rows] == [("within", False)] * 3
+        assert [(row["standing"], len(row["marks"])) for row in rows] == [("within", 1)] * 3
         [line] = kari.call("payroll/in_month", month="2027-01")["lines"]
         assert (line["name"], line["amount"], line["numbers"]) == ("bo", 6, [400001])

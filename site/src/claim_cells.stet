@@ -1,10 +1,11 @@
 // The cells that every table of claims has.
 import extra/data_table { Column }
+import ../../share/claim_row { ClaimRow }
 import ../../share/oslo
 import ../../share/stage { Stage }
 import ../../share/units { kroner_text }
-import ../../src/claim_lists { ClaimRow }
-import ./range_bar { RangeBar, StandingBadge }
+import ./mark_views { CheckBadges }
+import ./range_bar { RangeBar }
 
 pub const session_columns: List<Column> = [
   data_table.column("plugged_in", "Plugged in", cell_class: "session-cell", searchable: false),
@@ -25,10 +26,7 @@ pub view ClaimCell(row: ClaimRow, field: Text) {
     "energy" => "{row.energy} kWh"
     "cost" => <b>{kroner_text(row.cost)}</b>
     "range" => <RangeCell row={row}/>
-    "standing" if row.has_old_charger => <span class="badge warning">"Charger changed"</span>
-    "standing" => {
-      if row.standing is some(standing) { <StandingBadge standing={standing}/> }
-    }
+    "standing" => <CheckBadges row={row}/>
     else => <StageBadge stage={row.stage}/>
   }
 }

@@ -9,6 +9,7 @@ import ./appraisal_views { HourTable, NightChart, RangeSummary }
 import ./claim_cells { StageBadge }
 import ./decision_form { DecisionForm }
 import ./layout { BackLink, Shell }
+import ./mark_views { MarkAlerts }
 
 view ClaimScreen(id: Text) at "/claims/{id}" in Shell {
   live page = await Server.claim_page.open(id)
@@ -90,47 +91,7 @@ view Facts(page: ClaimPage) {
       <dt>"Plugged in for"</dt><dd>{duration_text(@row.end - @row.start)}</dd>
       <dt>"Charger"</dt><dd>{page.charger.label()}</dd>
     </dl>
-    if page.has_own_prices {
-      <p class="alert warning">
-        <span>
-          <b>"Own prices"</b>
-          ": {@row.employee} was the last to change the price of at least one of these hours."
-        </span>
-      </p>
-    }
-    if @row.is_returned_before {
-      <p class="alert warning">
-        <span>
-          <b>"Returned before"</b>
-          if page.withdrawn_after_return.is_empty() {
-            ": the history says why."
-          } else {
-            numbers = page.withdrawn_after_return.map(number => "claim {number}").join(" and ")
-            ": this shares minutes with {numbers}, which {@row.employee} withdrew after a return."
-          }
-        </span>
-      </p>
-    }
-    if not @row.other_chargers.is_empty() {
-      <p class="alert warning">
-        <span>
-          <b>"Two chargers"</b>
-          ": the range goes by the first day's, but the session also has {@row.other_chargers.map(it => it.label()).join(", and ")}."
-        </span>
-      </p>
-    }
-    if @row.has_old_charger {
-      <p class="alert warning">
-        <span>
-          <b>"Charger changed"</b>
-          if @row.charger_now is some(charger) {
-            " to {charger.label()} for this day. The claim follows once it's handed in again."
-          } else {
-            " to none for this day, so the claim can't be accepted."
-          }
-        </span>
-      </p>
-    }
+    <MarkAlerts page={page}/>
   </div>
 }
 

@@ -2,16 +2,15 @@
 import calls
 import router
 import widgets/toasts
+import ../../share/claim_row { ClaimRow }
 import ../../share/stage { Remark }
-import ../../src/claim_lists { ClaimRow }
 import ../../src/review { Verdict }
 
 // This stays, hidden, while there's nothing to decide. Drawn anew, it would forget what the clerk
 // opened, and take a claim that came back changed for one that they had seen.
 pub view DecisionForm(row: ClaimRow, may_decide: Bool) {
-  live decision = calls.deciding_on(row)
-  live has_two_chargers = not row.other_chargers.is_empty()
-  live needs_reason = row.standing == :above or row.has_old_charger or @has_two_chargers
+  live decision = calls.deciding_on(row.for_deciding())
+  live why_reason = why_it_needs_a_reason(row)
 
   fn decide(verdict: Verdict, remark: Remark) {
     outcome = if verdict is :accept { "accepted" } else { "returned" }
@@ -24,12 +23,8 @@ pub view DecisionForm(row: ClaimRow, may_decide: Bool) {
   <form class="card" hidden={not may_decide} on.submit={await decide(form)}>
     <label>"Note to {row.employee}" <textarea name="remark"></textarea></label>
     <small class="muted">
-      if row.has_old_charger {
-        "This claim's charger has changed, so give a reason either way."
-      } else if @has_two_chargers {
-        "This claim has two chargers, so give a reason either way."
-      } else if @needs_reason {
-        "This claim is above its range, so give a reason either way."
+      if @why_reason is some(why) {
+        "{why}, so give a reason either way."
       } else {
         "Give a reason if you return it."
       }
@@ -40,11 +35,18 @@ pub view DecisionForm(row: ClaimRow, may_decide: Bool) {
       <button
         name="verdict"
         value="accept"
-        class.primary={not @needs_reason}
+        class.primary={@why_reason is none}
         disabled={row.range is none}
       >
         "Accept"
       </button>
     </div>
   </form>
+}
+
+// Returns none if it can be accepted without one.
+fn why_it_needs_a_reason(row: ClaimRow) -> Text? {
+  if row.marks.any(it => it is :charger_changed(_)) { return "This claim's charger has changed" }
+  if row.marks.any(it => it is :two_chargers(_)) { return "This claim has two chargers" }
+  if row.standing == :above { "This claim is above its range" } else { none }
 }

@@ -1,9 +1,10 @@
 // One employee's claims, as they see them and as a clerk does.
 import icons { Icon }
 import extra/data_table
+import ../../share/claim_row { ClaimRow }
 import ../../share/oslo
 import ../../share/units { kroner_text }
-import ../../src/claim_lists { ClaimRow, Ledger }
+import ../../src/claim_lists { Ledger }
 import ./charger_list { ChargerList }
 import ./claim_cells { ClaimCell, session_columns }
 import ./find_box { FindBox }

@@ -4,10 +4,11 @@ import icons { Icon }
 import extra/data_table
 import widgets/dialog
 import widgets/toasts
+import ../../share/claim_row { ClaimRow }
+import ../../share/mark
 import ../../share/oslo
 import ../../share/range { Standing }
 import ../../share/units { kroner_text }
-import ../../src/claim_lists { ClaimRow }
 import ../../src/review { Gap }
 import ./claim_cells { ClaimCell, session_columns }
 import ./find_box { FindBox }
@@ -23,10 +24,8 @@ const columns = [data_table.column("employee", "Employee", filter: true, cell_cl
 view ReviewScreen() at "/review" in Shell {
   live queue = await Server.review.queue()
   live table = data_table.table(@queue.rows, row => row.id, columns, default_sort: "plugged_in")
-  live held_back =
-    Map.of(@queue.rows.filter(row => row.range is none), row => (row.employee_id, row.employee))
   live routine = @table.rows_at(@table.positions).filter(row => {
-    row.is_routine and not @queue.on_own_prices.has(row.id) and not @held_back.has(row.employee_id)
+    mark.handling_of(row.standing, row.marks, @queue.held_back.has(row.employee_id)) is :at_once
   })
 
   live total = @queue.rows.sum(row => row.cost)
@@ -42,7 +41,7 @@ view ReviewScreen() at "/review" in Shell {
     <AcceptRoutine rows={@routine}/>
   </header>
   if not @queue.gaps.is_empty() { <MissingPrices gaps={@queue.gaps}/> }
-  if not @held_back.is_empty() { <HeldBack names={@held_back.values().sorted()}/> }
+  if not @queue.held_back.is_empty() { <HeldBack names={@queue.held_back.values().sorted()}/> }
   <FindBox/>
   if @queue.rows.is_empty() {
     <div class="empty"><Icon name={icons.check_check}/><p>"No claims are waiting for you."</p></div>
@@ -52,21 +51,10 @@ view ReviewScreen() at "/review" in Shell {
       <data_table.Filter table={@table} field="employee"/>
       <data_table.Filter table={@table} field="standing"/>
     </div>
-    <data_table.Table table={@table} label="Waiting claims" class="queue">
-      view cell(row, field) {
-        <ClaimCell row={row} field={field}/>
-        if field == "standing" {
-          if @queue.on_own_prices.has(row.id) { <Mark label="Own prices"/> }
-          if row.is_returned_before { <Mark label="Returned before"/> }
-          if not row.other_chargers.is_empty() { <Mark label="Two chargers"/> }
-        }
-      }
-    </data_table.Table>
+    <data_table.Table table={@table} label="Waiting claims" class="queue" cell={ClaimCell}/>
     <data_table.Footer table={@table}/>
   }
 }
-
-view Mark(label: Str) { " "<span class="badge warning">{label}</span> }
 
 // This is only given the rows on the table's current page, so each range is in view.
 view AcceptRoutine(rows: List<ClaimRow>) {
