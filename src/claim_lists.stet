@@ -42,7 +42,7 @@ spec fn has_figures_of(row: ClaimRow, db: State, found: Found) -> Bool {
 pub fn row_of(db: State, viewer: Viewer, found: Found) -> ClaimRow {
   claim has_figures_of(result, db, found)
   claim if viewer.is_clerk { shows(result, db, found) }
-  claim result.marks == marks.marks_of(db, viewer, found)
+  claim result.marks.has(:own_prices) == (viewer.is_clerk and marks.is_on_own_prices(db, found))
 
   Found { id, owner_id, saved } = found
   stage = saved.status.stage()

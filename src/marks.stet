@@ -7,12 +7,8 @@ import ./session_prices { has_own_price, uses_own_price }
 import ./state { State }
 
 pub fn marks_of(db: State, viewer: Viewer, found: Found) -> List<Mark> {
-  spec is_waiting = found.saved.status is :waiting
   claim if viewer.is_clerk { are_true(db, found, result) }
-  claim result.has(:own_prices)
-    == (viewer.is_clerk
-      and is_waiting
-      and has_own_price(db, found.owner_id, found.saved.statement.session))
+  claim result.has(:own_prices) == (viewer.is_clerk and is_on_own_prices(db, found))
 
   Found { owner_id, saved, .. } = found
   (session, stage) = (saved.statement.session, saved.status.stage())
@@ -36,6 +32,8 @@ pub fn marks_of(db: State, viewer: Viewer, found: Found) -> List<Mark> {
   marks
 }
 
+// ## What those claims mean
+
 // The claim has each mark that stops a decision just when that applies.
 pub spec fn are_true(db: State, found: Found, marks: [Mark]) -> Bool {
   Found { owner_id, saved, .. } = found
@@ -47,4 +45,9 @@ pub spec fn are_true(db: State, found: Found, marks: [Mark]) -> Bool {
       == (is_waiting and has_two_chargers(db, owner_id, saved.span()))
     and marks.any(mark => mark is :charger_changed(_)) == has_changed
     and every mark in marks { mark is not :charger_changed(shown) or shown == charger }
+}
+
+pub spec fn is_on_own_prices(db: State, found: Found) -> Bool {
+  found.saved.status is :waiting
+    and has_own_price(db, found.owner_id, found.saved.statement.session)
 }

@@ -98,11 +98,7 @@ export mutation accept_routine(_: Staff, edit db: State, edit tx: Tx, seen: Seen
   }
 
   claim if succeeds {
-    every row in seen.value {
-      access.claim_at(old db, row.id) is some(found)
-        and row.range is some(range)
-        and is_routine(old db, found, range)
-    }
+    every row in seen.value { is_routine_row(old db, row) }
   }
 
   claim if succeeds {
@@ -115,17 +111,29 @@ export mutation accept_routine(_: Staff, edit db: State, edit tx: Tx, seen: Seen
   ids = seen.value.map(row => row.id)
   var rows = List<ClaimRow>()
   for id in ids {
-    invariant every row in rows {
-      access.claim_at(db, row.id) is some(it)
-        and it.saved.status is :waiting
-        and shows(row, db, it)
-        and row.marks == marks.marks_of(db, clerk, it)
-    }
+    invariant every row in rows { clerk.is_clerk and is_waiting_row(db, row) }
 
     rows.push(row_of(db, clerk, clerk.claim_to_decide(db, id)))
   }
 
   seen.check_unchanged(rows.map(row => row.for_deciding()))
+  check_routine(db, clerk, rows)
+  for done, id in ids {
+    invariant are_all_that_changed(old db, db, tx, ids[..done])
+    invariant every earlier in ids[..done] {
+      access.claim_at(db, earlier) is some(now) and now.saved.status is :accepted(_)
+    }
+
+    save_verdict(edit db, tx, clerk.claim_to_decide(db, id), :accept, "")
+  }
+}
+
+fn check_routine(db: State, clerk: Viewer, rows: [ClaimRow]) {
+  proved require every row in rows { clerk.is_clerk and is_waiting_row(db, row) }
+  claim if succeeds {
+    every row in rows { is_routine_row(db, row) }
+  }
+
   held_back = held_back_among(db, clerk, Set.of(rows.map(row => row.employee_id)))
   handlings =
     rows.map(row => mark.handling_of(row.standing, row.marks, held_back.has(row.employee_id)))
@@ -139,13 +147,8 @@ export mutation accept_routine(_: Staff, edit db: State, edit tx: Tx, seen: Seen
     )
   }
 
-  for done, id in ids {
-    invariant are_all_that_changed(old db, db, tx, ids[..done])
-    invariant every earlier in ids[..done] {
-      access.claim_at(db, earlier) is some(now) and now.saved.status is :accepted(_)
-    }
-
-    save_verdict(edit db, tx, clerk.claim_to_decide(db, id), :accept, "")
+  prove every i, row in rows {
+    handlings[i] is :at_once and row.marks.is_empty() and not is_held_back(db, row.employee_id)
   }
 }
 
@@ -222,6 +225,20 @@ spec fn is_decided_as_seen(before: State, after: State, row: ClaimRow, verdict: 
     :accept => now.saved.status is :accepted(acceptance) and row.range == acceptance.range
     :send_back => now.saved.status is :returned
   }
+}
+
+// It's a waiting claim's row, as a clerk is shown it.
+spec fn is_waiting_row(db: State, row: ClaimRow) -> Bool {
+  access.claim_at(db, row.id) is some(found)
+    and found.saved.status is :waiting
+    and shows(row, db, found)
+    and row.marks.has(:own_prices) == marks.is_on_own_prices(db, found)
+}
+
+spec fn is_routine_row(db: State, row: ClaimRow) -> Bool {
+  access.claim_at(db, row.id) is some(found)
+    and row.range is some(range)
+    and is_routine(db, found, range)
 }
 
 spec fn is_any_unpriced(db: State, claims: [Found], employee_id: Text) -> Bool {

@@ -90,6 +90,6 @@ pub spec fn has_own_price(db: State, employee_id: Str, session: Session) -> Bool
   any i in 0..session.span.hour_count() {
     hour = session.span.start / 60 + i
     db.prices.row((session.charger.area.name, hour))?.changed_by == employee_id
-      and tariff_on(db, employee_id, oslo.date_at(hour * 60))?.supply is not some(:fixed(_))
+      and not is_on_fixed_price(db, employee_id, oslo.date_at(hour * 60))
   }
 }

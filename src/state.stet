@@ -125,5 +125,8 @@ pub State is saved_state.Stored {
   // saved.
   fn rules(before: State, after: State, edit tx: saved_state.Tx) {
     state_rules.guard_all(before, after, edit tx)
+
+    // Without such a line of its own, this wouldn't pass the rules on to each mutation's proof.
+    proved require true
   }
 }
