@@ -1,7 +1,8 @@
 // The marks that tell a clerk to look closer at a claim, and what may be accepted at once.
 // src/marks.stet finds a claim's marks, and site/src/mark_views.stet shows them.
+import ./dated { Dated }
 import ./range { Standing }
-import ./units { Charger, DatedCharger }
+import ./units { Charger }
 
 pub type Mark =
   // Its employee was the last to change an entered price that it uses.
@@ -9,7 +10,7 @@ pub type Mark =
   // A clerk has returned it, or a claim for some of its minutes that was then withdrawn.
   | returned_before
   // These begin during the session, with another power or area than its first day's charger.
-  | two_chargers(List<DatedCharger>)
+  | two_chargers(List<Dated<Charger>>)
   // Its day now has this charger, or none, and not the one that it was handed in with.
   | charger_changed(Charger?)
 

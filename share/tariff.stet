@@ -1,7 +1,6 @@
 // What an employee pays for electricity at home. A form shows the message that follows each
 // `where`.
 import json { Json }
-import ./oslo { Day }
 import ./units { OrePerKwh }
 
 // Without VAT.
@@ -31,6 +30,3 @@ pub data GridRent { day_rate: Rate, night_rate: Rate, daytime: Daytime }
 pub data Tariff { supply: Supply, grid_rent: GridRent, vat: Percent }
 
 pub Tariff is Json
-
-// It applies from that day's midnight until the employee's next one begins.
-pub data DatedTariff { key first_day: Day, tariff: Tariff }

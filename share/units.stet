@@ -1,8 +1,6 @@
 // The quantities that people enter. They're exact decimals, so nothing is rounded by accident. A
 // form shows the message that follows each `where`.
 import json { Json }
-import zone
-import ./oslo { Day }
 
 pub type Kw = Decimal(2)
 pub type Kwh = Decimal(2)
@@ -39,13 +37,6 @@ pub data Charger { power: Power, area: Area }
 pub Charger is Json
 
 pub fn Charger.label(self) -> Text { "{power_text(@power)}, {@area.label()}" }
-
-// It applies from that day's midnight until the employee's next one begins.
-pub data DatedCharger { key first_day: Day, charger: Charger }
-
-pub fn DatedCharger.label(self) -> Text {
-  "{@charger.label()}, from {zone.format("%-d %B %Y", @first_day.start_of_day())}"
-}
 
 // Leaves off the zeros that nobody writes, as in "7.4 kW" and "11 kW".
 pub fn power_text(power: Kw) -> Text {

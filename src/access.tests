@@ -3,9 +3,10 @@ import server/access_test { Customer }
 import server/scenarios { TestClient, anonymous, served_routes }
 import server/two_worlds
 import ../share/claim_row { ClaimRow }
+import ../share/dated { Dated }
 import ../share/oslo { day }
-import ../share/tariff { DatedTariff }
-import ../share/units { Charger, DatedCharger }
+import ../share/tariff { Tariff }
+import ../share/units { Charger }
 import ./chargers
 import ./claim_lists
 import ./claim_page
@@ -158,7 +159,7 @@ test "an employee can't tell what tariff a colleague has" with scenarios {
   set_time_limit(10m)
   two_worlds.run(play, worlds => {
     (admin, (ann, ann_id), (bo, _)) = (signed_in("admin"), driver("ann"), driver("bo"))
-    (seen, date) = (Seen<List<DatedTariff>>.of([]), day("2026-01-01"))
+    (seen, date) = (Seen<List<Dated<Tariff>>>.of([]), day("2026-01-01"))
     _ = worlds.secretly_either(
       owner: ann,
       outsiders: [bo, anonymous()],
@@ -176,7 +177,7 @@ test "an employee on a fixed price can't tell of prices or a colleague's tariff,
   two_worlds.run(play, worlds => {
     (admin, (_, ann_id), (bo, bo_id)) = (signed_in("admin"), driver("ann"), driver("bo"))
     set_tariff(admin, bo_id, fixed_tariff)
-    (seen, date) = (Seen<List<DatedTariff>>.of([]), day("2026-01-01"))
+    (seen, date) = (Seen<List<Dated<Tariff>>>.of([]), day("2026-01-01"))
     _ = worlds.secretly_either(
       owner: admin,
       outsiders: [bo, anonymous()],
@@ -205,8 +206,8 @@ fn paste_prices() {
 // their numbers. They also look for her first claim's number, and for their own.
 fn pry(outsiders: [TestClient], ann_id: Str, id: Str) {
   (typed, date) = (night(), day("2026-12-01"))
-  (no_chargers, charger) = (Seen<List<DatedCharger>>.of([]), Charger { power: 6, area: :no1 })
-  no_tariffs = Seen<List<DatedTariff>>.of([])
+  (no_chargers, charger) = (Seen<List<Dated<Charger>>>.of([]), Charger { power: 6, area: :no1 })
+  no_tariffs = Seen<List<Dated<Tariff>>>.of([])
   for outsider in outsiders {
     _ = outsider.post_call(Server.claim_page.open(id))
     _ = outsider.post_call(Server.claim_lists.ledger(ann_id))

@@ -2,6 +2,7 @@ import test_tabs { css }
 import server/scenarios { stored_rows }
 import ../share/oslo { day }
 import ../share/range { Range }
+import ./account
 import ./claims
 import ./main { play }
 import ./office {
@@ -64,7 +65,7 @@ test "an admin is refused a charger of their own too, and a clerk enters it"
     expect tab.is_visible("Add kari's charger") and not tab.is_visible("Add Admin's charger")
 
     kari.send(entering)
-    expect chargers_seen(id).value.map(it => it.charger) == [charger]
+    expect chargers_seen(id).value.map(it => it.value) == [charger]
   })
 }
 

@@ -3,15 +3,16 @@ import calls
 import time { Date }
 import server/backend { Now, User }
 import ../share/claim_row { ClaimRow }
+import ../share/dated { Dated }
 import ../share/oslo
 import ../share/range { standing_of }
-import ../share/tariff { DatedTariff }
-import ../share/units { DatedCharger }
+import ../share/tariff { Tariff }
+import ../share/units { Charger }
 import ./access { Found, Viewer }
 import ./account
 import ./appraisal
 import ./claim_numbers { number_of }
-import ./homes { chargers_of, tariffs_of }
+import ./homes { dated_list }
 import ./marks
 import ./saved_claim { Statement }
 import ./session
@@ -70,8 +71,8 @@ pub fn row_of(db: State, viewer: Viewer, found: Found) -> ClaimRow {
 
 pub data Ledger {
   name: Text,
-  chargers: List<DatedCharger>,
-  tariffs: List<DatedTariff>,
+  chargers: List<Dated<Charger>>,
+  tariffs: List<Dated<Tariff>>,
   today: Date,
   rows: List<ClaimRow>,
 }
@@ -86,8 +87,8 @@ export query ledger(user: User, db: State, now: Now, employee_id: Text?) -> Ledg
   if not viewer.may_see(id) or not db.names.has(id) { fail calls.not_found() }
   Ledger {
     name: account.name_of(db, id),
-    chargers: chargers_of(db, id),
-    tariffs: tariffs_of(db, id),
+    chargers: dated_list(db.chargers, id),
+    tariffs: dated_list(db.tariffs, id),
     today: oslo.date_of(now),
     rows: viewer.claims_of(db, id).map(found => row_of(db, viewer, found)),
   }

@@ -69,6 +69,11 @@ pub fn Change.uses_entered_charger(self, db: State) -> Bool {
 
 // A claim keeps the charger that it was handed in with, but a clerk may have put that right since.
 pub fn Change.is_accepted_only_if_it_fits(self, db: State) -> Bool {
+  claim result
+    == (@now.status is not :accepted(_)
+      or (charger_on(db, @owner_id, @now.span().first_day()) is some(it)
+        and @now.statement.session.would_fit(it)))
+
   Session { span, energy, .. } = @now.statement.session
   @now.status is not :accepted(_)
     or (charger_on(db, @owner_id, span.first_day()) is some(charger)

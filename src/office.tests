@@ -16,9 +16,10 @@ import server/scenarios {
   Checkpoint, TestClient, anonymous, as_user, becomes_true, checkpoint, last_as_reply,
 }
 import ../share/claim_row { ClaimRow }
+import ../share/dated { Dated }
 import ../share/oslo { day }
-import ../share/tariff { DatedTariff, Tariff }
-import ../share/units { Area, Charger, DatedCharger, Power, Price }
+import ../share/tariff { Tariff }
+import ../share/units { Area, Charger, Power, Price }
 import ./account
 import ./chargers
 import ./claim_page { ClaimPage }
@@ -108,9 +109,9 @@ pub fn mailed_code(name: Str, since: Checkpoint) -> Text {
 
 // ## Chargers, tariffs and prices
 
-pub fn chargers_seen(employee_id: Str) -> Seen<List<DatedCharger>> {
+pub fn chargers_seen(employee_id: Str) -> Seen<List<Dated<Charger>>> {
   everyone = signed_in("admin").send(Server.chargers.list())
-  Seen.of((everyone.first_where(it => it.id == employee_id) else panic("not listed")).chargers)
+  Seen.of((everyone.first_where(it => it.id == employee_id) else panic("not listed")).list)
 }
 
 // The admin enters, replaces or removes the employee's charger that has this first day.
@@ -125,9 +126,9 @@ pub fn set_charger(employee_id: Str, charger: Charger?, from: Str = "2026-01-01"
   )
 }
 
-pub fn tariffs_seen(employee_id: Str) -> Seen<List<DatedTariff>> {
+pub fn tariffs_seen(employee_id: Str) -> Seen<List<Dated<Tariff>>> {
   everyone = signed_in("admin").send(Server.tariffs.list())
-  Seen.of((everyone.first_where(it => it.id == employee_id) else panic("not listed")).tariffs)
+  Seen.of((everyone.first_where(it => it.id == employee_id) else panic("not listed")).list)
 }
 
 // The clerk enters, replaces or removes the employee's tariff that has this first day.

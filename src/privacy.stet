@@ -18,7 +18,7 @@ import ./claim_numbers
 import ./claim_page
 import ./claims
 import ./entry { Entry }
-import ./homes { tariffs_of }
+import ./homes { dated_list }
 import ./roles { Role }
 import ./saved_claim { Claim }
 import ./session { Session }
@@ -311,8 +311,8 @@ fn same_tariffs(db: State, other: State, employee_id: Str) {
     db.tariffs.row((employee_id, day)) == other.tariffs.row((employee_id, day))
   }
 
-  claim identical(tariffs_of(db, employee_id), tariffs_of(other, employee_id))
+  claim identical(dated_list(db.tariffs, employee_id), dated_list(other.tariffs, employee_id))
 
-  (first, second) = (tariffs_of(db, employee_id), tariffs_of(other, employee_id))
+  (first, second) = (dated_list(db.tariffs, employee_id), dated_list(other.tariffs, employee_id))
   proof same_members_sorted(first, second, (a, b) => a.first_day < b.first_day)
 }

@@ -296,6 +296,6 @@ spec fn is_true_acceptance(
   acceptance.at == now
     and are_prices_of(db, found.owner_id, session, acceptance.prices)
     and acceptance.range == session.range(acceptance.prices)
-    and session.energy.units * 60 <= charger.power.units * (session.span.end - session.span.start)
+    and session.would_fit(charger)
     and (is_usual or not remark.is_blank())
 }

@@ -75,6 +75,12 @@ pub fn fitting(span: Span, energy: Energy, charger: Charger) -> Session? {
   Session { span, energy, charger }
 }
 
+// Whether the energy could have come from this charger instead.
+pub spec fn Session.would_fit(self, other: Charger) -> Bool {
+  opaque
+  @energy.units * 60 <= other.power.units * (@span.end - @span.start)
+}
+
 pub fn Session.ticks(self) -> Int { @energy.units * 60 }
 
 // `prices` has one for each of the span's hours.

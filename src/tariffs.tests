@@ -1,9 +1,10 @@
 import json
 import tasks
 import test_tabs { BrowserTab, css }
-import server/scenarios { TestClient, kill, start, stored_rows, wait }
+import server/scenarios { kill, start, stored_rows, wait }
 import ../share/oslo { day }
 import ../share/units { Charger }
+import ./account
 import ./claim_lists
 import ./main { play }
 import ./office { Office, set_charger, set_tariff, tariffs_seen }
@@ -23,8 +24,8 @@ test "a clerk adds, replaces and removes tariffs, which leaves the chargers alon
     kill()
     start([])
     expect office.ann.send(Server.claim_lists.ledger(none)).tariffs == [
-      DatedTariff { first_day: day("2025-03-01"), tariff: market_tariff() },
-      DatedTariff { first_day: day("2027-06-01"), tariff: fixed_tariff },
+      Dated { first_day: day("2025-03-01"), value: market_tariff() },
+      Dated { first_day: day("2027-06-01"), value: fixed_tariff },
     ]
     expect office.bo.send(Server.claim_lists.ledger(none)).tariffs.is_empty()
     expect stored_rows("chargers") == chargers
@@ -74,7 +75,7 @@ test "of two clerks who change the same list at once, one is told of the other" 
       })
 
       expect replies.count(reply => reply.contains("changed_elsewhere")) == 1
-      expect tariffs_seen(id).value.map(it => it.tariff)
+      expect tariffs_seen(id).value.map(it => it.value)
         == if replies[0].status() == 200 { [fixed_tariff] } else { [] }
     })
   })
@@ -93,7 +94,8 @@ test "withdrawing an invitation removes all of that person's tariffs, and no oth
 
     office.kari.send(Server.people.withdraw(id))
     expect stored_rows("tariffs").size == 1 and tariffs_seen(office.ann_id).value.size == 1
-    late = Server.tariffs.enter(id, Seen<List<DatedTariff>>.of([]), day("2026-01-01"), fixed_tariff)
+    late =
+      Server.tariffs.enter(id, Seen<List<Dated<Tariff>>>.of([]), day("2026-01-01"), fixed_tariff)
     expect office.kari.send(late) fails e and e.kind is :not_found
   })
 }
@@ -156,7 +158,7 @@ test "a clerk enters tariffs, each starting from the latest, and the employee se
     tab.type("Power", "Fixed price")
     tab.type("Fixed price (øre)", "40")
     tab.click("Save")
-    expect tariffs_seen(office.ann_id).value.map(it => it.tariff) == [market_tariff(), fixed_tariff]
+    expect tariffs_seen(office.ann_id).value.map(it => it.value) == [market_tariff(), fixed_tariff]
 
     rent =
       "Grid rent of 40.00 øre from 06 to 22 Monday to Friday, otherwise 20.00 øre. 25% VAT on top."

@@ -196,7 +196,7 @@ test "the mark names just the chargers of the session's days that differ from it
     others = Set.of(by_day[..ending.last + 1].filter(it => it.1 != by_day[0].1)).keys()
     named = row_seen_by(office.kari, id).marks.filter_map(mark => {
       :two_chargers(list) = mark else return none
-      list.map(it => (it.first_day, some(it.charger)))
+      list.map(it => (it.first_day, some(it.value)))
     })
 
     expect named

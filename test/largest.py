@@ -89,18 +89,17 @@ def add_employee(clerk, log_path, name, powers):
     employee.sign_in(name)
     own_id, seen = employee.call("account/me")["id"], []
     for day in DAYS:
-        dated = {"first_day": str(day), "charger": {"power": powers[day], "area": "no1"}}
-        clerk.call("chargers/enter", employee_id=own_id, seen=seen, **dated)
-        seen.append(dated)
+        charger = {"power": powers[day], "area": "no1"}
+        clerk.call("chargers/enter", employee_id=own_id, seen=seen, first_day=str(day), charger=charger)
+        seen.append({"first_day": str(day), "value": charger})
     return employee
 
 
 def add_tariffs(clerk, employee):
     own_id, seen = employee.call("account/me")["id"], []
     for day, tariff in TARIFFS.items():
-        dated = {"first_day": str(day), "tariff": tariff}
-        clerk.call("tariffs/enter", employee_id=own_id, seen=seen, **dated)
-        seen.append(dated)
+        clerk.call("tariffs/enter", employee_id=own_id, seen=seen, first_day=str(day), tariff=tariff)
+        seen.append({"first_day": str(day), "value": tariff})
 
 
 def hand_in(employee, powers, first, last, energy):

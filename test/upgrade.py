@@ -20,8 +20,8 @@ NIGHT = {
 
 
 def check_chargers(admin):
-    dated = [{"first_day": "2000-01-01", "charger": CHARGER}]
-    chargers = {it["name"]: it["chargers"] for it in admin.call("chargers/list")}
+    dated = [{"first_day": "2000-01-01", "value": CHARGER}]
+    chargers = {it["name"]: it["list"] for it in admin.call("chargers/list")}
     assert chargers == {"Admin": [], "kari": dated, "ann": dated, "bo": dated}, chargers
 
 

@@ -10,7 +10,7 @@ from fractions import Fraction
 
 from built_server import Client, running
 
-NEW_CHARGER = {"first_day": "2026-11-01", "charger": {"power": Fraction("2.3"), "area": "no4"}}
+NEW_CHARGER = {"first_day": "2026-11-01", "value": {"power": Fraction("2.3"), "area": "no4"}}
 
 
 def marks(clerk, number):

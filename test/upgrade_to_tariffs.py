@@ -44,7 +44,7 @@ with tempfile.TemporaryDirectory() as folder:
         first_page = check_accepted_claim(kari, ann)
         assert waiting_claims(kari) == [("bo", "within", OLD_RANGE)]
         for home in kari.call("tariffs/list"):
-            assert home["tariffs"] == []
+            assert home["list"] == []
             if home["name"] in ("ann", "bo"):
                 kari.call("tariffs/enter", employee_id=home["id"], seen=[], first_day="2026-01-01", tariff=TARIFF)
         assert check_accepted_claim(kari, ann) == first_page

@@ -3,9 +3,11 @@ import calls
 import fields
 import extra/data_table
 import widgets/dialog
-import ../../share/units { Area, DatedCharger }
-import ../../src/chargers { Employee }
-import ./charger_list { ChargerList }
+import ../../share/dated { Dated }
+import ../../share/units { Area, Charger }
+import ../../src/chargers
+import ../../src/homes { Home }
+import ./charger_list { ChargerList, dated_label }
 import ./layout { Field, Shell }
 
 // The table searches and sorts an employee's chargers as one text.
@@ -13,9 +15,9 @@ data Row { id: Text, name: Text, email: Text, chargers: Text }
 
 Row is fields.Fields
 
-fn row_of(employee: Employee) -> Row {
-  Employee { id, name, email, chargers: list, .. } = employee
-  Row { id, name, email, chargers: list.map(it => it.label()).join("; ") }
+fn row_of(employee: Home<Charger>) -> Row {
+  Home { id, name, email, list, .. } = employee
+  Row { id, name, email, chargers: list.map(dated_label).join("; ") }
 }
 
 const columns: List<data_table.Column> = [
@@ -51,8 +53,8 @@ view ChargersScreen() at "/chargers" in Shell {
             <ChangeButton employee={employee} on.click={@open_id = employee.id}/>
           }
         }
-        _ if employee.chargers.is_empty() => <span class="muted">"–"</span>
-        else => <ChargerList chargers={employee.chargers}/>
+        _ if employee.list.is_empty() => <span class="muted">"–"</span>
+        else => <ChargerList chargers={employee.list}/>
       }
     }
   </data_table.Table>
@@ -62,32 +64,37 @@ view ChargersScreen() at "/chargers" in Shell {
   }
 }
 
-view ChangeButton(employee: Employee, ...button) {
-  live verb = if employee.chargers.is_empty() { "Add" } else { "Change" }
+view ChangeButton(employee: Home<Charger>, ...button) {
+  live verb = if employee.list.is_empty() { "Add" } else { "Change" }
 
   <button class="small" aria-label="{@verb} {employee.name}'s charger" ...>{@verb}</button>
 }
 
-view ChargerDialog(employee: Employee, on.close) {
-  live decision = calls.deciding_on(employee.chargers)
+view ChargerDialog(employee: Home<Charger>, on.close) {
+  live decision = calls.deciding_on(employee.list)
 
-  fn remove(dated: DatedCharger) {
+  fn remove(dated: Dated<Charger>) {
     question = "Remove this charger?"
-    if await dialog.confirm(question, dated.label(), accept: "Remove it", is_destructive: true) {
+    if await dialog.confirm(
+      question,
+      dated_label(dated),
+      accept: "Remove it",
+      is_destructive: true,
+    ) {
       await Server.chargers.remove(employee.id, @decision.seen, dated.first_day)
     }
   }
 
   <dialog.Dialog aria-label="{employee.name}'s chargers" on.close={on.close()}>
     <hgroup><h2>"{employee.name}'s chargers"</h2><p class="muted">{employee.email}</p></hgroup>
-    if not employee.chargers.is_empty() {
+    if not employee.list.is_empty() {
       <ul class="list">
-        for dated in employee.chargers {
+        for dated in employee.list {
           <li>
-            <div>{dated.label()}</div>
+            <div>{dated_label(dated)}</div>
             <button
               class="small"
-              aria-label="Remove {dated.label()}"
+              aria-label="Remove {dated_label(dated)}"
               on.click={await remove(dated)}
             >
               "Remove"

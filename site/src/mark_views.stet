@@ -2,6 +2,7 @@
 import ../../share/claim_row { ClaimRow }
 import ../../share/mark { Mark }
 import ../../src/claim_page { ClaimPage }
+import ./charger_list { dated_label }
 import ./range_bar { StandingBadge }
 
 // The range goes by the claim's own charger. So once that has changed, its mark takes the place of
@@ -36,7 +37,7 @@ fn explanation(mark: Mark, page: ClaimPage) -> Text {
       ": this shares minutes with {numbers}, which {employee} withdrew after a return."
     }
     :two_chargers(others) => {
-      labels = others.map(it => it.label()).join(", and ")
+      labels = others.map(dated_label).join(", and ")
       ": the range goes by the first day's, but the session also has {labels}."
     }
     :charger_changed(some(charger)) =>

@@ -1,23 +1,19 @@
 // An employee's tariffs, in words.
-import zone
-import ../../share/tariff { DatedTariff, GridRent, Supply }
+import ../../share/dated { Dated }
+import ../../share/tariff { GridRent, Supply, Tariff }
 
-pub view TariffList(tariffs: List<DatedTariff>) {
+pub view TariffList(tariffs: List<Dated<Tariff>>) {
   <ul class="tariffs" aria-label="Tariffs">
     for dated in tariffs { <li><TariffTerms dated={dated}/></li> }
   </ul>
 }
 
-pub view TariffTerms(dated: DatedTariff) {
+pub view TariffTerms(dated: Dated<Tariff>) {
   <div class="tariff">
-    <b>"From {first_day_text(dated)}"</b>
-    <span>{supply_text(dated.tariff.supply)}</span>
-    <span>"{rent_text(dated.tariff.grid_rent)} {dated.tariff.vat}% VAT on top."</span>
+    <b>"From {dated.first_day_text()}"</b>
+    <span>{supply_text(dated.value.supply)}</span>
+    <span>"{rent_text(dated.value.grid_rent)} {dated.value.vat}% VAT on top."</span>
   </div>
-}
-
-pub fn first_day_text(dated: DatedTariff) -> Text {
-  zone.format("%-d %B %Y", dated.first_day.start_of_day())
 }
 
 fn supply_text(supply: Supply) -> Text {

@@ -4,11 +4,13 @@ import editing { Draft }
 import fields
 import extra/data_table
 import widgets/dialog
-import ../../share/tariff { DatedTariff, Tariff }
-import ../../src/tariffs { Home }
+import ../../share/dated { Dated }
+import ../../share/tariff { Tariff }
+import ../../src/homes { Home }
+import ../../src/tariffs
 import ./layout { Field, Shell }
 import ./tariff_fields { TariffFields }
-import ./tariff_list { TariffList, TariffTerms, first_day_text }
+import ./tariff_list { TariffList, TariffTerms }
 
 data Row { id: Text, name: Text, email: Text }
 
@@ -46,8 +48,8 @@ view TariffsScreen() at "/tariffs" in Shell {
             <ChangeButton home={home} on.click={@open_id = home.id}/>
           }
         }
-        _ if home.tariffs.is_empty() => <span class="muted">"–"</span>
-        else => <TariffList tariffs={home.tariffs}/>
+        _ if home.list.is_empty() => <span class="muted">"–"</span>
+        else => <TariffList tariffs={home.list}/>
       }
     }
   </data_table.Table>
@@ -57,19 +59,19 @@ view TariffsScreen() at "/tariffs" in Shell {
   }
 }
 
-view ChangeButton(home: Home, ...button) {
-  live verb = if home.tariffs.is_empty() { "Add" } else { "Change" }
+view ChangeButton(home: Home<Tariff>, ...button) {
+  live verb = if home.list.is_empty() { "Add" } else { "Change" }
 
   <button class="small" aria-label="{@verb} {home.name}'s tariff" ...>{@verb}</button>
 }
 
-view TariffDialog(home: Home, on.close) {
-  live decision = calls.deciding_on(home.tariffs)
+view TariffDialog(home: Home<Tariff>, on.close) {
+  live decision = calls.deciding_on(home.list)
   var draft = Draft<Tariff>.blank()
-    .preset((edit new) => if home.tariffs.last() is some(latest) { new.set(latest.tariff) })
+    .preset((edit new) => if home.list.last() is some(latest) { new.set(latest.value) })
 
-  fn remove(dated: DatedTariff) {
-    question = "Remove the tariff from {first_day_text(dated)}?"
+  fn remove(dated: Dated<Tariff>) {
+    question = "Remove the tariff from {dated.first_day_text()}?"
     detail = "That can change the range of claims that haven't been accepted."
     if await dialog.confirm(question, detail, accept: "Remove it", is_destructive: true) {
       await Server.tariffs.remove(home.id, @decision.seen, dated.first_day)
@@ -78,14 +80,14 @@ view TariffDialog(home: Home, on.close) {
 
   <dialog.Dialog aria-label="{home.name}'s tariffs" on.close={on.close()}>
     <hgroup><h2>"{home.name}'s tariffs"</h2><p class="muted">{home.email}</p></hgroup>
-    if not home.tariffs.is_empty() {
+    if not home.list.is_empty() {
       <ul class="list">
-        for dated in home.tariffs {
+        for dated in home.list {
           <li>
             <TariffTerms dated={dated}/>
             <button
               class="small"
-              aria-label="Remove the tariff from {first_day_text(dated)}"
+              aria-label="Remove the tariff from {dated.first_day_text()}"
               on.click={await remove(dated)}
             >
               "Remove"
