@@ -33,7 +33,7 @@
 .chargers li, .tariffs li { margin: 0 }
 .tariffs { display: grid; gap: .5rem }
 .tariff { display: grid }
-.own-chargers { align-items: baseline }
+.own-list { align-items: baseline }
 .month-picker { flex-wrap: nowrap }
 .month-picker > b { min-width: 8.5rem; text-align: center }
 .pasted { min-height: 10rem; max-height: 40vh; font-variant-numeric: tabular-nums }

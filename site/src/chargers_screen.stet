@@ -1,77 +1,36 @@
 // Where a clerk enters each employee's chargers.
 import calls
-import fields
 import extra/data_table
 import widgets/dialog
 import ../../share/dated { Dated }
 import ../../share/units { Area, Charger }
 import ../../src/chargers
 import ../../src/homes { Home }
-import ./charger_list { ChargerList, dated_label }
+import ./charger_list { dated_label }
+import ./home_views { HomeDialog, HomeTable, SaveOrCancel }
 import ./layout { Field, Shell }
 
-// The table searches and sorts an employee's chargers as one text.
-data Row { id: Text, name: Text, email: Text, chargers: Text }
-
-Row is fields.Fields
-
-fn row_of(employee: Home<Charger>) -> Row {
-  Home { id, name, email, list, .. } = employee
-  Row { id, name, email, chargers: list.map(dated_label).join("; ") }
-}
-
-const columns: List<data_table.Column> = [
-  data_table.column("name", "Employee"),
-  data_table.column("email", "Email"),
-  data_table.column("chargers", "Top power and price area"),
-  data_table.actions_column("Change", width: 140),
-]
-
 view ChargersScreen() at "/chargers" in Shell {
-  live employees = await Server.chargers.list()
-  live table = data_table.table(@employees.map(row_of), it => it.id, columns, default_sort: "name")
+  live everyone = await Server.chargers.list()
   var open_id: Text? = none
 
-  <title>"Chargers"</title>
-  <header>
-    <hgroup>
-      <h1>"Chargers"</h1>
-      <p>
-        "An employee can claim for a day once their charger for it is here. Another clerk enters your own."
-      </p>
-    </hgroup>
-    <div class="search"><data_table.Search table={@table}/></div>
-  </header>
-  <data_table.Table table={@table} label="Chargers">
-    view cell(row, field) {
-      employee = @employees.first_where(it => it.id == row.id) else return
-      match field {
-        "name" => <a href="/chargers/{employee.id}">{employee.name}</a>
-        "email" => "{employee.email}"
-        "actions" => {
-          if employee.may_change {
-            <ChangeButton employee={employee} on.click={@open_id = employee.id}/>
-          }
-        }
-        _ if employee.list.is_empty() => <span class="muted">"–"</span>
-        else => <ChargerList chargers={employee.list}/>
-      }
-    }
-  </data_table.Table>
-  if @table.page_count > 1 { <data_table.Footer table={@table}/> }
-  if @employees.first_where(it => it.id == @open_id) is some(employee) {
-    <ChargerDialog employee={employee} on.close={@open_id = none}/>
+  <HomeTable
+    homes={@everyone}
+    title="Chargers"
+    noun="charger"
+    column={data_table.column("list", "Top power and price area")}
+    listing={list => :chargers(list)}
+    on.open={@open_id = value}
+  >
+    "An employee can claim for a day once their charger for it is here. Another clerk enters your own."
+  </HomeTable>
+  if @everyone.first_where(it => it.id == @open_id) is some(home) {
+    <ChargerDialog home={home} on.close={@open_id = none}/>
   }
 }
 
-view ChangeButton(employee: Home<Charger>, ...button) {
-  live verb = if employee.list.is_empty() { "Add" } else { "Change" }
-
-  <button class="small" aria-label="{@verb} {employee.name}'s charger" ...>{@verb}</button>
-}
-
-view ChargerDialog(employee: Home<Charger>, on.close) {
-  live decision = calls.deciding_on(employee.list)
+view ChargerDialog(home: Home<Charger>, on.close) {
+  live decision = calls.deciding_on(home.list)
 
   fn remove(dated: Dated<Charger>) {
     question = "Remove this charger?"
@@ -81,32 +40,22 @@ view ChargerDialog(employee: Home<Charger>, on.close) {
       accept: "Remove it",
       is_destructive: true,
     ) {
-      await Server.chargers.remove(employee.id, @decision.seen, dated.first_day)
+      await Server.chargers.remove(home.id, @decision.seen, dated.first_day)
     }
   }
 
-  <dialog.Dialog aria-label="{employee.name}'s chargers" on.close={on.close()}>
-    <hgroup><h2>"{employee.name}'s chargers"</h2><p class="muted">{employee.email}</p></hgroup>
-    if not employee.list.is_empty() {
-      <ul class="list">
-        for dated in employee.list {
-          <li>
-            <div>{dated_label(dated)}</div>
-            <button
-              class="small"
-              aria-label="Remove {dated_label(dated)}"
-              on.click={await remove(dated)}
-            >
-              "Remove"
-            </button>
-          </li>
-        }
-      </ul>
-    }
+  <HomeDialog
+    home={home}
+    noun="charger"
+    name_of={dated_label}
+    on.remove={await remove(value)}
+    on.close={on.close()}
+  >
+    view item(dated) { <div>{dated_label(dated)}</div> }
     <form
-      key={employee.id}
+      key={home.id}
       on.submit={
-        await Server.chargers.enter(employee.id, @decision.seen, form)
+        await Server.chargers.enter(home.id, @decision.seen, form)
         on.close()
       }
     >
@@ -122,10 +71,7 @@ view ChargerDialog(employee: Home<Charger>, on.close) {
       <p class="muted">
         "A charger applies from its first day until the next one begins. To put one right, enter the same first day again."
       </p>
-      <footer>
-        <button type="button" on.click={on.close()}>"Cancel"</button>
-        <button class="primary">"Save"</button>
-      </footer>
+      <SaveOrCancel on.cancel={on.close()}/>
     </form>
-  </dialog.Dialog>
+  </HomeDialog>
 }

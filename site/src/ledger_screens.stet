@@ -52,13 +52,13 @@ view LedgerBody(ledger: Ledger) {
   live month = ledger.today.year_month()
 
   if not ledger.chargers.is_empty() {
-    <div class="row own-chargers muted">
+    <div class="row own-list muted">
       if ledger.chargers.size == 1 { "Charger:" } else { "Chargers:" }
       <ChargerList chargers={ledger.chargers}/>
     </div>
   }
   if not ledger.tariffs.is_empty() {
-    <div class="row own-chargers muted">
+    <div class="row own-list muted">
       if ledger.tariffs.size == 1 { "Tariff:" } else { "Tariffs:" }
       <TariffList tariffs={ledger.tariffs}/>
     </div>
