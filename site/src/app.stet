@@ -7,9 +7,10 @@ import ./layout { Layout, Lobby, Shell }
 import ./account_screen
 import ./chargers_screen
 import ./claim_screen
+import ./correction_screen
 import ./day_prices_screen
-import ./entry_screens
 import ./ledger_screens
+import ./new_claim_screen
 import ./payroll_screen
 import ./people_screen
 import ./prices_screen

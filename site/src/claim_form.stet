@@ -12,7 +12,7 @@ import ./thousands
 
 pub view EntryFields(edit draft: Draft<Entry>, remark_label: Str, on.change_last_day) {
   <div class="card stack">
-    <WallTimeFields label="Plugged in" wall={edit @draft.plugged_in} on.change_day={}/>
+    <WallTimeFields label="Plugged in" wall={edit @draft.plugged_in}/>
     <WallTimeFields
       label="Unplugged"
       wall={edit @draft.unplugged}
