@@ -15,8 +15,9 @@ import ../../src/entry { Entry }
 import ./claim_form { EntryFields, EntryPreview }
 import ./layout { BackLink, Shell }
 
-// Its key is its own, so that no other form's typing is put back beside its dates. The page only
-// puts typing back in a form that opens just as it did, so `suggested` is kept too.
+// One new claim's form, which can be opened again just as it first was, as the page needs to put
+// typing back. Each has a key of its own, so that no other's typing comes back beside its dates.
+// It has `dates` once something has been typed in it.
 data Sheet { key: Text, suggested: Date, dates: Dates? = none }
 
 // What the two fields read.
@@ -60,7 +61,7 @@ view NewClaimForm(sheet: Sheet, on.nothing_came_back) {
     if @to_put_back is some(kept) {
       if not @has_typing {
         // Typing that comes back meanwhile restarts the task.
-        await sleep(0s)
+        await give_typing_time_to_come_back()
         on.nothing_came_back()
         return
       }
@@ -97,6 +98,12 @@ view NewClaimForm(sheet: Sheet, on.nothing_came_back) {
     <EntryPreview id="" draft={@draft}/>
     <footer><button class="primary">"Hand in"</button></footer>
   </form>
+}
+
+// The page doesn't say when it has no typing to put back. It takes a few milliseconds to find out,
+// and on a slow device a few turns however long they last, so one sleep wouldn't do.
+fn give_typing_time_to_come_back() {
+  for _ in 0..10 { await sleep(5ms) }
 }
 
 fn suggest_night(edit draft: Draft<Entry>, evening: Date) {
