@@ -1,5 +1,5 @@
 """Starts the built server for a script, and calls its exports."""
-import contextlib, json, os, re, socket, subprocess, sys, time, urllib.request, uuid
+import contextlib, json, os, re, socket, subprocess, sys, tarfile, tempfile, time, urllib.request, uuid
 from fractions import Fraction
 
 PASSWORD = "a-long-enough-password"
@@ -53,3 +53,15 @@ def running(program, folder):
         finally:
             server.terminate()
             server.wait()
+
+
+@contextlib.contextmanager
+def saved_before(change):
+    """Unpacks before_CHANGE.tar.gz, and gives a function that starts the script's program on it.
+
+    Each start finds what the last one left.
+    """
+    with tempfile.TemporaryDirectory() as folder:
+        with tarfile.open(os.path.join(os.path.dirname(__file__), f"before_{change}.tar.gz")) as saved:
+            saved.extractall(folder)
+        yield lambda: running(sys.argv[1], folder)

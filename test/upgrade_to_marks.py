@@ -5,10 +5,9 @@ The admin invited Kari, Ann, Bo and Cy. Ann and Bo each claimed 6 kr for 20:00 t
 23:59 on the day before his charger changed. Bo then claimed for an hour of that morning, withdrew
 that once it was returned, and claimed for the hour again.
 """
-import os, sys, tarfile, tempfile
 from fractions import Fraction
 
-from built_server import Client, running
+from built_server import Client, saved_before
 
 NEW_CHARGER = {"first_day": "2026-11-01", "value": {"power": Fraction("2.3"), "area": "no4"}}
 
@@ -18,11 +17,8 @@ def marks(clerk, number):
     return page["row"]["marks"], page["withdrawn_after_return"]
 
 
-with tempfile.TemporaryDirectory() as folder:
-    with tarfile.open(os.path.join(os.path.dirname(__file__), "before_marks.tar.gz")) as saved:
-        saved.extractall(folder)
-
-    with running(sys.argv[1], folder) as port:
+with saved_before("marks") as start:
+    with start() as port:
         kari = Client(port).sign_in("kari")
         assert marks(kari, "300001") == (["returned_before"], [])
         assert marks(kari, "400001") == ([], [])

@@ -5,10 +5,9 @@ to 23:00 on 1 December 2026. Ann claimed for 3 kWh at 22:00, at 20:00 and at 21:
 for the whole night just after her first. Kari accepted Ann's first and returned her second. Ann
 withdrew the third, and then corrected the second from 3.00 to 2.90 kr.
 """
-import os, sys, tarfile, tempfile
 from fractions import Fraction
 
-from built_server import Client, running
+from built_server import Client, saved_before
 
 OLD_CLAIMS = [
     (300001, "22:00:00", 3, Fraction("1.80"), ["ann waiting", "kari accepted"]),
@@ -29,13 +28,10 @@ def summary(employee, claim_id):
     return row["number"], page["entry"]["plugged_in"]["time"], row["energy"], row["cost"], steps
 
 
-with tempfile.TemporaryDirectory() as folder:
-    with tarfile.open(os.path.join(os.path.dirname(__file__), "before_numbers.tar.gz")) as saved:
-        saved.extractall(folder)
-
+with saved_before("numbers") as start:
     # The first start gives the numbers, and the second reads what that wrote.
     for is_last in (False, True):
-        with running(sys.argv[1], folder) as port:
+        with start() as port:
             kari, ann = Client(port).sign_in("kari"), Client(port).sign_in("ann")
             rows = ann.call("claim_lists/ledger")["rows"]
             assert [summary(ann, row["id"]) for row in rows] == OLD_CLAIMS

@@ -3,10 +3,9 @@
 The admin entered 6 kW in NO1 for Kari, Ann and Bo, and 100, 50 and 60 øre for 20:00 to 23:00 on
 1 December 2026. Ann and Bo each claimed 6 kr for 9 kWh in those hours, and Kari accepted Ann's.
 """
-import os, sys, tarfile, tempfile
 from fractions import Fraction
 
-from built_server import Client, running
+from built_server import Client, saved_before
 
 OLD_RANGE = {"lowest": Fraction("4.80"), "highest": Fraction("7.80")}
 NEW_RANGE = {"lowest": Fraction("9.82"), "highest": Fraction("12.64")}
@@ -35,11 +34,8 @@ def waiting_claims(kari):
     return [(row["employee"], row["standing"], row["range"]) for row in kari.call("review/queue")["rows"]]
 
 
-with tempfile.TemporaryDirectory() as folder:
-    with tarfile.open(os.path.join(os.path.dirname(__file__), "before_tariffs.tar.gz")) as saved:
-        saved.extractall(folder)
-
-    with running(sys.argv[1], folder) as port:
+with saved_before("tariffs") as start:
+    with start() as port:
         kari, ann = Client(port).sign_in("kari"), Client(port).sign_in("ann")
         first_page = check_accepted_claim(kari, ann)
         assert waiting_claims(kari) == [("bo", "within", OLD_RANGE)]
@@ -50,7 +46,7 @@ with tempfile.TemporaryDirectory() as folder:
         assert check_accepted_claim(kari, ann) == first_page
 
     # The second start reads what the first one wrote.
-    with running(sys.argv[1], folder) as port:
+    with start() as port:
         kari, ann = Client(port).sign_in("kari"), Client(port).sign_in("ann")
         assert check_accepted_claim(kari, ann) == first_page
         assert waiting_claims(kari) == [("bo", "below", NEW_RANGE)]

@@ -4,10 +4,9 @@ prices had authors.
 Kari, a clerk, entered 6 kW in NO1 for herself, Ann and Bo, and the prices for 20:00 to 23:00 on
 1 December 2026. She and Ann each claimed 6 kr for 9 kWh in those hours, and she accepted Ann's.
 """
-import os, sys, tarfile, tempfile
 from fractions import Fraction
 
-from built_server import Client, running
+from built_server import Client, saved_before
 
 RANGE = {"lowest": Fraction("5.40"), "highest": Fraction("8.40")}
 CHARGER = {"power": 6, "area": "no1"}
@@ -47,13 +46,10 @@ def check_waiting_claim(admin, bo):
     assert admin.call("review/queue")["rows"] == []
 
 
-with tempfile.TemporaryDirectory() as folder:
-    with tarfile.open(os.path.join(os.path.dirname(__file__), "undated_chargers.tar.gz")) as saved:
-        saved.extractall(folder)
-
+with saved_before("dated_chargers") as start:
     # The first start converts the data, and the second reads what that wrote.
     for is_last in (False, True):
-        with running(sys.argv[1], folder) as port:
+        with start() as port:
             admin = Client(port).sign_in("admin")
             check_chargers(admin)
             check_accepted_claim(admin, Client(port).sign_in("ann"))
