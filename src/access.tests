@@ -48,9 +48,6 @@ test "a visitor can only sign in, or set a password by a mailed link" with scena
 // scenes, only `pry` sends that call.
 const too_many_inputs: [Str] = ["POST /_calls/tariffs/enter"]
 
-// The same goes for trying them in a claim's row, so the scene that has a decision sends that too.
-const too_many_with_a_decision: [Str] = ["POST /_calls/tariffs/enter", "POST /_calls/review/decide"]
-
 // This plays a scene twice, changing only a secret, and fails if any route then sends an outsider
 // something different.
 test "only clerks can tell what an employee's email address is" with scenarios {
@@ -191,7 +188,7 @@ test "an employee on a fixed price can't tell of prices or a colleague's tariff,
     for outsider in [bo, anonymous()] { _ = outsider.post_call(deciding) }
     admin.send(deciding)
     pry([bo, anonymous()], ann_id, id)
-  }, except: too_many_with_a_decision)
+  }, except: too_many_inputs)
 }
 
 // two_worlds tries each value in the scene as an input, and an `Office` has too many.
