@@ -23,7 +23,9 @@ import ./samples { entry_for, fixed_tariff, market_tariff, night }
 import ./tariffs
 
 // This fails if an employee can see or change what's another's, or use what's only for clerks. It
-// finds each export by itself.
+// finds each export by itself. It reports `to_do` as not tested, since it looks for names and that
+// reply is two numbers, which privacy.stet and the tests of two worlds cover. It only gets to enter
+// a charger in NO1, and chargers.tests enters the others.
 test "each route keeps users apart" with scenarios {
   set_time_limit(5m)
   access_test.run(play, set_up_users, [:shared("/_calls/reset/*")])
