@@ -7,7 +7,7 @@ import ../share/units { Charger, Cost }
 import ./claims
 import ./main { play }
 import ./office {
-  Office, accept_at_once, decide_on, decide_on_row, driver, hand_in_again, hand_in_new,
+  Office, accept_at_once, decide_on, decide_on_row, driver, hand_in_again, hand_in_new, invited,
   marks_seen_by, page_seen_by, row_seen_by, set_charger, set_prices, signed_in,
 }
 import ./payroll
@@ -192,20 +192,22 @@ test "accepting several at once saves none if one of them can't be accepted" wit
   })
 }
 
+// A scene that's smaller than an `Office` gets to be run in more orders.
 test "when two clerks and the employee act at once, just one of them succeeds" with scenarios {
   play(() => {
-    office = Office()
-    id = hand_in_new(office.ann, night())
-    seen = Seen.of(row_seen_by(office.kari, id))
+    ((kari, _), (ann, _), admin) = (invited("kari", :clerk), driver("ann"), signed_in("admin"))
+    set_prices(admin, "2026-12-01", 20, [100, 50, 80])
+    id = hand_in_new(ann, night())
+    seen = Seen.of(row_seen_by(kari, id))
     simulate(only: [], () => {
       replies = tasks.map_index(3, i => match i {
-        0 => office.kari.post_call(Server.review.decide(seen, :accept, ""))
-        1 => office.admin.post_call(Server.review.accept_routine(Seen.of([seen.value])))
-        else => office.ann.post_call(Server.claims.withdraw(id, Seen.of(night())))
+        0 => kari.post_call(Server.review.decide(seen, :accept, ""))
+        1 => admin.post_call(Server.review.accept_routine(Seen.of([seen.value])))
+        else => ann.post_call(Server.claims.withdraw(id, Seen.of(night())))
       })
 
       expect replies.map(reply => reply.status()).sorted() == [200, 403, 403]
-      expect page_seen_by(office.ann, id).history.size == 2
+      expect page_seen_by(ann, id).history.size == 2
     })
   })
 }
